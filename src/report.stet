@@ -1,0 +1,44 @@
+// Words an audit for an engineer to read.
+import ./audit { Audit, JunctionAudit }
+import ./local_time
+import ./safety { Interval }
+import ./sheet { Junction, Sheet }
+
+const times_per_line = 4
+
+pub fn render(sheet: Sheet, audit: Audit) -> Text {
+  var text = "{sheet.corridor}\n"
+  for index, junction in sheet.junctions {
+    text += junction_section(junction, audit.junctions[index])
+  }
+
+  text
+}
+
+fn junction_section(junction: Junction, found: JunctionAudit) -> Text {
+  lines = short_interval_lines(junction, found)
+  if lines.is_empty() { return "" }
+  "\n{junction.name}\n" + lines.map(line => "  {line}\n").join("")
+}
+
+// A badly set controller is short in every cycle, so like intervals share a heading.
+fn short_interval_lines(junction: Junction, found: JunctionAudit) -> List<Text> {
+  var lines = List<Text>()
+  for heading, intervals in found.short_intervals.group_by(
+    short => describe_short(junction, short)
+  ) {
+    lines.push("TOO SHORT: {heading}")
+    for row in intervals.chunks(times_per_line) {
+      lines.push("  " + row.map(short => local_time.format(short.at)).join(", "))
+    }
+  }
+
+  lines
+}
+
+fn describe_short(junction: Junction, short: Interval) -> Text {
+  stage = junction.stages[short.stage]
+  part = if stage.is_for_pedestrians { short.part.for_pedestrians } else { short.part.for_traffic }
+  length = if short.seconds == 0 { "was left out" } else { "lasted {short.seconds} s" }
+  "stage {stage.name} {part} {length} (minimum {stage.minimum(short.part)} s)"
+}
