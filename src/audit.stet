@@ -1,9 +1,10 @@
 // Everything that's learned by comparing the logs with the sheet.
+import ./cycles { Segment }
 import ./history { History }
 import ./safety { Interval }
 import ./sheet { Junction, Sheet }
 
-pub data JunctionAudit { short_intervals: List<Interval> }
+pub data JunctionAudit { segments: List<Segment>, short_intervals: List<Interval> }
 
 // `junctions` is in the sheet's order.
 pub data Audit { junctions: List<JunctionAudit> }
@@ -11,12 +12,16 @@ pub data Audit { junctions: List<JunctionAudit> }
 pub fn run(sheet: Sheet, histories: [History]) -> Audit {
   require histories.size == sheet.junctions.size
 
-  junctions = List.filled_by(histories.size, i => audit_junction(sheet.junctions[i], histories[i]))
+  junctions =
+    List.filled_by(histories.size, i => audit_junction(sheet, sheet.junctions[i], histories[i]))
   Audit { junctions }
 }
 
-fn audit_junction(junction: Junction, history: History) -> JunctionAudit {
-  JunctionAudit { short_intervals: safety.short_intervals(junction, history.changes) }
+fn audit_junction(sheet: Sheet, junction: Junction, history: History) -> JunctionAudit {
+  JunctionAudit {
+    segments: cycles.divide(history, sheet.max_silence),
+    short_intervals: safety.short_intervals(junction, history.changes),
+  }
 }
 
 pub fn Audit.has_faults(self) -> Bool {

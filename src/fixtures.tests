@@ -20,5 +20,9 @@ pub fn junction(name: Str = "Hebbal") -> Junction {
 }
 
 pub fn corridor() -> Sheet {
-  Sheet { corridor: "Ring Road", junctions: [junction("Hebbal"), junction("Nagawara")] }
+  Sheet {
+    corridor: "Ring Road",
+    max_silence: 900,
+    junctions: [junction("Hebbal"), junction("Nagawara")],
+  }
 }

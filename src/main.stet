@@ -3,6 +3,7 @@ import cli
 import io
 import system
 import ./audit
+import ./cycle_table
 import ./history { History }
 import ./local_time
 import ./log_file
@@ -13,13 +14,14 @@ import ./sheet_file
 // Compares a corridor's approved timing sheets with logs of what its signals really did.
 // Exits with 0 if they agree, 1 if they don't, 2 for bad input and 3 if output was lost.
 data Options {
-  sheet: cli.File,  // the approved timings, as JSON
-  logs: Logs,       // the signal changes, as CSV
+  sheet: cli.File,    // the approved timings, as JSON
+  logs: Logs,         // the signal changes, as CSV
+  cycles: cli.File?,  // also write every cycle and gap to this CSV file
 }
 
 type Logs = List<cli.File> where it.size > 0
 
-Options is cli.Cli { sheet as "SHEET", logs as "LOG" }
+Options is cli.Cli { sheet as "SHEET", logs as "LOG", cycles as "--cycles FILE" }
 
 // Each case holds the message for the user.
 type Failure = bad_input(Text) | output_lost(Text)
@@ -52,12 +54,32 @@ fn read_logs(sheet: Sheet, files: [cli.File]) -> List<History> {
   histories
 }
 
+fn check_is_not_an_input(output: cli.File, options: Options) {
+  for input in [options.sheet] + options.logs {
+    is_same = io.is_same_file(output.path(), input.path()) catch e {
+      fail Failure.bad_input("{e.unquoted()}")
+    }
+
+    if is_same {
+      fail Failure.bad_input("--cycles would overwrite {input.text()}")
+    }
+  }
+}
+
 // Returns whether there were any faults.
 fn run(options: Options) -> Bool {
+  if options.cycles is some(output) { check_is_not_an_input(output, options) }
+
   sheet = read_sheet(options.sheet)
   found = audit.run(sheet, read_logs(sheet, options.logs))
   io.with_stdout(add => add(report.render(sheet, found))) catch e {
     fail Failure.output_lost("the report is incomplete: {e.text()}")
+  }
+
+  if options.cycles is some(output) {
+    io.save_or_print(output.path(), add => add(cycle_table.render(sheet, found))) catch e {
+      fail Failure.output_lost("{e.unquoted()}")
+    }
   }
 
   found.has_faults()

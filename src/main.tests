@@ -1,5 +1,5 @@
 // These tests run the real main on a simulated machine.
-import server/scenarios { CommandResult, run_command, start_command, write_file }
+import server/scenarios { CommandResult, read_file, run_command, start_command, write_file }
 
 const sheet_text = """
   \{"corridor": "Ring Road", "junctions": [\{
@@ -33,7 +33,29 @@ fn refused(message: Str) -> CommandResult {
 
 test "a junction that follows its sheet has nothing to report" with scenarios {
   with_tool(() => {
-    expect run_command("sheet log") == CommandResult { stdout: "Ring Road\n" }
+    expect run_command("sheet log") == CommandResult {
+      stdout: """
+        Ring Road
+
+        Junction      Logged  In gaps  Cycles  Too short
+        Hebbal    1 min 35 s     35 s       1          0
+
+        """,
+    }
+  })
+}
+
+test "--cycles lists every cycle and gap, but never over an input" with scenarios {
+  with_tool(() => {
+    expect run_command("sheet log --cycles out") == run_command("sheet log")
+    expect read_file("out") == """
+      junction,start,seconds,kind,verdict,greens
+      Hebbal,2027-01-04 07:00:00,60,cycle,,A:35 P:10
+      Hebbal,2027-01-04 07:01:00,35,gap,partial cycle,
+
+      """
+    expect run_command("sheet log --cycles ./log") == refused("--cycles would overwrite log")
+    expect run_command("sheet log --cycles missing/out").exit_code == 3
   })
 }
 

@@ -1,4 +1,5 @@
 // Words an audit for an engineer to read.
+import unicode
 import ./audit { Audit, JunctionAudit }
 import ./local_time
 import ./safety { Interval }
@@ -7,12 +8,37 @@ import ./sheet { Junction, Sheet }
 const times_per_line = 4
 
 pub fn render(sheet: Sheet, audit: Audit) -> Text {
-  var text = "{sheet.corridor}\n"
+  var text = "{sheet.corridor}\n\n{summary(sheet, audit)}"
   for index, junction in sheet.junctions {
     text += junction_section(junction, audit.junctions[index])
   }
 
   text
+}
+
+fn summary(sheet: Sheet, audit: Audit) -> Text {
+  var rows: List<List<Text>> = [["Junction", "Logged", "In gaps", "Cycles", "Too short"]]
+  for index, junction in sheet.junctions {
+    found = audit.junctions[index]
+    if found.segments.is_empty() and found.short_intervals.is_empty() {
+      rows.push([junction.name, "no log"])
+      continue
+    }
+
+    rows.push([
+      junction.name,
+      duration(found.segments.sum(segment => segment.span().seconds())),
+      duration(found.segments.sum(segment => if segment is :gap(gap) {
+        gap.span.seconds()
+      } else {
+        0
+      })),
+      "{found.segments.count(segment => segment is :cycle(_))}",
+      "{found.short_intervals.size}",
+    ])
+  }
+
+  unicode.format_table(rows, [:left, :right, :right, :right, :right])
 }
 
 fn junction_section(junction: Junction, found: JunctionAudit) -> Text {
@@ -42,3 +68,11 @@ fn describe_short(junction: Junction, short: Interval) -> Text {
   length = if short.seconds == 0 { "was left out" } else { "lasted {short.seconds} s" }
   "stage {stage.name} {part} {length} (minimum {stage.minimum(short.part)} s)"
 }
+
+fn duration(seconds: Int) -> Text {
+  parts = [(seconds / 3600, "h"), (seconds / 60 % 60, "min"), (seconds % 60, "s")]
+  words = parts.filter(((count, _)) => count > 0).map(((count, unit)) => "{count} {unit}")
+  if words.is_empty() { "0 s" } else { words.join(" ") }
+}
+
+expect [0, 59, 60, 90_061].map(duration) == ["0 s", "59 s", "1 min", "25 h 1 min 1 s"]

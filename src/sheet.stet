@@ -6,6 +6,9 @@ pub type Seconds = Int where 0 <= it <= 86_400
 // A position in `Junction.stages`.
 pub type StageId = Size
 
+// Every cycle begins with the junction's first stage.
+pub const main_stage = 0
+
 // The parts of a stage, in the order in which they're shown. `red` is the all-red that ends it.
 pub table Part | for_traffic: Str | for_pedestrians: Str {
   green        | "green"          | "walk"
@@ -32,4 +35,8 @@ pub fn Stage.minimum(self, part: Part) -> Seconds {
 
 pub data Junction { name: Text, stages: List<Stage> }
 
-pub data Sheet { corridor: Text, junctions: List<Junction> }
+pub data Sheet {
+  corridor: Text,
+  max_silence: Seconds,  // A log that's silent for longer has a gap.
+  junctions: List<Junction>,
+}

@@ -11,7 +11,11 @@ fn is_name(text: Str) -> Bool {
   not text.is_empty() and text == text.trim() and not text.chars.any(c => c.is_unsafe_to_print())
 }
 
-data SheetEntry is Json { corridor: Name, junctions: List<JunctionEntry> }
+data SheetEntry is Json {
+  corridor: Name,
+  max_silence: Seconds = 900,
+  junctions: List<JunctionEntry>,
+}
 
 data JunctionEntry is Json { name: Name, stages: List<StageEntry> }
 
@@ -32,7 +36,7 @@ pub fn parse(source: [u8]) -> Sheet {
     junctions.push(within("junction {junction.name}", () => to_junction(junction)))
   }
 
-  Sheet { corridor: entry.corridor, junctions }
+  Sheet { corridor: entry.corridor, max_silence: entry.max_silence, junctions }
 }
 
 fn to_junction(entry: JunctionEntry) -> Junction {

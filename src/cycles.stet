@@ -1,0 +1,100 @@
+// Divides a junction's history into cycles and gaps.
+import ./history { Change, History }
+import ./sheet { StageId, main_stage }
+import ./spans { Span }
+
+pub data Green { stage: StageId, span: Span }
+
+// The time from one start of the main stage's green to the next, so `greens` begins with that one.
+pub data Cycle { span: Span, greens: List<Green> }
+
+pub table GapReason | text: Str {
+  partial_cycle     | "partial cycle"
+  signal_off        | "signal off"
+  not_logged        | "not logged"
+}
+
+pub data Gap { span: Span, reason: GapReason }
+
+pub type Segment = cycle(Cycle) | gap(Gap)
+
+pub fn Segment.span(self) -> Span {
+  match self {
+    :cycle(cycle) => cycle.span
+    :gap(gap) => gap.span
+  }
+}
+
+// Returns the segments in order. If the log is silent for more than `max_silence` seconds, the
+// logger is taken to have been down.
+pub fn divide(history: History, max_silence: Int) -> List<Segment> {
+  claim every second: Int {
+    result.count(segment => segment.span().has(second))
+      == if is_logged(history.changes, second) { 1 } else { 0 }
+  }
+
+  changes = history.changes
+  if changes.is_empty() { return [] }
+
+  var segments = List<Segment>(), first = 0
+  for i in 1..changes.size {
+    invariant 0 <= first < i and (i < changes.size or first == i - 1)
+    invariant every second: Int {
+      segments.count(segment => segment.span().has(second))
+        == if changes[0].at <= second < changes[first].at { 1 } else { 0 }
+    }
+
+    gap = gap_reason(changes[i - 1], changes[i], max_silence)
+    is_boundary = gap is not none
+      or i == changes.size - 1
+      or starts_cycle(changes[i])
+      or gap_reason(changes[i], changes[i + 1], max_silence) is not none
+    if not is_boundary { continue }
+
+    if changes[first].at < changes[i].at { segments.push(to_segment(changes[first..=i], gap)) }
+    first = i
+  }
+
+  segments
+}
+
+// A log covers the seconds from its first row up to its last.
+pub spec fn is_logged(changes: [Change], second: Int) -> Bool {
+  changes.size > 0 and changes[0].at <= second < changes[changes.size - 1].at
+}
+
+fn starts_cycle(change: Change) -> Bool { change.signal == :lit(main_stage, :green) }
+
+fn gap_reason(change: Change, next: Change, max_silence: Int) -> GapReason? {
+  match change.signal {
+    :off => :signal_off
+    :unknown => :not_logged
+    // A signal can't change to what it's already showing, so rows were lost.
+    :lit(_, _) if next.signal == change.signal => :not_logged
+    :lit(_, _) => if next.at - change.at > max_silence { :not_logged } else { none }
+  }
+}
+
+// The last of `changes` is the one that ends the segment.
+fn to_segment(changes: [Change], gap: GapReason?) -> Segment {
+  require changes.size >= 2
+
+  claim result.span() == Span { start: changes[0].at, end: changes[changes.size - 1].at }
+
+  first = changes[0]
+  last = changes[changes.size - 1]
+  span = Span { start: first.at, end: last.at }
+  if gap is some(reason) { return :gap(Gap { span, reason }) }
+  if not (starts_cycle(first) and starts_cycle(last)) {
+    return :gap(Gap { span, reason: :partial_cycle })
+  }
+
+  var greens = List<Green>()
+  for i in 1..changes.size {
+    if changes[i - 1].signal is :lit(stage, :green) {
+      greens.push(Green { stage, span: Span { start: changes[i - 1].at, end: changes[i].at } })
+    }
+  }
+
+  :cycle(Cycle { span, greens })
+}
