@@ -1,14 +1,51 @@
 // A small corridor that the tests share.
-import ./sheet { Junction, Sheet, Stage }
+import ./sheet { Allowance, Coordination, Junction, Plan, Sheet, Stage }
 
 // The stages of every junction.
 pub const main_road = 0
 pub const side_road = 1
 pub const crossing = 2
 
+// The plans of every junction.
+pub const night = 0
+pub const peak = 1
+pub const midday = 2
+
 pub const monday = 20_822 * 86_400  // 2027-01-04 00:00:00
 
-pub fn junction(name: Str = "Hebbal") -> Junction {
+fn plans(offset: u8) -> List<Plan> {
+  [
+    Plan {
+      name: "night",
+      greens: [
+        Allowance { stage: main_road, seconds: 20, min: 15, max: 30 },
+        Allowance { stage: side_road, seconds: 10, min: 7, max: 20, may_skip: true },
+        Allowance { stage: crossing, seconds: 7, min: 7, max: 7, may_skip: true },
+      ],
+      coordination: none,
+    },
+    Plan {
+      name: "peak",
+      greens: [
+        Allowance { stage: main_road, seconds: 60, min: 50, max: 90 },
+        Allowance { stage: side_road, seconds: 30, min: 20, max: 40 },
+        Allowance { stage: crossing, seconds: 10, min: 10, max: 10, may_skip: true },
+      ],
+      coordination: Coordination { cycle: 120, offset, anchor: :end },
+    },
+    Plan {
+      name: "midday",
+      greens: [
+        Allowance { stage: main_road, seconds: 40, min: 35, max: 65 },
+        Allowance { stage: side_road, seconds: 20, min: 15, max: 25 },
+        Allowance { stage: crossing, seconds: 10, min: 10, max: 10, may_skip: true },
+      ],
+      coordination: Coordination { cycle: 90, offset, anchor: :start },
+    },
+  ]
+}
+
+pub fn junction(name: Str = "Hebbal", offset: u8 = 0) -> Junction {
   Junction {
     name,
     stages: [
@@ -16,6 +53,7 @@ pub fn junction(name: Str = "Hebbal") -> Junction {
       Stage { name: "B", amber: 3, all_red: 2 },
       Stage { name: "P", is_for_pedestrians: true, walk: 7, amber: 8, all_red: 2 },
     ],
+    plans: plans(offset),
   }
 }
 
@@ -23,6 +61,6 @@ pub fn corridor() -> Sheet {
   Sheet {
     corridor: "Ring Road",
     max_silence: 900,
-    junctions: [junction("Hebbal"), junction("Nagawara")],
+    junctions: [junction("Hebbal"), junction("Nagawara", 30)],
   }
 }

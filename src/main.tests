@@ -7,7 +7,11 @@ const sheet_text = """
     "stages": [
       \{"name": "A", "amber": 3, "all_red": 2},
       \{"name": "P", "walk": 7, "flashing": 8, "all_red": 2}
-    ]
+    ],
+    "plans": [\{"name": "peak", "cycle": 60, "offset": 0, "greens": [
+      \{"stage": "A", "seconds": 35},
+      \{"stage": "P", "seconds": 10, "min": 7, "max": 15}
+    ]}]
   }]}
   """
 

@@ -24,6 +24,8 @@ pub data Stage {
   all_red: Seconds,
 }
 
+pub fn Stage.clearance(self) -> Int { @amber + @all_red }
+
 // The shortest that this part may ever be, under any plan or under none.
 pub fn Stage.minimum(self, part: Part) -> Seconds {
   match part {
@@ -33,7 +35,25 @@ pub fn Stage.minimum(self, part: Part) -> Seconds {
   }
 }
 
-pub data Junction { name: Text, stages: List<Stage> }
+// The green that a plan gives one stage. Traffic may move it anywhere from `min` to `max`.
+pub data Allowance { stage: StageId, seconds: Seconds, min: Int, max: Int, may_skip: Bool = false }
+
+// Which edge of the main green is held to the clock. A controller that hands unused time back by
+// starting the main green early holds its end.
+pub type Anchor = start | end
+
+pub type CycleLength = Seconds where it > 0
+
+// The anchor falls `offset` seconds after midnight, and then once in every `cycle` seconds.
+pub data Coordination { cycle: CycleLength, offset: Seconds, anchor: Anchor = :start }
+
+// `greens` is in the order of serving, from the main stage. A plan with no coordination runs free.
+pub data Plan { name: Text, greens: List<Allowance>, coordination: Coordination? }
+
+// A position in `Junction.plans`.
+pub type PlanId = Size
+
+pub data Junction { name: Text, stages: List<Stage>, plans: List<Plan> }
 
 pub data Sheet {
   corridor: Text,

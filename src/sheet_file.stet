@@ -1,6 +1,8 @@
 // Reads the timing sheets from JSON, and refuses any that contradict themselves.
 import json { Json }
-import ./sheet { Junction, Seconds, Sheet, Stage }
+import ./sheet {
+  Allowance, Anchor, Coordination, CycleLength, Junction, Plan, Seconds, Sheet, Stage, main_stage,
+}
 
 pub data InvalidSheet { reason: Text }
 
@@ -17,7 +19,7 @@ data SheetEntry is Json {
   junctions: List<JunctionEntry>,
 }
 
-data JunctionEntry is Json { name: Name, stages: List<StageEntry> }
+data JunctionEntry is Json { name: Name, stages: List<StageEntry>, plans: List<PlanEntry> }
 
 data StageEntry is Json {
   name: Name,
@@ -25,6 +27,22 @@ data StageEntry is Json {
   amber: Seconds?,
   flashing: Seconds?,
   all_red: Seconds,
+}
+
+data PlanEntry is Json {
+  name: Name,
+  cycle: CycleLength?,
+  offset: Seconds?,
+  offset_to: Anchor?,
+  greens: List<GreenEntry>,
+}
+
+data GreenEntry is Json {
+  stage: Name,
+  seconds: Seconds,
+  min: Seconds?,
+  max: Seconds?,
+  may_skip: Bool = false,
 }
 
 pub fn parse(source: [u8]) -> Sheet {
@@ -42,7 +60,10 @@ pub fn parse(source: [u8]) -> Sheet {
 fn to_junction(entry: JunctionEntry) -> Junction {
   check_names("stage", entry.stages.map(stage => stage.name))
   stages = entry.stages.map(stage => within("stage {stage.name}", () => to_stage(stage)))
-  Junction { name: entry.name, stages }
+
+  check_names("plan", entry.plans.map(plan => plan.name))
+  plans = entry.plans.map(plan => within("plan {plan.name}", () => to_plan(stages, plan)))
+  Junction { name: entry.name, stages, plans }
 }
 
 fn to_stage(entry: StageEntry) -> Stage {
@@ -57,6 +78,72 @@ fn to_stage(entry: StageEntry) -> Stage {
     walk: entry.walk else 0,
     amber,
     all_red: entry.all_red,
+  }
+}
+
+fn to_plan(stages: [Stage], entry: PlanEntry) -> Plan {
+  check_names("stage", entry.greens.map(green => green.stage))
+  var greens =
+    entry.greens.map(green => within("stage {green.stage}", () => to_allowance(stages, green)))
+  if greens[0].stage != main_stage or greens[0].may_skip {
+    fail InvalidSheet {
+      reason: "must begin with stage {stages[main_stage].name}, and never skip it",
+    }
+  }
+
+  coordination = to_coordination(entry)
+  if coordination is some(fixed) {
+    total = greens.sum(green => green.seconds + stages[green.stage].clearance())
+    if total != fixed.cycle {
+      fail InvalidSheet {
+        reason: "the stages add up to {total} s, but the cycle is {fixed.cycle} s",
+      }
+    }
+
+    // To keep the cycle's length, the main stage takes what the others leave, and gives what they
+    // take, unless the sheet limits it.
+    spare = greens[1..].sum(green => {
+      if green.may_skip {
+        green.seconds + stages[green.stage].clearance()
+      } else {
+        green.seconds - green.min
+      }
+    })
+
+    borrowed = greens[1..].sum(green => green.max - green.seconds)
+    edit main = greens[0]
+    main.max = entry.greens[0].max else (main.seconds + spare)
+    main.min = entry.greens[0].min else max(main.seconds - borrowed, stages[main_stage].walk)
+  }
+
+  Plan { name: entry.name, greens, coordination }
+}
+
+fn to_allowance(stages: [Stage], entry: GreenEntry) -> Allowance {
+  stage = stages.find_where(known => known.name == entry.stage)
+    else fail InvalidSheet { reason: "the junction has no such stage" }
+  shortest = entry.min else entry.seconds
+  longest = entry.max else entry.seconds
+  if not shortest <= entry.seconds <= longest {
+    fail InvalidSheet { reason: `"seconds" must be from "min" to "max"` }
+  }
+
+  if shortest < stages[stage].walk {
+    fail InvalidSheet { reason: "allows {shortest} s, but pedestrians need {stages[stage].walk} s" }
+  }
+
+  Allowance { stage, seconds: entry.seconds, min: shortest, max: longest, may_skip: entry.may_skip }
+}
+
+fn to_coordination(entry: PlanEntry) -> Coordination? {
+  match (entry.cycle, entry.offset, entry.offset_to) {
+    (none, none, none) => none
+    (some(cycle), some(offset), anchor) if offset < cycle => {
+      Coordination { cycle, offset, anchor: anchor else :start }
+    }
+    else => fail InvalidSheet {
+      reason: `to be coordinated, needs a "cycle" and a smaller "offset"`,
+    }
   }
 }
 

@@ -4,6 +4,13 @@ const valid = """
     "stages": [
       \{"name": "A", "amber": 3, "all_red": 2},
       \{"name": "P", "walk": 7, "flashing": 8, "all_red": 1}
+    ],
+    "plans": [
+      \{"name": "peak", "cycle": 60, "offset": 5, "offset_to": "end", "greens": [
+        \{"stage": "A", "seconds": 36},
+        \{"stage": "P", "seconds": 10, "min": 8, "max": 14, "may_skip": true}
+      ]},
+      \{"name": "night", "greens": [\{"stage": "A", "seconds": 20, "max": 40}]}
     ]
   }]}
   """
@@ -38,4 +45,41 @@ test "names are distinct and printable" {
 
 expect parse(`{"corridor": "Ring Road", "junctions": []}`) fails InvalidSheet {
   reason: "needs at least one junction",
+}
+
+test "in a coordinated plan, the main stage makes up for the others unless it has limits" {
+  expect parse(valid).junctions[0].plans == [
+    Plan {
+      name: "peak",
+      greens: [
+        Allowance { stage: 0, seconds: 36, min: 32, max: 55 },
+        Allowance { stage: 1, seconds: 10, min: 8, max: 14, may_skip: true },
+      ],
+      coordination: Coordination { cycle: 60, offset: 5, anchor: :end },
+    },
+    Plan {
+      name: "night",
+      greens: [Allowance { stage: 0, seconds: 20, min: 20, max: 40 }],
+      coordination: none,
+    },
+  ]
+
+  limited = parse(valid.replace(`"seconds": 36`, `"seconds": 36, "min": 35, "max": 40`))
+  expect limited.junctions[0].plans[0].greens[0]
+    == Allowance { stage: 0, seconds: 36, min: 35, max: 40 }
+}
+
+test "a plan that contradicts itself or its stages is refused" {
+  for (original, replacement, reason) in [
+    (`"cycle": 60`, `"cycle": 61`, "the stages add up to 60 s, but the cycle is 61 s"),
+    (`"offset": 5`, `"offset": 60`, `to be coordinated, needs a "cycle" and a smaller "offset"`),
+    (`"offset": 5,`, "", `to be coordinated, needs a "cycle" and a smaller "offset"`),
+    (`"max": 14`, `"max": 9`, `stage P: "seconds" must be from "min" to "max"`),
+    (`"min": 8`, `"min": 6`, "stage P: allows 6 s, but pedestrians need 7 s"),
+    (`"stage": "P"`, `"stage": "Q"`, "stage Q: the junction has no such stage"),
+    (`"stage": "P"`, `"stage": "A"`, "stage A is listed twice"),
+    (`: 36`, `: 36, "may_skip": true`, "must begin with stage A, and never skip it"),
+  ] {
+    expect refusal(original, replacement) == "junction Hebbal: plan peak: {reason}"
+  }
 }
