@@ -1,5 +1,6 @@
 // A small corridor that the tests share.
-import ./sheet { Allowance, Coordination, Junction, Plan, Sheet, Stage }
+import time
+import ./sheet { Allowance, Coordination, Junction, Plan, Sheet, Slot, Stage, Timetable }
 
 // The stages of every junction.
 pub const main_road = 0
@@ -11,6 +12,7 @@ pub const night = 0
 pub const peak = 1
 pub const midday = 2
 
+pub const hour = 3600
 pub const monday = 20_822 * 86_400  // 2027-01-04 00:00:00
 
 fn plans(offset: u8) -> List<Plan> {
@@ -45,6 +47,32 @@ fn plans(offset: u8) -> List<Plan> {
   ]
 }
 
+fn timetables() -> List<Timetable> {
+  [
+    Timetable {
+      name: "working day",
+      days: [:mon, :tue, :wed, :thu, :fri, :sat],
+      dates: [],
+      slots: [
+        Slot { start: 0, plan: night },
+        Slot { start: 7 * hour, plan: peak },
+        Slot { start: 11 * hour, plan: midday },
+        Slot { start: 22 * hour, plan: night },
+      ],
+    },
+    Timetable {
+      name: "holiday",
+      days: [:sun],
+      dates: [time.Date { year: 2027, month: 1, day: 14 }],
+      slots: [
+        Slot { start: 0, plan: night },
+        Slot { start: 9 * hour, plan: midday },
+        Slot { start: 22 * hour, plan: night },
+      ],
+    },
+  ]
+}
+
 pub fn junction(name: Str = "Hebbal", offset: u8 = 0) -> Junction {
   Junction {
     name,
@@ -54,6 +82,7 @@ pub fn junction(name: Str = "Hebbal", offset: u8 = 0) -> Junction {
       Stage { name: "P", is_for_pedestrians: true, walk: 7, amber: 8, all_red: 2 },
     ],
     plans: plans(offset),
+    timetables: timetables(),
   }
 }
 

@@ -7,6 +7,11 @@ pub type Time = Int
 
 pub const day = 86_400
 
+pub type Weekday = mon | tue | wed | thu | fri | sat | sun
+
+// 1970 began on a Thursday.
+pub fn Weekday.of(at: Time) -> Weekday { Weekday.all[(at.floor_div(day) + 3).floor_mod(7)] }
+
 // Reads a time such as "2027-01-04 07:30:00", which may have a T in place of the space.
 pub fn parse(text: [u8]) -> Time? {
   if text.size != 19 or text[10] is not ' ' | 'T' { return none }

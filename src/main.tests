@@ -11,7 +11,12 @@ const sheet_text = """
     "plans": [\{"name": "peak", "cycle": 60, "offset": 0, "greens": [
       \{"stage": "A", "seconds": 35},
       \{"stage": "P", "seconds": 10, "min": 7, "max": 15}
-    ]}]
+    ]}],
+    "timetables": [\{
+      "name": "daily",
+      "days": ["mon", "tue", "wed", "thu", "fri", "sat", "sun"],
+      "plans": \{"00:00": "peak"}
+    }]
   }]}
   """
 

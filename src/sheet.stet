@@ -1,4 +1,6 @@
 // The approved timing sheets of one corridor. sheet_file.stet reads them.
+import time
+import ./local_time { Weekday }
 
 // A length of time. Nothing on a sheet lasts longer than a day.
 pub type Seconds = Int where 0 <= it <= 86_400
@@ -53,7 +55,18 @@ pub data Plan { name: Text, greens: List<Allowance>, coordination: Coordination?
 // A position in `Junction.plans`.
 pub type PlanId = Size
 
-pub data Junction { name: Text, stages: List<Stage>, plans: List<Plan> }
+// `start` is in seconds since midnight.
+pub data Slot { start: Seconds, plan: PlanId }
+
+// The plans for one kind of day. `slots` is in order, and the first starts at midnight.
+pub data Timetable { name: Text, days: List<Weekday>, dates: List<time.Date>, slots: List<Slot> }
+
+pub data Junction {
+  name: Text,
+  stages: List<Stage>,
+  plans: List<Plan>,
+  timetables: List<Timetable>,
+}
 
 pub data Sheet {
   corridor: Text,

@@ -1,7 +1,10 @@
 // Reads the timing sheets from JSON, and refuses any that contradict themselves.
 import json { Json }
+import time
+import ./local_time { Weekday }
 import ./sheet {
-  Allowance, Anchor, Coordination, CycleLength, Junction, Plan, Seconds, Sheet, Stage, main_stage,
+  Allowance, Anchor, Coordination, CycleLength, Junction, Plan, Seconds, Sheet, Slot, Stage,
+  Timetable, main_stage,
 }
 
 pub data InvalidSheet { reason: Text }
@@ -16,10 +19,16 @@ fn is_name(text: Str) -> Bool {
 data SheetEntry is Json {
   corridor: Name,
   max_silence: Seconds = 900,
+  timetables: List<TimetableEntry> = [],  // These are for junctions that have none of their own.
   junctions: List<JunctionEntry>,
 }
 
-data JunctionEntry is Json { name: Name, stages: List<StageEntry>, plans: List<PlanEntry> }
+data JunctionEntry is Json {
+  name: Name,
+  stages: List<StageEntry>,
+  plans: List<PlanEntry>,
+  timetables: List<TimetableEntry>?,
+}
 
 data StageEntry is Json {
   name: Name,
@@ -45,25 +54,36 @@ data GreenEntry is Json {
   may_skip: Bool = false,
 }
 
+data TimetableEntry is Json {
+  name: Name,
+  days: List<Weekday> = [],
+  dates: List<time.Date> = [],
+  plans: Map<Text, Name>,  // The keys are times of day.
+}
+
 pub fn parse(source: [u8]) -> Sheet {
   entry = json.decode_strict<SheetEntry>(source) catch e { fail InvalidSheet { reason: "{e}" } }
   check_names("junction", entry.junctions.map(junction => junction.name))
 
   var junctions = List<Junction>()
   for junction in entry.junctions {
-    junctions.push(within("junction {junction.name}", () => to_junction(junction)))
+    junctions.push(
+      within("junction {junction.name}", () => to_junction(junction, entry.timetables))
+    )
   }
 
   Sheet { corridor: entry.corridor, max_silence: entry.max_silence, junctions }
 }
 
-fn to_junction(entry: JunctionEntry) -> Junction {
+fn to_junction(entry: JunctionEntry, shared_timetables: [TimetableEntry]) -> Junction {
   check_names("stage", entry.stages.map(stage => stage.name))
   stages = entry.stages.map(stage => within("stage {stage.name}", () => to_stage(stage)))
 
   check_names("plan", entry.plans.map(plan => plan.name))
   plans = entry.plans.map(plan => within("plan {plan.name}", () => to_plan(stages, plan)))
-  Junction { name: entry.name, stages, plans }
+
+  timetables = to_timetables(plans, entry.timetables else shared_timetables)
+  Junction { name: entry.name, stages, plans, timetables }
 }
 
 fn to_stage(entry: StageEntry) -> Stage {
@@ -145,6 +165,45 @@ fn to_coordination(entry: PlanEntry) -> Coordination? {
       reason: `to be coordinated, needs a "cycle" and a smaller "offset"`,
     }
   }
+}
+
+fn to_timetables(plans: [Plan], entries: [TimetableEntry]) -> List<Timetable> {
+  check_names("timetable", entries.map(entry => entry.name))
+  for day in Weekday.all {
+    if entries.count(entry => entry.days.has(day)) != 1 {
+      fail InvalidSheet { reason: "{day.name} must be in exactly one timetable" }
+    }
+  }
+
+  for date in entries.flat_map(entry => entry.dates) {
+    if entries.count(entry => entry.dates.has(date)) > 1 {
+      fail InvalidSheet { reason: "{date} is in more than one timetable" }
+    }
+  }
+
+  entries.map(entry => {
+    slots = within("timetable {entry.name}", () => to_slots(plans, entry))
+    Timetable { name: entry.name, days: entry.days, dates: entry.dates, slots }
+  })
+}
+
+fn to_slots(plans: [Plan], entry: TimetableEntry) -> List<Slot> {
+  var slots = List<Slot>()
+  for time_of_day, name in entry.plans {
+    start = local_time.parse_time_of_day(time_of_day)
+      else fail InvalidSheet { reason: "\"{time_of_day}\" isn't a time such as 07:30" }
+    plan = plans.find_where(known => known.name == name)
+      else fail InvalidSheet { reason: "the junction has no plan {name}" }
+    if slots.any(slot => slot.start == start) {
+      fail InvalidSheet { reason: "{time_of_day} is listed twice" }
+    }
+
+    slots.push(Slot { start, plan })
+  }
+
+  slots.sort_by(slot => slot.start)
+  if slots.first()?.start != 0 { fail InvalidSheet { reason: "needs a plan for 00:00" } }
+  slots
 }
 
 // Checks that there's at least one of a kind of thing, and that no two share a name.

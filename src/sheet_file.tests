@@ -12,7 +12,11 @@ const valid = """
       ]},
       \{"name": "night", "greens": [\{"stage": "A", "seconds": 20, "max": 40}]}
     ]
-  }]}
+  }], "timetables": [
+    \{"name": "work", "days": ["mon", "tue", "wed", "thu", "fri", "sat"],
+      "plans": \{"07:30": "peak", "00:00": "night"}},
+    \{"name": "rest", "days": ["sun"], "dates": ["2027-01-26"], "plans": \{"00:00": "night"}}
+  ]}
   """
 
 // Returns why the valid sheet is refused once `original` has been replaced in it.
@@ -81,5 +85,32 @@ test "a plan that contradicts itself or its stages is refused" {
     (`: 36`, `: 36, "may_skip": true`, "must begin with stage A, and never skip it"),
   ] {
     expect refusal(original, replacement) == "junction Hebbal: plan peak: {reason}"
+  }
+}
+
+test "a junction uses the corridor's timetables unless it has its own" {
+  expect parse(valid).junctions[0].timetables[0].slots
+    == [Slot { start: 0, plan: 1 }, Slot { start: 27_000, plan: 0 }]
+
+  days = `["mon", "tue", "wed", "thu", "fri", "sat", "sun"]`
+  own = `"timetables": [{"name": "own", "plans": {"00:00": "peak"}, "days": `
+    + days
+    + `}], "stages"`
+  expect parse(valid.replace(`"stages"`, own)).junctions[0].timetables
+      .map(timetable => timetable.name)
+    == ["own"]
+}
+
+test "every moment has exactly one plan" {
+  for (original, replacement, reason) in [
+    (`["sun"]`, "[]", "sun must be in exactly one timetable"),
+    (`["sun"]`, `["sun", "sat"]`, "sat must be in exactly one timetable"),
+    (`"work",`, `"work", "dates": ["2027-01-26"],`, "2027-01-26 is in more than one timetable"),
+    (`"peak", "00:00"`, `"peak", "00:01"`, "timetable work: needs a plan for 00:00"),
+    (`"07:30"`, `"00:00:00"`, "timetable work: 00:00 is listed twice"),
+    (`"07:30"`, `"24:00"`, `timetable work: "24:00" isn't a time such as 07:30`),
+    (`"07:30": "peak"`, `"07:30": "rush"`, "timetable work: the junction has no plan rush"),
+  ] {
+    expect refusal(original, replacement) == "junction Hebbal: {reason}"
   }
 }

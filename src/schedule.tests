@@ -1,0 +1,30 @@
+import ./fixtures { hour, junction, midday, monday, night, peak }
+import ./sheet { Coordination, Slot }
+
+fn due(at: Time) -> PlanId { period_at(junction(), at).plan }
+
+test "a plan is due from the first second of its slot to the last" {
+  expect [7 * hour - 1, 7 * hour, 11 * hour - 1, 11 * hour].map(at => due(monday + at))
+    == [night, peak, peak, midday]
+  expect period_at(junction(), monday + 23 * hour).span
+    == Span { start: monday + 22 * hour, end: monday + day }
+}
+
+test "Sundays and listed dates have their own timetable" {
+  days_after_monday = each(-1, 6, 10, -7 * 10_000 - 1)  // The 10th is Thursday, 14 January.
+  expect due(monday + days_after_monday * day + 8 * hour) == night
+  expect due(monday + (days_after_monday + 1) * day + 8 * hour) == peak
+}
+
+test "midnight is only a change if it breaks the cycle" {
+  overnight = Span { start: monday - hour, end: monday + 8 * hour }
+  expect changes_within(junction(), overnight)
+    == [PlanChange { at: monday + 7 * hour, before: night, after: peak }]
+
+  var all_day = junction()
+  for edit timetable in all_day.timetables { timetable.slots = [Slot { start: 0, plan: peak }] }
+  expect changes_within(all_day, overnight).is_empty()
+  all_day.plans[peak].coordination = Coordination { cycle: 130, offset: 0 }
+  expect changes_within(all_day, overnight)
+    == [PlanChange { at: monday, before: peak, after: peak }]
+}
