@@ -1,0 +1,127 @@
+// Measures one cycle against one plan.
+import ./cycles { Cycle, Green }
+import ./local_time { Time, day, since_midnight }
+import ./sheet { Coordination, Plan, StageId }
+
+pub type Breach =
+  | out_of_turn(stage: StageId)  // The plan serves it earlier in the cycle, or not at all.
+  | skipped(stage: StageId)
+  | too_short(stage: StageId, seconds: Int, min: Int)
+  | too_long(stage: StageId, seconds: Int, max: Int)
+
+// Lists the ways in which a cycle's greens break a plan's limits.
+pub fn breaches(plan: Plan, greens: [Green], tolerance: Int) -> List<Breach> {
+  claim result.is_empty() == greens_are_allowed(plan, greens, tolerance)
+
+  var found = List<Breach>()
+  for i in 0..greens.size {
+    if breach_at(plan, greens, i, tolerance) is some(breach) { found.push(breach) }
+  }
+
+  for allowance in plan.greens {
+    if not allowance.may_skip and not greens.any(green => green.stage == allowance.stage) {
+      found.push(:skipped(allowance.stage))
+    }
+  }
+
+  found
+}
+
+fn breach_at(plan: Plan, greens: [Green], i: Int, tolerance: Int) -> Breach? {
+  stage = greens[i].stage
+  turn = turn_of(plan, stage) else return :out_of_turn(stage)
+  if i > 0 and turn_of(plan, greens[i - 1].stage) is some(previous) and previous >= turn {
+    return :out_of_turn(stage)
+  }
+
+  allowance = plan.greens[turn]
+  seconds = greens[i].span.seconds()
+  if seconds < allowance.min - tolerance { return :too_short(stage, seconds, allowance.min) }
+  if seconds > allowance.max + tolerance { return :too_long(stage, seconds, allowance.max) }
+  none
+}
+
+fn turn_of(plan: Plan, stage: StageId) -> Int? {
+  plan.greens.find_where(allowance => allowance.stage == stage)
+}
+
+// The time in this cycle that the plan holds to the clock.
+pub fn anchor_time(fixed: Coordination, cycle: Cycle) -> Time {
+  match fixed.anchor {
+    :start => cycle.span.start
+    :end => cycle.greens[0].span.end
+  }
+}
+
+// How many seconds late the cycle is for the nearest of the plan's beats. It's negative if early.
+pub fn lateness(fixed: Coordination, cycle: Cycle) -> Int {
+  midnight = cycle.span.start - since_midnight(cycle.span.start)
+  nearest_to_zero(anchor_time(fixed, cycle) - midnight - fixed.offset, fixed.cycle)
+}
+
+// Adds or takes away whole periods, to bring `seconds` as close to 0 as it can get.
+pub fn nearest_to_zero(seconds: Int, period: Int) -> Int {
+  rest = seconds.floor_mod(period)
+  if rest * 2 > period { rest - period } else { rest }
+}
+
+// How far the time between two anchors may be from the cycle length. Each end has the tolerance,
+// and even with none, a drifting clock has to slip by a second now and then.
+pub fn beat_slack(tolerance: Int) -> Int { max(2 * tolerance, 1) }
+
+// Whether this plan could have made this cycle, if the controller's clock may be wrong.
+pub fn fits(plan: Plan, cycle: Cycle, tolerance: Int) -> Bool {
+  if plan.coordination is some(fixed) and fixed.anchor is :start {
+    if (cycle.span.seconds() - fixed.cycle).abs() > beat_slack(tolerance) { return false }
+  }
+
+  breaches(plan, cycle.greens, tolerance).is_empty()
+}
+
+pub fn is_on_time(plan: Plan, cycle: Cycle, tolerance: Int) -> Bool {
+  fixed = plan.coordination else return true
+  lateness(fixed, cycle).abs() <= tolerance
+}
+
+pub fn follows(plan: Plan, cycle: Cycle, tolerance: Int) -> Bool {
+  claim result == is_within_limits(plan, cycle, tolerance)
+
+  fits(plan, cycle, tolerance) and is_on_time(plan, cycle, tolerance)
+}
+
+// What README.md calls a plan's limits.
+pub spec fn is_within_limits(plan: Plan, cycle: Cycle, tolerance: Int) -> Bool {
+  if not greens_are_allowed(plan, cycle.greens, tolerance) { return false }
+  fixed = plan.coordination else return true
+  first_beat = cycle.span.start.floor_div(day) * day + fixed.offset
+  match fixed.anchor {
+    :start => is_near_a_beat(cycle.span.start - first_beat, fixed.cycle, tolerance)
+      and (cycle.span.end - cycle.span.start - fixed.cycle).abs() <= max(2 * tolerance, 1)
+    :end => cycle.greens.first() is some(main)
+      and is_near_a_beat(main.span.end - first_beat, fixed.cycle, tolerance)
+  }
+}
+
+spec fn is_near_a_beat(seconds: Int, cycle: Int, tolerance: Int) -> Bool {
+  cycle > 0
+    and (seconds.floor_mod(cycle) <= tolerance or cycle - seconds.floor_mod(cycle) <= tolerance)
+}
+
+spec fn greens_are_allowed(plan: Plan, greens: [Green], tolerance: Int) -> Bool {
+  is_complete = every allowance in plan.greens {
+    allowance.may_skip or any green in greens { green.stage == allowance.stage }
+  }
+
+  is_complete and every i in 0..greens.size { green_is_allowed(plan, greens, i, tolerance) }
+}
+
+spec fn green_is_allowed(plan: Plan, greens: [Green], i: Int, tolerance: Int) -> Bool {
+  green = greens.get(i) else return false
+  turn = plan.greens.find_where(allowance => allowance.stage == green.stage) else return false
+  allowance = plan.greens[turn]
+  is_in_order = i == 0
+    or (plan.greens.find_where(earlier => earlier.stage == greens[i - 1].stage) else -1) < turn
+
+  is_in_order
+    and allowance.min - tolerance <= green.span.end - green.span.start <= allowance.max + tolerance
+}
