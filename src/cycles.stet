@@ -8,6 +8,9 @@ pub data Green { stage: StageId, span: Span }
 // The time from one start of the main stage's green to the next, so `greens` begins with that one.
 pub data Cycle { span: Span, greens: List<Green> }
 
+// Whether `next` follows with no gap.
+pub fn Cycle.leads_to(self, next: Cycle) -> Bool { @span.end == next.span.start }
+
 pub table GapReason | text: Str {
   partial_cycle     | "partial cycle"
   signal_off        | "signal off"
@@ -23,6 +26,10 @@ pub fn Segment.span(self) -> Span {
     :cycle(cycle) => cycle.span
     :gap(gap) => gap.span
   }
+}
+
+pub fn only_cycles(segments: [Segment]) -> List<Cycle> {
+  segments.filter_map(segment => if segment is :cycle(cycle) { cycle } else { none })
 }
 
 // Returns the segments in order. If the log is silent for more than `max_silence` seconds, the

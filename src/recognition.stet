@@ -1,0 +1,76 @@
+// Works out which plan a controller was really running, whatever was due.
+//
+// One cycle says little, since plans' limits overlap and a constable may hit on any of them. So a
+// plan is only recognized in a run of cycles that all fit it and keep its beat.
+import ./cycles { Cycle }
+import ./limits
+import ./schedule
+import ./sheet { Junction, Plan, PlanId }
+
+const shortest_run = 5
+
+// A run of this length is no coincidence, so a longer one is no more convincing.
+const convincing_run = 10
+
+// What the run that a cycle is in says for one plan.
+data Run { cycles: Int = 0, on_time: Int = 0 }
+
+// Returns the plan for each cycle, or none if no plan explains it.
+pub fn running_plans(junction: Junction, cycles: [Cycle], tolerance: Int) -> List<PlanId?> {
+  runs = junction.plans.map(plan => runs_of(plan, cycles, tolerance))
+  List.filled_by(cycles.size, i => {
+    due = schedule.period_at(junction, cycles[i].span.start).plan
+    best_plan(junction, runs.map(of_plan => of_plan[i]), due)
+  })
+}
+
+// `runs` has one cycle's run for each plan.
+fn best_plan(junction: Junction, runs: [Run], due: PlanId) -> PlanId? {
+  best = try List
+    .filled_by(runs.size, plan => plan)
+    .max_by(
+      plan => (
+        min(runs[plan].cycles, convincing_run),
+        // A free plan with wide limits fits almost anything, but a steady beat takes a clock.
+        junction.plans[plan].coordination is not none,
+        // Plans may differ in their offsets alone.
+        runs[plan].on_time >= shortest_run,
+        plan == due,
+        runs[plan].cycles,
+      )
+    )
+
+  if runs[best].cycles >= shortest_run { best } else { none }
+}
+
+// Returns the run that each cycle is in, which is empty if the cycle doesn't fit the plan.
+fn runs_of(plan: Plan, cycles: [Cycle], tolerance: Int) -> List<Run> {
+  fits = cycles.map(cycle => limits.fits(plan, cycle, tolerance))
+  var runs = List<Run>()
+  while runs.size < cycles.size {
+    start = runs.size
+    if not fits[start] {
+      runs.push(Run {})
+      continue
+    }
+
+    var end = start + 1
+    while end < cycles.size
+        and fits[end]
+        and keeps_beat(plan, cycles[end - 1], cycles[end], tolerance) {
+      end += 1
+    }
+
+    on_time = cycles[start..end].count(cycle => limits.is_on_time(plan, cycle, tolerance))
+    runs.grow_to(end, Run { cycles: end - start, on_time })
+  }
+
+  runs
+}
+
+fn keeps_beat(plan: Plan, cycle: Cycle, next: Cycle, tolerance: Int) -> Bool {
+  if not cycle.leads_to(next) { return false }
+  fixed = plan.coordination else return true
+  beat = limits.anchor_time(fixed, next) - limits.anchor_time(fixed, cycle)
+  (beat - fixed.cycle).abs() <= limits.beat_slack(tolerance)
+}

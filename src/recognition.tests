@@ -1,0 +1,57 @@
+import ./controller { Controller }
+import ./fixtures { hour, junction, main_road, midday, night, peak }
+import ./sheet { Coordination }
+
+// Leaves out the first cycle, in which the controller gets into step.
+fn recognized(controller: Controller) -> List<PlanId?> {
+  var plans = running_plans(controller.junction, controller.cycles()[1..], 2)
+  plans.dedup()
+  plans
+}
+
+test "each plan is recognized through traffic, whatever is due and whatever the clock says" (
+  seed: u8,
+  clock_error: i8,
+) {
+  for plan in [night, peak, midday] {
+    var controller = Controller(junction(), 8 * hour, seed)
+    controller.clock_error = Int(clock_error) * 1000
+    controller.run(plan, until: 9 * hour)
+    expect recognized(controller) == [plan]
+  }
+}
+
+test "a constable, or a few cycles that happen to fit, are no plan" (seed: u8) {
+  var controller = Controller(junction(), 8 * hour, seed)
+  controller.run_by_hand(until: 9 * hour)
+  for _ in 0..4 { controller.serve(main_road, 20) }
+  expect recognized(controller) == [none]
+
+  controller.serve(main_road, 20)
+  expect recognized(controller) == [none, night]
+}
+
+test "a steady beat is told from a free plan that allows the same greens" {
+  var roomy = junction()
+  for edit allowance in roomy.plans[night].greens { allowance.max = 100 }
+
+  var controller = Controller(roomy, 8 * hour)
+  controller.clock_error = 20_000
+  controller.run(peak, until: 9 * hour)
+  expect recognized(controller) == [peak]
+}
+
+test "a plan that differs only in its offset is told from a clock that drifts past that offset" {
+  var twins = junction()
+  twins.plans[midday] = twins.plans[peak]
+  twins.plans[midday].coordination = Coordination { cycle: 120, offset: 15, anchor: :end }
+
+  var wrong = Controller(twins, 8 * hour)
+  wrong.run(midday, until: 10 * hour)
+  expect recognized(wrong) == [midday]
+
+  var drifting = Controller(twins, 8 * hour)
+  drifting.drift = 3
+  drifting.run(peak, until: 10 * hour)
+  expect recognized(drifting) == [peak]
+}
