@@ -1,10 +1,11 @@
 // Everything that's learned by comparing the logs with the sheet.
-import ./cycles { Segment }
+import ./cycles { Gap }
 import ./history { History }
 import ./safety { Interval }
 import ./sheet { Junction, Sheet }
+import ./verdicts { Judged }
 
-pub data JunctionAudit { segments: List<Segment>, short_intervals: List<Interval> }
+pub data JunctionAudit { cycles: List<Judged>, gaps: List<Gap>, short_intervals: List<Interval> }
 
 // `junctions` is in the sheet's order.
 pub data Audit { junctions: List<JunctionAudit> }
@@ -18,12 +19,17 @@ pub fn run(sheet: Sheet, histories: [History]) -> Audit {
 }
 
 fn audit_junction(sheet: Sheet, junction: Junction, history: History) -> JunctionAudit {
+  segments = cycles.divide(history, sheet.max_silence)
   JunctionAudit {
-    segments: cycles.divide(history, sheet.max_silence),
+    cycles: verdicts.judge(junction, cycles.only_cycles(segments), sheet.leeway),
+    gaps: cycles.only_gaps(segments),
     short_intervals: safety.short_intervals(junction, history.changes),
   }
 }
 
 pub fn Audit.has_faults(self) -> Bool {
-  @junctions.any(junction => not junction.short_intervals.is_empty())
+  @junctions.any(
+    junction => not junction.short_intervals.is_empty()
+      or junction.cycles.any(judged => judged.departs())
+  )
 }

@@ -4,23 +4,59 @@ import ./audit { Audit }
 import ./cycles { Cycle }
 import ./local_time
 import ./sheet { Junction, Sheet }
+import ./spans { Span }
+import ./verdicts { Judged, Verdict }
+
+const header: List<Text> = [
+  "junction", "start", "seconds", "kind", "verdict", "due", "running", "greens",
+]
+
+// `details` has the cells from "kind" on.
+data Row { span: Span, details: List<Text> }
 
 pub fn render(sheet: Sheet, audit: Audit) -> Text {
   var writer = csv.Writer.for_people(',', line_ending: :lf)
-  writer.write_row(["junction", "start", "seconds", "kind", "verdict", "greens"])
+  writer.write_row(header)
   for index, junction in sheet.junctions {
-    for segment in audit.junctions[index].segments {
-      span = segment.span()
-      details: List<Text> = match segment {
-        :cycle(cycle) => ["cycle", "", describe_greens(junction, cycle)]
-        :gap(gap) => ["gap", gap.reason.text, ""]
-      }
-
-      writer.write_row([junction.name, local_time.format(span.start), "{span.seconds()}"] + details)
+    found = audit.junctions[index]
+    var rows = found.cycles.map(judged => cycle_row(junction, judged))
+      + found.gaps.map(gap => Row { span: gap.span, details: ["gap", gap.reason.text, "", "", ""] })
+    rows.sort_by_int(row => row.span.start)
+    for row in rows {
+      writer.write_row(
+        [junction.name, local_time.format(row.span.start), "{row.span.seconds()}"] + row.details
+      )
     }
   }
 
   writer.take_text()
+}
+
+fn cycle_row(junction: Junction, judged: Judged) -> Row {
+  Row {
+    span: judged.cycle.span,
+    details: [
+      "cycle",
+      describe_verdict(judged.verdict),
+      junction.plans[judged.due].name,
+      if judged.running is some(plan) { junction.plans[plan].name } else { "" },
+      describe_greens(junction, judged.cycle),
+    ],
+  }
+}
+
+fn describe_verdict(verdict: Verdict) -> Text {
+  match verdict {
+    :as_approved => "as approved"
+    :changing_plan => "changing plan"
+    :off_beat(lateness) => describe_lateness(lateness)
+    :wrong_plan(_) => "wrong plan"
+    :unexplained => "fits no plan"
+  }
+}
+
+pub fn describe_lateness(seconds: Int) -> Text {
+  if seconds < 0 { "{-seconds} s early" } else { "{seconds} s late" }
 }
 
 fn describe_greens(junction: Junction, cycle: Cycle) -> Text {

@@ -32,6 +32,10 @@ pub fn only_cycles(segments: [Segment]) -> List<Cycle> {
   segments.filter_map(segment => if segment is :cycle(cycle) { cycle } else { none })
 }
 
+pub fn only_gaps(segments: [Segment]) -> List<Gap> {
+  segments.filter_map(segment => if segment is :gap(gap) { gap } else { none })
+}
+
 // Returns the segments in order. If the log is silent for more than `max_silence` seconds, the
 // logger is taken to have been down.
 pub fn divide(history: History, max_silence: Int) -> List<Segment> {

@@ -1,6 +1,6 @@
 // A small corridor that the tests share.
 import time
-import ./sheet { Allowance, Coordination, Junction, Plan, Sheet, Slot, Stage, Timetable }
+import ./sheet { Allowance, Coordination, Junction, Leeway, Plan, Sheet, Slot, Stage, Timetable }
 
 // The stages of every junction.
 pub const main_road = 0
@@ -14,6 +14,8 @@ pub const midday = 2
 
 pub const hour = 3600
 pub const monday = 20_822 * 86_400  // 2027-01-04 00:00:00
+
+pub const leeway = Leeway { tolerance: 2, changeover: 300 }
 
 fn plans(offset: u8) -> List<Plan> {
   [
@@ -89,6 +91,7 @@ pub fn junction(name: Str = "Hebbal", offset: u8 = 0) -> Junction {
 pub fn corridor() -> Sheet {
   Sheet {
     corridor: "Ring Road",
+    leeway,
     max_silence: 900,
     junctions: [junction("Hebbal"), junction("Nagawara", 30)],
   }

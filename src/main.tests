@@ -46,8 +46,8 @@ test "a junction that follows its sheet has nothing to report" with scenarios {
       stdout: """
         Ring Road
 
-        Junction      Logged  In gaps  Cycles  Too short
-        Hebbal    1 min 35 s     35 s       1          0
+        Junction      Logged  In gaps  Cycles  Departing  Too short
+        Hebbal    1 min 35 s     35 s       1          0          0
 
         """,
     }
@@ -58,9 +58,9 @@ test "--cycles lists every cycle and gap, but never over an input" with scenario
   with_tool(() => {
     expect run_command("sheet log --cycles out") == run_command("sheet log")
     expect read_file("out") == """
-      junction,start,seconds,kind,verdict,greens
-      Hebbal,2027-01-04 07:00:00,60,cycle,,A:35 P:10
-      Hebbal,2027-01-04 07:01:00,35,gap,partial cycle,
+      junction,start,seconds,kind,verdict,due,running,greens
+      Hebbal,2027-01-04 07:00:00,60,cycle,as approved,peak,,A:35 P:10
+      Hebbal,2027-01-04 07:01:00,35,gap,partial cycle,,,
 
       """
     expect run_command("sheet log --cycles ./log") == refused("--cycles would overwrite log")

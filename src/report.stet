@@ -17,28 +17,24 @@ pub fn render(sheet: Sheet, audit: Audit) -> Text {
 }
 
 fn summary(sheet: Sheet, audit: Audit) -> Text {
-  var rows: List<List<Text>> = [["Junction", "Logged", "In gaps", "Cycles", "Too short"]]
+  var rows: List<List<Text>> = [
+    ["Junction", "Logged", "In gaps", "Cycles", "Departing", "Too short"],
+  ]
   for index, junction in sheet.junctions {
     found = audit.junctions[index]
-    if found.segments.is_empty() and found.short_intervals.is_empty() {
-      rows.push([junction.name, "no log"])
-      continue
-    }
-
+    in_gaps = found.gaps.sum(gap => gap.span.seconds())
+    logged = in_gaps + found.cycles.sum(judged => judged.cycle.span.seconds())
     rows.push([
       junction.name,
-      duration(found.segments.sum(segment => segment.span().seconds())),
-      duration(found.segments.sum(segment => if segment is :gap(gap) {
-        gap.span.seconds()
-      } else {
-        0
-      })),
-      "{found.segments.count(segment => segment is :cycle(_))}",
+      if logged == 0 { "no log" } else { duration(logged) },
+      duration(in_gaps),
+      "{found.cycles.size}",
+      "{found.cycles.count(judged => judged.departs())}",
       "{found.short_intervals.size}",
     ])
   }
 
-  unicode.format_table(rows, [:left, :right, :right, :right, :right])
+  unicode.format_table(rows, [:left, :right, :right, :right, :right, :right])
 }
 
 fn junction_section(junction: Junction, found: JunctionAudit) -> Text {

@@ -68,8 +68,15 @@ pub data Junction {
   timetables: List<Timetable>,
 }
 
+// What's allowed on top of the plans' own limits. None of it applies to a stage's minimums.
+pub data Leeway {
+  tolerance: Seconds,   // for each green, and for each cycle's offset
+  changeover: Seconds,  // for settling into a plan after it becomes due
+}
+
 pub data Sheet {
   corridor: Text,
+  leeway: Leeway,
   max_silence: Seconds,  // A log that's silent for longer has a gap.
   junctions: List<Junction>,
 }

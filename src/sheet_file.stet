@@ -3,7 +3,7 @@ import json { Json }
 import time
 import ./local_time { Weekday }
 import ./sheet {
-  Allowance, Anchor, Coordination, CycleLength, Junction, Plan, Seconds, Sheet, Slot, Stage,
+  Allowance, Anchor, Coordination, CycleLength, Junction, Leeway, Plan, Seconds, Sheet, Slot, Stage,
   Timetable, main_stage,
 }
 
@@ -18,6 +18,8 @@ fn is_name(text: Str) -> Bool {
 
 data SheetEntry is Json {
   corridor: Name,
+  tolerance: Seconds = 2,
+  changeover: Seconds = 300,
   max_silence: Seconds = 900,
   timetables: List<TimetableEntry> = [],  // These are for junctions that have none of their own.
   junctions: List<JunctionEntry>,
@@ -72,7 +74,8 @@ pub fn parse(source: [u8]) -> Sheet {
     )
   }
 
-  Sheet { corridor: entry.corridor, max_silence: entry.max_silence, junctions }
+  leeway = Leeway { tolerance: entry.tolerance, changeover: entry.changeover }
+  Sheet { corridor: entry.corridor, leeway, max_silence: entry.max_silence, junctions }
 }
 
 fn to_junction(entry: JunctionEntry, shared_timetables: [TimetableEntry]) -> Junction {

@@ -1,0 +1,115 @@
+// Pairs each cycle with a plan, and decides whether it departs from the sheet.
+import ./cycles { Cycle }
+import ./limits
+import ./recognition
+import ./schedule
+import ./sheet { Junction, Leeway, Plan, PlanId }
+import ./spans { Span }
+
+pub type Verdict =
+  | as_approved
+  | changing_plan            // The controller is still within its time for a scheduled change.
+  | off_beat(lateness: Int)  // It's the right plan, but early or late.
+  | wrong_plan(running: PlanId)
+  | unexplained
+
+// `running` is the plan that was recognized, if any was.
+pub data Judged { cycle: Cycle, due: PlanId, running: PlanId?, verdict: Verdict }
+
+pub fn Judged.departs(self) -> Bool { @verdict is not :as_approved | :changing_plan }
+
+pub fn judge(junction: Junction, cycles: [Cycle], leeway: Leeway) -> List<Judged> {
+  claim result.size == cycles.size
+  claim every i, judged in result {
+    judged.cycle == cycles[i] and is_fair(junction, judged, leeway.tolerance)
+  }
+
+  var running = recognition.running_plans(junction, cycles, leeway.tolerance)
+  pair_unscheduled_changeovers(junction, cycles, leeway, edit running)
+
+  var judged = List<Judged>()
+  for i, cycle in cycles {
+    due = schedule.period_at(junction, cycle.span.start).plan
+    verdict = verdict_on(junction, cycle, due, running[i], leeway)
+    judged.push(Judged { cycle, due, running: running[i], verdict })
+  }
+
+  judged
+}
+
+// A cycle is passed as approved just when it's within the limits of the plan that's due.
+pub spec fn is_fair(junction: Junction, judged: Judged, tolerance: Int) -> Bool {
+  plan = junction.plans.get(judged.due) else return false
+  (judged.verdict is :as_approved) == limits.is_within_limits(plan, judged.cycle, tolerance)
+}
+
+fn verdict_on(
+  junction: Junction,
+  cycle: Cycle,
+  due: PlanId,
+  running: PlanId?,
+  leeway: Leeway,
+) -> Verdict {
+  plan = junction.plans[due]
+  if limits.follows(plan, cycle, leeway.tolerance) { return :as_approved }
+  if is_scheduled_changeover(junction, cycle, leeway) { return :changing_plan }
+
+  recognized = running else return :unexplained
+  if recognized != due { return :wrong_plan(recognized) }
+
+  fixed = plan.coordination else panic("a cycle that fits a free plan follows it")
+  :off_beat(limits.lateness(fixed, cycle))
+}
+
+fn is_scheduled_changeover(junction: Junction, cycle: Cycle, leeway: Leeway) -> Bool {
+  recent = Span { start: cycle.span.start - leeway.changeover, end: cycle.span.end }
+  schedule.changes_within(junction, recent)
+    .any(change => could_be_changeover(junction, cycle, change.before, change.after))
+}
+
+// To get into step with a new plan, a controller stretches or trims its greens. It still serves the
+// stages in order, and never has to wait for more than a whole cycle.
+fn could_be_changeover(junction: Junction, cycle: Cycle, before: PlanId, after: PlanId) -> Bool {
+  plans = [junction.plans[before], junction.plans[after]]
+  plans.any(plan => is_in_order(plan, cycle))
+    and plans.any(plan => cycle.span.seconds() <= 2 * longest_cycle(junction, plan))
+}
+
+fn is_in_order(plan: Plan, cycle: Cycle) -> Bool {
+  limits.breaches(plan, cycle.greens, 0).all(breach => breach is :too_short(..) | :too_long(..))
+}
+
+fn longest_cycle(junction: Junction, plan: Plan) -> Int {
+  plan.greens.sum(allowance => allowance.max + junction.stages[allowance.stage].clearance())
+}
+
+// A change at the wrong time has its odd cycles too. They're paired with whichever of the two plans
+// isn't due, so that they don't look like a second fault.
+fn pair_unscheduled_changeovers(
+  junction: Junction,
+  cycles: [Cycle],
+  leeway: Leeway,
+  edit running: List<PlanId?>,
+) {
+  for start in 1..cycles.size {
+    if running[start] is not none { continue }
+    before = running[start - 1] else continue
+    end = start + (running[start..].find_where(plan => plan is not none) else return)
+    after = running[end] else panic("that one was recognized")
+
+    is_changeover = before != after
+      and cycles[end - 1].span.start - cycles[start].span.start < leeway.changeover
+      and cycles[start - 1].leads_to(cycles[start])
+      and cycles[end - 1].leads_to(cycles[end])
+      and cycles[start..end].all(cycle => could_be_changeover(junction, cycle, before, after))
+    if not is_changeover { continue }
+
+    for i in start..end {
+      running[i] = if schedule.period_at(junction, cycles[i].span.start).plan == before {
+        after
+      } else {
+        before
+      }
+    }
+  }
+}
