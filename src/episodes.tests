@@ -1,0 +1,56 @@
+import ./controller { Controller }
+import ./fixtures { hour, junction, leeway, main_road, midday, night, peak }
+import ./local_time { day }
+
+fn episodes_of(controller: Controller) -> List<Episode> {
+  gather(controller.junction, verdicts.judge(controller.junction, controller.cycles(), leeway), 2)
+}
+
+// Runs a cycle that fits no plan for each "x", an approved one for each ".", and a gap for each "
+// ".
+fn members_in(pattern: Str) -> List<List<Size>> {
+  var controller = Controller(junction(), hour)
+  for mark in pattern.bytes {
+    match mark {
+      'x' => controller.serve(main_road, 200)
+      '.' => controller.serve(main_road, 20)
+      else => {
+        controller.show(:lit(main_road, :green), 5)
+        controller.show(:unknown, 60)
+      }
+    }
+  }
+
+  episodes_of(controller).map(episode => episode.members)
+}
+
+test "an episode outlasts a few approved cycles, which aren't counted in it, but not a gap" {
+  expect members_in("...").is_empty()
+  expect members_in(".xx..x.") == [[1, 2, 5]]
+  expect members_in(".xx...x") == [[1, 2], [6]]
+  expect members_in("xx x") == [[0, 1], [2]]
+}
+
+test "a slow drift is one episode across plans, nights and manual control" {
+  var controller = Controller(junction(), 7 * hour)
+  controller.drift = 1
+  for today in [0, day] {
+    controller.run(peak, until: today + 11 * hour)
+    controller.run(midday, until: today + 13 * hour)
+    controller.run_by_hand(until: today + 14 * hour)
+    controller.run(midday, until: today + 22 * hour)
+    controller.run(night, until: today + day + 7 * hour)
+  }
+
+  expect episodes_of(controller).map(episode => episode.kind)
+    == [:off_beat, :unexplained, :unexplained]
+}
+
+test "two plans with different errors in their offsets are two episodes" {
+  var controller = Controller(junction(), 10 * hour)
+  controller.clock_error = 10_000
+  controller.run(peak, until: 11 * hour)
+  controller.clock_error = 30_000
+  controller.run(midday, until: 12 * hour)
+  expect episodes_of(controller).count(episode => episode.kind is :off_beat) == 2
+}
