@@ -1,0 +1,110 @@
+// Names the likely cause of each episode of departing cycles.
+import ./drift { Trend }
+import ./episodes { Episode }
+import ./limits { Breach }
+import ./sheet { Junction, Leeway, PlanId }
+import ./spans { Span }
+import ./verdicts { Judged }
+
+pub type Cause =
+  | wrong_plan(running: PlanId)
+  | clock_drift(Trend)
+  | clock_offset(lateness: Int)
+  | manual_control
+  | unapproved_timing  // The controller is regular, but its timings aren't on the sheet.
+  | outside_limits     // There's too little to suggest a cause.
+
+// `members` has the positions of the departing cycles, and `span` runs from the first to the last.
+// `worst` is the gravest breach of the limits of the plans that were due.
+pub data Finding { cause: Cause, span: Span, members: List<Size>, worst: Breach? }
+
+// It takes this many cycles to show a pattern, or the lack of one.
+const pattern_cycles = 3
+
+// A constable misses the limits by at least this many seconds, which a slip of a setting seldom
+// does.
+const manual_excess = 20
+
+// A green that's held this many seconds past its limit looks manual even if it only happens once.
+const hold_excess = 60
+
+pub fn find(junction: Junction, cycles: [Judged], leeway: Leeway) -> List<Finding> {
+  claim every i: Int {
+    result.sum(finding => finding.members.count(member => member == i))
+      == if cycles.get(i) is some(judged) and judged.departs() { 1 } else { 0 }
+  }
+
+  episodes.gather(junction, cycles, leeway.tolerance)
+    .map(episode => explain(junction, cycles, episode, leeway))
+}
+
+fn explain(junction: Junction, cycles: [Judged], episode: Episode, leeway: Leeway) -> Finding {
+  claim result.members == episode.members
+
+  members = episode.members.map(i => cycles[i])
+  span = Span { start: members[0].cycle.span.start, end: members[members.size - 1].cycle.span.end }
+  breaches = members.map(
+    judged => limits.breaches(junction.plans[judged.due], judged.cycle.greens, leeway.tolerance)
+  )
+  cause: Cause = match episode.kind {
+    :wrong_plan(running) => :wrong_plan(running)
+    :off_beat => clock_cause(episode, leeway.tolerance)
+    :unexplained => unplanned_cause(members, breaches, leeway.tolerance)
+  }
+
+  worst = breaches.flat_map(of_cycle => of_cycle).max_by(gravity)
+  Finding { cause, span, members: episode.members, worst }
+}
+
+fn clock_cause(episode: Episode, tolerance: Int) -> Cause {
+  if episode.readings.size < pattern_cycles { return :outside_limits }
+  trend = Trend.of(episode.readings)
+  if trend.is_drifting(tolerance) {
+    :clock_drift(trend)
+  } else {
+    :clock_offset(trend.last.lateness)
+  }
+}
+
+// `breaches` has a list for each of the cycles.
+fn unplanned_cause(cycles: [Judged], breaches: [List<Breach>], tolerance: Int) -> Cause {
+  all_breaches = breaches.flat_map(of_cycle => of_cycle)
+  if cycles.size < pattern_cycles {
+    return if all_breaches.any(is_hold) { :manual_control } else { :outside_limits }
+  }
+
+  if is_regular(cycles, breaches, tolerance) { return :unapproved_timing }
+  is_grave = all_breaches.any(breach => gravity(breach) >= manual_excess)
+  if is_grave { :manual_control } else { :outside_limits }
+}
+
+// A machine repeats itself, in its beat or in how it breaks the limits. A person doesn't.
+fn is_regular(cycles: [Judged], breaches: [List<Breach>], tolerance: Int) -> Bool {
+  lengths = cycles.map(judged => judged.cycle.span.seconds())
+  ends = cycles.map(judged => judged.cycle.greens[0].span.end)
+  end_to_end = List.filled_by(ends.size - 1, i => ends[i + 1] - ends[i])
+  usual = breaches[breaches.size / 2]
+
+  alike = [
+    count_near_median(lengths, limits.beat_slack(tolerance)),
+    count_near_median(end_to_end, limits.beat_slack(tolerance)),
+    if usual.is_empty() { 0 } else { breaches.count(of_cycle => of_cycle == usual) },
+  ]
+  alike.any(count => count >= pattern_cycles and 3 * count >= 2 * cycles.size)
+}
+
+fn count_near_median(values: [Int], slack: Int) -> Int {
+  median = values.sorted()[values.size / 2]
+  values.count(value => (value - median).abs() <= slack)
+}
+
+fn is_hold(breach: Breach) -> Bool { breach is :too_long(..) and gravity(breach) >= hold_excess }
+
+// How many seconds a breach is outside the limits. Leaving the order of the stages looks manual.
+fn gravity(breach: Breach) -> Int {
+  match breach {
+    :too_long(_, seconds, max) => seconds - max
+    :too_short(_, seconds, min) => min - seconds
+    :out_of_turn(_) | :skipped(_) => manual_excess
+  }
+}

@@ -1,0 +1,91 @@
+import ./controller { Controller }
+import ./fixtures { hour, junction, leeway, main_road, midday, monday, night, peak, side_road }
+import ./sheet { Coordination }
+
+// Compares the controller's log with the approved sheet, whatever it has been set to.
+fn findings_of(controller: Controller) -> List<Finding> {
+  find(junction(), verdicts.judge(junction(), controller.cycles(), leeway), leeway)
+}
+
+fn causes(controller: Controller) -> List<Cause> {
+  findings_of(controller).map(finding => finding.cause)
+}
+
+test "a stretch under a constable is one finding, which begins when it did" (seed: u8) {
+  var controller = Controller(junction(), 7 * hour, seed)
+  controller.run(peak, until: 8 * hour)
+  taken_over = controller.now
+  controller.run_by_hand(until: 8 * hour + 1800)
+  handed_back = controller.now
+  controller.run(peak, until: 10 * hour)
+
+  [finding] = findings_of(controller) else panic("expected one finding")
+  expect finding.cause == :manual_control and finding.span.start == taken_over
+  expect handed_back <= finding.span.end <= handed_back + 240  // Getting into step takes a cycle.
+}
+
+test "one long green is only manual if it's held for a minute" {
+  green = each(89, 90)
+  var controller = Controller(junction(), hour)
+  controller.serve(main_road, green)
+  expect findings_of(controller) == [
+    Finding {
+      cause: if green == 90 { :manual_control } else { :outside_limits },
+      span: Span { start: monday + hour, end: monday + hour + green + 5 },
+      members: [0],
+      worst: :too_long(main_road, green, 30),
+    },
+  ]
+}
+
+test "a controller that's set to other timings isn't taken for a constable" (seed: u8) {
+  var reset = junction()
+  reset.plans[peak].coordination = Coordination { cycle: 180, offset: 0, anchor: :end }
+  reset.plans[peak].greens[0].min = 110
+  reset.plans[peak].greens[0].max = 150
+
+  var controller = Controller(reset, 8 * hour, seed)
+  controller.run(peak, until: 9 * hour)
+  expect causes(controller) == [:unapproved_timing]
+}
+
+test "a clock that's steadily wrong is told from one that drifts" (seed: u8) {
+  var steady = Controller(junction(), 7 * hour, seed)
+  steady.clock_error = -25_000
+  steady.run(peak, until: 10 * hour)
+  expect causes(steady) == [:clock_offset(-25)]
+
+  var drifting = Controller(junction(), 7 * hour, seed)
+  drifting.drift = 5  // 18 s an hour
+  drifting.run(peak, until: 11 * hour)
+  [:clock_drift(trend)] = causes(drifting) else panic("expected a drift")
+  expect 17 <= trend.loss_in(hour) <= 18 and trend.last.lateness > 60
+}
+
+test "a plan that isn't due is named" (seed: u8) {
+  var controller = Controller(junction(), 12 * hour, seed)
+  controller.run(midday, until: 13 * hour)
+  controller.run(peak, until: 14 * hour)
+  controller.run(midday, until: 15 * hour)
+  expect causes(controller) == [:wrong_plan(peak)]
+}
+
+test "a constable whose cycles sometimes happen to be alike is still a constable" {
+  var controller = Controller(junction(), 7 * hour, 36)
+  controller.run(peak, until: 8 * hour)
+  controller.run_by_hand(until: 8 * hour + 1800)
+  expect causes(controller) == [:manual_control]
+}
+
+test "a stage that a free controller never serves is an unapproved timing" (seed: u8) {
+  var strict = junction()
+  strict.plans[night].greens[1].may_skip = false
+  var faulty = junction()
+  _ = faulty.plans[night].greens.remove(1)
+
+  var controller = Controller(faulty, hour, seed)
+  controller.run(night, until: 2 * hour)
+  found = find(strict, verdicts.judge(strict, controller.cycles(), leeway), leeway)
+  expect found.map(finding => (finding.cause, finding.worst))
+    == [(:unapproved_timing, :skipped(side_road))]
+}
