@@ -1,11 +1,17 @@
 // Everything that's learned by comparing the logs with the sheet.
 import ./cycles { Gap }
+import ./findings { Finding }
 import ./history { History }
 import ./safety { Interval }
 import ./sheet { Junction, Sheet }
 import ./verdicts { Judged }
 
-pub data JunctionAudit { cycles: List<Judged>, gaps: List<Gap>, short_intervals: List<Interval> }
+pub data JunctionAudit {
+  cycles: List<Judged>,
+  gaps: List<Gap>,
+  findings: List<Finding>,
+  short_intervals: List<Interval>,
+}
 
 // `junctions` is in the sheet's order.
 pub data Audit { junctions: List<JunctionAudit> }
@@ -20,8 +26,10 @@ pub fn run(sheet: Sheet, histories: [History]) -> Audit {
 
 fn audit_junction(sheet: Sheet, junction: Junction, history: History) -> JunctionAudit {
   segments = cycles.divide(history, sheet.max_silence)
+  judged = verdicts.judge(junction, cycles.only_cycles(segments), sheet.leeway)
   JunctionAudit {
-    cycles: verdicts.judge(junction, cycles.only_cycles(segments), sheet.leeway),
+    findings: findings.find(junction, judged, sheet.leeway),
+    cycles: judged,
     gaps: cycles.only_gaps(segments),
     short_intervals: safety.short_intervals(junction, history.changes),
   }
@@ -29,7 +37,6 @@ fn audit_junction(sheet: Sheet, junction: Junction, history: History) -> Junctio
 
 pub fn Audit.has_faults(self) -> Bool {
   @junctions.any(
-    junction => not junction.short_intervals.is_empty()
-      or junction.cycles.any(judged => judged.departs())
+    junction => not junction.short_intervals.is_empty() or not junction.findings.is_empty()
   )
 }

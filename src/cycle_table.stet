@@ -6,6 +6,7 @@ import ./local_time
 import ./sheet { Junction, Sheet }
 import ./spans { Span }
 import ./verdicts { Judged, Verdict }
+import ./wording
 
 const header: List<Text> = [
   "junction", "start", "seconds", "kind", "verdict", "due", "running", "greens",
@@ -49,14 +50,10 @@ fn describe_verdict(verdict: Verdict) -> Text {
   match verdict {
     :as_approved => "as approved"
     :changing_plan => "changing plan"
-    :off_beat(lateness) => describe_lateness(lateness)
+    :off_beat(lateness) => wording.lateness(lateness)
     :wrong_plan(_) => "wrong plan"
     :unexplained => "fits no plan"
   }
-}
-
-pub fn describe_lateness(seconds: Int) -> Text {
-  if seconds < 0 { "{-seconds} s early" } else { "{seconds} s late" }
 }
 
 fn describe_greens(junction: Junction, cycle: Cycle) -> Text {

@@ -1,9 +1,10 @@
 // Words an audit for an engineer to read.
 import unicode
 import ./audit { Audit, JunctionAudit }
+import ./findings { Finding }
 import ./local_time
-import ./safety { Interval }
 import ./sheet { Junction, Sheet }
+import ./wording { duration }
 
 const times_per_line = 4
 
@@ -39,16 +40,23 @@ fn summary(sheet: Sheet, audit: Audit) -> Text {
 
 fn junction_section(junction: Junction, found: JunctionAudit) -> Text {
   lines = short_interval_lines(junction, found)
+    + found.findings.flat_map(finding => finding_lines(junction, found, finding))
   if lines.is_empty() { return "" }
   "\n{junction.name}\n" + lines.map(line => "  {line}\n").join("")
 }
 
 // A badly set controller is short in every cycle, so like intervals share a heading.
 fn short_interval_lines(junction: Junction, found: JunctionAudit) -> List<Text> {
+  manual =
+    found.findings.filter(finding => finding.cause is :manual_control).map(finding => finding.span)
+  groups = found.short_intervals.group_by(short => {
+    is_manual = manual.any(span => span.has(short.at))
+    wording.short_interval(junction, short)
+      + if is_manual { ", under what looks like manual control" } else { "" }
+  })
+
   var lines = List<Text>()
-  for heading, intervals in found.short_intervals.group_by(
-    short => describe_short(junction, short)
-  ) {
+  for heading, intervals in groups {
     lines.push("TOO SHORT: {heading}")
     for row in intervals.chunks(times_per_line) {
       lines.push("  " + row.map(short => local_time.format(short.at)).join(", "))
@@ -58,17 +66,10 @@ fn short_interval_lines(junction: Junction, found: JunctionAudit) -> List<Text> 
   lines
 }
 
-fn describe_short(junction: Junction, short: Interval) -> Text {
-  stage = junction.stages[short.stage]
-  part = if stage.is_for_pedestrians { short.part.for_pedestrians } else { short.part.for_traffic }
-  length = if short.seconds == 0 { "was left out" } else { "lasted {short.seconds} s" }
-  "stage {stage.name} {part} {length} (minimum {stage.minimum(short.part)} s)"
+fn finding_lines(junction: Junction, found: JunctionAudit, finding: Finding) -> List<Text> {
+  count = finding.members.size.with_noun("cycle", "cycles")
+  [
+    "{wording.title(finding)}: {wording.times(finding.span)}, {count}",
+    "  {wording.explanation(junction, found, finding)}",
+  ]
 }
-
-fn duration(seconds: Int) -> Text {
-  parts = [(seconds / 3600, "h"), (seconds / 60 % 60, "min"), (seconds % 60, "s")]
-  words = parts.filter(((count, _)) => count > 0).map(((count, unit)) => "{count} {unit}")
-  if words.is_empty() { "0 s" } else { words.join(" ") }
-}
-
-expect [0, 59, 60, 90_061].map(duration) == ["0 s", "59 s", "1 min", "25 h 1 min 1 s"]

@@ -1,0 +1,58 @@
+import ./controller { Controller }
+import ./fixtures { corridor, crossing, hour, junction, main_road, midday, peak, side_road }
+import ./history { History }
+
+// The report on a corridor where only the first junction has a log.
+fn report_on(controller: Controller) -> Text {
+  render(corridor(), audit.run(corridor(), [controller.history(), History.new()]))
+}
+
+fn without_traffic(start: Int) -> Controller {
+  var controller = Controller(junction(), start)
+  controller.has_traffic = false
+  controller
+}
+
+test "short intervals are reported during manual control" {
+  var controller = without_traffic(8 * hour)
+  controller.show(:lit(main_road, :green), 300)
+  controller.serve(side_road, 30)
+  controller.serve(crossing, 4)
+  controller.run(peak, until: 9 * hour)
+
+  expect report_on(controller).contains("""
+    Hebbal
+      TOO SHORT: stage A amber was left out (minimum 3 s), under what looks like manual control
+        2027-01-04 08:05:00
+      TOO SHORT: stage A all-red was left out (minimum 2 s), under what looks like manual control
+        2027-01-04 08:05:00
+      TOO SHORT: stage P walk lasted 4 s (minimum 7 s), under what looks like manual control
+        2027-01-04 08:05:35
+      LOOKS MANUAL: 2027-01-04 08:00:00 to 08:09:00, 2 cycles
+        At worst, stage A had 300 s of green (at most 90 s approved).
+    """)
+}
+
+test "a short interval is reported in a gap, and in a cycle that's otherwise approved" {
+  var controller = without_traffic(hour)
+  controller.serve(crossing, 6)
+  controller.serve(main_road, 20)
+  controller.serve(crossing, 6)
+
+  expect report_on(controller).contains("""
+      TOO SHORT: stage P walk lasted 6 s (minimum 7 s)
+        2027-01-04 01:00:00, 2027-01-04 01:00:41
+    """)
+}
+
+test "a junction with no log isn't passed as sound" {
+  expect report_on(without_traffic(0)).contains("Nagawara  no log")
+}
+
+test "a drift is reported with its size and its rate" {
+  var controller = without_traffic(11 * hour)
+  controller.drift = 5
+  controller.run(midday, until: 13 * hour)
+  expect report_on(controller)
+    .contains("Went from 4 s late to 34 s late, losing about 18 s an hour.")
+}

@@ -1,0 +1,90 @@
+// Puts findings into words.
+import ./audit { JunctionAudit }
+import ./drift { Trend }
+import ./findings { Finding }
+import ./limits { Breach }
+import ./local_time { day }
+import ./safety { Interval }
+import ./sheet { Junction }
+import ./spans { Span }
+
+pub fn title(finding: Finding) -> Str {
+  match finding.cause {
+    :wrong_plan(_) => "WRONG PLAN"
+    :clock_drift(_) => "CLOCK DRIFT"
+    :clock_offset(_) => "CLOCK OFFSET"
+    :manual_control => "LOOKS MANUAL"
+    :unapproved_timing => "UNAPPROVED TIMING"
+    :outside_limits => "OUTSIDE LIMITS"
+  }
+}
+
+pub fn explanation(junction: Junction, found: JunctionAudit, finding: Finding) -> Text {
+  due = Set.of(finding.members.map(i => junction.plans[found.cycles[i].due].name))
+    .keys()
+    .join(" and ")
+  match finding.cause {
+    :wrong_plan(running) => "Ran {junction.plans[running].name} in place of {due}."
+    :clock_drift(trend) => {
+      "Went from {lateness(trend.first.lateness)} to {lateness(trend.last.lateness)}, {rate(trend)}."
+    }
+    :clock_offset(seconds) => "Ran {due} a steady {lateness(seconds)}."
+    :manual_control | :unapproved_timing | :outside_limits => match finding.worst {
+      some(worst) => "At worst, {breach(junction, worst)}."
+      none => "The greens were within the limits of {due}, but out of step with its cycle."
+    }
+  }
+}
+
+fn rate(trend: Trend) -> Text {
+  direction = if trend.change() > 0 { "losing" } else { "gaining" }
+  per_day = trend.loss_in(day).abs()
+  if per_day < 100 {
+    "{direction} about {per_day} s a day"
+  } else {
+    "{direction} about {(per_day + 12) / 24} s an hour"
+  }
+}
+
+fn breach(junction: Junction, worst: Breach) -> Text {
+  stages = junction.stages
+  match worst {
+    :out_of_turn(stage) => "stage {stages[stage].name} ran out of turn"
+    :skipped(stage) => "stage {stages[stage].name} was skipped"
+    :too_short(stage, seconds, min) =>
+      "stage {stages[stage].name} had {seconds} s of green (at least {min} s approved)"
+    :too_long(stage, seconds, max) =>
+      "stage {stages[stage].name} had {seconds} s of green (at most {max} s approved)"
+  }
+}
+
+pub fn short_interval(junction: Junction, short: Interval) -> Text {
+  stage = junction.stages[short.stage]
+  part = if stage.is_for_pedestrians { short.part.for_pedestrians } else { short.part.for_traffic }
+  length = if short.seconds == 0 { "was left out" } else { "lasted {short.seconds} s" }
+  "stage {stage.name} {part} {length} (minimum {stage.minimum(short.part)} s)"
+}
+
+pub fn lateness(seconds: Int) -> Text {
+  if seconds < 0 { "{-seconds} s early" } else { "{seconds} s late" }
+}
+
+pub fn times(span: Span) -> Text {
+  is_one_day = local_time.date(span.start) == local_time.date(span.end)
+  end = if is_one_day {
+    local_time.format_time_of_day(span.end)
+  } else {
+    local_time.format(span.end)
+  }
+
+  "{local_time.format(span.start)} to {end}"
+}
+
+pub fn duration(seconds: Int) -> Text {
+  parts = [(seconds / 3600, "h"), (seconds / 60 % 60, "min"), (seconds % 60, "s")]
+  words = parts.filter(((count, _)) => count > 0).map(((count, unit)) => "{count} {unit}")
+  if words.is_empty() { "0 s" } else { words.join(" ") }
+}
+
+expect [0, 59, 60, 90_061].map(duration) == ["0 s", "59 s", "1 min", "25 h 1 min 1 s"]
+expect times(Span { start: day - 1, end: day }) == "1970-01-01 23:59:59 to 1970-01-02 00:00:00"
