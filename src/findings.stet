@@ -2,12 +2,16 @@
 import ./drift { Trend }
 import ./episodes { Episode }
 import ./limits { Breach }
+import ./schedule { PlanChange }
 import ./sheet { Junction, Leeway, PlanId }
 import ./spans { Span }
 import ./verdicts { Judged }
+import ./wrong_plans
 
 pub type Cause =
   | wrong_plan(running: PlanId)
+  | late_change(PlanChange)
+  | early_change(PlanChange)
   | clock_drift(Trend)
   | clock_offset(lateness: Int)
   | manual_control
@@ -15,8 +19,15 @@ pub type Cause =
   | outside_limits     // There's too little to suggest a cause.
 
 // `members` has the positions of the departing cycles, and `span` runs from the first to the last.
-// `worst` is the gravest breach of the limits of the plans that were due.
-pub data Finding { cause: Cause, span: Span, members: List<Size>, worst: Breach? }
+// `worst` is the gravest breach of the limits of the plans that were due. `timetable` is one
+// that wasn't due, but would account for a plan that ran out of turn.
+pub data Finding {
+  cause: Cause,
+  span: Span,
+  members: List<Size>,
+  worst: Breach?,
+  timetable: Size? = none,
+}
 
 // It takes this many cycles to show a pattern, or the lack of one.
 const pattern_cycles = 3
@@ -47,13 +58,31 @@ fn explain(junction: Junction, cycles: [Judged], episode: Episode, leeway: Leewa
     judged => limits.breaches(junction.plans[judged.due], judged.cycle.greens, leeway.tolerance)
   )
   cause: Cause = match episode.kind {
-    :wrong_plan(running) => :wrong_plan(running)
+    :wrong_plan(running) => wrong_plan_cause(junction, cycles, running, span)
     :off_beat => clock_cause(episode, leeway.tolerance)
     :unexplained => unplanned_cause(members, breaches, leeway.tolerance)
   }
 
   worst = breaches.flat_map(of_cycle => of_cycle).max_by(gravity)
-  Finding { cause, span, members: episode.members, worst }
+  timetable = if episode.kind is :wrong_plan(_) {
+    wrong_plans.matching_timetable(junction, cycles, span, leeway.changeover)
+  } else {
+    none
+  }
+
+  Finding { cause, span, members: episode.members, worst, timetable }
+}
+
+fn wrong_plan_cause(junction: Junction, cycles: [Judged], running: PlanId, span: Span) -> Cause {
+  if wrong_plans.late_change(junction, cycles, running, span) is some(change) {
+    return :late_change(change)
+  }
+
+  if wrong_plans.early_change(junction, cycles, running, span) is some(change) {
+    return :early_change(change)
+  }
+
+  :wrong_plan(running)
 }
 
 fn clock_cause(episode: Episode, tolerance: Int) -> Cause {

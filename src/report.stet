@@ -68,8 +68,14 @@ fn short_interval_lines(junction: Junction, found: JunctionAudit) -> List<Text> 
 
 fn finding_lines(junction: Junction, found: JunctionAudit, finding: Finding) -> List<Text> {
   count = finding.members.size.with_noun("cycle", "cycles")
-  [
+  var lines: List<Text> = [
     "{wording.title(finding)}: {wording.times(finding.span)}, {count}",
     "  {wording.explanation(junction, found, finding)}",
   ]
+
+  if finding.timetable is some(index) {
+    lines.push("  That day's plans match the {junction.timetables[index].name} timetable.")
+  }
+
+  lines
 }

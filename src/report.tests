@@ -1,5 +1,5 @@
 import ./controller { Controller }
-import ./fixtures { corridor, crossing, hour, junction, main_road, midday, peak, side_road }
+import ./fixtures { corridor, crossing, hour, junction, main_road, midday, night, peak, side_road }
 import ./history { History }
 
 // The report on a corridor where only the first junction has a log.
@@ -55,4 +55,15 @@ test "a drift is reported with its size and its rate" {
   controller.run(midday, until: 13 * hour)
   expect report_on(controller)
     .contains("Went from 4 s late to 34 s late, losing about 18 s an hour.")
+}
+
+test "a late change is reported with its delay, and a wrong day with its timetable" {
+  var controller = without_traffic(6 * hour)
+  controller.run(night, until: 7 * hour + 1200)
+  expect report_on(controller)
+    .contains("Ran night in place of peak.\n    That day's plans match the holiday timetable.")
+
+  controller.run(peak, until: 8 * hour)
+  expect report_on(controller)
+    .contains("The change from night to peak, due at 07:00:00, came 20 min 45 s late.")
 }

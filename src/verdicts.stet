@@ -18,6 +18,12 @@ pub data Judged { cycle: Cycle, due: PlanId, running: PlanId?, verdict: Verdict 
 
 pub fn Judged.departs(self) -> Bool { @verdict is not :as_approved | :changing_plan }
 
+// The cycles that overlap the span.
+pub fn during(cycles: [Judged], span: Span) -> [Judged] {
+  rest = cycles[cycles.partition_point(judged => judged.cycle.span.end <= span.start)..]
+  rest[..rest.partition_point(judged => judged.cycle.span.start < span.end)]
+}
+
 pub fn judge(junction: Junction, cycles: [Cycle], leeway: Leeway) -> List<Judged> {
   claim result.size == cycles.size
   claim every i, judged in result {

@@ -5,12 +5,15 @@ import ./findings { Finding }
 import ./limits { Breach }
 import ./local_time { day }
 import ./safety { Interval }
+import ./schedule { PlanChange }
 import ./sheet { Junction }
 import ./spans { Span }
 
 pub fn title(finding: Finding) -> Str {
   match finding.cause {
     :wrong_plan(_) => "WRONG PLAN"
+    :late_change(_) => "LATE PLAN CHANGE"
+    :early_change(_) => "EARLY PLAN CHANGE"
     :clock_drift(_) => "CLOCK DRIFT"
     :clock_offset(_) => "CLOCK OFFSET"
     :manual_control => "LOOKS MANUAL"
@@ -25,6 +28,10 @@ pub fn explanation(junction: Junction, found: JunctionAudit, finding: Finding) -
     .join(" and ")
   match finding.cause {
     :wrong_plan(running) => "Ran {junction.plans[running].name} in place of {due}."
+    :late_change(change) =>
+      "{plan_change(junction, change)} came {duration(finding.span.end - change.at)} late."
+    :early_change(change) =>
+      "{plan_change(junction, change)} came {duration(change.at - finding.span.start)} early."
     :clock_drift(trend) => {
       "Went from {lateness(trend.first.lateness)} to {lateness(trend.last.lateness)}, {rate(trend)}."
     }
@@ -34,6 +41,11 @@ pub fn explanation(junction: Junction, found: JunctionAudit, finding: Finding) -
       none => "The greens were within the limits of {due}, but out of step with its cycle."
     }
   }
+}
+
+fn plan_change(junction: Junction, change: PlanChange) -> Text {
+  plans = "from {junction.plans[change.before].name} to {junction.plans[change.after].name}"
+  "The change {plans}, due at {local_time.format_time_of_day(change.at)},"
 }
 
 fn rate(trend: Trend) -> Text {

@@ -1,0 +1,90 @@
+// Looks for the reason that a controller ran a plan that wasn't due.
+import ./local_time { day, since_midnight }
+import ./schedule { PlanChange }
+import ./sheet { Junction, PlanId, Timetable }
+import ./spans { Span }
+import ./verdicts { Judged }
+
+// In each of these, the controller ran the plan `running` out of turn during `span`.
+
+// Returns the scheduled change that the controller only made at the end of the span.
+pub fn late_change(
+  junction: Junction,
+  cycles: [Judged],
+  running: PlanId,
+  span: Span,
+) -> PlanChange? {
+  change =
+    try schedule.changes_within(junction, Span { start: span.start - day, end: span.end }).last()
+  next = try verdicts.during(cycles, Span { start: span.end, end: span.end + day })
+    .first_where(judged => is_on_another_plan(judged, running))
+  is_late = change.before == running
+    and next.running == change.after
+    and ran_throughout(cycles, running, Span { start: change.at, end: span.end })
+    and ran_throughout(cycles, change.after, Span { start: span.end, end: next.cycle.span.end })
+  if is_late { change } else { none }
+}
+
+// Returns the scheduled change that the controller had already made at the start of the span.
+pub fn early_change(
+  junction: Junction,
+  cycles: [Judged],
+  running: PlanId,
+  span: Span,
+) -> PlanChange? {
+  change =
+    try schedule.changes_within(junction, Span { start: span.start, end: span.end + day }).first()
+  previous = try verdicts.during(cycles, Span { start: span.start - day, end: span.start })
+    .last_where(judged => is_on_another_plan(judged, running))
+  is_early = change.after == running
+    and previous.running == change.before
+    and ran_throughout(cycles, change.before, Span {
+      start: previous.cycle.span.start,
+      end: span.start,
+    })
+    and ran_throughout(cycles, running, Span { start: span.start, end: change.at })
+  if is_early { change } else { none }
+}
+
+// The verdict won't do here, since a cycle between two wrong plans may be approved by chance.
+fn is_on_another_plan(judged: Judged, plan: PlanId) -> Bool {
+  judged.running is some(recognized) and recognized != plan
+}
+
+fn ran_throughout(cycles: [Judged], plan: PlanId, span: Span) -> Bool {
+  var covered_to = span.start
+  for judged in verdicts.during(cycles, span) {
+    is_on_plan = judged.running == plan
+      or judged.verdict is :changing_plan
+      or (judged.verdict is :as_approved and judged.due == plan)
+    if not is_on_plan or judged.cycle.span.start > covered_to { return false }
+    covered_to = judged.cycle.span.end
+  }
+
+  covered_to >= span.end
+}
+
+// Returns the position of a timetable that accounts for every plan that was recognized on the day
+// that the span began, as when a controller takes a Monday for a Sunday.
+pub fn matching_timetable(
+  junction: Junction,
+  cycles: [Judged],
+  span: Span,
+  changeover: Int,
+) -> Size? {
+  midnight = span.start - since_midnight(span.start)
+  that_day = verdicts.during(cycles, Span { start: midnight, end: midnight + day })
+  due = schedule.timetable_on(junction, span.start)
+  junction.timetables.find_where(timetable => {
+    timetable.name != due.name
+      and that_day.all(judged => accounts_for(timetable, judged, changeover))
+  })
+}
+
+fn accounts_for(timetable: Timetable, judged: Judged, changeover: Int) -> Bool {
+  running = judged.running else return true
+  span = judged.cycle.span
+  [span.start - changeover, span.start, span.end].any(
+    at => schedule.period_in(timetable, at).plan == running
+  )
+}
