@@ -7,3 +7,85 @@ pub data Span { start: Time, end: Time }
 pub fn Span.seconds(self) -> Int { @end - @start }
 
 pub fn Span.has(self, second: Time) -> Bool { @start <= second < @end }
+
+pub fn Span.shifted(self, seconds: Int) -> Span {
+  Span { start: @start + seconds, end: @end + seconds }
+}
+
+// The result has no seconds if the two are apart.
+pub fn Span.within(self, other: Span) -> Span {
+  Span { start: max(@start, other.start), end: min(@end, other.end) }
+}
+
+// A set of seconds, kept as spans that are in order, and neither empty nor touching.
+pub type SpanSet { pub readonly spans: List<Span> = [] }
+  claim every i, span in @spans {
+    span.start < span.end and every j in 0..i { @spans[j].end < span.start }
+  }
+
+pub spec fn SpanSet.has(self, second: Int) -> Bool {
+  any span in @spans { span.start <= second < span.end }
+}
+
+pub fn SpanSet.new() -> SpanSet { SpanSet {} }
+
+pub fn SpanSet.of(spans: [Span]) -> SpanSet {
+  claim every second: Int {
+    result.has(second) == any span in spans { span.start <= second < span.end }
+  }
+
+  var set = SpanSet.new()
+  for i, span in spans {
+    invariant every second: Int {
+      set.has(second) == any done in spans[..i] { done.start <= second < done.end }
+    }
+
+    set.add(span)
+  }
+
+  set
+}
+
+// Spans have to be added in order.
+pub fn SpanSet.add(edit self, span: Span) {
+  require span.start >= span.end or (@spans.last()?.end else span.start) <= span.start
+
+  claim every second: Int {
+    @has(second) == ((old self).has(second) or span.start <= second < span.end)
+  }
+
+  if span.start >= span.end { return }
+  if @spans.last()?.end == span.start {
+    @spans[@spans.size - 1].end = span.end
+  } else {
+    @spans.push(span)
+  }
+}
+
+pub fn SpanSet.seconds(self) -> Int { @spans.sum(span => span.seconds()) }
+
+// Keeps each second for which `other` has the second that's `delay` later.
+pub fn SpanSet.meeting(self, other: SpanSet, delay: Int) -> SpanSet {
+  claim every second: Int {
+    result.has(second) == (@has(second) and other.has(second + delay))
+  }
+
+  var both = SpanSet.new(), i = 0, j = 0
+  while i < @spans.size and j < other.spans.size {
+    invariant 0 <= i <= @spans.size and 0 <= j <= other.spans.size
+    invariant every second: Int {
+      is_ahead = i < @spans.size
+        and j < other.spans.size
+        and second >= @spans[i].start
+        and second + delay >= other.spans[j].start
+      both.has(second) == (@has(second) and other.has(second + delay) and not is_ahead)
+    }
+
+    mine = @spans[i]
+    theirs = other.spans[j].shifted(-delay)
+    both.add(mine.within(theirs))
+    if mine.end <= theirs.end { i += 1 } else { j += 1 }
+  }
+
+  both
+}
