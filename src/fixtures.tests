@@ -75,9 +75,12 @@ fn timetables() -> List<Timetable> {
   ]
 }
 
-pub fn junction(name: Str = "Hebbal", offset: u8 = 0) -> Junction {
+pub fn junction(name: Str = "Hebbal", offset: u8 = 0, position_m: Int = 0) -> Junction {
   Junction {
     name,
+    position_m,
+    outbound: main_road,
+    inbound: main_road,
     stages: [
       Stage { name: "A", amber: 3, all_red: 2 },
       Stage { name: "B", amber: 3, all_red: 2 },
@@ -88,11 +91,13 @@ pub fn junction(name: Str = "Hebbal", offset: u8 = 0) -> Junction {
   }
 }
 
+// The junctions are 30 seconds apart, and their offsets give outbound traffic the whole main green.
 pub fn corridor() -> Sheet {
   Sheet {
     corridor: "Ring Road",
+    speed_kmh: 36,
     leeway,
     max_silence: 900,
-    junctions: [junction("Hebbal"), junction("Nagawara", 30)],
+    junctions: [junction("Hebbal"), junction("Nagawara", offset: 30, position_m: 300)],
   }
 }

@@ -2,8 +2,8 @@
 import server/scenarios { CommandResult, read_file, run_command, start_command, write_file }
 
 const sheet_text = """
-  \{"corridor": "Ring Road", "junctions": [\{
-    "name": "Hebbal",
+  \{"corridor": "Ring Road", "speed_kmh": 36, "junctions": [\{
+    "name": "Hebbal", "position_m": 0,
     "stages": [
       \{"name": "A", "amber": 3, "all_red": 2},
       \{"name": "P", "walk": 7, "flashing": 8, "all_red": 2}

@@ -63,6 +63,9 @@ pub data Timetable { name: Text, days: List<Weekday>, dates: List<time.Date>, sl
 
 pub data Junction {
   name: Text,
+  position_m: Int,
+  outbound: StageId,  // These two are the stages that let the corridor's traffic through.
+  inbound: StageId,
   stages: List<Stage>,
   plans: List<Plan>,
   timetables: List<Timetable>,
@@ -74,9 +77,18 @@ pub data Leeway {
   changeover: Seconds,  // for settling into a plan after it becomes due
 }
 
+pub type Speed = Int where it > 0
+
+// `junctions` is in order of position.
 pub data Sheet {
   corridor: Text,
+  speed_kmh: Speed,
   leeway: Leeway,
   max_silence: Seconds,  // A log that's silent for longer has a gap.
   junctions: List<Junction>,
+}
+
+// In seconds, to the nearest.
+pub fn Sheet.driving_time(self, meters: Int) -> Int {
+  (meters * 36).floor_div(5).floor_div(@speed_kmh).ceil_div(2)
 }

@@ -3,8 +3,8 @@ import json { Json }
 import time
 import ./local_time { Weekday }
 import ./sheet {
-  Allowance, Anchor, Coordination, CycleLength, Junction, Leeway, Plan, Seconds, Sheet, Slot, Stage,
-  Timetable, main_stage,
+  Allowance, Anchor, Coordination, CycleLength, Junction, Leeway, Plan, Seconds, Sheet, Slot, Speed,
+  Stage, Timetable, main_stage,
 }
 
 pub data InvalidSheet { reason: Text }
@@ -18,6 +18,7 @@ fn is_name(text: Str) -> Bool {
 
 data SheetEntry is Json {
   corridor: Name,
+  speed_kmh: Speed,
   tolerance: Seconds = 2,
   changeover: Seconds = 300,
   max_silence: Seconds = 900,
@@ -27,6 +28,9 @@ data SheetEntry is Json {
 
 data JunctionEntry is Json {
   name: Name,
+  position_m: u32,
+  outbound: Name?,
+  inbound: Name?,
   stages: List<StageEntry>,
   plans: List<PlanEntry>,
   timetables: List<TimetableEntry>?,
@@ -75,7 +79,31 @@ pub fn parse(source: [u8]) -> Sheet {
   }
 
   leeway = Leeway { tolerance: entry.tolerance, changeover: entry.changeover }
-  Sheet { corridor: entry.corridor, leeway, max_silence: entry.max_silence, junctions }
+  parsed = Sheet {
+    corridor: entry.corridor,
+    speed_kmh: entry.speed_kmh,
+    leeway,
+    max_silence: entry.max_silence,
+    junctions,
+  }
+
+  check_positions(parsed)
+  parsed
+}
+
+fn check_positions(parsed: Sheet) {
+  junctions = parsed.junctions
+  for i in 1..junctions.size {
+    if junctions[i].position_m <= junctions[i - 1].position_m {
+      fail InvalidSheet {
+        reason: "junction {junctions[i].name} must be further along than the one before",
+      }
+    }
+
+    if parsed.driving_time(junctions[i].position_m - junctions[0].position_m) >= local_time.day {
+      fail InvalidSheet { reason: "junction {junctions[i].name} is a day's drive away" }
+    }
+  }
 }
 
 fn to_junction(entry: JunctionEntry, shared_timetables: [TimetableEntry]) -> Junction {
@@ -86,7 +114,24 @@ fn to_junction(entry: JunctionEntry, shared_timetables: [TimetableEntry]) -> Jun
   plans = entry.plans.map(plan => within("plan {plan.name}", () => to_plan(stages, plan)))
 
   timetables = to_timetables(plans, entry.timetables else shared_timetables)
-  Junction { name: entry.name, stages, plans, timetables }
+  Junction {
+    name: entry.name,
+    position_m: entry.position_m,
+    outbound: within("outbound", () => through_stage(stages, entry.outbound)),
+    inbound: within("inbound", () => through_stage(stages, entry.inbound)),
+    stages,
+    plans,
+    timetables,
+  }
+}
+
+fn through_stage(stages: [Stage], name: Name?) -> Size {
+  find_stage(stages, name else return main_stage)
+}
+
+fn find_stage(stages: [Stage], name: Str) -> Size {
+  stages.find_where(stage => stage.name == name)
+    else fail InvalidSheet { reason: "the junction has no such stage" }
 }
 
 fn to_stage(entry: StageEntry) -> Stage {
@@ -143,8 +188,7 @@ fn to_plan(stages: [Stage], entry: PlanEntry) -> Plan {
 }
 
 fn to_allowance(stages: [Stage], entry: GreenEntry) -> Allowance {
-  stage = stages.find_where(known => known.name == entry.stage)
-    else fail InvalidSheet { reason: "the junction has no such stage" }
+  stage = find_stage(stages, entry.stage)
   shortest = entry.min else entry.seconds
   longest = entry.max else entry.seconds
   if not shortest <= entry.seconds <= longest {

@@ -1,6 +1,6 @@
 const valid = """
-  \{"corridor": "Ring Road", "junctions": [\{
-    "name": "Hebbal",
+  \{"corridor": "Ring Road", "speed_kmh": 36, "junctions": [\{
+    "name": "Hebbal", "position_m": 0,
     "stages": [
       \{"name": "A", "amber": 3, "all_red": 2},
       \{"name": "P", "walk": 7, "flashing": 8, "all_red": 1}
@@ -47,7 +47,7 @@ test "names are distinct and printable" {
   expect refusal("Hebbal", "ಹೆಬ್ಬಾಳ") == "accepted"
 }
 
-expect parse(`{"corridor": "Ring Road", "junctions": []}`) fails InvalidSheet {
+expect parse(`{"corridor": "Ring Road", "speed_kmh": 36, "junctions": []}`) fails InvalidSheet {
   reason: "needs at least one junction",
 }
 
@@ -82,7 +82,11 @@ test "a plan that contradicts itself or its stages is refused" {
     (`"min": 8`, `"min": 6`, "stage P: allows 6 s, but pedestrians need 7 s"),
     (`"stage": "P"`, `"stage": "Q"`, "stage Q: the junction has no such stage"),
     (`"stage": "P"`, `"stage": "A"`, "stage A is listed twice"),
-    (`: 36`, `: 36, "may_skip": true`, "must begin with stage A, and never skip it"),
+    (
+      `"A", "seconds"`,
+      `"A", "may_skip": true, "seconds"`,
+      "must begin with stage A, and never skip it",
+    ),
   ] {
     expect refusal(original, replacement) == "junction Hebbal: plan peak: {reason}"
   }
@@ -113,4 +117,26 @@ test "every moment has exactly one plan" {
   ] {
     expect refusal(original, replacement) == "junction Hebbal: {reason}"
   }
+}
+
+test "the corridor's traffic uses the main stage unless another is named" {
+  hebbal = parse(valid.replace(`"stages"`, `"inbound": "P", "stages"`)).junctions[0]
+  expect hebbal.outbound == 0 and hebbal.inbound == 1
+  expect refusal(`"stages"`, `"inbound": "Q", "stages"`)
+    == "junction Hebbal: inbound: the junction has no such stage"
+}
+
+test "junctions are in order along a road that can be driven" {
+  var pair = parse(valid)
+  pair.junctions.push(Junction { ..pair.junctions[0], name: "Nagawara" })
+  expect check_positions(pair) fails InvalidSheet {
+    reason: "junction Nagawara must be further along than the one before",
+  }
+
+  pair.junctions[1].position_m = 864_000
+  expect check_positions(pair) fails InvalidSheet {
+    reason: "junction Nagawara is a day's drive away",
+  }
+
+  expect [0, 4, 5, 14, 15].map(meters => pair.driving_time(meters)) == [0, 0, 1, 1, 2]
 }
