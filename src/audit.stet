@@ -5,23 +5,32 @@ import ./history { History }
 import ./safety { Interval }
 import ./sheet { Junction, Sheet }
 import ./verdicts { Judged }
+import ./window { Effect, Window }
 
 pub data JunctionAudit {
   cycles: List<Judged>,
   gaps: List<Gap>,
   findings: List<Finding>,
   short_intervals: List<Interval>,
+  effects: List<List<Effect>> = [],  // There's a list for each finding.
 }
 
 // `junctions` is in the sheet's order.
-pub data Audit { junctions: List<JunctionAudit> }
+pub data Audit { junctions: List<JunctionAudit>, windows: List<Window> }
 
 pub fn run(sheet: Sheet, histories: [History]) -> Audit {
   require histories.size == sheet.junctions.size
 
-  junctions =
+  var junctions =
     List.filled_by(histories.size, i => audit_junction(sheet, sheet.junctions[i], histories[i]))
-  Audit { junctions }
+
+  judged = junctions.map(junction => junction.cycles)
+  for index, edit junction in junctions {
+    junction.effects =
+      junction.findings.map(finding => window.effects(sheet, judged, index, finding))
+  }
+
+  Audit { junctions, windows: window.windows(sheet, judged) }
 }
 
 fn audit_junction(sheet: Sheet, junction: Junction, history: History) -> JunctionAudit {

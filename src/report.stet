@@ -1,17 +1,18 @@
 // Words an audit for an engineer to read.
 import unicode
 import ./audit { Audit, JunctionAudit }
-import ./findings { Finding }
 import ./local_time
 import ./sheet { Junction, Sheet }
+import ./window { Window }
 import ./wording { duration }
 
 const times_per_line = 4
 
 pub fn render(sheet: Sheet, audit: Audit) -> Text {
   var text = "{sheet.corridor}\n\n{summary(sheet, audit)}"
+  if sheet.junctions.size > 1 { text += "\n{window_table(sheet, audit.windows)}" }
   for index, junction in sheet.junctions {
-    text += junction_section(junction, audit.junctions[index])
+    text += junction_section(sheet, junction, audit.junctions[index])
   }
 
   text
@@ -38,9 +39,35 @@ fn summary(sheet: Sheet, audit: Audit) -> Text {
   unicode.format_table(rows, [:left, :right, :right, :right, :right, :right])
 }
 
-fn junction_section(junction: Junction, found: JunctionAudit) -> Text {
+fn window_table(sheet: Sheet, windows: [Window]) -> Text {
+  if windows.is_empty() {
+    return "The driving window wasn't measured. That takes a few cycles in which every junction\n"
+      + "is logged, and has a coordinated plan due.\n"
+  }
+
+  var rows: List<List<Text>> = [
+    ["Towards", "Plan", "Approved", "Without departures", "On street", "Lost"],
+  ]
+  for measured in windows {
+    totals = [
+      measured.planned,
+      measured.repaired,
+      measured.actual,
+      measured.repaired - measured.actual,
+    ]
+    rows.push(
+      [copy wording.destination(sheet, measured.direction), measured.plans]
+        + totals.map(seconds => wording.per_cycle(seconds, measured.cycles))
+    )
+  }
+
+  "Window for driving through every green at {sheet.speed_kmh} km/h, in average seconds a cycle\n"
+    + unicode.format_table(rows, [:left, :left, :right, :right, :right, :right])
+}
+
+fn junction_section(sheet: Sheet, junction: Junction, found: JunctionAudit) -> Text {
   lines = short_interval_lines(junction, found)
-    + found.findings.flat_map(finding => finding_lines(junction, found, finding))
+    + List.filled_by(found.findings.size, i => finding_lines(sheet, junction, found, i)).join([])
   if lines.is_empty() { return "" }
   "\n{junction.name}\n" + lines.map(line => "  {line}\n").join("")
 }
@@ -66,16 +93,22 @@ fn short_interval_lines(junction: Junction, found: JunctionAudit) -> List<Text> 
   lines
 }
 
-fn finding_lines(junction: Junction, found: JunctionAudit, finding: Finding) -> List<Text> {
+fn finding_lines(
+  sheet: Sheet,
+  junction: Junction,
+  found: JunctionAudit,
+  index: Size,
+) -> List<Text> {
+  finding = found.findings[index]
   count = finding.members.size.with_noun("cycle", "cycles")
   var lines: List<Text> = [
     "{wording.title(finding)}: {wording.times(finding.span)}, {count}",
     "  {wording.explanation(junction, found, finding)}",
   ]
 
-  if finding.timetable is some(index) {
-    lines.push("  That day's plans match the {junction.timetables[index].name} timetable.")
+  if finding.timetable is some(timetable) {
+    lines.push("  That day's plans match the {junction.timetables[timetable].name} timetable.")
   }
 
-  lines
+  lines + found.effects[index].map(effect => "  {wording.effect(sheet, effect)}")
 }

@@ -67,3 +67,24 @@ test "a late change is reported with its delay, and a wrong day with its timetab
   expect report_on(controller)
     .contains("The change from night to peak, due at 07:00:00, came 20 min 45 s late.")
 }
+
+test "the window is reported for the corridor, and for each departure" {
+  // Both start in step, but the logs only share 59 and 7/8 cycles.
+  var first = without_traffic(8 * hour + 60)
+  var second = Controller(corridor().junctions[1], 8 * hour + 105)
+  second.has_traffic = false
+  second.clock_error = 15_000
+  first.run(peak, until: 10 * hour)
+  second.run(peak, until: 10 * hour)
+
+  text = render(corridor(), audit.run(corridor(), [first.history(), second.history()]))
+  expect text.contains("""
+    Towards   Plan  Approved  Without departures  On street   Lost
+    Nagawara  peak      59.9                59.9       45.1   14.8
+    """)
+  expect text.contains("""
+        Ran peak a steady 15 s late.
+        Window towards Nagawara: 45.0 s a cycle in place of 60.0 s (25% less).
+    """)
+  expect report_on(first).contains("The driving window wasn't measured.")
+}

@@ -4,10 +4,12 @@ import ./drift { Trend }
 import ./findings { Finding }
 import ./limits { Breach }
 import ./local_time { day }
+import ./route { Direction }
 import ./safety { Interval }
 import ./schedule { PlanChange }
-import ./sheet { Junction }
+import ./sheet { Junction, Sheet }
 import ./spans { Span }
+import ./window { Effect }
 
 pub fn title(finding: Finding) -> Str {
   match finding.cause {
@@ -68,6 +70,34 @@ fn breach(junction: Junction, worst: Breach) -> Text {
     :too_long(stage, seconds, max) =>
       "stage {stages[stage].name} had {seconds} s of green (at most {max} s approved)"
   }
+}
+
+pub fn effect(sheet: Sheet, measured: Effect) -> Text {
+  sizes = if measured.cycles >= window.fewest_to_average {
+    "{per_cycle(measured.actual, measured.cycles)} s a cycle in place of {per_cycle(measured.planned, measured.cycles)} s"
+  } else {
+    "{measured.actual} s in all in place of {measured.planned} s"
+  }
+
+  percent = (100.0 * F64(measured.planned - measured.actual) / F64(measured.planned)).round()
+  change = if percent == 0 {
+    "no change"
+  } else if percent > 0 {
+    "{percent}% less"
+  } else {
+    "{-percent}% more"
+  }
+
+  "Window towards {destination(sheet, measured.direction)}: {sizes} ({change})."
+}
+
+pub fn destination(sheet: Sheet, direction: Direction) -> Str {
+  sheet.junctions[if direction is :outbound { sheet.junctions.size - 1 } else { 0 }].name
+}
+
+pub fn per_cycle(seconds: Int, cycles: F64) -> Text {
+  text = (F64(seconds) / cycles).to_fixed(1)
+  if text == "-0.0" { "0.0" } else { text }
 }
 
 pub fn short_interval(junction: Junction, short: Interval) -> Text {
