@@ -18,10 +18,17 @@ data Run { cycles: Int = 0, on_time: Int = 0 }
 // Returns the plan for each cycle, or none if no plan explains it.
 pub fn running_plans(junction: Junction, cycles: [Cycle], tolerance: Int) -> List<PlanId?> {
   runs = junction.plans.map(plan => runs_of(plan, cycles, tolerance))
-  List.filled_by(cycles.size, i => {
+  plans = List.filled_by(cycles.size, i => {
     due = schedule.period_at(junction, cycles[i].span.start).plan
     best_plan(junction, runs.map(of_plan => of_plan[i]), due)
   })
+
+  // An odd cycle can borrow a run from neighbors that another plan explains better.
+  plans
+    .chunks_by(plan => plan)
+    .flat_map(
+      alike => List.filled(alike.size, if alike.size >= shortest_run { alike[0] } else { none })
+    )
 }
 
 // `runs` has one cycle's run for each plan.

@@ -55,3 +55,14 @@ test "a plan that differs only in its offset is told from a clock that drifts pa
   drifting.run(peak, until: 10 * hour)
   expect recognized(drifting) == [peak]
 }
+
+test "one odd cycle isn't put down to a roomier plan that its neighbors also fit" {
+  var roomy = junction()
+  for edit allowance in roomy.plans[night].greens { allowance.max = 100 }
+
+  var controller = Controller(roomy, 12 * hour)
+  controller.run(midday, until: 13 * hour)
+  controller.serve(main_road, 85)
+  controller.run(midday, until: 14 * hour)
+  expect recognized(controller) == [midday, none, midday]
+}
