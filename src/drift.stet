@@ -34,7 +34,15 @@ pub fn Trend.is_drifting(self, tolerance: Int) -> Bool {
 }
 
 // The seconds that a drifting clock loses in this time. It's negative if the clock gains.
-pub fn Trend.loss_in(self, seconds: Int) -> Int { @change() * seconds / (@last.at - @first.at) }
+pub fn Trend.loss_in(self, seconds: Int) -> Int {
+  @change().mul_div(seconds, @last.at - @first.at, :half_even) else panic("a drift takes time")
+}
+
+// A clock that's out by whole cycles looks right.
+pub fn is_masked(error: Int, cycle: Int, tolerance: Int) -> Bool {
+  visible = limits.nearest_to_zero(error, cycle)
+  visible != error and visible.abs() <= tolerance + limits.beat_slack(tolerance)
+}
 
 // Returns `next` if the same clock error explains it, and none if the error jumped.
 //

@@ -76,8 +76,11 @@ fn extension(
   }
 
   // A clock stays wrong through gaps, free plans and other faults. Only being on time clears it.
+  error = episode.readings[episode.readings.size - 1].lateness
   on_time = between.count(judged => {
-    judged.verdict is :as_approved and junction.plans[judged.due].coordination is not none
+    judged.verdict is :as_approved
+      and junction.plans[judged.due].coordination is some(fixed)
+      and not drift.is_masked(error, fixed.cycle, tolerance)
   })
 
   if on_time > patience(:off_beat) { return none }

@@ -54,3 +54,13 @@ test "two plans with different errors in their offsets are two episodes" {
   controller.run(midday, until: 12 * hour)
   expect episodes_of(controller).count(episode => episode.kind is :off_beat) == 2
 }
+
+test "a clock that drifts through a whole cycle hasn't been put right" {
+  var controller = Controller(junction(), 11 * hour)
+  for seconds in 40..100 {
+    controller.clock_error = seconds * 1000
+    controller.run(midday, until: 11 * hour + (seconds - 39) * 630)
+  }
+
+  expect episodes_of(controller).map(episode => episode.kind) == [:off_beat]
+}
