@@ -54,6 +54,8 @@ pub fn continuation(readings: [Reading], next: Reading, cycle: Int, tolerance: I
 
   // The clock went on drifting during any gap, free plan or manual control since the last reading.
   loss = if trend.is_drifting(tolerance) { trend.loss_in(next.at - last.at) } else { 0 }
+  if loss.abs() > cycle / 2 { return none }  // So much went unseen that any reading would match.
+
   expected = last.lateness + loss
   lateness = expected + limits.nearest_to_zero(next.lateness - expected, cycle)
 

@@ -64,3 +64,16 @@ test "a clock that drifts through a whole cycle hasn't been put right" {
 
   expect episodes_of(controller).map(episode => episode.kind) == [:off_beat]
 }
+
+test "a fast drift that's put right each night starts afresh each day" {
+  var controller = Controller(junction(), 7 * hour)
+  controller.drift = 5
+  for today in [0, day] {
+    controller.clock_error = 0
+    controller.run(peak, until: today + 11 * hour)
+    controller.run(midday, until: today + 22 * hour)
+    controller.run(night, until: today + day + 7 * hour)
+  }
+
+  expect episodes_of(controller).map(episode => episode.readings[0].lateness) == [3, 3]
+}
