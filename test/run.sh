@@ -18,6 +18,11 @@ expect_text() {
   grep -qF -- "$2" "$1" || { echo "expected '$2' in $1, but got: $(cat "$1")"; exit 1; }
 }
 
+example=$(dirname "$0")/../example
+expect_exit 1 "$PROGRAM" "$example/sheet.json" "$example/log.csv" --cycles cycles.csv
+diff "$example/report.txt" out
+expect_text cycles.csv 'Domlur,2027-01-04 07:06:11,53,cycle,wrong plan,peak,night,A:33 B:10'
+
 expect_exit 2 "$PROGRAM" missing.json missing.csv
 expect_text err 'no such file or folder'
 
