@@ -78,4 +78,4 @@ pub fn Controller.history(self) -> History {
   ended
 }
 
-pub fn Controller.cycles(self) -> List<Cycle> { cycles.only_cycles(cycles.divide(@history(), 900)) }
+pub fn Controller.cycles(self) -> List<Cycle> { cycles.separate(cycles.divide(@history(), 900)).0 }

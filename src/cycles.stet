@@ -28,12 +28,26 @@ pub fn Segment.span(self) -> Span {
   }
 }
 
-pub fn only_cycles(segments: [Segment]) -> List<Cycle> {
-  segments.filter_map(segment => if segment is :cycle(cycle) { cycle } else { none })
-}
+pub fn separate(segments: [Segment]) -> (List<Cycle>, List<Gap>) {
+  claim every second: Int {
+    result.0.count(cycle => cycle.span.has(second)) + result.1.count(gap => gap.span.has(second))
+      == segments.count(segment => segment.span().has(second))
+  }
 
-pub fn only_gaps(segments: [Segment]) -> List<Gap> {
-  segments.filter_map(segment => if segment is :gap(gap) { gap } else { none })
+  var cycles = List<Cycle>(), gaps = List<Gap>()
+  for at, segment in segments {
+    invariant every second: Int {
+      cycles.count(cycle => cycle.span.has(second)) + gaps.count(gap => gap.span.has(second))
+        == segments[..at].count(done => done.span().has(second))
+    }
+
+    match segment {
+      :cycle(cycle) => cycles.push(cycle)
+      :gap(gap) => gaps.push(gap)
+    }
+  }
+
+  (cycles, gaps)
 }
 
 // Returns the segments in order. If the log is silent for more than `max_silence` seconds, the

@@ -9,9 +9,7 @@ pub data Interval { at: Time, stage: StageId, part: Part, seconds: Int }
 
 pub fn short_intervals(junction: Junction, changes: [Change]) -> List<Interval> {
   claim every interval: Interval {
-    result.has(interval) == any i in 1..changes.size {
-      happened(interval, changes[i - 1], changes[i]) and is_too_short(junction, interval)
-    }
+    result.has(interval) == is_short_in(junction, changes, interval)
   }
 
   var short = List<Interval>()
@@ -52,6 +50,12 @@ fn short_between(junction: Junction, change: Change, next: Change) -> List<Inter
 
 fn left_out(at: Time, stage: StageId, part: Part) -> Interval {
   Interval { at, stage, part, seconds: 0 }
+}
+
+pub spec fn is_short_in(junction: Junction, changes: [Change], interval: Interval) -> Bool {
+  any i in 1..changes.size {
+    happened(interval, changes[i - 1], changes[i]) and is_too_short(junction, interval)
+  }
 }
 
 // Whether two consecutive rows show that this interval happened, or that it was left out.

@@ -25,9 +25,10 @@ pub fn during(cycles: [Judged], span: Span) -> [Judged] {
 }
 
 pub fn judge(junction: Junction, cycles: [Cycle], leeway: Leeway) -> List<Judged> {
-  claim result.size == cycles.size
-  claim every i, judged in result {
-    judged.cycle == cycles[i] and is_fair(junction, judged, leeway.tolerance)
+  claim result.map(judged => judged.cycle) == cycles
+  claim every judged in result {
+    judged.due == schedule.period_at(junction, judged.cycle.span.start).plan
+      and is_fair(junction, judged, leeway.tolerance)
   }
 
   var running = recognition.running_plans(junction, cycles, leeway.tolerance)
@@ -43,10 +44,13 @@ pub fn judge(junction: Junction, cycles: [Cycle], leeway: Leeway) -> List<Judged
   judged
 }
 
-// A cycle is passed as approved just when it's within the limits of the plan that's due.
+// A cycle is passed as approved just when it's within the limits of the plan that's due. Any other
+// departs, unless it's part of a changeover.
 pub spec fn is_fair(junction: Junction, judged: Judged, tolerance: Int) -> Bool {
   plan = junction.plans.get(judged.due) else return false
-  (judged.verdict is :as_approved) == limits.is_within_limits(plan, judged.cycle, tolerance)
+  is_allowed = limits.is_within_limits(plan, judged.cycle, tolerance)
+  (judged.verdict is :as_approved) == is_allowed
+    and judged.departs() == not (is_allowed or judged.verdict is :changing_plan)
 }
 
 fn verdict_on(
