@@ -6,6 +6,11 @@
 - Is the logger's clock right? It's taken to be. If it drifts, the controller gets the blame.
 - A log can't show whether anybody was waiting, so a stage that may be skipped is never questioned
   when it is.
+- Should an interval that the log leaves out count as too short? It does, even if the signal went
+  off or the log was silent first, since missing a real one is worse than a false alarm. A logger that
+  knows it lost rows should write `unknown`.
+- Should all of the changeover be allowed even if the old plan simply ran on? It is, so a change that's
+  less than `changeover` late isn't reported.
 
 ## Rules that must always hold
 1. Every logged second belongs to exactly one cycle or one marked gap.
@@ -16,3 +21,31 @@
 5. A second counts toward the driving window only if a driver who sets off then meets a green at
    every junction.
 6. A sheet or a log that can't be understood is refused with the reason. No row is skipped.
+
+## Other rules
+- Time before a log's first whole cycle, after its last, or beside a gap is a "partial cycle" gap. It's
+  checked for short intervals, but not against a plan. So is a green that's held past `max_silence`.
+- A row that's repeated exactly counts once. The same state at a later time means that rows were lost,
+  so the time between the two is a gap. Logs can't have heartbeat rows.
+- A row for an unknown junction or stage stops the run. A junction with no rows is shown as "no log",
+  and doesn't affect the exit code.
+- Clearances have no maximum. A long one only departs if it puts a coordinated plan out of step.
+- A cycle in a changeover has to serve the stages in the order of the old plan or the new, and last at
+  most twice the longest cycle that either's greens allow.
+- Midnight is a changeover for a coordinated plan whose cycle doesn't divide the day.
+- A plan is recognized from 5 cycles in a row that fit its greens and keep its beat. If several fit, a
+  longer run wins up to 10 cycles, then a coordinated plan, then one that was on time, then the one due.
+- A wrong plan is a late or early change if it ran unbroken up to or from a scheduled change, and the
+  log shows the right plan on its other side. Another timetable is named if it accounts for every plan
+  that was recognized that day.
+- Three or more cycles of the right plan off its beat are a clock fault. It's a drift if the error
+  moved by more than the tolerance, and otherwise an offset, which may also be a mistyped `offset`.
+- Three or more cycles that fit no plan are an unapproved timing if two thirds of them are alike. If
+  not, they look manual when a stage is out of order, wrongly skipped or 20 s outside its limits. Fewer
+  cycles look manual only if a green was held 60 s past its limit. The rest are "outside limits".
+- One departure spans up to 2 other cycles in a row, or 10 for a wrong plan, and ends at a gap. A clock
+  fault spans gaps, and ends when the error jumps or after more than 30 cycles on time. Only the
+  departing cycles are counted.
+- The window leaves out drives that meet a scheduled change of plan or midnight. The corridor's table
+  also leaves out those that meet a gap, and any plan that was seen for under 3 cycles.
+- A sheet is refused if a plan allows less than a stage's `walk`, or the corridor takes a day to drive.
