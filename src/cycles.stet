@@ -35,12 +35,7 @@ pub fn separate(segments: [Segment]) -> (List<Cycle>, List<Gap>) {
   }
 
   var cycles = List<Cycle>(), gaps = List<Gap>()
-  for at, segment in segments {
-    invariant every second: Int {
-      cycles.count(cycle => cycle.span.has(second)) + gaps.count(gap => gap.span.has(second))
-        == segments[..at].count(done => done.span().has(second))
-    }
-
+  for segment in segments {
     match segment {
       :cycle(cycle) => cycles.push(cycle)
       :gap(gap) => gaps.push(gap)

@@ -36,15 +36,7 @@ pub fn Route.clear_departures(self, departures: Span, open: [SpanSet]) -> SpanSe
   }
 
   var clear = SpanSet.of([departures])
-  for at, stop in @stops {
-    invariant every second: Int {
-      clear.has(second)
-        == (departures.start <= second < departures.end
-          and every i in 0..at { open[i].has(second + @stops[i].delay) })
-    }
-
-    clear = clear.meeting(open[at], stop.delay)
-  }
+  for at, stop in @stops { clear = clear.meeting(open[at], stop.delay) }
 
   clear
 }

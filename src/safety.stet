@@ -114,6 +114,7 @@ pub proof fn hasty_handover_is_reported(
   spec short = short_intervals(junction, changes)
   spec ended = changes[first + 1]
   if ended.signal != :lit(stage, :amber) {
+    // The amber was left out.
     prove junction.stages[stage].amber == 0 or short.has(left_out(ended.at, stage, :amber))
   }
 

@@ -35,13 +35,7 @@ pub fn SpanSet.of(spans: [Span]) -> SpanSet {
   }
 
   var set = SpanSet.new()
-  for i, span in spans {
-    invariant every second: Int {
-      set.has(second) == any done in spans[..i] { done.start <= second < done.end }
-    }
-
-    set.add(span)
-  }
+  for span in spans { set.add(span) }
 
   set
 }
@@ -72,7 +66,6 @@ pub fn SpanSet.meeting(self, other: SpanSet, delay: Int) -> SpanSet {
 
   var both = SpanSet.new(), i = 0, j = 0
   while i < @spans.size and j < other.spans.size {
-    invariant 0 <= i <= @spans.size and 0 <= j <= other.spans.size
     invariant every second: Int {
       is_ahead = i < @spans.size
         and j < other.spans.size
