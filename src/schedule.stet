@@ -1,4 +1,5 @@
 // Which plan is due when.
+import time
 import ./local_time { Time, Weekday, day, since_midnight }
 import ./sheet { Junction, PlanId, Timetable }
 import ./spans { Span }
@@ -32,7 +33,24 @@ pub fn period_in(timetable: Timetable, at: Time) -> Period {
 }
 
 pub fn period_at(junction: Junction, at: Time) -> Period {
+  claim result.span.has(at) and result.span.end <= at - at.floor_mod(day) + day
+  claim every second in result.span.start..result.span.end {
+    plan_due(junction, second) == result.plan
+  }
+
   period_in(timetable_on(junction, at), at)
+}
+
+// What the sheet says should be running in this second: the plan of the last slot to have begun,
+// in the timetable that lists the date, or failing that, the day of the week.
+pub spec fn plan_due(junction: Junction, second: Int) -> PlanId? {
+  by_date = junction.timetables.find_where(
+    timetable => timetable.dates.any(date => time.epoch_day(date) == second.floor_div(day))
+  )
+  by_weekday =
+    junction.timetables.find_where(timetable => timetable.days.has(local_time.weekday_at(second)))
+  slots = junction.timetables[try (by_date else by_weekday)].slots
+  slots[try slots.find_last_where(slot => slot.start <= second.floor_mod(day))].plan
 }
 
 // Returns the changes that are due after the start of `span` and before its end.

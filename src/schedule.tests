@@ -16,6 +16,18 @@ test "Sundays and listed dates have their own timetable" {
   expect due(monday + (days_after_monday + 1) * day + 8 * hour) == peak
 }
 
+test "a listed date has its timetable from its first second to its last, even on a Sunday" {
+  var listed = junction()
+  listed.timetables[0].dates = [time.Date { year: 2027, month: 1, day: 10 }]
+  listed.timetables[1].days = [:sat, :sun, :mon]
+  listed.timetables[0].days = [:tue, :wed, :thu, :fri]
+  listed.timetables[0].slots = [Slot { start: 0, plan: peak }]
+
+  sunday = monday + 6 * day
+  expect [-1, 0, day - 1, day].map(at => period_at(listed, sunday + at).plan)
+    == [night, peak, peak, night]
+}
+
 test "midnight is only a change if it breaks the cycle" {
   overnight = Span { start: monday - hour, end: monday + 8 * hour }
   expect changes_within(junction(), overnight)

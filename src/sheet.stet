@@ -1,6 +1,6 @@
 // The approved timing sheets of one corridor. sheet_file.stet reads them.
 import time
-import ./local_time { Weekday }
+import ./local_time { Weekday, day }
 
 // A length of time. Nothing on a sheet lasts longer than a day.
 pub type Seconds = Int where 0 <= it <= 86_400
@@ -58,8 +58,17 @@ pub type PlanId = Size
 // `start` is in seconds since midnight.
 pub data Slot { start: Seconds, plan: PlanId }
 
-// The plans for one kind of day. `slots` is in order, and the first starts at midnight.
-pub data Timetable { name: Text, days: List<Weekday>, dates: List<time.Date>, slots: List<Slot> }
+pub type Slots = List<Slot> where divide_the_day(it)
+
+// The first slot starts at midnight, and each of the others later in that day than the one before.
+pub fn divide_the_day(slots: [Slot]) -> Bool {
+  slots.first()?.start == 0 and every i, slot in slots {
+    slot.start < day and every j in 0..i { slots[j].start < slot.start }
+  }
+}
+
+// The plans for one kind of day.
+pub data Timetable { name: Text, days: List<Weekday>, dates: List<time.Date>, slots: Slots }
 
 pub data Junction {
   name: Text,

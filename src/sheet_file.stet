@@ -215,28 +215,65 @@ fn to_coordination(entry: PlanEntry) -> Coordination? {
 }
 
 fn to_timetables(plans: [Plan], entries: [TimetableEntry]) -> List<Timetable> {
+  // No day is left without a timetable, or has two to choose from.
+  claim if succeeds {
+    every day: Weekday { result.count(timetable => timetable.days.has(day)) == 1 }
+  }
+
+  claim if succeeds {
+    every date: time.Date { result.count(timetable => timetable.dates.has(date)) <= 1 }
+  }
+
   check_names("timetable", entries.map(entry => entry.name))
-  for day in Weekday.all {
+  for at, day in Weekday.all {
+    invariant every earlier: Weekday {
+      Int(earlier) >= at or entries.count(entry => entry.days.has(earlier)) == 1
+    }
+
     if entries.count(entry => entry.days.has(day)) != 1 {
       fail InvalidSheet { reason: "{day.name} must be in exactly one timetable" }
     }
   }
 
-  for date in entries.flat_map(entry => entry.dates) {
+  dates = entries.flat_map(entry => entry.dates)
+  for at, date in dates {
+    invariant every earlier in dates[..at] { entries.count(entry => entry.dates.has(earlier)) <= 1 }
+
     if entries.count(entry => entry.dates.has(date)) > 1 {
       fail InvalidSheet { reason: "{date} is in more than one timetable" }
     }
   }
 
-  entries.map(entry => {
-    slots = within("timetable {entry.name}", () => to_slots(plans, entry))
-    Timetable { name: entry.name, days: entry.days, dates: entry.dates, slots }
-  })
+  prove every entry in entries {
+    every date in entry.dates { dates.has(date) }
+  }
+
+  prove every date: time.Date { entries.count(entry => entry.dates.has(date)) <= 1 }
+
+  timetables = entries.map(entry => to_timetable(plans, entry))
+  prove every i, entry in entries {
+    timetables[i].days == entry.days and timetables[i].dates == entry.dates
+  }
+
+  timetables
+}
+
+fn to_timetable(plans: [Plan], entry: TimetableEntry) -> Timetable {
+  claim if succeeds { result.days == entry.days and result.dates == entry.dates }
+
+  slots = within("timetable {entry.name}", () => to_slots(plans, entry))
+  Timetable { name: entry.name, days: entry.days, dates: entry.dates, slots }
 }
 
 fn to_slots(plans: [Plan], entry: TimetableEntry) -> List<Slot> {
+  claim if succeeds { sheet.divide_the_day(result) }
+
   var slots = List<Slot>()
   for time_of_day, name in entry.plans {
+    invariant every i, slot in slots {
+      slot.start < local_time.day and every j in 0..i { slots[j].start != slot.start }
+    }
+
     start = local_time.parse_time_of_day(time_of_day)
       else fail InvalidSheet { reason: "\"{time_of_day}\" isn't a time such as 07:30" }
     plan = plans.find_where(known => known.name == name)

@@ -26,10 +26,7 @@ pub fn during(cycles: [Judged], span: Span) -> [Judged] {
 
 pub fn judge(junction: Junction, cycles: [Cycle], leeway: Leeway) -> List<Judged> {
   claim result.map(judged => judged.cycle) == cycles
-  claim every judged in result {
-    judged.due == schedule.period_at(junction, judged.cycle.span.start).plan
-      and is_fair(junction, judged, leeway.tolerance)
-  }
+  claim every judged in result { is_fair(junction, judged, leeway.tolerance) }
 
   var running = recognition.running_plans(junction, cycles, leeway.tolerance)
   pair_unscheduled_changeovers(junction, cycles, leeway, edit running)
@@ -44,12 +41,13 @@ pub fn judge(junction: Junction, cycles: [Cycle], leeway: Leeway) -> List<Judged
   judged
 }
 
-// A cycle is passed as approved just when it's within the limits of the plan that's due. Any other
-// departs, unless it's part of a changeover.
+// A cycle is passed as approved just when it's within the limits of the plan that's due as it
+// begins. Any other departs, unless it's part of a changeover.
 pub spec fn is_fair(junction: Junction, judged: Judged, tolerance: Int) -> Bool {
   plan = junction.plans.get(judged.due) else return false
   is_allowed = limits.is_within_limits(plan, judged.cycle, tolerance)
-  (judged.verdict is :as_approved) == is_allowed
+  schedule.plan_due(junction, judged.cycle.span.start) == judged.due
+    and (judged.verdict is :as_approved) == is_allowed
     and judged.departs() == not (is_allowed or judged.verdict is :changing_plan)
 }
 
