@@ -23,7 +23,7 @@ pub fn run(sheet: Sheet, histories: [History]) -> Audit {
 
   claim result.junctions.size == histories.size
   claim every i, found in result.junctions {
-    keeps_the_rules(found, sheet.junctions[i], histories[i], sheet.leeway.tolerance)
+    keeps_the_rules(found, sheet.junctions[i], histories[i], sheet)
   }
 
   var junctions =
@@ -39,7 +39,7 @@ pub fn run(sheet: Sheet, histories: [History]) -> Audit {
 }
 
 fn audit_junction(sheet: Sheet, junction: Junction, history: History) -> JunctionAudit {
-  claim keeps_the_rules(result, junction, history, sheet.leeway.tolerance)
+  claim keeps_the_rules(result, junction, history, sheet)
 
   (complete, gaps) = cycles.separate(cycles.divide(history, sheet.max_silence))
   judged = verdicts.judge(junction, complete, sheet.leeway)
@@ -56,7 +56,7 @@ spec fn keeps_the_rules(
   found: JunctionAudit,
   junction: Junction,
   history: History,
-  tolerance: Int,
+  sheet: Sheet,
 ) -> Bool {
   each_second_is_placed = every second: Int {
     found.cycles.count(judged => judged.cycle.span.has(second))
@@ -65,7 +65,7 @@ spec fn keeps_the_rules(
   }
 
   each_verdict_is_fair = every judged in found.cycles {
-    verdicts.is_fair(junction, judged, tolerance)
+    verdicts.is_fair(junction, judged, sheet.leeway)
   }
 
   each_short_interval_is_listed = every interval: Interval {

@@ -12,6 +12,8 @@ pub type Breach =
 // Lists the ways in which a cycle's greens break a plan's limits.
 pub fn breaches(plan: Plan, greens: [Green], tolerance: Int) -> List<Breach> {
   claim result.is_empty() == greens_are_allowed(plan, greens, tolerance)
+  claim result.all(breach => breach is :too_short(..) | :too_long(..))
+    == serves_in_order(plan, greens)
 
   var found = List<Breach>()
   for i in 0..greens.size {
@@ -108,20 +110,27 @@ spec fn is_near_a_beat(seconds: Int, cycle: Int, tolerance: Int) -> Bool {
 }
 
 spec fn greens_are_allowed(plan: Plan, greens: [Green], tolerance: Int) -> Bool {
+  serves_in_order(plan, greens)
+    and every i in 0..greens.size { lasts_as_allowed(plan, greens[i], tolerance) }
+}
+
+// The plan's stages come in its order, with none missing but those that may be skipped.
+pub spec fn serves_in_order(plan: Plan, greens: [Green]) -> Bool {
   is_complete = every allowance in plan.greens {
     allowance.may_skip or any green in greens { green.stage == allowance.stage }
   }
 
-  is_complete and every i in 0..greens.size { green_is_allowed(plan, greens, i, tolerance) }
+  is_complete and every i in 0..greens.size { is_in_turn(plan, greens, i) }
 }
 
-spec fn green_is_allowed(plan: Plan, greens: [Green], i: Int, tolerance: Int) -> Bool {
+spec fn is_in_turn(plan: Plan, greens: [Green], i: Int) -> Bool {
   green = greens.get(i) else return false
   turn = plan.greens.find_where(allowance => allowance.stage == green.stage) else return false
-  allowance = plan.greens[turn]
-  is_in_order = i == 0
-    or (plan.greens.find_where(earlier => earlier.stage == greens[i - 1].stage) else -1) < turn
+  i == 0 or (plan.greens.find_where(earlier => earlier.stage == greens[i - 1].stage) else -1) < turn
+}
 
-  is_in_order
-    and allowance.min - tolerance <= green.span.end - green.span.start <= allowance.max + tolerance
+spec fn lasts_as_allowed(plan: Plan, green: Green, tolerance: Int) -> Bool {
+  turn = plan.greens.find_where(allowance => allowance.stage == green.stage) else return false
+  allowance = plan.greens[turn]
+  allowance.min - tolerance <= green.span.end - green.span.start <= allowance.max + tolerance
 }

@@ -55,20 +55,44 @@ pub spec fn plan_due(junction: Junction, second: Int) -> PlanId? {
 
 // Returns the changes that are due after the start of `span` and before its end.
 pub fn changes_within(junction: Junction, span: Span) -> List<PlanChange> {
+  claim every change: PlanChange {
+    result.has(change) == (span.start < change.at < span.end and is_scheduled(junction, change))
+  }
+
   var changes = List<PlanChange>(), period = period_at(junction, span.start)
   while period.span.end < span.end {
-    next = period_at(junction, period.span.end)
+    invariant period.span.end > span.start
+      and plan_due(junction, period.span.end - 1) == period.plan
+    invariant every change: PlanChange {
+      changes.has(change)
+        == (span.start < change.at < min(period.span.end, span.end)
+          and is_scheduled(junction, change))
+    }
+
+    at = period.span.end
+    next = period_at(junction, at)
 
     // Offsets count from midnight, which breaks a cycle that doesn't divide the day.
-    loses_step = since_midnight(next.span.start) == 0
+    loses_step = since_midnight(at) == 0
       and junction.plans[next.plan].coordination is some(fixed)
       and day % fixed.cycle != 0
     if next.plan != period.plan or loses_step {
-      changes.push(PlanChange { at: next.span.start, before: period.plan, after: next.plan })
+      changes.push(PlanChange { at, before: period.plan, after: next.plan })
     }
 
     period = next
   }
 
   changes
+}
+
+// Whether the sheet calls for this change: another plan becomes due, or midnight breaks the cycle.
+pub spec fn is_scheduled(junction: Junction, change: PlanChange) -> Bool {
+  breaks_cycle = change.at.floor_mod(day) == 0
+    and junction.plans.get(change.after)?.coordination is some(fixed)
+    and day % fixed.cycle != 0
+
+  plan_due(junction, change.at - 1) == change.before
+    and plan_due(junction, change.at) == change.after
+    and (change.before != change.after or breaks_cycle)
 }

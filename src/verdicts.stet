@@ -1,8 +1,9 @@
 // Pairs each cycle with a plan, and decides whether it departs from the sheet.
 import ./cycles { Cycle }
 import ./limits
+import ./local_time { day }
 import ./recognition
-import ./schedule
+import ./schedule { PlanChange }
 import ./sheet { Junction, Leeway, Plan, PlanId }
 import ./spans { Span }
 
@@ -26,7 +27,7 @@ pub fn during(cycles: [Judged], span: Span) -> [Judged] {
 
 pub fn judge(junction: Junction, cycles: [Cycle], leeway: Leeway) -> List<Judged> {
   claim result.map(judged => judged.cycle) == cycles
-  claim every judged in result { is_fair(junction, judged, leeway.tolerance) }
+  claim every judged in result { is_fair(junction, judged, leeway) }
 
   var running = recognition.running_plans(junction, cycles, leeway.tolerance)
   pair_unscheduled_changeovers(junction, cycles, leeway, edit running)
@@ -42,13 +43,58 @@ pub fn judge(junction: Junction, cycles: [Cycle], leeway: Leeway) -> List<Judged
 }
 
 // A cycle is passed as approved just when it's within the limits of the plan that's due as it
-// begins. Any other departs, unless it's part of a changeover.
-pub spec fn is_fair(junction: Junction, judged: Judged, tolerance: Int) -> Bool {
+// begins. Any other departs, unless a scheduled change excuses it.
+pub spec fn is_fair(junction: Junction, judged: Judged, leeway: Leeway) -> Bool {
   plan = junction.plans.get(judged.due) else return false
-  is_allowed = limits.is_within_limits(plan, judged.cycle, tolerance)
+  is_allowed = limits.is_within_limits(plan, judged.cycle, leeway.tolerance)
+  is_excused = is_in_changeover(junction, judged.cycle, leeway.changeover)
+
   schedule.plan_due(junction, judged.cycle.span.start) == judged.due
     and (judged.verdict is :as_approved) == is_allowed
-    and judged.departs() == not (is_allowed or judged.verdict is :changing_plan)
+    and judged.departs() == not (is_allowed or is_excused)
+}
+
+// The cycle spans a scheduled change or begins less than `changeover` after it, and looks like a
+// controller that's getting from the one plan to the other.
+spec fn is_in_changeover(junction: Junction, cycle: Cycle, changeover: Int) -> Bool {
+  any change: PlanChange {
+    cycle.span.start - changeover < change.at < cycle.span.end
+      and schedule.is_scheduled(junction, change)
+      and is_between_plans(junction, cycle, change.before, change.after)
+  }
+}
+
+spec fn is_between_plans(junction: Junction, cycle: Cycle, before: PlanId, after: PlanId) -> Bool {
+  from = junction.plans.get(before) else return false
+  to = junction.plans.get(after) else return false
+  (limits.serves_in_order(from, cycle.greens) or limits.serves_in_order(to, cycle.greens))
+    and cycle.span.end - cycle.span.start
+      <= 2 * max(most_seconds(junction, from), most_seconds(junction, to))
+}
+
+spec fn most_seconds(junction: Junction, plan: Plan) -> Int {
+  plan.greens.sum(allowance => {
+    allowance.max
+      + if junction.stages.get(allowance.stage) is some(stage) {
+        stage.amber + stage.all_red
+      } else {
+        0
+      }
+  })
+}
+
+// The harm that a changeover must never do: hide a fault at a time when the sheet asks for nothing
+// new, since one plan has been due for all of the cycle and the `changeover` before it, that day.
+pub proof fn steady_plan_excuses_nothing(junction: Junction, judged: Judged, leeway: Leeway) {
+  require is_fair(junction, judged, leeway)
+  require (judged.cycle.span.start - leeway.changeover).floor_div(day)
+    == (judged.cycle.span.end - 1).floor_div(day)
+  require every second in judged.cycle.span.start - leeway.changeover..judged.cycle.span.end {
+    schedule.plan_due(junction, second) == judged.due
+  }
+
+  claim judged.departs()
+    or limits.is_within_limits(junction.plans[judged.due], judged.cycle, leeway.tolerance)
 }
 
 fn verdict_on(
@@ -70,6 +116,8 @@ fn verdict_on(
 }
 
 fn is_scheduled_changeover(junction: Junction, cycle: Cycle, leeway: Leeway) -> Bool {
+  claim result == is_in_changeover(junction, cycle, leeway.changeover)
+
   recent = Span { start: cycle.span.start - leeway.changeover, end: cycle.span.end }
   schedule.changes_within(junction, recent)
     .any(change => could_be_changeover(junction, cycle, change.before, change.after))
@@ -78,6 +126,8 @@ fn is_scheduled_changeover(junction: Junction, cycle: Cycle, leeway: Leeway) -> 
 // To get into step with a new plan, a controller stretches or trims its greens. It still serves the
 // stages in order, and never has to wait for more than a whole cycle.
 fn could_be_changeover(junction: Junction, cycle: Cycle, before: PlanId, after: PlanId) -> Bool {
+  claim result == is_between_plans(junction, cycle, before, after)
+
   plans = [junction.plans[before], junction.plans[after]]
   plans.any(plan => is_in_order(plan, cycle))
     and plans.any(plan => cycle.span.seconds() <= 2 * longest_cycle(junction, plan))
@@ -88,6 +138,8 @@ fn is_in_order(plan: Plan, cycle: Cycle) -> Bool {
 }
 
 fn longest_cycle(junction: Junction, plan: Plan) -> Int {
+  claim result == most_seconds(junction, plan)
+
   plan.greens.sum(allowance => allowance.max + junction.stages[allowance.stage].clearance())
 }
 

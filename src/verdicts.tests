@@ -50,3 +50,26 @@ test "a changeover doesn't excuse a long hold, or stages out of order" {
   for (stage, green) in served { controller.serve(stage, green) }
   expect departures(controller) == [:unexplained]
 }
+
+// The verdict on one cycle that's in order for the night and peak plans, but fits neither.
+fn verdict_at(start: Int, seconds: Int) -> Verdict {
+  var controller = Controller(junction(), start)
+  controller.serve(main_road, seconds - 13)
+  controller.serve(side_road, 3)
+  judge(junction(), controller.cycles(), leeway)[0].verdict
+}
+
+test "a changeover begins and ends on the second, and allows twice the longest cycle" {
+  longest = 90 + 40 + 10 + 20  // The peak plan's greens and clearances.
+  for (start, seconds, verdict) in [
+    (7 * hour - 100, 100, Verdict.unexplained),
+    (7 * hour - 99, 100, :changing_plan),
+    (7 * hour + 299, 100, :changing_plan),
+    (7 * hour + 300, 100, :unexplained),
+    (7 * hour, 2 * longest, Verdict.changing_plan),
+    (7 * hour, 2 * longest + 1, Verdict.unexplained),
+    (-50, 100, :unexplained),  // The night plan runs on through midnight.
+  ] {
+    expect verdict_at(start, seconds) == verdict
+  }
+}
