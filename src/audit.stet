@@ -1,5 +1,5 @@
 // Everything that's learned by comparing the logs with the sheet.
-import ./cycles { Gap }
+import ./cycles { Cycle, Gap }
 import ./findings { Finding }
 import ./history { History }
 import ./safety { Interval }
@@ -64,6 +64,11 @@ spec fn keeps_the_rules(
       == if cycles.is_logged(history.changes, second) { 1 } else { 0 }
   }
 
+  each_cycle_is_as_logged = every cycle: Cycle {
+    found.cycles.map(judged => judged.cycle).has(cycle)
+      == cycles.is_logged_cycle(history.changes, cycle, sheet.max_silence)
+  }
+
   each_verdict_is_fair = every judged in found.cycles {
     verdicts.is_fair(junction, judged, sheet.leeway)
   }
@@ -78,6 +83,7 @@ spec fn keeps_the_rules(
   }
 
   each_second_is_placed
+    and each_cycle_is_as_logged
     and each_verdict_is_fair
     and each_short_interval_is_listed
     and each_departure_is_counted

@@ -34,6 +34,8 @@ pub fn separate(segments: [Segment]) -> (List<Cycle>, List<Gap>) {
       == segments.count(segment => segment.span().has(second))
   }
 
+  claim every cycle: Cycle { result.0.has(cycle) == segments.has(:cycle(cycle)) }
+
   var cycles = List<Cycle>(), gaps = List<Gap>()
   for segment in segments {
     match segment {
@@ -53,6 +55,11 @@ pub fn divide(history: History, max_silence: Int) -> List<Segment> {
       == if is_logged(history.changes, second) { 1 } else { 0 }
   }
 
+  // No cycle is made up or altered, and none is passed off as a gap.
+  claim every cycle: Cycle {
+    result.has(:cycle(cycle)) == is_logged_cycle(history.changes, cycle, max_silence)
+  }
+
   changes = history.changes
   if changes.is_empty() { return [] }
 
@@ -62,6 +69,32 @@ pub fn divide(history: History, max_silence: Int) -> List<Segment> {
     invariant every second: Int {
       segments.count(segment => segment.span().has(second))
         == if changes[0].at <= second < changes[first].at { 1 } else { 0 }
+    }
+
+    // The rows since `first` were all watched, and none of them starts a cycle.
+    invariant every row in first + 1..i {
+      row + 1 < changes.size
+        and not is_main_green(changes[row])
+        and is_watched(changes[row - 1], changes[row], max_silence)
+        and is_watched(changes[row], changes[row + 1], max_silence)
+    }
+
+    invariant every start in 0..first {
+      every end in first + 1..changes.size { not is_whole_cycle(changes, start, end, max_silence) }
+    }
+
+    invariant every cycle: Cycle {
+      if segments.has(:cycle(cycle)) { is_logged_cycle(changes, cycle, max_silence) }
+    }
+
+    invariant every end in 0..=first {
+      every start in 0..end {
+        if is_whole_cycle(changes, start, end, max_silence) {
+          any segment in segments {
+            segment is :cycle(cycle) and is_cycle_of(cycle, changes[start..=end])
+          }
+        }
+      }
     }
 
     gap = gap_reason(changes[i - 1], changes[i], max_silence)
@@ -83,9 +116,55 @@ pub spec fn is_logged(changes: [Change], second: Int) -> Bool {
   changes.size > 0 and changes[0].at <= second < changes[changes.size - 1].at
 }
 
+// Whether the log shows this cycle from its start to its end, with just these greens.
+pub spec fn is_logged_cycle(changes: [Change], cycle: Cycle, max_silence: Int) -> Bool {
+  any end in 0..changes.size {
+    any start in 0..end {
+      is_whole_cycle(changes, start, end, max_silence) and is_cycle_of(cycle, changes[start..=end])
+    }
+  }
+}
+
+// Rows `start` and `end` are consecutive main greens, and the signal was watched between them.
+spec fn is_whole_cycle(changes: [Change], start: Int, end: Int, max_silence: Int) -> Bool {
+  0 <= start < end < changes.size
+    and changes[start].at < changes[end].at
+    and is_main_green(changes[start])
+    and is_main_green(changes[end])
+    and every row in start + 1..end { not is_main_green(changes[row]) }
+    and every row in start..end { is_watched(changes[row], changes[row + 1], max_silence) }
+}
+
+spec fn is_main_green(change: Change) -> Bool { change.signal is :lit(0, :green) }
+
+// The signal was lit, and the logger saw it change to something else in good time.
+spec fn is_watched(change: Change, next: Change, max_silence: Int) -> Bool {
+  change.signal is :lit(_, _)
+    and next.signal != change.signal
+    and next.at <= change.at + max_silence
+}
+
+spec fn is_cycle_of(cycle: Cycle, rows: [Change]) -> Bool {
+  rows.size > 0
+    and cycle.span.start == rows[0].at
+    and cycle.span.end == rows[rows.size - 1].at
+    and cycle.greens == greens_of(rows)
+}
+
+// Each row that shows a green, lasting until the next row.
+spec fn greens_of(rows: [Change]) -> [Green] {
+  if rows.size < 2 { return [] }
+  earlier = greens_of(rows[..rows.size - 1])
+  row = rows[rows.size - 2]
+  :lit(stage, :green) = row.signal else return earlier
+  earlier + [Green { stage, span: Span { start: row.at, end: rows[rows.size - 1].at } }]
+}
+
 fn starts_cycle(change: Change) -> Bool { change.signal == :lit(main_stage, :green) }
 
 fn gap_reason(change: Change, next: Change, max_silence: Int) -> GapReason? {
+  claim (result is none) == is_watched(change, next, max_silence)
+
   match change.signal {
     :off => :signal_off
     :unknown => :not_logged
@@ -100,6 +179,9 @@ fn to_segment(changes: [Change], gap: GapReason?) -> Segment {
   require changes.size >= 2
 
   claim result.span() == Span { start: changes[0].at, end: changes[changes.size - 1].at }
+  claim (result is :cycle(_))
+    == (gap is none and is_main_green(changes[0]) and is_main_green(changes[changes.size - 1]))
+  claim if result is :cycle(cycle) { is_cycle_of(cycle, changes) }
 
   first = changes[0]
   last = changes[changes.size - 1]
@@ -111,6 +193,8 @@ fn to_segment(changes: [Change], gap: GapReason?) -> Segment {
 
   var greens = List<Green>()
   for i in 1..changes.size {
+    invariant greens == greens_of(changes[..i])
+
     if changes[i - 1].signal is :lit(stage, :green) {
       greens.push(Green { stage, span: Span { start: changes[i - 1].at, end: changes[i].at } })
     }
