@@ -27,6 +27,8 @@
   checked for short intervals, but not against a plan. So is a green that's held past `max_silence`.
 - A row that's repeated exactly counts once. The same state at a later time means that rows were lost,
   so the time between the two is a gap. Logs can't have heartbeat rows.
+- One file may end in the second that the next begins. Rows that end the one and begin the other count
+  once. Two files whose rows are all in the same second are refused, unless they're the same.
 - A row for an unknown junction or stage stops the run. A junction with no rows is shown as "no log",
   and doesn't affect the exit code.
 - Clearances have no maximum. A long one only departs if it puts a coordinated plan out of step.

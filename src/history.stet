@@ -35,6 +35,36 @@ pub fn History.add(edit self, change: Change) -> Bool {
   true
 }
 
+// Adds a later log, or returns false if it begins before this one ends. Both may have the rows of
+// the second in which they meet, and those are only kept once.
+pub fn History.append(edit self, later: History) -> Bool {
+  claim result == leads_to(old @changes, later.changes)
+  claim (old @changes).is_prefix_of(@changes)
+  claim @changes.size <= (old @changes).size + if result { later.changes.size } else { 0 }
+  claim if result {
+    is_run_at(@changes, later.changes, @changes.size - later.changes.size)
+  }
+
+  next = later.changes.first() else return true
+  if @changes.last() is some(last) and next.at < last.at { return false }
+
+  var repeated = min(@changes.size, later.changes.count(change => change.at == next.at))
+  while @changes[@changes.size - repeated..] != later.changes[..repeated] { repeated -= 1 }
+
+  @changes.extend(later.changes[repeated..])
+  true
+}
+
+// The first log ends no later than the second begins.
+pub spec fn leads_to(first: [Change], second: [Change]) -> Bool {
+  first.size == 0 or second.size == 0 or first[first.size - 1].at <= second[0].at
+}
+
+// From position `at`, `changes` has all of `run`, in order and with nothing in between.
+pub spec fn is_run_at(changes: [Change], run: [Change], at: Int) -> Bool {
+  0 <= at <= changes.size - run.size and every i, change in run { changes[at + i] == change }
+}
+
 // Whether the log shows how `change` ended. A signal can't change to what it's already showing, so
 // if the next row says that it did, the rows between them were lost.
 pub fn is_end_logged(change: Change, next: Change) -> Bool {

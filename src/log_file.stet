@@ -66,20 +66,71 @@ fn invalid(rows: csv.Reader, reason: Str) -> InvalidLog { InvalidLog { line: row
 
 // Joins what `parse` returned for several files, which may be in any order.
 pub fn join(sheet: Sheet, files: [List<History>]) -> List<History> {
+  require files.all(file => file.size == sheet.junctions.size)
+
+  claim if succeeds {
+    result.size == sheet.junctions.size
+      and every i, joined in result { is_made_of(joined, files.map(file => file[i])) }
+  }
+
+  claim if every i in 0..sheet.junctions.size { are_apart(files.map(file => file[i])) } { succeeds }
+
   var histories = List<History>()
   for index, junction in sheet.junctions {
-    var pieces = files.map(file => file[index].changes[..]).filter(piece => not piece.is_empty())
-    pieces.sort_by(piece => (piece[0].at, piece[piece.size - 1].at))
-
-    var joined = History.new()
-    for piece in pieces {
-      for change in piece {
-        if not joined.add(change) { fail Overlap { junction: junction.name, at: change.at } }
-      }
-    }
-
-    histories.push(joined)
+    histories.push(join_pieces(junction.name, files.map(file => file[index])))
   }
 
   histories
+}
+
+fn join_pieces(junction: Str, pieces: [History]) -> History {
+  claim if succeeds { is_made_of(result, pieces) }
+  claim if are_apart(pieces) { succeeds }
+
+  in_order = pieces.filter(piece => not piece.changes.is_empty()).sorted_by(times)
+
+  // Sorting puts pieces that are apart in the one order that they can have.
+  prove if are_apart(pieces) { are_apart(in_order) }
+
+  var joined = History.new()
+  for i, piece in in_order {
+    invariant is_made_of(joined, in_order[..i])
+    invariant joined.changes.last() == if i == 0 { none } else { in_order[i - 1].changes.last() }
+
+    // Nothing says which of two files comes first if they begin and end together.
+    is_tie = i > 0 and times(in_order[i - 1]) == times(piece) and in_order[i - 1] != piece
+    if is_tie or not joined.append(piece) { fail Overlap { junction, at: piece.changes[0].at } }
+  }
+
+  joined
+}
+
+fn times(piece: History) -> (Int, Int) {
+  (piece.changes[0].at, piece.changes[piece.changes.size - 1].at)
+}
+
+// Each piece's rows are there, in order and with no others among them, and no row is made up.
+spec fn is_made_of(joined: History, pieces: [History]) -> Bool {
+  each_piece_is_whole = every piece in pieces {
+    any at in 0..=joined.changes.size { history.is_run_at(joined.changes, piece.changes, at) }
+  }
+
+  each_row_has_a_source = every change in joined.changes {
+    any piece in pieces { piece.changes.has(change) }
+  }
+
+  each_piece_is_whole
+    and each_row_has_a_source
+    and joined.changes.size <= pieces.sum(piece => piece.changes.size)
+}
+
+// Of any two pieces that have rows, just one can come first.
+spec fn are_apart(pieces: [History]) -> Bool {
+  every i, a in pieces {
+    every b in pieces[..i] {
+      a.changes.size == 0
+        or b.changes.size == 0
+        or history.leads_to(a.changes, b.changes) != history.leads_to(b.changes, a.changes)
+    }
+  }
 }

@@ -50,3 +50,18 @@ test "files are joined in order of time, unless they overlap" {
   expect join(corridor(), [late, early])[0].changes.map(change => change.at - monday) == [0, 30, 33]
   expect join(corridor(), [early, early]) fails Overlap { junction: "Hebbal", at: monday }
 }
+
+test "rows that two files both have for the second in which they meet count once" {
+  seam: List<Str> = ["2027-01-04 00:00:33,Hebbal,A,red", "2027-01-04 00:00:33,Hebbal,B,green"]
+  before: List<Str> = ["2027-01-04 00:00:30,Hebbal,A,amber"]
+  after: List<Str> = ["2027-01-04 00:00:53,Hebbal,B,amber"]
+  expect join(corridor(), [parse_rows(before + seam), parse_rows(seam + after)])
+    == parse_rows(before + seam + after)
+}
+
+test "two files that differ about their only second are refused, since neither comes first" {
+  amber = parse_rows(["2027-01-04 00:00:00,Hebbal,A,amber"])
+  red = parse_rows(["2027-01-04 00:00:00,Hebbal,A,red"])
+  expect join(corridor(), [amber, red]) fails Overlap { junction: "Hebbal", at: monday }
+  expect join(corridor(), [amber, amber]) == amber
+}
