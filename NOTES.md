@@ -29,8 +29,8 @@
   so the time between the two is a gap. Logs can't have heartbeat rows.
 - One file may end in the second that the next begins. Rows that end the one and begin the other count
   once. Two files whose rows are all in the same second are refused, unless they're the same.
-- A row for an unknown junction or stage stops the run. A junction with no rows is shown as "no log",
-  and doesn't affect the exit code.
+- A row for an unknown junction or stage stops the run, though the stage of an `off` or `unknown` row
+  isn't read. A junction with no rows is shown as "no log", and doesn't affect the exit code.
 - Clearances have no maximum. A long one only departs if it puts a coordinated plan out of step.
 - A cycle in a changeover has to serve the stages in the order of the old plan or the new, and last at
   most twice the longest cycle that either's greens allow.

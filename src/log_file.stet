@@ -2,6 +2,7 @@
 import csv
 import ./history { Change, History, Signal }
 import ./local_time
+import ./log_format { cell_in, cells, entry_in, holds_rows, is_read_from, signal_in }
 import ./sheet { Junction, Part, Sheet }
 
 pub data InvalidLog { line: Int, reason: Text }
@@ -13,33 +14,67 @@ const columns = ["time", "junction", "stage", "state"]
 
 // Returns a history for each of the sheet's junctions.
 pub fn parse(sheet: Sheet, text: Str) -> List<History> {
+  claim if succeeds { is_read_from(result, sheet, text) }
+
   read_rows(sheet, text) catch csv.ParseError(e) {
     fail InvalidLog { line: e.line, reason: "{e.kind.message()}" }
   }
 }
 
 fn read_rows(sheet: Sheet, text: Str) -> List<History> {
+  claim if succeeds { is_read_from(result, sheet, text) }
+
   var rows = csv.named_reader(text, ',')
   if not columns.all(column => rows.names.any(name => name == column)) {
     fail InvalidLog { line: 1, reason: "the header needs the columns {columns.join(", ")}" }
   }
 
   var histories = sheet.junctions.map(_ => History.new())
+  spec whole = csv.table_of(csv.without_bom(text, true), ',')
+  prove whole.size > 0 and cells(rows.names) == whole[0]
+  prove whole[1..] == csv.table_of(rows.remaining(), ',')
+  spec var done = 1
   while rows.next() {
-    name = cell(rows, "junction")
-    index = sheet.junctions.find_where(junction => junction.name == name)
-      else fail invalid(rows, "the sheet has no junction \"{name}\"")
-    at = local_time.parse(cell(rows, "time"))
-      else fail invalid(rows, "the time must be local and look like 2027-01-04 07:30:00")
-    if not histories[index].add(Change { at, signal: read_signal(sheet.junctions[index], rows) }) {
-      fail invalid(rows, "the time is earlier than in the last row for {name}")
+    invariant rows.separator_byte() == ',' and not rows.is_exact()
+    invariant 1 <= done <= whole.size and whole[done..] == csv.table_of(rows.remaining(), ',')
+    invariant cells(rows.names) == whole[0]
+    invariant holds_rows(histories, sheet, whole[0], whole[1..done])
+
+    prove done < whole.size and cells(rows.row) == whole[done]
+    (index, change) = read_row(sheet, rows)
+    prove entry_in(sheet, whole[0], whole[done]) == (index, change)
+    if not histories[index].add(change) {
+      fail invalid(
+        rows,
+        "the time is earlier than in the last row for {sheet.junctions[index].name}",
+      )
     }
+
+    spec done += 1
   }
 
   histories
 }
 
+// Returns the position of the row's junction, and what its signal did.
+fn read_row(sheet: Sheet, rows: csv.Reader) -> (Int, Change) {
+  claim if succeeds {
+    entry_in(sheet, cells(rows.names), cells(rows.row)) == result
+  }
+
+  name = cell(rows, "junction")
+  index = sheet.junctions.find_where(junction => junction.name == name)
+    else fail invalid(rows, "the sheet has no junction \"{name}\"")
+  at = local_time.parse(cell(rows, "time"))
+    else fail invalid(rows, "the time must be local and look like 2027-01-04 07:30:00")
+  (index, Change { at, signal: read_signal(sheet.junctions[index], rows) })
+}
+
 fn read_signal(junction: Junction, rows: csv.Reader) -> Signal {
+  spec stage_cell = cell_in(cells(rows.names), cells(rows.row), "stage")
+  spec state_cell = cell_in(cells(rows.names), cells(rows.row), "state")
+  claim if succeeds { signal_in(junction, stage_cell, state_cell) == result }
+
   part: Part = match cell(rows, "state") {
     "green" | "walk" => :green
     "amber" | "flashing" => :amber
@@ -58,6 +93,7 @@ fn read_signal(junction: Junction, rows: csv.Reader) -> Signal {
 
 fn cell(rows: csv.Reader, column: Str) -> Str {
   from rows
+  claim result == cell_in(cells(rows.names), cells(rows.row), column)
 
   (rows.get(column) else panic("the header was checked")).trim()
 }

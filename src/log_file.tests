@@ -1,4 +1,5 @@
-import ./fixtures { corridor, crossing, main_road, monday }
+import random
+import ./fixtures { corridor, crossing, main_road, monday, side_road }
 
 fn parse_rows(rows: [Str]) -> List<History> {
   parse(corridor(), "time,junction,stage,state\n{rows.join("\n")}")
@@ -42,6 +43,9 @@ test "a row that can't be understood is refused with its line" {
   expect refusal("2027-01-04 00:00:04,Hebbal,A,amber")
     == "3: the time is earlier than in the last row for Hebbal"
   expect refusal("2027-01-04 00:00:09,Hebbal").starts_with("3: ")
+  expect refusal("2027-01-04 00:00:09,Hebbal,,red") == `3: Hebbal has no stage ""`
+  expect refusal("2027-01-04 {each("24:00:00", "07:60:00", "07:30:60", "07:30.00")},Hebbal,A,red")
+    .starts_with("3: the time must be")
 }
 
 test "files are joined in order of time, unless they overlap" {
@@ -64,4 +68,53 @@ test "two files that differ about their only second are refused, since neither c
   red = parse_rows(["2027-01-04 00:00:00,Hebbal,A,red"])
   expect join(corridor(), [amber, red]) fails Overlap { junction: "Hebbal", at: monday }
   expect join(corridor(), [amber, amber]) == amber
+}
+
+table Light  | cells: Str   | signal: Signal {
+  main_green | "A,green"    | :lit(main_road, :green)
+  main_amber | " A , amber" | :lit(main_road, :amber)
+  side_red   | `"B","red"`  | :lit(side_road, :red)
+  walk       | "P,walk"     | :lit(crossing, :green)
+  flashing   | "P,flashing" | :lit(crossing, :amber)
+  off        | ",off"       | :off
+  unknown    | "A,unknown"  | :unknown
+}
+
+// How an export may end after a second: not at all, cleanly, or with that second in both files.
+type Cut = none_here | clean | repeating
+
+// What each of the two junctions logged in one second, and how long it was until the next.
+data Second { lights: [List<Light>; 2], wait: u8, cut: Cut }
+
+test "rows come through unchanged, however they're cut into files and whatever the files' order" (
+  seconds: List<Second>,
+  seed: u8,
+) {
+  header = each("time,junction,stage,state\n", "\u{feff}time,junction,stage,state\r\n\r\n")
+  var texts: List<Text> = [header], expected = [List<Change>(), List<Change>()], at = monday
+  for second in seconds {
+    var rows = ""
+    for i, junction in corridor().junctions {
+      for light in second.lights[i] {
+        rows += "{local_time.format(at)},{junction.name},{light.cells}\n"
+        expected[i].push(Change { at, signal: light.signal })
+      }
+
+      expected[i].dedup()
+    }
+
+    texts[texts.size - 1] += rows
+    match second.cut {
+      :none_here => {}
+      :clean => texts.push(header)
+      :repeating => texts.push(header + rows)
+    }
+
+    at += 1 + Int(second.wait)
+  }
+
+  var rng = random.new(seed)
+  rng.shuffle(edit texts)
+  joined = join(corridor(), texts.map(text => parse(corridor(), text)))
+  expect joined.map(history => history.changes) == expected
 }
