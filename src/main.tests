@@ -1,5 +1,6 @@
 // These tests run the real main on a simulated machine.
 import server/scenarios { CommandResult, read_file, run_command, start_command, write_file }
+import ./fixtures
 
 const sheet_text = """
   \{"corridor": "Ring Road", "speed_kmh": 36, "junctions": [\{
@@ -76,6 +77,109 @@ test "a short interval is printed, and the exit code is 1" with scenarios {
     expect result.stdout.contains(
       "Hebbal\n  TOO SHORT: stage P flashing lasted 5 s (minimum 8 s)\n    2027-01-04 07:00:53\n"
     )
+  })
+}
+
+// The minimums of walk, amber or flashing, and all-red, for stages A, B and P of two junctions.
+const minimums = [[[0, 3, 2], [5, 4, 1], [7, 8, 2]], [[0, 4, 1], [0, 3, 3], [6, 5, 3]]]
+const junction_names = ["Hebbal", "Nagawara"]
+const stage_names = ["A", "B", "P"]
+
+fn junction_text(index: Size) -> Text {
+  [a, b, p] = minimums[index]
+  """
+    \{"name": "{junction_names[index]}", "position_m": {300 * index},
+      "stages": [
+        \{"name": "A", "amber": {a[1]}, "all_red": {a[2]}},
+        \{"name": "B", "walk": {b[0]}, "amber": {b[1]}, "all_red": {b[2]}},
+        \{"name": "P", "walk": {p[0]}, "flashing": {p[1]}, "all_red": {p[2]}}
+      ],
+      "plans": [\{"name": "free", "greens": [\{"stage": "A", "seconds": 8, "max": 20}]}]}
+    """
+}
+
+fn corridor_text() -> Text {
+  """
+    \{"corridor": "Ring Road", "speed_kmh": 36,
+      "junctions": [{junction_text(0)}, {junction_text(1)}],
+      "timetables": [\{
+        "name": "daily",
+        "days": ["mon", "tue", "wed", "thu", "fri", "sat", "sun"],
+        "plans": \{"00:00": "free"}
+      }]}
+    """
+}
+
+// One turn of a stage, which follows the last or skips one. An amber or a red of 0 is left out.
+data Turn { skips: Bool, is_held: Bool, green: Green, amber: Clearance, red: Clearance }
+
+type Green = Int where 1 <= it <= 9
+type Clearance = Int where 0 <= it <= 9
+
+// Returns a junction's log, and what the report has to say of each interval that was cut short.
+fn street(index: Size, turns: [Turn]) -> (Text, List<Text>) {
+  name = junction_names[index]
+  var log = "time,junction,stage,state\n", short = List<Text>(), stage = 2
+  var at = fixtures.monday - 200
+  for turn in turns {
+    stage = (stage + if turn.skips { 2 } else { 1 }) % 3
+    states = if stage == 2 { ["walk", "flashing", "red"] } else { ["green", "amber", "red"] }
+    for part, seconds in [turn.green + if turn.is_held { 200 } else { 0 }, turn.amber, turn.red] {
+      time = local_time.format(at)
+      if seconds > 0 { log += "{time},{name},{stage_names[stage]},{states[part]}\n" }
+
+      minimum = minimums[index][stage][part]
+      if seconds < minimum {
+        word = if part == 2 { "all-red" } else { states[part] }
+        length = if seconds == 0 { "was left out" } else { "lasted {seconds} s" }
+        short.push(
+          "{name}: stage {stage_names[stage]} {word} {length} (minimum {minimum} s): {time}"
+        )
+      }
+
+      at += seconds
+    }
+  }
+
+  (log + "{local_time.format(at)},{name},,off\n", short)
+}
+
+// Reads each short interval back from a report, with its junction and its heading.
+fn listed_in(text: Str) -> List<Text> {
+  var listed = List<Text>(), junction = "", heading: Text? = none
+  for line in text.lines() {
+    if line.strip_prefix("    ") is some(times) {
+      description = heading else continue
+      for time in times.split_text(", ") { listed.push("{junction}: {description}: {time}") }
+    } else if line.strip_prefix("  TOO SHORT: ") is some(rest) {
+      heading = rest.trim_suffix(", under what looks like manual control")
+    } else {
+      heading = none
+      if not line.starts_with(" ") { junction = line }
+    }
+  }
+
+  listed
+}
+
+test "the report lists just the short intervals, each with its junction, stage, part and length" (
+  first: List<Turn>,
+  second: List<Turn>,
+) with scenarios {
+  streets = [street(0, first), street(1, second)]
+  with_tool(() => {
+    write_file("sheet", corridor_text())
+    write_file("first", streets[0].0)
+    write_file("second", streets[1].0)
+    result = run_command("sheet second first")
+    expect listed_in(result.stdout).sorted() == (streets[0].1 + streets[1].1).sorted()
+    for i, (_, short) in streets {
+      row = result.stdout.lines()[3 + i]
+      expect row.starts_with(junction_names[i]) and row.ends_with(" {short.size}")
+    }
+
+    has_faults = junction_names.any(name => result.stdout.contains("\n{name}\n"))
+    expect result.exit_code == if has_faults { 1 } else { 0 }
   })
 }
 

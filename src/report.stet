@@ -2,16 +2,29 @@
 import unicode
 import ./audit { Audit, JunctionAudit }
 import ./local_time
+import ./safety { Interval }
 import ./sheet { Junction, Sheet }
+import ./spans { Span }
 import ./window { Window }
 import ./wording { duration }
 
 const times_per_line = 4
 
 pub fn render(sheet: Sheet, audit: Audit) -> Text {
+  // Each junction's short intervals are printed under its name.
+  claim every i, junction in sheet.junctions {
+    audit.junctions[i].short_intervals.is_empty()
+      or result.contains(section(junction, short_interval_lines(junction, audit.junctions[i])))
+  }
+
   var text = "{sheet.corridor}\n\n{summary(sheet, audit)}"
   if sheet.junctions.size > 1 { text += "\n{window_table(sheet, audit.windows)}" }
   for index, junction in sheet.junctions {
+    invariant every i, done in sheet.junctions[..index] {
+      audit.junctions[i].short_intervals.is_empty()
+        or text.contains(section(done, short_interval_lines(done, audit.junctions[i])))
+    }
+
     text += junction_section(sheet, junction, audit.junctions[index])
   }
 
@@ -66,31 +79,106 @@ fn window_table(sheet: Sheet, windows: [Window]) -> Text {
 }
 
 fn junction_section(sheet: Sheet, junction: Junction, found: JunctionAudit) -> Text {
-  lines = short_interval_lines(junction, found)
-    + List.filled_by(found.findings.size, i => finding_lines(sheet, junction, found, i)).join([])
-  if lines.is_empty() { return "" }
-  "\n{junction.name}\n" + lines.map(line => "  {line}\n").join("")
+  claim found.short_intervals.is_empty()
+    or result.starts_with(section(junction, short_interval_lines(junction, found)))
+
+  short = short_interval_lines(junction, found)
+  departures =
+    List.filled_by(found.findings.size, i => finding_lines(sheet, junction, found, i)).join([])
+  if short.is_empty() and departures.is_empty() { return "" }
+  section(junction, short) + indented(departures)
 }
+
+fn section(junction: Junction, lines: [Text]) -> Text { "\n{junction.name}\n" + indented(lines) }
+
+fn indented(lines: [Text]) -> Text { lines.map(line => "  {line}\n").join("") }
 
 // A badly set controller is short in every cycle, so like intervals share a heading.
 fn short_interval_lines(junction: Junction, found: JunctionAudit) -> List<Text> {
+  // Each one's time is under a heading that describes it.
+  claim every short in found.short_intervals {
+    lists(result, wording.short_interval(junction, short), local_time.format(short.at))
+  }
+
   manual =
     found.findings.filter(finding => finding.cause is :manual_control).map(finding => finding.span)
-  groups = found.short_intervals.group_by(short => {
-    is_manual = manual.any(span => span.has(short.at))
-    wording.short_interval(junction, short)
-      + if is_manual { ", under what looks like manual control" } else { "" }
-  })
+  groups = found.short_intervals.group_by(short => heading_of(junction, short, manual))
+
+  prove every short in found.short_intervals { heading_of(junction, short, manual) returns _ }
 
   var lines = List<Text>()
   for heading, intervals in groups {
-    lines.push("TOO SHORT: {heading}")
-    for row in intervals.chunks(times_per_line) {
-      lines.push("  " + row.map(short => local_time.format(short.at)).join(", "))
+    invariant every short in found.short_intervals {
+      _rest.has(heading_of(junction, short, manual))
+        or lists(lines, wording.short_interval(junction, short), local_time.format(short.at))
     }
+
+    group = group_lines(heading, intervals)
+    prove every short in found.short_intervals {
+      if heading_of(junction, short, manual) == heading { intervals.has(short) }
+    }
+
+    prove every short in found.short_intervals {
+      if heading_of(junction, short, manual) == heading {
+        lists(group, wording.short_interval(junction, short), local_time.format(short.at))
+      }
+    }
+
+    proof joining_keeps_listings(lines, group)
+    lines.append(group)
   }
 
   lines
+}
+
+proof fn joining_keeps_listings(first: [Text], second: [Text]) {
+  claim every description: Text {
+    every time: Text {
+      if lists(first, description, time) or lists(second, description, time) {
+        lists(first + second, description, time)
+      }
+    }
+  }
+}
+
+fn heading_of(junction: Junction, short: Interval, manual: [Span]) -> Text {
+  claim is_heading(result, wording.short_interval(junction, short))
+
+  is_manual = manual.any(span => span.has(short.at))
+  "TOO SHORT: {wording.short_interval(junction, short)}"
+    + if is_manual { ", under what looks like manual control" } else { "" }
+}
+
+fn group_lines(heading: Str, intervals: [Interval]) -> List<Text> {
+  claim result.size > 0 and result[0] == heading
+  claim every i in 1..result.size { result[i].starts_with("  ") }
+  claim every short in intervals {
+    any i in 1..result.size { result[i].contains(local_time.format(short.at)) }
+  }
+
+  var lines: List<Text> = [heading]
+  for row in intervals.chunks(times_per_line) { lines.push(times_line(row)) }
+  lines
+}
+
+fn times_line(row: [Interval]) -> Text {
+  claim result.starts_with("  ")
+  claim every short in row { result.contains(local_time.format(short.at)) }
+
+  "  " + row.map(short => local_time.format(short.at)).join(", ")
+}
+
+// A heading has this description, and one of the indented lines right under it has this time.
+spec fn lists(lines: [Text], description: [u8], time: [u8]) -> Bool {
+  any top, heading in lines {
+    is_heading(heading, description) and any row in top + 1..lines.size {
+      lines[row].contains(time) and every i in top + 1..=row { lines[i].starts_with("  ") }
+    }
+  }
+}
+
+spec fn is_heading(line: [u8], description: [u8]) -> Bool {
+  line.starts_with("TOO SHORT: " + description)
 }
 
 fn finding_lines(
