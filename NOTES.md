@@ -48,6 +48,7 @@
 - One departure spans up to 2 other cycles in a row, or 10 for a wrong plan, and ends at a gap. A clock
   fault spans gaps, and ends when the error jumps or after more than 30 cycles on time. Only the
   departing cycles are counted.
-- The window leaves out drives that meet a scheduled change of plan or midnight. The corridor's table
-  also leaves out those that meet a gap, and any plan that was seen for under 3 cycles.
+- The window leaves out drives that are under way at midnight, or when any junction's timetable starts
+  a new slot. The corridor's table also leaves out those that meet a gap, and any plan that was seen
+  for under 3 cycles. A departure's effect leaves out a direction that had no approved window.
 - A sheet is refused if a plan allows less than a stage's `walk`, or the corridor takes a day to drive.

@@ -1,36 +1,10 @@
-import ./controller { Controller }
+import ./controller { Controller, Event }
 import ./cycle_table
-import ./fixtures { corridor, crossing, hour, main_road, side_road }
+import ./fixtures { corridor, hour, main_road, side_road }
 import ./history { Change }
 import ./local_time
 import ./report
 import ./wording
-
-type PlanNumber = Int where 0 <= it <= 2
-type Minutes = Int where 0 <= it <= 40
-
-type Event =
-  | run(plan: PlanNumber, Minutes)
-  | by_hand(Minutes)
-  | off(Minutes)
-  | silence(Minutes)
-  | set_clock(lateness: i8, drift: i8)
-  | cut_in(green: u8)
-
-fn Controller.play(edit self, event: Event) {
-  elapsed = @now - fixtures.monday
-  match event {
-    :run(plan, minutes) => @run(plan, until: elapsed + 60 * minutes)
-    :by_hand(minutes) => @run_by_hand(until: elapsed + 60 * minutes)
-    :off(minutes) => @show(:off, 60 * minutes)
-    :silence(minutes) => @show(:lit(main_road, :green), 60 * minutes)
-    :set_clock(lateness, drift) => {
-      @clock_error = 1000 * Int(lateness)
-      @drift = drift
-    }
-    :cut_in(green) => @show(:lit(if green % 2 == 0 { side_road } else { crossing }, :green), green)
-  }
-}
 
 test "any mix of faults is reported in full" (start: u16, first: List<Event>, second: List<Event>) {
   sheet = corridor()

@@ -1,7 +1,7 @@
 // A simulated signal controller, which makes logs whose faults are known.
 import random
 import ./cycles { Cycle }
-import ./fixtures { monday }
+import ./fixtures { crossing, main_road, monday, side_road }
 import ./history { Change, History, Signal }
 import ./sheet { Allowance, Junction, PlanId, StageId, main_stage }
 
@@ -79,3 +79,29 @@ pub fn Controller.history(self) -> History {
 }
 
 pub fn Controller.cycles(self) -> List<Cycle> { cycles.separate(cycles.divide(@history(), 900)).0 }
+
+pub type PlanNumber = Int where 0 <= it <= 2
+pub type Minutes = Int where 0 <= it <= 40
+
+pub type Event =
+  | run(plan: PlanNumber, Minutes)
+  | by_hand(Minutes)
+  | off(Minutes)
+  | silence(Minutes)
+  | set_clock(lateness: i8, drift: i8)
+  | cut_in(green: u8)
+
+pub fn Controller.play(edit self, event: Event) {
+  elapsed = @now - monday
+  match event {
+    :run(plan, minutes) => @run(plan, until: elapsed + 60 * minutes)
+    :by_hand(minutes) => @run_by_hand(until: elapsed + 60 * minutes)
+    :off(minutes) => @show(:off, 60 * minutes)
+    :silence(minutes) => @show(:lit(main_road, :green), 60 * minutes)
+    :set_clock(lateness, drift) => {
+      @clock_error = 1000 * Int(lateness)
+      @drift = drift
+    }
+    :cut_in(green) => @show(:lit(if green % 2 == 0 { side_road } else { crossing }, :green), green)
+  }
+}

@@ -1,4 +1,6 @@
-import ./controller { Controller }
+import ./audit
+import ./controller { Controller, Event }
+import ./drivers
 import ./fixtures { corridor, hour, leeway, main_road, midday, monday, night, peak }
 import ./history { History }
 
@@ -89,4 +91,71 @@ test "repairing every departure gives back the planned window" (seed: u8) {
   for edit controller in both { controller.run_by_hand(until: 9 * hour) }
   outbound = windows(corridor(), judge_all(both))[0]
   expect outbound.repaired == outbound.planned and outbound.actual != outbound.planned
+}
+
+// These count cycles in 360ths, which is exact since both of the cycle lengths divide 360.
+fn rounded_windows(all: [Window]) -> List<Window> {
+  all.map(window => Window { ..window, cycles: (360 * window.cycles).round() })
+}
+
+fn rounded_effects(all: [Effect]) -> List<Effect> {
+  all.map(effect => Effect { ..effect, cycles: (360 * effect.cycles).round() })
+}
+
+// Expects each window, and each departure's effects, to be those that the model's drivers find.
+fn audit_against_drivers(street: [Controller]) -> audit.Audit {
+  sheet = drivers.winding_corridor()
+  logs = street.map(controller => controller.history())
+  found = audit.run(sheet, logs)
+  drives = drivers.drives(sheet, logs, found)
+
+  expect rounded_windows(found.windows) == rounded_windows(drivers.corridor_windows(drives, found))
+  for place, at_junction in found.junctions {
+    expect at_junction.effects.map(rounded_effects) == at_junction.findings.map(
+      finding => rounded_effects(drivers.own_effects(drives, place, finding.members))
+    )
+  }
+
+  found
+}
+
+fn winding_street(start: Int, seed: u8) -> List<Controller> {
+  drivers.winding_corridor().junctions.map(junction => Controller(junction, start, seed))
+}
+
+test "the windows and effects are the drivers', through gaps, faults and a change of plan" {
+  var street = winding_street(10 * hour + 1200, 0)
+  street[0].run(peak, until: 10 * hour + 2400)
+  street[0].run_by_hand(until: 11 * hour + 600)
+  street[1].clock_error = 15_000
+  street[1].run(peak, until: 10 * hour + 1800)
+  street[1].show(:unknown, 200)
+  street[1].run(peak, until: 11 * hour)
+  street[2].run(peak, until: 11 * hour + 1500)
+  for edit controller in street { controller.run(midday, until: 11 * hour + 2400) }
+
+  found = audit_against_drivers(street)
+  expect found.windows.map(window => window.plans)
+    == ["peak", "midday / peak", "midday", "peak", "midday / peak", "midday"]
+  expect found.windows.all(window => window.planned > 0 and window.actual > 0)
+  expect found.junctions.all(at_junction => at_junction.effects.any(effects => effects.size == 2))
+}
+
+type Events = List<Event> where it.size <= 3
+
+test "the windows and effects are the drivers', whatever the controllers do" (
+  is_at_midnight: Bool,
+  events: [Events; 3],
+  seed: u8,
+) {
+  change = if is_at_midnight { 24 * hour } else { 11 * hour }
+  (before, after) = if is_at_midnight { (midday, peak) } else { (peak, midday) }
+  var street = winding_street(change - 1200, seed)
+  for place, edit controller in street {
+    controller.run(before, until: change - 600)
+    for event in events[place] { controller.play(event) }
+    controller.run(after, until: change + 1800)
+  }
+
+  _ = audit_against_drivers(street)
 }

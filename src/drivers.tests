@@ -1,0 +1,146 @@
+// A slow model of the driving window, which sends a driver along the corridor in every second. It
+// has its own timetables and driving times, and takes the greens on the street from the log's rows.
+import ./audit { Audit }
+import ./fixtures { crossing, hour, junction, main_road, midday, monday, night, peak, side_road }
+import ./history { History }
+import ./local_time { day }
+import ./route { Direction }
+import ./sheet { Junction, Sheet, Slot }
+import ./window { Effect, Window }
+
+// The first two junctions go from peak to midday at 11:00, and the third 10 minutes later. They all
+// run through midnight, and the second has a few free minutes after it.
+fn plan_at(place: Size, second: Int) -> Size {
+  time_of_day = second % day
+  if place == 1 and 900 <= time_of_day < 1200 { return night }
+  if time_of_day < 11 * hour + if place == 2 { 600 } else { 0 } { peak } else { midday }
+}
+
+// At the middle junction, inbound traffic goes in the second stage, which midday serves last. The
+// offsets leave some window in both directions under every mix of plans.
+pub fn winding_corridor() -> Sheet {
+  var junctions = [junction("Hebbal"), junction("Nagawara", 15, 304), junction("Hennur", 45, 755)]
+  junctions[1].inbound = side_road
+  junctions[1].plans[midday].greens.swap(side_road, crossing)
+  for place, edit each_junction in junctions {
+    var slots =
+      List.filled_by(day / 300, i => Slot { start: 300 * i, plan: plan_at(place, 300 * i) })
+    slots.dedup_by(slot => slot.plan)
+    for edit timetable in each_junction.timetables { timetable.slots = slots }
+  }
+
+  Sheet { ..fixtures.corridor(), junctions: copy junctions[..] }
+}
+
+// The seconds from setting off to each junction, at 10 m/s.
+fn delays(direction: Direction) -> [Int; 3] {
+  if direction is :outbound { [0, 30, 76] } else { [76, 45, 0] }
+}
+
+// What a driver finds at one junction. `cycle` is none in a gap.
+data Sight { planned: Bool, logged: Bool, cycle: Int? }
+
+// A drive for which the sheet promises a window. `share` is its part of a cycle.
+data Drive { direction: Direction, plans: Text, share: F64, sights: List<Sight> }
+
+// Steps through the plan's cycle, from the main green that the offset is to.
+fn is_planned_green(approved: Junction, plan_id: Size, stage: Size, second: Int) -> Bool {
+  plan = approved.plans[plan_id]
+  fixed = plan.coordination else panic("it was checked")
+  lead = if fixed.anchor is :end { plan.greens[0].seconds } else { 0 }
+  var left = (second % day - fixed.offset + lead).floor_mod(fixed.cycle)
+  for green in plan.greens {
+    if green.stage == stage and 0 <= left < green.seconds { return true }
+    left -= green.seconds
+      + approved.stages[green.stage].amber
+      + approved.stages[green.stage].all_red
+  }
+
+  false
+}
+
+fn drive_at(
+  sheet: Sheet,
+  logs: [History],
+  found: Audit,
+  direction: Direction,
+  start: Int,
+) -> Drive? {
+  if start / day != (start + 76) / day { return none }
+
+  var names = List<Text>(), longest = 0, sights = List<Sight>()
+  for place, approved in sheet.junctions {
+    plan = plan_at(place, start)
+    if plan_at(place, start + 76) != plan { return none }
+    longest = max(longest, (try approved.plans[plan].coordination).cycle)
+    names.push_unique(approved.plans[plan].name)
+
+    arrival = start + delays(direction)[place]
+    stage = if direction is :inbound and place == 1 { side_road } else { main_road }
+    rows = logs[place].changes
+    shown = rows[..rows.partition_point(change => change.at <= arrival)].last()
+    sights.push(Sight {
+      planned: is_planned_green(approved, plan, stage, arrival),
+      logged: shown?.signal == :lit(stage, :green),
+      cycle: found.junctions[place].cycles.find_where(judged => judged.cycle.span.has(arrival)),
+    })
+  }
+
+  Drive { direction, plans: names.join(" / "), share: 1.0 / F64(longest), sights }
+}
+
+// Every drive that meets a log, in order of direction and then of time.
+pub fn drives(sheet: Sheet, logs: [History], found: Audit) -> List<Drive> {
+  times = logs.flat_map(log => log.changes.map(change => change.at))
+  var all = List<Drive>()
+  for direction in Direction.all {
+    for start in (times.min() else monday) - 76..(times.max() else monday) {
+      if drive_at(sheet, logs, found, direction, start) is some(drive) { all.push(drive) }
+    }
+  }
+
+  all
+}
+
+pub fn corridor_windows(all: [Drive], found: Audit) -> List<Window> {
+  var windows = List<Window>()
+  for drive in all {
+    if drive.sights.any(sight => sight.cycle is none) { continue }
+    repaired = every place, sight in drive.sights {
+      departs = sight.cycle is some(i) and found.junctions[place].cycles[i].departs()
+      if departs { sight.planned } else { sight.logged }
+    }
+
+    index = windows.find_where(
+      seen => seen.plans == drive.plans and seen.direction == drive.direction
+    ) else windows.size
+    if index == windows.size {
+      windows.push(Window { plans: drive.plans, direction: drive.direction })
+    }
+
+    edit total = windows[index]
+    total.cycles += drive.share
+    total.planned += Int(drive.sights.all(sight => sight.planned))
+    total.repaired += Int(repaired)
+    total.actual += Int(drive.sights.all(sight => sight.logged))
+  }
+
+  windows.filter(total => total.cycles > 2.999)  // A share is never as small as the difference.
+}
+
+// The effect of the departure that has these cycles at this junction.
+pub fn own_effects(all: [Drive], place: Size, members: [Size]) -> List<Effect> {
+  var effects = Direction.all.map(direction => Effect { direction })
+  for drive in all {
+    here = drive.sights[place]
+    if not members.any(member => here.cycle == member) { continue }
+    others_are_green = every i, sight in drive.sights { i == place or sight.planned }
+
+    edit total = effects[Int(drive.direction)]
+    total.cycles += drive.share
+    total.planned += Int(others_are_green and here.planned)
+    total.actual += Int(others_are_green and here.logged)
+  }
+
+  effects.filter(total => total.planned > 0)
+}
