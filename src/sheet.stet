@@ -99,5 +99,8 @@ pub data Sheet {
 
 // In seconds, to the nearest.
 pub fn Sheet.driving_time(self, meters: Int) -> Int {
+  // The exact time is 3.6 * meters / speed_kmh, and a half is rounded up.
+  claim (10 * result - 5) * @speed_kmh <= 36 * meters < (10 * result + 5) * @speed_kmh
+
   (meters * 36).floor_div(5).floor_div(@speed_kmh).ceil_div(2)
 }

@@ -17,6 +17,10 @@ pub fn Span.within(self, other: Span) -> Span {
   Span { start: max(@start, other.start), end: min(@end, other.end) }
 }
 
+pub spec fn covers(spans: [Span], second: Int) -> Bool {
+  any span in spans { span.start <= second < span.end }
+}
+
 // A set of seconds, kept as spans that are in order, and neither empty nor touching.
 pub type SpanSet { pub readonly spans: List<Span> = [] }
   claim every i, span in @spans {

@@ -1,6 +1,7 @@
 // Measures the window for driving through every junction on green, and what departures take from
 // it.
 import ./findings { Finding }
+import ./local_time { day }
 import ./route { Direction, Route, Stretch, planned_greens }
 import ./sheet { Junction, Sheet, StageId }
 import ./spans { Span, SpanSet }
@@ -106,6 +107,8 @@ fn clear_seconds(
   stretch: Stretch,
   source_for: fn(Size) -> Source,
 ) -> Int {
+  proved require route.is_steady(sheet, stretch)
+
   var open = List<SpanSet>()
   for i, stop in route.stops {
     arrivals = stretch.departures.shifted(stop.delay)
@@ -127,6 +130,8 @@ fn greens(
   span: Span,
   source: Source,
 ) -> List<Span> {
+  proved require span.end <= span.start - span.start.floor_mod(day) + day
+
   if source is :planned {
     return planned_greens(junction, junction.plans[plan], stage, span)
   }
