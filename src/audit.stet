@@ -40,6 +40,7 @@ pub fn run(sheet: Sheet, histories: [History]) -> Audit {
 
 fn audit_junction(sheet: Sheet, junction: Junction, history: History) -> JunctionAudit {
   claim keeps_the_rules(result, junction, history, sheet)
+  claim verdicts.are_in_order(result.cycles)
 
   (complete, gaps) = cycles.separate(cycles.divide(history, sheet.max_silence))
   judged = verdicts.judge(junction, complete, sheet.leeway)

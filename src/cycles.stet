@@ -11,6 +11,26 @@ pub data Cycle { span: Span, greens: List<Green> }
 // Whether `next` follows with no gap.
 pub fn Cycle.leads_to(self, next: Cycle) -> Bool { @span.end == next.span.start }
 
+// Each cycle ends before the next begins, and contains its greens.
+pub spec fn are_in_order(cycles: [Cycle]) -> Bool {
+  every i, cycle in cycles {
+    contains_its_greens(cycle) and every j in 0..i { cycles[j].span.end <= cycle.span.start }
+  }
+}
+
+spec fn contains_its_greens(cycle: Cycle) -> Bool {
+  cycle.span.start < cycle.span.end and every green in cycle.greens {
+    cycle.span.start <= green.span.start and green.span.end <= cycle.span.end
+  }
+}
+
+spec fn segments_are_in_order(segments: [Segment]) -> Bool {
+  every i, segment in segments {
+    (if segment is :cycle(cycle) { contains_its_greens(cycle) } else { true })
+      and every j in 0..i { segments[j].span().end <= segment.span().start }
+  }
+}
+
 pub table GapReason | text: Str {
   partial_cycle     | "partial cycle"
   signal_off        | "signal off"
@@ -35,9 +55,16 @@ pub fn separate(segments: [Segment]) -> (List<Cycle>, List<Gap>) {
   }
 
   claim every cycle: Cycle { result.0.has(cycle) == segments.has(:cycle(cycle)) }
+  claim if segments_are_in_order(segments) { are_in_order(result.0) }
 
   var cycles = List<Cycle>(), gaps = List<Gap>()
-  for segment in segments {
+  for at, segment in segments {
+    invariant if segments_are_in_order(segments) {
+      are_in_order(cycles) and every cycle in cycles {
+        every later in segments[at..] { cycle.span.end <= later.span().start }
+      }
+    }
+
     match segment {
       :cycle(cycle) => cycles.push(cycle)
       :gap(gap) => gaps.push(gap)
@@ -59,6 +86,8 @@ pub fn divide(history: History, max_silence: Int) -> List<Segment> {
   claim every cycle: Cycle {
     result.has(:cycle(cycle)) == is_logged_cycle(history.changes, cycle, max_silence)
   }
+
+  claim segments_are_in_order(result)
 
   changes = history.changes
   if changes.is_empty() { return [] }
@@ -96,6 +125,9 @@ pub fn divide(history: History, max_silence: Int) -> List<Segment> {
         }
       }
     }
+
+    invariant segments_are_in_order(segments)
+    invariant every segment in segments { segment.span().end <= changes[first].at }
 
     gap = gap_reason(changes[i - 1], changes[i], max_silence)
     is_boundary = gap is not none
@@ -153,6 +185,14 @@ spec fn is_cycle_of(cycle: Cycle, rows: [Change]) -> Bool {
 
 // Each row that shows a green, lasting until the next row.
 spec fn greens_of(rows: [Change]) -> [Green] {
+  claim every green in result {
+    any i in 1..rows.size {
+      rows[i - 1].signal == :lit(green.stage, :green)
+        and green.span.start == rows[i - 1].at
+        and green.span.end == rows[i].at
+    }
+  }
+
   if rows.size < 2 { return [] }
   earlier = greens_of(rows[..rows.size - 1])
   row = rows[rows.size - 2]

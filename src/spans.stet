@@ -62,6 +62,40 @@ pub fn SpanSet.add(edit self, span: Span) {
 
 pub fn SpanSet.seconds(self) -> Int { @spans.sum(span => span.seconds()) }
 
+// Adding up the spans counts each of the set's seconds once.
+pub proof fn seconds_are_counted(set: SpanSet, start: Int, end: Int) {
+  require every second: Int {
+    if set.has(second) { start <= second < end }
+  }
+
+  claim set.spans.sum(span => span.end - span.start)
+    == range_list(start, end).count(second => set.has(second))
+
+  prove every span in set.spans { set.has(span.start) and set.has(span.end - 1) }
+
+  spans_are_counted(set.spans, start, end)
+}
+
+proof fn spans_are_counted(spans: [Span], start: Int, end: Int) {
+  decreases spans.size
+  require every i, span in spans {
+    start <= span.start < span.end <= end and every j in 0..i { spans[j].end < span.start }
+  }
+
+  claim spans.sum(span => span.end - span.start)
+    == range_list(start, end).count(second => covers(spans, second))
+
+  if spans.last() is some(last) {
+    spec rest = spans[..spans.size - 1]
+    spans_are_counted(rest, start, last.start)
+    prove range_list(start, last.start).count(second => covers(spans, second))
+      == range_list(start, last.start).count(second => covers(rest, second))
+    prove range_list(last.start, last.end).count(second => covers(spans, second))
+      == last.end - last.start
+    prove range_list(last.end, end).count(second => covers(spans, second)) == 0
+  }
+}
+
 // Keeps each second for which `other` has the second that's `delay` later.
 pub fn SpanSet.meeting(self, other: SpanSet, delay: Int) -> SpanSet {
   claim every second: Int {

@@ -19,8 +19,21 @@ pub data Judged { cycle: Cycle, due: PlanId, running: PlanId?, verdict: Verdict 
 
 pub fn Judged.departs(self) -> Bool { @verdict is not :as_approved | :changing_plan }
 
+pub spec fn are_in_order(all: [Judged]) -> Bool {
+  cycles.are_in_order(all.map(judged => judged.cycle))
+}
+
 // The cycles that overlap the span.
 pub fn during(cycles: [Judged], span: Span) -> [Judged] {
+  claim every judged in result { cycles.has(judged) }
+  claim if are_in_order(cycles) {
+    every judged in cycles {
+      if span.start < judged.cycle.span.end and judged.cycle.span.start < span.end {
+        result.has(judged)
+      }
+    }
+  }
+
   rest = cycles[cycles.partition_point(judged => judged.cycle.span.end <= span.start)..]
   rest[..rest.partition_point(judged => judged.cycle.span.start < span.end)]
 }

@@ -3,6 +3,7 @@
 import ./findings { Finding }
 import ./local_time { day }
 import ./route { Direction, Route, Stretch, planned_greens }
+import ./schedule
 import ./sheet { Junction, Sheet, StageId }
 import ./spans { Span, SpanSet }
 import ./verdicts { Judged }
@@ -39,8 +40,12 @@ pub fn effects(
   junction: Size,
   finding: Finding,
 ) -> List<Effect> {
+  proved require are_in_order(sheet, cycles)
+
   if sheet.junctions.size < 2 { return [] }
   departing = SpanSet.of(finding.members.map(i => cycles[junction][i].cycle.span))
+  var only_this_logged = everywhere(sheet, :planned)
+  only_this_logged[junction] = :logged
 
   var measured = List<Effect>()
   for direction in Direction.all {
@@ -52,12 +57,8 @@ pub fn effects(
         span.shifted(-route.stops[junction].delay),
       ) {
         effect.cycles += cycles_in(stretch)
-        effect.planned += clear_seconds(sheet, cycles, route, stretch, _ => :planned)
-        effect.actual += clear_seconds(sheet, cycles, route, stretch, i => if i == junction {
-          :logged
-        } else {
-          :planned
-        })
+        effect.planned += clear_seconds(sheet, cycles, route, stretch, everywhere(sheet, :planned))
+        effect.actual += clear_seconds(sheet, cycles, route, stretch, only_this_logged)
       }
     }
 
@@ -69,6 +70,8 @@ pub fn effects(
 
 // Only counts the drives that would pass every junction during one of its logged cycles.
 pub fn windows(sheet: Sheet, cycles: [List<Judged>]) -> List<Window> {
+  proved require are_in_order(sheet, cycles)
+
   if sheet.junctions.size < 2 { return [] }
   logged = cycles.map(of_junction => SpanSet.of(of_junction.map(judged => judged.cycle.span)))
   first = logged[0].spans.first() else return []
@@ -83,9 +86,15 @@ pub fn windows(sheet: Sheet, cycles: [List<Judged>]) -> List<Window> {
         plans = plan_names(sheet, stretch)
         edit window = by_plans.get_or_insert((plans, direction), Window { plans, direction })
         window.cycles += cycles_in(stretch)
-        window.planned += clear_seconds(sheet, cycles, route, stretch, _ => :planned)
-        window.repaired += clear_seconds(sheet, cycles, route, stretch, _ => :repaired)
-        window.actual += clear_seconds(sheet, cycles, route, stretch, _ => :logged)
+        window.planned += clear_seconds(sheet, cycles, route, stretch, everywhere(sheet, :planned))
+        window.repaired += clear_seconds(
+          sheet,
+          cycles,
+          route,
+          stretch,
+          everywhere(sheet, :repaired),
+        )
+        window.actual += clear_seconds(sheet, cycles, route, stretch, everywhere(sheet, :logged))
       }
     }
   }
@@ -98,6 +107,10 @@ fn plan_names(sheet: Sheet, stretch: Stretch) -> Text {
   Set.of(names).keys().join(" / ")
 }
 
+fn everywhere(sheet: Sheet, source: Source) -> List<Source> {
+  List.filled(sheet.junctions.size, source)
+}
+
 fn cycles_in(stretch: Stretch) -> F64 { F64(stretch.departures.seconds()) / F64(stretch.cycle) }
 
 fn clear_seconds(
@@ -105,21 +118,41 @@ fn clear_seconds(
   cycles: [List<Judged>],
   route: Route,
   stretch: Stretch,
-  source_for: fn(Size) -> Source,
+  sources: [Source],  // There's one for each junction.
 ) -> Int {
-  proved require route.is_steady(sheet, stretch)
+  proved require route.is_steady(sheet, stretch) and route.stops.size == sheet.junctions.size
+  proved require are_in_order(sheet, cycles) and sources.size == sheet.junctions.size
+
+  // It counts just the seconds in which a driver who sets off meets a green at every junction.
+  claim result == range_list(stretch.departures.start, stretch.departures.end)
+    .count(second => meets_every_green(sheet, cycles, route, sources, second))
 
   var open = List<SpanSet>()
   for i, stop in route.stops {
+    invariant open.size == i
+    invariant every j in 0..i {
+      every second in stretch.departures.start..stretch.departures.end {
+        open[j].has(second + route.stops[j].delay) == is_green(
+          sheet.junctions[j],
+          cycles[j],
+          route.stops[j].stage,
+          second + route.stops[j].delay,
+          sources[j],
+        )
+      }
+    }
+
     arrivals = stretch.departures.shifted(stop.delay)
     open.push(
       SpanSet.of(
-        greens(sheet.junctions[i], cycles[i], stretch.plans[i], stop.stage, arrivals, source_for(i))
+        greens(sheet.junctions[i], cycles[i], stretch.plans[i], stop.stage, arrivals, sources[i])
       )
     )
   }
 
-  route.clear_departures(stretch.departures, open).seconds()
+  clear = route.clear_departures(stretch.departures, open)
+  proof spans.seconds_are_counted(clear, stretch.departures.start, stretch.departures.end)
+  clear.seconds()
 }
 
 fn greens(
@@ -131,16 +164,112 @@ fn greens(
   source: Source,
 ) -> List<Span> {
   proved require span.end <= span.start - span.start.floor_mod(day) + day
+  proved require every second in span.start..span.end {
+    schedule.plan_due(junction, second) == plan
+  }
+
+  proved require verdicts.are_in_order(cycles)
+
+  claim every second in span.start..span.end {
+    spans.covers(result, second) == is_green(junction, cycles, stage, second, source)
+  }
 
   if source is :planned {
     return planned_greens(junction, junction.plans[plan], stage, span)
   }
 
-  verdicts.during(cycles, span).flat_map(judged => {
-    if source is :repaired and judged.departs() {
+  met = verdicts.during(cycles, span)
+  var shown = List<Span>()
+  for at, judged in met {
+    invariant every second in span.start..span.end {
+      spans.covers(shown, second)
+        == any earlier in met[..at] { is_green_in(junction, earlier, stage, second, source) }
+    }
+
+    in_cycle = if source is :repaired and judged.departs() {
       planned_greens(junction, junction.plans[plan], stage, judged.cycle.span.within(span))
     } else {
-      judged.cycle.greens.filter(green => green.stage == stage).map(green => green.span)
+      logged_greens(judged, stage)
     }
-  })
+
+    prove every second in span.start..span.end {
+      spans.covers(in_cycle, second) == is_green_in(junction, judged, stage, second, source)
+    }
+
+    shown.append(in_cycle)
+  }
+
+  prove every judged in cycles {
+    every second: Int {
+      if is_green_in(junction, judged, stage, second, source) { judged.cycle.span.has(second) }
+    }
+  }
+
+  shown
+}
+
+fn logged_greens(judged: Judged, stage: StageId) -> List<Span> {
+  claim every second: Int {
+    spans.covers(result, second) == is_logged_green(judged, stage, second)
+  }
+
+  judged.cycle.greens.filter(green => green.stage == stage).map(green => green.span)
+}
+
+spec fn meets_every_green(
+  sheet: Sheet,
+  cycles: [List<Judged>],
+  route: Route,
+  sources: [Source],
+  departure: Int,
+) -> Bool {
+  every i, stop in route.stops {
+    i < min(sheet.junctions.size, min(cycles.size, sources.size))
+      and is_green(sheet.junctions[i], cycles[i], stop.stage, departure + stop.delay, sources[i])
+  }
+}
+
+// Whether a driver who arrives in this second finds the stage green.
+spec fn is_green(
+  junction: Junction,
+  cycles: [Judged],
+  stage: StageId,
+  second: Int,
+  source: Source,
+) -> Bool {
+  if source is :planned { return is_due_green(junction, stage, second) }
+  any judged in cycles { is_green_in(junction, judged, stage, second, source) }
+}
+
+spec fn is_green_in(
+  junction: Junction,
+  judged: Judged,
+  stage: StageId,
+  second: Int,
+  source: Source,
+) -> Bool {
+  span = judged.cycle.span
+  if source is :repaired and judged.departs() {
+    span.start <= second < span.end and is_due_green(junction, stage, second)
+  } else {
+    is_logged_green(judged, stage, second)
+  }
+}
+
+spec fn is_due_green(junction: Junction, stage: StageId, second: Int) -> Bool {
+  due = schedule.plan_due(junction, second) else return false
+  plan = junction.plans.get(due) else return false
+  route.is_planned_green(junction, plan, stage, second)
+}
+
+spec fn is_logged_green(judged: Judged, stage: StageId, second: Int) -> Bool {
+  any green in judged.cycle.greens {
+    green.stage == stage and green.span.start <= second < green.span.end
+  }
+}
+
+// There's a list for each junction, in order of time.
+pub spec fn are_in_order(sheet: Sheet, cycles: [List<Judged>]) -> Bool {
+  cycles.size == sheet.junctions.size
+    and every of_junction in cycles { verdicts.are_in_order(of_junction) }
 }
