@@ -72,6 +72,11 @@ pub fn effects(
 pub fn windows(sheet: Sheet, cycles: [List<Judged>]) -> List<Window> {
   proved require are_in_order(sheet, cycles)
 
+  // Traffic is never blamed: if no cycle departs, nothing is lost.
+  claim if none_departs(cycles) {
+    every window in result { window.repaired == window.actual }
+  }
+
   if sheet.junctions.size < 2 { return [] }
   logged = cycles.map(of_junction => SpanSet.of(of_junction.map(judged => judged.cycle.span)))
   first = logged[0].spans.first() else return []
@@ -79,10 +84,23 @@ pub fn windows(sheet: Sheet, cycles: [List<Judged>]) -> List<Window> {
 
   var by_plans = Map<(Text, Direction), Window>()
   for direction in Direction.all {
+    invariant if none_departs(cycles) {
+      every _, total in by_plans { total.repaired == total.actual }
+    }
+
     route = Route.of(sheet, direction)
     all_departures = Span { start: first.start, end: last.end }.shifted(-route.stops[0].delay)
     for span in route.clear_departures(all_departures, logged).spans {
+      invariant if none_departs(cycles) {
+        every _, total in by_plans { total.repaired == total.actual }
+      }
+
       for stretch in route.coordinated_stretches(sheet, span) {
+        invariant if none_departs(cycles) {
+          every _, total in by_plans { total.repaired == total.actual }
+        }
+
+        proof repairs_change_nothing(sheet, cycles, route, stretch.departures)
         plans = plan_names(sheet, stretch)
         edit window = by_plans.get_or_insert((plans, direction), Window { plans, direction })
         window.cycles += cycles_in(stretch)
@@ -272,4 +290,27 @@ spec fn is_logged_green(judged: Judged, stage: StageId, second: Int) -> Bool {
 pub spec fn are_in_order(sheet: Sheet, cycles: [List<Judged>]) -> Bool {
   cycles.size == sheet.junctions.size
     and every of_junction in cycles { verdicts.are_in_order(of_junction) }
+}
+
+spec fn none_departs(cycles: [List<Judged>]) -> Bool {
+  every of_junction in cycles {
+    every judged in of_junction { not judged.departs() }
+  }
+}
+
+proof fn repairs_change_nothing(sheet: Sheet, cycles: [List<Judged>], route: Route, span: Span) {
+  spec repaired = everywhere(sheet, :repaired)
+  spec logged = everywhere(sheet, :logged)
+  claim if none_departs(cycles) {
+    range_list(span.start, span.end)
+        .count(second => meets_every_green(sheet, cycles, route, repaired, second))
+      == range_list(span.start, span.end)
+        .count(second => meets_every_green(sheet, cycles, route, logged, second))
+  }
+
+  if not none_departs(cycles) { return }
+  prove every second in span.start..span.end {
+    meets_every_green(sheet, cycles, route, repaired, second)
+      == meets_every_green(sheet, cycles, route, logged, second)
+  }
 }
