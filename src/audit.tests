@@ -22,6 +22,24 @@ test "any mix of faults is reported in full" (start: u16, first: List<Event>, se
     }
   }
 
+  // Each junction's section has its own departures, whose counts add up to those in the summary.
+  for i, found in result.junctions {
+    section = text.cut_text("\n{sheet.junctions[i].name}\n").1?.cut_text("\n\n").0 else ""
+    headings = section.lines().filter(line => line.ends_with(" cycle") or line.ends_with(" cycles"))
+    expect headings.map(line => copy line) == found.findings.map(finding => {
+      count = finding.members.size.with_noun("cycle", "cycles")
+      "  {wording.title(finding)}: {wording.times(finding.span)}, {count}"
+    })
+
+    counts = [
+      found.cycles.size,
+      found.findings.sum(finding => finding.members.size),
+      found.short_intervals.size,
+    ]
+    expect text.lines()[3 + i].words().list().last_items(3).filter_map(word => word.to_int())
+      == counts
+  }
+
   segments = result.junctions.sum(found => found.cycles.size + found.gaps.size)
   expect cycle_table.render(sheet, result).count("\n") == 1 + segments
 }

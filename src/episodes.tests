@@ -77,3 +77,18 @@ test "a fast drift that's put right each night starts afresh each day" {
 
   expect episodes_of(controller).map(episode => episode.readings[0].lateness) == [3, 3]
 }
+
+test "a clock fault ends after more than 30 cycles on time" {
+  on_time = each(30, 31)
+  var controller = Controller(junction(), 7 * hour + 1270)
+  controller.has_traffic = false
+  for (error, cycles) in [(10_000, 10), (0, on_time), (10_000, 10)] {
+    controller.clock_error = error
+    for _ in 0..cycles {
+      controller.run(peak, until: controller.now - fixtures.monday + 1)
+    }
+  }
+
+  expect episodes_of(controller).count(episode => episode.kind is :off_beat)
+    == if on_time == 30 { 1 } else { 2 }
+}

@@ -68,6 +68,15 @@ test "a late change is reported with its delay, and a wrong day with its timetab
     .contains("The change from night to peak, due at 07:00:00, came 20 min 45 s late.")
 }
 
+test "an early change is reported with its lead" {
+  var controller = without_traffic(9 * hour + 60)
+  controller.run(peak, until: 10 * hour)
+  controller.run(midday, until: 12 * hour)
+  text = report_on(controller)
+  expect text.contains("EARLY PLAN CHANGE: 2027-01-04 10:01:00 to ")
+  expect text.contains("The change from peak to midday, due at 11:00:00, came 59 min early.")
+}
+
 test "the window is reported for the corridor, and for each departure" {
   // Both start in step, but the logs only share 59 and 7/8 cycles.
   var first = without_traffic(8 * hour + 60)

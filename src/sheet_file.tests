@@ -41,6 +41,30 @@ test "a minimum can't be left out, misspelled or negative" {
   expect refusal(`"amber": 3`, `"amber": -3`).contains("stages[0].amber")
 }
 
+test "a field that's given twice is refused, since one of them would be ignored" {
+  expect refusal(`"amber": 3,`, `"amber": 3, "amber": 0,`).contains("appears twice")
+  expect refusal(`"07:30": "peak"`, `"07:30": "peak", "07:30": "night"`).contains("appears twice")
+}
+
+test "the tolerance, the changeover and the longest silence are the sheet's, or the defaults" {
+  usual = parse(valid)
+  expect usual.leeway == Leeway { tolerance: 2, changeover: 300 } and usual.max_silence == 900
+
+  own = parse(
+    valid.replace(
+      `"speed_kmh": 36`,
+      `"speed_kmh": 40, "tolerance": 1, "changeover": 60, "max_silence": 500`,
+    )
+  )
+  expect own.leeway == Leeway { tolerance: 1, changeover: 60 } and own.max_silence == 500
+  expect own.speed_kmh == 40
+}
+
+test "a timetable keeps its days and its dates" {
+  rest = parse(valid).junctions[0].timetables[1]
+  expect rest.days == [:sun] and rest.dates == [time.Date { year: 2027, month: 1, day: 26 }]
+}
+
 test "names are distinct and printable" {
   expect refusal(`"name": "P"`, `"name": "A"`) == "junction Hebbal: stage A is listed twice"
   expect refusal("Hebbal", `Heb\u001bbal`).contains("must be one line")
