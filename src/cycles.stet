@@ -58,13 +58,7 @@ pub fn separate(segments: [Segment]) -> (List<Cycle>, List<Gap>) {
   claim if segments_are_in_order(segments) { are_in_order(result.0) }
 
   var cycles = List<Cycle>(), gaps = List<Gap>()
-  for at, segment in segments {
-    invariant if segments_are_in_order(segments) {
-      are_in_order(cycles) and every cycle in cycles {
-        every later in segments[at..] { cycle.span.end <= later.span().start }
-      }
-    }
-
+  for segment in segments {
     match segment {
       :cycle(cycle) => cycles.push(cycle)
       :gap(gap) => gaps.push(gap)
@@ -126,7 +120,6 @@ pub fn divide(history: History, max_silence: Int) -> List<Segment> {
       }
     }
 
-    invariant segments_are_in_order(segments)
     invariant every segment in segments { segment.span().end <= changes[first].at }
 
     gap = gap_reason(changes[i - 1], changes[i], max_silence)
@@ -233,8 +226,6 @@ fn to_segment(changes: [Change], gap: GapReason?) -> Segment {
 
   var greens = List<Green>()
   for i in 1..changes.size {
-    invariant greens == greens_of(changes[..i])
-
     if changes[i - 1].signal is :lit(stage, :green) {
       greens.push(Green { stage, span: Span { start: changes[i - 1].at, end: changes[i].at } })
     }

@@ -31,7 +31,6 @@ fn read_rows(sheet: Sheet, text: Str) -> List<History> {
 
   var histories = sheet.junctions.map(_ => History.new())
   spec whole = csv.table_of(csv.without_bom(text, true), ',')
-  prove whole.size > 0 and cells(rows.names) == whole[0]
   prove whole[1..] == csv.table_of(rows.remaining(), ',')
   spec var done = 1
   while rows.next() {

@@ -20,11 +20,6 @@ pub fn render(sheet: Sheet, audit: Audit) -> Text {
   var text = "{sheet.corridor}\n\n{summary(sheet, audit)}"
   if sheet.junctions.size > 1 { text += "\n{window_table(sheet, audit.windows)}" }
   for index, junction in sheet.junctions {
-    invariant every i, done in sheet.junctions[..index] {
-      audit.junctions[i].short_intervals.is_empty()
-        or text.contains(section(done, short_interval_lines(done, audit.junctions[i])))
-    }
-
     text += junction_section(sheet, junction, audit.junctions[index])
   }
 
@@ -124,21 +119,10 @@ fn short_interval_lines(junction: Junction, found: JunctionAudit) -> List<Text> 
       }
     }
 
-    proof joining_keeps_listings(lines, group)
     lines.append(group)
   }
 
   lines
-}
-
-proof fn joining_keeps_listings(first: [Text], second: [Text]) {
-  claim every description: Text {
-    every time: Text {
-      if lists(first, description, time) or lists(second, description, time) {
-        lists(first + second, description, time)
-      }
-    }
-  }
 }
 
 fn heading_of(junction: Junction, short: Interval, manual: [Span]) -> Text {

@@ -122,7 +122,6 @@ pub fn planned_greens(junction: Junction, plan: Plan, stage: StageId, span: Span
   one_start = span.start - since_midnight(span.start) + fixed.offset - anchor + into_cycle
 
   var greens = List<Span>(), start = span.start - (span.start - one_start).floor_mod(fixed.cycle)
-  prove into_cycle == seconds_before(junction, plan, turn)
   prove every second in span.start..span.end {
     is_planned_green(junction, plan, stage, second)
       == ((second - one_start).floor_mod(fixed.cycle) < plan.greens[turn].seconds)

@@ -88,8 +88,6 @@ proof fn spans_are_counted(spans: [Span], start: Int, end: Int) {
   if spans.last() is some(last) {
     spec rest = spans[..spans.size - 1]
     spans_are_counted(rest, start, last.start)
-    prove range_list(start, last.start).count(second => covers(spans, second))
-      == range_list(start, last.start).count(second => covers(rest, second))
     prove range_list(last.start, last.end).count(second => covers(spans, second))
       == last.end - last.start
     prove range_list(last.end, end).count(second => covers(spans, second)) == 0

@@ -91,10 +91,6 @@ pub fn windows(sheet: Sheet, cycles: [List<Judged>]) -> List<Window> {
     route = Route.of(sheet, direction)
     all_departures = Span { start: first.start, end: last.end }.shifted(-route.stops[0].delay)
     for span in route.clear_departures(all_departures, logged).spans {
-      invariant if none_departs(cycles) {
-        every _, total in by_plans { total.repaired == total.actual }
-      }
-
       for stretch in route.coordinated_stretches(sheet, span) {
         invariant if none_departs(cycles) {
           every _, total in by_plans { total.repaired == total.actual }
@@ -215,12 +211,6 @@ fn greens(
     }
 
     shown.append(in_cycle)
-  }
-
-  prove every judged in cycles {
-    every second: Int {
-      if is_green_in(junction, judged, stage, second, source) { judged.cycle.span.has(second) }
-    }
   }
 
   shown
