@@ -137,6 +137,11 @@ fn join_pieces(junction: Str, pieces: [History]) -> History {
     if is_tie or not joined.append(piece) { fail Overlap { junction, at: piece.changes[0].at } }
   }
 
+  // Leaving out the empty pieces and sorting the rest lost nothing and added nothing.
+  prove every piece in pieces { piece.changes.is_empty() or in_order.has(piece) }
+  prove every piece in in_order { pieces.has(piece) }
+  prove history.is_run_at(joined.changes, [], 0)
+  prove in_order.sum(piece => piece.changes.size) <= pieces.sum(piece => piece.changes.size)
   joined
 }
 

@@ -68,6 +68,10 @@ data TimetableEntry is Json {
 }
 
 pub fn parse(source: [u8]) -> Sheet {
+  claim if succeeds {
+    every junction in result.junctions { are_unambiguous(junction.timetables) }
+  }
+
   entry = json.decode_strict<SheetEntry>(source) catch e { fail InvalidSheet { reason: "{e}" } }
   check_names("junction", entry.junctions.map(junction => junction.name))
 
@@ -107,6 +111,8 @@ fn check_positions(parsed: Sheet) {
 }
 
 fn to_junction(entry: JunctionEntry, shared_timetables: [TimetableEntry]) -> Junction {
+  claim if succeeds { are_unambiguous(result.timetables) }
+
   check_names("stage", entry.stages.map(stage => stage.name))
   stages = entry.stages.map(stage => within("stage {stage.name}", () => to_stage(stage)))
 
@@ -215,14 +221,7 @@ fn to_coordination(entry: PlanEntry) -> Coordination? {
 }
 
 fn to_timetables(plans: [Plan], entries: [TimetableEntry]) -> List<Timetable> {
-  // No day is left without a timetable, or has two to choose from.
-  claim if succeeds {
-    every day: Weekday { result.count(timetable => timetable.days.has(day)) == 1 }
-  }
-
-  claim if succeeds {
-    every date: time.Date { result.count(timetable => timetable.dates.has(date)) <= 1 }
-  }
+  claim if succeeds { are_unambiguous(result) }
 
   check_names("timetable", entries.map(entry => entry.name))
   for at, day in Weekday.all {
@@ -256,6 +255,14 @@ fn to_timetables(plans: [Plan], entries: [TimetableEntry]) -> List<Timetable> {
   }
 
   timetables
+}
+
+// No day is left without a timetable, or has two to choose from.
+spec fn are_unambiguous(timetables: [Timetable]) -> Bool {
+  days_have_one = every day: Weekday { timetables.count(timetable => timetable.days.has(day)) == 1 }
+  days_have_one and every date: time.Date {
+    timetables.count(timetable => timetable.dates.has(date)) <= 1
+  }
 }
 
 fn to_timetable(plans: [Plan], entry: TimetableEntry) -> Timetable {
