@@ -40,3 +40,9 @@ test "an interval whose end wasn't logged isn't judged" {
   expect found([(0, :lit(crossing, :green)), (1, :unknown), (9, :lit(crossing, :amber))]).is_empty()
   expect found([(0, :lit(main_road, :green)), (90, :lit(main_road, :green))]).is_empty()
 }
+
+test "an interval is still short if the logger blinked before it ended" {
+  expect found([(0, :lit(crossing, :green)), (1, :unknown), (3, :lit(crossing, :amber))]).size == 1
+  expect found([(0, :lit(main_road, :green)), (30, :unknown), (31, :lit(side_road, :green))]).size
+    == 1
+}
