@@ -89,7 +89,8 @@ spec fn is_too_short(junction: Junction, interval: Interval) -> Bool {
 }
 
 // The harm that must never go unreported: a green begins so soon after another has ended that the
-// junction can't have cleared. Rows `first` and `second` are the two greens.
+// junction can't have cleared. Rows `first` and `second` are the two greens, and any rows may have
+// been lost between them.
 pub proof fn hasty_handover_is_reported(
   junction: Junction,
   changes: [Change],
@@ -98,7 +99,8 @@ pub proof fn hasty_handover_is_reported(
   second: Int,
 ) {
   require stage < junction.stages.size and 0 <= first < second < changes.size
-  require every i in first..second { is_end_logged(changes[i], changes[i + 1]) }
+  require changes[second].signal != changes[first].signal
+    or is_end_logged(changes[first], changes[first + 1])
   require every i in first..=second {
     every j in i..=second { changes[i].at <= changes[j].at }
   }

@@ -46,3 +46,56 @@ test "an interval is still short if the logger blinked before it ended" {
   expect found([(0, :lit(main_road, :green)), (30, :unknown), (31, :lit(side_road, :green))]).size
     == 1
 }
+
+type Stages = Int where 0 <= it <= 2
+type Extra = Int where 0 <= it <= 2
+
+// One turn of a stage, with the seconds by which each of its parts exceeds the minimum.
+data Turn { stage: Stages, extras: [Extra; 3] }
+
+// The rows of a signal that keeps every minimum.
+fn lawful_rows(turns: [Turn]) -> List<(Int, Signal)> {
+  var rows = List<(Int, Signal)>(), at = 0
+  for turn in turns {
+    for i, part in Part.all {
+      rows.push((at, :lit(turn.stage, part)))
+      at += junction().stages[turn.stage].minimum(part) + turn.extras[i]
+    }
+  }
+
+  rows
+}
+
+test "losing sight of a signal that keeps its minimums raises no alarm" (
+  turns: List<Turn>,
+  losses: List<Extra?>,  // After each row, sight may be lost this many seconds before the next.
+  hidden: List<Bool>,    // Whether each row is lost too, if the logger can't see.
+) {
+  rows = lawful_rows(turns)
+  var logged = List<(Int, Signal)>()
+  for i, row in rows {
+    if not (logged.last()?.1 == :unknown and hidden.get(i) == true) { logged.push(row) }
+    if i + 1 < rows.size and i < losses.size and losses[i] is some(lead) {
+      logged.push((max(row.0, rows[i + 1].0 - lead), :unknown))
+    }
+  }
+
+  expect found(logged).is_empty()
+}
+
+test "rows that were lost between two others are short from one second under their minimums" (
+  first: Stages,
+  second: Stages,
+) {
+  rows = lawful_rows([first, second].map(stage => Turn { stage, extras: [0; 3] }))
+  before = each(0..3)
+  after = each(before + 1..5)
+  haste = each(0, 1)
+  (start, shown) = rows[before]
+  (end, next) = rows[after]
+  could_be_one_turn = first == second and after - before >= 3
+  if could_be_one_turn or end - haste < start { return }
+
+  lost = each(start, min(rows[before + 1].0, end - haste))
+  expect found([(start, shown), (lost, :unknown), (end - haste, next)]).size == haste
+}
