@@ -25,6 +25,8 @@
 ## Other rules
 - Time before a log's first whole cycle, after its last, or beside a gap is a "partial cycle" gap. It's
   checked for short intervals, but not against a plan. So is a green that's held past `max_silence`.
+- If a lit signal goes `unknown`, and is seen again too soon for every interval in between to have met
+  its minimum, that's one short interval. It's listed at the time of the `unknown` row.
 - A row that's repeated exactly counts once. The same state at a later time means that rows were lost,
   so the time between the two is a gap. Logs can't have heartbeat rows.
 - One file may end in the second that the next begins. Rows that end the one and begin the other count

@@ -80,6 +80,20 @@ test "a short interval is printed, and the exit code is 1" with scenarios {
   })
 }
 
+test "a short interval is printed even if the logger didn't see it end" with scenarios {
+  with_tool(() => {
+    write_file("log", log_text.replace("07:00:50,Hebbal,P,flashing", "07:00:55,Hebbal,,unknown"))
+    result = run_command("sheet log")
+    expect result.exit_code == 1
+    expect result.stdout.ends_with("""
+      Hebbal
+        TOO SHORT: stage P walk or what followed was cut short while the logger couldn't see
+          2027-01-04 07:00:55
+
+      """)
+  })
+}
+
 // The minimums of walk, amber or flashing, and all-red, for stages A, B and P of two junctions.
 const minimums = [[[0, 3, 2], [5, 4, 1], [7, 8, 2]], [[0, 4, 1], [0, 3, 3], [6, 5, 3]]]
 const junction_names = ["Hebbal", "Nagawara"]

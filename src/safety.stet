@@ -4,8 +4,9 @@ import ./history { Change, is_end_logged }
 import ./local_time { Time }
 import ./sheet { Junction, Part, StageId }
 
-// One part of a stage. A part that was left out lasted 0 seconds.
-pub data Interval { at: Time, stage: StageId, part: Part, seconds: Int }
+// One part of a stage. A part that was left out lasted 0 seconds. `seconds` is none if the logger
+// lost sight of the signal `at` that time, and the part that was cut short may be a later one.
+pub data Interval { at: Time, stage: StageId, part: Part, seconds: Int? }
 
 pub fn short_intervals(junction: Junction, changes: [Change]) -> List<Interval> {
   claim every interval: Interval {
@@ -13,24 +14,51 @@ pub fn short_intervals(junction: Junction, changes: [Change]) -> List<Interval> 
   }
 
   var short = List<Interval>()
-  for i in 1..changes.size {
-    short.append(short_between(junction, changes[i - 1], changes[i]))
-  }
+  for i in 1..changes.size { short.append(short_before(junction, changes, i)) }
 
   short
 }
 
-fn short_between(junction: Junction, change: Change, next: Change) -> List<Interval> {
+// The short intervals that row `i` brings to light.
+fn short_before(junction: Junction, changes: [Change], i: Int) -> List<Interval> {
+  require 1 <= i < changes.size
+
   claim every interval: Interval {
-    result.has(interval) == (happened(interval, change, next) and is_too_short(junction, interval))
+    result.has(interval) == is_shown_by(junction, changes, i, interval)
   }
 
+  seen = changes[..i].find_last_where(change => change.signal is not :unknown) else return []
+  if not is_end_logged(changes[seen], changes[i]) { return [] }
+  if seen + 1 < i {
+    return short_unseen(junction, changes[seen], changes[seen + 1].at, changes[i])
+  }
+
+  intervals_between(changes[seen], changes[i])
+    .filter(interval => interval.seconds is some(seconds) and seconds < minimum(junction, interval))
+}
+
+// The logger was blind from `lost` until `next`. It's enough if all that had to be shown would fit.
+fn short_unseen(junction: Junction, change: Change, lost: Time, next: Change) -> List<Interval> {
+  claim every interval: Interval {
+    result.has(interval) == was_hurried(junction, interval, change, lost, next)
+  }
+
+  :lit(stage, part) = change.signal else return []
+  end = max(change.at + junction.stages[stage].minimum(part), lost)
+  needed = left_out_between(change, next).sum(interval => minimum(junction, interval))
+  if end + needed <= next.at { [] } else { [Interval { at: lost, stage, part, seconds: none }] }
+}
+
+fn intervals_between(change: Change, next: Change) -> List<Interval> {
+  :lit(stage, part) = change.signal else return left_out_between(change, next)
+  [Interval { at: change.at, stage, part, seconds: next.at - change.at }]
+    + left_out_between(change, next)
+}
+
+// The parts that have to come between two signals.
+fn left_out_between(change: Change, next: Change) -> List<Interval> {
   var intervals = List<Interval>()
-  if not is_end_logged(change, next) { return intervals }
-
   if change.signal is :lit(stage, part) {
-    intervals.push(Interval { at: change.at, stage, part, seconds: next.at - change.at })
-
     goes_amber = next.signal == :lit(stage, :amber)
     goes_red = next.signal == :lit(stage, :red)
     if part is :green and not goes_amber { intervals.push(left_out(next.at, stage, :amber)) }
@@ -43,48 +71,86 @@ fn short_between(junction: Junction, change: Change, next: Change) -> List<Inter
     intervals.push(left_out(next.at, stage, :green))
   }
 
-  intervals.filter(
-    interval => interval.seconds < junction.stages[interval.stage].minimum(interval.part)
-  )
+  intervals
 }
 
 fn left_out(at: Time, stage: StageId, part: Part) -> Interval {
   Interval { at, stage, part, seconds: 0 }
 }
 
+fn minimum(junction: Junction, interval: Interval) -> Int {
+  junction.stages[interval.stage].minimum(interval.part)
+}
+
 pub spec fn is_short_in(junction: Junction, changes: [Change], interval: Interval) -> Bool {
-  any i in 1..changes.size {
-    happened(interval, changes[i - 1], changes[i]) and is_too_short(junction, interval)
+  any i in 1..changes.size { is_shown_by(junction, changes, i, interval) }
+}
+
+// Whether row `i`, and the last one before it that the logger saw, show that this was too short.
+spec fn is_shown_by(junction: Junction, changes: [Change], i: Int, interval: Interval) -> Bool {
+  next = changes.get(i) else return false
+  seen = changes[..i].find_last_where(change => change.signal is not :unknown) else return false
+  if next.signal is :unknown or next.signal == changes[seen].signal { return false }
+  if seen + 1 < i {
+    return was_hurried(junction, interval, changes[seen], changes[seen + 1].at, next)
   }
+
+  happened(interval, changes[seen], next)
+    and interval.seconds is some(seconds)
+    and seconds < least_seconds(junction, interval.stage, interval.part)
 }
 
 // Whether two consecutive rows show that this interval happened, or that it was left out.
 spec fn happened(interval: Interval, change: Change, next: Change) -> Bool {
-  if change.signal is :unknown or next.signal is :unknown or change.signal == next.signal {
-    return false
-  }
-
-  stage = interval.stage
-  was_shown = change.signal == :lit(stage, interval.part)
+  was_shown = change.signal == :lit(interval.stage, interval.part)
     and interval.at == change.at
-    and interval.seconds == next.at - change.at
-  was_left_out = match interval.part {
+    and interval.seconds is some(seconds)
+    and seconds == next.at - change.at
+  was_left_out = comes_between(interval.stage, interval.part, change, next)
+    and interval.at == next.at
+    and interval.seconds == 0
+
+  was_shown or was_left_out
+}
+
+// Whether `next` came too soon for every minimum to have been met, if `change` lasted until `lost`.
+spec fn was_hurried(
+  junction: Junction,
+  interval: Interval,
+  change: Change,
+  lost: Time,
+  next: Change,
+) -> Bool {
+  :lit(stage, part) = change.signal else return false
+  end = max(change.at + least_seconds(junction, stage, part), lost)
+  clearance =
+    owed(junction, stage, :amber, change, next) + owed(junction, stage, :red, change, next)
+  walk = if next.signal is :lit(later, _) { owed(junction, later, :green, change, next) } else { 0 }
+
+  interval == Interval { at: lost, stage, part, seconds: none } and next.at < end + clearance + walk
+}
+
+spec fn owed(junction: Junction, stage: StageId, part: Part, change: Change, next: Change) -> Int {
+  if comes_between(stage, part, change, next) { least_seconds(junction, stage, part) } else { 0 }
+}
+
+// Whether the signal has to show this part to get from the one row to the other.
+spec fn comes_between(stage: StageId, part: Part, change: Change, next: Change) -> Bool {
+  match part {
     :green => next.signal == :lit(stage, :amber) and change.signal != :lit(stage, :green)
     :amber => change.signal == :lit(stage, :green) and next.signal != :lit(stage, :amber)
     :red => (change.signal == :lit(stage, :green) or change.signal == :lit(stage, :amber))
       and next.signal != :lit(stage, :amber)
       and next.signal != :lit(stage, :red)
   }
-
-  was_shown or (was_left_out and interval.at == next.at and interval.seconds == 0)
 }
 
-spec fn is_too_short(junction: Junction, interval: Interval) -> Bool {
-  stage = junction.stages.get(interval.stage) else return false
-  match interval.part {
-    :green => interval.seconds < stage.walk
-    :amber => interval.seconds < stage.amber
-    :red => interval.seconds < stage.all_red
+spec fn least_seconds(junction: Junction, id: StageId, part: Part) -> Int {
+  stage = junction.stages.get(id) else return 0
+  match part {
+    :green => stage.walk
+    :amber => stage.amber
+    :red => stage.all_red
   }
 }
 
@@ -111,27 +177,65 @@ pub proof fn hasty_handover_is_reported(
 
   claim if short_intervals(junction, changes) returns short { not short.is_empty() }
 
-  // The culprit is one of the rows that follow the green, or a part that one of them left out.
   if not short_intervals(junction, changes) returns _ { return }
   spec short = short_intervals(junction, changes)
-  spec ended = changes[first + 1]
-  if ended.signal != :lit(stage, :amber) {
-    // The amber was left out.
-    prove junction.stages[stage].amber == 0 or short.has(left_out(ended.at, stage, :amber))
+  if not short.is_empty() { return }
+  prove every interval: Interval { not short.has(interval) }
+  clearing_takes_time(junction, changes, stage, :green, first, second)
+}
+
+// If nothing is short, the green of row `second` waits for what's left of the stage in row `row`.
+proof fn clearing_takes_time(
+  junction: Junction,
+  changes: [Change],
+  stage: StageId,
+  part: Part,
+  row: Int,
+  second: Int,
+) {
+  decreases second - row
+  require stage < junction.stages.size and 0 <= row < second < changes.size
+  require every interval: Interval { not is_short_in(junction, changes, interval) }
+  require every i in row..=second {
+    every j in i..=second { changes[i].at <= changes[j].at }
   }
 
-  spec red_row = if ended.signal == :lit(stage, :amber) { first + 2 } else { first + 1 }
-  spec red = changes[red_row]
-  if red_row == first + 2 and red.at - ended.at < junction.stages[stage].amber {
-    prove short.has(Interval { at: ended.at, stage, part: :amber, seconds: red.at - ended.at })
-  } else if red.signal != :lit(stage, :red) {
-    prove junction.stages[stage].all_red == 0 or short.has(left_out(red.at, stage, :red))
-  } else if changes[red_row + 1].at - red.at < junction.stages[stage].all_red {
-    prove short.has(Interval {
-      at: red.at,
-      stage,
-      part: :red,
-      seconds: changes[red_row + 1].at - red.at,
-    })
+  require changes[row].signal == :lit(stage, part) and changes[second].signal is :lit(_, :green)
+  require changes[second].signal != changes[row].signal
+    or is_end_logged(changes[row], changes[row + 1])
+
+  spec minimums = junction.stages[stage]
+  claim changes[second].at >= match part {
+    :green => changes[row + 1].at + minimums.amber + minimums.all_red
+    :amber => changes[row].at + minimums.amber + minimums.all_red
+    :red => changes[row].at + minimums.all_red
+  }
+
+  spec next =
+    row + 1 + (changes[row + 1..].find_where(change => change.signal is not :unknown) else 0)
+  prove row < next <= second and changes[next].signal is not :unknown
+  prove changes[..next].find_last_where(change => change.signal is not :unknown) == row
+
+  // None of the intervals that the next row to be seen could bring to light is short.
+  spec at = changes[row].at
+  spec end = changes[next].at
+  if end - at < least_seconds(junction, stage, part) {
+    prove not is_shown_by(junction, changes, next, Interval { at, stage, part, seconds: end - at })
+  }
+
+  prove not is_shown_by(junction, changes, next, left_out(end, stage, :amber))
+  prove not is_shown_by(junction, changes, next, left_out(end, stage, :red))
+  prove not is_shown_by(junction, changes, next, Interval {
+    at: changes[row + 1].at,
+    stage,
+    part,
+    seconds: none,
+  })
+
+  if next < second
+      and changes[next].signal is :lit(same, later)
+      and same == stage
+      and Int(later) >= Int(part) {
+    clearing_takes_time(junction, changes, stage, later, next, second)
   }
 }

@@ -5,7 +5,8 @@ import ./history { Signal }
 fn found(rows: [(Int, Signal)]) -> List<Text> {
   changes = rows.map(((at, signal)) => Change { at, signal })
   short_intervals(junction(), changes).map(short => {
-    "{junction().stages[short.stage].name} {short.part.name} {short.seconds} s at {short.at}"
+    length = if short.seconds is some(seconds) { "{seconds} s" } else { "unseen" }
+    "{junction().stages[short.stage].name} {short.part.name} {length} at {short.at}"
   })
 }
 
@@ -42,9 +43,10 @@ test "an interval whose end wasn't logged isn't judged" {
 }
 
 test "an interval is still short if the logger blinked before it ended" {
-  expect found([(0, :lit(crossing, :green)), (1, :unknown), (3, :lit(crossing, :amber))]).size == 1
-  expect found([(0, :lit(main_road, :green)), (30, :unknown), (31, :lit(side_road, :green))]).size
-    == 1
+  expect found([(0, :lit(crossing, :green)), (1, :unknown), (3, :lit(crossing, :amber))])
+    == ["P green unseen at 1"]
+  expect found([(0, :lit(main_road, :green)), (30, :unknown), (31, :lit(side_road, :green))])
+    == ["A green unseen at 30"]
 }
 
 type Stages = Int where 0 <= it <= 2

@@ -103,7 +103,9 @@ pub fn per_cycle(seconds: Int, cycles: F64) -> Text {
 pub fn short_interval(junction: Junction, short: Interval) -> Text {
   stage = junction.stages[short.stage]
   part = if stage.is_for_pedestrians { short.part.for_pedestrians } else { short.part.for_traffic }
-  length = if short.seconds == 0 { "was left out" } else { "lasted {short.seconds} s" }
+  seconds = short.seconds
+    else return "stage {stage.name} {part} or what followed was cut short while the logger couldn't see"
+  length = if seconds == 0 { "was left out" } else { "lasted {seconds} s" }
   "stage {stage.name} {part} {length} (minimum {stage.minimum(short.part)} s)"
 }
 
