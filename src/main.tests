@@ -69,6 +69,14 @@ test "--cycles lists every cycle and gap, but never over an input" with scenario
   })
 }
 
+test "a main green that runs on because nobody was waiting to cross is no fault" with scenarios {
+  with_tool(() => {
+    write_file("sheet", sheet_text.replace(`"max": 15`, `"max": 15, "may_skip": true`))
+    write_file("log", log_text.replace("07:00:00", "06:58:00"))
+    expect run_command("sheet log").exit_code == 0
+  })
+}
+
 test "a short interval is printed, and the exit code is 1" with scenarios {
   with_tool(() => {
     write_file("log", log_text.replace("07:00:50", "07:00:53"))
