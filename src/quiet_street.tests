@@ -1,0 +1,93 @@
+// A coordinated crossing whose main road stays green until somebody is waiting, audited from the
+// text of its sheet.
+import ./audit
+import ./controller { Controller }
+import ./findings { Cause }
+import ./fixtures { hour, main_road, monday }
+import ./sheet { Anchor, Sheet }
+import ./sheet_file
+
+const crossing = 1
+
+// Cycles last 60 s until 23:00, and then 70 s, which doesn't divide the day.
+fn sheet_with(anchor: Anchor, main_limit: Str = "", may_skip: Bool = true) -> Sheet {
+  plans = [60, 70].map(cycle => """
+    \{"name": "{cycle}", "cycle": {cycle}, "offset": 0, "offset_to": "{anchor.name}", "greens": [
+      \{"stage": "A", "seconds": {cycle - 25}{main_limit}},
+      \{"stage": "P", "seconds": 10, "min": 7, "max": 15, "may_skip": {may_skip}}
+    ]}
+    """)
+
+  sheet_file.parse("""
+    \{"corridor": "Ring Road", "speed_kmh": 36, "junctions": [\{
+      "name": "Hebbal", "position_m": 0,
+      "stages": [
+        \{"name": "A", "amber": 3, "all_red": 2},
+        \{"name": "P", "walk": 7, "flashing": 8, "all_red": 2}
+      ],
+      "plans": [{plans.join(", ")}],
+      "timetables": [\{
+        "name": "daily",
+        "days": ["mon", "tue", "wed", "thu", "fri", "sat", "sun"],
+        "plans": \{"00:00": "70", "07:00": "60", "23:00": "70"}
+      }]
+    }]}
+    """)
+}
+
+type IdleCycles = Int where 0 <= it <= 10
+type Walk = Int where 7 <= it <= 15
+
+// Somebody presses the button after this many cycles in which nobody did.
+data Call { idle: IdleCycles, walk: Walk }
+
+// Starts in step on the hour, by a clock that's `lateness` seconds late.
+fn causes(sheet: Sheet, start_hour: Int, calls: [Call], lateness: Int = 0) -> List<Cause> {
+  junction = sheet.junctions[0]
+  is_to_end = junction.plans[0].coordination?.anchor == :end
+  var controller =
+    Controller(junction, start_hour * hour + lateness - if is_to_end { 35 } else { 0 })
+  for call in calls {
+    rest = if is_to_end { 0 } else { call.walk + 15 }
+    var beat = controller.now + 25 + rest - lateness
+    for _ in 0..=call.idle {
+      beat += 1
+      while not is_beat(beat - monday) { beat += 1 }
+    }
+
+    controller.serve(main_road, beat + lateness - rest - controller.now)
+    controller.serve(crossing, call.walk)
+  }
+
+  audit.run(sheet, [controller.history()]).junctions[0].findings.map(finding => finding.cause)
+}
+
+fn is_beat(second: Int) -> Bool {
+  time_of_day = second % (24 * hour)
+  time_of_day % (if 7 * hour <= time_of_day < 23 * hour { 60 } else { 70 }) == 0
+}
+
+type Calls = List<Call> where it.size > 0
+
+// The calls, over and over for this many turns.
+fn repeated(calls: Calls, turns: Int) -> List<Call> {
+  List.filled_by(turns, i => calls[i % calls.size])
+}
+
+test "nothing departs however seldom anybody crosses, through a change of plan and midnight" (
+  anchor: Anchor,
+  calls: Calls,
+) {
+  expect causes(sheet_with(anchor), 22, repeated(calls, 150)).is_empty()
+}
+
+test "a wrong clock is still recognized while the main green rests" (anchor: Anchor, calls: Calls) {
+  expect causes(sheet_with(anchor), 8, repeated(calls, 20), lateness: 20) == [:clock_offset(20)]
+}
+
+test "the main green may not rest if the sheet limits it, or the crossing has to be served" {
+  anchor = each(Anchor.all)
+  sheet = each(sheet_with(anchor, main_limit: `, "max": 55`), sheet_with(anchor, may_skip: false))
+  expect causes(sheet, 8, [Call { idle: 0, walk: 10 }]).is_empty()
+  expect causes(sheet, 8, [Call { idle: 2, walk: 10 }]) == [:manual_control]
+}
