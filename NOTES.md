@@ -10,7 +10,8 @@
   off or the log was silent first, since missing a real one is worse than a false alarm. A logger that
   knows it lost rows should write `unknown`.
 - Should all of the changeover be allowed even if the old plan simply ran on? It is, so a change that's
-  less than `changeover` late isn't reported.
+  less than `changeover` late isn't reported. None of it comes before the change, so a cycle that's
+  stretched to end on the very second of one departs.
 
 ## Rules that must always hold
 1. Every logged second belongs to exactly one cycle or one marked gap.
@@ -33,6 +34,8 @@
   once. Two files whose rows are all in the same second are refused, unless they're the same.
 - A row for an unknown junction or stage stops the run, though the stage of an `off` or `unknown` row
   isn't read. A junction with no rows is shown as "no log", and doesn't affect the exit code.
+- A rest on the main green is part of one long cycle, of up to a day. So under a plan that may rest, a
+  main green that's held by hand only departs if it ends out of step, and then as "outside limits".
 - Clearances have no maximum. A long one only departs if it puts a coordinated plan out of step.
 - A cycle in a changeover has to serve the stages in the order of the old plan or the new, and last at
   most twice the longest cycle that either's greens allow.

@@ -71,10 +71,17 @@ pub fn nearest_to_zero(seconds: Int, period: Int) -> Int {
 // and even with none, a drifting clock has to slip by a second now and then.
 pub fn beat_slack(tolerance: Int) -> Int { max(2 * tolerance, 1) }
 
+// Whether two of a coordinated plan's anchors in a row may be this many seconds apart.
+pub fn is_in_step(plan: Plan, fixed: Coordination, seconds: Int, tolerance: Int) -> Bool {
+  has_rested = seconds > fixed.cycle and plan.may_rest()
+  slip = if has_rested { nearest_to_zero(seconds, fixed.cycle) } else { seconds - fixed.cycle }
+  slip.abs() <= beat_slack(tolerance)
+}
+
 // Whether this plan could have made this cycle, if the controller's clock may be wrong.
 pub fn fits(plan: Plan, cycle: Cycle, tolerance: Int) -> Bool {
   if plan.coordination is some(fixed) and fixed.anchor is :start {
-    if (cycle.span.seconds() - fixed.cycle).abs() > beat_slack(tolerance) { return false }
+    if not is_in_step(plan, fixed, cycle.span.seconds(), tolerance) { return false }
   }
 
   breaches(plan, cycle.greens, tolerance).is_empty()
@@ -98,10 +105,20 @@ pub spec fn is_within_limits(plan: Plan, cycle: Cycle, tolerance: Int) -> Bool {
   first_beat = cycle.span.start.floor_div(day) * day + fixed.offset
   match fixed.anchor {
     :start => is_near_a_beat(cycle.span.start - first_beat, fixed.cycle, tolerance)
-      and (cycle.span.end - cycle.span.start - fixed.cycle).abs() <= max(2 * tolerance, 1)
+      and has_its_length(plan, fixed, cycle.span.end - cycle.span.start, max(2 * tolerance, 1))
     :end => cycle.greens.first() is some(main)
       and is_near_a_beat(main.span.end - first_beat, fixed.cycle, tolerance)
   }
+}
+
+// It lasts one cycle, or several if the main green may outlast one and no other stage has to run.
+spec fn has_its_length(plan: Plan, fixed: Coordination, seconds: Int, slack: Int) -> Bool {
+  may_last_several = plan.greens.size > 0 and every turn, allowance in plan.greens {
+    if turn == 0 { allowance.max >= fixed.cycle } else { allowance.may_skip }
+  }
+
+  (seconds - fixed.cycle).abs() <= slack
+    or (may_last_several and seconds > fixed.cycle and is_near_a_beat(seconds, fixed.cycle, slack))
 }
 
 spec fn is_near_a_beat(seconds: Int, cycle: Int, tolerance: Int) -> Bool {

@@ -62,9 +62,10 @@ fn causes(sheet: Sheet, start_hour: Int, calls: [Call], lateness: Int = 0) -> Li
   audit.run(sheet, [controller.history()]).junctions[0].findings.map(finding => finding.cause)
 }
 
+// To meet a beat at the very start of a day, the controller would have to get into step beforehand.
 fn is_beat(second: Int) -> Bool {
   time_of_day = second % (24 * hour)
-  time_of_day % (if 7 * hour <= time_of_day < 23 * hour { 60 } else { 70 }) == 0
+  time_of_day > 0 and time_of_day % (if 7 * hour <= time_of_day < 23 * hour { 60 } else { 70 }) == 0
 }
 
 type Calls = List<Call> where it.size > 0

@@ -79,5 +79,5 @@ fn keeps_beat(plan: Plan, cycle: Cycle, next: Cycle, tolerance: Int) -> Bool {
   if not cycle.leads_to(next) { return false }
   fixed = plan.coordination else return true
   beat = limits.anchor_time(fixed, next) - limits.anchor_time(fixed, cycle)
-  (beat - fixed.cycle).abs() <= limits.beat_slack(tolerance)
+  limits.is_in_step(plan, fixed, beat, tolerance)
 }

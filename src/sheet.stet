@@ -52,6 +52,13 @@ pub data Coordination { cycle: CycleLength, offset: Seconds, anchor: Anchor = :s
 // `greens` is in the order of serving, from the main stage. A plan with no coordination runs free.
 pub data Plan { name: Text, greens: List<Allowance>, coordination: Coordination? }
 
+// Whether the main green may run on through whole cycles, as it does when nobody else is waiting.
+pub fn Plan.may_rest(self) -> Bool {
+  fixed = @coordination else return false
+  main = @greens.first() else return false
+  main.max >= fixed.cycle and @greens[1..].all(green => green.may_skip)
+}
+
 // A position in `Junction.plans`.
 pub type PlanId = Size
 

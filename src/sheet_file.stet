@@ -185,8 +185,12 @@ fn to_plan(stages: [Stage], entry: PlanEntry) -> Plan {
     })
 
     borrowed = greens[1..].sum(green => green.max - green.seconds)
+
+    // If all of the others are skipped, nothing ends the main green.
+    can_stay_green = greens[1..].all(green => green.may_skip)
     edit main = greens[0]
-    main.max = entry.greens[0].max else (main.seconds + spare)
+    main.max = entry.greens[0].max
+      else if can_stay_green { local_time.day } else { main.seconds + spare }
     main.min = entry.greens[0].min else max(main.seconds - borrowed, stages[main_stage].walk)
   }
 

@@ -80,7 +80,7 @@ test "in a coordinated plan, the main stage makes up for the others unless it ha
     Plan {
       name: "peak",
       greens: [
-        Allowance { stage: 0, seconds: 36, min: 32, max: 55 },
+        Allowance { stage: 0, seconds: 36, min: 32, max: 86_400 },
         Allowance { stage: 1, seconds: 10, min: 8, max: 14, may_skip: true },
       ],
       coordination: Coordination { cycle: 60, offset: 5, anchor: :end },
@@ -91,6 +91,9 @@ test "in a coordinated plan, the main stage makes up for the others unless it ha
       coordination: none,
     },
   ]
+
+  always_served = parse(valid.replace(`, "may_skip": true`, ""))
+  expect always_served.junctions[0].plans[0].greens[0].max == 38
 
   limited = parse(valid.replace(`"seconds": 36`, `"seconds": 36, "min": 35, "max": 40`))
   expect limited.junctions[0].plans[0].greens[0]
