@@ -57,6 +57,17 @@ test "a drift is reported with its size and its rate" {
     .contains("Went from 4 s late to 34 s late, losing about 18 s an hour.")
 }
 
+test "a clock that wanders off and back is reported with how far it went" {
+  var controller = without_traffic(7 * hour + 60)
+  for (drift, until) in [(5, 9 * hour), (-5, each(10 * hour + 1800, 11 * hour - 240))] {
+    controller.drift = drift
+    controller.run(peak, until)
+  }
+
+  text = report_on(controller)
+  expect text.contains("CLOCK DRIFT") and text.contains("35 s late")
+}
+
 test "a late change is reported with its delay, and a wrong day with its timetable" {
   var controller = without_traffic(6 * hour)
   controller.run(night, until: 7 * hour + 1200)
