@@ -86,6 +86,22 @@ fn wrong_plan_cause(junction: Junction, cycles: [Judged], running: PlanId, span:
 }
 
 fn clock_cause(episode: Episode, tolerance: Int) -> Cause {
+  // Jitter aside, the clock was never further out, or less far, than the report will say.
+  spec jitter = max(2 * tolerance, 1)
+  claim every reading in episode.readings {
+    match result {
+      :clock_offset(lateness) => (reading.lateness - lateness).abs() <= jitter
+      :clock_drift(trend) => if trend.first.at <= reading.at <= trend.last.at {
+        min(trend.first.lateness, trend.last.lateness) - jitter
+          <= reading.lateness
+          <= max(trend.first.lateness, trend.last.lateness) + jitter
+      } else {
+        true
+      }
+      else => true
+    }
+  }
+
   if episode.readings.size < pattern_cycles { return :outside_limits }
   trend = Trend.of(episode.readings)
   if trend.is_drifting(tolerance) {
