@@ -45,8 +45,10 @@
 - A wrong plan is a late or early change if it ran unbroken up to or from a scheduled change, and the
   log shows the right plan on its other side. Another timetable is named if it accounts for every plan
   that was recognized that day.
-- Three or more cycles of the right plan off its beat are a clock fault. It's a drift if the error
-  moved by more than the tolerance, and otherwise an offset, which may also be a mistyped `offset`.
+- Three or more cycles of the right plan off its beat are a clock fault. It's a drift if the medians
+  of its first and last five errors differ by more than the tolerance, and otherwise an offset, which
+  may also be a mistyped `offset`. If the error strayed from those by more than twice the tolerance,
+  it's a drift that's given as a range, with no rate.
 - Three or more cycles that fit no plan are an unapproved timing if two thirds of them are alike. If
   not, they look manual when a stage is out of order, wrongly skipped or 20 s outside its limits. Fewer
   cycles look manual only if a green was held 60 s past its limit. The rest are "outside limits".

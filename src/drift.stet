@@ -33,6 +33,13 @@ pub fn Trend.is_drifting(self, tolerance: Int) -> Bool {
   @change().abs() > tolerance and @last.at > @first.at
 }
 
+// Whether a reading that was taken between the ends is more than `slack` beyond both of them.
+pub fn Trend.is_left_by(self, reading: Reading, slack: Int) -> Bool {
+  low = min(@first.lateness, @last.lateness) - slack
+  high = max(@first.lateness, @last.lateness) + slack
+  @first.at <= reading.at <= @last.at and not low <= reading.lateness <= high
+}
+
 // The seconds that a drifting clock loses in this time. It's negative if the clock gains.
 pub fn Trend.loss_in(self, seconds: Int) -> Int {
   @change().mul_div(seconds, @last.at - @first.at, :half_even) else panic("a drift takes time")

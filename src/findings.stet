@@ -14,6 +14,7 @@ pub type Cause =
   | early_change(PlanChange)
   | clock_drift(Trend)
   | clock_offset(lateness: Int)
+  | clock_wander(earliest: Int, latest: Int)  // The error moved, but shows no one rate.
   | manual_control
   | unapproved_timing  // The controller is regular, but its timings aren't on the sheet.
   | outside_limits     // There's too little to suggest a cause.
@@ -98,17 +99,26 @@ fn clock_cause(episode: Episode, tolerance: Int) -> Cause {
       } else {
         true
       }
+      :clock_wander(earliest, latest) => earliest <= reading.lateness <= latest
       else => true
     }
   }
 
   if episode.readings.size < pattern_cycles { return :outside_limits }
   trend = Trend.of(episode.readings)
+  slack = limits.beat_slack(tolerance)
   if trend.is_drifting(tolerance) {
-    :clock_drift(trend)
-  } else {
-    :clock_offset(trend.last.lateness)
+    if not episode.readings.any(reading => trend.is_left_by(reading, slack)) {
+      return :clock_drift(trend)
+    }
+  } else if episode.readings.all(
+    reading => (reading.lateness - trend.last.lateness).abs() <= slack
+  ) {
+    return :clock_offset(trend.last.lateness)
   }
+
+  errors = episode.readings.map(reading => reading.lateness).sorted()
+  :clock_wander(errors[0], errors[errors.size - 1])
 }
 
 // `breaches` has a list for each of the cycles.

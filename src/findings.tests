@@ -62,6 +62,16 @@ test "a clock that's steadily wrong is told from one that drifts" (seed: u8) {
   expect 17 <= trend.loss_in(hour) <= 18 and trend.last.lateness > 60
 }
 
+test "a brief drift isn't steady, but an offset that jitters within the tolerance is" {
+  for (errors, cause) in [
+    ([3, 6, 9, 12, 15], Cause.clock_wander(3, 15)),
+    ([18, 22, 18, 18, 22], Cause.clock_offset(18)),
+  ] {
+    readings = List.filled_by(5, i => drift.Reading { at: 120 * i, lateness: errors[i] })
+    expect clock_cause(Episode { kind: :off_beat, members: [0, 1, 2, 3, 4], readings }, 2) == cause
+  }
+}
+
 test "a plan that isn't due is named" (seed: u8) {
   var controller = Controller(junction(), 12 * hour, seed)
   controller.run(midday, until: 13 * hour)

@@ -65,7 +65,7 @@ test "a clock that wanders off and back is reported with how far it went" {
   }
 
   text = report_on(controller)
-  expect text.contains("CLOCK DRIFT") and text.contains("35 s late")
+  expect text.contains("CLOCK DRIFT") and text.contains("Varied between 3 s late and 36 s late.")
 }
 
 test "a late change is reported with its delay, and a wrong day with its timetable" {

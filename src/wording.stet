@@ -16,7 +16,7 @@ pub fn title(finding: Finding) -> Str {
     :wrong_plan(_) => "WRONG PLAN"
     :late_change(_) => "LATE PLAN CHANGE"
     :early_change(_) => "EARLY PLAN CHANGE"
-    :clock_drift(_) => "CLOCK DRIFT"
+    :clock_drift(_) | :clock_wander(..) => "CLOCK DRIFT"
     :clock_offset(_) => "CLOCK OFFSET"
     :manual_control => "LOOKS MANUAL"
     :unapproved_timing => "UNAPPROVED TIMING"
@@ -37,6 +37,7 @@ pub fn explanation(junction: Junction, found: JunctionAudit, finding: Finding) -
     :clock_drift(trend) => {
       "Went from {lateness(trend.first.lateness)} to {lateness(trend.last.lateness)}, {rate(trend)}."
     }
+    :clock_wander(earliest, latest) => "Varied between {lateness(earliest)} and {lateness(latest)}."
     :clock_offset(seconds) => "Ran {due} a steady {lateness(seconds)}."
     :manual_control | :unapproved_timing | :outside_limits => match finding.worst {
       some(worst) => "At worst, {breach(junction, worst)}."
