@@ -54,7 +54,9 @@ fn plan_change(junction: Junction, change: PlanChange) -> Text {
 fn rate(trend: Trend) -> Text {
   direction = if trend.change() > 0 { "losing" } else { "gaining" }
   per_day = trend.loss_in(day).abs()
-  if per_day < 100 {
+  if per_day == 0 {
+    "{direction} less than 1 s a day"
+  } else if per_day < 100 {
     "{direction} about {per_day} s a day"
   } else {
     "{direction} about {(per_day + 12) / 24} s an hour"
