@@ -1,6 +1,7 @@
 import ./controller { Controller }
-import ./findings { Cause }
+import ./findings { Cause, Finding }
 import ./fixtures { hour, junction, leeway, midday, monday, night, peak }
+import ./sheet { Allowance, Slot }
 
 const holiday = 1
 
@@ -35,4 +36,58 @@ test "a log that ends before the change is due doesn't show that it was early" (
 test "a Monday that's run as a holiday is put down to that timetable" (seed: u8) {
   expect outcome(seed, [(night, 9 * hour), (midday, 12 * hour)])
     == [(:wrong_plan(night), holiday), (:wrong_plan(midday), holiday)]
+}
+
+// Peak lasts until `change`, which is within two hours of Monday's end, and then it's midday. Their
+// cycles are lengthened to 130 and 110 s, which don't divide the day, unless `divides`.
+fn changing_at(change: Int, divides: Bool) -> Junction {
+  var late_night = junction()
+  for (plan, extra) in [(peak, 10), (midday, 20)] {
+    if divides { break }
+    edit main = late_night.plans[plan].greens[0]
+    main = Allowance {
+      ..main,
+      seconds: main.seconds + extra,
+      min: main.min + extra,
+      max: main.max + extra,
+    }
+
+    if edit late_night.plans[plan].coordination is some(fixed) { fixed.cycle += extra }
+  }
+
+  times = if change < day {
+    [(0, midday), (12 * hour, peak), (change, midday)]
+  } else {
+    [(0, peak), (change - day, midday), (12 * hour, peak)]
+  }
+
+  late_night.timetables[0].slots = times[..].map(((start, plan)) => Slot { start, plan })
+  late_night
+}
+
+// The causes that are found if the controller changes from peak to midday at `made`.
+fn causes_around_midnight(approved: Junction, made: Int, seed: u8) -> List<Cause> {
+  var controller = Controller(approved, 19 * hour, seed)
+  for (plan, until) in [(peak, made), (midday, day + 5 * hour)] {
+    controller.clock_error = 0
+    controller.run(plan, until: min(until, day))
+
+    // Offsets count from the new midnight.
+    controller.clock_error = 1000 * (day % (approved.plans[plan].coordination?.cycle else day))
+    controller.run(plan, until)
+  }
+
+  plan_findings(controller).map(finding => finding.cause)
+}
+
+// The findings about plans. A cycle that gets into step when no change is due may be another.
+fn plan_findings(controller: Controller) -> List<Finding> {
+  judged = verdicts.judge(controller.junction, controller.cycles(), leeway)
+  findings.find(controller.junction, judged, leeway)
+    .filter(finding => finding.cause is :wrong_plan(_) | :late_change(_) | :early_change(_))
+}
+
+test "a change is still late if midnight passes before it's made" {
+  expect causes_around_midnight(changing_at(day - 1800, divides: false), day + 1200, 0)
+    == [:late_change(PlanChange { at: monday + day - 1800, before: peak, after: midday })]
 }
