@@ -55,13 +55,14 @@ fn changing_at(change: Int, divides: Bool) -> Junction {
     if edit late_night.plans[plan].coordination is some(fixed) { fixed.cycle += extra }
   }
 
-  times = if change < day {
+  times = if change <= day {
     [(0, midday), (12 * hour, peak), (change, midday)]
   } else {
     [(0, peak), (change - day, midday), (12 * hour, peak)]
   }
 
-  late_night.timetables[0].slots = times[..].map(((start, plan)) => Slot { start, plan })
+  late_night.timetables[0].slots =
+    times.filter(((start, _)) => start < day).map(((start, plan)) => Slot { start, plan })
   late_night
 }
 
@@ -90,4 +91,25 @@ fn plan_findings(controller: Controller) -> List<Finding> {
 test "a change is still late if midnight passes before it's made" {
   expect causes_around_midnight(changing_at(day - 1800, divides: false), day + 1200, 0)
     == [:late_change(PlanChange { at: monday + day - 1800, before: peak, after: midday })]
+}
+
+type NearMidnight = Int where -120 <= it <= 120
+type Minutes = Int where 20 <= it <= 120
+
+test "a change near midnight is named as late or early, whatever the cycles' lengths" (
+  due: NearMidnight,
+  error: Minutes,
+  is_late: Bool,
+  divides: Bool,
+  seed: u8,
+) {
+  at = day + 60 * due
+  change = PlanChange { at: monday + at, before: peak, after: midday }
+  expected: Cause = if is_late { :late_change(change) } else { :early_change(change) }
+  made = at + 60 * if is_late { error } else { -error }
+
+  // A plan is only recognized from five cycles in step, which it needs time for before midnight
+  // breaks its beat, and after.
+  if not divides and (made - day).abs() < 20 * 60 { return }
+  expect causes_around_midnight(changing_at(at, divides), made, seed) == [expected]
 }
