@@ -14,8 +14,7 @@ pub fn late_change(
   running: PlanId,
   span: Span,
 ) -> PlanChange? {
-  change =
-    try schedule.changes_within(junction, Span { start: span.start - day, end: span.end }).last()
+  change = try changes_of_plan(junction, Span { start: span.start - day, end: span.end }).last()
   next = try verdicts.during(cycles, Span { start: span.end, end: span.end + day })
     .first_where(judged => is_on_another_plan(judged, running))
   is_late = change.before == running
@@ -32,8 +31,7 @@ pub fn early_change(
   running: PlanId,
   span: Span,
 ) -> PlanChange? {
-  change =
-    try schedule.changes_within(junction, Span { start: span.start, end: span.end + day }).first()
+  change = try changes_of_plan(junction, Span { start: span.start, end: span.end + day }).first()
   previous = try verdicts.during(cycles, Span { start: span.start - day, end: span.start })
     .last_where(judged => is_on_another_plan(judged, running))
   is_early = change.after == running
@@ -44,6 +42,11 @@ pub fn early_change(
     })
     and ran_throughout(cycles, running, Span { start: span.start, end: change.at })
   if is_early { change } else { none }
+}
+
+// This leaves out midnights at which a plan only falls back into step.
+fn changes_of_plan(junction: Junction, span: Span) -> List<PlanChange> {
+  schedule.changes_within(junction, span).filter(change => change.before != change.after)
 }
 
 // The verdict won't do here, since a cycle between two wrong plans may be approved by chance.
