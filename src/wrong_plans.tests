@@ -1,7 +1,7 @@
 import ./controller { Controller }
 import ./findings { Cause, Finding }
 import ./fixtures { hour, junction, leeway, midday, monday, night, peak }
-import ./sheet { Allowance, Slot }
+import ./sheet { Allowance, Plan, Slot }
 
 const holiday = 1
 
@@ -112,4 +112,31 @@ test "a change near midnight is named as late or early, whatever the cycles' len
   // breaks its beat, and after.
   if not divides and (made - day).abs() < 20 * 60 { return }
   expect causes_around_midnight(changing_at(at, divides), made, seed) == [expected]
+}
+
+const evening = 3
+
+// The evening plan has the same timings as the peak plan, as it may at the junction that the
+// others' offsets count from. The plans are listed in either order.
+fn with_twins(is_swapped: Bool) -> Junction {
+  var twins = junction()
+  twins.plans.push(Plan { ..twins.plans[peak], name: "evening" })
+  (first, second) = if is_swapped { (evening, peak) } else { (peak, evening) }
+  twins.timetables[0].slots = [
+    (0, night),
+    (7, first),
+    (11, midday),
+    (17, second),
+    (20, midday),
+    (22, night),
+  ][..].map(((start, plan)) => Slot { start: start * hour, plan })
+  twins
+}
+
+test "an evening peak that runs on isn't taken for the morning's, though their timings are alike" {
+  var controller = Controller(with_twins(is_swapped: false), 17 * hour)
+  controller.run(evening, until: 20 * hour + 1800)
+  controller.run(midday, until: 22 * hour)
+  expect plan_findings(controller).map(finding => finding.cause)
+    == [:late_change(PlanChange { at: monday + 20 * hour, before: evening, after: midday })]
 }
