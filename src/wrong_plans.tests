@@ -140,3 +140,51 @@ test "an evening peak that runs on isn't taken for the morning's, though their t
   expect plan_findings(controller).map(finding => finding.cause)
     == [:late_change(PlanChange { at: monday + 20 * hour, before: evening, after: midday })]
 }
+
+type Turn = Int where 1 <= it <= 5
+type Delay = Int where 20 <= it <= 60
+
+test "any change that's late or early is named, though two plans are alike" (
+  turn: Turn,
+  delay: Delay,
+  is_late: Bool,
+  is_swapped: Bool,
+  seed: u8,
+) {
+  twins = with_twins(is_swapped)
+  slots = twins.timetables[0].slots
+  var controller = Controller(twins, 5 * hour, seed)
+  for i in 1..slots.size {
+    error = if i != turn { 0 } else if is_late { 60 * delay } else { -60 * delay }
+    controller.run(slots[i - 1].plan, until: slots[i].start + error)
+  }
+
+  controller.run(night, until: day)
+  change = PlanChange {
+    at: monday + slots[turn].start,
+    before: slots[turn - 1].plan,
+    after: slots[turn].plan,
+  }
+
+  expected: Cause = if is_late { :late_change(change) } else { :early_change(change) }
+  expect plan_findings(controller).map(finding => finding.cause) == [expected]
+}
+
+const sunday = 6 * day
+const working_day = 0
+
+test "a Sunday that's run as a working day is put down to that, though two plans are alike" (
+  is_swapped: Bool,
+  seed: u8,
+) {
+  var controller = Controller(with_twins(is_swapped), sunday + 5 * hour, seed)
+  run_working_day(edit controller, sunday)
+  expect plan_findings(controller).map(finding => finding.timetable) == [working_day, working_day]
+}
+
+fn run_working_day(edit controller: Controller, midnight: Int) {
+  slots = copy controller.junction.timetables[working_day].slots
+  for i, slot in slots {
+    controller.run(slot.plan, until: midnight + (slots.get(i + 1)?.start else day))
+  }
+}
