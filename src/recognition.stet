@@ -13,15 +13,15 @@ const shortest_run = 5
 const convincing_run = 10
 
 // What the run that a cycle is in says for one plan.
-data Run { cycles: Int = 0, on_time: Int = 0 }
+data Run { cycles: Int = 0, on_time: Int = 0, is_ever_due: Bool = false }
 
 // Returns the plan for each cycle, or none if no plan explains it.
 pub fn running_plans(junction: Junction, cycles: [Cycle], tolerance: Int) -> List<PlanId?> {
-  runs = junction.plans.map(plan => runs_of(plan, cycles, tolerance))
-  plans = List.filled_by(cycles.size, i => {
-    due = schedule.period_at(junction, cycles[i].span.start).plan
-    best_plan(junction, runs.map(of_plan => of_plan[i]), due)
-  })
+  due = cycles.map(cycle => schedule.period_at(junction, cycle.span.start).plan)
+  runs =
+    List.filled_by(junction.plans.size, plan => runs_of(junction, plan, cycles, due, tolerance))
+  plans =
+    List.filled_by(cycles.size, i => best_plan(junction, runs.map(of_plan => of_plan[i]), due[i]))
 
   // An odd cycle can borrow a run from neighbors that another plan explains better.
   plans
@@ -43,6 +43,8 @@ fn best_plan(junction: Junction, runs: [Run], due: PlanId) -> PlanId? {
         // Plans may differ in their offsets alone.
         runs[plan].on_time >= shortest_run,
         plan == due,
+        // Of two plans that are alike, it's the one that has run on or begun early.
+        runs[plan].is_ever_due,
         runs[plan].cycles,
       )
     )
@@ -51,7 +53,15 @@ fn best_plan(junction: Junction, runs: [Run], due: PlanId) -> PlanId? {
 }
 
 // Returns the run that each cycle is in, which is empty if the cycle doesn't fit the plan.
-fn runs_of(plan: Plan, cycles: [Cycle], tolerance: Int) -> List<Run> {
+// `due` has the plan that's due in each cycle.
+fn runs_of(
+  junction: Junction,
+  id: PlanId,
+  cycles: [Cycle],
+  due: [PlanId],
+  tolerance: Int,
+) -> List<Run> {
+  plan = junction.plans[id]
   fits = cycles.map(cycle => limits.fits(plan, cycle, tolerance))
   var runs = List<Run>()
   while runs.size < cycles.size {
@@ -69,7 +79,7 @@ fn runs_of(plan: Plan, cycles: [Cycle], tolerance: Int) -> List<Run> {
     }
 
     on_time = cycles[start..end].count(cycle => limits.is_on_time(plan, cycle, tolerance))
-    runs.grow_to(end, Run { cycles: end - start, on_time })
+    runs.grow_to(end, Run { cycles: end - start, on_time, is_ever_due: due[start..end].has(id) })
   }
 
   runs

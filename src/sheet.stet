@@ -52,6 +52,11 @@ pub data Coordination { cycle: CycleLength, offset: Seconds, anchor: Anchor = :s
 // `greens` is in the order of serving, from the main stage. A plan with no coordination runs free.
 pub data Plan { name: Text, greens: List<Allowance>, coordination: Coordination? }
 
+// A log can't tell two such plans apart.
+pub fn Plan.has_timings_of(self, other: Plan) -> Bool {
+  @greens == other.greens and @coordination == other.coordination
+}
+
 // Whether the main green may run on through whole cycles, as it does when nobody else is waiting.
 pub fn Plan.may_rest(self) -> Bool {
   fixed = @coordination else return false

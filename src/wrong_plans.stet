@@ -80,14 +80,14 @@ pub fn matching_timetable(
   due = schedule.timetable_on(junction, span.start)
   junction.timetables.find_where(timetable => {
     timetable.name != due.name
-      and that_day.all(judged => accounts_for(timetable, judged, changeover))
+      and that_day.all(judged => accounts_for(junction, timetable, judged, changeover))
   })
 }
 
-fn accounts_for(timetable: Timetable, judged: Judged, changeover: Int) -> Bool {
-  running = judged.running else return true
+fn accounts_for(junction: Junction, timetable: Timetable, judged: Judged, changeover: Int) -> Bool {
+  running = junction.plans[judged.running else return true]
   span = judged.cycle.span
   [span.start - changeover, span.start, span.end].any(
-    at => schedule.period_in(timetable, at).plan == running
+    at => junction.plans[schedule.period_in(timetable, at).plan].has_timings_of(running)
   )
 }
