@@ -188,3 +188,25 @@ fn run_working_day(edit controller: Controller, midnight: Int) {
     controller.run(slot.plan, until: midnight + (slots.get(i + 1)?.start else day))
   }
 }
+
+// Saturday has its own timetable, which ends with `last_plan`. The controller leaves that plan
+// `overrun` seconds into Sunday, and runs a working day. Returns each finding's timetable.
+fn after_saturday_night(last_plan: PlanId, overrun: Int, seed: u8) -> List<Size?> {
+  var approved = junction()
+  approved.timetables[working_day].days.retain(weekday => weekday != :sat)
+  approved.timetables.push(Timetable {
+    name: "Saturday",
+    days: [:sat],
+    dates: [],
+    slots: [Slot { start: 0, plan: night }, Slot { start: 20 * hour, plan: last_plan }],
+  })
+
+  var controller = Controller(approved, sunday - hour, seed)
+  controller.run(last_plan, until: sunday + overrun)
+  run_working_day(edit controller, sunday)
+  plan_findings(controller).map(finding => finding.timetable)
+}
+
+test "a wrong day's timetable is named although the evening before was a busy one" {
+  expect after_saturday_night(peak, 60, 0) == [working_day]
+}
