@@ -1,4 +1,4 @@
-import ./controller { Controller }
+import ./controller { Controller, PlanNumber }
 import ./findings { Cause, Finding }
 import ./fixtures { hour, junction, leeway, midday, monday, night, peak }
 import ./sheet { Allowance, Plan, Slot }
@@ -209,4 +209,14 @@ fn after_saturday_night(last_plan: PlanId, overrun: Int, seed: u8) -> List<Size?
 
 test "a wrong day's timetable is named although the evening before was a busy one" {
   expect after_saturday_night(peak, 60, 0) == [working_day]
+}
+
+type Overrun = Int where 0 <= it <= 200
+
+test "how the day before ended has no say in which timetable a day ran" (
+  last_plan: PlanNumber,
+  overrun: Overrun,
+  seed: u8,
+) {
+  expect after_saturday_night(last_plan, overrun, seed) == [working_day]
 }
