@@ -45,7 +45,7 @@
   then one that was due earlier or later in its run.
 - A wrong plan is a late or early change if it ran unbroken up to or from a scheduled change, and the
   log shows the right plan on its other side. Another timetable is named if it accounts for every plan
-  that was recognized that day, or has one with the same timings in its place.
+  that was recognized that day after midnight's `changeover`, or has one with the same timings.
 - Three or more cycles of the right plan off its beat are a clock fault. It's a drift if the medians
   of its first and last five errors differ by more than the tolerance, and otherwise an offset, which
   may also be a mistyped `offset`. If the error strayed from those by more than twice the tolerance,

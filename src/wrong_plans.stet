@@ -76,11 +76,15 @@ pub fn matching_timetable(
   changeover: Int,
 ) -> Size? {
   midnight = span.start - since_midnight(span.start)
-  that_day = verdicts.during(cycles, Span { start: midnight, end: midnight + day })
+
+  // Until the changeover has passed, the controller may still be finishing the day before.
+  settled = min(midnight + changeover, span.start)
+  that_day = verdicts.during(cycles, Span { start: settled, end: midnight + day })
   due = schedule.timetable_on(junction, span.start)
   junction.timetables.find_where(timetable => {
-    timetable.name != due.name
-      and that_day.all(judged => accounts_for(junction, timetable, judged, changeover))
+    timetable.name != due.name and that_day.all(judged => {
+      judged.cycle.span.start < settled or accounts_for(junction, timetable, judged, changeover)
+    })
   })
 }
 
