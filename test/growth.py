@@ -1,0 +1,43 @@
+#!/usr/bin/env python3
+"""Checks that the time for an audit grows with the log, and not with its square."""
+import json
+import os
+import subprocess
+from pathlib import Path
+
+from street import Controller, write_log
+
+sheet = json.loads((Path(__file__).parent.parent / "example/sheet.json").read_text())
+sheet["junctions"] = sheet["junctions"][:2]
+
+
+def held_and_cut(controller):
+    """One hold by hand and three ordinary cycles, all without their clearances."""
+    for green in [120, 30, 30, 30]:
+        controller.show("A", "green", green)
+        controller.show("B", "green", 15)
+
+
+def seconds_for(plan, episode, count):
+    """The processor time to audit a log of this many episodes, with one plan due throughout."""
+    for timetable in sheet["timetables"]:
+        timetable["plans"] = {"00:00": plan}
+    Path("sheet.json").write_text(json.dumps(sheet))
+    controller = Controller(sheet["junctions"][0], 0)
+    for _ in range(count):
+        episode(controller)
+    write_log("log.csv", [controller])
+
+    before = os.times().children_user
+    command = [os.environ["PROGRAM"], "sheet.json", "log.csv", "--cycles", "cycles.csv"]
+    done = subprocess.run(command, capture_output=True, timeout=120)
+    assert (done.returncode, done.stderr) == (1, b""), done.stderr
+    return os.times().children_user - before
+
+
+def check(plan, episode, count):
+    small, large = seconds_for(plan, episode, count), seconds_for(plan, episode, 10 * count)
+    assert large < 25 * small + 1, f"{episode.__name__}: {small:.2f} s, then {large:.2f} s"
+
+
+check("night", held_and_cut, 4000)
