@@ -18,6 +18,28 @@ def held_and_cut(controller):
         controller.show("B", "green", 15)
 
 
+def wrong_and_right_plan(controller):
+    controller.run("day", controller.now + 700)
+    controller.run("peak", controller.now + 1600)
+
+
+def jumping_clock(controller):
+    controller.lateness = 20 if controller.lateness == 50 else 50
+    controller.run("peak", controller.now + 900)
+
+
+def drifting_clock(controller):
+    controller.loss_per_day = 5
+    controller.run("peak", controller.now + 900)
+
+
+def blinking_logger(controller):
+    controller.serve("A", 120)
+    controller.serve("A", 30)
+    controller.show("A", "green", 30)
+    controller.show("", "unknown", 1)
+
+
 def seconds_for(plan, episode, count):
     """The processor time to audit a log of this many episodes, with one plan due throughout."""
     for timetable in sheet["timetables"]:
@@ -40,4 +62,8 @@ def check(plan, episode, count):
     assert large < 25 * small + 1, f"{episode.__name__}: {small:.2f} s, then {large:.2f} s"
 
 
+check("peak", wrong_and_right_plan, 200)
+check("peak", jumping_clock, 500)
+check("peak", drifting_clock, 500)
+check("peak", blinking_logger, 1500)
 check("night", held_and_cut, 4000)
