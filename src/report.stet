@@ -4,7 +4,7 @@ import ./audit { Audit, JunctionAudit }
 import ./local_time
 import ./safety { Interval }
 import ./sheet { Junction, Sheet }
-import ./spans { Span }
+import ./spans { SpanSet }
 import ./window { Window }
 import ./wording { duration }
 
@@ -95,8 +95,9 @@ fn short_interval_lines(junction: Junction, found: JunctionAudit) -> List<Text> 
     lists(result, wording.short_interval(junction, short), local_time.format(short.at))
   }
 
-  manual =
+  manual = SpanSet.of(
     found.findings.filter(finding => finding.cause is :manual_control).map(finding => finding.span)
+  )
   groups = found.short_intervals.group_by(short => heading_of(junction, short, manual))
 
   prove every short in found.short_intervals { heading_of(junction, short, manual) returns _ }
@@ -125,12 +126,11 @@ fn short_interval_lines(junction: Junction, found: JunctionAudit) -> List<Text> 
   lines
 }
 
-fn heading_of(junction: Junction, short: Interval, manual: [Span]) -> Text {
+fn heading_of(junction: Junction, short: Interval, manual: SpanSet) -> Text {
   claim is_heading(result, wording.short_interval(junction, short))
 
-  is_manual = manual.any(span => span.has(short.at))
   "TOO SHORT: {wording.short_interval(junction, short)}"
-    + if is_manual { ", under what looks like manual control" } else { "" }
+    + if manual.contains(short.at) { ", under what looks like manual control" } else { "" }
 }
 
 fn group_lines(heading: Str, intervals: [Interval]) -> List<Text> {

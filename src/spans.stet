@@ -60,6 +60,12 @@ pub fn SpanSet.add(edit self, span: Span) {
   }
 }
 
+pub fn SpanSet.contains(self, second: Time) -> Bool {
+  claim result == @has(second)
+
+  @spans.get(@spans.partition_point(span => span.end <= second)) is some(span) and span.has(second)
+}
+
 pub fn SpanSet.seconds(self) -> Int { @spans.sum(span => span.seconds()) }
 
 // Adding up the spans counts each of the set's seconds once.
