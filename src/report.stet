@@ -84,7 +84,13 @@ fn junction_section(sheet: Sheet, junction: Junction, found: JunctionAudit) -> T
   section(junction, short) + indented(departures)
 }
 
-fn section(junction: Junction, lines: [Text]) -> Text { "\n{junction.name}\n" + indented(lines) }
+fn section(junction: Junction, lines: [Text]) -> Text {
+  // The claims above are in terms of this function, so they rely on it to drop no line.
+  claim result.starts_with("\n" + junction.name + "\n")
+  claim every line in lines { result.contains(line) }
+
+  "\n{junction.name}\n" + indented(lines)
+}
 
 fn indented(lines: [Text]) -> Text { lines.map(line => "  {line}\n").join("") }
 
