@@ -8,7 +8,21 @@
   when it is.
 - Should an interval that the log leaves out count as too short? It does, even if the signal went
   off or the log was silent first, since missing a real one is worse than a false alarm. A logger that
-  knows it lost rows should write `unknown`.
+  knows it lost rows should write `unknown`. The price is that two sound exports with a hole between
+  them can report an amber as left out at the seam. The alternative is to trust nothing across a
+  silence, and miss a cut at the end of a long hold.
+- Should a green that's held past `max_silence` be a fault? It's a "not logged" gap, as it can't be told
+  from a logger that was down, so the longest holds by hand aren't reported. The alternative is to
+  report it whenever the next row is that stage's amber.
+- Should gaps be findings? They aren't, so an hour `off`, or a log in which the main stage never gets
+  a green and no cycle is checked, exits with 0. Only the summary and `--cycles` show them.
+- Should a clearance have a maximum? It has none, so a ten-minute all-red under a free plan passes.
+- May a free plan's main green outlast its `max` when every other stage may be skipped? It may not,
+  since that looks just like a hold by hand. So a controller that rests there needs a long `max`.
+- May a log begin, or resume after `unknown`, with the state that the logger found? Every row is taken
+  as a change, so such a row can be reported as a short interval. The alternative is not to time it.
+- Is a clock that's steady within each stretch of log, but further out in each, drifting? It's reported
+  as one offset for each stretch, since somebody may have reset it in between.
 - Should all of the changeover be allowed even if the old plan simply ran on? It is, so a change that's
   less than `changeover` late isn't reported. None of it comes before the change, so a cycle that's
   stretched to end on the very second of one departs.
@@ -17,7 +31,7 @@
 1. Every logged second belongs to exactly one cycle or one marked gap.
 2. Variation within a plan's allowed limits is never called a fault.
 3. A pedestrian or clearance interval that's shorter than its approved minimum is always reported,
-   even during manual control, and no interval that met its minimum is.
+   even during manual control, and none that the log shows to have met its minimum is.
 4. Every cycle that departs from the sheet is counted in exactly one reported departure.
 5. A second counts toward the driving window only if a driver who sets off then meets a green at
    every junction.
@@ -25,7 +39,7 @@
 
 ## Other rules
 - Time before a log's first whole cycle, after its last, or beside a gap is a "partial cycle" gap. It's
-  checked for short intervals, but not against a plan. So is a green that's held past `max_silence`.
+  checked for short intervals, but not against a plan.
 - If a lit signal goes `unknown`, and is seen again too soon for every interval in between to have met
   its minimum, that's one short interval. It's listed at the time of the `unknown` row.
 - A row that's repeated exactly counts once. The same state at a later time means that rows were lost,
@@ -36,13 +50,13 @@
   isn't read. A junction with no rows is shown as "no log", and doesn't affect the exit code.
 - A rest on the main green is part of one long cycle, of up to a day. So under a plan that may rest, a
   main green that's held by hand only departs if it ends out of step, and then as "outside limits".
-- Clearances have no maximum. A long one only departs if it puts a coordinated plan out of step.
+- A long clearance only departs if it puts a coordinated plan out of step.
 - A cycle in a changeover has to serve the stages in the order of the old plan or the new, and last at
   most twice the longest cycle that either's greens allow.
 - Midnight is a changeover for a coordinated plan whose cycle doesn't divide the day.
 - A plan is recognized from 5 cycles in a row that fit its greens and keep its beat. If several fit, a
   longer run wins up to 10 cycles, then a coordinated plan, then one that was on time, then the one due,
-  then one that was due earlier or later in its run.
+  then one that was due earlier or later in its run. Midnight ends a run if it breaks the beat.
 - A wrong plan is a late or early change if it ran unbroken up to or from a scheduled change, and the
   log shows the right plan on its other side. Another timetable is named if it accounts for every plan
   that was recognized that day after midnight's `changeover`, or has one with the same timings.
