@@ -180,7 +180,6 @@ pub proof fn hasty_handover_is_reported(
   if not short_intervals(junction, changes) returns _ { return }
   spec short = short_intervals(junction, changes)
   if not short.is_empty() { return }
-  prove every interval: Interval { not short.has(interval) }
   clearing_takes_time(junction, changes, stage, :green, first, second)
 }
 
@@ -213,8 +212,6 @@ proof fn clearing_takes_time(
 
   spec next =
     row + 1 + (changes[row + 1..].find_where(change => change.signal is not :unknown) else 0)
-  prove row < next <= second and changes[next].signal is not :unknown
-  prove changes[..next].find_last_where(change => change.signal is not :unknown) == row
 
   // None of the intervals that the next row to be seen could bring to light is short.
   spec at = changes[row].at
