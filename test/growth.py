@@ -40,6 +40,12 @@ def blinking_logger(controller):
     controller.show("", "unknown", 1)
 
 
+def blind_logger(controller):
+    if not controller.rows:
+        held_and_cut(controller)
+    controller.show("", "unknown", 1)
+
+
 def seconds_for(plan, episode, count):
     """The processor time to audit a log of this many episodes, with one plan due throughout."""
     for timetable in sheet["timetables"]:
@@ -67,3 +73,4 @@ check("peak", jumping_clock, 500)
 check("peak", drifting_clock, 500)
 check("peak", blinking_logger, 1500)
 check("night", held_and_cut, 4000)
+check("night", blind_logger, 15000)
