@@ -27,6 +27,7 @@ fn short_before(junction: Junction, changes: [Change], i: Int) -> List<Interval>
     result.has(interval) == is_shown_by(junction, changes, i, interval)
   }
 
+  if changes[i].signal is :unknown { return [] }  // So a long blackout is only searched once.
   seen = changes[..i].find_last_where(change => change.signal is not :unknown) else return []
   if not is_end_logged(changes[seen], changes[i]) { return [] }
   if seen + 1 < i {
