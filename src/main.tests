@@ -33,7 +33,7 @@ const log_text = """
   2027-01-04 07:01:35,Hebbal,A,amber
   """
 
-fn with_tool(scene: fn()) {
+pub fn with_tool(scene: fn()) {
   scenarios.run(main, autostart: false, files: [("sheet", sheet_text), ("log", log_text)], scene)
 }
 
