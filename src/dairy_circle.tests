@@ -2,6 +2,8 @@
 import server/scenarios { CommandResult, run_command, write_file }
 import ./local_time
 import ./main
+import ./spans { Span }
+import ./wording
 
 fn junction_text(name: Str, position_m: Int) -> Text {
   """
@@ -157,4 +159,105 @@ test "gaps of just max_silence, and a clearance that's 59 s over, pass" with sce
 
       """,
   }
+}
+
+const max_silence = 900
+
+table Light  | cells: Str   | part: Str   | may_be_held_until: Str {
+  a_green    | "A,green"    | "A green"   | "A,amber"
+  a_amber    | "A,amber"    | ""          | ""
+  a_red      | "A,red"      | "A all-red" | "A,green B,green P,walk"
+  b_green    | "B,green"    | "B green"   | "B,amber"
+  p_walk     | "P,walk"     | "P walk"    | "P,flashing"
+  p_flashing | "P,flashing" | ""          | ""
+  p_red      | "P,red"      | "P all-red" | "A,green B,green P,walk"
+  off        | ",off"       | ""          | ""
+  unknown    | ",unknown"   | ""          | ""
+}
+
+table Length      | seconds: Int {
+  no_time         | 0
+  moment          | 1
+  half_allowed    | 450
+  longest_allowed | 900
+  silence         | 901
+}
+
+type Step = sound_cycle | row(Light, Length)
+
+// An exact repeat of a row counts once, so it's left out.
+fn rows_of(steps: [Step]) -> List<Shown> {
+  var rows = List<Shown>()
+  for step in steps {
+    next = match step {
+      :sound_cycle => cycle()
+      :row(light, length) => show(light.cells, length.seconds)
+    }
+
+    if rows.last() == Shown { cells: next[0].cells, seconds: 0 } { _ = rows.pop() }
+    rows.append(next)
+  }
+
+  rows
+}
+
+// Why the time from row `i` to the next is in no cycle, or none if it's in one.
+fn why_unchecked(rows: [Shown], i: Int) -> Str? {
+  is_seen = List.filled_by(rows.size - 1, row => {
+    not rows[row].cells.starts_with(",")
+      and rows[row].cells != rows[row + 1].cells
+      and rows[row].seconds <= max_silence
+  })
+
+  if rows[i].cells == ",off" { return "signal off" }
+  if not is_seen[i] { return "not logged" }
+  start = rows[..=i].find_last_where(row => row.cells == "A,green") else return "partial cycle"
+  length = rows[i + 1..].find_where(row => row.cells == "A,green") else return "partial cycle"
+  if is_seen[start..=i + length].has(false) { "partial cycle" } else { none }
+}
+
+fn times_of(rows: [Shown], first: Int, last: Int) -> Text {
+  start = time_of("23:00:00") + rows[..first].sum(row => row.seconds)
+  wording.times(Span { start, end: start + rows[first..=last].sum(row => row.seconds) })
+}
+
+// What the report has to say wasn't checked, for a log that begins at 23:00.
+fn expected_runs(rows: [Shown]) -> Text {
+  lasting = List.filled_by(rows.size - 1, i => i).filter(i => rows[i].seconds > 0)
+  stretches = lasting.chunks_by(i => why_unchecked(rows, i) is none)
+  var text = ""
+  for run in stretches {
+    if why_unchecked(rows, run[0]) is none { continue }
+    if stretches.size > 1 and run.sum(i => rows[i].seconds) <= max_silence { continue }
+
+    var totals = List<Text>()
+    for reason in ["signal off", "not logged", "partial cycle"] {
+      seconds = run.sum(i => if why_unchecked(rows, i) == reason { rows[i].seconds } else { 0 })
+      if seconds > 0 { totals.push("{wording.duration(seconds)} {reason}") }
+    }
+
+    text += "  NOT CHECKED: {times_of(rows, run[0], run[run.size - 1])}\n    {totals.join(", ")}.\n"
+    for i in run {
+      if rows[i].seconds <= max_silence { continue }
+      light = Light.all.first_where(known => known.cells == rows[i].cells) else panic("not drawn")
+      if light.may_be_held_until.words().has(rows[i + 1].cells) {
+        text += "    Stage {light.part} may have been held from {times_of(rows, i, i)}.\n"
+      }
+    }
+  }
+
+  text
+}
+
+test "a section ends with just the runs that weren't checked, and exit 0 means there are none" (
+  steps: List<Step>,
+  last: Light,
+) with scenarios {
+  rows = rows_of(steps.first_items(20) + [:row(last, :no_time)])
+  result = audit_of([log_text("23:00:00", rows)])
+  runs = expected_runs(rows)
+  expect result.stdout[result.stdout.find_bytes("  NOT CHECKED") else result.stdout.size..] == runs
+
+  has_faults = not result.stdout.lines()[3].words().list().last_items(2).all(count => count == "0")
+  expect result.exit_code == if has_faults { 1 } else if runs.is_empty() { 0 } else { 4 }
 }
