@@ -11,11 +11,6 @@
   knows it lost rows should write `unknown`. The price is that two sound exports with a hole between
   them can report an amber as left out at the seam. The alternative is to trust nothing across a
   silence, and miss a cut at the end of a long hold.
-- Should a green that's held past `max_silence` be a fault? It's a "not logged" gap, as it can't be told
-  from a logger that was down, so the longest holds by hand aren't reported. The alternative is to
-  report it whenever the next row is that stage's amber.
-- Should gaps be findings? They aren't, so an hour `off`, or a log in which the main stage never gets
-  a green and no cycle is checked, exits with 0. Only the summary and `--cycles` show them.
 - Should a clearance have a maximum? It has none, so a ten-minute all-red under a free plan passes.
 - May a free plan's main green outlast its `max` when every other stage may be skipped? It may not,
   since that looks just like a hold by hand. So a controller that rests there needs a long `max`.
@@ -36,6 +31,7 @@
 5. A second counts toward the driving window only if a driver who sets off then meets a green at
    every junction.
 6. A sheet or a log that can't be understood is refused with the reason. No row is skipped.
+7. Exit 0 means that no logged stretch longer than `max_silence` went unchecked against the plans.
 
 ## Other rules
 - Time before a log's first whole cycle, after its last, or beside a gap is a "partial cycle" gap. It's

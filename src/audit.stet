@@ -4,12 +4,15 @@ import ./findings { Finding }
 import ./history { History }
 import ./safety { Interval }
 import ./sheet { Junction, Sheet }
+import ./spans { Span }
+import ./unchecked { Run }
 import ./verdicts { Judged }
 import ./window { Effect, Window }
 
 pub data JunctionAudit {
   cycles: List<Judged>,
   gaps: List<Gap>,
+  unchecked: List<Run>,
   findings: List<Finding>,
   short_intervals: List<Interval>,
   effects: List<List<Effect>> = [],  // There's a list for each finding.
@@ -26,6 +29,11 @@ pub fn run(sheet: Sheet, histories: [History]) -> Audit {
     keeps_the_rules(found, sheet.junctions[i], histories[i], sheet)
   }
 
+  // The harm that an exit code of 0 must never do: vouch for a long stretch that nobody looked at.
+  claim if result.exit_code() == 0 {
+    every i, found in result.junctions { is_checked_throughout(found, histories[i], sheet) }
+  }
+
   var junctions =
     List.filled_by(histories.size, i => audit_junction(sheet, sheet.junctions[i], histories[i]))
 
@@ -33,6 +41,12 @@ pub fn run(sheet: Sheet, histories: [History]) -> Audit {
   for index, edit junction in junctions {
     junction.effects =
       junction.findings.map(finding => window.effects(sheet, judged, index, finding))
+  }
+
+  prove every i, found in junctions {
+    if found.unchecked.is_empty() { is_checked_throughout(found, histories[i], sheet) }
+  } by {
+    nothing_listed_means_checked(found, sheet.junctions[i], histories[i], sheet)
   }
 
   Audit { junctions, windows: window.windows(sheet, judged) }
@@ -46,6 +60,7 @@ fn audit_junction(sheet: Sheet, junction: Junction, history: History) -> Junctio
   judged = verdicts.judge(junction, complete, sheet.leeway)
   JunctionAudit {
     findings: findings.find(junction, judged, sheet.leeway),
+    unchecked: unchecked.runs(history.changes, gaps, not judged.is_empty(), sheet.max_silence),
     cycles: judged,
     gaps,
     short_intervals: safety.short_intervals(junction, history.changes),
@@ -83,14 +98,62 @@ spec fn keeps_the_rules(
       == if found.cycles.get(i) is some(judged) and judged.departs() { 1 } else { 0 }
   }
 
+  each_long_run_is_listed = unchecked.are_the_runs(
+    found.unchecked.map(run => run.span),
+    found.gaps,
+    if found.cycles.size > 0 { sheet.max_silence } else { 0 },
+  )
+
   each_second_is_placed
+    and each_long_run_is_listed
     and each_cycle_is_as_logged
     and each_verdict_is_fair
     and each_short_interval_is_listed
     and each_departure_is_counted
 }
 
-pub fn Audit.has_faults(self) -> Bool {
+// Every logged stretch that's longer than `max_silence` meets a cycle that was judged.
+spec fn is_checked_throughout(found: JunctionAudit, history: History, sheet: Sheet) -> Bool {
+  every stretch: Span {
+    if is_long_and_logged(stretch, history, sheet) { meets_a_cycle(found, stretch) }
+  }
+}
+
+spec fn is_long_and_logged(stretch: Span, history: History, sheet: Sheet) -> Bool {
+  stretch.end - stretch.start > sheet.max_silence
+    and cycles.is_logged(history.changes, stretch.start)
+    and cycles.is_logged(history.changes, stretch.end - 1)
+}
+
+spec fn meets_a_cycle(found: JunctionAudit, stretch: Span) -> Bool {
+  any judged in found.cycles {
+    judged.cycle.span.start < stretch.end and stretch.start < judged.cycle.span.end
+  }
+}
+
+proof fn nothing_listed_means_checked(
+  found: JunctionAudit,
+  junction: Junction,
+  history: History,
+  sheet: Sheet,
+) {
+  require keeps_the_rules(found, junction, history, sheet)
+
+  claim if found.unchecked.is_empty() { is_checked_throughout(found, history, sheet) }
+
+  prove every stretch: Span {
+    if is_long_and_logged(stretch, history, sheet) and not meets_a_cycle(found, stretch) {
+      unchecked.is_all_gaps(found.gaps, stretch)
+    }
+  }
+}
+
+pub fn Audit.exit_code(self) -> u8 {
+  if @has_faults() { return 1 }
+  if @junctions.all(junction => junction.unchecked.is_empty()) { 0 } else { 4 }
+}
+
+fn Audit.has_faults(self) -> Bool {
   claim result == any found in @junctions { found.short_intervals.size + found.findings.size > 0 }
 
   @junctions.any(

@@ -1,5 +1,5 @@
 // Divides a junction's history into cycles and gaps.
-import ./history { Change, History }
+import ./history { Change, History, is_silence }
 import ./sheet { StageId, main_stage }
 import ./spans { Span }
 
@@ -31,10 +31,11 @@ spec fn segments_are_in_order(segments: [Segment]) -> Bool {
   }
 }
 
+// The report totals them in this order.
 pub table GapReason | text: Str {
-  partial_cycle     | "partial cycle"
   signal_off        | "signal off"
   not_logged        | "not logged"
+  partial_cycle     | "partial cycle"
 }
 
 pub data Gap { span: Span, reason: GapReason }
@@ -203,7 +204,7 @@ fn gap_reason(change: Change, next: Change, max_silence: Int) -> GapReason? {
     :unknown => :not_logged
     // A signal can't change to what it's already showing, so rows were lost.
     :lit(_, _) if next.signal == change.signal => :not_logged
-    :lit(_, _) => if next.at - change.at > max_silence { :not_logged } else { none }
+    :lit(_, _) => if is_silence(change, next, max_silence) { :not_logged } else { none }
   }
 }
 

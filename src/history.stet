@@ -70,3 +70,8 @@ pub spec fn is_run_at(changes: [Change], run: [Change], at: Int) -> Bool {
 pub fn is_end_logged(change: Change, next: Change) -> Bool {
   change.signal is not :unknown and next.signal is not :unknown and next.signal != change.signal
 }
+
+// Whether two consecutive rows are so far apart that the logger may have been down.
+pub fn is_silence(change: Change, next: Change, max_silence: Int) -> Bool {
+  next.at - change.at > max_silence
+}

@@ -12,7 +12,8 @@ import ./sheet { Sheet }
 import ./sheet_file
 
 // Compares a corridor's approved timing sheets with logs of what its signals really did.
-// Exits with 0 if they agree, 1 if they don't, 2 for bad input and 3 if output was lost.
+// Exits with 0 if they agree, 1 if they don't, 2 for bad input, 3 if output was lost, and 4 if no
+// fault was found but part of a log wasn't checked.
 data Options {
   sheet: cli.File,    // the approved timings, as JSON
   logs: Logs,         // the signal changes, as CSV
@@ -66,8 +67,8 @@ fn check_is_not_an_input(output: cli.File, options: Options) {
   }
 }
 
-// Returns whether there were any faults.
-fn run(options: Options) -> Bool {
+// Returns the exit code.
+fn run(options: Options) -> u8 {
   if options.cycles is some(output) { check_is_not_an_input(output, options) }
 
   sheet = read_sheet(options.sheet)
@@ -82,7 +83,7 @@ fn run(options: Options) -> Bool {
     }
   }
 
-  found.has_faults()
+  found.exit_code()
 }
 
 fn report_error(exit_code: u8, message: Str) -> u8 {
@@ -91,12 +92,10 @@ fn report_error(exit_code: u8, message: Str) -> u8 {
 
 fn main() -> u8 {
   options = cli.read<Options>("signal-audit") catch e { return cli.report(e) }
-  has_faults = run(options) catch failure {
-    return match failure {
+  run(options) catch failure {
+    match failure {
       :bad_input(message) => report_error(2, message)
       :output_lost(message) => report_error(3, message)
     }
   }
-
-  if has_faults { 1 } else { 0 }
 }

@@ -97,6 +97,8 @@ test "a short interval is printed even if the logger didn't see it end" with sce
       Hebbal
         TOO SHORT: stage P walk or what followed was cut short while the logger couldn't see
           2027-01-04 07:00:55
+        NOT CHECKED: 2027-01-04 07:00:00 to 07:01:35
+          3 s not logged, 1 min 32 s partial cycle.
 
       """)
   })
@@ -200,8 +202,10 @@ test "the report lists just the short intervals, each with its junction, stage, 
       expect row.starts_with(junction_names[i]) and row.ends_with(" {short.size}")
     }
 
-    has_faults = junction_names.any(name => result.stdout.contains("\n{name}\n"))
-    expect result.exit_code == if has_faults { 1 } else { 0 }
+    headings =
+      result.stdout.lines().filter(line => line.starts_with("  ") and not line.starts_with("   "))
+    has_faults = headings.any(heading => not heading.starts_with("  NOT CHECKED: "))
+    expect result.exit_code == if has_faults { 1 } else if headings.is_empty() { 0 } else { 4 }
   })
 }
 

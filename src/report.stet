@@ -5,6 +5,7 @@ import ./local_time
 import ./safety { Interval }
 import ./sheet { Junction, Sheet }
 import ./spans { SpanSet }
+import ./unchecked { Run }
 import ./window { Window }
 import ./wording { duration }
 
@@ -80,8 +81,9 @@ fn junction_section(sheet: Sheet, junction: Junction, found: JunctionAudit) -> T
   short = short_interval_lines(junction, found)
   departures =
     List.filled_by(found.findings.size, i => finding_lines(sheet, junction, found, i)).join([])
-  if short.is_empty() and departures.is_empty() { return "" }
-  section(junction, short) + indented(departures)
+  others = departures + found.unchecked.flat_map(run => unchecked_lines(junction, run))
+  if short.is_empty() and others.is_empty() { return "" }
+  section(junction, short) + indented(others)
 }
 
 fn section(junction: Junction, lines: [Text]) -> Text {
@@ -189,4 +191,9 @@ fn finding_lines(
   }
 
   lines + found.effects[index].map(effect => "  {wording.effect(sheet, effect)}")
+}
+
+fn unchecked_lines(junction: Junction, run: Run) -> List<Text> {
+  lines: List<Text> = ["NOT CHECKED: {wording.times(run.span)}", "  {wording.gap_totals(run.gaps)}"]
+  lines + run.holds.map(hold => "  {wording.possible_hold(junction, hold)}")
 }

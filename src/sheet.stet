@@ -37,6 +37,10 @@ pub fn Stage.minimum(self, part: Part) -> Seconds {
   }
 }
 
+pub fn Stage.part_name(self, part: Part) -> Str {
+  if @is_for_pedestrians { part.for_pedestrians } else { part.for_traffic }
+}
+
 // The green that a plan gives one stage. Traffic may move it anywhere from `min` to `max`.
 pub data Allowance { stage: StageId, seconds: Seconds, min: Int, max: Int, may_skip: Bool = false }
 

@@ -1,5 +1,6 @@
 // Puts findings into words.
 import ./audit { JunctionAudit }
+import ./cycles { Gap, GapReason }
 import ./drift { Trend }
 import ./findings { Finding }
 import ./limits { Breach }
@@ -9,6 +10,7 @@ import ./safety { Interval }
 import ./schedule { PlanChange }
 import ./sheet { Junction, Sheet }
 import ./spans { Span }
+import ./unchecked { Hold }
 import ./window { Effect }
 
 pub fn title(finding: Finding) -> Str {
@@ -105,11 +107,25 @@ pub fn per_cycle(seconds: Int, cycles: F64) -> Text {
 
 pub fn short_interval(junction: Junction, short: Interval) -> Text {
   stage = junction.stages[short.stage]
-  part = if stage.is_for_pedestrians { short.part.for_pedestrians } else { short.part.for_traffic }
+  part = stage.part_name(short.part)
   seconds = short.seconds
     else return "stage {stage.name} {part} or what followed was cut short while the logger couldn't see"
   length = if seconds == 0 { "was left out" } else { "lasted {seconds} s" }
   "stage {stage.name} {part} {length} (minimum {stage.minimum(short.part)} s)"
+}
+
+pub fn gap_totals(gaps: [Gap]) -> Text {
+  totals = GapReason.all.filter_map(reason => {
+    seconds = gaps.sum(gap => if gap.reason == reason { gap.span.seconds() } else { 0 })
+    if seconds > 0 { "{duration(seconds)} {reason.text}" } else { none }
+  })
+
+  "{totals.join(", ")}."
+}
+
+pub fn possible_hold(junction: Junction, hold: Hold) -> Text {
+  stage = junction.stages[hold.stage]
+  "Stage {stage.name} {stage.part_name(hold.part)} may have been held from {times(hold.span)}."
 }
 
 pub fn lateness(seconds: Int) -> Text {

@@ -46,6 +46,12 @@ def blind_logger(controller):
     controller.show("", "unknown", 1)
 
 
+def convoys(controller):
+    """Two silences in one run of gaps, and then a whole cycle."""
+    for green in [1000, 1000, 120]:
+        controller.serve("A", green)
+
+
 def seconds_for(plan, episode, count):
     """The processor time to audit a log of this many episodes, with one plan due throughout."""
     for timetable in sheet["timetables"]:
@@ -74,3 +80,4 @@ check("peak", drifting_clock, 500)
 check("peak", blinking_logger, 1500)
 check("night", held_and_cut, 4000)
 check("night", blind_logger, 15000)
+check("night", convoys, 4000)
