@@ -261,3 +261,90 @@ test "a section ends with just the runs that weren't checked, and exit 0 means t
   has_faults = not result.stdout.lines()[3].words().list().last_items(2).all(count => count == "0")
   expect result.exit_code == if has_faults { 1 } else if runs.is_empty() { 0 } else { 4 }
 }
+
+test "a clearance that's missing at the seam of two exports is unconfirmed" with scenarios {
+  morning = log_text("10:00:00", cycle() + show("A,green"))
+  noon = log_text("12:01:00", show("B,amber", 3) + show("B,red", 2) + cycle() + show("A,green"))
+  expect audit_of([morning, noon]) == CommandResult {
+    exit_code: 4,
+    stdout: """
+      Hosur Road
+
+      Junction             Logged  In gaps  Cycles  Departing  Too short
+      Dairy Circle  2 h 2 min 5 s  2 h 5 s       2          0          0
+
+      Dairy Circle
+        MAY BE TOO SHORT: stage A amber was left out (minimum 3 s)
+          2027-01-04 12:01:00
+        MAY BE TOO SHORT: stage A all-red was left out (minimum 2 s)
+          2027-01-04 12:01:00
+        NOT CHECKED: 2027-01-04 10:01:00 to 12:01:05
+          2 h not logged, 5 s partial cycle.
+
+      """,
+  }
+}
+
+test "a missing clearance is confirmed after max_silence, but not a second more" with scenarios {
+  rows = cycle()
+    + show("A,green", 900)
+    + turn("B", 20)
+    + cycle()
+    + show("A,green", 901)
+    + turn("B", 20)
+    + show("A,green")
+  expect audit_of([log_text("10:00:00", rows)]) == CommandResult {
+    exit_code: 1,
+    stdout: """
+      Hosur Road
+
+      Junction           Logged      In gaps  Cycles  Departing  Too short
+      Dairy Circle  32 min 51 s  15 min 26 s       3          1          2
+
+      Dairy Circle
+        TOO SHORT: stage A amber was left out (minimum 3 s), under what looks like manual control
+          2027-01-04 10:16:00
+        TOO SHORT: stage A all-red was left out (minimum 2 s), under what looks like manual control
+          2027-01-04 10:16:00
+        MAY BE TOO SHORT: stage A amber was left out (minimum 3 s)
+          2027-01-04 10:32:26
+        MAY BE TOO SHORT: stage A all-red was left out (minimum 2 s)
+          2027-01-04 10:32:26
+        LOOKS MANUAL: 2027-01-04 10:01:00 to 10:16:25, 1 cycle
+          At worst, stage A had 900 s of green (at most 45 s approved).
+        NOT CHECKED: 2027-01-04 10:17:25 to 10:32:51
+          15 min 1 s not logged, 25 s partial cycle.
+
+      """,
+  }
+}
+
+test "a silence before `unknown` leaves what was cut short unconfirmed" with scenarios {
+  rows = cycle()
+    + turn("A", 30)
+    + turn("B", 20, red: 1202)
+    + cycle()
+    + show("A,green", 1620)
+    + show(",unknown", 2)
+    + turn("B", 20)
+    + show("A,green")
+  expect audit_of([log_text("23:50:00", rows)]) == CommandResult {
+    exit_code: 4,
+    stdout: """
+      Hosur Road
+
+      Junction           Logged      In gaps  Cycles  Departing  Too short
+      Dairy Circle  50 min 27 s  48 min 27 s       2          0          0
+
+      Dairy Circle
+        MAY BE TOO SHORT: stage A green or what followed was cut short while the logger couldn't see
+          2027-01-05 00:40:00
+        NOT CHECKED: 2027-01-04 23:51:00 to 2027-01-05 00:12:00
+          20 min 2 s not logged, 58 s partial cycle.
+          Stage B all-red may have been held from 2027-01-04 23:51:58 to 2027-01-05 00:12:00.
+        NOT CHECKED: 2027-01-05 00:13:00 to 00:40:27
+          27 min 2 s not logged, 25 s partial cycle.
+
+      """,
+  }
+}
