@@ -348,3 +348,17 @@ test "a silence before `unknown` leaves what was cut short unconfirmed" with sce
       """,
   }
 }
+
+type Position = Int where 0 <= it <= 8
+
+test "an outage in a sound log is never a fault, wherever it begins and ends" (
+  last_before: Position,
+  first_after: Position,
+  is_noticed: Bool,  // The logger comes back with an `unknown`, a second before it sees again.
+) with scenarios {
+  sound = cycle() + crossing()
+  before = sound + sound[..last_before] + show(sound[last_before].cells, each(901, 7200))
+  blind = if is_noticed { show(",unknown", 1) } else { [] }
+  result = audit_of([log_text("10:00:00", before + blind + sound[first_after..] + sound)])
+  expect result.exit_code == 4 and not result.stdout.contains("  TOO SHORT")
+}

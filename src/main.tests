@@ -135,7 +135,13 @@ fn corridor_text() -> Text {
 }
 
 // One turn of a stage, which follows the last or skips one. An amber or a red of 0 is left out.
-data Turn { skips: Bool, is_held: Bool, green: Green, amber: Clearance, red: Clearance }
+data Turn { skips: Bool, hold: Hold, green: Green, amber: Clearance, red: Clearance }
+
+table Hold       | seconds: Int {
+  not_held       | 0
+  by_hand        | 200
+  near_a_silence | 895
+}
 
 type Green = Int where 1 <= it <= 9
 type Clearance = Int where 0 <= it <= 9
@@ -144,20 +150,24 @@ type Clearance = Int where 0 <= it <= 9
 fn street(index: Size, turns: [Turn]) -> (Text, List<Text>) {
   name = junction_names[index]
   var log = "time,junction,stage,state\n", short = List<Text>(), stage = 2
-  var at = fixtures.monday - 200
+  var at = fixtures.monday - 200, last_row = at
   for turn in turns {
     stage = (stage + if turn.skips { 2 } else { 1 }) % 3
     states = if stage == 2 { ["walk", "flashing", "red"] } else { ["green", "amber", "red"] }
-    for part, seconds in [turn.green + if turn.is_held { 200 } else { 0 }, turn.amber, turn.red] {
+    for part, seconds in [turn.green + turn.hold.seconds, turn.amber, turn.red] {
       time = local_time.format(at)
-      if seconds > 0 { log += "{time},{name},{stage_names[stage]},{states[part]}\n" }
+      if seconds > 0 {
+        log += "{time},{name},{stage_names[stage]},{states[part]}\n"
+        last_row = at
+      }
 
       minimum = minimums[index][stage][part]
       if seconds < minimum {
         word = if part == 2 { "all-red" } else { states[part] }
         length = if seconds == 0 { "was left out" } else { "lasted {seconds} s" }
+        title = if at - last_row > 900 { "MAY BE TOO SHORT" } else { "TOO SHORT" }
         short.push(
-          "{name}: stage {stage_names[stage]} {word} {length} (minimum {minimum} s): {time}"
+          "{name}: {title}: stage {stage_names[stage]} {word} {length} (minimum {minimum} s): {time}"
         )
       }
 
@@ -175,8 +185,8 @@ fn listed_in(text: Str) -> List<Text> {
     if line.strip_prefix("    ") is some(times) {
       description = heading else continue
       for time in times.split_text(", ") { listed.push("{junction}: {description}: {time}") }
-    } else if line.strip_prefix("  TOO SHORT: ") is some(rest) {
-      heading = rest.trim_suffix(", under what looks like manual control")
+    } else if line.contains("TOO SHORT: ") {
+      heading = line.trim_prefix("  ").trim_suffix(", under what looks like manual control")
     } else {
       heading = none
       if not line.starts_with(" ") { junction = line }
@@ -199,12 +209,15 @@ test "the report lists just the short intervals, each with its junction, stage, 
     expect listed_in(result.stdout).sorted() == (streets[0].1 + streets[1].1).sorted()
     for i, (_, short) in streets {
       row = result.stdout.lines()[3 + i]
-      expect row.starts_with(junction_names[i]) and row.ends_with(" {short.size}")
+      confirmed = short.count(line => not line.contains("MAY BE"))
+      expect row.starts_with(junction_names[i]) and row.ends_with(" {confirmed}")
     }
 
     headings =
       result.stdout.lines().filter(line => line.starts_with("  ") and not line.starts_with("   "))
-    has_faults = headings.any(heading => not heading.starts_with("  NOT CHECKED: "))
+    has_faults = headings.any(
+      heading => not heading.starts_with("  NOT CHECKED: ") and not heading.starts_with("  MAY BE ")
+    )
     expect result.exit_code == if has_faults { 1 } else if headings.is_empty() { 0 } else { 4 }
   })
 }
