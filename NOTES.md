@@ -6,11 +6,6 @@
 - Is the logger's clock right? It's taken to be. If it drifts, the controller gets the blame.
 - A log can't show whether anybody was waiting, so a stage that may be skipped is never questioned
   when it is.
-- Should an interval that the log leaves out count as too short? It does, even if the signal went
-  off or the log was silent first, since missing a real one is worse than a false alarm. A logger that
-  knows it lost rows should write `unknown`. The price is that two sound exports with a hole between
-  them can report an amber as left out at the seam. The alternative is to trust nothing across a
-  silence, and miss a cut at the end of a long hold.
 - Should a clearance have a maximum? It has none, so a ten-minute all-red under a free plan passes.
 - May a free plan's main green outlast its `max` when every other stage may be skipped? It may not,
   since that looks just like a hold by hand. So a controller that rests there needs a long `max`.
@@ -25,8 +20,9 @@
 ## Rules that must always hold
 1. Every logged second belongs to exactly one cycle or one marked gap.
 2. Variation within a plan's allowed limits is never called a fault.
-3. A pedestrian or clearance interval that's shorter than its approved minimum is always reported,
-   even during manual control, and none that the log shows to have met its minimum is.
+3. A pedestrian or clearance interval that's shorter than its approved minimum is always reported once,
+   even during manual control, and none that the log shows to have met its minimum is. Only a silence
+   makes one unconfirmed.
 4. Every cycle that departs from the sheet is counted in exactly one reported departure.
 5. A second counts toward the driving window only if a driver who sets off then meets a green at
    every junction.

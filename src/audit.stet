@@ -63,7 +63,7 @@ fn audit_junction(sheet: Sheet, junction: Junction, history: History) -> Junctio
     unchecked: unchecked.runs(history.changes, gaps, not judged.is_empty(), sheet.max_silence),
     cycles: judged,
     gaps,
-    short_intervals: safety.short_intervals(junction, history.changes),
+    short_intervals: safety.short_intervals(junction, history.changes, sheet.max_silence),
   }
 }
 
@@ -90,7 +90,8 @@ spec fn keeps_the_rules(
   }
 
   each_short_interval_is_listed = every interval: Interval {
-    found.short_intervals.has(interval) == safety.is_short_in(junction, history.changes, interval)
+    found.short_intervals.has(interval)
+      == safety.is_short_in(junction, history.changes, sheet.max_silence, interval)
   }
 
   each_departure_is_counted = every i: Int {
@@ -154,9 +155,12 @@ pub fn Audit.exit_code(self) -> u8 {
 }
 
 fn Audit.has_faults(self) -> Bool {
-  claim result == any found in @junctions { found.short_intervals.size + found.findings.size > 0 }
+  claim result == any found in @junctions {
+    found.findings.size > 0 or any short in found.short_intervals { short.is_confirmed }
+  }
 
   @junctions.any(
-    junction => not junction.short_intervals.is_empty() or not junction.findings.is_empty()
+    junction => junction.short_intervals.any(short => short.is_confirmed)
+      or not junction.findings.is_empty()
   )
 }

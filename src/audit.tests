@@ -34,7 +34,7 @@ test "any mix of faults is reported in full" (start: u16, first: List<Event>, se
     counts = [
       found.cycles.size,
       found.findings.sum(finding => finding.members.size),
-      found.short_intervals.size,
+      found.short_intervals.count(short => short.is_confirmed),
     ]
     expect text.lines()[3 + i].words().list().last_items(3).filter_map(word => word.to_int())
       == counts

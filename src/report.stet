@@ -41,7 +41,7 @@ fn summary(sheet: Sheet, audit: Audit) -> Text {
       duration(in_gaps),
       "{found.cycles.size}",
       "{found.cycles.count(judged => judged.departs())}",
-      "{found.short_intervals.size}",
+      "{found.short_intervals.count(short => short.is_confirmed)}",
     ])
   }
 
@@ -100,7 +100,12 @@ fn indented(lines: [Text]) -> Text { lines.map(line => "  {line}\n").join("") }
 fn short_interval_lines(junction: Junction, found: JunctionAudit) -> List<Text> {
   // Each one's time is under a heading that describes it.
   claim every short in found.short_intervals {
-    lists(result, wording.short_interval(junction, short), local_time.format(short.at))
+    lists(
+      result,
+      short.is_confirmed,
+      wording.short_interval(junction, short),
+      local_time.format(short.at),
+    )
   }
 
   manual = SpanSet.of(
@@ -114,7 +119,12 @@ fn short_interval_lines(junction: Junction, found: JunctionAudit) -> List<Text> 
   for heading, intervals in groups {
     invariant every short in found.short_intervals {
       _rest.has(heading_of(junction, short, manual))
-        or lists(lines, wording.short_interval(junction, short), local_time.format(short.at))
+        or lists(
+          lines,
+          short.is_confirmed,
+          wording.short_interval(junction, short),
+          local_time.format(short.at),
+        )
     }
 
     group = group_lines(heading, intervals)
@@ -124,7 +134,12 @@ fn short_interval_lines(junction: Junction, found: JunctionAudit) -> List<Text> 
 
     prove every short in found.short_intervals {
       if heading_of(junction, short, manual) == heading {
-        lists(group, wording.short_interval(junction, short), local_time.format(short.at))
+        lists(
+          group,
+          short.is_confirmed,
+          wording.short_interval(junction, short),
+          local_time.format(short.at),
+        )
       }
     }
 
@@ -135,9 +150,10 @@ fn short_interval_lines(junction: Junction, found: JunctionAudit) -> List<Text> 
 }
 
 fn heading_of(junction: Junction, short: Interval, manual: SpanSet) -> Text {
-  claim is_heading(result, wording.short_interval(junction, short))
+  claim is_heading(result, short.is_confirmed, wording.short_interval(junction, short))
 
-  "TOO SHORT: {wording.short_interval(junction, short)}"
+  title = if short.is_confirmed { "TOO SHORT" } else { "MAY BE TOO SHORT" }
+  "{title}: {wording.short_interval(junction, short)}"
     + if manual.contains(short.at) { ", under what looks like manual control" } else { "" }
 }
 
@@ -161,16 +177,20 @@ fn times_line(row: [Interval]) -> Text {
 }
 
 // A heading has this description, and one of the indented lines right under it has this time.
-spec fn lists(lines: [Text], description: [u8], time: [u8]) -> Bool {
+spec fn lists(lines: [Text], is_confirmed: Bool, description: [u8], time: [u8]) -> Bool {
   any top, heading in lines {
-    is_heading(heading, description) and any row in top + 1..lines.size {
+    is_heading(heading, is_confirmed, description) and any row in top + 1..lines.size {
       lines[row].contains(time) and every i in top + 1..=row { lines[i].starts_with("  ") }
     }
   }
 }
 
-spec fn is_heading(line: [u8], description: [u8]) -> Bool {
-  line.starts_with("TOO SHORT: " + description)
+spec fn is_heading(line: [u8], is_confirmed: Bool, description: [u8]) -> Bool {
+  if is_confirmed {
+    line.starts_with("TOO SHORT: " + description)
+  } else {
+    line.starts_with("MAY BE TOO SHORT: " + description)
+  }
 }
 
 fn finding_lines(

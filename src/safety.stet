@@ -1,115 +1,156 @@
 // Finds pedestrian and clearance intervals that were too short. This reads the log's rows, and
 // knows nothing of cycles, plans or tolerances, so that none of them can excuse or hide one.
-import ./history { Change, is_end_logged }
+import ./history { Change, is_end_logged, is_silence }
 import ./local_time { Time }
 import ./sheet { Junction, Part, StageId }
 
 // One part of a stage. A part that was left out lasted 0 seconds. `seconds` is none if the logger
 // lost sight of the signal `at` that time, and the part that was cut short may be a later one.
-pub data Interval { at: Time, stage: StageId, part: Part, seconds: Int? }
+// It isn't confirmed if a dead logger could account for it.
+pub data Interval { at: Time, stage: StageId, part: Part, seconds: Int?, is_confirmed: Bool }
 
-pub fn short_intervals(junction: Junction, changes: [Change]) -> List<Interval> {
+pub fn short_intervals(junction: Junction, changes: [Change], max_silence: Int) -> List<Interval> {
   claim every interval: Interval {
-    result.has(interval) == is_short_in(junction, changes, interval)
+    result.has(interval) == is_short_in(junction, changes, max_silence, interval)
   }
 
   var short = List<Interval>()
-  for i in 1..changes.size { short.append(short_before(junction, changes, i)) }
+  for i in 1..changes.size {
+    short.append(short_before(junction, changes, max_silence, i))
+  }
 
   short
 }
 
 // The short intervals that row `i` brings to light.
-fn short_before(junction: Junction, changes: [Change], i: Int) -> List<Interval> {
+fn short_before(junction: Junction, changes: [Change], max_silence: Int, i: Int) -> List<Interval> {
   require 1 <= i < changes.size
 
   claim every interval: Interval {
-    result.has(interval) == is_shown_by(junction, changes, i, interval)
+    result.has(interval) == is_shown_by(junction, changes, max_silence, i, interval)
   }
 
   if changes[i].signal is :unknown { return [] }  // So a long blackout is only searched once.
   seen = changes[..i].find_last_where(change => change.signal is not :unknown) else return []
   if not is_end_logged(changes[seen], changes[i]) { return [] }
+
+  was_logging = every row in seen..i { not is_silence(changes[row], changes[row + 1], max_silence) }
   if seen + 1 < i {
-    return short_unseen(junction, changes[seen], changes[seen + 1].at, changes[i])
+    return short_unseen(junction, changes[seen], changes[seen + 1].at, changes[i], was_logging)
   }
 
-  intervals_between(changes[seen], changes[i])
+  intervals_between(changes[seen], changes[i], was_logging)
     .filter(interval => interval.seconds is some(seconds) and seconds < minimum(junction, interval))
 }
 
 // The logger was blind from `lost` until `next`. It's enough if all that had to be shown would fit.
-fn short_unseen(junction: Junction, change: Change, lost: Time, next: Change) -> List<Interval> {
+fn short_unseen(
+  junction: Junction,
+  change: Change,
+  lost: Time,
+  next: Change,
+  was_logging: Bool,
+) -> List<Interval> {
   claim every interval: Interval {
-    result.has(interval) == was_hurried(junction, interval, change, lost, next)
+    result.has(interval)
+      == (was_hurried(junction, interval, change, lost, next)
+        and interval.is_confirmed == was_logging)
   }
 
   :lit(stage, part) = change.signal else return []
   end = max(change.at + junction.stages[stage].minimum(part), lost)
-  needed = left_out_between(change, next).sum(interval => minimum(junction, interval))
-  if end + needed <= next.at { [] } else { [Interval { at: lost, stage, part, seconds: none }] }
+  needed = left_out_between(change, next, was_logging).sum(interval => minimum(junction, interval))
+  if end + needed <= next.at { return [] }
+  [Interval { at: lost, stage, part, seconds: none, is_confirmed: was_logging }]
 }
 
-fn intervals_between(change: Change, next: Change) -> List<Interval> {
-  :lit(stage, part) = change.signal else return left_out_between(change, next)
-  [Interval { at: change.at, stage, part, seconds: next.at - change.at }]
-    + left_out_between(change, next)
+fn intervals_between(change: Change, next: Change, was_logging: Bool) -> List<Interval> {
+  missing = left_out_between(change, next, was_logging)
+  :lit(stage, part) = change.signal else return missing
+  [Interval { at: change.at, stage, part, seconds: next.at - change.at, is_confirmed: true }]
+    + missing
 }
 
 // The parts that have to come between two signals.
-fn left_out_between(change: Change, next: Change) -> List<Interval> {
+fn left_out_between(change: Change, next: Change, was_logging: Bool) -> List<Interval> {
   var intervals = List<Interval>()
   if change.signal is :lit(stage, part) {
     goes_amber = next.signal == :lit(stage, :amber)
     goes_red = next.signal == :lit(stage, :red)
-    if part is :green and not goes_amber { intervals.push(left_out(next.at, stage, :amber)) }
+    if part is :green and not goes_amber {
+      intervals.push(left_out(next.at, stage, :amber, was_logging))
+    }
+
     if part is not :red and not goes_amber and not goes_red {
-      intervals.push(left_out(next.at, stage, :red))
+      intervals.push(left_out(next.at, stage, :red, was_logging))
     }
   }
 
   if next.signal is :lit(stage, :amber) and change.signal != :lit(stage, :green) {
-    intervals.push(left_out(next.at, stage, :green))
+    intervals.push(left_out(next.at, stage, :green, was_logging))
   }
 
   intervals
 }
 
-fn left_out(at: Time, stage: StageId, part: Part) -> Interval {
-  Interval { at, stage, part, seconds: 0 }
+fn left_out(at: Time, stage: StageId, part: Part, is_confirmed: Bool) -> Interval {
+  Interval { at, stage, part, seconds: 0, is_confirmed }
 }
 
 fn minimum(junction: Junction, interval: Interval) -> Int {
   junction.stages[interval.stage].minimum(interval.part)
 }
 
-pub spec fn is_short_in(junction: Junction, changes: [Change], interval: Interval) -> Bool {
-  any i in 1..changes.size { is_shown_by(junction, changes, i, interval) }
+pub spec fn is_short_in(
+  junction: Junction,
+  changes: [Change],
+  max_silence: Int,
+  interval: Interval,
+) -> Bool {
+  any i in 1..changes.size { is_shown_by(junction, changes, max_silence, i, interval) }
 }
 
 // Whether row `i`, and the last one before it that the logger saw, show that this was too short.
-spec fn is_shown_by(junction: Junction, changes: [Change], i: Int, interval: Interval) -> Bool {
+spec fn is_shown_by(
+  junction: Junction,
+  changes: [Change],
+  max_silence: Int,
+  i: Int,
+  interval: Interval,
+) -> Bool {
   next = changes.get(i) else return false
   seen = changes[..i].find_last_where(change => change.signal is not :unknown) else return false
   if next.signal is :unknown or next.signal == changes[seen].signal { return false }
+
+  is_in_doubt = has_silence(changes, max_silence, seen, i)
   if seen + 1 < i {
     return was_hurried(junction, interval, changes[seen], changes[seen + 1].at, next)
+      and interval.is_confirmed == not is_in_doubt
   }
 
-  happened(interval, changes[seen], next)
+  happened(interval, changes[seen], next, is_in_doubt)
     and interval.seconds is some(seconds)
     and seconds < least_seconds(junction, interval.stage, interval.part)
 }
 
+// Whether any two consecutive rows from `first` to `last` are more than `max_silence` apart.
+spec fn has_silence(changes: [Change], max_silence: Int, first: Int, last: Int) -> Bool {
+  0 <= first
+    and last < changes.size
+    and any row in first..last { changes[row].at + max_silence < changes[row + 1].at }
+}
+
 // Whether two consecutive rows show that this interval happened, or that it was left out.
-spec fn happened(interval: Interval, change: Change, next: Change) -> Bool {
+spec fn happened(interval: Interval, change: Change, next: Change, is_in_doubt: Bool) -> Bool {
   was_shown = change.signal == :lit(interval.stage, interval.part)
     and interval.at == change.at
     and interval.seconds is some(seconds)
     and seconds == next.at - change.at
+    and interval.is_confirmed
   was_left_out = comes_between(interval.stage, interval.part, change, next)
     and interval.at == next.at
     and interval.seconds == 0
+    and interval.is_confirmed == not is_in_doubt
 
   was_shown or was_left_out
 }
@@ -128,7 +169,8 @@ spec fn was_hurried(
     owed(junction, stage, :amber, change, next) + owed(junction, stage, :red, change, next)
   walk = if next.signal is :lit(later, _) { owed(junction, later, :green, change, next) } else { 0 }
 
-  interval == Interval { at: lost, stage, part, seconds: none } and next.at < end + clearance + walk
+  interval == Interval { ..interval, at: lost, stage, part, seconds: none }
+    and next.at < end + clearance + walk
 }
 
 spec fn owed(junction: Junction, stage: StageId, part: Part, change: Change, next: Change) -> Int {
@@ -157,10 +199,11 @@ spec fn least_seconds(junction: Junction, id: StageId, part: Part) -> Int {
 
 // The harm that must never go unreported: a green begins so soon after another has ended that the
 // junction can't have cleared. Rows `first` and `second` are the two greens, and any rows may have
-// been lost between them.
+// been lost between them. It's a fault, unless there's a silence between them too.
 pub proof fn hasty_handover_is_reported(
   junction: Junction,
   changes: [Change],
+  max_silence: Int,
   stage: StageId,
   first: Int,
   second: Int,
@@ -176,18 +219,22 @@ pub proof fn hasty_handover_is_reported(
   require changes[second].at - changes[first + 1].at
     < junction.stages[stage].amber + junction.stages[stage].all_red
 
-  claim if short_intervals(junction, changes) returns short { not short.is_empty() }
+  spec is_in_doubt = has_silence(changes, max_silence, first, second)
+  claim if short_intervals(junction, changes, max_silence) returns short {
+    any interval in short { interval.is_confirmed or is_in_doubt }
+  }
 
-  if not short_intervals(junction, changes) returns _ { return }
-  spec short = short_intervals(junction, changes)
-  if not short.is_empty() { return }
-  clearing_takes_time(junction, changes, stage, :green, first, second)
+  if not short_intervals(junction, changes, max_silence) returns _ { return }
+  spec short = short_intervals(junction, changes, max_silence)
+  if any interval in short { interval.is_confirmed or is_in_doubt } { return }
+  clearing_takes_time(junction, changes, max_silence, stage, :green, first, second)
 }
 
 // If nothing is short, the green of row `second` waits for what's left of the stage in row `row`.
 proof fn clearing_takes_time(
   junction: Junction,
   changes: [Change],
+  max_silence: Int,
   stage: StageId,
   part: Part,
   row: Int,
@@ -195,7 +242,10 @@ proof fn clearing_takes_time(
 ) {
   decreases second - row
   require stage < junction.stages.size and 0 <= row < second < changes.size
-  require every interval: Interval { not is_short_in(junction, changes, interval) }
+  require every i in row + 1..=second {
+    every interval: Interval { not is_shown_by(junction, changes, max_silence, i, interval) }
+  }
+
   require every i in row..=second {
     every j in i..=second { changes[i].at <= changes[j].at }
   }
@@ -217,23 +267,43 @@ proof fn clearing_takes_time(
   // None of the intervals that the next row to be seen could bring to light is short.
   spec at = changes[row].at
   spec end = changes[next].at
+  spec is_confirmed = not has_silence(changes, max_silence, row, next)
   if end - at < least_seconds(junction, stage, part) {
-    prove not is_shown_by(junction, changes, next, Interval { at, stage, part, seconds: end - at })
+    prove not is_shown_by(junction, changes, max_silence, next, Interval {
+      at,
+      stage,
+      part,
+      seconds: end - at,
+      is_confirmed: true,
+    })
   }
 
-  prove not is_shown_by(junction, changes, next, left_out(end, stage, :amber))
-  prove not is_shown_by(junction, changes, next, left_out(end, stage, :red))
-  prove not is_shown_by(junction, changes, next, Interval {
+  prove not is_shown_by(
+    junction,
+    changes,
+    max_silence,
+    next,
+    left_out(end, stage, :amber, is_confirmed),
+  )
+  prove not is_shown_by(
+    junction,
+    changes,
+    max_silence,
+    next,
+    left_out(end, stage, :red, is_confirmed),
+  )
+  prove not is_shown_by(junction, changes, max_silence, next, Interval {
     at: changes[row + 1].at,
     stage,
     part,
     seconds: none,
+    is_confirmed,
   })
 
   if next < second
       and changes[next].signal is :lit(same, later)
       and same == stage
       and Int(later) >= Int(part) {
-    clearing_takes_time(junction, changes, stage, later, next, second)
+    clearing_takes_time(junction, changes, max_silence, stage, later, next, second)
   }
 }

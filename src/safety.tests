@@ -2,11 +2,12 @@ import ./fixtures { crossing, junction, main_road, side_road }
 import ./history { Signal }
 
 // Takes each signal with the time at which it began, and describes the short intervals.
-fn found(rows: [(Int, Signal)]) -> List<Text> {
+fn found(rows: [(Int, Signal)], max_silence: Int = 900) -> List<Text> {
   changes = rows.map(((at, signal)) => Change { at, signal })
-  short_intervals(junction(), changes).map(short => {
+  short_intervals(junction(), changes, max_silence).map(short => {
     length = if short.seconds is some(seconds) { "{seconds} s" } else { "unseen" }
-    "{junction().stages[short.stage].name} {short.part.name} {length} at {short.at}"
+    doubt = if short.is_confirmed { "" } else { "?" }
+    "{junction().stages[short.stage].name} {short.part.name} {length} at {short.at}{doubt}"
   })
 }
 
@@ -28,9 +29,9 @@ test "an interval is short from one second under its minimum" {
 }
 
 test "an interval that's left out lasted no time, however long the green was held" {
-  held = each(30, 5000)
+  (held, doubt) = each((30, ""), (900, ""), (901, "?"), (5000, "?"))
   expect found([(0, :lit(main_road, :green)), (held, each(:lit(side_road, :green), Signal.off))])
-    == ["A amber 0 s at {held}", "A red 0 s at {held}"]
+    == ["A amber 0 s at {held}{doubt}", "A red 0 s at {held}{doubt}"]
   expect found([(0, :lit(main_road, :green)), (30, :lit(main_road, :red))]) == ["A amber 0 s at 30"]
   expect found([(0, :lit(main_road, :amber)), (3, :lit(main_road, :green))]) == ["A red 0 s at 3"]
   expect found([(0, :lit(main_road, :red)), (2, :lit(crossing, :amber))]) == ["P green 0 s at 2"]
@@ -47,6 +48,22 @@ test "an interval is still short if the logger blinked before it ended" {
     == ["P green unseen at 1"]
   expect found([(0, :lit(main_road, :green)), (30, :unknown), (31, :lit(side_road, :green))])
     == ["A green unseen at 30"]
+}
+
+test "an interval whose start and end are both logged is confirmed, even across a silence" {
+  expect found([(0, :lit(crossing, :amber)), (5, :lit(main_road, :green))], max_silence: 4)
+    == ["P amber 5 s at 0", "P red 0 s at 5?"]
+}
+
+test "a silence anywhere in a blackout raises a doubt, but its length in all doesn't" {
+  (first, second, doubt) = each((3, 6, ""), (4, 6, "?"), (2, 6, "?"), (3, 5, "?"))
+  rows: List<(Int, Signal)> = [
+    (0, :lit(crossing, :green)),
+    (first, :unknown),
+    (second, :unknown),
+    (9, :lit(crossing, :red)),
+  ]
+  expect found(rows, max_silence: 3) == ["P green unseen at {first}{doubt}"]
 }
 
 type Stages = Int where 0 <= it <= 2
