@@ -362,3 +362,29 @@ test "an outage in a sound log is never a fault, wherever it begins and ends" (
   result = audit_of([log_text("10:00:00", before + blind + sound[first_after..] + sound)])
   expect result.exit_code == 4 and not result.stdout.contains("  TOO SHORT")
 }
+
+test "a held all-red looks manual, from 60 s beyond the minimum clearance" with scenarios {
+  rows = cycle()
+    + turn("A", 30, red: 600)
+    + turn("B", 20)
+    + List.filled(4, cycle()).join([])
+    + crossing(red: 62)
+    + cycle()
+    + show("A,green")
+  expect audit_of([log_text("10:00:00", rows)]) == CommandResult {
+    exit_code: 1,
+    stdout: """
+      Hosur Road
+
+      Junction           Logged  In gaps  Cycles  Departing  Too short
+      Dairy Circle  18 min 16 s      0 s       7          2          0
+
+      Dairy Circle
+        LOOKS MANUAL: 2027-01-04 10:01:00 to 10:11:58, 1 cycle
+          At worst, the clearance after stage A lasted 603 s (minimum 5 s).
+        LOOKS MANUAL: 2027-01-04 10:14:58 to 10:17:16, 1 cycle
+          At worst, the clearance after stage P lasted 70 s (minimum 10 s).
+
+      """,
+  }
+}

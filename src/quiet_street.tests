@@ -92,3 +92,17 @@ test "the main green may not rest if the sheet limits it, or the crossing has to
   expect causes(sheet, 8, [Call { idle: 0, walk: 10 }]).is_empty()
   expect causes(sheet, 8, [Call { idle: 2, walk: 10 }]) == [:manual_control]
 }
+
+test "an all-red that's held for four whole cycles isn't a rest, even in a changeover" {
+  anchor = each(Anchor.all)
+  sheet = sheet_with(anchor)
+  start = each(7, 8) * hour + if anchor is :end { 25 } else { 0 }
+  var controller = Controller(sheet.junctions[0], start)
+  controller.show(:lit(main_road, :green), 35)
+  controller.show(:lit(main_road, :amber), 3)
+  controller.show(:lit(main_road, :red), 2 + 4 * 60)
+  controller.serve(crossing, 10)
+
+  found = audit.run(sheet, [controller.history()]).junctions[0]
+  expect found.findings.map(finding => finding.cause) == [:manual_control]
+}
