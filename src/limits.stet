@@ -1,7 +1,7 @@
 // Measures one cycle against one plan.
 import ./cycles { Cycle, Green }
 import ./local_time { Time, day, since_midnight }
-import ./sheet { Coordination, Plan, StageId }
+import ./sheet { Coordination, Junction, Plan, StageId }
 
 pub type Breach =
   | out_of_turn(stage: StageId)  // The plan serves it earlier in the cycle, or not at all.
@@ -109,6 +109,23 @@ pub spec fn is_within_limits(plan: Plan, cycle: Cycle, tolerance: Int) -> Bool {
     :end => cycle.greens.first() is some(main)
       and is_near_a_beat(main.span.end - first_beat, fixed.cycle, tolerance)
   }
+}
+
+// After one of the cycle's greens, the next began 60 s or more later than its minimums call for.
+pub spec fn holds_a_clearance(junction: Junction, cycle: Cycle) -> Bool {
+  any i in 0..cycle.greens.size { is_held_after(junction, cycle, i) }
+}
+
+spec fn is_held_after(junction: Junction, cycle: Cycle, i: Int) -> Bool {
+  green = cycle.greens.get(i) else return false
+  stage = junction.stages.get(green.stage) else return false
+  next_start = if i + 1 < cycle.greens.size {
+    cycle.greens[i + 1].span.start
+  } else {
+    cycle.span.end
+  }
+
+  next_start >= green.span.end + stage.amber + stage.all_red + 60
 }
 
 // It lasts one cycle, or several if the main green may outlast one and no other stage has to run.

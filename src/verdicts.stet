@@ -42,6 +42,11 @@ pub fn judge(junction: Junction, cycles: [Cycle], leeway: Leeway) -> List<Judged
   claim result.map(judged => judged.cycle) == cycles
   claim every judged in result { is_fair(junction, judged, leeway) }
 
+  // No plan, tolerance or changeover lets a constable stop every approach unnoticed.
+  claim every judged in result {
+    if limits.holds_a_clearance(junction, judged.cycle) { judged.departs() }
+  }
+
   var running = recognition.running_plans(junction, cycles, leeway.tolerance)
   pair_unscheduled_changeovers(junction, cycles, leeway, edit running)
 
