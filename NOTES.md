@@ -6,7 +6,6 @@
 - Is the logger's clock right? It's taken to be. If it drifts, the controller gets the blame.
 - A log can't show whether anybody was waiting, so a stage that may be skipped is never questioned
   when it is.
-- Should a clearance have a maximum? It has none, so a ten-minute all-red under a free plan passes.
 - May a free plan's main green outlast its `max` when every other stage may be skipped? It may not,
   since that looks just like a hold by hand. So a controller that rests there needs a long `max`.
 - May a log begin, or resume after `unknown`, with the state that the logger found? Every row is taken
@@ -28,6 +27,7 @@
    every junction.
 6. A sheet or a log that can't be understood is refused with the reason. No row is skipped.
 7. Exit 0 means that no logged stretch longer than `max_silence` went unchecked against the plans.
+8. A cycle with a clearance held 60 s or more too long is always counted in a departure.
 
 ## Other rules
 - Time before a log's first whole cycle, after its last, or beside a gap is a "partial cycle" gap. It's
@@ -42,9 +42,11 @@
   isn't read. A junction with no rows is shown as "no log", and doesn't affect the exit code.
 - A rest on the main green is part of one long cycle, of up to a day. So under a plan that may rest, a
   main green that's held by hand only departs if it ends out of step, and then as "outside limits".
-- A long clearance only departs if it puts a coordinated plan out of step.
+- A long clearance that isn't held only departs if it puts a coordinated plan out of step. A held one
+  in a partial cycle isn't seen.
 - A cycle in a changeover has to serve the stages in the order of the old plan or the new, and last at
-  most twice the longest cycle that either's greens allow.
+  most twice the longest cycle that either's greens allow. One with a held clearance is no changeover,
+  so at a late or early change it's reported by itself, and the rest as a wrong plan.
 - Midnight is a changeover for a coordinated plan whose cycle doesn't divide the day.
 - A plan is recognized from 5 cycles in a row that fit its greens and keep its beat. If several fit, a
   longer run wins up to 10 cycles, then a coordinated plan, then one that was on time, then the one due,
@@ -59,6 +61,7 @@
 - Three or more cycles that fit no plan are an unapproved timing if two thirds of them are alike. If
   not, they look manual when a stage is out of order, wrongly skipped or 20 s outside its limits. Fewer
   cycles look manual only if a green was held 60 s past its limit. The rest are "outside limits".
+  A held clearance counts as a green that's as far past its limit, here and for the worst breach.
 - One departure spans up to 2 other cycles in a row, or 10 for a wrong plan, and ends at a gap. A clock
   fault spans gaps, and ends when the error jumps or after more than 30 cycles on time. Only the
   departing cycles are counted.

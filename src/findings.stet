@@ -37,7 +37,8 @@ const pattern_cycles = 3
 // does.
 const manual_excess = 20
 
-// A green that's held this many seconds past its limit looks manual even if it only happens once.
+// A green or a clearance that's held this many seconds past its limit looks manual even if it only
+// happens once.
 const hold_excess = 60
 
 pub fn find(junction: Junction, cycles: [Judged], leeway: Leeway) -> List<Finding> {
@@ -56,7 +57,7 @@ fn explain(junction: Junction, cycles: [Judged], episode: Episode, leeway: Leewa
   members = episode.members.map(i => cycles[i])
   span = Span { start: members[0].cycle.span.start, end: members[members.size - 1].cycle.span.end }
   breaches = members.map(
-    judged => limits.breaches(junction.plans[judged.due], judged.cycle.greens, leeway.tolerance)
+    judged => limits.breaches(junction, junction.plans[judged.due], judged.cycle, leeway.tolerance)
   )
   cause: Cause = match episode.kind {
     :wrong_plan(running) => wrong_plan_cause(junction, cycles, running, span)
@@ -153,12 +154,15 @@ fn count_near_median(values: [Int], slack: Int) -> Int {
   values.count(value => (value - median).abs() <= slack)
 }
 
-fn is_hold(breach: Breach) -> Bool { breach is :too_long(..) and gravity(breach) >= hold_excess }
+fn is_hold(breach: Breach) -> Bool {
+  breach is :too_long(..) | :held_clearance(..) and gravity(breach) >= hold_excess
+}
 
 // How many seconds a breach is outside the limits. Leaving the order of the stages looks manual.
 fn gravity(breach: Breach) -> Int {
   match breach {
     :too_long(_, seconds, max) => seconds - max
+    :held_clearance(_, seconds, minimum) => seconds - minimum
     :too_short(_, seconds, min) => min - seconds
     :out_of_turn(_) | :skipped(_) => manual_excess
   }

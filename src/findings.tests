@@ -99,3 +99,37 @@ test "a stage that a free controller never serves is an unapproved timing" (seed
   expect found.map(finding => (finding.cause, finding.worst))
     == [(:unapproved_timing, :skipped(side_road))]
 }
+
+// A turn of the main road whose clearance lasts `excess` seconds beyond its minimum of 5.
+fn hold_all_red(edit controller: Controller, green: Int, excess: Int) {
+  controller.show(:lit(main_road, :green), green)
+  controller.show(:lit(main_road, :amber), 3)
+  controller.show(:lit(main_road, :red), 2 + excess)
+}
+
+test "a held clearance is weighed as a green that's held as far past its limit" {
+  (past_limit, worst) =
+    each((69, Breach.held_clearance(main_road, 75, 5)), (71, Breach.too_long(main_road, 101, 30)))
+  var controller = Controller(junction(), hour)
+  hold_all_red(edit controller, 30 + past_limit, 70)
+  expect findings_of(controller).map(finding => (finding.cause, finding.worst))
+    == [(:manual_control, worst)]
+}
+
+test "a clearance that's as long in every cycle is an unapproved timing, and not a constable" {
+  (excesses, cause) =
+    each(([60, 60, 60], Cause.unapproved_timing), ([60, 90, 200], Cause.manual_control))
+  var controller = Controller(junction(), hour)
+  for excess in excesses { hold_all_red(edit controller, 20, excess) }
+  expect causes(controller) == [cause]
+}
+
+test "a held clearance isn't taken for getting into step, whenever the change comes" (seed: u8) {
+  var controller = Controller(junction(), 6 * hour, seed)
+  delay = each(0, 1200)
+  controller.run(night, until: 7 * hour + delay)
+  hold_all_red(edit controller, 20, 60)
+  controller.run(peak, until: 8 * hour)
+  expect causes(controller)
+    == if delay == 0 { [:manual_control] } else { [:wrong_plan(night), :manual_control] }
+}

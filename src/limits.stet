@@ -8,16 +8,24 @@ pub type Breach =
   | skipped(stage: StageId)
   | too_short(stage: StageId, seconds: Int, min: Int)
   | too_long(stage: StageId, seconds: Int, max: Int)
+  | held_clearance(after: StageId, seconds: Int, minimum: Int)
 
-// Lists the ways in which a cycle's greens break a plan's limits.
-pub fn breaches(plan: Plan, greens: [Green], tolerance: Int) -> List<Breach> {
-  claim result.is_empty() == greens_are_allowed(plan, greens, tolerance)
+// A clearance that outlasts its minimums by this many seconds is outside every plan's limits.
+const held_clearance_excess = 60
+
+// Lists the ways in which a cycle's greens and clearances break a plan's limits.
+pub fn breaches(junction: Junction, plan: Plan, cycle: Cycle, tolerance: Int) -> List<Breach> {
+  claim result.is_empty()
+    == (greens_are_allowed(plan, cycle.greens, tolerance)
+      and not holds_a_clearance(junction, cycle))
   claim result.all(breach => breach is :too_short(..) | :too_long(..))
-    == serves_in_order(plan, greens)
+    == (serves_in_order(plan, cycle.greens) and not holds_a_clearance(junction, cycle))
 
+  greens = cycle.greens
   var found = List<Breach>()
   for i in 0..greens.size {
     if breach_at(plan, greens, i, tolerance) is some(breach) { found.push(breach) }
+    if clearance_breach(junction, cycle, i) is some(breach) { found.push(breach) }
   }
 
   for allowance in plan.greens {
@@ -41,6 +49,15 @@ fn breach_at(plan: Plan, greens: [Green], i: Int, tolerance: Int) -> Breach? {
   if seconds < allowance.min - tolerance { return :too_short(stage, seconds, allowance.min) }
   if seconds > allowance.max + tolerance { return :too_long(stage, seconds, allowance.max) }
   none
+}
+
+// A clearance runs from the end of green `i` to the start of the next, which may begin a new cycle.
+fn clearance_breach(junction: Junction, cycle: Cycle, i: Int) -> Breach? {
+  green = cycle.greens[i]
+  seconds = (cycle.greens.get(i + 1)?.span.start else cycle.span.end) - green.span.end
+  minimum = junction.stages[green.stage].clearance()
+  if seconds - minimum < held_clearance_excess { return none }
+  :held_clearance(green.stage, seconds, minimum)
 }
 
 fn turn_of(plan: Plan, stage: StageId) -> Int? {
@@ -79,12 +96,12 @@ pub fn is_in_step(plan: Plan, fixed: Coordination, seconds: Int, tolerance: Int)
 }
 
 // Whether this plan could have made this cycle, if the controller's clock may be wrong.
-pub fn fits(plan: Plan, cycle: Cycle, tolerance: Int) -> Bool {
+pub fn fits(junction: Junction, plan: Plan, cycle: Cycle, tolerance: Int) -> Bool {
   if plan.coordination is some(fixed) and fixed.anchor is :start {
     if not is_in_step(plan, fixed, cycle.span.seconds(), tolerance) { return false }
   }
 
-  breaches(plan, cycle.greens, tolerance).is_empty()
+  breaches(junction, plan, cycle, tolerance).is_empty()
 }
 
 pub fn is_on_time(plan: Plan, cycle: Cycle, tolerance: Int) -> Bool {
@@ -92,15 +109,16 @@ pub fn is_on_time(plan: Plan, cycle: Cycle, tolerance: Int) -> Bool {
   lateness(fixed, cycle).abs() <= tolerance
 }
 
-pub fn follows(plan: Plan, cycle: Cycle, tolerance: Int) -> Bool {
-  claim result == is_within_limits(plan, cycle, tolerance)
+pub fn follows(junction: Junction, plan: Plan, cycle: Cycle, tolerance: Int) -> Bool {
+  claim result == is_within_limits(junction, plan, cycle, tolerance)
 
-  fits(plan, cycle, tolerance) and is_on_time(plan, cycle, tolerance)
+  fits(junction, plan, cycle, tolerance) and is_on_time(plan, cycle, tolerance)
 }
 
 // What README.md calls a plan's limits.
-pub spec fn is_within_limits(plan: Plan, cycle: Cycle, tolerance: Int) -> Bool {
+pub spec fn is_within_limits(junction: Junction, plan: Plan, cycle: Cycle, tolerance: Int) -> Bool {
   if not greens_are_allowed(plan, cycle.greens, tolerance) { return false }
+  if holds_a_clearance(junction, cycle) { return false }
   fixed = plan.coordination else return true
   first_beat = cycle.span.start.floor_div(day) * day + fixed.offset
   match fixed.anchor {
@@ -111,7 +129,8 @@ pub spec fn is_within_limits(plan: Plan, cycle: Cycle, tolerance: Int) -> Bool {
   }
 }
 
-// After one of the cycle's greens, the next began 60 s or more later than its minimums call for.
+// After one of the cycle's greens, the next came 60 s or more beyond that stage's minimum
+// clearance.
 pub spec fn holds_a_clearance(junction: Junction, cycle: Cycle) -> Bool {
   any i in 0..cycle.greens.size { is_held_after(junction, cycle, i) }
 }

@@ -13,7 +13,7 @@ fn cycle_at(start: Int, served: [(StageId, Int)]) -> Cycle {
 }
 
 fn breaches_of(plan: Int, served: [(StageId, Int)]) -> List<Breach> {
-  breaches(junction().plans[plan], cycle_at(0, served).greens, 2)
+  breaches(junction(), junction().plans[plan], cycle_at(0, served), 2)
 }
 
 test "a green may be anywhere within its limits and the tolerance" {
@@ -35,9 +35,9 @@ test "stages come once each, in the plan's order" {
 test "a plan that holds the start of the main green also fixes the cycle's length" {
   plan = junction(offset: 30).plans[midday]
   late = each(-3..=3)
-  expect follows(plan, cycle_at(90 + 30 + late, [(main_road, 60), (side_road, 20)]), 2)
+  expect follows(junction(), plan, cycle_at(90 + 30 + late, [(main_road, 60), (side_road, 20)]), 2)
     == (late.abs() <= 2)
-  expect not follows(plan, cycle_at(30, [(main_road, 55), (side_road, 20)]), 2)
+  expect not follows(junction(), plan, cycle_at(30, [(main_road, 55), (side_road, 20)]), 2)
 }
 
 test "a plan that holds the end of the main green lets it start early" {
@@ -45,5 +45,5 @@ test "a plan that holds the end of the main green lets it start early" {
   green = each(50, 90)
   late = each(-3..=3)
   cycle = cycle_at(240 + 30 - green + late, [(main_road, green), (side_road, 20)])
-  expect follows(plan, cycle, 2) == (late.abs() <= 2)
+  expect follows(junction(), plan, cycle, 2) == (late.abs() <= 2)
 }

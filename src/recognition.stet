@@ -62,7 +62,7 @@ fn runs_of(
   tolerance: Int,
 ) -> List<Run> {
   plan = junction.plans[id]
-  fits = cycles.map(cycle => limits.fits(plan, cycle, tolerance))
+  fits = cycles.map(cycle => limits.fits(junction, plan, cycle, tolerance))
   var runs = List<Run>()
   while runs.size < cycles.size {
     start = runs.size

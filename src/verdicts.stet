@@ -64,7 +64,7 @@ pub fn judge(junction: Junction, cycles: [Cycle], leeway: Leeway) -> List<Judged
 // begins. Any other departs, unless a scheduled change excuses it.
 pub spec fn is_fair(junction: Junction, judged: Judged, leeway: Leeway) -> Bool {
   plan = junction.plans.get(judged.due) else return false
-  is_allowed = limits.is_within_limits(plan, judged.cycle, leeway.tolerance)
+  is_allowed = limits.is_within_limits(junction, plan, judged.cycle, leeway.tolerance)
   is_excused = is_in_changeover(junction, judged.cycle, leeway.changeover)
 
   schedule.plan_due(junction, judged.cycle.span.start) == judged.due
@@ -86,6 +86,7 @@ spec fn is_between_plans(junction: Junction, cycle: Cycle, before: PlanId, after
   from = junction.plans.get(before) else return false
   to = junction.plans.get(after) else return false
   (limits.serves_in_order(from, cycle.greens) or limits.serves_in_order(to, cycle.greens))
+    and not limits.holds_a_clearance(junction, cycle)
     and cycle.span.end - cycle.span.start
       <= 2 * max(most_seconds(junction, from), most_seconds(junction, to))
 }
@@ -112,7 +113,7 @@ pub proof fn steady_plan_excuses_nothing(junction: Junction, judged: Judged, lee
   }
 
   claim judged.departs()
-    or limits.is_within_limits(junction.plans[judged.due], judged.cycle, leeway.tolerance)
+    or limits.is_within_limits(junction, junction.plans[judged.due], judged.cycle, leeway.tolerance)
 }
 
 fn verdict_on(
@@ -123,7 +124,7 @@ fn verdict_on(
   leeway: Leeway,
 ) -> Verdict {
   plan = junction.plans[due]
-  if limits.follows(plan, cycle, leeway.tolerance) { return :as_approved }
+  if limits.follows(junction, plan, cycle, leeway.tolerance) { return :as_approved }
   if is_scheduled_changeover(junction, cycle, leeway) { return :changing_plan }
 
   recognized = running else return :unexplained
@@ -142,17 +143,17 @@ fn is_scheduled_changeover(junction: Junction, cycle: Cycle, leeway: Leeway) -> 
 }
 
 // To get into step with a new plan, a controller stretches or trims its greens. It still serves the
-// stages in order, and never has to wait for more than a whole cycle.
+// stages in order, holds no clearance, and never has to wait for more than a whole cycle.
 fn could_be_changeover(junction: Junction, cycle: Cycle, before: PlanId, after: PlanId) -> Bool {
   claim result == is_between_plans(junction, cycle, before, after)
 
   plans = [junction.plans[before], junction.plans[after]]
-  plans.any(plan => is_in_order(plan, cycle))
+  plans.any(plan => differs_only_in_green_times(junction, plan, cycle))
     and plans.any(plan => cycle.span.seconds() <= 2 * longest_cycle(junction, plan))
 }
 
-fn is_in_order(plan: Plan, cycle: Cycle) -> Bool {
-  limits.breaches(plan, cycle.greens, 0).all(breach => breach is :too_short(..) | :too_long(..))
+fn differs_only_in_green_times(junction: Junction, plan: Plan, cycle: Cycle) -> Bool {
+  limits.breaches(junction, plan, cycle, 0).all(breach => breach is :too_short(..) | :too_long(..))
 }
 
 fn longest_cycle(junction: Junction, plan: Plan) -> Int {

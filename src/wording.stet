@@ -74,6 +74,8 @@ fn breach(junction: Junction, worst: Breach) -> Text {
       "stage {stages[stage].name} had {seconds} s of green (at least {min} s approved)"
     :too_long(stage, seconds, max) =>
       "stage {stages[stage].name} had {seconds} s of green (at most {max} s approved)"
+    :held_clearance(stage, seconds, minimum) =>
+      "the clearance after stage {stages[stage].name} lasted {seconds} s (minimum {minimum} s)"
   }
 }
 
