@@ -1,20 +1,9 @@
 # Notes
 
 ## Open questions about the spec
-- The spec gives no file formats. README.md defines one for sheets and one for logs, so a real
-  controller's export will need converting.
-- Is the logger's clock right? It's taken to be. If it drifts, the controller gets the blame.
-- A log can't show whether anybody was waiting, so a stage that may be skipped is never questioned
-  when it is.
-- May a free plan's main green outlast its `max` when every other stage may be skipped? It may not,
-  since that looks just like a hold by hand. So a controller that rests there needs a long `max`.
-- May a log begin, or resume after `unknown`, with the state that the logger found? Every row is taken
-  as a change, so such a row can be reported as a short interval. The alternative is not to time it.
-- Is a clock that's steady within each stretch of log, but further out in each, drifting? It's reported
-  as one offset for each stretch, since somebody may have reset it in between.
-- Should all of the changeover be allowed even if the old plan simply ran on? It is, so a change that's
-  less than `changeover` late isn't reported. None of it comes before the change, so a cycle that's
-  stretched to end on the very second of one departs.
+- What should a held clearance be called when it comes just as a late or early plan change is made? It's
+  reported by itself, so the change beside it is only a wrong plan. A green that's held as long may be
+  taken as part of the change, but doing that here would leave the all-red unmentioned.
 
 ## Rules that must always hold
 1. Every logged second belongs to exactly one cycle or one marked gap.
@@ -30,6 +19,12 @@
 8. A cycle with a clearance held 60 s or more too long is always counted in a departure.
 
 ## Other rules
+- Only the formats in README.md are read, so a real controller's export needs converting.
+- The logger's clock is taken to be right. If it drifts, the controller gets the blame.
+- Every row is taken as a change. So if a log begins, or resumes after `unknown`, with the state that
+  the logger found, that row can be reported as a short interval.
+- A stage that may be skipped is never questioned when it is, since a log can't show who was waiting.
+- A free plan's main green may not outlast its `max`, even if every other stage may be skipped.
 - Time before a log's first whole cycle, after its last, or beside a gap is a "partial cycle" gap. It's
   checked for short intervals, but not against a plan.
 - If a lit signal goes `unknown`, and is seen again too soon for every interval in between to have met
@@ -45,8 +40,10 @@
 - A long clearance that isn't held only departs if it puts a coordinated plan out of step. A held one
   in a partial cycle isn't seen.
 - A cycle in a changeover has to serve the stages in the order of the old plan or the new, and last at
-  most twice the longest cycle that either's greens allow. One with a held clearance is no changeover,
-  so at a late or early change it's reported by itself, and the rest as a wrong plan.
+  most twice the longest cycle that either's greens allow. One with a held clearance is no changeover.
+- All of `changeover` is allowed even if the old plan simply ran on, so a change that's less late than
+  that isn't reported. None of it comes before the change, so a cycle that's stretched to end on the
+  very second of one departs.
 - Midnight is a changeover for a coordinated plan whose cycle doesn't divide the day.
 - A plan is recognized from 5 cycles in a row that fit its greens and keep its beat. If several fit, a
   longer run wins up to 10 cycles, then a coordinated plan, then one that was on time, then the one due,
@@ -58,6 +55,8 @@
   of its first and last five errors differ by more than the tolerance, and otherwise an offset, which
   may also be a mistyped `offset`. If the error strayed from those by more than twice the tolerance,
   it's a drift that's given as a range, with no rate.
+- A clock that's steady within each stretch of log, but further out in each, is reported as one offset
+  for each stretch, since somebody may have reset it in between.
 - Three or more cycles that fit no plan are an unapproved timing if two thirds of them are alike. If
   not, they look manual when a stage is out of order, wrongly skipped or 20 s outside its limits. Fewer
   cycles look manual only if a green was held 60 s past its limit. The rest are "outside limits".
