@@ -67,7 +67,7 @@ fn audit_junction(sheet: Sheet, junction: Junction, history: History) -> Junctio
   }
 }
 
-// The first four rules in NOTES.md.
+// The first four rules in NOTES.md, and which runs of gaps are listed as not checked.
 spec fn keeps_the_rules(
   found: JunctionAudit,
   junction: Junction,

@@ -17,15 +17,11 @@ pub fn runs(changes: [Change], gaps: [Gap], has_cycles: Bool, max_silence: Int) 
   claim are_the_runs(result.map(run => run.span), gaps, if has_cycles { max_silence } else { 0 })
 
   holds = possible_holds(changes, max_silence)
-  long = long_stretches(gaps, if has_cycles { max_silence } else { 0 })
-  found = long.map(span => Run {
+  long_stretches(gaps, if has_cycles { max_silence } else { 0 }).map(span => Run {
     span,
     gaps: starting_in(span, gaps, gap => gap.span.start),
     holds: starting_in(span, holds, hold => hold.span.start),
   })
-
-  prove found.map(run => run.span) == long
-  found
 }
 
 fn long_stretches(gaps: [Gap], limit: Int) -> List<Span> {
@@ -35,14 +31,6 @@ fn long_stretches(gaps: [Gap], limit: Int) -> List<Span> {
   prove every second: Int { in_gaps.has(second) == is_in_a_gap(gaps, second) }
   prove every span in in_gaps.spans {
     not in_gaps.has(span.start - 1) and not in_gaps.has(span.end)
-  }
-
-  prove every span in in_gaps.spans { is_run(gaps, span) }
-  prove every stretch: Span {
-    if stretch.start < stretch.end and is_all_gaps(gaps, stretch) {
-      in_gaps.has(stretch.start)
-        and any span in in_gaps.spans { span.start <= stretch.start and stretch.end <= span.end }
-    }
   }
 
   in_gaps.spans.filter(span => span.seconds() > limit)
