@@ -1,9 +1,8 @@
 # Notes
 
 ## Open questions about the spec
-- What should a held clearance be called when it comes just as a late or early plan change is made? It's
-  reported by itself, so the change beside it is only a wrong plan. A green that's held as long may be
-  taken as part of the change, but doing that here would leave the all-red unmentioned.
+- Should `--cycles` join the off time of repeated `off` rows into one line? Each row still begins a
+  line of its own, as it always has, so one SIGNAL OFF may be several `signal off` lines there.
 
 ## Rules that must always hold
 1. Every logged second belongs to exactly one cycle or one marked gap.
@@ -15,8 +14,12 @@
 5. A second counts toward the driving window only if a driver who sets off then meets a green at
    every junction.
 6. A sheet or a log that can't be understood is refused with the reason. No row is skipped.
-7. Exit 0 means that no logged stretch longer than `max_silence` went unchecked against the plans.
+7. Exit 0 means that no logged stretch longer than `max_silence` went unchecked against the sheet.
+   Off time counts as checked.
 8. A cycle with a clearance held 60 s or more too long is always counted in a departure.
+9. Every second of off time is either approved or in exactly one SIGNAL OFF, and never both.
+10. A cycle that begins in blinker hours is a changeover, or is counted in exactly one NOT ON BLINKER.
+11. Blinker hours never hide a short interval, or time that wasn't logged.
 
 ## Other rules
 - Only the formats in README.md are read, so a real controller's export needs converting.
@@ -30,7 +33,11 @@
 - If a lit signal goes `unknown`, and is seen again too soon for every interval in between to have met
   its minimum, that's one short interval. It's listed at the time of the `unknown` row.
 - A row that's repeated exactly counts once. The same state at a later time means that rows were lost,
-  so the time between the two is a gap. Logs can't have heartbeat rows.
+  so the time between the two is a gap. Logs can't have heartbeat rows, except that `off` may repeat.
+- A stretch of off time just after or before blinker hours is approved even if it doesn't touch them.
+  One between two spells of the blinker has to fit `changeover` or `tolerance`, and not their sum.
+- Only time breaks a stretch of off time, so another state that lasts 0 s doesn't. An `off` that lasts
+  0 s, or that's a junction's last row, is no off time.
 - One file may end in the second that the next begins. Rows that end the one and begin the other count
   once. Two files whose rows are all in the same second are refused, unless they're the same.
 - A row for an unknown junction or stage stops the run, though the stage of an `off` or `unknown` row
@@ -41,6 +48,10 @@
   in a partial cycle isn't seen.
 - A cycle in a changeover has to serve the stages in the order of the old plan or the new, and last at
   most twice the longest cycle that either's greens allow. One with a held clearance is no changeover.
+  To or from the blinker there's only one plan to go by. A changeover between two plans runs its full
+  length even if blinker hours begin during it.
+- A clearance that's held just as a late or early plan change is made is reported by itself, so the
+  change beside it is only a wrong plan.
 - All of `changeover` is allowed even if the old plan simply ran on, so a change that's less late than
   that isn't reported. None of it comes before the change, so a cycle that's stretched to end on the
   very second of one departs.
@@ -51,6 +62,7 @@
 - A wrong plan is a late or early change if it ran unbroken up to or from a scheduled change, and the
   log shows the right plan on its other side. Another timetable is named if it accounts for every plan
   that was recognized that day after midnight's `changeover`, or has one with the same timings.
+  Its blinker hours account for no plan. A change to or from the blinker is never called late or early.
 - Three or more cycles of the right plan off its beat are a clock fault. It's a drift if the medians
   of its first and last five errors differ by more than the tolerance, and otherwise an offset, which
   may also be a mistyped `offset`. If the error strayed from those by more than twice the tolerance,
@@ -63,7 +75,7 @@
   A held clearance counts as a green that's as far past its limit, here and for the worst breach.
 - One departure spans up to 2 other cycles in a row, or 10 for a wrong plan, and ends at a gap. A clock
   fault spans gaps, and ends when the error jumps or after more than 30 cycles on time. Only the
-  departing cycles are counted.
+  departing cycles are counted. A NOT ON BLINKER ends at any other cycle, even a changeover.
 - The window leaves out drives that are under way at midnight, or when any junction's timetable starts
   a new slot. The corridor's table also leaves out those that meet a gap, and any plan that was seen
   for under 3 cycles. A departure's effect leaves out a direction that had no approved window.
