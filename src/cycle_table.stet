@@ -39,7 +39,7 @@ fn cycle_row(junction: Junction, judged: Judged) -> Row {
     details: [
       "cycle",
       describe_verdict(judged.verdict),
-      junction.plans[judged.due].name,
+      junction.name_of(judged.due),
       if judged.running is some(plan) { junction.plans[plan].name } else { "" },
       describe_greens(junction, judged.cycle),
     ],
@@ -53,6 +53,7 @@ fn describe_verdict(verdict: Verdict) -> Text {
     :off_beat(lateness) => wording.lateness(lateness)
     :wrong_plan(_) => "wrong plan"
     :unexplained => "fits no plan"
+    :not_on_blinker => "not on blinker"
   }
 }
 

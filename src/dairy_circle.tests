@@ -5,7 +5,17 @@ import ./main
 import ./spans { Span }
 import ./wording
 
-fn junction_text(name: Str, position_m: Int) -> Text {
+fn plan_text(name: Str) -> Text {
+  """
+    \{"name": "{name}", "greens": [
+      \{"stage": "A", "seconds": 30, "min": 20, "max": 45},
+      \{"stage": "B", "seconds": 20, "min": 10, "max": 25},
+      \{"stage": "P", "seconds": 8, "may_skip": true}
+    ]}
+    """
+}
+
+fn junction_text(name: Str, position_m: Int, plans: [Str]) -> Text {
   """
     \{"name": "{name}", "position_m": {position_m},
       "stages": [
@@ -13,33 +23,34 @@ fn junction_text(name: Str, position_m: Int) -> Text {
         \{"name": "B", "amber": 3, "all_red": 2},
         \{"name": "P", "walk": 7, "flashing": 8, "all_red": 2}
       ],
-      "plans": [\{"name": "free", "greens": [
-        \{"stage": "A", "seconds": 30, "min": 20, "max": 45},
-        \{"stage": "B", "seconds": 20, "min": 10, "max": 25},
-        \{"stage": "P", "seconds": 8, "may_skip": true}
-      ]}]}
+      "plans": [{plans.map(plan_text).join(", ")}]}
     """
 }
 
-fn sheet_text(names: [Str] = ["Dairy Circle"]) -> Text {
-  junctions = List.filled_by(names.size, i => junction_text(names[i], 600 * i))
+// The plans differ only in their names.
+pub fn sheet_text(
+  names: [Str] = ["Dairy Circle"],
+  plans: [Str] = ["free"],
+  slots: Str = `"00:00": "free"`,
+) -> Text {
+  junctions = List.filled_by(names.size, i => junction_text(names[i], 600 * i, plans))
   """
     \{"corridor": "Hosur Road", "speed_kmh": 36,
       "junctions": [{junctions.join(", ")}],
       "timetables": [\{
         "name": "every day",
         "days": ["mon", "tue", "wed", "thu", "fri", "sat", "sun"],
-        "plans": \{"00:00": "free"}
+        "plans": \{{slots}}
       }]}
     """
 }
 
 // One row's stage and state, and the seconds until the next row.
-data Shown { cells: Text, seconds: Int }
+pub data Shown { cells: Text, seconds: Int }
 
-fn show(cells: Str, seconds: Int = 0) -> List<Shown> { [Shown { cells, seconds }] }
+pub fn show(cells: Str, seconds: Int = 0) -> List<Shown> { [Shown { cells, seconds }] }
 
-fn turn(stage: Str, green: Int, amber: Int = 3, red: Int = 2) -> List<Shown> {
+pub fn turn(stage: Str, green: Int, amber: Int = 3, red: Int = 2) -> List<Shown> {
   show("{stage},green", green) + show("{stage},amber", amber) + show("{stage},red", red)
 }
 
@@ -47,13 +58,13 @@ fn crossing(red: Int = 2) -> List<Shown> {
   show("P,walk", 8) + show("P,flashing", 8) + show("P,red", red)
 }
 
-fn cycle() -> List<Shown> { turn("A", 30) + turn("B", 20) }
+pub fn cycle() -> List<Shown> { turn("A", 30) + turn("B", 20) }
 
 fn time_of(time_of_day: Str) -> Int {
   local_time.parse("2027-01-04 {time_of_day}") else panic("not a time")
 }
 
-fn log_text(start: Str, rows: [Shown]) -> Text {
+pub fn log_text(start: Str, rows: [Shown]) -> Text {
   var text = "time,junction,stage,state\n", at = time_of(start)
   for row in rows {
     text += "{local_time.format(at)},Dairy Circle,{row.cells}\n"
@@ -63,7 +74,7 @@ fn log_text(start: Str, rows: [Shown]) -> Text {
   text
 }
 
-fn audit_of(logs: [Text], sheet: Str = sheet_text()) -> CommandResult {
+pub fn audit_of(logs: [Text], sheet: Str = sheet_text()) -> CommandResult {
   var result = CommandResult {}
   main.with_tool(() => {
     write_file("sheet", sheet)

@@ -24,8 +24,8 @@ pub fn winding_corridor() -> Sheet {
   junctions[1].plans[midday].greens.swap(side_road, crossing)
   for place, edit each_junction in junctions {
     var slots =
-      List.filled_by(day / 300, i => Slot { start: 300 * i, plan: plan_at(place, 300 * i) })
-    slots.dedup_by(slot => slot.plan)
+      List.filled_by(day / 300, i => Slot { start: 300 * i, due: :plan(plan_at(place, 300 * i)) })
+    slots.dedup_by(slot => slot.due)
     for edit timetable in each_junction.timetables { timetable.slots = slots }
   }
 

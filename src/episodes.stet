@@ -3,7 +3,7 @@ import ./drift { Reading }
 import ./sheet { Junction, PlanId }
 import ./verdicts { Judged }
 
-pub type Kind = off_beat | wrong_plan(running: PlanId) | unexplained
+pub type Kind = off_beat | wrong_plan(running: PlanId) | unexplained | not_on_blinker
 
 // `members` has the positions of the departing cycles, in order. Any others that lie between them
 // aren't part of the episode. `readings` is for one that's off the beat.
@@ -12,9 +12,10 @@ pub data Episode { kind: Kind, members: List<Size>, readings: List<Reading> }
 // How many approved cycles in a row an episode outlasts. A wrong plan often makes cycles that the
 // right one allows, and a slow drift hovers around the tolerance for a long time.
 table patience(kind: Kind) -> Int {
-  :off_beat      => 30
-  :wrong_plan(_) => 10
-  :unexplained   => 2
+  :off_beat       => 30
+  :wrong_plan(_)  => 10
+  :unexplained    => 2
+  :not_on_blinker => 0
 }
 
 // Returns the episodes in the order in which they began.
@@ -51,6 +52,7 @@ fn kind_of(judged: Judged) -> Kind? {
     :off_beat(_) => :off_beat
     :wrong_plan(running) => :wrong_plan(running)
     :unexplained => :unexplained
+    :not_on_blinker => :not_on_blinker
   }
 }
 
@@ -71,7 +73,11 @@ fn extension(
   between = cycles[last + 1..at]
   if episode.kind is not :off_beat {
     is_unbroken = every i in last..at { cycles[i].cycle.leads_to(cycles[i + 1].cycle) }
-    others = between.count(judged => judged.verdict is not :changing_plan)
+
+    // A changeover only counts against a run of cycles in blinker hours.
+    others = between.count(
+      judged => judged.verdict is not :changing_plan or episode.kind is :not_on_blinker
+    )
     return if is_unbroken and others <= patience(episode.kind) { [] } else { none }
   }
 
@@ -79,12 +85,12 @@ fn extension(
   error = episode.readings[episode.readings.size - 1].lateness
   on_time = between.count(judged => {
     judged.verdict is :as_approved
-      and junction.plans[judged.due].coordination is some(fixed)
+      and junction.coordination_of(judged.due) is some(fixed)
       and not drift.is_masked(error, fixed.cycle, tolerance)
   })
 
   if on_time > patience(:off_beat) { return none }
 
-  fixed = junction.plans[cycles[at].due].coordination else panic("a free plan has no beat")
+  fixed = junction.coordination_of(cycles[at].due) else panic("a free plan has no beat")
   [try drift.continuation(episode.readings, readings_of(cycles[at])[0], fixed.cycle, tolerance)]
 }

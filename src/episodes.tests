@@ -1,5 +1,5 @@
 import ./controller { Controller }
-import ./fixtures { hour, junction, leeway, main_road, midday, night, peak }
+import ./fixtures { blinking, hour, junction, leeway, main_road, midday, night, peak, side_road }
 import ./local_time { day }
 
 fn episodes_of(controller: Controller) -> List<Episode> {
@@ -91,4 +91,30 @@ test "a clock fault ends after more than 30 cycles on time" {
 
   expect episodes_of(controller).count(episode => episode.kind is :off_beat)
     == if on_time == 30 { 1 } else { 2 }
+}
+
+test "a run of cycles in blinker hours ends at a changeover or a gap, but not at midnight" {
+  var controller = Controller(blinking(junction()), 22 * hour)
+  controller.serve(side_road, 20)
+  for is_held in [true, false, true] {
+    controller.serve(main_road, 10)
+    controller.show(:lit(side_road, :green), 10)
+    controller.show(:lit(side_road, :red), if is_held { 100 } else { 5 })
+  }
+
+  controller.run(night, until: day + hour)
+  controller.show(:unknown, 1)
+  controller.run(night, until: day + 2 * hour)
+
+  found = episodes_of(controller)
+  expect found.map(episode => episode.kind) == [:not_on_blinker, :not_on_blinker, :not_on_blinker]
+  expect found[0].members == [0] and found[1].members[0] == 2
+}
+
+test "a drift is still one episode if the signal cycles through blinker hours" {
+  var controller = Controller(blinking(junction()), 12 * hour)
+  controller.drift = 1
+  controller.run(midday, until: day + 7 * hour)
+  controller.run(peak, until: day + 10 * hour)
+  expect episodes_of(controller).map(episode => episode.kind) == [:off_beat, :not_on_blinker]
 }

@@ -18,6 +18,7 @@ pub type Cause =
   | manual_control
   | unapproved_timing  // The controller is regular, but its timings aren't on the sheet.
   | outside_limits     // There's too little to suggest a cause.
+  | not_on_blinker
 
 // `members` has the positions of the departing cycles, and `span` runs from the first to the last.
 // `worst` is the gravest breach of the limits of the plans that were due. `timetable` is one
@@ -56,13 +57,12 @@ fn explain(junction: Junction, cycles: [Judged], episode: Episode, leeway: Leewa
 
   members = episode.members.map(i => cycles[i])
   span = Span { start: members[0].cycle.span.start, end: members[members.size - 1].cycle.span.end }
-  breaches = members.map(
-    judged => limits.breaches(junction, junction.plans[judged.due], judged.cycle, leeway.tolerance)
-  )
+  breaches = members.map(judged => breaches_of(junction, judged, leeway.tolerance))
   cause: Cause = match episode.kind {
     :wrong_plan(running) => wrong_plan_cause(junction, cycles, running, span)
     :off_beat => clock_cause(episode, leeway.tolerance)
     :unexplained => unplanned_cause(members, breaches, leeway.tolerance)
+    :not_on_blinker => :not_on_blinker
   }
 
   worst = breaches.flat_map(of_cycle => of_cycle).max_by(gravity)
@@ -73,6 +73,11 @@ fn explain(junction: Junction, cycles: [Judged], episode: Episode, leeway: Leewa
   }
 
   Finding { cause, span, members: episode.members, worst, timetable }
+}
+
+fn breaches_of(junction: Junction, judged: Judged, tolerance: Int) -> List<Breach> {
+  :plan(due) = judged.due else return []  // The blinker has no limits.
+  limits.breaches(junction, junction.plans[due], judged.cycle, tolerance)
 }
 
 fn wrong_plan_cause(junction: Junction, cycles: [Judged], running: PlanId, span: Span) -> Cause {

@@ -56,10 +56,10 @@ fn timetables() -> List<Timetable> {
       days: [:mon, :tue, :wed, :thu, :fri, :sat],
       dates: [],
       slots: [
-        Slot { start: 0, plan: night },
-        Slot { start: 7 * hour, plan: peak },
-        Slot { start: 11 * hour, plan: midday },
-        Slot { start: 22 * hour, plan: night },
+        Slot { start: 0, due: :plan(night) },
+        Slot { start: 7 * hour, due: :plan(peak) },
+        Slot { start: 11 * hour, due: :plan(midday) },
+        Slot { start: 22 * hour, due: :plan(night) },
       ],
     },
     Timetable {
@@ -67,9 +67,9 @@ fn timetables() -> List<Timetable> {
       days: [:sun],
       dates: [time.Date { year: 2027, month: 1, day: 14 }],
       slots: [
-        Slot { start: 0, plan: night },
-        Slot { start: 9 * hour, plan: midday },
-        Slot { start: 22 * hour, plan: night },
+        Slot { start: 0, due: :plan(night) },
+        Slot { start: 9 * hour, due: :plan(midday) },
+        Slot { start: 22 * hour, due: :plan(night) },
       ],
     },
   ]
@@ -100,4 +100,13 @@ pub fn corridor() -> Sheet {
     max_silence: 900,
     junctions: [junction("Hebbal"), junction("Nagawara", offset: 30, position_m: 300)],
   }
+}
+
+// On working days, the blinker takes the place of the night plan.
+pub fn blinking(take approved: Junction) -> Junction {
+  for edit slot in approved.timetables[0].slots {
+    if slot.due == :plan(night) { slot.due = :blinker }
+  }
+
+  approved
 }

@@ -5,7 +5,7 @@
 import ./cycles { Cycle }
 import ./limits
 import ./schedule
-import ./sheet { Junction, Plan, PlanId }
+import ./sheet { Due, Junction, Plan, PlanId }
 
 const shortest_run = 5
 
@@ -17,7 +17,7 @@ data Run { cycles: Int = 0, on_time: Int = 0, is_ever_due: Bool = false }
 
 // Returns the plan for each cycle, or none if no plan explains it.
 pub fn running_plans(junction: Junction, cycles: [Cycle], tolerance: Int) -> List<PlanId?> {
-  due = cycles.map(cycle => schedule.period_at(junction, cycle.span.start).plan)
+  due = cycles.map(cycle => schedule.period_at(junction, cycle.span.start).due)
   runs =
     List.filled_by(junction.plans.size, plan => runs_of(junction, plan, cycles, due, tolerance))
   plans =
@@ -32,7 +32,7 @@ pub fn running_plans(junction: Junction, cycles: [Cycle], tolerance: Int) -> Lis
 }
 
 // `runs` has one cycle's run for each plan.
-fn best_plan(junction: Junction, runs: [Run], due: PlanId) -> PlanId? {
+fn best_plan(junction: Junction, runs: [Run], due: Due) -> PlanId? {
   best = try List
     .filled_by(runs.size, plan => plan)
     .max_by(
@@ -42,7 +42,7 @@ fn best_plan(junction: Junction, runs: [Run], due: PlanId) -> PlanId? {
         junction.plans[plan].coordination is not none,
         // Plans may differ in their offsets alone.
         runs[plan].on_time >= shortest_run,
-        plan == due,
+        due == :plan(plan),
         // Of two plans that are alike, it's the one that has run on or begun early.
         runs[plan].is_ever_due,
         runs[plan].cycles,
@@ -53,12 +53,12 @@ fn best_plan(junction: Junction, runs: [Run], due: PlanId) -> PlanId? {
 }
 
 // Returns the run that each cycle is in, which is empty if the cycle doesn't fit the plan.
-// `due` has the plan that's due in each cycle.
+// `due` has what's due in each cycle.
 fn runs_of(
   junction: Junction,
   id: PlanId,
   cycles: [Cycle],
-  due: [PlanId],
+  due: [Due],
   tolerance: Int,
 ) -> List<Run> {
   plan = junction.plans[id]
@@ -79,7 +79,11 @@ fn runs_of(
     }
 
     on_time = cycles[start..end].count(cycle => limits.is_on_time(plan, cycle, tolerance))
-    runs.grow_to(end, Run { cycles: end - start, on_time, is_ever_due: due[start..end].has(id) })
+    runs.grow_to(end, Run {
+      cycles: end - start,
+      on_time,
+      is_ever_due: due[start..end].has(:plan(id)),
+    })
   }
 
   runs

@@ -78,11 +78,16 @@ pub fn Route.coordinated_stretches(self, sheet: Sheet, departures: Span) -> List
 
     periods = sheet.junctions.map(junction => schedule.period_at(junction, start))
     end = periods.map(period => period.span.end).min() else panic("a sheet has a junction")
-    plans = periods.map(period => period.plan)
-    cycles = List.filled_by(plans.size, i => sheet.junctions[i].plans[plans[i]].coordination?.cycle)
+    cycles =
+      List.filled_by(periods.size, i => sheet.junctions[i].coordination_of(periods[i].due)?.cycle)
     span = Span { start, end: min(departures.end, end - @seconds) }
     if span.seconds() > 0 and not cycles.has(none) {
       cycle = cycles.filter_map(length => length).max() else panic("a sheet has a junction")
+      plans = periods.map(period => {
+        :plan(plan) = period.due else panic("the blinker has no cycle")
+        plan
+      })
+
       stretches.push(Stretch { departures: span, plans, cycle })
     }
 
@@ -100,7 +105,9 @@ pub spec fn Route.is_steady(self, sheet: Sheet, stretch: Stretch) -> Bool {
     and end <= start - start.floor_mod(day) + day
     and stretch.plans.size == sheet.junctions.size
     and every i, junction in sheet.junctions {
-      every second in start..end { schedule.plan_due(junction, second) == stretch.plans[i] }
+      every second in start..end {
+        schedule.plan_due(junction, second) == :plan(stretch.plans[i])
+      }
     }
 }
 

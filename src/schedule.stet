@@ -1,14 +1,15 @@
 // Which plan is due when.
 import time
 import ./local_time { Time, Weekday, day, since_midnight }
-import ./sheet { Junction, PlanId, Timetable }
+import ./sheet { Due, Junction, Timetable }
 import ./spans { Span }
 
-// A time during which one plan is due. Every period ends by midnight.
-pub data Period { span: Span, plan: PlanId }
+// A time during which one plan, or the blinker, is due. Every period ends by midnight.
+pub data Period { span: Span, due: Due }
 
-// A time at which a controller is meant to move to another plan, or to fall back into step.
-pub data PlanChange { at: Time, before: PlanId, after: PlanId }
+// A time at which a controller is meant to move to another plan, to go on or off the blinker, or to
+// fall back into step.
+pub data PlanChange { at: Time, before: Due, after: Due }
 
 // A timetable that names the date comes before one that names the day of the week.
 pub fn timetable_on(junction: Junction, at: Time) -> read Timetable {
@@ -28,29 +29,29 @@ pub fn period_in(timetable: Timetable, at: Time) -> Period {
   end = slots.get(index + 1)?.start else day
   Period {
     span: Span { start: midnight + slots[index].start, end: midnight + end },
-    plan: slots[index].plan,
+    due: slots[index].due,
   }
 }
 
 pub fn period_at(junction: Junction, at: Time) -> Period {
   claim result.span.has(at) and result.span.end <= at - at.floor_mod(day) + day
   claim every second in result.span.start..result.span.end {
-    plan_due(junction, second) == result.plan
+    plan_due(junction, second) == result.due
   }
 
   period_in(timetable_on(junction, at), at)
 }
 
-// What the sheet says should be running in this second: the plan of the last slot to have begun,
+// What the sheet says should be running in this second: that of the last slot to have begun,
 // in the timetable that lists the date, or failing that, the day of the week.
-pub spec fn plan_due(junction: Junction, second: Int) -> PlanId? {
+pub spec fn plan_due(junction: Junction, second: Int) -> Due? {
   by_date = junction.timetables.find_where(
     timetable => timetable.dates.any(date => time.epoch_day(date) == second.floor_div(day))
   )
   by_weekday =
     junction.timetables.find_where(timetable => timetable.days.has(local_time.weekday_at(second)))
   slots = junction.timetables[try (by_date else by_weekday)].slots
-  slots[try slots.find_last_where(slot => slot.start <= second.floor_mod(day))].plan
+  slots[try slots.find_last_where(slot => slot.start <= second.floor_mod(day))].due
 }
 
 // Returns the changes that are due after the start of `span` and before its end.
@@ -61,8 +62,7 @@ pub fn changes_within(junction: Junction, span: Span) -> List<PlanChange> {
 
   var changes = List<PlanChange>(), period = period_at(junction, span.start)
   while period.span.end < span.end {
-    invariant period.span.end > span.start
-      and plan_due(junction, period.span.end - 1) == period.plan
+    invariant period.span.end > span.start and plan_due(junction, period.span.end - 1) == period.due
     invariant every change: PlanChange {
       changes.has(change)
         == (span.start < change.at < min(period.span.end, span.end)
@@ -74,10 +74,10 @@ pub fn changes_within(junction: Junction, span: Span) -> List<PlanChange> {
 
     // Offsets count from midnight, which breaks a cycle that doesn't divide the day.
     loses_step = since_midnight(at) == 0
-      and junction.plans[next.plan].coordination is some(fixed)
+      and junction.coordination_of(next.due) is some(fixed)
       and day % fixed.cycle != 0
-    if next.plan != period.plan or loses_step {
-      changes.push(PlanChange { at, before: period.plan, after: next.plan })
+    if next.due != period.due or loses_step {
+      changes.push(PlanChange { at, before: period.due, after: next.due })
     }
 
     period = next
@@ -86,10 +86,12 @@ pub fn changes_within(junction: Junction, span: Span) -> List<PlanChange> {
   changes
 }
 
-// Whether the sheet calls for this change: another plan becomes due, or midnight breaks the cycle.
+// Whether the sheet calls for this change: something else becomes due, or midnight breaks the
+// cycle.
 pub spec fn is_scheduled(junction: Junction, change: PlanChange) -> Bool {
   breaks_cycle = change.at.floor_mod(day) == 0
-    and junction.plans.get(change.after)?.coordination is some(fixed)
+    and change.after is :plan(plan)
+    and junction.plans.get(plan)?.coordination is some(fixed)
     and day % fixed.cycle != 0
 
   plan_due(junction, change.at - 1) == change.before

@@ -71,8 +71,14 @@ pub fn Plan.may_rest(self) -> Bool {
 // A position in `Junction.plans`.
 pub type PlanId = Size
 
+// What a timetable calls for.
+pub type Due = plan(PlanId) | blinker
+
+// A timetable gives this in place of a plan's name.
+pub const blinker_name = "blinker"
+
 // `start` is in seconds since midnight.
-pub data Slot { start: Seconds, plan: PlanId }
+pub data Slot { start: Seconds, due: Due }
 
 pub type Slots = List<Slot> where divide_the_day(it)
 
@@ -94,6 +100,17 @@ pub data Junction {
   stages: List<Stage>,
   plans: List<Plan>,
   timetables: List<Timetable>,
+}
+
+pub fn Junction.name_of(self, due: Due) -> Str {
+  :plan(plan) = due else return blinker_name
+  @plans[plan].name
+}
+
+// A free plan has none, and nor has the blinker.
+pub fn Junction.coordination_of(self, due: Due) -> Coordination? {
+  :plan(plan) = due else return none
+  @plans[plan].coordination
 }
 
 // What's allowed on top of the plans' own limits. None of it applies to a stage's minimums.

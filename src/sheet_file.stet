@@ -3,8 +3,8 @@ import json { Json }
 import time
 import ./local_time { Weekday }
 import ./sheet {
-  Allowance, Anchor, Coordination, CycleLength, Junction, Leeway, Plan, Seconds, Sheet, Slot, Speed,
-  Stage, Timetable, main_stage,
+  Allowance, Anchor, Coordination, CycleLength, Due, Junction, Leeway, Plan, Seconds, Sheet, Slot,
+  Speed, Stage, Timetable, blinker_name, main_stage,
 }
 
 pub data InvalidSheet { reason: Text }
@@ -156,6 +156,10 @@ fn to_stage(entry: StageEntry) -> Stage {
 }
 
 fn to_plan(stages: [Stage], entry: PlanEntry) -> Plan {
+  if entry.name == blinker_name {
+    fail InvalidSheet { reason: "that name is kept for blinker hours" }
+  }
+
   check_names("stage", entry.greens.map(green => green.stage))
   var greens =
     entry.greens.map(green => within("stage {green.stage}", () => to_allowance(stages, green)))
@@ -287,18 +291,24 @@ fn to_slots(plans: [Plan], entry: TimetableEntry) -> List<Slot> {
 
     start = local_time.parse_time_of_day(time_of_day)
       else fail InvalidSheet { reason: "\"{time_of_day}\" isn't a time such as 07:30" }
-    plan = plans.find_where(known => known.name == name)
-      else fail InvalidSheet { reason: "the junction has no plan {name}" }
+    due = to_due(plans, name)
     if slots.any(slot => slot.start == start) {
       fail InvalidSheet { reason: "{time_of_day} is listed twice" }
     }
 
-    slots.push(Slot { start, plan })
+    slots.push(Slot { start, due })
   }
 
   slots.sort_by(slot => slot.start)
   if slots.first()?.start != 0 { fail InvalidSheet { reason: "needs a plan for 00:00" } }
   slots
+}
+
+fn to_due(plans: [Plan], name: Str) -> Due {
+  if name == blinker_name { return :blinker }
+  plan = plans.find_where(known => known.name == name)
+    else fail InvalidSheet { reason: "the junction has no plan {name}" }
+  :plan(plan)
 }
 
 // Checks that there's at least one of a kind of thing, and that no two share a name.

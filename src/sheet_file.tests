@@ -121,7 +121,7 @@ test "a plan that contradicts itself or its stages is refused" {
 
 test "a junction uses the corridor's timetables unless it has its own" {
   expect parse(valid).junctions[0].timetables[0].slots
-    == [Slot { start: 0, plan: 1 }, Slot { start: 27_000, plan: 0 }]
+    == [Slot { start: 0, due: :plan(1) }, Slot { start: 27_000, due: :plan(0) }]
 
   days = `["mon", "tue", "wed", "thu", "fri", "sat", "sun"]`
   own = `"timetables": [{"name": "own", "plans": {"00:00": "peak"}, "days": `
@@ -130,6 +130,15 @@ test "a junction uses the corridor's timetables unless it has its own" {
   expect parse(valid.replace(`"stages"`, own)).junctions[0].timetables
       .map(timetable => timetable.name)
     == ["own"]
+}
+
+test "a timetable may give the blinker, so no plan may have that name" {
+  expect parse(
+    valid.replace(`"07:30": "peak"`, `"07:30": "blinker"`)
+  ).junctions[0].timetables[0].slots
+    == [Slot { start: 0, due: :plan(1) }, Slot { start: 27_000, due: :blinker }]
+  expect refusal(`"night"`, `"blinker"`)
+    == "junction Hebbal: plan blinker: that name is kept for blinker hours"
 }
 
 test "every moment has exactly one plan" {

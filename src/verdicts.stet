@@ -4,7 +4,7 @@ import ./limits
 import ./local_time { day }
 import ./recognition
 import ./schedule { PlanChange }
-import ./sheet { Junction, Leeway, Plan, PlanId }
+import ./sheet { Due, Junction, Leeway, Plan, PlanId }
 import ./spans { Span }
 
 pub type Verdict =
@@ -13,9 +13,10 @@ pub type Verdict =
   | off_beat(lateness: Int)  // It's the right plan, but early or late.
   | wrong_plan(running: PlanId)
   | unexplained
+  | not_on_blinker
 
 // `running` is the plan that was recognized, if any was.
-pub data Judged { cycle: Cycle, due: PlanId, running: PlanId?, verdict: Verdict }
+pub data Judged { cycle: Cycle, due: Due, running: PlanId?, verdict: Verdict }
 
 pub fn Judged.departs(self) -> Bool { @verdict is not :as_approved | :changing_plan }
 
@@ -52,7 +53,7 @@ pub fn judge(junction: Junction, cycles: [Cycle], leeway: Leeway) -> List<Judged
 
   var judged = List<Judged>()
   for i, cycle in cycles {
-    due = schedule.period_at(junction, cycle.span.start).plan
+    due = schedule.period_at(junction, cycle.span.start).due
     verdict = verdict_on(junction, cycle, due, running[i], leeway)
     judged.push(Judged { cycle, due, running: running[i], verdict })
   }
@@ -61,15 +62,17 @@ pub fn judge(junction: Junction, cycles: [Cycle], leeway: Leeway) -> List<Judged
 }
 
 // A cycle is passed as approved just when it's within the limits of the plan that's due as it
-// begins. Any other departs, unless a scheduled change excuses it.
+// begins. Any other departs, unless a scheduled change excuses it. In blinker hours no plan is due.
 pub spec fn is_fair(junction: Junction, judged: Judged, leeway: Leeway) -> Bool {
-  plan = junction.plans.get(judged.due) else return false
-  is_allowed = limits.is_within_limits(junction, plan, judged.cycle, leeway.tolerance)
+  is_allowed = judged.due is :plan(due)
+    and junction.plans.get(due) is some(plan)
+    and limits.is_within_limits(junction, plan, judged.cycle, leeway.tolerance)
   is_excused = is_in_changeover(junction, judged.cycle, leeway.changeover)
 
   schedule.plan_due(junction, judged.cycle.span.start) == judged.due
     and (judged.verdict is :as_approved) == is_allowed
     and judged.departs() == not (is_allowed or is_excused)
+    and (judged.verdict is :not_on_blinker) == (judged.due is :blinker and not is_excused)
 }
 
 // The cycle spans a scheduled change or begins less than `changeover` after it, and looks like a
@@ -82,9 +85,15 @@ spec fn is_in_changeover(junction: Junction, cycle: Cycle, changeover: Int) -> B
   }
 }
 
-spec fn is_between_plans(junction: Junction, cycle: Cycle, before: PlanId, after: PlanId) -> Bool {
-  from = junction.plans.get(before) else return false
-  to = junction.plans.get(after) else return false
+spec fn is_between_plans(junction: Junction, cycle: Cycle, before: Due, after: Due) -> Bool {
+  (first, second) = match (before, after) {
+    (:plan(left), :plan(entered)) => (left, entered)
+    (:plan(only), :blinker) | (:blinker, :plan(only)) => (only, only)
+    (:blinker, :blinker) => return false
+  }
+
+  from = junction.plans.get(first) else return false
+  to = junction.plans.get(second) else return false
   (limits.serves_in_order(from, cycle.greens) or limits.serves_in_order(to, cycle.greens))
     and not limits.holds_a_clearance(junction, cycle)
     and cycle.span.end - cycle.span.start
@@ -113,22 +122,31 @@ pub proof fn steady_plan_excuses_nothing(junction: Junction, judged: Judged, lee
   }
 
   claim judged.departs()
-    or limits.is_within_limits(junction, junction.plans[judged.due], judged.cycle, leeway.tolerance)
+    or (judged.due is :plan(due)
+      and limits.is_within_limits(junction, junction.plans[due], judged.cycle, leeway.tolerance))
 }
 
 fn verdict_on(
   junction: Junction,
   cycle: Cycle,
-  due: PlanId,
+  due: Due,
   running: PlanId?,
   leeway: Leeway,
 ) -> Verdict {
-  plan = junction.plans[due]
+  :plan(due_plan) = due else {
+    return if is_scheduled_changeover(junction, cycle, leeway) {
+      :changing_plan
+    } else {
+      :not_on_blinker
+    }
+  }
+
+  plan = junction.plans[due_plan]
   if limits.follows(junction, plan, cycle, leeway.tolerance) { return :as_approved }
   if is_scheduled_changeover(junction, cycle, leeway) { return :changing_plan }
 
   recognized = running else return :unexplained
-  if recognized != due { return :wrong_plan(recognized) }
+  if recognized != due_plan { return :wrong_plan(recognized) }
 
   fixed = plan.coordination else panic("a cycle that fits a free plan follows it")
   :off_beat(limits.lateness(fixed, cycle))
@@ -143,13 +161,19 @@ fn is_scheduled_changeover(junction: Junction, cycle: Cycle, leeway: Leeway) -> 
 }
 
 // To get into step with a new plan, a controller stretches or trims its greens. It still serves the
-// stages in order, holds no clearance, and never has to wait for more than a whole cycle.
-fn could_be_changeover(junction: Junction, cycle: Cycle, before: PlanId, after: PlanId) -> Bool {
+// stages in order, holds no clearance, and never has to wait for more than a whole cycle. A change
+// to or from the blinker is judged by the plan on its other side.
+fn could_be_changeover(junction: Junction, cycle: Cycle, before: Due, after: Due) -> Bool {
   claim result == is_between_plans(junction, cycle, before, after)
 
-  plans = [junction.plans[before], junction.plans[after]]
-  plans.any(plan => differs_only_in_green_times(junction, plan, cycle))
-    and plans.any(plan => cycle.span.seconds() <= 2 * longest_cycle(junction, plan))
+  sides = [before, after]
+  sides.any(
+    side => side is :plan(id) and differs_only_in_green_times(junction, junction.plans[id], cycle)
+  )
+    and sides.any(
+      side => side is :plan(id)
+        and cycle.span.seconds() <= 2 * longest_cycle(junction, junction.plans[id])
+    )
 }
 
 fn differs_only_in_green_times(junction: Junction, plan: Plan, cycle: Cycle) -> Bool {
@@ -180,11 +204,13 @@ fn pair_unscheduled_changeovers(
       and cycles[end - 1].span.start - cycles[start].span.start < leeway.changeover
       and cycles[start - 1].leads_to(cycles[start])
       and cycles[end - 1].leads_to(cycles[end])
-      and cycles[start..end].all(cycle => could_be_changeover(junction, cycle, before, after))
+      and cycles[start..end].all(
+        cycle => could_be_changeover(junction, cycle, :plan(before), :plan(after))
+      )
     if not is_changeover { continue }
 
     for i in start..end {
-      running[i] = if schedule.period_at(junction, cycles[i].span.start).plan == before {
+      running[i] = if schedule.period_at(junction, cycles[i].span.start).due == :plan(before) {
         after
       } else {
         before

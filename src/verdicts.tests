@@ -1,5 +1,7 @@
 import ./controller { Controller }
-import ./fixtures { crossing, hour, junction, leeway, main_road, midday, night, peak, side_road }
+import ./fixtures {
+  blinking, crossing, hour, junction, leeway, main_road, midday, night, peak, side_road,
+}
 
 // The verdicts on the cycles that depart, with repeats left out.
 fn departures(controller: Controller) -> List<Verdict> {
@@ -51,12 +53,12 @@ test "a changeover doesn't excuse a long hold, or stages out of order" {
   expect departures(controller) == [:unexplained]
 }
 
-// The verdict on one cycle that's in order for the night and peak plans, but fits neither.
-fn verdict_at(start: Int, seconds: Int) -> Verdict {
-  var controller = Controller(junction(), start)
+// The verdict on one cycle that's in order for every plan, but fits none.
+fn verdict_at(start: Int, seconds: Int, approved: Junction = junction()) -> Verdict {
+  var controller = Controller(approved, start)
   controller.serve(main_road, seconds - 13)
   controller.serve(side_road, 3)
-  judge(junction(), controller.cycles(), leeway)[0].verdict
+  judge(approved, controller.cycles(), leeway)[0].verdict
 }
 
 test "a changeover begins and ends on the second, and allows twice the longest cycle" {
@@ -71,5 +73,27 @@ test "a changeover begins and ends on the second, and allows twice the longest c
     (-50, 100, :unexplained),  // The night plan runs on through midnight.
   ] {
     expect verdict_at(start, seconds) == verdict
+  }
+}
+
+test "a change to or from the blinker has the changeover of the plan on its other side" {
+  longest_midday = 65 + 25 + 10 + 20
+  longest_peak = 90 + 40 + 10 + 20
+  for (start, seconds, verdict) in [
+    (22 * hour - 100, 100, Verdict.unexplained),
+    (22 * hour - 99, 100, :changing_plan),
+    (22 * hour + 299, 100, :changing_plan),
+    (22 * hour + 300, 100, :not_on_blinker),
+    (22 * hour, 2 * longest_midday, Verdict.changing_plan),
+    (22 * hour, 2 * longest_midday + 1, Verdict.not_on_blinker),
+    (24 * hour - 50, 100, :not_on_blinker),
+    (7 * hour - 100, 100, :not_on_blinker),
+    (7 * hour - 99, 100, :changing_plan),
+    (7 * hour - 1, 2 * longest_peak, Verdict.changing_plan),
+    (7 * hour - 1, 2 * longest_peak + 1, Verdict.not_on_blinker),
+    (7 * hour + 299, 100, :changing_plan),
+    (7 * hour + 300, 100, :unexplained),
+  ] {
+    expect verdict_at(start, seconds, blinking(junction())) == verdict
   }
 }

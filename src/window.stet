@@ -33,7 +33,7 @@ pub data Window {
 }
 
 // `cycles` has a list for each junction. A direction that has no planned window to measure against
-// is left out.
+// is left out. So are cycles from blinker hours, even if the last runs on into a plan's.
 pub fn effects(
   sheet: Sheet,
   cycles: [List<Judged>],
@@ -42,7 +42,7 @@ pub fn effects(
 ) -> List<Effect> {
   proved require are_in_order(sheet, cycles)
 
-  if sheet.junctions.size < 2 { return [] }
+  if sheet.junctions.size < 2 or finding.cause is :not_on_blinker { return [] }
   departing = SpanSet.of(finding.members.map(i => cycles[junction][i].cycle.span))
   var only_this_logged = everywhere(sheet, :planned)
   only_this_logged[junction] = :logged
@@ -179,7 +179,7 @@ fn greens(
 ) -> List<Span> {
   proved require span.end <= span.start - span.start.floor_mod(day) + day
   proved require every second in span.start..span.end {
-    schedule.plan_due(junction, second) == plan
+    schedule.plan_due(junction, second) == :plan(plan)
   }
 
   proved require verdicts.are_in_order(cycles)
@@ -265,7 +265,7 @@ spec fn is_green_in(
 }
 
 spec fn is_due_green(junction: Junction, stage: StageId, second: Int) -> Bool {
-  due = schedule.plan_due(junction, second) else return false
+  some(:plan(due)) = schedule.plan_due(junction, second) else return false
   plan = junction.plans.get(due) else return false
   route.is_planned_green(junction, plan, stage, second)
 }

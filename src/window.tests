@@ -1,7 +1,7 @@
 import ./audit
 import ./controller { Controller, Event }
 import ./drivers
-import ./fixtures { corridor, hour, leeway, main_road, midday, monday, night, peak }
+import ./fixtures { blinking, corridor, hour, leeway, main_road, midday, monday, night, peak }
 import ./history { History }
 
 fn controllers(start: Int, seed: u8, has_traffic: Bool) -> List<Controller> {
@@ -56,6 +56,22 @@ test "there's no window under free plans, or where a junction has no log" {
   var one_logged = controllers(8 * hour, 0, has_traffic: true)
   one_logged[each(0, 1)].run(peak, until: 9 * hour)
   expect windows(corridor(), judge_all(one_logged)).is_empty()
+}
+
+test "there's no window while either junction has the blinker due, or for its cycles" {
+  place = each(0, 1)
+  var sheet = corridor()
+  sheet.junctions[place] = blinking(sheet.junctions[place])
+  sheet.junctions[1 - place].timetables[0].slots[0].due = :plan(peak)
+  var both = sheet.junctions.map(junction => Controller(junction, 5 * hour))
+  for edit controller in both { controller.run(peak, until: 7 * hour - 300) }
+  expect windows(sheet, judge_all(both)).is_empty()
+
+  // The last cycle of the run lasts well into the peak.
+  both[place].serve(main_road, 800)
+  found = audit.run(sheet, both.map(controller => controller.history())).junctions[place]
+  expect found.findings.map(finding => finding.cause) == [:not_on_blinker]
+  expect found.findings[0].span.end > monday + 7 * hour + 500 and found.effects[0].is_empty()
 }
 
 // Reads the raw log. Returns none before its first row, and from its last row on.

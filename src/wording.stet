@@ -23,13 +23,12 @@ pub fn title(finding: Finding) -> Str {
     :manual_control => "LOOKS MANUAL"
     :unapproved_timing => "UNAPPROVED TIMING"
     :outside_limits => "OUTSIDE LIMITS"
+    :not_on_blinker => "NOT ON BLINKER"
   }
 }
 
 pub fn explanation(junction: Junction, found: JunctionAudit, finding: Finding) -> Text {
-  due = Set.of(finding.members.map(i => junction.plans[found.cycles[i].due].name))
-    .keys()
-    .join(" and ")
+  due = Set.of(finding.members.map(i => junction.name_of(found.cycles[i].due))).keys().join(" and ")
   match finding.cause {
     :wrong_plan(running) => "Ran {junction.plans[running].name} in place of {due}."
     :late_change(change) =>
@@ -45,11 +44,12 @@ pub fn explanation(junction: Junction, found: JunctionAudit, finding: Finding) -
       some(worst) => "At worst, {breach(junction, worst)}."
       none => "The greens were within the limits of {due}, but out of step with its cycle."
     }
+    :not_on_blinker => "Was cycling when the blinker was due."
   }
 }
 
 fn plan_change(junction: Junction, change: PlanChange) -> Text {
-  plans = "from {junction.plans[change.before].name} to {junction.plans[change.after].name}"
+  plans = "from {junction.name_of(change.before)} to {junction.name_of(change.after)}"
   "The change {plans}, due at {local_time.format_time_of_day(change.at)},"
 }
 

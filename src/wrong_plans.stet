@@ -17,10 +17,11 @@ pub fn late_change(
   change = try changes_of_plan(junction, Span { start: span.start - day, end: span.end }).last()
   next = try verdicts.during(cycles, Span { start: span.end, end: span.end + day })
     .first_where(judged => is_on_another_plan(judged, running))
-  is_late = change.before == running
-    and next.running == change.after
+  is_late = change.before == :plan(running)
+    and change.after is :plan(after)
+    and next.running == after
     and ran_throughout(cycles, running, Span { start: change.at, end: span.end })
-    and ran_throughout(cycles, change.after, Span { start: span.end, end: next.cycle.span.end })
+    and ran_throughout(cycles, after, Span { start: span.end, end: next.cycle.span.end })
   if is_late { change } else { none }
 }
 
@@ -34,12 +35,10 @@ pub fn early_change(
   change = try changes_of_plan(junction, Span { start: span.start, end: span.end + day }).first()
   previous = try verdicts.during(cycles, Span { start: span.start - day, end: span.start })
     .last_where(judged => is_on_another_plan(judged, running))
-  is_early = change.after == running
-    and previous.running == change.before
-    and ran_throughout(cycles, change.before, Span {
-      start: previous.cycle.span.start,
-      end: span.start,
-    })
+  is_early = change.after == :plan(running)
+    and change.before is :plan(before)
+    and previous.running == before
+    and ran_throughout(cycles, before, Span { start: previous.cycle.span.start, end: span.start })
     and ran_throughout(cycles, running, Span { start: span.start, end: change.at })
   if is_early { change } else { none }
 }
@@ -59,7 +58,7 @@ fn ran_throughout(cycles: [Judged], plan: PlanId, span: Span) -> Bool {
   for judged in verdicts.during(cycles, span) {
     is_on_plan = judged.running == plan
       or judged.verdict is :changing_plan
-      or (judged.verdict is :as_approved and judged.due == plan)
+      or (judged.verdict is :as_approved and judged.due == :plan(plan))
     if not is_on_plan or judged.cycle.span.start > covered_to { return false }
     covered_to = judged.cycle.span.end
   }
@@ -92,6 +91,7 @@ fn accounts_for(junction: Junction, timetable: Timetable, judged: Judged, change
   running = junction.plans[judged.running else return true]
   span = judged.cycle.span
   [span.start - changeover, span.start, span.end].any(
-    at => junction.plans[schedule.period_in(timetable, at).plan].has_timings_of(running)
+    at => schedule.period_in(timetable, at).due is :plan(plan)
+      and junction.plans[plan].has_timings_of(running)
   )
 }

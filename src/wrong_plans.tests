@@ -1,6 +1,6 @@
 import ./controller { Controller, PlanNumber }
 import ./findings { Cause, Finding }
-import ./fixtures { hour, junction, leeway, midday, monday, night, peak }
+import ./fixtures { blinking, hour, junction, leeway, midday, monday, night, peak }
 import ./sheet { Allowance, Plan, Slot }
 
 const holiday = 1
@@ -14,13 +14,25 @@ fn outcome(seed: u8, plans: [(PlanId, Int)]) -> List<(Cause, Size?)> {
 }
 
 test "a change that comes late is one finding" (seed: u8) {
-  expect outcome(seed, [(night, 7 * hour + 1200), (peak, 8 * hour)])
-    == [(:late_change(PlanChange { at: monday + 7 * hour, before: night, after: peak }), none)]
+  expect outcome(seed, [(night, 7 * hour + 1200), (peak, 8 * hour)]) == [
+    (
+      :late_change(PlanChange { at: monday + 7 * hour, before: :plan(night), after: :plan(peak) }),
+      none,
+    ),
+  ]
 }
 
 test "a change that comes early is one finding" (seed: u8) {
-  expect outcome(seed, [(night, 7 * hour), (peak, 10 * hour), (midday, 12 * hour)])
-    == [(:early_change(PlanChange { at: monday + 11 * hour, before: peak, after: midday }), none)]
+  expect outcome(seed, [(night, 7 * hour), (peak, 10 * hour), (midday, 12 * hour)]) == [
+    (
+      :early_change(PlanChange {
+        at: monday + 11 * hour,
+        before: :plan(peak),
+        after: :plan(midday),
+      }),
+      none,
+    ),
+  ]
 }
 
 test "going back to the old plan isn't a late change" (seed: u8) {
@@ -61,8 +73,9 @@ fn changing_at(change: Int, divides: Bool) -> Junction {
     [(0, peak), (change - day, midday), (12 * hour, peak)]
   }
 
-  late_night.timetables[0].slots =
-    times.filter(((start, _)) => start < day).map(((start, plan)) => Slot { start, plan })
+  late_night.timetables[0].slots = times
+    .filter(((start, _)) => start < day)
+    .map(((start, plan)) => Slot { start, due: :plan(plan) })
   late_night
 }
 
@@ -89,8 +102,9 @@ fn plan_findings(controller: Controller) -> List<Finding> {
 }
 
 test "a change is still late if midnight passes before it's made" {
-  expect causes_around_midnight(changing_at(day - 1800, divides: false), day + 1200, 0)
-    == [:late_change(PlanChange { at: monday + day - 1800, before: peak, after: midday })]
+  expect causes_around_midnight(changing_at(day - 1800, divides: false), day + 1200, 0) == [
+    :late_change(PlanChange { at: monday + day - 1800, before: :plan(peak), after: :plan(midday) }),
+  ]
 }
 
 type NearMidnight = Int where -120 <= it <= 120
@@ -104,7 +118,7 @@ test "a change near midnight is named as late or early, whatever the cycles' len
   seed: u8,
 ) {
   at = day + 60 * due
-  change = PlanChange { at: monday + at, before: peak, after: midday }
+  change = PlanChange { at: monday + at, before: :plan(peak), after: :plan(midday) }
   expected: Cause = if is_late { :late_change(change) } else { :early_change(change) }
   made = at + 60 * if is_late { error } else { -error }
 
@@ -129,7 +143,7 @@ fn with_twins(is_swapped: Bool) -> Junction {
     (17, second),
     (20, midday),
     (22, night),
-  ][..].map(((start, plan)) => Slot { start: start * hour, plan })
+  ][..].map(((start, plan)) => Slot { start: start * hour, due: :plan(plan) })
   twins
 }
 
@@ -137,8 +151,18 @@ test "an evening peak that runs on isn't taken for the morning's, though their t
   var controller = Controller(with_twins(is_swapped: false), 17 * hour)
   controller.run(evening, until: 20 * hour + 1800)
   controller.run(midday, until: 22 * hour)
-  expect plan_findings(controller).map(finding => finding.cause)
-    == [:late_change(PlanChange { at: monday + 20 * hour, before: evening, after: midday })]
+  expect plan_findings(controller).map(finding => finding.cause) == [
+    :late_change(PlanChange {
+      at: monday + 20 * hour,
+      before: :plan(evening),
+      after: :plan(midday),
+    }),
+  ]
+}
+
+fn plan_of(slot: Slot) -> PlanId {
+  :plan(plan) = slot.due else panic("these timetables have no blinker")
+  plan
 }
 
 type Turn = Int where 1 <= it <= 5
@@ -156,14 +180,14 @@ test "any change that's late or early is named, though two plans are alike" (
   var controller = Controller(twins, 5 * hour, seed)
   for i in 1..slots.size {
     error = if i != turn { 0 } else if is_late { 60 * delay } else { -60 * delay }
-    controller.run(slots[i - 1].plan, until: slots[i].start + error)
+    controller.run(plan_of(slots[i - 1]), until: slots[i].start + error)
   }
 
   controller.run(night, until: day)
   change = PlanChange {
     at: monday + slots[turn].start,
-    before: slots[turn - 1].plan,
-    after: slots[turn].plan,
+    before: slots[turn - 1].due,
+    after: slots[turn].due,
   }
 
   expected: Cause = if is_late { :late_change(change) } else { :early_change(change) }
@@ -185,7 +209,7 @@ test "a Sunday that's run as a working day is put down to that, though two plans
 fn run_working_day(edit controller: Controller, midnight: Int) {
   slots = copy controller.junction.timetables[working_day].slots
   for i, slot in slots {
-    controller.run(slot.plan, until: midnight + (slots.get(i + 1)?.start else day))
+    controller.run(plan_of(slot), until: midnight + (slots.get(i + 1)?.start else day))
   }
 }
 
@@ -198,7 +222,7 @@ fn after_saturday_night(last_plan: PlanId, overrun: Int, seed: u8) -> List<Size?
     name: "Saturday",
     days: [:sat],
     dates: [],
-    slots: [Slot { start: 0, plan: night }, Slot { start: 20 * hour, plan: last_plan }],
+    slots: [Slot { start: 0, due: :plan(night) }, Slot { start: 20 * hour, due: :plan(last_plan) }],
   })
 
   var controller = Controller(approved, sunday - hour, seed)
@@ -219,4 +243,22 @@ test "how the day before ended has no say in which timetable a day ran" (
   seed: u8,
 ) {
   expect after_saturday_night(last_plan, overrun, seed) == [working_day]
+}
+
+test "a wrong plan beside blinker hours is no late or early change" (seed: u8) {
+  var controller = Controller(blinking(junction()), 6 * hour, seed)
+  controller.run(night, until: 7 * hour + 1200)
+  controller.run(peak, until: 11 * hour)
+  controller.run(midday, until: 21 * hour)
+  controller.run(night, until: 23 * hour)
+  expect plan_findings(controller).map(finding => finding.cause)
+    == [:wrong_plan(night), :wrong_plan(night)]
+}
+
+test "a timetable doesn't account for a plan that ran in its blinker hours" {
+  var approved = junction()
+  approved.timetables[holiday].slots[0].due = :blinker
+  var controller = Controller(approved, 6 * hour)
+  controller.run(night, until: 8 * hour)
+  expect plan_findings(controller).map(finding => finding.timetable) == [none]
 }
