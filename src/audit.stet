@@ -2,9 +2,10 @@
 import ./cycles { Cycle, Gap }
 import ./findings { Finding }
 import ./history { History }
+import ./off_time
 import ./safety { Interval }
 import ./sheet { Junction, Sheet }
-import ./spans { Span }
+import ./spans { Span, SpanSet }
 import ./unchecked { Run }
 import ./verdicts { Judged }
 import ./window { Effect, Window }
@@ -12,6 +13,7 @@ import ./window { Effect, Window }
 pub data JunctionAudit {
   cycles: List<Judged>,
   gaps: List<Gap>,
+  signal_off: SpanSet,  // This is the off time that isn't approved.
   unchecked: List<Run>,
   findings: List<Finding>,
   short_intervals: List<Interval>,
@@ -61,6 +63,7 @@ fn audit_junction(sheet: Sheet, junction: Junction, history: History) -> Junctio
   JunctionAudit {
     findings: findings.find(junction, judged, sheet.leeway),
     unchecked: unchecked.runs(history.changes, gaps, not judged.is_empty(), sheet.max_silence),
+    signal_off: off_time.faults(junction, gaps, sheet.leeway),
     cycles: judged,
     gaps,
     short_intervals: safety.short_intervals(junction, history.changes, sheet.max_silence),
@@ -113,10 +116,13 @@ spec fn keeps_the_rules(
     and each_departure_is_counted
 }
 
-// Every logged stretch that's longer than `max_silence` meets a cycle that was judged.
+// Every logged stretch that's longer than `max_silence` meets a cycle that was judged, or off
+// time.
 spec fn is_checked_throughout(found: JunctionAudit, history: History, sheet: Sheet) -> Bool {
   every stretch: Span {
-    if is_long_and_logged(stretch, history, sheet) { meets_a_cycle(found, stretch) }
+    if is_long_and_logged(stretch, history, sheet) {
+      meets_a_cycle(found, stretch) or meets_off_time(found, stretch)
+    }
   }
 }
 
@@ -132,6 +138,12 @@ spec fn meets_a_cycle(found: JunctionAudit, stretch: Span) -> Bool {
   }
 }
 
+spec fn meets_off_time(found: JunctionAudit, stretch: Span) -> Bool {
+  any gap in found.gaps {
+    gap.is_off() and gap.span.start < stretch.end and stretch.start < gap.span.end
+  }
+}
+
 proof fn nothing_listed_means_checked(
   found: JunctionAudit,
   junction: Junction,
@@ -143,8 +155,10 @@ proof fn nothing_listed_means_checked(
   claim if found.unchecked.is_empty() { is_checked_throughout(found, history, sheet) }
 
   prove every stretch: Span {
-    if is_long_and_logged(stretch, history, sheet) and not meets_a_cycle(found, stretch) {
-      unchecked.is_all_gaps(found.gaps, stretch)
+    if is_long_and_logged(stretch, history, sheet)
+        and not meets_a_cycle(found, stretch)
+        and not meets_off_time(found, stretch) {
+      unchecked.is_all_unchecked(found.gaps, stretch)
     }
   }
 }
@@ -156,11 +170,14 @@ pub fn Audit.exit_code(self) -> u8 {
 
 fn Audit.has_faults(self) -> Bool {
   claim result == any found in @junctions {
-    found.findings.size > 0 or any short in found.short_intervals { short.is_confirmed }
+    found.findings.size > 0
+      or found.signal_off.spans.size > 0
+      or any short in found.short_intervals { short.is_confirmed }
   }
 
   @junctions.any(
     junction => junction.short_intervals.any(short => short.is_confirmed)
       or not junction.findings.is_empty()
+      or not junction.signal_off.spans.is_empty()
   )
 }

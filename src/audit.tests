@@ -56,3 +56,13 @@ test "a log may run from the first date to the last" {
   text = report.render(corridor(), run(corridor(), [history, history]))
   expect text.contains("0000-01-01 00:00:00 to 00:05:00") and text.contains("23:54:59 to 23:59:59")
 }
+
+test "a signal may be off from the first date to the last" {
+  var history = History.new()
+  for text in ["0000-01-01 00:00:00", "9999-12-31 23:59:59"] {
+    expect history.add(Change { at: try local_time.parse(text), signal: :off })
+  }
+
+  text = report.render(corridor(), run(corridor(), [history, History.new()]))
+  expect text.ends_with("Off for 87658199 h 59 min 59 s in place of night and peak and midday.\n")
+}

@@ -40,6 +40,8 @@ pub table GapReason | text: Str {
 
 pub data Gap { span: Span, reason: GapReason }
 
+pub fn Gap.is_off(self) -> Bool { @reason is :signal_off }
+
 pub type Segment = cycle(Cycle) | gap(Gap)
 
 pub fn Segment.span(self) -> Span {

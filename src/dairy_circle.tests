@@ -104,7 +104,7 @@ test "a green that's held for a convoy wasn't checked, and may have been held" w
   }
 }
 
-test "an hour off is one run with the gaps beside it, and a fault still gives 1" with scenarios {
+test "an hour off is one fault, and no part of a run with the gaps beside it" with scenarios {
   rows = cycle()
     + cycle()
     + List.filled(6, show(",off", 600)).join([])
@@ -123,8 +123,8 @@ test "an hour off is one run with the gaps beside it, and a fault still gives 1"
       Dairy Circle
         TOO SHORT: stage A amber lasted 2 s (minimum 3 s)
           2027-01-04 11:03:30
-        NOT CHECKED: 2027-01-04 10:00:00 to 11:03:00
-          1 h signal off, 2 min not logged, 1 min partial cycle.
+        SIGNAL OFF: 2027-01-04 10:01:00 to 11:01:00
+          Off for 1 h in place of free.
 
       """,
   }
@@ -212,7 +212,7 @@ fn rows_of(steps: [Step]) -> List<Shown> {
   rows
 }
 
-// Why the time from row `i` to the next is in no cycle, or none if it's in one.
+// Why the time from row `i` to the next wasn't checked, or none if it's in a cycle or off time.
 fn why_unchecked(rows: [Shown], i: Int) -> Str? {
   is_seen = List.filled_by(rows.size - 1, row => {
     not rows[row].cells.starts_with(",")
@@ -220,7 +220,7 @@ fn why_unchecked(rows: [Shown], i: Int) -> Str? {
       and rows[row].seconds <= max_silence
   })
 
-  if rows[i].cells == ",off" { return "signal off" }
+  if rows[i].cells == ",off" { return none }
   if not is_seen[i] { return "not logged" }
   start = rows[..=i].find_last_where(row => row.cells == "A,green") else return "partial cycle"
   length = rows[i + 1..].find_where(row => row.cells == "A,green") else return "partial cycle"
@@ -236,13 +236,14 @@ fn times_of(rows: [Shown], first: Int, last: Int) -> Text {
 fn expected_runs(rows: [Shown]) -> Text {
   lasting = List.filled_by(rows.size - 1, i => i).filter(i => rows[i].seconds > 0)
   stretches = lasting.chunks_by(i => why_unchecked(rows, i) is none)
+  has_cycles = lasting.any(i => why_unchecked(rows, i) is none and rows[i].cells != ",off")
   var text = ""
   for run in stretches {
     if why_unchecked(rows, run[0]) is none { continue }
-    if stretches.size > 1 and run.sum(i => rows[i].seconds) <= max_silence { continue }
+    if has_cycles and run.sum(i => rows[i].seconds) <= max_silence { continue }
 
     var totals = List<Text>()
-    for reason in ["signal off", "not logged", "partial cycle"] {
+    for reason in ["not logged", "partial cycle"] {
       seconds = run.sum(i => if why_unchecked(rows, i) == reason { rows[i].seconds } else { 0 })
       if seconds > 0 { totals.push("{wording.duration(seconds)} {reason}") }
     }
@@ -269,7 +270,8 @@ test "a section ends with just the runs that weren't checked, and exit 0 means t
   runs = expected_runs(rows)
   expect result.stdout[result.stdout.find_bytes("  NOT CHECKED") else result.stdout.size..] == runs
 
-  has_faults = not result.stdout.lines()[3].words().list().last_items(2).all(count => count == "0")
+  has_faults = rows.any(row => row.cells == ",off" and row.seconds > 0)
+    or not result.stdout.lines()[3].words().list().last_items(2).all(count => count == "0")
   expect result.exit_code == if has_faults { 1 } else if runs.is_empty() { 0 } else { 4 }
 }
 

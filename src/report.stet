@@ -4,7 +4,7 @@ import ./audit { Audit, JunctionAudit }
 import ./local_time
 import ./safety { Interval }
 import ./sheet { Junction, Sheet }
-import ./spans { SpanSet }
+import ./spans { Span, SpanSet }
 import ./unchecked { Run }
 import ./window { Window }
 import ./wording { duration }
@@ -79,8 +79,7 @@ fn junction_section(sheet: Sheet, junction: Junction, found: JunctionAudit) -> T
     or result.starts_with(section(junction, short_interval_lines(junction, found)))
 
   short = short_interval_lines(junction, found)
-  departures =
-    List.filled_by(found.findings.size, i => finding_lines(sheet, junction, found, i)).join([])
+  departures = departure_lines(sheet, junction, found)
   others = departures + found.unchecked.flat_map(run => unchecked_lines(junction, run))
   if short.is_empty() and others.is_empty() { return "" }
   section(junction, short) + indented(others)
@@ -191,6 +190,24 @@ spec fn is_heading(line: [u8], is_confirmed: Bool, description: [u8]) -> Bool {
   } else {
     line.starts_with("MAY BE TOO SHORT: " + description)
   }
+}
+
+// The findings and the off time that isn't approved, in order of their start.
+fn departure_lines(sheet: Sheet, junction: Junction, found: JunctionAudit) -> List<Text> {
+  var entries = List.filled_by(
+    found.findings.size,
+    i => (found.findings[i].span.start, finding_lines(sheet, junction, found, i)),
+  )
+  for stretch in found.signal_off.spans {
+    entries.push((stretch.start, signal_off_lines(junction, stretch)))
+  }
+
+  entries.sort_by_int(((start, _)) => start)
+  entries.flat_map(((_, lines)) => lines)
+}
+
+fn signal_off_lines(junction: Junction, stretch: Span) -> List<Text> {
+  ["SIGNAL OFF: {wording.times(stretch)}", "  {wording.signal_off(junction, stretch)}"]
 }
 
 fn finding_lines(

@@ -2,7 +2,7 @@
 import time
 import ./local_time { Time, Weekday, day, since_midnight }
 import ./sheet { Due, Junction, Timetable }
-import ./spans { Span }
+import ./spans { Span, SpanSet }
 
 // A time during which one plan, or the blinker, is due. Every period ends by midnight.
 pub data Period { span: Span, due: Due }
@@ -52,6 +52,36 @@ pub spec fn plan_due(junction: Junction, second: Int) -> Due? {
     junction.timetables.find_where(timetable => timetable.days.has(local_time.weekday_at(second)))
   slots = junction.timetables[try (by_date else by_weekday)].slots
   slots[try slots.find_last_where(slot => slot.start <= second.floor_mod(day))].due
+}
+
+// Everything that's due at some time in the span, once each and in order.
+pub fn due_during(junction: Junction, span: Span) -> List<Due> {
+  var found = List<Due>(), at = span.start
+  while at < span.end {
+    period = period_at(junction, at)
+    found.push_unique(period.due)
+    at = period.span.end
+  }
+
+  found
+}
+
+// Keeps the seconds in which a plan is due.
+pub fn outside_blinker_hours(junction: Junction, times: SpanSet) -> SpanSet {
+  var outside = SpanSet.new()
+  for span in times.spans {
+    var at = span.start
+    while at < span.end {
+      period = period_at(junction, at)
+      if period.due is not :blinker {
+        outside.add(Span { start: at, end: min(period.span.end, span.end) })
+      }
+
+      at = period.span.end
+    }
+  }
+
+  outside
 }
 
 // Returns the changes that are due after the start of `span` and before its end.

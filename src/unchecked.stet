@@ -8,7 +8,7 @@ import ./spans { Span, SpanSet }
 // time or the logger was down, and a log can't tell which.
 pub data Hold { stage: StageId, part: Part, span: Span }
 
-// An unbroken run of gaps.
+// An unbroken run of gaps. Off time is checked by itself, so it's no part of a run, and breaks one.
 pub data Run { span: Span, gaps: List<Gap>, holds: List<Hold> }
 
 // Returns, in order, the runs that last more than `max_silence`, or any at all if the log has no
@@ -27,8 +27,8 @@ pub fn runs(changes: [Change], gaps: [Gap], has_cycles: Bool, max_silence: Int) 
 fn long_stretches(gaps: [Gap], limit: Int) -> List<Span> {
   claim are_the_runs(result, gaps, limit)
 
-  in_gaps = SpanSet.of(gaps.map(gap => gap.span))
-  prove every second: Int { in_gaps.has(second) == is_in_a_gap(gaps, second) }
+  in_gaps = SpanSet.of(gaps.filter(gap => not gap.is_off()).map(gap => gap.span))
+  prove every second: Int { in_gaps.has(second) == is_unchecked(gaps, second) }
   prove every span in in_gaps.spans {
     not in_gaps.has(span.start - 1) and not in_gaps.has(span.end)
   }
@@ -40,24 +40,24 @@ fn long_stretches(gaps: [Gap], limit: Int) -> List<Span> {
 pub spec fn are_the_runs(spans: [Span], gaps: [Gap], limit: Int) -> Bool {
   none_is_made_up = every span in spans { is_run(gaps, span) and span.end - span.start > limit }
   none_is_made_up and every stretch: Span {
-    if stretch.end - stretch.start > max(limit, 0) and is_all_gaps(gaps, stretch) {
+    if stretch.end - stretch.start > max(limit, 0) and is_all_unchecked(gaps, stretch) {
       any span in spans { span.start <= stretch.start and stretch.end <= span.end }
     }
   }
 }
 
 spec fn is_run(gaps: [Gap], span: Span) -> Bool {
-  is_all_gaps(gaps, span)
-    and not is_in_a_gap(gaps, span.start - 1)
-    and not is_in_a_gap(gaps, span.end)
+  is_all_unchecked(gaps, span)
+    and not is_unchecked(gaps, span.start - 1)
+    and not is_unchecked(gaps, span.end)
 }
 
-pub spec fn is_all_gaps(gaps: [Gap], span: Span) -> Bool {
-  every second in span.start..span.end { is_in_a_gap(gaps, second) }
+pub spec fn is_all_unchecked(gaps: [Gap], span: Span) -> Bool {
+  every second in span.start..span.end { is_unchecked(gaps, second) }
 }
 
-spec fn is_in_a_gap(gaps: [Gap], second: Int) -> Bool {
-  any gap in gaps { gap.span.start <= second < gap.span.end }
+spec fn is_unchecked(gaps: [Gap], second: Int) -> Bool {
+  any gap in gaps { not gap.is_off() and gap.span.start <= second < gap.span.end }
 }
 
 fn starting_in<T: Copy>(span: Span, items: [T], start_of: fn(T) -> Int) -> List<T> {

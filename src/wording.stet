@@ -8,7 +8,7 @@ import ./local_time { day }
 import ./route { Direction }
 import ./safety { Interval }
 import ./schedule { PlanChange }
-import ./sheet { Junction, Sheet }
+import ./sheet { Due, Junction, Sheet }
 import ./spans { Span }
 import ./unchecked { Hold }
 import ./window { Effect }
@@ -28,7 +28,7 @@ pub fn title(finding: Finding) -> Str {
 }
 
 pub fn explanation(junction: Junction, found: JunctionAudit, finding: Finding) -> Text {
-  due = Set.of(finding.members.map(i => junction.name_of(found.cycles[i].due))).keys().join(" and ")
+  due = names(junction, Set.of(finding.members.map(i => found.cycles[i].due)).keys())
   match finding.cause {
     :wrong_plan(running) => "Ran {junction.plans[running].name} in place of {due}."
     :late_change(change) =>
@@ -46,6 +46,15 @@ pub fn explanation(junction: Junction, found: JunctionAudit, finding: Finding) -
     }
     :not_on_blinker => "Was cycling when the blinker was due."
   }
+}
+
+pub fn signal_off(junction: Junction, stretch: Span) -> Text {
+  due = names(junction, schedule.due_during(junction, stretch))
+  "Off for {duration(stretch.seconds())} in place of {due}."
+}
+
+fn names(junction: Junction, plans: [Due]) -> Text {
+  plans.map(due => junction.name_of(due)).join(" and ")
 }
 
 fn plan_change(junction: Junction, change: PlanChange) -> Text {

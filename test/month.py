@@ -61,7 +61,7 @@ assert titles == {
     "J2": ["WRONG PLAN", "WRONG PLAN"],
     "J3": ["LATE PLAN CHANGE"],
     "J4": ["TOO SHORT", "LOOKS MANUAL"],
-    "J5": ["NOT CHECKED"] * (DAYS - 1),  # The log ends as the last night's `off` begins.
+    "J5": ["SIGNAL OFF"] * (DAYS - 1),  # The log ends as the last night's `off` begins.
 }, done.stdout
 for expected in ["losing about 4 s a day", "match the holiday timetable", "flashing lasted 3 s"]:
     assert expected in done.stdout, done.stdout
