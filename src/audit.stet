@@ -58,12 +58,14 @@ fn audit_junction(sheet: Sheet, junction: Junction, history: History) -> Junctio
   claim keeps_the_rules(result, junction, history, sheet)
   claim verdicts.are_in_order(result.cycles)
 
-  (complete, gaps) = cycles.separate(cycles.divide(history, sheet.max_silence))
+  (complete, unmarked) = cycles.separate(cycles.divide(history, sheet.max_silence))
   judged = verdicts.judge(junction, complete, sheet.leeway)
+  signal_off = off_time.find_faults(junction, unmarked, sheet.leeway)
+  gaps = off_time.mark_approved(unmarked, signal_off)
   JunctionAudit {
     findings: findings.find(junction, judged, sheet.leeway),
     unchecked: unchecked.runs(history.changes, gaps, not judged.is_empty(), sheet.max_silence),
-    signal_off: off_time.faults(junction, gaps, sheet.leeway),
+    signal_off,
     cycles: judged,
     gaps,
     short_intervals: safety.short_intervals(junction, history.changes, sheet.max_silence),

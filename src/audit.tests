@@ -6,6 +6,10 @@ import ./local_time
 import ./report
 import ./wording
 
+fn cells_of(row: Str) -> List<Str> {
+  row.split_text("  ").map(cell => cell.trim()).filter(cell => not cell.is_empty())
+}
+
 test "any mix of faults is reported in full" (start: u16, first: List<Event>, second: List<Event>) {
   sheet = corridor()
   var controllers = sheet.junctions.map(approved => Controller(approved, 6 * hour + Int(start)))
@@ -36,8 +40,7 @@ test "any mix of faults is reported in full" (start: u16, first: List<Event>, se
       found.findings.sum(finding => finding.members.size),
       found.short_intervals.count(short => short.is_confirmed),
     ]
-    expect text.lines()[3 + i].words().list().last_items(3).filter_map(word => word.to_int())
-      == counts
+    expect cells_of(text.lines()[3 + i])[3..6].filter_map(cell => cell.to_int()) == counts
   }
 
   segments = result.junctions.sum(found => found.cycles.size + found.gaps.size)

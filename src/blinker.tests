@@ -1,6 +1,8 @@
 // Runs the command on logs of a junction that has blinker hours, or whose signal goes off.
-import server/scenarios { CommandResult }
+import server/scenarios { CommandResult, read_file, run_command, write_file }
 import ./dairy_circle { Shown, audit_of, cycle, log_text, sheet_text, show, turn }
+import ./fixtures { hour }
+import ./main
 
 const nightly = `"00:00": "blinker", "06:00": "day", "23:00": "blinker"`
 
@@ -32,4 +34,240 @@ test "a sheet that has a plan named blinker is refused" with scenarios {
     exit_code: 2,
     stderr: "signal-audit: sheet: junction Dairy Circle: plan blinker: that name is kept for blinker hours\n",
   }
+}
+
+test "a night on the blinker passes, though it begins and ends two minutes late" with scenarios {
+  rows = cycles(4) + show(",off", 7 * hour) + cycles(2) + show("A,green")
+  expect audit_of([log_text("22:58:00", rows)], sheet_with(nightly)) == CommandResult {
+    stdout: """
+      Hosur Road
+
+      Junction         Logged    In gaps  Cycles  Departing  Too short  Blinker  Signal off
+      Dairy Circle  7 h 6 min  7 h 1 min       5          0          0      7 h         0 s
+
+      """,
+  }
+}
+
+test "off time on either side of blinker hours is two faults" with scenarios {
+  rows = cycles(2) + show(",off", 7 * hour + 2700) + show(",off", 300) + cycle() + show("A,green")
+  slots = `"00:00": "blinker", "06:00": "early", "06:10": "day", "23:00": "blinker"`
+  expect audit_of([log_text("22:28:00", rows)], sheet_with(slots, ["early", "day"]))
+    == CommandResult {
+      exit_code: 1,
+      stdout: """
+        Hosur Road
+
+        Junction          Logged     In gaps  Cycles  Departing  Too short  Blinker  Signal off
+        Dairy Circle  7 h 53 min  7 h 51 min       2          0          0      7 h      50 min
+
+        Dairy Circle
+          SIGNAL OFF: 2027-01-04 22:30:00 to 23:00:00
+            Off for 30 min in place of day.
+          SIGNAL OFF: 2027-01-05 06:00:00 to 06:20:00
+            Off for 20 min in place of early and day.
+
+        """,
+    }
+}
+
+test "a second more than the tolerance or the changeover makes all of it a fault" with scenarios {
+  rows = cycle()
+    + turn("A", 28)
+    + turn("B", 20)
+    + show(",off", 902)
+    + cycles(4)
+    + turn("A", 27)
+    + turn("B", 20)
+    + show(",off", 904)
+    + cycle()
+    + show("A,green")
+  slots = `"00:00": "day", "10:00": "blinker", "10:10": "day", "10:20": "blinker", "10:30": "day"`
+  expect audit_of([log_text("09:58:00", rows)], sheet_with(slots)) == CommandResult {
+    exit_code: 1,
+    stdout: """
+      Hosur Road
+
+      Junction          Logged     In gaps  Cycles  Departing  Too short     Blinker  Signal off
+      Dairy Circle  38 min 1 s  32 min 1 s       6          0          0  25 min 2 s   5 min 4 s
+
+      Dairy Circle
+        SIGNAL OFF: 2027-01-04 10:19:57 to 10:20:00
+          Off for 3 s in place of day.
+        SIGNAL OFF: 2027-01-04 10:30:00 to 10:35:01
+          Off for 5 min 1 s in place of day.
+
+      """,
+  }
+}
+
+test "cycles in blinker hours are one departure, whatever their timings" with scenarios {
+  rows = cycles(3)
+    + turn("A", 150)
+    + turn("B", 20)
+    + turn("A", 30, amber: 2, red: 3)
+    + turn("B", 20)
+    + cycle()
+    + show(",off", 6 * hour + 2790)
+    + cycles(4)
+    + show("A,green")
+  expect audit_of([log_text("23:03:00", rows)], sheet_with(nightly)) == CommandResult {
+    exit_code: 1,
+    stdout: """
+      Hosur Road
+
+      Junction               Logged          In gaps  Cycles  Departing  Too short          Blinker  Signal off
+      Dairy Circle  6 h 58 min 30 s  6 h 47 min 30 s       9          5          1  6 h 46 min 30 s         0 s
+
+      Dairy Circle
+        TOO SHORT: stage A amber lasted 2 s (minimum 3 s)
+          2027-01-04 23:09:30
+        NOT ON BLINKER: 2027-01-04 23:05:00 to 23:10:00, 3 cycles
+          Was cycling when the blinker was due.
+        NOT ON BLINKER: 2027-01-05 05:57:30 to 05:59:30, 2 cycles
+          Was cycling when the blinker was due.
+
+      """,
+  }
+}
+
+test "blinker hours hide neither a short interval nor time that wasn't logged" with scenarios {
+  rows = cycle()
+    + show("A,green", 20)
+    + show(",off", 3 * hour - 20)
+    + show(",unknown", 1800)
+    + show(",off", 3 * hour + 1800)
+    + cycle()
+    + show("A,green")
+  expect audit_of([log_text("22:59:00", rows)], sheet_with(nightly)) == CommandResult {
+    exit_code: 1,
+    stdout: """
+      Hosur Road
+
+      Junction         Logged  In gaps  Cycles  Departing  Too short          Blinker  Signal off
+      Dairy Circle  7 h 2 min      7 h       2          0          2  6 h 29 min 40 s         0 s
+
+      Dairy Circle
+        TOO SHORT: stage A amber was left out (minimum 3 s)
+          2027-01-04 23:00:20
+        TOO SHORT: stage A all-red was left out (minimum 2 s)
+          2027-01-04 23:00:20
+        NOT CHECKED: 2027-01-05 02:00:00 to 02:30:00
+          30 min not logged.
+
+      """,
+  }
+}
+
+test "five seconds off are a fault, which is listed in order among the others" with scenarios {
+  rows = cycle()
+    + turn("A", 150)
+    + turn("B", 20)
+    + cycle()
+    + show(",off", 5)
+    + cycle()
+    + turn("A", 50)
+    + turn("B", 20)
+    + cycle()
+    + show("A,green")
+  expect audit_of([log_text("23:54:58", rows)], sheet_with(`"00:00": "day"`)) == CommandResult {
+    exit_code: 1,
+    stdout: """
+      Hosur Road
+
+      Junction          Logged    In gaps  Cycles  Departing  Too short  Blinker  Signal off
+      Dairy Circle  8 min 25 s  1 min 5 s       5          2          0      0 s         5 s
+
+      Dairy Circle
+        LOOKS MANUAL: 2027-01-04 23:55:58 to 23:58:58, 1 cycle
+          At worst, stage A had 150 s of green (at most 45 s approved).
+        SIGNAL OFF: 2027-01-04 23:59:58 to 2027-01-05 00:00:03
+          Off for 5 s in place of day.
+        OUTSIDE LIMITS: 2027-01-05 00:01:03 to 00:02:23, 1 cycle
+          At worst, stage A had 50 s of green (at most 45 s approved).
+
+      """,
+  }
+}
+
+fn coordinated_junction(name: Str, position_m: Int, more_fields: Str = "") -> Text {
+  """
+    \{"name": "{name}", "position_m": {position_m}{more_fields},
+      "stages": [\{"name": "A", "amber": 3, "all_red": 2}, \{"name": "B", "amber": 3, "all_red": 2}],
+      "plans": [\{"name": "peak", "cycle": 60, "offset": {position_m / 10}, "greens": [
+        \{"stage": "A", "seconds": 30},
+        \{"stage": "B", "seconds": 20}
+      ]}]}
+    """
+}
+
+fn parade_sheet() -> Text {
+  usual = """
+    \{"name": "usual", "days": ["mon", "tue", "wed", "thu", "fri", "sat", "sun"],
+      "plans": \{"00:00": "peak"}}
+    """
+  parade = """
+    \{"name": "parade", "dates": ["2027-01-26"],
+      "plans": \{"00:00": "peak", "10:05": "blinker", "12:00": "peak"}}
+    """
+  adugodi = coordinated_junction("Adugodi", 200, ", \"timetables\": [{usual}, {parade}]")
+  """
+    \{"corridor": "Hosur Road", "speed_kmh": 36, "timetables": [{usual}],
+      "junctions": [{coordinated_junction("Dairy Circle", 0)}, {adugodi}]}
+    """
+}
+
+test "the window stops where one junction's own timetable has the blinker" with scenarios {
+  dairy_circle = log_text("10:00:00", cycles(8) + show("A,green"))
+  adugodi = log_text("10:00:20", cycles(6) + show(",off", 1420) + show(",unknown"))
+    .replace("Dairy Circle", "Adugodi")
+  logs = [dairy_circle, adugodi].map(log => log.replace("2027-01-04", "2027-01-26"))
+  expect audit_of(logs, parade_sheet()) == CommandResult {
+    stdout: """
+      Hosur Road
+
+      Junction           Logged      In gaps  Cycles  Departing  Too short      Blinker  Signal off
+      Dairy Circle        8 min          0 s       8          0          0          0 s         0 s
+      Adugodi       29 min 40 s  24 min 40 s       5          0          0  23 min 40 s         0 s
+
+      Window for driving through every green at 36 km/h, in average seconds a cycle
+      Towards       Plan  Approved  Without departures  On street  Lost
+      Adugodi       peak      32.1                32.1       32.1   0.0
+      Dairy Circle  peak       9.2                 9.2        9.2   0.0
+
+      """,
+  }
+}
+
+test "--cycles cuts off time where it changes kind, and has the blinker as due" with scenarios {
+  rows = show(",off", 7 * hour + 300)
+    + show(",off", 60)
+    + cycles(2)
+    + show("A,green")
+    + show(",off", 17 * hour + 330)
+    + cycle()
+    + show("A,green")
+    + show(",off", 7 * hour - 270)
+    + cycle()
+    + show("A,green")
+  main.with_tool(() => {
+    write_file("sheet", sheet_with(nightly))
+    write_file("log", log_text("22:50:30", rows))
+    expect run_command("sheet log --cycles out").exit_code == 1
+    expect read_file("out") == """
+      junction,start,seconds,kind,verdict,due,running,greens
+      Dairy Circle,2027-01-04 22:50:30,570,gap,signal off,,,
+      Dairy Circle,2027-01-04 23:00:00,24930,gap,blinker,,,
+      Dairy Circle,2027-01-05 05:55:30,60,gap,blinker,,,
+      Dairy Circle,2027-01-05 05:56:30,60,cycle,not on blinker,blinker,,A:30 B:20
+      Dairy Circle,2027-01-05 05:57:30,60,cycle,not on blinker,blinker,,A:30 B:20
+      Dairy Circle,2027-01-05 05:58:30,90,gap,blinker,,,
+      Dairy Circle,2027-01-05 06:00:00,61200,gap,signal off,,,
+      Dairy Circle,2027-01-05 23:00:00,240,gap,blinker,,,
+      Dairy Circle,2027-01-05 23:04:00,60,cycle,changing plan,blinker,,A:30 B:20
+      Dairy Circle,2027-01-05 23:05:00,24930,gap,blinker,,,
+      Dairy Circle,2027-01-06 06:00:30,60,cycle,as approved,day,,A:30 B:20
+
+      """
+  })
 }

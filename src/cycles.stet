@@ -31,8 +31,9 @@ spec fn segments_are_in_order(segments: [Segment]) -> Bool {
   }
 }
 
-// The report totals them in this order.
+// The report totals them in this order. All off time is `signal_off` until it has been approved.
 pub table GapReason | text: Str {
+  blinker           | "blinker"
   signal_off        | "signal off"
   not_logged        | "not logged"
   partial_cycle     | "partial cycle"
@@ -40,7 +41,11 @@ pub table GapReason | text: Str {
 
 pub data Gap { span: Span, reason: GapReason }
 
-pub fn Gap.is_off(self) -> Bool { @reason is :signal_off }
+pub fn Gap.is_off(self) -> Bool { @reason is :blinker | :signal_off }
+
+pub fn seconds_of(gaps: [Gap], reason: GapReason) -> Int {
+  gaps.sum(gap => if gap.reason == reason { gap.span.seconds() } else { 0 })
+}
 
 pub type Segment = cycle(Cycle) | gap(Gap)
 

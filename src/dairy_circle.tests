@@ -117,8 +117,8 @@ test "an hour off is one fault, and no part of a run with the gaps beside it" wi
     stdout: """
       Hosur Road
 
-      Junction         Logged    In gaps  Cycles  Departing  Too short
-      Dairy Circle  1 h 5 min  1 h 3 min       2          0          1
+      Junction         Logged    In gaps  Cycles  Departing  Too short  Blinker  Signal off
+      Dairy Circle  1 h 5 min  1 h 3 min       2          0          1      0 s         1 h
 
       Dairy Circle
         TOO SHORT: stage A amber lasted 2 s (minimum 3 s)

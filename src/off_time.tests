@@ -9,7 +9,7 @@ fn faults_in(approved: Junction, times: [(Int, Int)]) -> List<(Int, Int)> {
     reason: :signal_off,
   })
 
-  faults(approved, gaps, leeway).spans.map(span => (span.start - monday, span.end - monday))
+  find_faults(approved, gaps, leeway).spans.map(span => (span.start - monday, span.end - monday))
 }
 
 test "off time is approved just after blinker hours and just before, or else not at all" {

@@ -1,6 +1,7 @@
 // Words an audit for an engineer to read.
 import unicode
 import ./audit { Audit, JunctionAudit }
+import ./cycles
 import ./local_time
 import ./safety { Interval }
 import ./sheet { Junction, Sheet }
@@ -28,24 +29,32 @@ pub fn render(sheet: Sheet, audit: Audit) -> Text {
 }
 
 fn summary(sheet: Sheet, audit: Audit) -> Text {
-  var rows: List<List<Text>> = [
-    ["Junction", "Logged", "In gaps", "Cycles", "Departing", "Too short"],
-  ]
+  has_off_time = audit.junctions.any(found => found.gaps.any(gap => gap.is_off()))
+  var header: List<Text> = ["Junction", "Logged", "In gaps", "Cycles", "Departing", "Too short"]
+  if has_off_time { header.append(["Blinker", "Signal off"]) }
+
+  var rows: List<List<Text>> = [header]
   for index, junction in sheet.junctions {
     found = audit.junctions[index]
     in_gaps = found.gaps.sum(gap => gap.span.seconds())
     logged = in_gaps + found.cycles.sum(judged => judged.cycle.span.seconds())
-    rows.push([
+    var row: List<Text> = [
       junction.name,
       if logged == 0 { "no log" } else { duration(logged) },
       duration(in_gaps),
       "{found.cycles.size}",
       "{found.cycles.count(judged => judged.departs())}",
       "{found.short_intervals.count(short => short.is_confirmed)}",
-    ])
+    ]
+    if has_off_time {
+      row.push(duration(cycles.seconds_of(found.gaps, :blinker)))
+      row.push(duration(cycles.seconds_of(found.gaps, :signal_off)))
+    }
+
+    rows.push(row)
   }
 
-  unicode.format_table(rows, [:left, :right, :right, :right, :right, :right])
+  unicode.format_table(rows, [:left, :right, :right, :right, :right, :right, :right, :right])
 }
 
 fn window_table(sheet: Sheet, windows: [Window]) -> Text {

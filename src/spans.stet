@@ -66,6 +66,12 @@ pub fn SpanSet.contains(self, second: Time) -> Bool {
   @spans.get(@spans.partition_point(span => span.end <= second)) is some(span) and span.has(second)
 }
 
+// The first time after `second` at which one of the spans starts or ends.
+pub fn SpanSet.next_edge(self, second: Time) -> Time? {
+  span = try @spans.get(@spans.partition_point(span => span.end <= second))
+  if second < span.start { span.start } else { span.end }
+}
+
 pub fn SpanSet.seconds(self) -> Int { @spans.sum(span => span.seconds()) }
 
 // Adding up the spans counts each of the set's seconds once.

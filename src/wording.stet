@@ -127,7 +127,7 @@ pub fn short_interval(junction: Junction, short: Interval) -> Text {
 
 pub fn gap_totals(gaps: [Gap]) -> Text {
   totals = GapReason.all.filter_map(reason => {
-    seconds = gaps.sum(gap => if gap.reason == reason { gap.span.seconds() } else { 0 })
+    seconds = cycles.seconds_of(gaps, reason)
     if seconds > 0 { "{duration(seconds)} {reason.text}" } else { none }
   })
 
