@@ -1,6 +1,6 @@
 import ./controller { Controller, Event }
 import ./cycle_table
-import ./fixtures { corridor, hour, main_road, side_road }
+import ./fixtures { blinking, corridor, hour, junction, main_road, side_road }
 import ./history { Change }
 import ./local_time
 import ./report
@@ -11,7 +11,9 @@ fn cells_of(row: Str) -> List<Str> {
 }
 
 test "any mix of faults is reported in full" (start: u16, first: List<Event>, second: List<Event>) {
-  sheet = corridor()
+  var sheet = corridor()
+  if each(false, true) { sheet.junctions[0] = blinking(sheet.junctions[0]) }
+
   var controllers = sheet.junctions.map(approved => Controller(approved, 6 * hour + Int(start)))
   for event in first.first_items(12) { controllers[0].play(event) }
   for event in second.first_items(12) { controllers[1].play(event) }
@@ -45,6 +47,55 @@ test "any mix of faults is reported in full" (start: u16, first: List<Event>, se
 
   segments = result.junctions.sum(found => found.cycles.size + found.gaps.size)
   expect cycle_table.render(sheet, result).count("\n") == 1 + segments
+}
+
+// Starts within an hour of when a working day's blinker hours end, or begin.
+fn near_blinker_hours(is_evening: Bool, start: i8, events: [Event]) -> Controller {
+  var controller =
+    Controller(blinking(junction()), (if is_evening { 22 } else { 7 }) * hour + 20 * Int(start))
+  for event in events.first_items(12) { controller.play(event) }
+  controller
+}
+
+fn audit_alone(approved: Junction, history: History) -> JunctionAudit {
+  run(Sheet { ..corridor(), junctions: [approved] }, [history]).junctions[0]
+}
+
+test "each unbroken run of cycles that aren't on the blinker is one departure, with no others" (
+  is_evening: Bool,
+  start: i8,
+  events: List<Event>,
+) {
+  controller = near_blinker_hours(is_evening, start, events)
+  found = audit_alone(controller.junction, controller.history())
+  var runs = List<List<Size>>()
+  for i, judged in found.cycles {
+    is_at_night = not 7 * hour <= local_time.since_midnight(judged.cycle.span.start) < 22 * hour
+    if not is_at_night or judged.verdict is :changing_plan { continue }
+    if runs.last()?.last() == i - 1
+        and found.cycles[i - 1].cycle.span.end == judged.cycle.span.start {
+      runs[runs.size - 1].push(i)
+    } else {
+      runs.push([i])
+    }
+  }
+
+  expect found.findings
+      .filter(finding => finding.cause is :not_on_blinker)
+      .map(finding => finding.members)
+    == runs
+}
+
+test "blinker hours change neither the short intervals nor what wasn't checked" (
+  is_evening: Bool,
+  start: i8,
+  events: List<Event>,
+) {
+  history = near_blinker_hours(is_evening, start, events).history()
+  blinks = audit_alone(blinking(junction()), history)
+  never_blinks = audit_alone(junction(), history)
+  expect blinks.short_intervals == never_blinks.short_intervals
+  expect blinks.unchecked == never_blinks.unchecked
 }
 
 test "a log may run from the first date to the last" {

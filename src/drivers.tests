@@ -1,19 +1,26 @@
 // A slow model of the driving window, which sends a driver along the corridor in every second. It
 // has its own timetables and driving times, and takes the greens on the street from the log's rows.
 import ./audit { Audit }
+import ./findings { Finding }
 import ./fixtures { crossing, hour, junction, main_road, midday, monday, night, peak, side_road }
 import ./history { History }
 import ./local_time { day }
 import ./route { Direction }
-import ./sheet { Junction, Sheet, Slot }
+import ./sheet { Due, Junction, Sheet, Slot }
 import ./window { Effect, Window }
 
 // The first two junctions go from peak to midday at 11:00, and the third 10 minutes later. They all
-// run through midnight, and the second has a few free minutes after it.
-fn plan_at(place: Size, second: Int) -> Size {
+// run through midnight, and the second has a few free minutes after it. Then the third has a few on
+// the blinker.
+fn due_at(place: Size, second: Int) -> Due {
   time_of_day = second % day
-  if place == 1 and 900 <= time_of_day < 1200 { return night }
-  if time_of_day < 11 * hour + if place == 2 { 600 } else { 0 } { peak } else { midday }
+  if place == 1 and 900 <= time_of_day < 1200 { return :plan(night) }
+  if place == 2 and 1200 <= time_of_day < 1800 { return :blinker }
+  if time_of_day < 11 * hour + if place == 2 { 600 } else { 0 } {
+    :plan(peak)
+  } else {
+    :plan(midday)
+  }
 }
 
 // At the middle junction, inbound traffic goes in the second stage, which midday serves last. The
@@ -23,8 +30,7 @@ pub fn winding_corridor() -> Sheet {
   junctions[1].inbound = side_road
   junctions[1].plans[midday].greens.swap(side_road, crossing)
   for place, edit each_junction in junctions {
-    var slots =
-      List.filled_by(day / 300, i => Slot { start: 300 * i, due: :plan(plan_at(place, 300 * i)) })
+    var slots = List.filled_by(day / 300, i => Slot { start: 300 * i, due: due_at(place, 300 * i) })
     slots.dedup_by(slot => slot.due)
     for edit timetable in each_junction.timetables { timetable.slots = slots }
   }
@@ -70,8 +76,8 @@ fn drive_at(
 
   var names = List<Text>(), longest = 0, sights = List<Sight>()
   for place, approved in sheet.junctions {
-    plan = plan_at(place, start)
-    if plan_at(place, start + 76) != plan { return none }
+    :plan(plan) = due_at(place, start) else return none
+    if due_at(place, start + 76) != :plan(plan) { return none }
     longest = max(longest, (try approved.plans[plan].coordination).cycle)
     names.push_unique(approved.plans[plan].name)
 
@@ -128,12 +134,14 @@ pub fn corridor_windows(all: [Drive], found: Audit) -> List<Window> {
   windows.filter(total => total.cycles > 2.999)  // A share is never as small as the difference.
 }
 
-// The effect of the departure that has these cycles at this junction.
-pub fn own_effects(all: [Drive], place: Size, members: [Size]) -> List<Effect> {
+// The effect of a departure at this junction. One that begins in blinker hours has none.
+pub fn own_effects(all: [Drive], place: Size, finding: Finding) -> List<Effect> {
+  if due_at(place, finding.span.start) is :blinker { return [] }
+
   var effects = Direction.all.map(direction => Effect { direction })
   for drive in all {
     here = drive.sights[place]
-    if not members.any(member => here.cycle == member) { continue }
+    if not finding.members.any(member => here.cycle == member) { continue }
     others_are_green = every i, sight in drive.sights { i == place or sight.planned }
 
     edit total = effects[Int(drive.direction)]

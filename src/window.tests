@@ -128,7 +128,7 @@ fn audit_against_drivers(street: [Controller]) -> audit.Audit {
   expect rounded_windows(found.windows) == rounded_windows(drivers.corridor_windows(drives, found))
   for place, at_junction in found.junctions {
     expect at_junction.effects.map(rounded_effects) == at_junction.findings.map(
-      finding => rounded_effects(drivers.own_effects(drives, place, finding.members))
+      finding => rounded_effects(drivers.own_effects(drives, place, finding))
     )
   }
 

@@ -52,6 +52,14 @@ def convoys(controller):
         controller.serve("A", green)
 
 
+def flickering_signal(controller):
+    """Off time with a repeated row, and then a whole cycle that begins with a short green."""
+    controller.show("", "off", 200)
+    controller.show("", "off", 200)
+    controller.serve("A", 1)
+    controller.serve("A", 30)
+
+
 def seconds_for(plan, episode, count):
     """The processor time to audit a log of this many episodes, with one plan due throughout."""
     for timetable in sheet["timetables"]:
@@ -81,3 +89,5 @@ check("peak", blinking_logger, 1500)
 check("night", held_and_cut, 4000)
 check("night", blind_logger, 15000)
 check("night", convoys, 4000)
+check("night", flickering_signal, 4000)
+check("blinker", flickering_signal, 4000)

@@ -21,12 +21,25 @@ for number in range(12):
         if "cycle" in plan:
             plan["offset"] = 40 * number % plan["cycle"]
     sheet["junctions"].append(junction)
+
+# These have blinker hours from 23:00 to 03:00. J5 goes off at night too, but has none.
+BLINKING = ["J6", "J7", "J8"]
+for junction in sheet["junctions"]:
+    if junction["name"] in BLINKING:
+        junction["timetables"] = copy.deepcopy(sheet["timetables"])
+        for timetable in junction["timetables"]:
+            timetable["plans"] |= {"00:00": "blinker", "03:00": "night", "23:00": "blinker"}
 Path("sheet.json").write_text(json.dumps(sheet))
 
 
 def run_day(controller, day):
     midnight = day * DAY
     fault = controller.name if day == 9 else None
+    if controller.name in BLINKING and day == 0:
+        controller.show("", "off", 3 * HOUR)
+    if fault == "J7":
+        controller.run("night", midnight + 5 * HOUR)
+        controller.show("", "off", 600)
     if day % 7 == 6 or day == 22 or fault == "J2":  # Day 22 is 26 January.
         controller.run("night", midnight + 9 * HOUR)
     else:
@@ -39,7 +52,7 @@ def run_day(controller, day):
         controller.run_by_hand(midnight + 16 * HOUR)
     controller.run("day", midnight + 22 * HOUR)
     controller.run("night", midnight + 23 * HOUR)
-    if controller.name == "J5":
+    if controller.name in ["J5", *BLINKING] and fault != "J8":
         controller.show("", "off", 4 * HOUR)
 
 
@@ -62,6 +75,8 @@ assert titles == {
     "J3": ["LATE PLAN CHANGE"],
     "J4": ["TOO SHORT", "LOOKS MANUAL"],
     "J5": ["SIGNAL OFF"] * (DAYS - 1),  # The log ends as the last night's `off` begins.
+    "J7": ["SIGNAL OFF"],
+    "J8": ["NOT ON BLINKER"],
 }, done.stdout
 for expected in ["losing about 4 s a day", "match the holiday timetable", "flashing lasted 3 s"]:
     assert expected in done.stdout, done.stdout
