@@ -4,6 +4,7 @@ import ./findings { Finding }
 import ./history { History }
 import ./off_time
 import ./safety { Interval }
+import ./schedule
 import ./sheet { Junction, Sheet }
 import ./spans { Span, SpanSet }
 import ./unchecked { Run }
@@ -34,6 +35,14 @@ pub fn run(sheet: Sheet, histories: [History]) -> Audit {
   // The harm that an exit code of 0 must never do: vouch for a long stretch that nobody looked at.
   claim if result.exit_code() == 0 {
     every i, found in result.junctions { is_checked_throughout(found, histories[i], sheet) }
+  }
+
+  // Nor may a signal be off, even for a second, far from any blinker hours without it being a
+  // fault.
+  claim if result.exit_code() != 1 {
+    every i, history in histories {
+      is_only_off_near_blinker_hours(sheet.junctions[i], history, sheet)
+    }
   }
 
   var junctions =
@@ -72,7 +81,7 @@ fn audit_junction(sheet: Sheet, junction: Junction, history: History) -> Junctio
   }
 }
 
-// The first four rules in NOTES.md, and which runs of gaps are listed as not checked.
+// Rules 1 to 4 and 9 to 11 in NOTES.md, and which runs of gaps are listed as not checked.
 spec fn keeps_the_rules(
   found: JunctionAudit,
   junction: Junction,
@@ -110,12 +119,24 @@ spec fn keeps_the_rules(
     if found.cycles.size > 0 { sheet.max_silence } else { 0 },
   )
 
+  blinker_hours_count_apart = every finding in found.findings {
+    findings.keeps_blinker_hours_apart(finding, found.cycles)
+  }
+
+  off_time_is_as_logged = every second: Int {
+    cycles.is_in_off_gap(found.gaps, second) == cycles.is_off_time(history.changes, second)
+  }
+
   each_second_is_placed
     and each_long_run_is_listed
     and each_cycle_is_as_logged
     and each_verdict_is_fair
     and each_short_interval_is_listed
     and each_departure_is_counted
+    and blinker_hours_count_apart
+    and off_time_is_as_logged
+    and off_time.are_the_faults(found.signal_off, junction, found.gaps, sheet.leeway)
+    and off_time.are_marked(found.gaps, found.signal_off)
 }
 
 // Every logged stretch that's longer than `max_silence` meets a cycle that was judged, or off
@@ -143,6 +164,15 @@ spec fn meets_a_cycle(found: JunctionAudit, stretch: Span) -> Bool {
 spec fn meets_off_time(found: JunctionAudit, stretch: Span) -> Bool {
   any gap in found.gaps {
     gap.is_off() and gap.span.start < stretch.end and stretch.start < gap.span.end
+  }
+}
+
+spec fn is_only_off_near_blinker_hours(junction: Junction, history: History, sheet: Sheet) -> Bool {
+  every second: Int {
+    not cycles.is_off_time(history.changes, second)
+      or any near in second - sheet.leeway.changeover..=second + sheet.leeway.tolerance {
+        schedule.is_blinker_due(junction, near)
+      }
   }
 }
 

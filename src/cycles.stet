@@ -43,6 +43,10 @@ pub data Gap { span: Span, reason: GapReason }
 
 pub fn Gap.is_off(self) -> Bool { @reason is :blinker | :signal_off }
 
+pub spec fn is_in_off_gap(gaps: [Gap], second: Int) -> Bool {
+  any gap in gaps { gap.is_off() and gap.span.start <= second < gap.span.end }
+}
+
 pub fn seconds_of(gaps: [Gap], reason: GapReason) -> Int {
   gaps.sum(gap => if gap.reason == reason { gap.span.seconds() } else { 0 })
 }
@@ -63,6 +67,7 @@ pub fn separate(segments: [Segment]) -> (List<Cycle>, List<Gap>) {
   }
 
   claim every cycle: Cycle { result.0.has(cycle) == segments.has(:cycle(cycle)) }
+  claim every gap: Gap { result.1.has(gap) == segments.has(:gap(gap)) }
   claim if segments_are_in_order(segments) { are_in_order(result.0) }
 
   var cycles = List<Cycle>(), gaps = List<Gap>()
@@ -87,6 +92,11 @@ pub fn divide(history: History, max_silence: Int) -> List<Segment> {
   // No cycle is made up or altered, and none is passed off as a gap.
   claim every cycle: Cycle {
     result.has(:cycle(cycle)) == is_logged_cycle(history.changes, cycle, max_silence)
+  }
+
+  // The log's off time is marked as that, and nothing else is.
+  claim every second: Int {
+    is_marked_off(result, second) == is_off_time(history.changes, second)
   }
 
   claim segments_are_in_order(result)
@@ -129,6 +139,10 @@ pub fn divide(history: History, max_silence: Int) -> List<Segment> {
     }
 
     invariant every segment in segments { segment.span().end <= changes[first].at }
+    invariant every second: Int {
+      is_marked_off(segments, second)
+        == (second < changes[first].at and is_off_time(changes, second))
+    }
 
     gap = gap_reason(changes[i - 1], changes[i], max_silence)
     is_boundary = gap is not none
@@ -147,6 +161,19 @@ pub fn divide(history: History, max_silence: Int) -> List<Segment> {
 // A log covers the seconds from its first row up to its last.
 pub spec fn is_logged(changes: [Change], second: Int) -> Bool {
   changes.size > 0 and changes[0].at <= second < changes[changes.size - 1].at
+}
+
+// Off time runs from an `off` row to the next row, however long that is.
+pub spec fn is_off_time(changes: [Change], second: Int) -> Bool {
+  any row in 0..changes.size - 1 {
+    changes[row].signal is :off and changes[row].at <= second < changes[row + 1].at
+  }
+}
+
+pub spec fn is_marked_off(segments: [Segment], second: Int) -> Bool {
+  any segment in segments {
+    segment is :gap(gap) and gap.is_off() and gap.span.start <= second < gap.span.end
+  }
 }
 
 // Whether the log shows this cycle from its start to its end, with just these greens.
@@ -223,6 +250,7 @@ fn to_segment(changes: [Change], gap: GapReason?) -> Segment {
   claim (result is :cycle(_))
     == (gap is none and is_main_green(changes[0]) and is_main_green(changes[changes.size - 1]))
   claim if result is :cycle(cycle) { is_cycle_of(cycle, changes) }
+  claim if result is :gap(made) { made.reason == (gap else :partial_cycle) }
 
   first = changes[0]
   last = changes[changes.size - 1]

@@ -25,12 +25,16 @@ pub fn gather(junction: Junction, cycles: [Judged], tolerance: Int) -> List<Epis
       == if cycles.get(i) is some(judged) and judged.departs() { 1 } else { 0 }
   }
 
+  claim every episode in result { is_of_one_kind(episode, cycles) }
+
   var episodes = List<Episode>()
   for at, judged in cycles {
     invariant every i: Int {
       episodes.sum(episode => episode.members.count(member => member == i))
         == if 0 <= i < at and cycles[i].departs() { 1 } else { 0 }
     }
+
+    invariant every episode in episodes { is_of_one_kind(episode, cycles) }
 
     kind = kind_of(judged) else continue
     latest = episodes.find_last_where(episode => episode.kind == kind)
@@ -44,6 +48,12 @@ pub fn gather(junction: Junction, cycles: [Judged], tolerance: Int) -> List<Epis
   }
 
   episodes
+}
+
+pub spec fn is_of_one_kind(episode: Episode, cycles: [Judged]) -> Bool {
+  every member in episode.members {
+    member < cycles.size and kind_of(cycles[member]) == episode.kind
+  }
 }
 
 fn kind_of(judged: Judged) -> Kind? {

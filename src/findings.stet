@@ -48,12 +48,23 @@ pub fn find(junction: Junction, cycles: [Judged], leeway: Leeway) -> List<Findin
       == if cycles.get(i) is some(judged) and judged.departs() { 1 } else { 0 }
   }
 
+  claim every finding in result { keeps_blinker_hours_apart(finding, cycles) }
+
   episodes.gather(junction, cycles, leeway.tolerance)
     .map(episode => explain(junction, cycles, episode, leeway))
 }
 
+// A NOT ON BLINKER counts only cycles that have that verdict, and no other finding counts any.
+pub spec fn keeps_blinker_hours_apart(finding: Finding, cycles: [Judged]) -> Bool {
+  every member in finding.members {
+    member < cycles.size
+      and (finding.cause is :not_on_blinker) == (cycles[member].verdict is :not_on_blinker)
+  }
+}
+
 fn explain(junction: Junction, cycles: [Judged], episode: Episode, leeway: Leeway) -> Finding {
   claim result.members == episode.members
+  claim (result.cause is :not_on_blinker) == (episode.kind is :not_on_blinker)
 
   members = episode.members.map(i => cycles[i])
   span = Span { start: members[0].cycle.span.start, end: members[members.size - 1].cycle.span.end }

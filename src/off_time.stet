@@ -1,19 +1,98 @@
 // Checks the time that a signal was off against the sheet's blinker hours.
 import ./cycles { Gap, GapReason }
-import ./schedule
+import ./schedule { is_blinker_due }
 import ./sheet { Junction, Leeway }
 import ./spans { Span, SpanSet }
 
 // Returns the off time that isn't approved, in which each span is one fault. `gaps` has to be in
 // order.
 pub fn find_faults(junction: Junction, gaps: [Gap], leeway: Leeway) -> SpanSet {
+  claim are_the_faults(result, junction, gaps, leeway)
+
   off = SpanSet.of(gaps.filter(gap => gap.is_off()).map(gap => gap.span))
-  stretches = schedule.outside_blinker_hours(junction, off).spans
-  SpanSet.of(stretches.filter(stretch => not is_near_blinker_hours(junction, stretch, leeway)))
+  stretches = schedule.outside_blinker_hours(junction, off)
+  prove every second: Int {
+    stretches.has(second) == is_off_outside(junction, gaps, second)
+  }
+
+  prove every span in stretches.spans {
+    not stretches.has(span.start - 1) and not stretches.has(span.end)
+  }
+
+  prove every span in stretches.spans { is_stretch(junction, gaps, span) }
+  prove every span in stretches.spans {
+    every second in span.start..span.end {
+      is_approved(junction, gaps, leeway, second) == is_excused(junction, span, leeway)
+    }
+  } by {
+    approved_as_a_whole(junction, gaps, leeway, span)
+  }
+
+  stretches.filter(stretch => not is_near_blinker_hours(junction, stretch, leeway))
+}
+
+// Each span is a whole stretch, and the seconds in them are just the off time that isn't approved.
+pub spec fn are_the_faults(
+  faults: SpanSet,
+  junction: Junction,
+  gaps: [Gap],
+  leeway: Leeway,
+) -> Bool {
+  are_whole = every span in faults.spans { is_stretch(junction, gaps, span) }
+  are_whole and every second: Int {
+    faults.has(second)
+      == (cycles.is_in_off_gap(gaps, second) and not is_approved(junction, gaps, leeway, second))
+  }
+}
+
+spec fn is_approved(junction: Junction, gaps: [Gap], leeway: Leeway, second: Int) -> Bool {
+  is_blinker_due(junction, second) or any stretch: Span {
+    stretch.start <= second < stretch.end
+      and is_stretch(junction, gaps, stretch)
+      and is_excused(junction, stretch, leeway)
+  }
+}
+
+// An unbroken stretch of off time outside blinker hours, which goes no further either way.
+spec fn is_stretch(junction: Junction, gaps: [Gap], span: Span) -> Bool {
+  not is_off_outside(junction, gaps, span.start - 1)
+    and not is_off_outside(junction, gaps, span.end)
+    and every second in span.start..span.end { is_off_outside(junction, gaps, second) }
+}
+
+spec fn is_off_outside(junction: Junction, gaps: [Gap], second: Int) -> Bool {
+  cycles.is_in_off_gap(gaps, second) and not is_blinker_due(junction, second)
+}
+
+// It lies wholly within `changeover` after a second of blinker hours, or `tolerance` before one.
+spec fn is_excused(junction: Junction, stretch: Span, leeway: Leeway) -> Bool {
+  any second: Int {
+    is_blinker_due(junction, second)
+      and (second < stretch.start and stretch.end - 1 <= second + leeway.changeover
+        or second - leeway.tolerance <= stretch.start and stretch.end <= second)
+  }
+}
+
+// A stretch is never approved in part.
+proof fn approved_as_a_whole(junction: Junction, gaps: [Gap], leeway: Leeway, stretch: Span) {
+  require is_stretch(junction, gaps, stretch)
+
+  claim every second in stretch.start..stretch.end {
+    is_approved(junction, gaps, leeway, second) == is_excused(junction, stretch, leeway)
+  }
+
+  prove every other: Span {
+    if is_stretch(junction, gaps, other)
+        and max(other.start, stretch.start) < min(other.end, stretch.end) {
+      other == stretch
+    }
+  }
 }
 
 // Whether all of a stretch that's outside blinker hours is just after them, or just before.
 fn is_near_blinker_hours(junction: Junction, stretch: Span, leeway: Leeway) -> Bool {
+  claim result == is_excused(junction, stretch, leeway)
+
   // The last second of blinker hours is the one before their changeover begins.
   earlier = Span { start: stretch.end - leeway.changeover - 1, end: stretch.start }
   later = Span { start: stretch.end, end: stretch.start + leeway.tolerance + 1 }
@@ -24,17 +103,64 @@ fn is_near_blinker_hours(junction: Junction, stretch: Span, leeway: Leeway) -> B
 // Gives the reason `blinker` to the off time that isn't in `faults`, and cuts a gap that has both
 // kinds.
 pub fn mark_approved(gaps: [Gap], faults: SpanSet) -> List<Gap> {
+  claim every second: Int {
+    result.count(gap => gap.span.has(second)) == gaps.count(gap => gap.span.has(second))
+  }
+
+  claim every second: Int {
+    cycles.is_in_off_gap(result, second) == cycles.is_in_off_gap(gaps, second)
+  }
+
+  claim are_marked(result, faults)
+
   var marked = List<Gap>()
-  for gap in gaps {
+  for i, gap in gaps {
+    invariant every second: Int {
+      marked.count(done => done.span.has(second)) == gaps[..i].count(done => done.span.has(second))
+    }
+
+    invariant every second: Int {
+      cycles.is_in_off_gap(marked, second) == cycles.is_in_off_gap(gaps[..i], second)
+    }
+
+    invariant are_marked(marked, faults)
+
     if gap.is_off() { marked.append(cut(gap.span, faults)) } else { marked.push(gap) }
   }
 
   marked
 }
 
+// Off time is `signal_off` in every second that's in `faults`, and `blinker` in every other.
+pub spec fn are_marked(gaps: [Gap], faults: SpanSet) -> Bool {
+  every gap in gaps {
+    not gap.is_off() or every second in gap.span.start..gap.span.end {
+      (gap.reason is :signal_off) == faults.has(second)
+    }
+  }
+}
+
 fn cut(off: Span, faults: SpanSet) -> List<Gap> {
+  claim every second: Int {
+    result.count(gap => gap.span.has(second)) == if off.has(second) { 1 } else { 0 }
+  }
+
+  claim every second: Int { cycles.is_in_off_gap(result, second) == off.has(second) }
+  claim are_marked(result, faults)
+
   var pieces = List<Gap>(), start = off.start
   while start < off.end {
+    invariant off.start <= start <= max(off.start, off.end)
+    invariant every second: Int {
+      pieces.count(gap => gap.span.has(second)) == if off.start <= second < start { 1 } else { 0 }
+    }
+
+    invariant every second: Int {
+      cycles.is_in_off_gap(pieces, second) == (off.start <= second < start)
+    }
+
+    invariant are_marked(pieces, faults)
+
     end = min(faults.next_edge(start) else off.end, off.end)
     reason: GapReason = if faults.contains(start) { :signal_off } else { :blinker }
     pieces.push(Gap { span: Span { start, end }, reason })

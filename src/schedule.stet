@@ -54,10 +54,24 @@ pub spec fn plan_due(junction: Junction, second: Int) -> Due? {
   slots[try slots.find_last_where(slot => slot.start <= second.floor_mod(day))].due
 }
 
+pub spec fn is_blinker_due(junction: Junction, second: Int) -> Bool {
+  plan_due(junction, second) == :blinker
+}
+
 // Everything that's due at some time in the span, once each and in order.
 pub fn due_during(junction: Junction, span: Span) -> List<Due> {
+  claim every due: Due {
+    result.has(due) == any second in span.start..span.end { plan_due(junction, second) == due }
+  }
+
   var found = List<Due>(), at = span.start
   while at < span.end {
+    invariant at >= span.start
+    invariant every due: Due {
+      found.has(due)
+        == any second in span.start..min(at, span.end) { plan_due(junction, second) == due }
+    }
+
     period = period_at(junction, at)
     found.push_unique(period.due)
     at = period.span.end
@@ -68,10 +82,26 @@ pub fn due_during(junction: Junction, span: Span) -> List<Due> {
 
 // Keeps the seconds in which a plan is due.
 pub fn outside_blinker_hours(junction: Junction, times: SpanSet) -> SpanSet {
+  claim every second: Int {
+    result.has(second) == (times.has(second) and not is_blinker_due(junction, second))
+  }
+
   var outside = SpanSet.new()
-  for span in times.spans {
+  for i, span in times.spans {
+    invariant every second: Int {
+      outside.has(second)
+        == (spans.covers(times.spans[..i], second) and not is_blinker_due(junction, second))
+    }
+
     var at = span.start
     while at < span.end {
+      invariant at >= span.start
+      invariant every second: Int {
+        outside.has(second)
+          == ((spans.covers(times.spans[..i], second) or span.start <= second < min(at, span.end))
+            and not is_blinker_due(junction, second))
+      }
+
       period = period_at(junction, at)
       if period.due is not :blinker {
         outside.add(Span { start: at, end: min(period.span.end, span.end) })

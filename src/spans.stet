@@ -66,8 +66,20 @@ pub fn SpanSet.contains(self, second: Time) -> Bool {
   @spans.get(@spans.partition_point(span => span.end <= second)) is some(span) and span.has(second)
 }
 
+// Keeps or drops each span as a whole.
+pub fn SpanSet.filter(self, keep: fn(Span) -> Bool) -> SpanSet {
+  SpanSet { spans: @spans.filter(keep) }
+}
+
 // The first time after `second` at which one of the spans starts or ends.
 pub fn SpanSet.next_edge(self, second: Time) -> Time? {
+  claim if result is some(edge) { edge > second }
+  claim every later: Int {
+    if second <= later and (result is none or (result is some(edge) and later < edge)) {
+      @has(later) == @has(second)
+    }
+  }
+
   span = try @spans.get(@spans.partition_point(span => span.end <= second))
   if second < span.start { span.start } else { span.end }
 }

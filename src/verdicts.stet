@@ -166,14 +166,10 @@ fn is_scheduled_changeover(junction: Junction, cycle: Cycle, leeway: Leeway) -> 
 fn could_be_changeover(junction: Junction, cycle: Cycle, before: Due, after: Due) -> Bool {
   claim result == is_between_plans(junction, cycle, before, after)
 
-  sides = [before, after]
-  sides.any(
-    side => side is :plan(id) and differs_only_in_green_times(junction, junction.plans[id], cycle)
-  )
-    and sides.any(
-      side => side is :plan(id)
-        and cycle.span.seconds() <= 2 * longest_cycle(junction, junction.plans[id])
-    )
+  plans =
+    [before, after].filter_map(side => if side is :plan(id) { junction.plans[id] } else { none })
+  plans.any(plan => differs_only_in_green_times(junction, plan, cycle))
+    and plans.any(plan => cycle.span.seconds() <= 2 * longest_cycle(junction, plan))
 }
 
 fn differs_only_in_green_times(junction: Junction, plan: Plan, cycle: Cycle) -> Bool {
