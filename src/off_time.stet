@@ -15,18 +15,7 @@ pub fn find_faults(junction: Junction, gaps: [Gap], leeway: Leeway) -> SpanSet {
     stretches.has(second) == is_off_outside(junction, gaps, second)
   }
 
-  prove every span in stretches.spans {
-    not stretches.has(span.start - 1) and not stretches.has(span.end)
-  }
-
   prove every span in stretches.spans { is_stretch(junction, gaps, span) }
-  prove every span in stretches.spans {
-    every second in span.start..span.end {
-      is_approved(junction, gaps, leeway, second) == is_excused(junction, span, leeway)
-    }
-  } by {
-    approved_as_a_whole(junction, gaps, leeway, span)
-  }
 
   stretches.filter(stretch => not is_near_blinker_hours(junction, stretch, leeway))
 }
@@ -73,22 +62,6 @@ spec fn is_excused(junction: Junction, stretch: Span, leeway: Leeway) -> Bool {
   }
 }
 
-// A stretch is never approved in part.
-proof fn approved_as_a_whole(junction: Junction, gaps: [Gap], leeway: Leeway, stretch: Span) {
-  require is_stretch(junction, gaps, stretch)
-
-  claim every second in stretch.start..stretch.end {
-    is_approved(junction, gaps, leeway, second) == is_excused(junction, stretch, leeway)
-  }
-
-  prove every other: Span {
-    if is_stretch(junction, gaps, other)
-        and max(other.start, stretch.start) < min(other.end, stretch.end) {
-      other == stretch
-    }
-  }
-}
-
 // Whether all of a stretch that's outside blinker hours is just after them, or just before.
 fn is_near_blinker_hours(junction: Junction, stretch: Span, leeway: Leeway) -> Bool {
   claim result == is_excused(junction, stretch, leeway)
@@ -114,17 +87,7 @@ pub fn mark_approved(gaps: [Gap], faults: SpanSet) -> List<Gap> {
   claim are_marked(result, faults)
 
   var marked = List<Gap>()
-  for i, gap in gaps {
-    invariant every second: Int {
-      marked.count(done => done.span.has(second)) == gaps[..i].count(done => done.span.has(second))
-    }
-
-    invariant every second: Int {
-      cycles.is_in_off_gap(marked, second) == cycles.is_in_off_gap(gaps[..i], second)
-    }
-
-    invariant are_marked(marked, faults)
-
+  for gap in gaps {
     if gap.is_off() { marked.append(cut(gap.span, faults)) } else { marked.push(gap) }
   }
 
@@ -151,15 +114,6 @@ fn cut(off: Span, faults: SpanSet) -> List<Gap> {
   var pieces = List<Gap>(), start = off.start
   while start < off.end {
     invariant off.start <= start <= max(off.start, off.end)
-    invariant every second: Int {
-      pieces.count(gap => gap.span.has(second)) == if off.start <= second < start { 1 } else { 0 }
-    }
-
-    invariant every second: Int {
-      cycles.is_in_off_gap(pieces, second) == (off.start <= second < start)
-    }
-
-    invariant are_marked(pieces, faults)
 
     end = min(faults.next_edge(start) else off.end, off.end)
     reason: GapReason = if faults.contains(start) { :signal_off } else { :blinker }

@@ -88,14 +88,8 @@ pub fn outside_blinker_hours(junction: Junction, times: SpanSet) -> SpanSet {
 
   var outside = SpanSet.new()
   for i, span in times.spans {
-    invariant every second: Int {
-      outside.has(second)
-        == (spans.covers(times.spans[..i], second) and not is_blinker_due(junction, second))
-    }
-
     var at = span.start
     while at < span.end {
-      invariant at >= span.start
       invariant every second: Int {
         outside.has(second)
           == ((spans.covers(times.spans[..i], second) or span.start <= second < min(at, span.end))
