@@ -3,6 +3,8 @@
 ## Open questions about the spec
 - Should `--cycles` join the off time of repeated `off` rows into one line? Each row still begins a
   line of its own, as it always has, so one SIGNAL OFF may be several `signal off` lines there.
+- If blinker hours begin less than `changeover` after a change between two plans, does that change
+  still excuse a cycle that begins in them? It does, since the controller may not have left the old plan.
 
 ## Rules that must always hold
 1. Every logged second belongs to exactly one cycle or one marked gap.
@@ -48,8 +50,7 @@
   in a partial cycle isn't seen.
 - A cycle in a changeover has to serve the stages in the order of the old plan or the new, and last at
   most twice the longest cycle that either's greens allow. One with a held clearance is no changeover.
-  To or from the blinker there's only one plan to go by. A changeover between two plans runs its full
-  length even if blinker hours begin during it.
+  To or from the blinker there's only one plan to go by.
 - A clearance that's held just as a late or early plan change is made is reported by itself, so the
   change beside it is only a wrong plan.
 - All of `changeover` is allowed even if the old plan simply ran on, so a change that's less late than
