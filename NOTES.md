@@ -1,10 +1,9 @@
 # Notes
 
 ## Open questions about the spec
-- Should `--cycles` join the off time of repeated `off` rows into one line? Each row still begins a
-  line of its own, as it always has, so one SIGNAL OFF may be several `signal off` lines there.
-- If blinker hours begin less than `changeover` after a change between two plans, does that change
-  still excuse a cycle that begins in them? It does, since the controller may not have left the old plan.
+- Should a cycle with a held clearance pass while a signal is restarting? The ticket lets a restarting
+  cycle pass "whatever its timings are otherwise", but doesn't name rule 8. So rule 8 stands, and that
+  cycle departs, as it does in a changeover. Rule 3 stands too, so a short interval is still reported.
 
 ## Rules that must always hold
 1. Every logged second belongs to exactly one cycle or one marked gap.
@@ -22,6 +21,9 @@
 9. Every second of off time is either approved or in exactly one SIGNAL OFF, and never both.
 10. A cycle that begins in blinker hours is a changeover, or is counted in exactly one NOT ON BLINKER.
 11. Blinker hours never hide a short interval, or time that wasn't logged.
+12. A controller that only stretches or trims its greens to get back into step after off time, within
+    the allowance for restarting, is never blamed for it.
+13. Only a junction's own off time gives that allowance. With none in its log, no cycle is restarting.
 
 ## Other rules
 - Only the formats in README.md are read, so a real controller's export needs converting.
@@ -40,17 +42,23 @@
   One between two spells of the blinker has to fit `changeover` or `tolerance`, and not their sum.
 - Only time breaks a stretch of off time, so another state that lasts 0 s doesn't. An `off` that lasts
   0 s, or that's a junction's last row, is no off time.
+- Each repeated `off` row begins its own line in `--cycles`, so one SIGNAL OFF may be several lines there.
+- The allowance for restarting runs from the end of the off time, even if a partial cycle or `unknown`
+  comes next. If `changeover` is 0, it still covers a cycle that begins in that very second.
 - One file may end in the second that the next begins. Rows that end the one and begin the other count
   once. Two files whose rows are all in the same second are refused, unless they're the same.
 - A row for an unknown junction or stage stops the run, though the stage of an `off` or `unknown` row
   isn't read. A junction with no rows is shown as "no log", and doesn't affect the exit code.
 - A rest on the main green is part of one long cycle, of up to a day. So under a plan that may rest, a
   main green that's held by hand only departs if it ends out of step, and then as "outside limits".
+  In a changeover or while restarting, it passes even then.
 - A long clearance that isn't held only departs if it puts a coordinated plan out of step. A held one
   in a partial cycle isn't seen.
 - A cycle in a changeover has to serve the stages in the order of the old plan or the new, and last at
   most twice the longest cycle that either's greens allow. One with a held clearance is no changeover.
   To or from the blinker there's only one plan to go by.
+- A change between two plans excuses a cycle that begins less than `changeover` after it, even if
+  blinker hours have begun by then, since the controller may not have left the old plan.
 - A clearance that's held just as a late or early plan change is made is reported by itself, so the
   change beside it is only a wrong plan.
 - All of `changeover` is allowed even if the old plan simply ran on, so a change that's less late than
@@ -76,7 +84,8 @@
   A held clearance counts as a green that's as far past its limit, here and for the worst breach.
 - One departure spans up to 2 other cycles in a row, or 10 for a wrong plan, and ends at a gap. A clock
   fault spans gaps, and ends when the error jumps or after more than 30 cycles on time. Only the
-  departing cycles are counted. A NOT ON BLINKER ends at any other cycle, even a changeover.
+  departing cycles are counted. Changeovers and restarting cycles don't count toward the 2 or the 10,
+  but a NOT ON BLINKER ends at any other cycle, even one of those.
 - The window leaves out drives that are under way at midnight, or when any junction's timetable starts
   a new slot. The corridor's table also leaves out those that meet a gap, and any plan that was seen
   for under 3 cycles. A departure's effect leaves out a direction that had no approved window.
