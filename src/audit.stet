@@ -68,9 +68,9 @@ fn audit_junction(sheet: Sheet, junction: Junction, history: History) -> Junctio
   claim verdicts.are_in_order(result.cycles)
 
   (complete, unmarked) = cycles.separate(cycles.divide(history, sheet.max_silence))
-  judged = verdicts.judge(junction, complete, sheet.leeway)
   signal_off = off_time.find_faults(junction, unmarked, sheet.leeway)
   gaps = off_time.mark_approved(unmarked, signal_off)
+  judged = verdicts.judge(junction, complete, gaps, sheet.leeway)
   JunctionAudit {
     findings: findings.find(junction, judged, sheet.leeway),
     unchecked: unchecked.runs(history.changes, gaps, not judged.is_empty(), sheet.max_silence),

@@ -176,15 +176,13 @@ test "five seconds off are a fault, which is listed in order among the others" w
       Hosur Road
 
       Junction          Logged    In gaps  Cycles  Departing  Too short  Blinker  Signal off
-      Dairy Circle  8 min 25 s  1 min 5 s       5          2          0      0 s         5 s
+      Dairy Circle  8 min 25 s  1 min 5 s       5          1          0      0 s         5 s
 
       Dairy Circle
         LOOKS MANUAL: 2027-01-04 23:55:58 to 23:58:58, 1 cycle
           At worst, stage A had 150 s of green (at most 45 s approved).
         SIGNAL OFF: 2027-01-04 23:59:58 to 2027-01-05 00:00:03
           Off for 5 s in place of day.
-        OUTSIDE LIMITS: 2027-01-05 00:01:03 to 00:02:23, 1 cycle
-          At worst, stage A had 50 s of green (at most 45 s approved).
 
       """,
   }

@@ -1,9 +1,10 @@
 // A simulated signal controller, which makes logs whose faults are known.
 import random
-import ./cycles { Cycle }
+import ./cycles { Cycle, Gap }
 import ./fixtures { crossing, main_road, monday, side_road }
 import ./history { Change, History, Signal }
 import ./sheet { Allowance, Junction, PlanId, StageId, main_stage }
+import ./verdicts { Judged }
 
 pub type Controller {
   pub readonly junction: Junction,
@@ -79,6 +80,12 @@ pub fn Controller.history(self) -> History {
 }
 
 pub fn Controller.cycles(self) -> List<Cycle> { cycles.separate(cycles.divide(@history(), 900)).0 }
+
+pub fn Controller.gaps(self) -> List<Gap> { cycles.separate(cycles.divide(@history(), 900)).1 }
+
+pub fn Controller.judged(self) -> List<Judged> {
+  verdicts.judge(@junction, @cycles(), @gaps(), fixtures.leeway)
+}
 
 pub type PlanNumber = Int where 0 <= it <= 2
 pub type Minutes = Int where 0 <= it <= 40

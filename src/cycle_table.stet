@@ -50,6 +50,7 @@ fn describe_verdict(verdict: Verdict) -> Text {
   match verdict {
     :as_approved => "as approved"
     :changing_plan => "changing plan"
+    :restarting => "restarting"
     :off_beat(lateness) => wording.lateness(lateness)
     :wrong_plan(_) => "wrong plan"
     :unexplained => "fits no plan"

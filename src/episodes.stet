@@ -58,7 +58,7 @@ pub spec fn is_of_one_kind(episode: Episode, cycles: [Judged]) -> Bool {
 
 fn kind_of(judged: Judged) -> Kind? {
   match judged.verdict {
-    :as_approved | :changing_plan => none
+    :as_approved | :changing_plan | :restarting => none
     :off_beat(_) => :off_beat
     :wrong_plan(running) => :wrong_plan(running)
     :unexplained => :unexplained

@@ -3,7 +3,7 @@ import ./fixtures { blinking, hour, junction, leeway, main_road, midday, night, 
 import ./local_time { day }
 
 fn episodes_of(controller: Controller) -> List<Episode> {
-  gather(controller.junction, verdicts.judge(controller.junction, controller.cycles(), leeway), 2)
+  gather(controller.junction, controller.judged(), 2)
 }
 
 // Runs a cycle that fits no plan for each "x", an approved one for each ".", and a gap for each "

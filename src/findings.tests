@@ -4,7 +4,8 @@ import ./sheet { Coordination }
 
 // Compares the controller's log with the approved sheet, whatever it has been set to.
 fn findings_of(controller: Controller) -> List<Finding> {
-  find(junction(), verdicts.judge(junction(), controller.cycles(), leeway), leeway)
+  judged = verdicts.judge(junction(), controller.cycles(), controller.gaps(), leeway)
+  find(junction(), judged, leeway)
 }
 
 fn causes(controller: Controller) -> List<Cause> {
@@ -95,7 +96,8 @@ test "a stage that a free controller never serves is an unapproved timing" (seed
 
   var controller = Controller(faulty, hour, seed)
   controller.run(night, until: 2 * hour)
-  found = find(strict, verdicts.judge(strict, controller.cycles(), leeway), leeway)
+  found =
+    find(strict, verdicts.judge(strict, controller.cycles(), controller.gaps(), leeway), leeway)
   expect found.map(finding => (finding.cause, finding.worst))
     == [(:unapproved_timing, :skipped(side_road))]
 }

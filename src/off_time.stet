@@ -4,13 +4,17 @@ import ./schedule { is_blinker_due }
 import ./sheet { Junction, Leeway }
 import ./spans { Span, SpanSet }
 
+// All of the off time, approved or not. `gaps` has to be in order.
+pub fn among(gaps: [Gap]) -> SpanSet {
+  SpanSet.of(gaps.filter(gap => gap.is_off()).map(gap => gap.span))
+}
+
 // Returns the off time that isn't approved, in which each span is one fault. `gaps` has to be in
 // order.
 pub fn find_faults(junction: Junction, gaps: [Gap], leeway: Leeway) -> SpanSet {
   claim are_the_faults(result, junction, gaps, leeway)
 
-  off = SpanSet.of(gaps.filter(gap => gap.is_off()).map(gap => gap.span))
-  stretches = schedule.outside_blinker_hours(junction, off)
+  stretches = schedule.outside_blinker_hours(junction, among(gaps))
   prove every second: Int {
     stretches.has(second) == is_off_outside(junction, gaps, second)
   }

@@ -84,6 +84,11 @@ pub fn SpanSet.next_edge(self, second: Time) -> Time? {
   if second < span.start { span.start } else { span.end }
 }
 
+// The last time, up to and including `second`, at which one of the spans ends.
+pub fn SpanSet.last_end(self, second: Time) -> Time? {
+  @spans[..@spans.partition_point(span => span.end <= second)].last()?.end
+}
+
 pub fn SpanSet.seconds(self) -> Int { @spans.sum(span => span.seconds()) }
 
 // Adding up the spans counts each of the set's seconds once.

@@ -1,15 +1,17 @@
 // Pairs each cycle with a plan, and decides whether it departs from the sheet.
-import ./cycles { Cycle }
+import ./cycles { Cycle, Gap }
 import ./limits
 import ./local_time { day }
+import ./off_time
 import ./recognition
 import ./schedule { PlanChange }
 import ./sheet { Due, Junction, Leeway, Plan, PlanId }
-import ./spans { Span }
+import ./spans { Span, SpanSet }
 
 pub type Verdict =
   | as_approved
   | changing_plan            // The controller is still within its time for a scheduled change.
+  | restarting               // It's still within its time for getting into step after being off.
   | off_beat(lateness: Int)  // It's the right plan, but early or late.
   | wrong_plan(running: PlanId)
   | unexplained
@@ -18,7 +20,7 @@ pub type Verdict =
 // `running` is the plan that was recognized, if any was.
 pub data Judged { cycle: Cycle, due: Due, running: PlanId?, verdict: Verdict }
 
-pub fn Judged.departs(self) -> Bool { @verdict is not :as_approved | :changing_plan }
+pub fn Judged.departs(self) -> Bool { @verdict is not :as_approved | :changing_plan | :restarting }
 
 pub spec fn are_in_order(all: [Judged]) -> Bool {
   cycles.are_in_order(all.map(judged => judged.cycle))
@@ -39,7 +41,8 @@ pub fn during(cycles: [Judged], span: Span) -> [Judged] {
   rest[..rest.partition_point(judged => judged.cycle.span.start < span.end)]
 }
 
-pub fn judge(junction: Junction, cycles: [Cycle], leeway: Leeway) -> List<Judged> {
+// `gaps` has the junction's gaps, in order.
+pub fn judge(junction: Junction, cycles: [Cycle], gaps: [Gap], leeway: Leeway) -> List<Judged> {
   claim result.map(judged => judged.cycle) == cycles
   claim every judged in result { is_fair(junction, judged, leeway) }
 
@@ -51,10 +54,11 @@ pub fn judge(junction: Junction, cycles: [Cycle], leeway: Leeway) -> List<Judged
   var running = recognition.running_plans(junction, cycles, leeway.tolerance)
   pair_unscheduled_changeovers(junction, cycles, leeway, edit running)
 
+  off = off_time.among(gaps)
   var judged = List<Judged>()
   for i, cycle in cycles {
     due = schedule.period_at(junction, cycle.span.start).due
-    verdict = verdict_on(junction, cycle, due, running[i], leeway)
+    verdict = verdict_on(junction, cycle, due, running[i], off, leeway)
     judged.push(Judged { cycle, due, running: running[i], verdict })
   }
 
@@ -131,6 +135,7 @@ fn verdict_on(
   cycle: Cycle,
   due: Due,
   running: PlanId?,
+  off: SpanSet,
   leeway: Leeway,
 ) -> Verdict {
   :plan(due_plan) = due else {
@@ -144,6 +149,7 @@ fn verdict_on(
   plan = junction.plans[due_plan]
   if limits.follows(junction, plan, cycle, leeway.tolerance) { return :as_approved }
   if is_scheduled_changeover(junction, cycle, leeway) { return :changing_plan }
+  if is_restart(junction, plan, cycle, off, leeway.changeover) { return :restarting }
 
   recognized = running else return :unexplained
   if recognized != due_plan { return :wrong_plan(recognized) }
@@ -170,6 +176,14 @@ fn could_be_changeover(junction: Junction, cycle: Cycle, before: Due, after: Due
     [before, after].filter_map(side => if side is :plan(id) { junction.plans[id] } else { none })
   plans.any(plan => differs_only_in_green_times(junction, plan, cycle))
     and plans.any(plan => cycle.span.seconds() <= 2 * longest_cycle(junction, plan))
+}
+
+// A controller that has just come back on gets into step in the same way, with the plan that's due.
+fn is_restart(junction: Junction, plan: Plan, cycle: Cycle, off: SpanSet, changeover: Int) -> Bool {
+  back_on = off.last_end(cycle.span.start) else return false
+  (cycle.span.start == back_on or cycle.span.start - back_on < changeover)
+    and differs_only_in_green_times(junction, plan, cycle)
+    and cycle.span.seconds() <= 2 * longest_cycle(junction, plan)
 }
 
 fn differs_only_in_green_times(junction: Junction, plan: Plan, cycle: Cycle) -> Bool {

@@ -2,10 +2,12 @@ import ./controller { Controller }
 import ./fixtures {
   blinking, crossing, hour, junction, leeway, main_road, midday, night, peak, side_road,
 }
+import ./history { Signal }
+import ./sheet { Seconds }
 
 // The verdicts on the cycles that depart, with repeats left out.
 fn departures(controller: Controller) -> List<Verdict> {
-  judged = judge(controller.junction, controller.cycles(), leeway)
+  judged = controller.judged()
   var verdicts = judged.filter(cycle => cycle.departs()).map(cycle => cycle.verdict)
   verdicts.dedup()
   verdicts
@@ -58,7 +60,7 @@ fn verdict_at(start: Int, seconds: Int, approved: Junction = junction()) -> Verd
   var controller = Controller(approved, start)
   controller.serve(main_road, seconds - 13)
   controller.serve(side_road, 3)
-  judge(approved, controller.cycles(), leeway)[0].verdict
+  judge(approved, controller.cycles(), controller.gaps(), leeway)[0].verdict
 }
 
 test "a changeover begins and ends on the second, and allows twice the longest cycle" {
@@ -96,4 +98,94 @@ test "a change to or from the blinker has the changeover of the plan on its othe
   ] {
     expect verdict_at(start, seconds, blinking(junction())) == verdict
   }
+}
+
+// A controller whose signal is off for the minute before `back_on`, and then can't be seen for
+// `delay` seconds.
+fn coming_on(back_on: Int, delay: Int = 0, approved: Junction = junction()) -> Controller {
+  var controller = Controller(approved, back_on - 60)
+  controller.show(:off, 60)
+  controller.show(:unknown, delay)
+  controller
+}
+
+fn first_verdict(controller: Controller, changeover: Seconds = 300) -> Verdict {
+  allowed = Leeway { ..leeway, changeover }
+  judge(controller.junction, controller.cycles(), controller.gaps(), allowed)[0].verdict
+}
+
+// Serves one cycle that's in order for every plan, but fits none.
+fn Controller.serve_odd_cycle(edit self, seconds: Int = 100) {
+  @serve(main_road, seconds - 13)
+  @serve(side_road, 3)
+}
+
+test "a restart ends on the second, and allows twice the longest cycle of the plan that's due" {
+  longest_midday = 65 + 25 + 10 + 20
+  for (changeover, delay, seconds, verdict) in [
+    (300, 0, 100, Verdict.restarting),
+    (300, 299, 100, :restarting),
+    (300, 300, 100, :unexplained),
+    (300, 0, 2 * longest_midday, Verdict.restarting),
+    (300, 0, 2 * longest_midday + 1, Verdict.unexplained),
+    (1, 1, 100, :unexplained),
+    (0, 0, 100, :restarting),
+    (0, 1, 100, :unexplained),
+  ] {
+    var controller = coming_on(12 * hour, delay)
+    controller.serve_odd_cycle(seconds)
+    expect first_verdict(controller, changeover) == verdict
+  }
+}
+
+test "a restart doesn't excuse stages that are out of order, or wrongly skipped" {
+  var controller = coming_on(12 * hour)
+  served: List<(Size, Int)> =
+    each([(main_road, 40), (crossing, 10), (side_road, 20)], [(main_road, 40), (crossing, 10)])
+
+  for (stage, green) in served { controller.serve(stage, green) }
+  expect first_verdict(controller) == :unexplained
+}
+
+test "a restart doesn't excuse a held clearance" {
+  excess = each(59, 60)
+  var controller = coming_on(12 * hour)
+  controller.serve(main_road, 40)
+  controller.show(:lit(side_road, :green), 20)
+  controller.show(:lit(side_road, :amber), 3)
+  controller.show(:lit(side_road, :red), 2 + excess)
+  expect first_verdict(controller) == if excess == 59 { :restarting } else { :unexplained }
+}
+
+test "only a cycle that would depart under a plan is restarting" {
+  var in_step = coming_on(12 * hour)
+  in_step.run(midday, until: 12 * hour + 1)
+  expect first_verdict(in_step) == :as_approved
+
+  for (back_on, delay, verdict) in [
+    (7 * hour - 200, 0, Verdict.not_on_blinker),
+    (7 * hour + 100, 199, :changing_plan),
+    (7 * hour + 100, 200, :restarting),
+  ] {
+    var controller = coming_on(back_on, delay, blinking(junction()))
+    controller.serve_odd_cycle()
+    expect first_verdict(controller) == verdict
+  }
+}
+
+test "no other gap gives time to restart, and nor does an off that lasts 0 s or comes later" {
+  var controller = Controller(junction(), 12 * hour)
+  shown: (Signal, Int) = each(
+    (Signal.unknown, 60),
+    (Signal.off, 0),
+    (Signal.lit(side_road, :red), 1000),  // a silence
+    (Signal.lit(main_road, :green), 60),  // lost rows
+    (Signal.lit(side_road, :red), 2),     // a partial cycle
+  )
+
+  controller.show(shown.0, shown.1)
+  controller.serve_odd_cycle()
+  controller.show(:lit(main_road, :green), 0)
+  controller.show(:off, 60)
+  expect first_verdict(controller) == :unexplained
 }

@@ -11,7 +11,7 @@ fn controllers(start: Int, seed: u8, has_traffic: Bool) -> List<Controller> {
 }
 
 fn judge_all(both: [Controller]) -> List<List<Judged>> {
-  both.map(controller => verdicts.judge(controller.junction, controller.cycles(), leeway))
+  both.map(controller => controller.judged())
 }
 
 fn per_cycle(seconds: Int, cycles: F64) -> F64 { (F64(seconds) / cycles).round() }

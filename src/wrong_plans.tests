@@ -9,7 +9,7 @@ const holiday = 1
 fn outcome(seed: u8, plans: [(PlanId, Int)]) -> List<(Cause, Size?)> {
   var controller = Controller(junction(), 6 * hour, seed)
   for (plan, until) in plans { controller.run(plan, until) }
-  judged = verdicts.judge(junction(), controller.cycles(), leeway)
+  judged = controller.judged()
   findings.find(junction(), judged, leeway).map(finding => (finding.cause, finding.timetable))
 }
 
@@ -96,7 +96,7 @@ fn causes_around_midnight(approved: Junction, made: Int, seed: u8) -> List<Cause
 
 // The findings about plans. A cycle that gets into step when no change is due may be another.
 fn plan_findings(controller: Controller) -> List<Finding> {
-  judged = verdicts.judge(controller.junction, controller.cycles(), leeway)
+  judged = controller.judged()
   findings.find(controller.junction, judged, leeway)
     .filter(finding => finding.cause is :wrong_plan(_) | :late_change(_) | :early_change(_))
 }
