@@ -84,10 +84,9 @@ fn extension(
   if episode.kind is not :off_beat {
     is_unbroken = every i in last..at { cycles[i].cycle.leads_to(cycles[i + 1].cycle) }
 
-    // A changeover only counts against a run of cycles in blinker hours.
-    others = between.count(
-      judged => judged.verdict is not :changing_plan or episode.kind is :not_on_blinker
-    )
+    // A changeover or a restart only counts against a run of cycles in blinker hours.
+    others =
+      between.count(judged => not judged.is_getting_into_step() or episode.kind is :not_on_blinker)
     return if is_unbroken and others <= patience(episode.kind) { [] } else { none }
   }
 

@@ -31,6 +31,15 @@ test "an episode outlasts a few approved cycles, which aren't counted in it, but
   expect members_in("xx x") == [[0, 1], [2]]
 }
 
+test "an episode outlasts any number of restarting cycles, which aren't counted in it" {
+  var controller = Controller(junction(), hour)
+  controller.show(:off, 60)
+  controller.serve(main_road, 200)
+  for _ in 0..4 { controller.serve(main_road, 5) }
+  controller.serve(main_road, 200)
+  expect episodes_of(controller).map(episode => episode.members) == [[0, 5]]
+}
+
 test "a slow drift is one episode across plans, nights and manual control" {
   var controller = Controller(junction(), 7 * hour)
   controller.drift = 1

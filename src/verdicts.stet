@@ -20,7 +20,9 @@ pub type Verdict =
 // `running` is the plan that was recognized, if any was.
 pub data Judged { cycle: Cycle, due: Due, running: PlanId?, verdict: Verdict }
 
-pub fn Judged.departs(self) -> Bool { @verdict is not :as_approved | :changing_plan | :restarting }
+pub fn Judged.is_getting_into_step(self) -> Bool { @verdict is :changing_plan | :restarting }
+
+pub fn Judged.departs(self) -> Bool { @verdict is not :as_approved and not @is_getting_into_step() }
 
 pub spec fn are_in_order(all: [Judged]) -> Bool {
   cycles.are_in_order(all.map(judged => judged.cycle))

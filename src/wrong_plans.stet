@@ -57,7 +57,7 @@ fn ran_throughout(cycles: [Judged], plan: PlanId, span: Span) -> Bool {
   var covered_to = span.start
   for judged in verdicts.during(cycles, span) {
     is_on_plan = judged.running == plan
-      or judged.verdict is :changing_plan
+      or judged.is_getting_into_step()
       or (judged.verdict is :as_approved and judged.due == :plan(plan))
     if not is_on_plan or judged.cycle.span.start > covered_to { return false }
     covered_to = judged.cycle.span.end

@@ -262,3 +262,16 @@ test "a timetable doesn't account for a plan that ran in its blinker hours" {
   controller.run(night, until: 8 * hour)
   expect plan_findings(controller).map(finding => finding.timetable) == [none]
 }
+
+test "a change that's made while restarting is early from its first cycle after the allowance" {
+  var controller = Controller(junction(), 6 * hour - 60)
+  controller.has_traffic = false
+  controller.show(:off, 60)
+  controller.run(night, until: 6 * hour + 285)  // That's five cycles.
+  controller.run(peak, until: 8 * hour)
+  expect controller.judged()[5].verdict == :restarting
+
+  change = PlanChange { at: monday + 7 * hour, before: :plan(night), after: :plan(peak) }
+  expect plan_findings(controller).map(finding => (finding.cause, finding.members[0]))
+    == [(:early_change(change), 6)]
+}
