@@ -1,14 +1,12 @@
 // Runs the command on logs of a junction that has blinker hours, or whose signal goes off.
 import server/scenarios { CommandResult, read_file, run_command, write_file }
-import ./dairy_circle { Shown, audit_of, cycle, log_text, sheet_text, show, turn }
+import ./dairy_circle { audit_of, cycle, cycles, log_text, sheet_text, show, turn }
 import ./fixtures { hour }
 import ./main
 
 const nightly = `"00:00": "blinker", "06:00": "day", "23:00": "blinker"`
 
 fn sheet_with(slots: Str, plans: [Str] = ["day"]) -> Text { sheet_text(plans: plans, slots: slots) }
-
-fn cycles(count: Int) -> List<Shown> { List.filled(count, cycle()).join([]) }
 
 test "a signal that cycles all night departs once, between its changeovers" with scenarios {
   rows = cycles(430) + show("A,green")

@@ -54,11 +54,13 @@ pub fn turn(stage: Str, green: Int, amber: Int = 3, red: Int = 2) -> List<Shown>
   show("{stage},green", green) + show("{stage},amber", amber) + show("{stage},red", red)
 }
 
-fn crossing(red: Int = 2) -> List<Shown> {
+pub fn crossing(red: Int = 2) -> List<Shown> {
   show("P,walk", 8) + show("P,flashing", 8) + show("P,red", red)
 }
 
 pub fn cycle() -> List<Shown> { turn("A", 30) + turn("B", 20) }
+
+pub fn cycles(count: Int) -> List<Shown> { List.filled(count, cycle()).join([]) }
 
 fn time_of(time_of_day: Str) -> Int {
   local_time.parse("2027-01-04 {time_of_day}") else panic("not a time")

@@ -1,0 +1,276 @@
+// Runs the command on logs of a signal that gets back into step after being off.
+import server/scenarios { CommandResult, read_file, run_command, write_file }
+import ./dairy_circle { Shown, audit_of, crossing, cycle, cycles, log_text, sheet_text, show, turn }
+import ./main
+
+fn free_sheet() -> Text { sheet_text(plans: ["day"], slots: `"00:00": "day"`) }
+
+fn coordinated_junction(name: Str, position_m: Int) -> Text {
+  """
+    \{"name": "{name}", "position_m": {position_m},
+      "stages": [\{"name": "A", "amber": 3, "all_red": 2}, \{"name": "B", "amber": 3, "all_red": 2}],
+      "plans": [
+        \{"name": "day", "cycle": 60, "offset": 0, "greens": [
+          \{"stage": "A", "seconds": 30},
+          \{"stage": "B", "seconds": 20, "min": 15, "max": 25}
+        ]},
+        \{"name": "evening", "cycle": 80, "offset": 0, "greens": [
+          \{"stage": "A", "seconds": 50},
+          \{"stage": "B", "seconds": 20}
+        ]}
+      ]}
+    """
+}
+
+fn coordinated_sheet(
+  names: [Str] = ["Dairy Circle"],
+  slots: Str = `"00:00": "day"`,
+  changeover: Int = 300,
+) -> Text {
+  junctions = List.filled_by(names.size, i => coordinated_junction(names[i], 600 * i))
+  """
+    \{"corridor": "Hosur Road", "speed_kmh": 36, "changeover": {changeover},
+      "junctions": [{junctions.join(", ")}],
+      "timetables": [\{
+        "name": "every day",
+        "days": ["mon", "tue", "wed", "thu", "fri", "sat", "sun"],
+        "plans": \{{slots}}
+      }]}
+    """
+}
+
+// A cycle for each of these lengths of the main green.
+fn main_greens(lengths: [Int]) -> List<Shown> {
+  lengths.flat_map(seconds => turn("A", seconds) + turn("B", 20))
+}
+
+test "a power cut is one fault, though the first cycle after it is stretched" with scenarios {
+  rows = cycles(3) + show(",off", 620) + main_greens([70, 30, 30]) + show("A,green")
+  expect audit_of([log_text("10:00:00", rows)], coordinated_sheet()) == CommandResult {
+    exit_code: 1,
+    stdout: """
+      Hosur Road
+
+      Junction      Logged      In gaps  Cycles  Departing  Too short  Blinker   Signal off
+      Dairy Circle  17 min  11 min 20 s       5          0          0      0 s  10 min 20 s
+
+      Dairy Circle
+        SIGNAL OFF: 2027-01-04 10:03:00 to 10:13:20
+          Off for 10 min 20 s in place of day.
+
+      """,
+  }
+}
+
+test "a signal that leaves the blinker late still has all of its time to restart" with scenarios {
+  rows = show(",off", 850) + main_greens([42, 42, 42, 44, 30, 30]) + show("A,green")
+  sheet = coordinated_sheet(slots: `"00:00": "blinker", "06:00": "day", "23:00": "blinker"`)
+  expect audit_of([log_text("05:50:00", rows)], sheet) == CommandResult {
+    stdout: """
+      Hosur Road
+
+      Junction      Logged      In gaps  Cycles  Departing  Too short      Blinker  Signal off
+      Dairy Circle  21 min  14 min 10 s       6          0          0  14 min 10 s         0 s
+
+      """,
+  }
+}
+
+test "a long green passes 299 s after off time, and departs 300 s after it" with scenarios {
+  rows = cycles(2)
+    + show(",off", 60)
+    + main_greens([30, 30, 30, 30, 29, 50, 30, 30])
+    + show(",off", 60)
+    + main_greens([30, 30, 30, 30, 30, 50, 30])
+    + show("A,green")
+  expect audit_of([log_text("10:00:00", rows)], free_sheet()) == CommandResult {
+    exit_code: 1,
+    stdout: """
+      Hosur Road
+
+      Junction           Logged  In gaps  Cycles  Departing  Too short  Blinker  Signal off
+      Dairy Circle  19 min 39 s    4 min      15          1          0      0 s       2 min
+
+      Dairy Circle
+        SIGNAL OFF: 2027-01-04 10:02:00 to 10:03:00
+          Off for 1 min in place of day.
+        SIGNAL OFF: 2027-01-04 10:11:19 to 10:12:19
+          Off for 1 min in place of day.
+        OUTSIDE LIMITS: 2027-01-04 10:17:19 to 10:18:39, 1 cycle
+          At worst, stage A had 50 s of green (at most 45 s approved).
+
+      """,
+  }
+}
+
+test "a restarting cycle may last twice the longest cycle, and not a second more" with scenarios {
+  rows = cycles(2)
+    + show(",off", 60)
+    + main_greens([166, 30, 30, 30])
+    + show(",off", 60)
+    + main_greens([167, 30])
+    + show("A,green")
+  expect audit_of([log_text("10:00:00", rows)], free_sheet()) == CommandResult {
+    exit_code: 1,
+    stdout: """
+      Hosur Road
+
+      Junction           Logged  In gaps  Cycles  Departing  Too short  Blinker  Signal off
+      Dairy Circle  14 min 33 s    4 min       6          1          0      0 s       2 min
+
+      Dairy Circle
+        SIGNAL OFF: 2027-01-04 10:02:00 to 10:03:00
+          Off for 1 min in place of day.
+        SIGNAL OFF: 2027-01-04 10:09:16 to 10:10:16
+          Off for 1 min in place of day.
+        LOOKS MANUAL: 2027-01-04 10:10:16 to 10:13:33, 1 cycle
+          At worst, stage A had 167 s of green (at most 45 s approved).
+
+      """,
+  }
+}
+
+test "a stage that's wrongly skipped just after off time departs" with scenarios {
+  rows = cycles(2)
+    + show(",off", 60)
+    + main_greens([60])
+    + turn("A", 30)
+    + crossing()
+    + cycles(2)
+    + show("A,green")
+  expect audit_of([log_text("10:00:00", rows)], free_sheet()) == CommandResult {
+    exit_code: 1,
+    stdout: """
+      Hosur Road
+
+      Junction          Logged  In gaps  Cycles  Departing  Too short  Blinker  Signal off
+      Dairy Circle  7 min 23 s    2 min       5          1          0      0 s       1 min
+
+      Dairy Circle
+        SIGNAL OFF: 2027-01-04 10:02:00 to 10:03:00
+          Off for 1 min in place of day.
+        OUTSIDE LIMITS: 2027-01-04 10:04:30 to 10:05:23, 1 cycle
+          At worst, stage B was skipped.
+
+      """,
+  }
+}
+
+test "a long green departs just after the logger couldn't see" with scenarios {
+  rows = cycles(2) + show(",unknown", 120) + main_greens([50, 30, 30]) + show("A,green")
+  expect audit_of([log_text("10:00:00", rows)], free_sheet()) == CommandResult {
+    exit_code: 1,
+    stdout: """
+      Hosur Road
+
+      Junction          Logged  In gaps  Cycles  Departing  Too short
+      Dairy Circle  7 min 20 s    3 min       4          1          0
+
+      Dairy Circle
+        OUTSIDE LIMITS: 2027-01-04 10:04:00 to 10:05:20, 1 cycle
+          At worst, stage A had 50 s of green (at most 45 s approved).
+
+      """,
+  }
+}
+
+fn back_on_the_wrong_plan() -> Text {
+  rows = cycles(3) + show(",off", 300) + main_greens(List.filled(8, 50)) + show("A,green")
+  log_text("10:00:00", rows)
+}
+
+test "a wrong plan is reported from its first cycle after the allowance" with scenarios {
+  expect audit_of([back_on_the_wrong_plan()], coordinated_sheet(changeover: 120)) == CommandResult {
+    exit_code: 1,
+    stdout: """
+      Hosur Road
+
+      Junction           Logged  In gaps  Cycles  Departing  Too short  Blinker  Signal off
+      Dairy Circle  18 min 40 s    6 min      10          6          0      0 s       5 min
+
+      Dairy Circle
+        SIGNAL OFF: 2027-01-04 10:03:00 to 10:08:00
+          Off for 5 min in place of day.
+        WRONG PLAN: 2027-01-04 10:10:40 to 10:18:40, 6 cycles
+          Ran evening in place of day.
+
+      """,
+  }
+}
+
+test "--cycles calls a cycle restarting, and still names the plan that it ran" with scenarios {
+  main.with_tool(() => {
+    write_file("sheet", coordinated_sheet(changeover: 120))
+    write_file("log", back_on_the_wrong_plan())
+    expect run_command("sheet log --cycles out").exit_code == 1
+    expect (read_file("out") else "").lines()[4..8].join("\n") == """
+      Dairy Circle,2027-01-04 10:03:00,300,gap,signal off,,,
+      Dairy Circle,2027-01-04 10:08:00,80,cycle,restarting,day,evening,A:50 B:20
+      Dairy Circle,2027-01-04 10:09:20,80,cycle,restarting,day,evening,A:50 B:20
+      Dairy Circle,2027-01-04 10:10:40,80,cycle,wrong plan,day,evening,A:50 B:20
+      """
+  })
+}
+
+fn cut_at_lakkasandra() -> Text {
+  rows = cycles(5) + show(",off", 225) + turn("A", 20) + turn("B", 45) + cycles(10)
+  log_text("10:00:00", rows + show("A,green")).replace("Dairy Circle", "Lakkasandra")
+}
+
+test "the window loses nothing to a restarting cycle" with scenarios {
+  logs = [log_text("10:00:00", cycles(20) + show("A,green")), cut_at_lakkasandra()]
+  expect audit_of(logs, coordinated_sheet(["Dairy Circle", "Lakkasandra"])) == CommandResult {
+    exit_code: 1,
+    stdout: """
+      Hosur Road
+
+      Junction      Logged     In gaps  Cycles  Departing  Too short  Blinker  Signal off
+      Dairy Circle  20 min         0 s      20          0          0      0 s         0 s
+      Lakkasandra   20 min  4 min 45 s      15          0          0      0 s  3 min 45 s
+
+      Window for driving through every green at 36 km/h, in average seconds a cycle
+      Towards       Plan  Approved  Without departures  On street  Lost
+      Lakkasandra   day       29.5                27.7       27.7   0.0
+      Dairy Circle  day       29.5                27.7       27.7   0.0
+
+      Lakkasandra
+        SIGNAL OFF: 2027-01-04 10:05:00 to 10:08:45
+          Off for 3 min 45 s in place of day.
+
+      """,
+  }
+}
+
+test "one junction's off time gives another no time to restart" with scenarios {
+  dairy_circle = log_text("10:09:00", main_greens([90, 30]) + show("A,green"))
+  sheet = coordinated_sheet(["Dairy Circle", "Lakkasandra"])
+  expect audit_of([dairy_circle, cut_at_lakkasandra()], sheet).stdout
+    .contains("Dairy Circle\n  OUTSIDE LIMITS: 2027-01-04 10:09:00 to 10:11:00, 1 cycle\n")
+}
+
+test "a short interval and a held clearance are reported even while restarting" with scenarios {
+  rows = show(",off", 60)
+    + turn("A", 60, amber: 2, red: 3)
+    + turn("B", 20)
+    + turn("A", 30, red: 62)
+    + turn("B", 20)
+    + show("A,green")
+  expect audit_of([log_text("10:00:00", rows)], free_sheet()) == CommandResult {
+    exit_code: 1,
+    stdout: """
+      Hosur Road
+
+      Junction          Logged  In gaps  Cycles  Departing  Too short  Blinker  Signal off
+      Dairy Circle  4 min 30 s    1 min       2          1          1      0 s       1 min
+
+      Dairy Circle
+        TOO SHORT: stage A amber lasted 2 s (minimum 3 s)
+          2027-01-04 10:02:00
+        SIGNAL OFF: 2027-01-04 10:00:00 to 10:01:00
+          Off for 1 min in place of day.
+        LOOKS MANUAL: 2027-01-04 10:02:30 to 10:04:30, 1 cycle
+          At worst, the clearance after stage A lasted 65 s (minimum 5 s).
+
+      """,
+  }
+}
