@@ -1,6 +1,6 @@
 import ./controller { Controller, Event }
 import ./cycle_table
-import ./fixtures { blinking, corridor, hour, junction, main_road, side_road }
+import ./fixtures { blinking, corridor, hour, junction, main_road, midday, night, peak, side_road }
 import ./history { Change }
 import ./local_time
 import ./report
@@ -96,6 +96,54 @@ test "blinker hours change neither the short intervals nor what wasn't checked" 
   never_blinks = audit_alone(junction(), history)
   expect blinks.short_intervals == never_blinks.short_intervals
   expect blinks.unchecked == never_blinks.unchecked
+}
+
+// Seconds off, and then seconds of running.
+data Cut { off: Outage, on: Outage }
+type Outage = Int where 1 <= it <= 900
+
+test "power cuts at a sound junction are reported as nothing but off time" (
+  cuts: List<Cut>,
+  seed: u8,
+) {
+  (plan, start) = each((night, hour), (peak, 7 * hour), (midday, 12 * hour))
+  var controller = Controller(junction(), start, seed)
+  for cut in cuts.first_items(6) {
+    controller.show(:off, cut.off)
+    controller.run(plan, until: controller.now - fixtures.monday + cut.on)
+  }
+
+  found = audit_alone(junction(), controller.history())
+  expect found.findings.is_empty() and found.short_intervals.is_empty()
+  expect found.signal_off.spans.size == min(cuts.size, 6)
+}
+
+test "off time changes no cycle's verdict but to pass one just after it as restarting" (
+  is_evening: Bool,
+  start: i8,
+  events: List<Event>,
+) {
+  controller = near_blinker_hours(is_evening, start, events)
+  rows = controller.history().changes
+  var never_off = History.new()
+  for row in rows {
+    expect never_off.add(if row.signal is :off { Change { ..row, signal: :unknown } } else { row })
+  }
+
+  with_cuts = audit_alone(controller.junction, controller.history()).cycles
+  without = audit_alone(controller.junction, never_off).cycles
+  expect with_cuts.size == without.size
+  for i, judged in with_cuts {
+    if judged.verdict is not :restarting {
+      expect judged == without[i]
+      continue
+    }
+
+    expect without[i].departs() and judged == Judged { ..without[i], verdict: :restarting }
+    expect any row in 1..rows.size {
+      rows[row - 1].signal is :off and 0 <= judged.cycle.span.start - rows[row].at < 300
+    }
+  }
 }
 
 test "a log may run from the first date to the last" {

@@ -60,6 +60,13 @@ def flickering_signal(controller):
     controller.serve("A", 30)
 
 
+def flickering_and_held(controller):
+    """Off time, and then a hold that's too long for a restart."""
+    controller.show("", "off", 200)
+    controller.serve("A", 600)
+    controller.serve("A", 30)
+
+
 def seconds_for(plan, episode, count):
     """The processor time to audit a log of this many episodes, with one plan due throughout."""
     for timetable in sheet["timetables"]:
@@ -90,4 +97,5 @@ check("night", held_and_cut, 4000)
 check("night", blind_logger, 15000)
 check("night", convoys, 4000)
 check("night", flickering_signal, 4000)
+check("night", flickering_and_held, 4000)
 check("blinker", flickering_signal, 4000)

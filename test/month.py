@@ -50,6 +50,10 @@ def run_day(controller, day):
         controller.run_by_hand(midnight + 15 * HOUR + 900)
         controller.serve("P", 9, cut=5)
         controller.run_by_hand(midnight + 16 * HOUR)
+    if controller.name == "J9":  # It has four power cuts a day, and is otherwise sound.
+        for hour in range(16, 20):
+            controller.run("day", midnight + hour * HOUR)
+            controller.show("", "off", controller.random.randint(1, 1800))
     controller.run("day", midnight + 22 * HOUR)
     controller.run("night", midnight + 23 * HOUR)
     if controller.name in ["J5", *BLINKING] and fault != "J8":
@@ -77,6 +81,7 @@ assert titles == {
     "J5": ["SIGNAL OFF"] * (DAYS - 1),  # The log ends as the last night's `off` begins.
     "J7": ["SIGNAL OFF"],
     "J8": ["NOT ON BLINKER"],
+    "J9": ["SIGNAL OFF"] * (4 * DAYS),
 }, done.stdout
 for expected in ["losing about 4 s a day", "match the holiday timetable", "flashing lasted 3 s"]:
     assert expected in done.stdout, done.stdout
