@@ -45,6 +45,17 @@ pub fn run(sheet: Sheet, histories: [History]) -> Audit {
     }
   }
 
+  // A controller that's getting back into step just after it was off is never blamed for that.
+  claim every i, found in result.junctions {
+    spares_restarts(found, sheet.junctions[i], histories[i], sheet)
+  }
+
+  // And one that was never off is never let off as restarting.
+  claim every i, found in result.junctions {
+    found.cycles.all(judged => judged.verdict is not :restarting)
+      or any change in histories[i].changes { change.signal is :off }
+  }
+
   var junctions =
     List.filled_by(histories.size, i => audit_junction(sheet, sheet.junctions[i], histories[i]))
 
@@ -81,7 +92,7 @@ fn audit_junction(sheet: Sheet, junction: Junction, history: History) -> Junctio
   }
 }
 
-// Rules 1 to 4 and 9 to 11 in NOTES.md, and which runs of gaps are listed as not checked.
+// Rules 1 to 4 and 9 to 13 in NOTES.md, and which runs of gaps are listed as not checked.
 spec fn keeps_the_rules(
   found: JunctionAudit,
   junction: Junction,
@@ -100,7 +111,7 @@ spec fn keeps_the_rules(
   }
 
   each_verdict_is_fair = every judged in found.cycles {
-    verdicts.is_fair(junction, judged, sheet.leeway)
+    verdicts.is_fair(junction, judged, found.gaps, sheet.leeway)
   }
 
   each_short_interval_is_listed = every interval: Interval {
@@ -173,6 +184,28 @@ spec fn is_only_off_near_blinker_hours(junction: Junction, history: History, she
       or any near in second - sheet.leeway.changeover..=second + sheet.leeway.tolerance {
         schedule.is_blinker_due(junction, near)
       }
+  }
+}
+
+// No finding counts a cycle that only stretches or trims its greens, if some off time had its last
+// second in the `changeover` before it.
+spec fn spares_restarts(
+  found: JunctionAudit,
+  junction: Junction,
+  history: History,
+  sheet: Sheet,
+) -> Bool {
+  every i, judged in found.cycles {
+    start = judged.cycle.span.start
+    was_just_off = any second in start - sheet.leeway.changeover..start {
+      cycles.is_off_time(history.changes, second)
+        and not cycles.is_off_time(history.changes, second + 1)
+    }
+
+    is_blamed = judged.departs() or any finding in found.findings { finding.members.has(i) }
+    not (is_blamed
+      and was_just_off
+      and verdicts.only_stretches_or_trims(junction, judged.cycle, judged.due))
   }
 }
 

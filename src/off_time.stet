@@ -6,6 +6,8 @@ import ./spans { Span, SpanSet }
 
 // All of the off time, approved or not. `gaps` has to be in order.
 pub fn among(gaps: [Gap]) -> SpanSet {
+  claim every second: Int { result.has(second) == cycles.is_in_off_gap(gaps, second) }
+
   SpanSet.of(gaps.filter(gap => gap.is_off()).map(gap => gap.span))
 }
 

@@ -86,6 +86,11 @@ pub fn SpanSet.next_edge(self, second: Time) -> Time? {
 
 // The last time, up to and including `second`, at which one of the spans ends.
 pub fn SpanSet.last_end(self, second: Time) -> Time? {
+  claim if result is some(end) { end <= second and @has(end - 1) and not @has(end) }
+  claim every edge: Int {
+    if edge <= second and @has(edge - 1) and not @has(edge) { result is some(end) and edge <= end }
+  }
+
   @spans[..@spans.partition_point(span => span.end <= second)].last()?.end
 }
 

@@ -46,9 +46,9 @@ pub fn during(cycles: [Judged], span: Span) -> [Judged] {
 // `gaps` has the junction's gaps, in order.
 pub fn judge(junction: Junction, cycles: [Cycle], gaps: [Gap], leeway: Leeway) -> List<Judged> {
   claim result.map(judged => judged.cycle) == cycles
-  claim every judged in result { is_fair(junction, judged, leeway) }
+  claim every judged in result { is_fair(junction, judged, gaps, leeway) }
 
-  // No plan, tolerance or changeover lets a constable stop every approach unnoticed.
+  // No plan, tolerance, changeover or restart lets a constable stop every approach unnoticed.
   claim every judged in result {
     if limits.holds_a_clearance(junction, judged.cycle) { judged.departs() }
   }
@@ -68,17 +68,21 @@ pub fn judge(junction: Junction, cycles: [Cycle], gaps: [Gap], leeway: Leeway) -
 }
 
 // A cycle is passed as approved just when it's within the limits of the plan that's due as it
-// begins. Any other departs, unless a scheduled change excuses it. In blinker hours no plan is due.
-pub spec fn is_fair(junction: Junction, judged: Judged, leeway: Leeway) -> Bool {
+// begins. Any other departs, unless a scheduled change or a restart excuses it. In blinker hours no
+// plan is due.
+pub spec fn is_fair(junction: Junction, judged: Judged, gaps: [Gap], leeway: Leeway) -> Bool {
   is_allowed = judged.due is :plan(due)
     and junction.plans.get(due) is some(plan)
     and limits.is_within_limits(junction, plan, judged.cycle, leeway.tolerance)
-  is_excused = is_in_changeover(junction, judged.cycle, leeway.changeover)
+  is_changing = is_in_changeover(junction, judged.cycle, leeway.changeover)
+  is_restarting = is_just_back_on(gaps, judged.cycle.span.start, leeway.changeover)
+    and only_stretches_or_trims(junction, judged.cycle, judged.due)
 
   schedule.plan_due(junction, judged.cycle.span.start) == judged.due
     and (judged.verdict is :as_approved) == is_allowed
-    and judged.departs() == not (is_allowed or is_excused)
-    and (judged.verdict is :not_on_blinker) == (judged.due is :blinker and not is_excused)
+    and (judged.verdict is :restarting) == (is_restarting and not (is_allowed or is_changing))
+    and judged.departs() == not (is_allowed or is_changing or is_restarting)
+    and (judged.verdict is :not_on_blinker) == (judged.due is :blinker and not is_changing)
 }
 
 // The cycle spans a scheduled change or begins less than `changeover` after it, and looks like a
@@ -106,6 +110,24 @@ spec fn is_between_plans(junction: Junction, cycle: Cycle, before: Due, after: D
       <= 2 * max(most_seconds(junction, from), most_seconds(junction, to))
 }
 
+// Some off time ends in this second, or ended less than `changeover` before it.
+spec fn is_just_back_on(gaps: [Gap], second: Int, changeover: Int) -> Bool {
+  any end: Int {
+    cycles.is_in_off_gap(gaps, end - 1)
+      and not cycles.is_in_off_gap(gaps, end)
+      and (second == end or end < second < end + changeover)
+  }
+}
+
+// A plan is due, and the cycle looks like a controller that's getting into step with it.
+pub spec fn only_stretches_or_trims(junction: Junction, cycle: Cycle, due: Due) -> Bool {
+  :plan(id) = due else return false
+  plan = junction.plans.get(id) else return false
+  limits.serves_in_order(plan, cycle.greens)
+    and not limits.holds_a_clearance(junction, cycle)
+    and cycle.span.end - cycle.span.start <= 2 * most_seconds(junction, plan)
+}
+
 spec fn most_seconds(junction: Junction, plan: Plan) -> Int {
   plan.greens.sum(allowance => {
     allowance.max
@@ -117,10 +139,21 @@ spec fn most_seconds(junction: Junction, plan: Plan) -> Int {
   })
 }
 
-// The harm that a changeover must never do: hide a fault at a time when the sheet asks for nothing
-// new, since one plan has been due for all of the cycle and the `changeover` before it, that day.
-pub proof fn steady_plan_excuses_nothing(junction: Junction, judged: Judged, leeway: Leeway) {
-  require is_fair(junction, judged, leeway)
+// The harm that a changeover or a restart must never do: hide a fault when nothing has disturbed
+// the controller, since one plan has been due for all of the cycle and the `changeover` before it,
+// that day, and the signal wasn't off just before it.
+pub proof fn steady_plan_excuses_nothing(
+  junction: Junction,
+  judged: Judged,
+  gaps: [Gap],
+  leeway: Leeway,
+) {
+  require is_fair(junction, judged, gaps, leeway)
+  require every second in judged.cycle.span.start - max(leeway.changeover, 1)
+      ..judged.cycle.span.start {
+    not cycles.is_in_off_gap(gaps, second)
+  }
+
   require (judged.cycle.span.start - leeway.changeover).floor_div(day)
     == (judged.cycle.span.end - 1).floor_div(day)
   require every second in judged.cycle.span.start - leeway.changeover..judged.cycle.span.end {
