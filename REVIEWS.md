@@ -76,3 +76,94 @@ Each of these was tried. They follow README.md or NOTES.md, but could hurt a use
   was read rightly or refused with a reason. So was a log in 1,617 shuffled files.
 - Pipes, a full disk, and `--cycles` through a link to an input.
 - Logs of up to a year and 5.5 million rows, which took at most 9 s.
+
+## 2027-01-09, a second review, at 564ac26
+This looked where the first didn't: the window's figures, the causes that are named, and other kinds of
+sheet. Three more bugs were found, and they're numbered on from the two above, which aren't fixed yet. All
+were seen on the built command with example/sheet.json, on Monday 2027-01-04. "A 60, B 20" is a cycle's
+greens, with every amber, flashing and all-red at its minimum.
+
+### Bug 3: a clock fault that shrinks the window is reported as widening it
+Log 30 cycles at each junction:
+
+| Junction | First A green | Greens in each cycle |
+|-|-|-|
+| Domlur | 08:00:50 | A 70, B 20, P 10 |
+| Kodihalli | 07:59:50 | A 60, B 30, P 10 |
+| Manipal | 08:00:50 | A 60, B 30, P 10 |
+
+That gives exit 0, and a window towards Domlur of 50.0 s, since light traffic on B lets A start early.
+Now make every Domlur row 5 s later, and change nothing else.
+
+- **Right:** the clock costs 5 s a cycle, from 50.0 s to 45.0 s. So "Without departures" is 50.0 and
+  "Lost" is 5.0. README.md says that the first is the window "with the same traffic", and that "Lost" is
+  negative "where a fault helped that direction". SPEC.md asks how much departures shrink the window.
+- **Got:** "Without departures" 40.0, "Lost" -5.0, and under the CLOCK OFFSET, "45.0 s a cycle in place
+  of 40.0 s (13% more)". An engineer would conclude that setting the clock right makes things worse.
+- With A 90, B 20 from 08:00:30, the window is 60 s whether Domlur is on time or 3 s late. The 3 s are
+  reported as "50% more", and "Lost" -20.0.
+- Ordinary traffic is enough. With test/street.py's, a clock 5 s late took the window from 46.6 s to
+  42.2 s, and was reported as "6% more".
+
+### Bug 4: a green that's held for minutes is overlooked if its stage is out of turn
+At Domlur from 01:00:00, log one cycle of A 70, P 8, B 600, and then the next A green. `night` allows A
+45 s and B 25 s, and serves B before P.
+
+- **Right:** LOOKS MANUAL, and at worst B had 600 s. It's 575 s past its limit, and NOTES.md has 60 s as
+  the mark of a hold. A 30, B 600, P 8 is reported in just that way.
+- **Got:** "OUTSIDE LIMITS" and "At worst, stage A had 70 s of green (at most 45 s approved)." Nothing in
+  the report mentions B. Going back to B, as in A 70, B 20, P 8, B 600, gives the same.
+- Longer spells are put down to the controller. Take five cycles of A, P 8, B, in which A and B last 30
+  and 200, 41 and 520, 24 and 95, 38 and 780, and 33 and 310 s. No two are alike, but they're UNAPPROVED
+  TIMING, with "At worst, stage B ran out of turn." With B before P, they're LOOKS MANUAL, with 780 s.
+
+### Bug 5: a hold by hand near a plan change is reported as an early or late change
+Log these cycles at Domlur, where `night` is due at 22:00:
+
+| From | To | Greens in each cycle |
+|-|-|-|
+| 21:00:00 | 21:55:30 | A 60, B 20 |
+| 21:55:30 | 21:58:30 | A 60, B 110, once |
+| 21:58:30 | 22:00:00 | A 60, B 20, once |
+| 22:00:00 | 22:30:15 | A 30, B 15 |
+
+- **Right:** LOOKS MANUAL, with B's 110 s, as the same hold is at 21:30:00. The change came on the very
+  second. The cycle after the hold is `day` on its beat, and `night` allows neither an A of 60 s nor a B
+  of 110 s.
+- **Got:** only "EARLY PLAN CHANGE" and "The change from day to night, due at 22:00:00, came 4 min 30 s
+  early." The hold isn't mentioned, and `--cycles` has `night` running in both cycles.
+- In 600 runs with one hold of 100 to 150 s within 10 min of a change that was on time, 74 were called an
+  early change and 17 a late one, such as "8 min 58 s late".
+
+### More for the owner to decide
+Each of these was tried, and could hurt a user, but may be what's wanted.
+
+10. **A pedestrian stage that never runs passes,** if it `may_skip`. A week of 8,262 cycles with no P, as
+    with a dead push button, gave exit 0 and no remark.
+11. **Clearances a little over their minimums get a controller blamed.** With every all-red 1 s longer,
+    and always in step, Domlur had 24 entries in a day, such as "stage A had 51 s of green (at least 54 s
+    approved)". A was only giving up what the others took. NOTES.md says that a long clearance "only
+    departs if it puts a coordinated plan out of step". B and P each 2 s over, which is within the
+    tolerance, get A blamed too.
+12. **A changeover hides a hold.** In 185 of bug 5's 600 runs, nothing at all was reported.
+13. **If two plans differ only in their offsets, a drift can be called a wrong plan.** With an `evening`
+    plan 30 s after `peak`, a clock that went from 5 s to 45 s late in four hours was only "Ran evening in
+    place of peak", though few cycles were on `evening`'s beat.
+14. **A controller that gets into step just before a change is blamed.** One stretched cycle that ended at
+    11:00:00, with `day` exact from then on, "came 3 min early".
+15. **Lost rows look like faults, with no warning.** One lost `A,green` was OUTSIDE LIMITS, one lost
+    `A,amber` was TOO SHORT, and 90 s of lost rows was LOOKS MANUAL.
+16. **A wrong logger clock is blamed on every junction.** With all three 20 s late, each had a CLOCK OFFSET
+    that took 20% or more from a window, though they were in step with each other.
+17. **`--cycles` can overwrite a log.** If its file name is forgotten, as in `sheet.json --cycles day?.csv`,
+    day1.csv is replaced and left out of the audit, with no warning.
+
+### What else was tried, with no bug found
+- A second simulator, on random sheets with rests, cycles that don't divide the day, both kinds of
+  offset, all-reds of 0 s, and a side stage serving the corridor. None of 300 sound corridors was blamed.
+- "On street" matched a separate count of drivers in all 300 figures from 150 such corridors.
+- 600 weeks of drift, at 1 to 120 s a day, in which the wrong clock also moved the plan changes. No rate
+  had the wrong sign, or was out by more than a factor of two. At 1 s a day, 16 of 69 weren't called a drift.
+- Names in Kannada, with joiners, with a no-break space, or like a spreadsheet's formulas, and a sheet
+  with a byte order mark. The same log twice, and `--cycles` onto a log that's read as /dev/stdin, were
+  refused.
