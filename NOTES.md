@@ -1,9 +1,7 @@
 # Notes
 
 ## Open questions about the spec
-- Should a cycle with a held clearance pass while a signal is restarting? The ticket lets a restarting
-  cycle pass "whatever its timings are otherwise", but doesn't name rule 8. So rule 8 stands, and that
-  cycle departs, as it does in a changeover. Rule 3 stands too, so a short interval is still reported.
+None.
 
 ## Rules that must always hold
 1. Every logged second belongs to exactly one cycle or one marked gap.
