@@ -37,6 +37,16 @@ test "an interval that's left out lasted no time, however long the green was hel
   expect found([(0, :lit(main_road, :red)), (2, :lit(crossing, :amber))]) == ["P green 0 s at 2"]
 }
 
+test "what's left out on the way to another stage's all-red comes in running order" {
+  expect found([(0, :lit(main_road, :green)), (30, :lit(crossing, :red))])
+    == ["A amber 0 s at 30", "A red 0 s at 30", "P green 0 s at 30", "P amber 0 s at 30"]
+}
+
+test "an all-red that begins a log or follows `off` owes nothing, even across a blackout" {
+  before: List<(Int, Signal)> = each([], [(0, :off)], [(1, :unknown)], [(0, :off), (1, :unknown)])
+  expect found(before + [(2, :lit(crossing, :red))]).is_empty()
+}
+
 test "an interval whose end wasn't logged isn't judged" {
   expect found([(0, :lit(crossing, :green))]).is_empty()
   expect found([(0, :lit(crossing, :green)), (1, :unknown), (9, :lit(crossing, :amber))]).is_empty()

@@ -1,0 +1,117 @@
+// Runs the command on hand-written logs of the example's corridor.
+import server/scenarios { CommandResult }
+import ./dairy_circle { Shown, audit_of, show, turn }
+import ./local_time
+
+fn junction_text(name: Str, position_m: Int, peak_offset: Int, day_offset: Int) -> Text {
+  """
+    \{"name": "{name}", "position_m": {position_m},
+      "stages": [
+        \{"name": "A", "amber": 3, "all_red": 2},
+        \{"name": "B", "amber": 3, "all_red": 2},
+        \{"name": "P", "walk": 7, "flashing": 8, "all_red": 2}
+      ],
+      "plans": [
+        \{"name": "night", "greens": [
+          \{"stage": "A", "seconds": 30, "min": 20, "max": 45},
+          \{"stage": "B", "seconds": 15, "min": 10, "max": 25, "may_skip": true},
+          \{"stage": "P", "seconds": 8, "may_skip": true}
+        ]},
+        \{"name": "peak", "cycle": 120, "offset": {peak_offset}, "offset_to": "end", "greens": [
+          \{"stage": "A", "seconds": 60},
+          \{"stage": "B", "seconds": 30, "min": 20, "max": 36},
+          \{"stage": "P", "seconds": 10, "may_skip": true}
+        ]},
+        \{"name": "day", "cycle": 90, "offset": {day_offset}, "greens": [
+          \{"stage": "A", "seconds": 42},
+          \{"stage": "B", "seconds": 20, "min": 15, "max": 24},
+          \{"stage": "P", "seconds": 8, "may_skip": true}
+        ]}
+      ]}
+    """
+}
+
+// The sheet for this many of the corridor's junctions, from Domlur on.
+fn sheet_text(count: Size = 1) -> Text {
+  junctions = [
+    junction_text("Domlur", 0, 0, 0),
+    junction_text("Kodihalli", 500, 50, 50),
+    junction_text("Manipal", 1100, 110, 20),
+  ]
+  """
+    \{"corridor": "Old Airport Road (made-up timings)", "speed_kmh": 36,
+      "junctions": [{junctions[..count].join(", ")}],
+      "timetables": [
+        \{"name": "working day", "days": ["mon", "tue", "wed", "thu", "fri", "sat"],
+          "plans": \{"00:00": "night", "07:00": "peak", "11:00": "day", "22:00": "night"}},
+        \{"name": "holiday", "days": ["sun"], "dates": ["2027-01-26"],
+          "plans": \{"00:00": "night", "09:00": "day", "22:00": "night"}}
+      ]}
+    """
+}
+
+// The log ends as another cycle begins.
+fn log_text(start: Str, rows: [Shown], junction: Str = "Domlur") -> Text {
+  var text = "time,junction,stage,state\n", at = local_time.parse(start) else panic("not a time")
+  for row in rows + show("A,green") {
+    text += "{local_time.format(at)},{junction},{row.cells}\n"
+    at += row.seconds
+  }
+
+  text
+}
+
+test "a stage that's only seen on its all-red has to have had time for the rest" with scenarios {
+  blackouts: List<(Int, Str)> = [(5, "P"), (15, "P"), (14, "P"), (3, "B"), (2, "B")]
+  rows = blackouts.flat_map(((seconds, stage)) => {
+    turn("A", 30) + turn("A", 30) + show(",unknown", seconds) + show("{stage},red", 2)
+  })
+
+  expect audit_of([log_text("2027-01-04 01:00:00", rows)], sheet_text()) == CommandResult {
+    exit_code: 1,
+    stdout: """
+      Old Airport Road (made-up timings)
+
+      Junction      Logged     In gaps  Cycles  Departing  Too short
+      Domlur    6 min 39 s  3 min 44 s       5          0          3
+
+      Domlur
+        TOO SHORT: stage A all-red or what followed was cut short while the logger couldn't see
+          2027-01-04 01:01:10, 2027-01-04 01:03:54, 2027-01-04 01:06:35
+
+      """,
+  }
+}
+
+test "an all-red left out the rest of its stage, unless it's first or follows off" with scenarios {
+  rows = show("P,red", 2)
+    + (turn("A", 30) + turn("A", 30) + show("P,red", 2))
+    + (turn("A", 30) + turn("A", 30) + show("B,red", 2))
+    + (turn("A", 30) + turn("A", 30, red: 1002) + show("B,red", 2))
+    + (turn("A", 30) + show(",off", 60) + show("P,red", 2))
+    + turn("A", 30)
+  expect audit_of([log_text("2027-01-04 00:59:58", rows)], sheet_text()) == CommandResult {
+    exit_code: 1,
+    stdout: """
+      Old Airport Road (made-up timings)
+
+      Junction       Logged      In gaps  Cycles  Departing  Too short  Blinker  Signal off
+      Domlur    22 min 30 s  18 min 56 s       6          0          3      0 s       1 min
+
+      Domlur
+        TOO SHORT: stage P walk was left out (minimum 7 s)
+          2027-01-04 01:01:10
+        TOO SHORT: stage P flashing was left out (minimum 8 s)
+          2027-01-04 01:01:10
+        TOO SHORT: stage B amber was left out (minimum 3 s)
+          2027-01-04 01:02:22
+        MAY BE TOO SHORT: stage B amber was left out (minimum 3 s)
+          2027-01-04 01:20:14
+        SIGNAL OFF: 2027-01-04 01:20:51 to 01:21:51
+          Off for 1 min in place of night.
+        NOT CHECKED: 2027-01-04 01:02:59 to 01:20:51
+          16 min 42 s not logged, 1 min 10 s partial cycle.
+
+      """,
+  }
+}
