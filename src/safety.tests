@@ -47,6 +47,12 @@ test "an all-red that begins a log or follows `off` owes nothing, even across a 
   expect found(before + [(2, :lit(crossing, :red))]).is_empty()
 }
 
+test "a walk is still short if the logger blinked between `off` and the flashing" {
+  expect found([(0, :off), (60, :unknown), (66, :lit(crossing, :amber))])
+    == ["P green unseen at 60"]
+  expect found([(0, :off), (60, :unknown), (67, :lit(crossing, :amber))]).is_empty()
+}
+
 test "an interval whose end wasn't logged isn't judged" {
   expect found([(0, :lit(crossing, :green))]).is_empty()
   expect found([(0, :lit(crossing, :green)), (1, :unknown), (9, :lit(crossing, :amber))]).is_empty()
@@ -118,7 +124,7 @@ test "rows that were lost between two others are short from one second under the
 ) {
   rows = lawful_rows([first, second].map(stage => Turn { stage, extras: [0; 3] }))
   before = each(0..3)
-  after = each(before + 1..5)
+  after = each(before + 1..rows.size)
   haste = each(0, 1)
   (start, shown) = rows[before]
   (end, next) = rows[after]
