@@ -22,6 +22,8 @@ None.
 12. A controller that only stretches or trims its greens to get back into step after off time, within
     the allowance for restarting, is never blamed for it.
 13. Only a junction's own off time gives that allowance. With none in its log, no cycle is restarting.
+14. A walk, flashing or amber that the log shows can't have met its minimum is always reported, whichever
+    of its stage's rows was logged. An all-red that begins a log, or follows `off`, owes nothing.
 
 ## Other rules
 - Only the formats in README.md are read, so a real controller's export needs converting.
@@ -32,8 +34,9 @@ None.
 - A free plan's main green may not outlast its `max`, even if every other stage may be skipped.
 - Time before a log's first whole cycle, after its last, or beside a gap is a "partial cycle" gap. It's
   checked for short intervals, but not against a plan.
-- If a lit signal goes `unknown`, and is seen again too soon for every interval in between to have met
-  its minimum, that's one short interval. It's listed at the time of the `unknown` row.
+- If a signal goes `unknown`, and is seen again too soon for every interval in between to have met its
+  minimum, that's one short interval. It's listed at the time of the `unknown` row, and named for the
+  part that was showing. If the signal was off, and is next seen on an amber or flashing, it's that walk.
 - A row that's repeated exactly counts once. The same state at a later time means that rows were lost,
   so the time between the two is a gap. Logs can't have heartbeat rows, except that `off` may repeat.
 - A stretch of off time just after or before blinker hours is approved even if it doesn't touch them.

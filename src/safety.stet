@@ -57,9 +57,19 @@ fn short_unseen(
         and interval.is_confirmed == was_logging)
   }
 
-  :lit(stage, part) = change.signal else return []
+  missing = left_out_between(change, next, was_logging)
+  needed = missing.sum(interval => minimum(junction, interval))
+  :lit(stage, part) = change.signal else {
+    // A signal that was off showed no part, so the first one that it owes is named.
+    first = missing.first() else return []
+    return if lost + needed <= next.at {
+      []
+    } else {
+      [Interval { ..first, at: lost, seconds: none }]
+    }
+  }
+
   end = max(change.at + junction.stages[stage].minimum(part), lost)
-  needed = left_out_between(change, next, was_logging).sum(interval => minimum(junction, interval))
   if end + needed <= next.at { return [] }
   [Interval { at: lost, stage, part, seconds: none, is_confirmed: was_logging }]
 }
@@ -71,7 +81,7 @@ fn intervals_between(change: Change, next: Change, was_logging: Bool) -> List<In
     + missing
 }
 
-// The parts that have to come between two signals.
+// The parts that have to come between two signals, in running order.
 fn left_out_between(change: Change, next: Change, was_logging: Bool) -> List<Interval> {
   var intervals = List<Interval>()
   if change.signal is :lit(stage, part) {
@@ -88,6 +98,11 @@ fn left_out_between(change: Change, next: Change, was_logging: Bool) -> List<Int
 
   if next.signal is :lit(stage, :amber) and change.signal != :lit(stage, :green) {
     intervals.push(left_out(next.at, stage, :green, was_logging))
+  }
+
+  if next.signal is :lit(stage, :red) and change.signal is :lit(other, _) and other != stage {
+    intervals.push(left_out(next.at, stage, :green, was_logging))
+    intervals.push(left_out(next.at, stage, :amber, was_logging))
   }
 
   intervals
@@ -163,14 +178,22 @@ spec fn was_hurried(
   lost: Time,
   next: Change,
 ) -> Bool {
-  :lit(stage, part) = change.signal else return false
+  :lit(stage, part) = change.signal
+    else return next.signal is :lit(entered, :amber)
+      and interval == Interval { ..interval, at: lost, stage: entered, part: :green, seconds: none }
+      and next.at < lost + least_seconds(junction, entered, :green)
+
   end = max(change.at + least_seconds(junction, stage, part), lost)
   clearance =
     owed(junction, stage, :amber, change, next) + owed(junction, stage, :red, change, next)
-  walk = if next.signal is :lit(later, _) { owed(junction, later, :green, change, next) } else { 0 }
+  entry = match next.signal {
+    :lit(later, _) if later != stage =>
+      owed(junction, later, :green, change, next) + owed(junction, later, :amber, change, next)
+    else => owed(junction, stage, :green, change, next)
+  }
 
   interval == Interval { ..interval, at: lost, stage, part, seconds: none }
-    and next.at < end + clearance + walk
+    and next.at < end + clearance + entry
 }
 
 spec fn owed(junction: Junction, stage: StageId, part: Part, change: Change, next: Change) -> Int {
@@ -179,9 +202,13 @@ spec fn owed(junction: Junction, stage: StageId, part: Part, change: Change, nex
 
 // Whether the signal has to show this part to get from the one row to the other.
 spec fn comes_between(stage: StageId, part: Part, change: Change, next: Change) -> Bool {
+  is_only_seen_ending =
+    change.signal is :lit(other, _) and other != stage and next.signal == :lit(stage, :red)
   match part {
-    :green => next.signal == :lit(stage, :amber) and change.signal != :lit(stage, :green)
-    :amber => change.signal == :lit(stage, :green) and next.signal != :lit(stage, :amber)
+    :green => is_only_seen_ending
+      or (next.signal == :lit(stage, :amber) and change.signal != :lit(stage, :green))
+    :amber => is_only_seen_ending
+      or (change.signal == :lit(stage, :green) and next.signal != :lit(stage, :amber))
     :red => (change.signal == :lit(stage, :green) or change.signal == :lit(stage, :amber))
       and next.signal != :lit(stage, :amber)
       and next.signal != :lit(stage, :red)
