@@ -1,7 +1,8 @@
 // Runs the command on hand-written logs of the example's corridor.
-import server/scenarios { CommandResult }
+import server/scenarios { CommandResult, read_file, run_command, write_file }
 import ./dairy_circle { Shown, audit_of, show, turn }
 import ./local_time
+import ./main
 
 fn junction_text(name: Str, position_m: Int, peak_offset: Int, day_offset: Int) -> Text {
   """
@@ -114,4 +115,21 @@ test "an all-red left out the rest of its stage, unless it's first or follows of
 
       """,
   }
+}
+
+fn repeated(count: Size, rows: List<Shown>) -> List<Shown> { List.filled(count, rows).join([]) }
+
+// A cycle of `day` in which nobody crosses.
+fn quiet_day() -> List<Shown> { turn("A", 60) + turn("B", 20) }
+
+test "a log isn't lost if the name of the --cycles file is forgotten" with scenarios {
+  monday = log_text("2027-01-04 12:00:00", repeated(3, quiet_day()))
+  main.with_tool(() => {
+    write_file("sheet.json", sheet_text())
+    write_file("day1.csv", monday)
+    write_file("day2.csv", log_text("2027-01-05 12:00:00", repeated(3, quiet_day())))
+    expect run_command("sheet.json --cycles day1.csv day2.csv")
+      == CommandResult { exit_code: 2, stderr: "signal-audit: --cycles would overwrite day1.csv\n" }
+    expect read_file("day1.csv") == monday
+  })
 }
