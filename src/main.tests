@@ -1,5 +1,8 @@
 // These tests run the real main on a simulated machine.
-import server/scenarios { CommandResult, read_file, run_command, start_command, write_file }
+import random
+import server/scenarios {
+  CommandResult, read_file, read_file_bytes, run_command, start_command, write_file,
+}
 import ./fixtures
 
 const sheet_text = """
@@ -66,6 +69,72 @@ test "--cycles lists every cycle and gap, but never over an input" with scenario
       """
     expect run_command("sheet log --cycles ./log") == refused("--cycles would overwrite log")
     expect run_command("sheet log --cycles missing/out").exit_code == 3
+  })
+}
+
+// What a header has besides the first three of a log's columns.
+table Columns  | names: Str {
+  usual        | "state"
+  one_missing  | "note"
+  one_repeated | "state;state"
+  one_extra    | "state;note"
+  one_unnamed  | "state;"
+  one_padded   | " state"
+  with_a_break | "state;the\nnote"
+}
+
+data Header {
+  columns: Columns,
+  order: u8,
+  is_quoted: Bool,
+  has_byte_order_mark: Bool,
+  follows_a_blank_line: Bool,
+  ends_with_cr_lf: Bool,
+}
+
+fn Header.text(self) -> Text {
+  var names = "time;junction;stage;{@columns.names}".split(';').map(name => {
+    if @is_quoted { "\"{name}\"" } else { copy name }
+  })
+
+  var rng = random.new(@order)
+  rng.shuffle(edit names)
+
+  ending = if @ends_with_cr_lf { "\r\n" } else { "\n" }
+  (if @has_byte_order_mark { "\u{feff}" } else { "" })
+    + (if @follows_a_blank_line { ending } else { "" })
+    + names.join(",")
+    + ending
+}
+
+test "--cycles spares just the files whose header a log may have, whatever comes after it" (
+  header: Header,
+  rest: List<u8>,
+) with scenarios {
+  contents = concat([header.text(), rest])
+  with_tool(() => {
+    write_file("out", header.text())
+    is_accepted = run_command("sheet log out").exit_code == 0
+
+    write_file("out", contents)
+    result = run_command("sheet log --cycles out")
+    if is_accepted {
+      expect result == refused("--cycles would overwrite out")
+      expect read_file_bytes("out") == contents
+    } else {
+      expect result == run_command("sheet log --cycles new")
+      expect read_file("out") == read_file("new")
+    }
+  })
+}
+
+test "--cycles replaces an empty file, or one that it wrote earlier" with scenarios {
+  with_tool(() => {
+    write_file("out", "")
+    for _ in 0..2 {
+      expect run_command("sheet log --cycles out") == run_command("sheet log")
+      expect read_file("out")?.count("\n") == 3
+    }
   })
 }
 

@@ -23,6 +23,26 @@ expect_exit 1 "$PROGRAM" "$example/sheet.json" "$example/log.csv" --cycles cycle
 diff "$example/report.txt" out
 expect_text cycles.csv 'Domlur,2027-01-04 07:06:11,53,cycle,wrong plan,peak,night,A:33 B:10'
 
+# A log is spared even behind a link, and the other kinds of output are written.
+cp "$example/log.csv" day1.csv
+ln -s day1.csv link.csv
+expect_exit 2 "$PROGRAM" "$example/sheet.json" --cycles link.csv "$example/log.csv"
+expect_text err '--cycles would overwrite link.csv'
+cmp "$example/log.csv" day1.csv
+
+mkfifo pipe
+timeout 60 cat pipe > piped.csv &
+expect_exit 1 timeout 60 "$PROGRAM" "$example/sheet.json" "$example/log.csv" --cycles pipe
+wait
+diff cycles.csv piped.csv
+
+expect_exit 1 "$PROGRAM" "$example/sheet.json" "$example/log.csv" --cycles /dev/stdout
+cat "$example/report.txt" cycles.csv | diff - out
+expect_exit 1 "$PROGRAM" "$example/sheet.json" "$example/log.csv" --cycles /dev/stderr
+diff cycles.csv err
+expect_exit 1 "$PROGRAM" "$example/sheet.json" "$example/log.csv" --cycles /dev/fd/3 3> third.csv
+diff cycles.csv third.csv
+
 expect_exit 2 "$PROGRAM" missing.json missing.csv
 expect_text err 'no such file or folder'
 
