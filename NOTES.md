@@ -24,6 +24,7 @@ None.
 13. Only a junction's own off time gives that allowance. With none in its log, no cycle is restarting.
 14. A walk, flashing or amber that the log shows can't have met its minimum is always reported, whichever
     of its stage's rows was logged. An all-red that begins a log, or follows `off`, owes nothing.
+15. `--cycles` never replaces a log.
 
 ## Other rules
 - Only the formats in README.md are read, so a real controller's export needs converting.
@@ -90,4 +91,5 @@ None.
 - The window leaves out drives that are under way at midnight, or when any junction's timetable starts
   a new slot. The corridor's table also leaves out those that meet a gap, and any plan that was seen
   for under 3 cycles. A departure's effect leaves out a direction that had no approved window.
+- If `--cycles` names an ordinary file that can't be read, that's exit 2, since it may be a log.
 - A sheet is refused if a plan allows less than a stage's `walk`, or the corridor takes a day to drive.

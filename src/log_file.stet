@@ -25,7 +25,7 @@ fn read_rows(sheet: Sheet, text: Str) -> List<History> {
   claim if succeeds { is_read_from(result, sheet, text) }
 
   var rows = csv.named_reader(text, ',')
-  if not columns.all(column => rows.names.any(name => name == column)) {
+  if not has_columns(rows) {
     fail InvalidLog { line: 1, reason: "the header needs the columns {columns.join(", ")}" }
   }
 
@@ -53,6 +53,16 @@ fn read_rows(sheet: Sheet, text: Str) -> List<History> {
   }
 
   histories
+}
+
+// Whether `parse` would accept this text's header, whatever it would make of the rows.
+pub fn has_header(text: Str) -> Bool {
+  rows = csv.named_reader(text, ',') catch csv.ParseError(_) { return false }
+  has_columns(rows)
+}
+
+fn has_columns(rows: csv.Reader) -> Bool {
+  columns.all(column => rows.names.any(name => name == column))
 }
 
 // Returns the position of the row's junction, and what its signal did.

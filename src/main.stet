@@ -67,9 +67,26 @@ fn check_is_not_an_input(output: cli.File, options: Options) {
   }
 }
 
+// If the output's name is forgotten, the first log is taken for it, and so isn't an input.
+fn check_is_not_a_log(output: cli.File) {
+  is_log = holds_a_log(output.path()) catch e { fail Failure.bad_input("{e.unquoted()}") }
+  if is_log {
+    fail Failure.bad_input("--cycles would overwrite {output.text()}")
+  }
+}
+
+// Only an ordinary file is read, since a pipe or a terminal would wait for input. A log with a
+// damaged row is still a log.
+fn holds_a_log(path: Path) -> Bool {
+  io.stat(path)?.kind == :file and log_file.has_header(io.read(path).utf8_lossy())
+}
+
 // Returns the exit code.
 fn run(options: Options) -> u8 {
-  if options.cycles is some(output) { check_is_not_an_input(output, options) }
+  if options.cycles is some(output) {
+    check_is_not_an_input(output, options)
+    check_is_not_a_log(output)
+  }
 
   sheet = read_sheet(options.sheet)
   found = audit.run(sheet, read_logs(sheet, options.logs))

@@ -94,7 +94,7 @@ data Header {
 
 fn Header.text(self) -> Text {
   var names = "time;junction;stage;{@columns.names}".split(';').map(name => {
-    if @is_quoted { "\"{name}\"" } else { copy name }
+    if @is_quoted or name.has('\n') { "\"{name}\"" } else { copy name }
   })
 
   var rng = random.new(@order)
