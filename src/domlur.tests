@@ -133,3 +133,43 @@ test "a log isn't lost if the name of the --cycles file is forgotten" with scena
     expect read_file("day1.csv") == monday
   })
 }
+
+// A cycle of `peak` in which somebody crosses.
+fn peak(main_green: Int, side_green: Int) -> List<Shown> {
+  turn("A", main_green)
+    + turn("B", side_green)
+    + show("P,walk", 10)
+    + show("P,flashing", 8)
+    + show("P,red", 2)
+}
+
+test "a late clock costs what it takes from the window that light traffic gave" with scenarios {
+  logs = [
+    log_text("2027-01-04 08:00:55", repeated(30, peak(70, 20))),
+    log_text("2027-01-04 07:59:50", repeated(30, peak(60, 30)), "Kodihalli"),
+    log_text("2027-01-04 08:00:50", repeated(30, peak(60, 30)), "Manipal"),
+  ]
+  expect audit_of(logs, sheet_text(3)) == CommandResult {
+    exit_code: 1,
+    stdout: """
+      Old Airport Road (made-up timings)
+
+      Junction   Logged  In gaps  Cycles  Departing  Too short
+      Domlur        1 h      0 s      30         30          0
+      Kodihalli     1 h      0 s      30          0          0
+      Manipal       1 h      0 s      30          0          0
+
+      Window for driving through every green at 36 km/h, in average seconds a cycle
+      Towards  Plan  Approved  Without departures  On street  Lost
+      Manipal  peak      59.9                59.9       59.9   0.0
+      Domlur   peak      40.0                50.0       45.0   5.0
+
+      Domlur
+        CLOCK OFFSET: 2027-01-04 08:00:55 to 09:00:55, 30 cycles
+          Ran peak a steady 5 s late.
+          Window towards Manipal: 60.0 s a cycle in place of 60.0 s (no change).
+          Window towards Domlur: 45.0 s a cycle in place of 49.8 s (10% less).
+
+      """,
+  }
+}
