@@ -7,6 +7,7 @@ import ./history { History }
 import ./local_time { day }
 import ./route { Direction }
 import ./sheet { Due, Junction, Sheet, Slot }
+import ./verdicts { Judged }
 import ./window { Effect, Window }
 
 // The first two junctions go from peak to midday at 11:00, and the third 10 minutes later. They all
@@ -43,8 +44,8 @@ fn delays(direction: Direction) -> [Int; 3] {
   if direction is :outbound { [0, 30, 76] } else { [76, 45, 0] }
 }
 
-// What a driver finds at one junction. `cycle` is none in a gap.
-data Sight { planned: Bool, logged: Bool, cycle: Int? }
+// What a driver finds at one junction. `repaired` is without departures, and `cycle` is none in a gap.
+data Sight { planned: Bool, repaired: Bool, logged: Bool, cycle: Int? }
 
 // A drive for which the sheet promises a window. `share` is its part of a cycle.
 data Drive { direction: Direction, plans: Text, share: F64, sights: List<Sight> }
@@ -65,6 +66,26 @@ fn is_planned_green(approved: Junction, plan_id: Size, stage: Size, second: Int)
   false
 }
 
+fn is_logged_green(log: History, stage: Size, second: Int) -> Bool {
+  shown = log.changes[..log.changes.partition_point(change => change.at <= second)].last()
+  shown?.signal == :lit(stage, :green)
+}
+
+fn sight_at(log: History, cycles: [Judged], stage: Size, arrival: Int, planned: Bool) -> Sight {
+  logged = is_logged_green(log, stage, arrival)
+  cycle = cycles.find_where(judged => judged.cycle.span.has(arrival))
+  var repaired = logged
+  if cycle is some(i) and cycles[i].departs() {
+    repaired = planned
+    if cycles[i].verdict is :off_beat(lateness)
+        and cycles.any(judged => judged.cycle.span.has(arrival + lateness)) {
+      repaired = is_logged_green(log, stage, arrival + lateness)
+    }
+  }
+
+  Sight { planned, repaired, logged, cycle }
+}
+
 fn drive_at(
   sheet: Sheet,
   logs: [History],
@@ -83,13 +104,8 @@ fn drive_at(
 
     arrival = start + delays(direction)[place]
     stage = if direction is :inbound and place == 1 { side_road } else { main_road }
-    rows = logs[place].changes
-    shown = rows[..rows.partition_point(change => change.at <= arrival)].last()
-    sights.push(Sight {
-      planned: is_planned_green(approved, plan, stage, arrival),
-      logged: shown?.signal == :lit(stage, :green),
-      cycle: found.junctions[place].cycles.find_where(judged => judged.cycle.span.has(arrival)),
-    })
+    planned = is_planned_green(approved, plan, stage, arrival)
+    sights.push(sight_at(logs[place], found.junctions[place].cycles, stage, arrival, planned))
   }
 
   Drive { direction, plans: names.join(" / "), share: 1.0 / F64(longest), sights }
@@ -108,14 +124,10 @@ pub fn drives(sheet: Sheet, logs: [History], found: Audit) -> List<Drive> {
   all
 }
 
-pub fn corridor_windows(all: [Drive], found: Audit) -> List<Window> {
+pub fn corridor_windows(all: [Drive]) -> List<Window> {
   var windows = List<Window>()
   for drive in all {
     if drive.sights.any(sight => sight.cycle is none) { continue }
-    repaired = every place, sight in drive.sights {
-      departs = sight.cycle is some(i) and found.junctions[place].cycles[i].departs()
-      if departs { sight.planned } else { sight.logged }
-    }
 
     index = windows.find_where(
       seen => seen.plans == drive.plans and seen.direction == drive.direction
@@ -127,7 +139,7 @@ pub fn corridor_windows(all: [Drive], found: Audit) -> List<Window> {
     edit total = windows[index]
     total.cycles += drive.share
     total.planned += Int(drive.sights.all(sight => sight.planned))
-    total.repaired += Int(repaired)
+    total.repaired += Int(drive.sights.all(sight => sight.repaired))
     total.actual += Int(drive.sights.all(sight => sight.logged))
   }
 
@@ -146,7 +158,7 @@ pub fn own_effects(all: [Drive], place: Size, finding: Finding) -> List<Effect> 
 
     edit total = effects[Int(drive.direction)]
     total.cycles += drive.share
-    total.planned += Int(others_are_green and here.planned)
+    total.planned += Int(others_are_green and here.repaired)
     total.actual += Int(others_are_green and here.logged)
   }
 

@@ -35,6 +35,43 @@ test "a clock that's 20 s late takes 20 s from the window" {
     and per_cycle(effect.actual, effect.cycles) == 40
 }
 
+// An hour and a half of one plan with traffic. The clock at `place` is this many seconds late, and
+// its log runs on beyond the other's at both ends.
+fn with_late_clock(plan: Size, place: Size, lateness: Int, seed: u8) -> List<List<Judged>> {
+  start = if plan == peak { 8 * hour } else { 12 * hour }
+  var both = controllers(start + 1800, seed, has_traffic: true)
+  both[place] = Controller(corridor().junctions[place], start + lateness, seed)
+  both[place].clock_error = 1000 * lateness
+  both[place].run(plan, until: start + hour + 1800)
+  both[1 - place].run(plan, until: start + hour)
+
+  // The first cycle, in which a controller gets into step, is left out.
+  judge_all(both).map(cycles => copy cycles[1..])
+}
+
+// This is beyond the tolerance, and less than half of either cycle.
+type ClockError = Int where 3 <= it <= 44
+
+test "without a clock's error, the window is what the same traffic gives on time" (
+  error: ClockError,
+  seed: u8,
+) {
+  (plan, place, lateness) = (each(peak, midday), each(0, 1), each(error, -error))
+  on_time = windows(corridor(), with_late_clock(plan, place, 0, seed))
+  expect on_time.size == 2
+  expect windows(corridor(), with_late_clock(plan, place, lateness, seed))
+      .map(window => window.repaired)
+    == on_time.map(window => window.actual)
+}
+
+test "a clock's effect has a direction in which only light traffic opens a window" {
+  cycles = with_late_clock(peak, 1, 20, 0)
+  finding = findings.find(corridor().junctions[1], cycles[1], leeway)[0]
+  expect windows(corridor(), cycles)[1].planned == 0
+  expect effects(corridor(), cycles, 1, finding).map(effect => effect.direction)
+    == [:outbound, :inbound]
+}
+
 test "allowed variation costs nothing" (seed: u8) {
   var both = controllers(10 * hour, seed, has_traffic: true)
   for edit controller in both {
@@ -125,7 +162,7 @@ fn audit_against_drivers(street: [Controller]) -> audit.Audit {
   found = audit.run(sheet, logs)
   drives = drivers.drives(sheet, logs, found)
 
-  expect rounded_windows(found.windows) == rounded_windows(drivers.corridor_windows(drives, found))
+  expect rounded_windows(found.windows) == rounded_windows(drivers.corridor_windows(drives))
   for place, at_junction in found.junctions {
     expect at_junction.effects.map(rounded_effects) == at_junction.findings.map(
       finding => rounded_effects(drivers.own_effects(drives, place, finding))
@@ -155,6 +192,23 @@ test "the windows and effects are the drivers', through gaps, faults and a chang
     == ["peak", "midday / peak", "midday", "peak", "midday / peak", "midday"]
   expect found.windows.all(window => window.planned > 0 and window.actual > 0)
   expect found.junctions.all(at_junction => at_junction.effects.any(effects => effects.size == 2))
+}
+
+test "the windows and effects are the drivers', where a wrong clock meets a gap or a constable" (
+  error: ClockError,
+  seed: u8,
+) {
+  var street = winding_street(8 * hour, seed)
+  street[1].clock_error = 1000 * each(error, -error)
+  street[1].drift = 9
+  street[1].run(peak, until: 8 * hour + 900)
+  street[1].show(:unknown, 1)
+  street[1].run(peak, until: 8 * hour + 1800)
+  street[1].run_by_hand(until: 8 * hour + 2100)
+  for edit controller in street { controller.run(peak, until: 9 * hour) }
+
+  found = audit_against_drivers(street)
+  expect found.junctions[1].cycles.any(judged => judged.verdict is :off_beat(_))
 }
 
 type Events = List<Event> where it.size <= 3
