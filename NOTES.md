@@ -25,6 +25,7 @@ None.
 14. A walk, flashing or amber that the log shows can't have met its minimum is always reported, whichever
     of its stage's rows was logged. An all-red that begins a log, or follows `off`, owes nothing.
 15. `--cycles` never replaces a log.
+16. A clock's error is never credited with what light traffic gave.
 
 ## Other rules
 - Only the formats in README.md are read, so a real controller's export needs converting.
@@ -90,6 +91,6 @@ None.
   but a NOT ON BLINKER ends at any other cycle, even one of those.
 - The window leaves out drives that are under way at midnight, or when any junction's timetable starts
   a new slot. The corridor's table also leaves out those that meet a gap, and any plan that was seen
-  for under 3 cycles. A departure's effect leaves out a direction that had no approved window.
+  for under 3 cycles.
 - If `--cycles` names an ordinary file that can't be read, that's exit 2, since it may be a log.
 - A sheet is refused if a plan allows less than a stage's `walk`, or the corridor takes a day to drive.

@@ -7,8 +7,8 @@ Manipal    1 h 21 min 41 s  1 min 54 s      35          5          1
 
 Window for driving through every green at 36 km/h, in average seconds a cycle
 Towards  Plan  Approved  Without departures  On street  Lost
-Manipal  peak      59.2                55.5       40.8  14.7
-Domlur   peak      39.6                46.4       41.1   5.3
+Manipal  peak      59.2                56.7       40.8  15.9
+Domlur   peak      39.6                46.5       41.1   5.4
 
 Domlur
   LATE PLAN CHANGE: 2027-01-04 07:06:11 to 07:17:00, 10 cycles
@@ -19,7 +19,7 @@ Domlur
 Kodihalli
   CLOCK DRIFT: 2027-01-04 07:05:27 to 08:13:48, 34 cycles
     Went from 4 s late to 24 s late, losing about 20 s an hour.
-    Window towards Manipal: 51.3 s a cycle in place of 59.7 s (14% less).
+    Window towards Manipal: 51.3 s a cycle in place of 58.9 s (13% less).
     Window towards Domlur: 39.5 s a cycle in place of 39.8 s (1% less).
 
 Manipal

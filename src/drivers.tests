@@ -44,7 +44,8 @@ fn delays(direction: Direction) -> [Int; 3] {
   if direction is :outbound { [0, 30, 76] } else { [76, 45, 0] }
 }
 
-// What a driver finds at one junction. `repaired` is without departures, and `cycle` is none in a gap.
+// What a driver finds at one junction. `repaired` is without departures, and `cycle` is none in a
+// gap.
 data Sight { planned: Bool, repaired: Bool, logged: Bool, cycle: Int? }
 
 // A drive for which the sheet promises a window. `share` is its part of a cycle.
@@ -158,9 +159,9 @@ pub fn own_effects(all: [Drive], place: Size, finding: Finding) -> List<Effect> 
 
     edit total = effects[Int(drive.direction)]
     total.cycles += drive.share
-    total.planned += Int(others_are_green and here.repaired)
+    total.repaired += Int(others_are_green and here.repaired)
     total.actual += Int(others_are_green and here.logged)
   }
 
-  effects.filter(total => total.planned > 0)
+  effects.filter(total => total.repaired > 0)
 }

@@ -39,6 +39,14 @@ pub fn during(cycles: [Judged], span: Span) -> [Judged] {
     }
   }
 
+  claim if are_in_order(cycles) {
+    every i, judged in result {
+      span.start < judged.cycle.span.end
+        and judged.cycle.span.start < span.end
+        and every j in 0..i { result[j].cycle.span.end <= judged.cycle.span.start }
+    }
+  }
+
   rest = cycles[cycles.partition_point(judged => judged.cycle.span.end <= span.start)..]
   rest[..rest.partition_point(judged => judged.cycle.span.start < span.end)]
 }

@@ -4,7 +4,7 @@ import ./findings { Finding }
 import ./local_time { day }
 import ./route { Direction, Route, Stretch, planned_greens }
 import ./schedule
-import ./sheet { Junction, Sheet, StageId }
+import ./sheet { Junction, Plan, Sheet, StageId }
 import ./spans { Span, SpanSet }
 import ./verdicts { Judged }
 
@@ -15,11 +15,13 @@ pub const fewest_to_average = 3.0
 type Source =
   | planned
   | logged
-  | repaired  // These are the logged ones, but as planned in each cycle that departs.
+  // These are the logged ones, with a clock's error taken away. Any other cycle that departs is as
+  // planned, since its traffic can't be known.
+  | repaired
 
-// What one departure does to the window if every other junction keeps to its plan. `planned` and
+// What one departure does to the window if every other junction keeps to its plan. `repaired` and
 // `actual` count the seconds in which a driver could set off, over that many `cycles`.
-pub data Effect { direction: Direction, cycles: F64 = 0, planned: Int = 0, actual: Int = 0 }
+pub data Effect { direction: Direction, cycles: F64 = 0, repaired: Int = 0, actual: Int = 0 }
 
 // The window of the whole corridor while these plans were due, counted in the same way. Traffic
 // moves the greens even when nothing is wrong, so departures only cost `repaired - actual`.
@@ -32,8 +34,8 @@ pub data Window {
   actual: Int = 0,
 }
 
-// `cycles` has a list for each junction. A direction that has no planned window to measure against
-// is left out. So are cycles from blinker hours, even if the last runs on into a plan's.
+// `cycles` has a list for each junction. A direction that would have no window without the
+// departure is left out. So are cycles from blinker hours, even if the last runs on into a plan's.
 pub fn effects(
   sheet: Sheet,
   cycles: [List<Judged>],
@@ -44,7 +46,9 @@ pub fn effects(
 
   if sheet.junctions.size < 2 or finding.cause is :not_on_blinker { return [] }
   departing = SpanSet.of(finding.members.map(i => cycles[junction][i].cycle.span))
+  var only_this_repaired = everywhere(sheet, :planned)
   var only_this_logged = everywhere(sheet, :planned)
+  only_this_repaired[junction] = :repaired
   only_this_logged[junction] = :logged
 
   var measured = List<Effect>()
@@ -57,12 +61,12 @@ pub fn effects(
         span.shifted(-route.stops[junction].delay),
       ) {
         effect.cycles += cycles_in(stretch)
-        effect.planned += clear_seconds(sheet, cycles, route, stretch, everywhere(sheet, :planned))
+        effect.repaired += clear_seconds(sheet, cycles, route, stretch, only_this_repaired)
         effect.actual += clear_seconds(sheet, cycles, route, stretch, only_this_logged)
       }
     }
 
-    if effect.planned > 0 { measured.push(effect) }
+    if effect.repaired > 0 { measured.push(effect) }
   }
 
   measured
@@ -196,24 +200,82 @@ fn greens(
   var shown = List<Span>()
   for at, judged in met {
     invariant every second in span.start..span.end {
-      spans.covers(shown, second)
-        == any earlier in met[..at] { is_green_in(junction, earlier, stage, second, source) }
+      spans.covers(shown, second) == any earlier in met[..at] {
+        is_green_in(junction, cycles, earlier, stage, second, source)
+      }
     }
 
-    in_cycle = if source is :repaired and judged.departs() {
-      planned_greens(junction, junction.plans[plan], stage, judged.cycle.span.within(span))
-    } else {
+    part = judged.cycle.span.within(span)
+    in_cycle = if source is not :repaired or not judged.departs() {
       logged_greens(judged, stage)
+    } else if judged.verdict is :off_beat(lateness) {
+      on_time_greens(junction, cycles, junction.plans[plan], stage, part, lateness)
+    } else {
+      planned_greens(junction, junction.plans[plan], stage, part)
     }
 
     prove every second in span.start..span.end {
-      spans.covers(in_cycle, second) == is_green_in(junction, judged, stage, second, source)
+      spans.covers(in_cycle, second) == is_green_in(junction, cycles, judged, stage, second, source)
     }
 
     shown.append(in_cycle)
   }
 
   shown
+}
+
+// The greens during `span`, had the junction's clock not been this many seconds late. The plan
+// stands in where the moment that's needed is in no whole cycle.
+fn on_time_greens(
+  junction: Junction,
+  cycles: [Judged],
+  plan: Plan,
+  stage: StageId,
+  span: Span,
+  lateness: Int,
+) -> List<Span> {
+  proved require span.end <= span.start - span.start.floor_mod(day) + day
+  proved require verdicts.are_in_order(cycles)
+
+  claim every second: Int {
+    spans.covers(result, second)
+      == (span.start <= second < span.end
+        and is_green_on_time(junction, cycles, plan, stage, second, lateness))
+  }
+
+  met = verdicts.during(cycles, span.shifted(lateness))
+  var shown = List<Span>(), reached = span.start
+  for at, judged in met {
+    invariant reached
+      == if at == 0 { span.start } else { min(met[at - 1].cycle.span.end - lateness, span.end) }
+    invariant every second: Int {
+      spans.covers(shown, second)
+        == (span.start <= second < reached
+          and is_green_on_time(junction, cycles, plan, stage, second, lateness))
+    }
+
+    on_time = judged.cycle.span.shifted(-lateness).within(span)
+    planned = planned_greens(junction, plan, stage, Span { start: reached, end: on_time.start })
+    moved = logged_greens(judged, stage).map(green => green.shifted(-lateness).within(span))
+    prove every second in reached..on_time.start { not is_in_a_cycle(cycles, second + lateness) }
+    prove every second: Int {
+      spans.covers(moved, second)
+        == (on_time.start <= second < on_time.end
+          and is_logged_green(judged, stage, second + lateness))
+    }
+
+    prove every second in on_time.start..on_time.end {
+      is_green_on_time(junction, cycles, plan, stage, second, lateness)
+        == is_logged_green(judged, stage, second + lateness)
+    }
+
+    shown.append(planned)
+    shown.append(moved)
+    reached = on_time.end
+  }
+
+  prove every second in reached..span.end { not is_in_a_cycle(cycles, second + lateness) }
+  shown + planned_greens(junction, plan, stage, Span { start: reached, end: span.end })
 }
 
 fn logged_greens(judged: Judged, stage: StageId) -> List<Span> {
@@ -246,11 +308,12 @@ spec fn is_green(
   source: Source,
 ) -> Bool {
   if source is :planned { return is_due_green(junction, stage, second) }
-  any judged in cycles { is_green_in(junction, judged, stage, second, source) }
+  any judged in cycles { is_green_in(junction, cycles, judged, stage, second, source) }
 }
 
 spec fn is_green_in(
   junction: Junction,
+  cycles: [Judged],
   judged: Judged,
   stage: StageId,
   second: Int,
@@ -258,10 +321,45 @@ spec fn is_green_in(
 ) -> Bool {
   span = judged.cycle.span
   if source is :repaired and judged.departs() {
-    span.start <= second < span.end and is_due_green(junction, stage, second)
+    span.start <= second < span.end and is_repaired_green(junction, cycles, judged, stage, second)
   } else {
     is_logged_green(judged, stage, second)
   }
+}
+
+// It's as the plan that's due has it, unless the cycle is only off its beat.
+spec fn is_repaired_green(
+  junction: Junction,
+  cycles: [Judged],
+  departing: Judged,
+  stage: StageId,
+  second: Int,
+) -> Bool {
+  some(:plan(due)) = schedule.plan_due(junction, second) else return false
+  plan = junction.plans.get(due) else return false
+  :off_beat(lateness) =
+    departing.verdict else return route.is_planned_green(junction, plan, stage, second)
+  is_green_on_time(junction, cycles, plan, stage, second, lateness)
+}
+
+// It's what the junction showed `lateness` seconds later, if that moment is in a whole cycle.
+spec fn is_green_on_time(
+  junction: Junction,
+  cycles: [Judged],
+  plan: Plan,
+  stage: StageId,
+  second: Int,
+  lateness: Int,
+) -> Bool {
+  if is_in_a_cycle(cycles, second + lateness) {
+    any judged in cycles { is_logged_green(judged, stage, second + lateness) }
+  } else {
+    route.is_planned_green(junction, plan, stage, second)
+  }
+}
+
+spec fn is_in_a_cycle(cycles: [Judged], second: Int) -> Bool {
+  any judged in cycles { judged.cycle.span.start <= second < judged.cycle.span.end }
 }
 
 spec fn is_due_green(junction: Junction, stage: StageId, second: Int) -> Bool {

@@ -31,7 +31,7 @@ test "a clock that's 20 s late takes 20 s from the window" {
   [effect] =
     effects(corridor(), cycles, 1, finding) else panic("only outbound has a planned window")
   expect effect.direction == :outbound
-  expect per_cycle(effect.planned, effect.cycles) == 60
+  expect per_cycle(effect.repaired, effect.cycles) == 60
     and per_cycle(effect.actual, effect.cycles) == 40
 }
 

@@ -90,12 +90,12 @@ fn breach(junction: Junction, worst: Breach) -> Text {
 
 pub fn effect(sheet: Sheet, measured: Effect) -> Text {
   sizes = if measured.cycles >= window.fewest_to_average {
-    "{per_cycle(measured.actual, measured.cycles)} s a cycle in place of {per_cycle(measured.planned, measured.cycles)} s"
+    "{per_cycle(measured.actual, measured.cycles)} s a cycle in place of {per_cycle(measured.repaired, measured.cycles)} s"
   } else {
-    "{measured.actual} s in all in place of {measured.planned} s"
+    "{measured.actual} s in all in place of {measured.repaired} s"
   }
 
-  percent = (100.0 * F64(measured.planned - measured.actual) / F64(measured.planned)).round()
+  percent = (100.0 * F64(measured.repaired - measured.actual) / F64(measured.repaired)).round()
   change = if percent == 0 {
     "no change"
   } else if percent > 0 {
