@@ -1,6 +1,6 @@
 // Runs the command on hand-written logs of the example's corridor.
 import server/scenarios { CommandResult, read_file, run_command, write_file }
-import ./dairy_circle { Shown, audit_of, show, turn }
+import ./dairy_circle { Shown, audit_of, crossing, show, turn }
 import ./local_time
 import ./main
 
@@ -169,6 +169,52 @@ test "a late clock costs what it takes from the window that light traffic gave" 
           Ran peak a steady 5 s late.
           Window towards Manipal: 60.0 s a cycle in place of 60.0 s (no change).
           Window towards Domlur: 45.0 s a cycle in place of 49.8 s (10% less).
+
+      """,
+  }
+}
+
+fn quiet_night() -> List<Shown> { turn("A", 30) + turn("B", 15) }
+
+// A cycle for each pair of greens, in which B comes after the crossing and not before it.
+fn out_of_order(greens: [(Int, Int)]) -> List<Shown> {
+  greens.flat_map(
+    ((main_green, side_green)) => turn("A", main_green) + crossing() + turn("B", side_green)
+  )
+}
+
+test "a hold looks manual even out of turn, but a regular wrong order doesn't" with scenarios {
+  sheet = sheet_text().replace(
+    `"flashing": 8, "all_red": 2}`,
+    `"flashing": 8, "all_red": 2}, {"name": "C", "amber": 3, "all_red": 2}`,
+  )
+  faults = [
+    out_of_order([(70, 600)]),
+    turn("A", 30) + turn("B", 20) + crossing() + turn("B", 85),
+    quiet_night() + turn("C", 200),
+    out_of_order([(30, 200), (41, 520), (24, 95), (38, 780), (33, 310)]),
+    out_of_order([(30, 12), (41, 20), (24, 15), (38, 24), (22, 10)]),
+  ]
+  log = log_text("2027-01-04 01:00:00", faults.join(repeated(3, quiet_night())))
+  expect audit_of([log], sheet) == CommandResult {
+    exit_code: 1,
+    stdout: """
+      Old Airport Road (made-up timings)
+
+      Junction           Logged  In gaps  Cycles  Departing  Too short
+      Domlur    1 h 12 min 53 s      0 s      25         13          0
+
+      Domlur
+        LOOKS MANUAL: 2027-01-04 01:00:00 to 01:11:38, 1 cycle
+          At worst, stage B had 600 s of green (at most 25 s approved).
+        LOOKS MANUAL: 2027-01-04 01:14:23 to 01:17:11, 1 cycle
+          At worst, stage B had 85 s of green (at most 25 s approved).
+        LOOKS MANUAL: 2027-01-04 01:19:56 to 01:24:16, 1 cycle
+          At worst, stage C had 200 s of green (at most 0 s approved).
+        LOOKS MANUAL: 2027-01-04 01:27:01 to 02:03:52, 5 cycles
+          At worst, stage B had 780 s of green (at most 25 s approved).
+        UNAPPROVED TIMING: 2027-01-04 02:06:37 to 02:12:53, 5 cycles
+          At worst, stage B ran out of turn.
 
       """,
   }
