@@ -1,5 +1,7 @@
 import ./controller { Controller }
-import ./fixtures { hour, junction, leeway, main_road, midday, monday, night, peak, side_road }
+import ./fixtures {
+  crossing, hour, junction, leeway, main_road, midday, monday, night, peak, side_road,
+}
 import ./sheet { Coordination }
 
 // Compares the controller's log with the approved sheet, whatever it has been set to.
@@ -37,6 +39,57 @@ test "one long green is only manual if it's held for a minute" {
       worst: :too_long(main_road, green, 30),
     },
   ]
+}
+
+type SideStage = Size where 1 <= it <= 2
+
+// What's found if the night plan, with or without its crossing, is due for these cycles. Each has
+// the stages that follow the main road, with their greens.
+fn found_at_night(has_crossing: Bool, cycles: [List<(SideStage, Int)>]) -> List<(Cause, Breach?)> {
+  var approved = junction()
+  if not has_crossing { _ = approved.plans[night].greens.remove(crossing) }
+
+  var controller = Controller(approved, hour)
+  for others in cycles {
+    controller.serve(main_road, 20)
+    for (stage, green) in others { controller.serve(stage, green) }
+  }
+
+  find(approved, controller.judged(), leeway).map(finding => (finding.cause, finding.worst))
+}
+
+type SideStages = List<SideStage> where it.size <= 4
+type Excess = Int where 60 <= it <= 800
+
+test "a hold is the worst breach and looks manual, wherever it comes in a cycle" (
+  before: SideStages,
+  held: SideStage,
+  after: SideStages,
+  excess: Excess,
+  has_crossing: Bool,
+) {
+  most = if held == side_road { 20 } else if has_crossing { 7 } else { 0 }
+  greens =
+    before.map(stage => (stage, 7)) + [(held, most + excess)] + after.map(stage => (stage, 7))
+  expect found_at_night(has_crossing, [greens])
+    == [(:manual_control, :too_long(held, most + excess, most))]
+}
+
+test "a stage that the plan doesn't serve is only out of turn until it's held for a minute" {
+  expect found_at_night(false, [[(crossing, 59)]]) == [(:outside_limits, :out_of_turn(crossing))]
+  expect found_at_night(false, [[(crossing, 60)]])
+    == [(:manual_control, :too_long(crossing, 60, 0))]
+}
+
+type SideGreen = Int where 5 <= it <= 22  // These are within the tolerance of its limits.
+type SideGreens = List<SideGreen> where it.size >= 3
+
+test "a regular wrong order is an unapproved timing, however traffic moves the greens" (
+  greens: SideGreens,
+) {
+  cycles: List<List<(SideStage, Int)>> =
+    greens.first_items(20).map(green => [(crossing, 7), (side_road, green)])
+  expect found_at_night(true, cycles) == [(:unapproved_timing, :out_of_turn(side_road))]
 }
 
 test "a controller that's set to other timings isn't taken for a constable" (seed: u8) {

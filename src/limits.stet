@@ -21,6 +21,9 @@ pub fn breaches(junction: Junction, plan: Plan, cycle: Cycle, tolerance: Int) ->
   claim result.all(breach => breach is :too_short(..) | :too_long(..))
     == (serves_in_order(plan, cycle.greens) and not holds_a_clearance(junction, cycle))
 
+  // No other breach hides a green's length.
+  claim every green in cycle.greens { is_measured_in(result, plan, green, tolerance) }
+
   greens = cycle.greens
   var found = List<Breach>()
   for i in 0..greens.size {
@@ -186,4 +189,28 @@ spec fn lasts_as_allowed(plan: Plan, green: Green, tolerance: Int) -> Bool {
   turn = plan.greens.find_where(allowance => allowance.stage == green.stage) else return false
   allowance = plan.greens[turn]
   allowance.min - tolerance <= green.span.end - green.span.start <= allowance.max + tolerance
+}
+
+// If the green is outside its stage's limits, a breach says so. A stage that the plan doesn't serve
+// has no limits, but may not be held for a minute.
+spec fn is_measured_in(found: [Breach], plan: Plan, green: Green, tolerance: Int) -> Bool {
+  seconds = green.span.end - green.span.start
+  turn = plan.greens.find_where(allowance => allowance.stage == green.stage)
+    else return seconds < 60 or any breach in found {
+      breach is :too_long(stage, length, 0) and stage == green.stage and length == seconds
+    }
+
+  lasts_as_allowed(plan, green, tolerance) or any breach in found {
+    match breach {
+      :too_short(stage, length, min) => stage == green.stage
+        and length == seconds
+        and min == plan.greens[turn].min
+        and seconds < min - tolerance
+      :too_long(stage, length, max) => stage == green.stage
+        and length == seconds
+        and max == plan.greens[turn].max
+        and seconds > max + tolerance
+      else => false
+    }
+  }
 }

@@ -32,6 +32,13 @@ test "stages come once each, in the plan's order" {
     == [:out_of_turn(side_road)]
 }
 
+test "a green that's out of turn is measured too" {
+  (green, breach) =
+    each((4, Breach.too_short(side_road, 4, 7)), (23, Breach.too_long(side_road, 23, 20)))
+  expect breaches_of(night, [(main_road, 20), (crossing, 7), (side_road, green)])
+    == [:out_of_turn(side_road), breach]
+}
+
 test "a plan that holds the start of the main green also fixes the cycle's length" {
   plan = junction(offset: 30).plans[midday]
   late = each(-3..=3)
