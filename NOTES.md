@@ -85,6 +85,9 @@ None.
   not, they look manual when a stage is out of order, wrongly skipped or 20 s outside its limits. Fewer
   cycles look manual only if a green was held 60 s past its limit. The rest are "outside limits".
   A held clearance counts as a green that's as far past its limit, here and for the worst breach.
+- A green that's out of turn is measured against its stage's limits too, and being out of turn weighs as
+  much as 20 s outside them. If the plan doesn't serve the stage, 60 s or more of green is a hold, with
+  "at most 0 s approved", and less is only out of turn.
 - One departure spans up to 2 other cycles in a row, or 10 for a wrong plan, and ends at a gap. A clock
   fault spans gaps, and ends when the error jumps or after more than 30 cycles on time. Only the
   departing cycles are counted. Changeovers and restarting cycles don't count toward the 2 or the 10,

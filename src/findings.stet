@@ -38,10 +38,6 @@ const pattern_cycles = 3
 // does.
 const manual_excess = 20
 
-// A green or a clearance that's held this many seconds past its limit looks manual even if it only
-// happens once.
-const hold_excess = 60
-
 pub fn find(junction: Junction, cycles: [Judged], leeway: Leeway) -> List<Finding> {
   claim every i: Int {
     result.sum(finding => finding.members.count(member => member == i))
@@ -171,7 +167,7 @@ fn count_near_median(values: [Int], slack: Int) -> Int {
 }
 
 fn is_hold(breach: Breach) -> Bool {
-  breach is :too_long(..) | :held_clearance(..) and gravity(breach) >= hold_excess
+  breach is :too_long(..) | :held_clearance(..) and gravity(breach) >= limits.hold_excess
 }
 
 // How many seconds a breach is outside the limits. Leaving the order of the stages looks manual.

@@ -13,6 +13,10 @@ pub type Breach =
 // A clearance that outlasts its minimums by this many seconds is outside every plan's limits.
 const held_clearance_excess = 60
 
+// A green or a clearance that's held this many seconds past its limit looks manual even if it only
+// happens once.
+pub const hold_excess = 60
+
 // Lists the ways in which a cycle's greens and clearances break a plan's limits.
 pub fn breaches(junction: Junction, plan: Plan, cycle: Cycle, tolerance: Int) -> List<Breach> {
   claim result.is_empty()
@@ -27,7 +31,8 @@ pub fn breaches(junction: Junction, plan: Plan, cycle: Cycle, tolerance: Int) ->
   greens = cycle.greens
   var found = List<Breach>()
   for i in 0..greens.size {
-    if breach_at(plan, greens, i, tolerance) is some(breach) { found.push(breach) }
+    if is_out_of_turn(plan, greens, i) { found.push(:out_of_turn(greens[i].stage)) }
+    if length_breach(plan, greens[i], tolerance) is some(breach) { found.push(breach) }
     if clearance_breach(junction, cycle, i) is some(breach) { found.push(breach) }
   }
 
@@ -40,15 +45,21 @@ pub fn breaches(junction: Junction, plan: Plan, cycle: Cycle, tolerance: Int) ->
   found
 }
 
-fn breach_at(plan: Plan, greens: [Green], i: Int, tolerance: Int) -> Breach? {
-  stage = greens[i].stage
-  turn = turn_of(plan, stage) else return :out_of_turn(stage)
-  if i > 0 and turn_of(plan, greens[i - 1].stage) is some(previous) and previous >= turn {
-    return :out_of_turn(stage)
+fn is_out_of_turn(plan: Plan, greens: [Green], i: Int) -> Bool {
+  turn = turn_of(plan, greens[i].stage) else return true
+  i > 0 and turn_of(plan, greens[i - 1].stage) is some(previous) and previous >= turn
+}
+
+fn length_breach(plan: Plan, green: Green, tolerance: Int) -> Breach? {
+  stage = green.stage
+  seconds = green.span.seconds()
+
+  // A stage that the plan doesn't serve has no limits, so only a hold counts.
+  turn = turn_of(plan, stage) else {
+    return if seconds >= hold_excess { :too_long(stage, seconds, 0) } else { none }
   }
 
   allowance = plan.greens[turn]
-  seconds = greens[i].span.seconds()
   if seconds < allowance.min - tolerance { return :too_short(stage, seconds, allowance.min) }
   if seconds > allowance.max + tolerance { return :too_long(stage, seconds, allowance.max) }
   none
