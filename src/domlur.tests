@@ -219,3 +219,44 @@ test "a hold looks manual even out of turn, but a regular wrong order doesn't" w
       """,
   }
 }
+
+// A cycle of `day` in which somebody crosses. `night` allows it too.
+fn busy_day() -> List<Shown> { turn("A", 42) + turn("B", 20) + crossing() }
+
+test "a change is as late as the old plan ran, though the new one allows its cycles"
+    with scenarios {
+  rows = repeated(46, quiet_day()) + repeated(34, busy_day()) + repeated(33, quiet_night())
+  expect audit_of([log_text("2027-01-04 21:00:00", rows)], sheet_text()) == CommandResult {
+    exit_code: 1,
+    stdout: """
+      Old Airport Road (made-up timings)
+
+      Junction           Logged  In gaps  Cycles  Departing  Too short
+      Domlur    2 h 30 min 15 s      0 s     113          2          0
+
+      Domlur
+        LATE PLAN CHANGE: 2027-01-04 22:06:00 to 22:09:00, 2 cycles
+          The change from day to night, due at 22:00:00, came 1 h late.
+
+      """,
+  }
+}
+
+test "a change is as early as the new plan ran, though the old one allows its cycles"
+    with scenarios {
+  rows = repeated(10, quiet_night()) + repeated(34, busy_day()) + repeated(26, quiet_day())
+  expect audit_of([log_text("2027-01-10 07:50:50", rows)], sheet_text()) == CommandResult {
+    exit_code: 1,
+    stdout: """
+      Old Airport Road (made-up timings)
+
+      Junction           Logged  In gaps  Cycles  Departing  Too short
+      Domlur    1 h 39 min 10 s      0 s      70          6          0
+
+      Domlur
+        EARLY PLAN CHANGE: 2027-01-10 08:51:00 to 09:00:00, 6 cycles
+          The change from night to day, due at 09:00:00, came 1 h early.
+
+      """,
+  }
+}
