@@ -3,6 +3,7 @@ import server/scenarios { CommandResult, read_file, run_command, write_file }
 import ./dairy_circle { Shown, audit_of, crossing, show, turn }
 import ./local_time
 import ./main
+import ./wording
 
 fn junction_text(name: Str, position_m: Int, peak_offset: Int, day_offset: Int) -> Text {
   """
@@ -259,4 +260,35 @@ test "a change is as early as the new plan ran, though the old one allows its cy
 
       """,
   }
+}
+
+// Cycles of `day`, which last 90 s each.
+fn day_with(calls: [Bool]) -> List<Shown> {
+  calls.flat_map(is_called => if is_called { busy_day() } else { quiet_day() })
+}
+
+// The report's lines on a change that was late or early.
+fn changes_in(start: Str, rows: [Shown]) -> List<Text> {
+  report = audit_of([log_text(start, rows)], sheet_text()).stdout
+  report.lines().filter(line => line.contains("The change from")).map(line => copy line.trim())
+}
+
+// Whether anybody crosses in each cycle.
+type Calls = List<Bool> where it.size <= 60
+
+test "who crosses has no say in how late a change was" (calls: Calls) with scenarios {
+  // Only the first of the cycles after the changeover is sure to depart.
+  rows = repeated(15, quiet_day()) + day_with(calls) + repeated(20, quiet_night())
+  delay = wording.duration(90 * (5 + calls.size))
+  expect changes_in("2027-01-04 21:45:00", rows)
+    == ["The change from day to night, due at 22:00:00, came {delay} late."]
+}
+
+test "who crosses has no say in how early a change was" (calls: Calls) with scenarios {
+  // Only the last of the cycles before 09:00 is sure to depart.
+  rows = repeated(20, quiet_night()) + day_with(calls) + repeated(15, quiet_day())
+  lead = 90 * (calls.size + 1)
+  due = try local_time.parse("2027-01-10 09:00:00")
+  expect changes_in(local_time.format(due - lead - 20 * 55), rows)
+    == ["The change from night to day, due at 09:00:00, came {wording.duration(lead)} early."]
 }
