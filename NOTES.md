@@ -75,6 +75,8 @@ None.
   log shows the right plan on its other side. Another timetable is named if it accounts for every plan
   that was recognized that day after midnight's `changeover`, or has one with the same timings.
   Its blinker hours account for no plan. A change to or from the blinker is never called late or early.
+- A late change came when the old plan's last cycle ended, and an early one when the new plan's first
+  began, going by `running` in `--cycles`. The heading's times and count cover only the departing cycles.
 - Three or more cycles of the right plan off its beat are a clock fault. It's a drift if the medians
   of its first and last five errors differ by more than the tolerance, and otherwise an offset, which
   may also be a mistyped `offset`. If the error strayed from those by more than twice the tolerance,

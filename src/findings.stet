@@ -2,16 +2,15 @@
 import ./drift { Trend }
 import ./episodes { Episode }
 import ./limits { Breach }
-import ./schedule { PlanChange }
 import ./sheet { Junction, Leeway, PlanId }
 import ./spans { Span }
 import ./verdicts { Judged }
-import ./wrong_plans
+import ./wrong_plans { MistimedChange }
 
 pub type Cause =
   | wrong_plan(running: PlanId)
-  | late_change(PlanChange)
-  | early_change(PlanChange)
+  | late_change(MistimedChange)
+  | early_change(MistimedChange)
   | clock_drift(Trend)
   | clock_offset(lateness: Int)
   | clock_wander(earliest: Int, latest: Int)  // The error moved, but shows no one rate.

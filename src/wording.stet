@@ -32,9 +32,9 @@ pub fn explanation(junction: Junction, found: JunctionAudit, finding: Finding) -
   match finding.cause {
     :wrong_plan(running) => "Ran {junction.plans[running].name} in place of {due}."
     :late_change(change) =>
-      "{plan_change(junction, change)} came {duration(finding.span.end - change.at)} late."
+      "{plan_change(junction, change.due)} came {duration(change.made - change.due.at)} late."
     :early_change(change) =>
-      "{plan_change(junction, change)} came {duration(change.at - finding.span.start)} early."
+      "{plan_change(junction, change.due)} came {duration(change.due.at - change.made)} early."
     :clock_drift(trend) => {
       "Went from {lateness(trend.first.lateness)} to {lateness(trend.last.lateness)}, {rate(trend)}."
     }

@@ -1,19 +1,24 @@
 // Looks for the reason that a controller ran a plan that wasn't due.
-import ./local_time { day, since_midnight }
+import ./local_time { Time, day, since_midnight }
 import ./schedule { PlanChange }
 import ./sheet { Junction, PlanId, Timetable }
 import ./spans { Span }
 import ./verdicts { Judged }
 
-// In each of these, the controller ran the plan `running` out of turn during `span`.
+// A scheduled change, and when the controller made it.
+pub data MistimedChange { due: PlanChange, made: Time }
 
-// Returns the scheduled change that the controller only made at the end of the span.
+// In each of these, the controller ran the plan `running` out of turn during `span`. That only
+// covers the departing cycles, so the plan may have run for longer, in cycles that the one due
+// allows too.
+
+// Returns the scheduled change that the controller only made after the span.
 pub fn late_change(
   junction: Junction,
   cycles: [Judged],
   running: PlanId,
   span: Span,
-) -> PlanChange? {
+) -> MistimedChange? {
   change = try changes_of_plan(junction, Span { start: span.start - day, end: span.end }).last()
   next = try verdicts.during(cycles, Span { start: span.end, end: span.end + day })
     .first_where(judged => is_on_another_plan(judged, running))
@@ -22,16 +27,21 @@ pub fn late_change(
     and next.running == after
     and ran_throughout(cycles, running, Span { start: change.at, end: span.end })
     and ran_throughout(cycles, after, Span { start: span.end, end: next.cycle.span.end })
-  if is_late { change } else { none }
+  if not is_late { return none }
+
+  last = verdicts.during(cycles, Span { start: span.start, end: next.cycle.span.start })
+      .last_where(judged => judged.running == running)
+    else panic("it ran during the span")
+  MistimedChange { due: change, made: last.cycle.span.end }
 }
 
-// Returns the scheduled change that the controller had already made at the start of the span.
+// Returns the scheduled change that the controller had already made by the start of the span.
 pub fn early_change(
   junction: Junction,
   cycles: [Judged],
   running: PlanId,
   span: Span,
-) -> PlanChange? {
+) -> MistimedChange? {
   change = try changes_of_plan(junction, Span { start: span.start, end: span.end + day }).first()
   previous = try verdicts.during(cycles, Span { start: span.start - day, end: span.start })
     .last_where(judged => is_on_another_plan(judged, running))
@@ -40,7 +50,12 @@ pub fn early_change(
     and previous.running == before
     and ran_throughout(cycles, before, Span { start: previous.cycle.span.start, end: span.start })
     and ran_throughout(cycles, running, Span { start: span.start, end: change.at })
-  if is_early { change } else { none }
+  if not is_early { return none }
+
+  first = verdicts.during(cycles, Span { start: previous.cycle.span.end, end: span.end })
+      .first_where(judged => judged.running == running)
+    else panic("it ran during the span")
+  MistimedChange { due: change, made: first.cycle.span.start }
 }
 
 // This leaves out midnights at which a plan only falls back into step.

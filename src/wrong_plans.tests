@@ -1,16 +1,48 @@
 import ./controller { Controller, PlanNumber }
 import ./findings { Cause, Finding }
 import ./fixtures { blinking, hour, junction, leeway, midday, monday, night, peak }
-import ./sheet { Allowance, Plan, Slot }
+import ./sheet { Allowance, Due, Plan, Slot }
 
 const holiday = 1
 
+// A cause, without the time at which a change was made, since traffic moves that.
+type Named = wrong_plan(PlanId) | late_change(PlanChange) | early_change(PlanChange) | other(Cause)
+
+// Also expects a change to have been made where the cycles go from running the one plan to the
+// other.
+fn named(controller: Controller, finding: Finding) -> Named {
+  recognized = controller.judged().filter(judged => judged.running is not none)
+  match finding.cause {
+    :wrong_plan(running) => :wrong_plan(running)
+    :late_change(change) => {
+      last = recognized.find_where(judged => judged.cycle.span.end == change.made)
+        else panic("no cycle ends then")
+      expect last + 1 < recognized.size
+        and is_changed_by(recognized[last], recognized[last + 1], change.due)
+      :late_change(change.due)
+    }
+    :early_change(change) => {
+      first = recognized.find_where(judged => judged.cycle.span.start == change.made)
+        else panic("no cycle begins then")
+      expect first > 0 and is_changed_by(recognized[first - 1], recognized[first], change.due)
+      :early_change(change.due)
+    }
+    else => :other(finding.cause)
+  }
+}
+
+fn is_changed_by(from: Judged, to: Judged, change: PlanChange) -> Bool {
+  from.running.map(plan => Due.plan(plan)) == change.before
+    and to.running.map(plan => Due.plan(plan)) == change.after
+}
+
 // Runs each plan until its time, from 06:00. Returns each finding's cause and matching timetable.
-fn outcome(seed: u8, plans: [(PlanId, Int)]) -> List<(Cause, Size?)> {
+fn outcome(seed: u8, plans: [(PlanId, Int)]) -> List<(Named, Size?)> {
   var controller = Controller(junction(), 6 * hour, seed)
   for (plan, until) in plans { controller.run(plan, until) }
   judged = controller.judged()
-  findings.find(junction(), judged, leeway).map(finding => (finding.cause, finding.timetable))
+  findings.find(junction(), judged, leeway)
+    .map(finding => (named(controller, finding), finding.timetable))
 }
 
 test "a change that comes late is one finding" (seed: u8) {
@@ -80,7 +112,7 @@ fn changing_at(change: Int, divides: Bool) -> Junction {
 }
 
 // The causes that are found if the controller changes from peak to midday at `made`.
-fn causes_around_midnight(approved: Junction, made: Int, seed: u8) -> List<Cause> {
+fn causes_around_midnight(approved: Junction, made: Int, seed: u8) -> List<Named> {
   var controller = Controller(approved, 19 * hour, seed)
   for (plan, until) in [(peak, made), (midday, day + 5 * hour)] {
     controller.clock_error = 0
@@ -91,7 +123,7 @@ fn causes_around_midnight(approved: Junction, made: Int, seed: u8) -> List<Cause
     controller.run(plan, until)
   }
 
-  plan_findings(controller).map(finding => finding.cause)
+  plan_causes(controller)
 }
 
 // The findings about plans. A cycle that gets into step when no change is due may be another.
@@ -99,6 +131,10 @@ fn plan_findings(controller: Controller) -> List<Finding> {
   judged = controller.judged()
   findings.find(controller.junction, judged, leeway)
     .filter(finding => finding.cause is :wrong_plan(_) | :late_change(_) | :early_change(_))
+}
+
+fn plan_causes(controller: Controller) -> List<Named> {
+  plan_findings(controller).map(finding => named(controller, finding))
 }
 
 test "a change is still late if midnight passes before it's made" {
@@ -119,7 +155,7 @@ test "a change near midnight is named as late or early, whatever the cycles' len
 ) {
   at = day + 60 * due
   change = PlanChange { at: monday + at, before: :plan(peak), after: :plan(midday) }
-  expected: Cause = if is_late { :late_change(change) } else { :early_change(change) }
+  expected: Named = if is_late { :late_change(change) } else { :early_change(change) }
   made = at + 60 * if is_late { error } else { -error }
 
   // A plan is only recognized from five cycles in step, which it needs time for before midnight
@@ -151,7 +187,7 @@ test "an evening peak that runs on isn't taken for the morning's, though their t
   var controller = Controller(with_twins(is_swapped: false), 17 * hour)
   controller.run(evening, until: 20 * hour + 1800)
   controller.run(midday, until: 22 * hour)
-  expect plan_findings(controller).map(finding => finding.cause) == [
+  expect plan_causes(controller) == [
     :late_change(PlanChange {
       at: monday + 20 * hour,
       before: :plan(evening),
@@ -190,8 +226,8 @@ test "any change that's late or early is named, though two plans are alike" (
     after: slots[turn].due,
   }
 
-  expected: Cause = if is_late { :late_change(change) } else { :early_change(change) }
-  expect plan_findings(controller).map(finding => finding.cause) == [expected]
+  expected: Named = if is_late { :late_change(change) } else { :early_change(change) }
+  expect plan_causes(controller) == [expected]
 }
 
 const sunday = 6 * day
@@ -251,8 +287,7 @@ test "a wrong plan beside blinker hours is no late or early change" (seed: u8) {
   controller.run(peak, until: 11 * hour)
   controller.run(midday, until: 21 * hour)
   controller.run(night, until: 23 * hour)
-  expect plan_findings(controller).map(finding => finding.cause)
-    == [:wrong_plan(night), :wrong_plan(night)]
+  expect plan_causes(controller) == [:wrong_plan(night), :wrong_plan(night)]
 }
 
 test "a timetable doesn't account for a plan that ran in its blinker hours" {
@@ -272,6 +307,6 @@ test "a change that's made while restarting is early from its first cycle after 
   expect controller.judged()[5].verdict == :restarting
 
   change = PlanChange { at: monday + 7 * hour, before: :plan(night), after: :plan(peak) }
-  expect plan_findings(controller).map(finding => (finding.cause, finding.members[0]))
+  expect plan_findings(controller).map(finding => (named(controller, finding), finding.members[0]))
     == [(:early_change(change), 6)]
 }
