@@ -420,21 +420,14 @@ proof fn entering_takes_time(
     row,
     left_out(end, stage, :amber, is_confirmed),
   )
-  spec unseen = Interval {
-    at: changes[seen + 1].at,
-    stage,
-    part: :green,
-    seconds: none,
-    is_confirmed,
-  }
-
-  prove not is_shown_by(junction, changes, max_silence, row, unseen)
 
   if changes[seen].signal is :lit(shown, earlier) {
     prove not is_shown_by(junction, changes, max_silence, row, Interval {
-      ..unseen,
+      at: changes[seen + 1].at,
       stage: shown,
       part: earlier,
+      seconds: none,
+      is_confirmed,
     })
 
     if end - changes[seen].at < least_seconds(junction, shown, earlier) {

@@ -257,16 +257,10 @@ fn on_time_greens(
     on_time = judged.cycle.span.shifted(-lateness).within(span)
     planned = planned_greens(junction, plan, stage, Span { start: reached, end: on_time.start })
     moved = logged_greens(judged, stage).map(green => green.shifted(-lateness).within(span))
-    prove every second in reached..on_time.start { not is_in_a_cycle(cycles, second + lateness) }
     prove every second: Int {
       spans.covers(moved, second)
         == (on_time.start <= second < on_time.end
           and is_logged_green(judged, stage, second + lateness))
-    }
-
-    prove every second in on_time.start..on_time.end {
-      is_green_on_time(junction, cycles, plan, stage, second, lateness)
-        == is_logged_green(judged, stage, second + lateness)
     }
 
     shown.append(planned)
