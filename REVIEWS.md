@@ -1,4 +1,5 @@
 # Reviews
+Each is as it was written. Bugs 1 to 4 and point 17 have since been fixed, and point 7 was settled as built.
 
 ## 2027-01-09, at e5bd2a7
 Two bugs were found. Both were seen on the built command with example/sheet.json. In that sheet, stage P
