@@ -421,6 +421,15 @@ proof fn entering_takes_time(
     left_out(end, stage, :amber, is_confirmed),
   )
 
+  // After `off`, a blackout that's too brief is put down to the stage's own walk.
+  prove not is_shown_by(junction, changes, max_silence, row, Interval {
+    at: changes[seen + 1].at,
+    stage,
+    part: :green,
+    seconds: none,
+    is_confirmed,
+  })
+
   if changes[seen].signal is :lit(shown, earlier) {
     prove not is_shown_by(junction, changes, max_silence, row, Interval {
       at: changes[seen + 1].at,
