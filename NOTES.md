@@ -1,31 +1,24 @@
 # Notes
 
-## Open questions about the spec
-None.
-
 ## Rules that must always hold
-1. Every logged second belongs to exactly one cycle or one marked gap.
-2. Variation within a plan's allowed limits is never called a fault.
-3. A pedestrian or clearance interval that's shorter than its approved minimum is always reported once,
-   even during manual control, and none that the log shows to have met its minimum is. Only a silence
-   makes one unconfirmed.
-4. Every cycle that departs from the sheet is counted in exactly one reported departure.
-5. A second counts toward the driving window only if a driver who sets off then meets a green at
-   every junction.
-6. A sheet or a log that can't be understood is refused with the reason. No row is skipped.
-7. Exit 0 means that no logged stretch longer than `max_silence` went unchecked against the sheet.
-   Off time counts as checked.
-8. A cycle with a clearance held 60 s or more too long is always counted in a departure.
-9. Every second of off time is either approved or in exactly one SIGNAL OFF, and never both.
-10. A cycle that begins in blinker hours is a changeover, or is counted in exactly one NOT ON BLINKER.
-11. Blinker hours never hide a short interval, or time that wasn't logged.
-12. A controller that only stretches or trims its greens to get back into step after off time, within
-    the allowance for restarting, is never blamed for it.
-13. Only a junction's own off time gives that allowance. With none in its log, no cycle is restarting.
-14. A walk, flashing or amber that the log shows can't have met its minimum is always reported, whichever
-    of its stage's rows was logged. An all-red that begins a log, or follows `off`, owes nothing.
-15. `--cycles` never replaces a log.
-16. A clock's error is never credited with what light traffic gave.
+- **Logged time.** Every logged second belongs to exactly one cycle or one marked gap.
+- **Allowed variation.** Variation within a plan's allowed limits is never called a fault.
+- **Short intervals.** A pedestrian or clearance interval that the log shows can't have met its approved
+  minimum is always reported once, whichever of its stage's rows was logged, and even during manual control
+  or blinker hours. None that the log shows to have met its minimum is reported. An all-red that begins a
+  log, or follows `off`, owes nothing. Only a silence makes a short interval unconfirmed.
+- **Departures.** Every cycle that departs from the sheet is counted in exactly one reported departure. A
+  cycle with a clearance held 60 s or more too long always departs. One that begins in blinker hours is
+  either a changeover, or counted in a NOT ON BLINKER.
+- **Restarts.** A controller that only stretches or trims its greens to get back into step, within the
+  allowance for restarting, is never blamed for it. Only a junction's own off time gives that allowance.
+- **Off time.** Every second of off time is either approved or in exactly one SIGNAL OFF, and never both.
+- **Unchecked time.** Exit 0 means that no logged stretch longer than `max_silence` went unchecked against
+  the sheet. Off time counts as checked, but blinker hours never hide time that wasn't logged.
+- **The window.** A second counts toward the driving window only if a driver who sets off then meets a
+  green at every junction. A clock's error is never credited with what light traffic gave.
+- **Bad input.** A sheet or a log that can't be understood is refused with the reason. No row is skipped.
+- **Overwriting.** `--cycles` never replaces a log.
 
 ## Other rules
 - Only the formats in README.md are read, so a real controller's export needs converting.
@@ -33,7 +26,6 @@ None.
 - Every row is taken as a change. So if a log begins, or resumes after `unknown`, with the state that
   the logger found, that row can be reported as a short interval.
 - A stage that may be skipped is never questioned when it is, since a log can't show who was waiting.
-- A free plan's main green may not outlast its `max`, even if every other stage may be skipped.
 - Time before a log's first whole cycle, after its last, or beside a gap is a "partial cycle" gap. It's
   checked for short intervals, but not against a plan.
 - If a signal goes `unknown`, and is seen again too soon for every interval in between to have met its
@@ -55,11 +47,11 @@ None.
 - A rest on the main green is part of one long cycle, of up to a day. So under a plan that may rest, a
   main green that's held by hand only departs if it ends out of step, and then as "outside limits".
   In a changeover or while restarting, it passes even then.
-- A long clearance that isn't held only departs if it puts a coordinated plan out of step. A held one
+- A long clearance that isn't held is no breach by itself. Under a coordinated plan its cycle can still
+  depart, since the extra time either puts the cycle out of step or comes out of a green. A held one
   in a partial cycle isn't seen.
 - A cycle in a changeover has to serve the stages in the order of the old plan or the new, and last at
-  most twice the longest cycle that either's greens allow. One with a held clearance is no changeover.
-  To or from the blinker there's only one plan to go by.
+  most twice the longest cycle that either's greens allow.
 - A change between two plans excuses a cycle that begins less than `changeover` after it, even if
   blinker hours have begun by then, since the controller may not have left the old plan.
 - A clearance that's held just as a late or early plan change is made is reported by itself, so the
@@ -83,10 +75,15 @@ None.
   it's a drift that's given as a range, with no rate.
 - A clock that's steady within each stretch of log, but further out in each, is reported as one offset
   for each stretch, since somebody may have reset it in between.
-- Three or more cycles that fit no plan are an unapproved timing if two thirds of them are alike. If
-  not, they look manual when a stage is out of order, wrongly skipped or 20 s outside its limits. Fewer
-  cycles look manual only if a green was held 60 s past its limit. The rest are "outside limits".
-  A held clearance counts as a green that's as far past its limit, here and for the worst breach.
+- Cycles that fit no plan are an unapproved timing if at least three, and two thirds of them, are alike
+  in one of three ways. Their lengths are within twice the tolerance (or 1 s) of the median. Or the times
+  from the end of one's main green to the end of the next one's are. Or they have just the same breaches
+  as the middle cycle, if it has any. No other cycle's breaches are tried, so one odd green in the very
+  middle of a regular wrong order can make it look manual.
+- Three or more cycles that fit no plan and aren't alike look manual when a stage is out of order, wrongly
+  skipped or 20 s outside its limits. Fewer cycles look manual only if a green was held 60 s past its
+  limit. The rest are "outside limits". A held clearance counts as a green that's as far past its limit,
+  here and for the worst breach.
 - A green that's out of turn is measured against its stage's limits too, and being out of turn weighs as
   much as 20 s outside them. If the plan doesn't serve the stage, 60 s or more of green is a hold, with
   "at most 0 s approved", and less is only out of turn.

@@ -92,7 +92,8 @@ fn audit_junction(sheet: Sheet, junction: Junction, history: History) -> Junctio
   }
 }
 
-// Rules 1 to 4 and 9 to 13 in NOTES.md, and which runs of gaps are listed as not checked.
+// What one junction's audit has to say for the rules in NOTES.md on logged time, allowed variation,
+// short intervals, departures, restarts, off time and unchecked time.
 spec fn keeps_the_rules(
   found: JunctionAudit,
   junction: Junction,
