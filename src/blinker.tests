@@ -1,6 +1,7 @@
 // Runs the command on logs of a junction that has blinker hours, or whose signal goes off.
 import server/scenarios { CommandResult, read_file, run_command, write_file }
-import ./dairy_circle { audit_of, cycle, cycles, log_text, sheet_text, show, turn }
+import ./dairy_circle { audit_of, sheet_text }
+import ./end_to_end/helpers/logs { cycle, cycles, log_text, show, turn }
 import ./fixtures { hour }
 import ./main
 
@@ -10,7 +11,8 @@ fn sheet_with(slots: Str, plans: [Str] = ["day"]) -> Text { sheet_text(plans: pl
 
 test "a signal that cycles all night departs once, between its changeovers" with scenarios {
   rows = cycles(430) + show("A,green")
-  expect audit_of([log_text("22:55:30", rows)], sheet_with(nightly)) == CommandResult {
+  log = log_text("Dairy Circle", "22:55:30", rows)
+  expect audit_of([log], sheet_with(nightly)) == CommandResult {
     exit_code: 1,
     stdout: """
       Hosur Road
@@ -28,7 +30,8 @@ test "a signal that cycles all night departs once, between its changeovers" with
 
 test "a sheet that has a plan named blinker is refused" with scenarios {
   sheet = sheet_with(nightly, ["day", "blinker"])
-  expect audit_of([log_text("10:00:00", cycle() + show("A,green"))], sheet) == CommandResult {
+  log = log_text("Dairy Circle", "10:00:00", cycle() + show("A,green"))
+  expect audit_of([log], sheet) == CommandResult {
     exit_code: 2,
     stderr: "signal-audit: sheet: junction Dairy Circle: plan blinker: that name is kept for blinker hours\n",
   }
@@ -36,7 +39,8 @@ test "a sheet that has a plan named blinker is refused" with scenarios {
 
 test "a night on the blinker passes, though it begins and ends two minutes late" with scenarios {
   rows = cycles(4) + show(",off", 7 * hour) + cycles(2) + show("A,green")
-  expect audit_of([log_text("22:58:00", rows)], sheet_with(nightly)) == CommandResult {
+  log = log_text("Dairy Circle", "22:58:00", rows)
+  expect audit_of([log], sheet_with(nightly)) == CommandResult {
     stdout: """
       Hosur Road
 
@@ -50,23 +54,23 @@ test "a night on the blinker passes, though it begins and ends two minutes late"
 test "off time on either side of blinker hours is two faults" with scenarios {
   rows = cycles(2) + show(",off", 7 * hour + 2700) + show(",off", 300) + cycle() + show("A,green")
   slots = `"00:00": "blinker", "06:00": "early", "06:10": "day", "23:00": "blinker"`
-  expect audit_of([log_text("22:28:00", rows)], sheet_with(slots, ["early", "day"]))
-    == CommandResult {
-      exit_code: 1,
-      stdout: """
-        Hosur Road
+  log = log_text("Dairy Circle", "22:28:00", rows)
+  expect audit_of([log], sheet_with(slots, ["early", "day"])) == CommandResult {
+    exit_code: 1,
+    stdout: """
+      Hosur Road
 
-        Junction          Logged     In gaps  Cycles  Departing  Too short  Blinker  Signal off
-        Dairy Circle  7 h 53 min  7 h 51 min       2          0          0      7 h      50 min
+      Junction          Logged     In gaps  Cycles  Departing  Too short  Blinker  Signal off
+      Dairy Circle  7 h 53 min  7 h 51 min       2          0          0      7 h      50 min
 
-        Dairy Circle
-          SIGNAL OFF: 2027-01-04 22:30:00 to 23:00:00
-            Off for 30 min in place of day.
-          SIGNAL OFF: 2027-01-05 06:00:00 to 06:20:00
-            Off for 20 min in place of early and day.
+      Dairy Circle
+        SIGNAL OFF: 2027-01-04 22:30:00 to 23:00:00
+          Off for 30 min in place of day.
+        SIGNAL OFF: 2027-01-05 06:00:00 to 06:20:00
+          Off for 20 min in place of early and day.
 
-        """,
-    }
+      """,
+  }
 }
 
 test "a second more than the tolerance or the changeover makes all of it a fault" with scenarios {
@@ -81,7 +85,8 @@ test "a second more than the tolerance or the changeover makes all of it a fault
     + cycle()
     + show("A,green")
   slots = `"00:00": "day", "10:00": "blinker", "10:10": "day", "10:20": "blinker", "10:30": "day"`
-  expect audit_of([log_text("09:58:00", rows)], sheet_with(slots)) == CommandResult {
+  log = log_text("Dairy Circle", "09:58:00", rows)
+  expect audit_of([log], sheet_with(slots)) == CommandResult {
     exit_code: 1,
     stdout: """
       Hosur Road
@@ -109,7 +114,8 @@ test "cycles in blinker hours are one departure, whatever their timings" with sc
     + show(",off", 6 * hour + 2790)
     + cycles(4)
     + show("A,green")
-  expect audit_of([log_text("23:03:00", rows)], sheet_with(nightly)) == CommandResult {
+  log = log_text("Dairy Circle", "23:03:00", rows)
+  expect audit_of([log], sheet_with(nightly)) == CommandResult {
     exit_code: 1,
     stdout: """
       Hosur Road
@@ -137,7 +143,8 @@ test "blinker hours hide neither a short interval nor time that wasn't logged" w
     + show(",off", 3 * hour + 1800)
     + cycle()
     + show("A,green")
-  expect audit_of([log_text("22:59:00", rows)], sheet_with(nightly)) == CommandResult {
+  log = log_text("Dairy Circle", "22:59:00", rows)
+  expect audit_of([log], sheet_with(nightly)) == CommandResult {
     exit_code: 1,
     stdout: """
       Hosur Road
@@ -168,7 +175,8 @@ test "five seconds off are a fault, which is listed in order among the others" w
     + turn("B", 20)
     + cycle()
     + show("A,green")
-  expect audit_of([log_text("23:54:58", rows)], sheet_with(`"00:00": "day"`)) == CommandResult {
+  log = log_text("Dairy Circle", "23:54:58", rows)
+  expect audit_of([log], sheet_with(`"00:00": "day"`)) == CommandResult {
     exit_code: 1,
     stdout: """
       Hosur Road
@@ -214,10 +222,11 @@ fn parade_sheet() -> Text {
 }
 
 test "the window stops where one junction's own timetable has the blinker" with scenarios {
-  dairy_circle = log_text("10:00:00", cycles(8) + show("A,green"))
-  adugodi = log_text("10:00:20", cycles(6) + show(",off", 1420) + show(",unknown"))
-    .replace("Dairy Circle", "Adugodi")
-  logs = [dairy_circle, adugodi].map(log => log.replace("2027-01-04", "2027-01-26"))
+  blinking = cycles(6) + show(",off", 1420) + show(",unknown")
+  logs = [
+    log_text("Dairy Circle", "10:00:00", cycles(8) + show("A,green"), date: "2027-01-26"),
+    log_text("Adugodi", "10:00:20", blinking, date: "2027-01-26"),
+  ]
   expect audit_of(logs, parade_sheet()) == CommandResult {
     stdout: """
       Hosur Road
@@ -248,7 +257,7 @@ test "--cycles cuts off time where it changes kind, and has the blinker as due" 
     + show("A,green")
   main.with_tool(() => {
     write_file("sheet", sheet_with(nightly))
-    write_file("log", log_text("22:50:30", rows))
+    write_file("log", log_text("Dairy Circle", "22:50:30", rows))
     expect run_command("sheet log --cycles out").exit_code == 1
     expect read_file("out") == """
       junction,start,seconds,kind,verdict,due,running,greens

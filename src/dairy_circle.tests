@@ -1,6 +1,8 @@
 // Runs the command on logs of one free-running junction whose signal or logger misbehaves.
 import server/scenarios { CommandResult, run_command, write_file }
-import ./local_time
+import ./end_to_end/helpers/logs {
+  Shown, crossing, cycle, cycles, log_text, repeated, show, time_of, turn,
+}
 import ./main
 import ./spans { Span }
 import ./wording
@@ -45,37 +47,6 @@ pub fn sheet_text(
     """
 }
 
-// One row's stage and state, and the seconds until the next row.
-pub data Shown { cells: Text, seconds: Int }
-
-pub fn show(cells: Str, seconds: Int = 0) -> List<Shown> { [Shown { cells, seconds }] }
-
-pub fn turn(stage: Str, green: Int, amber: Int = 3, red: Int = 2) -> List<Shown> {
-  show("{stage},green", green) + show("{stage},amber", amber) + show("{stage},red", red)
-}
-
-pub fn crossing(red: Int = 2) -> List<Shown> {
-  show("P,walk", 8) + show("P,flashing", 8) + show("P,red", red)
-}
-
-pub fn cycle() -> List<Shown> { turn("A", 30) + turn("B", 20) }
-
-pub fn cycles(count: Int) -> List<Shown> { List.filled(count, cycle()).join([]) }
-
-fn time_of(time_of_day: Str) -> Int {
-  local_time.parse("2027-01-04 {time_of_day}") else panic("not a time")
-}
-
-pub fn log_text(start: Str, rows: [Shown]) -> Text {
-  var text = "time,junction,stage,state\n", at = time_of(start)
-  for row in rows {
-    text += "{local_time.format(at)},Dairy Circle,{row.cells}\n"
-    at += row.seconds
-  }
-
-  text
-}
-
 pub fn audit_of(logs: [Text], sheet: Str = sheet_text()) -> CommandResult {
   var result = CommandResult {}
   main.with_tool(() => {
@@ -89,7 +60,8 @@ pub fn audit_of(logs: [Text], sheet: Str = sheet_text()) -> CommandResult {
 
 test "a green that's held for a convoy wasn't checked, and may have been held" with scenarios {
   rows = cycle() + turn("A", 1200) + turn("B", 20) + cycle() + show("A,green")
-  expect audit_of([log_text("10:00:00", rows)]) == CommandResult {
+  log = log_text("Dairy Circle", "10:00:00", rows)
+  expect audit_of([log]) == CommandResult {
     exit_code: 4,
     stdout: """
       Hosur Road
@@ -109,12 +81,13 @@ test "a green that's held for a convoy wasn't checked, and may have been held" w
 test "an hour off is one fault, and no part of a run with the gaps beside it" with scenarios {
   rows = cycle()
     + cycle()
-    + List.filled(6, show(",off", 600)).join([])
+    + repeated(6, show(",off", 600))
     + show(",unknown", 120)
     + turn("A", 30, amber: 2, red: 3)
     + turn("B", 20)
     + show("A,green")
-  expect audit_of([log_text("09:59:00", rows)]) == CommandResult {
+  log = log_text("Dairy Circle", "09:59:00", rows)
+  expect audit_of([log]) == CommandResult {
     exit_code: 1,
     stdout: """
       Hosur Road
@@ -135,7 +108,8 @@ test "an hour off is one fault, and no part of a run with the gaps beside it" wi
 test "a log with no whole cycle wasn't checked, however short it is" with scenarios {
   rows = turn("B", 20) + crossing() + turn("B", 20) + show("P,walk")
   sheet = sheet_text(["Dairy Circle", "Adugodi"])
-  expect audit_of([log_text("10:00:00", rows)], sheet) == CommandResult {
+  log = log_text("Dairy Circle", "10:00:00", rows)
+  expect audit_of([log], sheet) == CommandResult {
     exit_code: 4,
     stdout: """
       Hosur Road
@@ -163,7 +137,8 @@ test "gaps of just max_silence, and a clearance that's 59 s over, pass" with sce
     + turn("A", 30, red: 61)
     + turn("B", 20)
     + show("A,green")
-  expect audit_of([log_text("10:00:00", rows)]) == CommandResult {
+  log = log_text("Dairy Circle", "10:00:00", rows)
+  expect audit_of([log]) == CommandResult {
     stdout: """
       Hosur Road
 
@@ -268,7 +243,8 @@ test "a section ends with just the runs that weren't checked, and exit 0 means t
   last: Light,
 ) with scenarios {
   rows = rows_of(steps.first_items(20) + [:row(last, :no_time)])
-  result = audit_of([log_text("23:00:00", rows)])
+  log = log_text("Dairy Circle", "23:00:00", rows)
+  result = audit_of([log])
   runs = expected_runs(rows)
   expect result.stdout[result.stdout.find_bytes("  NOT CHECKED") else result.stdout.size..] == runs
 
@@ -278,8 +254,12 @@ test "a section ends with just the runs that weren't checked, and exit 0 means t
 }
 
 test "a clearance that's missing at the seam of two exports is unconfirmed" with scenarios {
-  morning = log_text("10:00:00", cycle() + show("A,green"))
-  noon = log_text("12:01:00", show("B,amber", 3) + show("B,red", 2) + cycle() + show("A,green"))
+  morning = log_text("Dairy Circle", "10:00:00", cycle() + show("A,green"))
+  noon = log_text(
+    "Dairy Circle",
+    "12:01:00",
+    show("B,amber", 3) + show("B,red", 2) + cycle() + show("A,green"),
+  )
   expect audit_of([morning, noon]) == CommandResult {
     exit_code: 4,
     stdout: """
@@ -308,7 +288,8 @@ test "a missing clearance is confirmed after max_silence, but not a second more"
     + show("A,green", 901)
     + turn("B", 20)
     + show("A,green")
-  expect audit_of([log_text("10:00:00", rows)]) == CommandResult {
+  log = log_text("Dairy Circle", "10:00:00", rows)
+  expect audit_of([log]) == CommandResult {
     exit_code: 1,
     stdout: """
       Hosur Road
@@ -343,7 +324,8 @@ test "a silence before `unknown` leaves what was cut short unconfirmed" with sce
     + show(",unknown", 2)
     + turn("B", 20)
     + show("A,green")
-  expect audit_of([log_text("23:50:00", rows)]) == CommandResult {
+  log = log_text("Dairy Circle", "23:50:00", rows)
+  expect audit_of([log]) == CommandResult {
     exit_code: 4,
     stdout: """
       Hosur Road
@@ -374,7 +356,8 @@ test "an outage in a sound log is never a fault, wherever it begins and ends" (
   sound = cycle() + crossing()
   before = sound + sound[..last_before] + show(sound[last_before].cells, each(901, 7200))
   blind = if is_noticed { show(",unknown", 1) } else { [] }
-  result = audit_of([log_text("10:00:00", before + blind + sound[first_after..] + sound)])
+  log = log_text("Dairy Circle", "10:00:00", before + blind + sound[first_after..] + sound)
+  result = audit_of([log])
   expect result.exit_code == 4 and not result.stdout.contains("  TOO SHORT")
 }
 
@@ -382,11 +365,12 @@ test "a held all-red looks manual, from 60 s beyond the minimum clearance" with 
   rows = cycle()
     + turn("A", 30, red: 600)
     + turn("B", 20)
-    + List.filled(4, cycle()).join([])
+    + cycles(4)
     + crossing(red: 62)
     + cycle()
     + show("A,green")
-  expect audit_of([log_text("10:00:00", rows)]) == CommandResult {
+  log = log_text("Dairy Circle", "10:00:00", rows)
+  expect audit_of([log]) == CommandResult {
     exit_code: 1,
     stdout: """
       Hosur Road

@@ -1,6 +1,10 @@
 // Runs the command on hand-written logs of the example's corridor.
 import server/scenarios { CommandResult, read_file, run_command, write_file }
-import ./dairy_circle { Shown, audit_of, crossing, show, turn }
+import ./dairy_circle { audit_of }
+import ./end_to_end/helpers/logs {
+  Shown, busy_day, busy_peak, crossing, log_text, quiet_day, quiet_night, repeated, show, time_of,
+  turn,
+}
 import ./local_time
 import ./main
 import ./wording
@@ -52,24 +56,14 @@ fn sheet_text(count: Size = 1) -> Text {
     """
 }
 
-// The log ends as another cycle begins.
-fn log_text(start: Str, rows: [Shown], junction: Str = "Domlur") -> Text {
-  var text = "time,junction,stage,state\n", at = local_time.parse(start) else panic("not a time")
-  for row in rows + show("A,green") {
-    text += "{local_time.format(at)},{junction},{row.cells}\n"
-    at += row.seconds
-  }
-
-  text
-}
-
 test "a stage that's only seen on its all-red has to have had time for the rest" with scenarios {
   blackouts: List<(Int, Str)> = [(5, "P"), (15, "P"), (14, "P"), (3, "B"), (2, "B")]
   rows = blackouts.flat_map(((seconds, stage)) => {
     turn("A", 30) + turn("A", 30) + show(",unknown", seconds) + show("{stage},red", 2)
   })
 
-  expect audit_of([log_text("2027-01-04 01:00:00", rows)], sheet_text()) == CommandResult {
+  log = log_text("Domlur", "01:00:00", rows + show("A,green"))
+  expect audit_of([log], sheet_text()) == CommandResult {
     exit_code: 1,
     stdout: """
       Old Airport Road (made-up timings)
@@ -92,7 +86,8 @@ test "an all-red left out the rest of its stage, unless it's first or follows of
     + (turn("A", 30) + turn("A", 30, red: 1002) + show("B,red", 2))
     + (turn("A", 30) + show(",off", 60) + show("P,red", 2))
     + turn("A", 30)
-  expect audit_of([log_text("2027-01-04 00:59:58", rows)], sheet_text()) == CommandResult {
+  log = log_text("Domlur", "00:59:58", rows + show("A,green"))
+  expect audit_of([log], sheet_text()) == CommandResult {
     exit_code: 1,
     stdout: """
       Old Airport Road (made-up timings)
@@ -118,37 +113,24 @@ test "an all-red left out the rest of its stage, unless it's first or follows of
   }
 }
 
-fn repeated(count: Size, rows: List<Shown>) -> List<Shown> { List.filled(count, rows).join([]) }
-
-// A cycle of `day` in which nobody crosses.
-fn quiet_day() -> List<Shown> { turn("A", 60) + turn("B", 20) }
-
 test "a log isn't lost if the name of the --cycles file is forgotten" with scenarios {
-  monday = log_text("2027-01-04 12:00:00", repeated(3, quiet_day()))
+  rows = repeated(3, quiet_day()) + show("A,green")
+  monday = log_text("Domlur", "12:00:00", rows)
   main.with_tool(() => {
     write_file("sheet.json", sheet_text())
     write_file("day1.csv", monday)
-    write_file("day2.csv", log_text("2027-01-05 12:00:00", repeated(3, quiet_day())))
+    write_file("day2.csv", log_text("Domlur", "12:00:00", rows, date: "2027-01-05"))
     expect run_command("sheet.json --cycles day1.csv day2.csv")
       == CommandResult { exit_code: 2, stderr: "signal-audit: --cycles would overwrite day1.csv\n" }
     expect read_file("day1.csv") == monday
   })
 }
 
-// A cycle of `peak` in which somebody crosses.
-fn peak(main_green: Int, side_green: Int) -> List<Shown> {
-  turn("A", main_green)
-    + turn("B", side_green)
-    + show("P,walk", 10)
-    + show("P,flashing", 8)
-    + show("P,red", 2)
-}
-
 test "a late clock costs what it takes from the window that light traffic gave" with scenarios {
   logs = [
-    log_text("2027-01-04 08:00:55", repeated(30, peak(70, 20))),
-    log_text("2027-01-04 07:59:50", repeated(30, peak(60, 30)), "Kodihalli"),
-    log_text("2027-01-04 08:00:50", repeated(30, peak(60, 30)), "Manipal"),
+    log_text("Domlur", "08:00:55", repeated(30, busy_peak(70, 20)) + show("A,green")),
+    log_text("Kodihalli", "07:59:50", repeated(30, busy_peak(60, 30)) + show("A,green")),
+    log_text("Manipal", "08:00:50", repeated(30, busy_peak(60, 30)) + show("A,green")),
   ]
   expect audit_of(logs, sheet_text(3)) == CommandResult {
     exit_code: 1,
@@ -175,8 +157,6 @@ test "a late clock costs what it takes from the window that light traffic gave" 
   }
 }
 
-fn quiet_night() -> List<Shown> { turn("A", 30) + turn("B", 15) }
-
 // A cycle for each pair of greens, in which B comes after the crossing and not before it.
 fn out_of_order(greens: [(Int, Int)]) -> List<Shown> {
   greens.flat_map(
@@ -196,7 +176,7 @@ test "a hold looks manual even out of turn, but a regular wrong order doesn't" w
     out_of_order([(30, 200), (41, 520), (24, 95), (38, 780), (33, 310)]),
     out_of_order([(30, 12), (41, 20), (24, 15), (38, 24), (22, 10)]),
   ]
-  log = log_text("2027-01-04 01:00:00", faults.join(repeated(3, quiet_night())))
+  log = log_text("Domlur", "01:00:00", faults.join(repeated(3, quiet_night())) + show("A,green"))
   expect audit_of([log], sheet) == CommandResult {
     exit_code: 1,
     stdout: """
@@ -221,13 +201,11 @@ test "a hold looks manual even out of turn, but a regular wrong order doesn't" w
   }
 }
 
-// A cycle of `day` in which somebody crosses. `night` allows it too.
-fn busy_day() -> List<Shown> { turn("A", 42) + turn("B", 20) + crossing() }
-
 test "a change is as late as the old plan ran, though the new one allows its cycles"
     with scenarios {
   rows = repeated(46, quiet_day()) + repeated(34, busy_day()) + repeated(33, quiet_night())
-  expect audit_of([log_text("2027-01-04 21:00:00", rows)], sheet_text()) == CommandResult {
+  log = log_text("Domlur", "21:00:00", rows + show("A,green"))
+  expect audit_of([log], sheet_text()) == CommandResult {
     exit_code: 1,
     stdout: """
       Old Airport Road (made-up timings)
@@ -246,7 +224,8 @@ test "a change is as late as the old plan ran, though the new one allows its cyc
 test "a change is as early as the new plan ran, though the old one allows its cycles"
     with scenarios {
   rows = repeated(10, quiet_night()) + repeated(34, busy_day()) + repeated(26, quiet_day())
-  expect audit_of([log_text("2027-01-10 07:50:50", rows)], sheet_text()) == CommandResult {
+  log = log_text("Domlur", "07:50:50", rows + show("A,green"), date: "2027-01-10")
+  expect audit_of([log], sheet_text()) == CommandResult {
     exit_code: 1,
     stdout: """
       Old Airport Road (made-up timings)
@@ -268,8 +247,8 @@ fn day_with(calls: [Bool]) -> List<Shown> {
 }
 
 // The report's lines on a change that was late or early.
-fn changes_in(start: Str, rows: [Shown]) -> List<Text> {
-  report = audit_of([log_text(start, rows)], sheet_text()).stdout
+fn changes_in(log: Text) -> List<Text> {
+  report = audit_of([log], sheet_text()).stdout
   report.lines().filter(line => line.contains("The change from")).map(line => copy line.trim())
 }
 
@@ -280,7 +259,7 @@ test "who crosses has no say in how late a change was" (calls: Calls) with scena
   // Only the first of the cycles after the changeover is sure to depart.
   rows = repeated(15, quiet_day()) + day_with(calls) + repeated(20, quiet_night())
   delay = wording.duration(90 * (5 + calls.size))
-  expect changes_in("2027-01-04 21:45:00", rows)
+  expect changes_in(log_text("Domlur", "21:45:00", rows + show("A,green")))
     == ["The change from day to night, due at 22:00:00, came {delay} late."]
 }
 
@@ -288,7 +267,7 @@ test "who crosses has no say in how early a change was" (calls: Calls) with scen
   // Only the last of the cycles before 09:00 is sure to depart.
   rows = repeated(20, quiet_night()) + day_with(calls) + repeated(15, quiet_day())
   lead = 90 * (calls.size + 1)
-  due = try local_time.parse("2027-01-10 09:00:00")
-  expect changes_in(local_time.format(due - lead - 20 * 55), rows)
+  start = local_time.format_time_of_day(time_of("09:00:00") - lead - 20 * 55)
+  expect changes_in(log_text("Domlur", start, rows + show("A,green"), date: "2027-01-10"))
     == ["The change from night to day, due at 09:00:00, came {wording.duration(lead)} early."]
 }

@@ -71,7 +71,7 @@ fn is_beat(second: Int) -> Bool {
 type Calls = List<Call> where it.size > 0
 
 // The calls, over and over for this many turns.
-fn repeated(calls: Calls, turns: Int) -> List<Call> {
+fn in_rotation(calls: Calls, turns: Int) -> List<Call> {
   List.filled_by(turns, i => calls[i % calls.size])
 }
 
@@ -79,11 +79,11 @@ test "nothing departs however seldom anybody crosses, through a change of plan a
   anchor: Anchor,
   calls: Calls,
 ) {
-  expect causes(sheet_with(anchor), 22, repeated(calls, 150)).is_empty()
+  expect causes(sheet_with(anchor), 22, in_rotation(calls, 150)).is_empty()
 }
 
 test "a wrong clock is still recognized while the main green rests" (anchor: Anchor, calls: Calls) {
-  expect causes(sheet_with(anchor), 8, repeated(calls, 20), lateness: 20) == [:clock_offset(20)]
+  expect causes(sheet_with(anchor), 8, in_rotation(calls, 20), lateness: 20) == [:clock_offset(20)]
 }
 
 test "the main green may not rest if the sheet limits it, or the crossing has to be served" {

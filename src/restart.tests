@@ -1,6 +1,7 @@
 // Runs the command on logs of a signal that gets back into step after being off.
 import server/scenarios { CommandResult, read_file, run_command, write_file }
-import ./dairy_circle { Shown, audit_of, crossing, cycle, cycles, log_text, sheet_text, show, turn }
+import ./dairy_circle { audit_of, sheet_text }
+import ./end_to_end/helpers/logs { Shown, crossing, cycles, log_text, show, turn }
 import ./main
 
 fn free_sheet() -> Text { sheet_text(plans: ["day"], slots: `"00:00": "day"`) }
@@ -46,7 +47,8 @@ fn main_greens(lengths: [Int]) -> List<Shown> {
 
 test "a power cut is one fault, though the first cycle after it is stretched" with scenarios {
   rows = cycles(3) + show(",off", 620) + main_greens([70, 30, 30]) + show("A,green")
-  expect audit_of([log_text("10:00:00", rows)], coordinated_sheet()) == CommandResult {
+  log = log_text("Dairy Circle", "10:00:00", rows)
+  expect audit_of([log], coordinated_sheet()) == CommandResult {
     exit_code: 1,
     stdout: """
       Hosur Road
@@ -65,7 +67,8 @@ test "a power cut is one fault, though the first cycle after it is stretched" wi
 test "a signal that leaves the blinker late still has all of its time to restart" with scenarios {
   rows = show(",off", 850) + main_greens([42, 42, 42, 44, 30, 30]) + show("A,green")
   sheet = coordinated_sheet(slots: `"00:00": "blinker", "06:00": "day", "23:00": "blinker"`)
-  expect audit_of([log_text("05:50:00", rows)], sheet) == CommandResult {
+  log = log_text("Dairy Circle", "05:50:00", rows)
+  expect audit_of([log], sheet) == CommandResult {
     stdout: """
       Hosur Road
 
@@ -83,7 +86,8 @@ test "a long green passes 299 s after off time, and departs 300 s after it" with
     + show(",off", 60)
     + main_greens([30, 30, 30, 30, 30, 50, 30])
     + show("A,green")
-  expect audit_of([log_text("10:00:00", rows)], free_sheet()) == CommandResult {
+  log = log_text("Dairy Circle", "10:00:00", rows)
+  expect audit_of([log], free_sheet()) == CommandResult {
     exit_code: 1,
     stdout: """
       Hosur Road
@@ -110,7 +114,8 @@ test "a restarting cycle may last twice the longest cycle, and not a second more
     + show(",off", 60)
     + main_greens([167, 30])
     + show("A,green")
-  expect audit_of([log_text("10:00:00", rows)], free_sheet()) == CommandResult {
+  log = log_text("Dairy Circle", "10:00:00", rows)
+  expect audit_of([log], free_sheet()) == CommandResult {
     exit_code: 1,
     stdout: """
       Hosur Road
@@ -138,7 +143,8 @@ test "a stage that's wrongly skipped just after off time departs" with scenarios
     + crossing()
     + cycles(2)
     + show("A,green")
-  expect audit_of([log_text("10:00:00", rows)], free_sheet()) == CommandResult {
+  log = log_text("Dairy Circle", "10:00:00", rows)
+  expect audit_of([log], free_sheet()) == CommandResult {
     exit_code: 1,
     stdout: """
       Hosur Road
@@ -158,7 +164,8 @@ test "a stage that's wrongly skipped just after off time departs" with scenarios
 
 test "a long green departs just after the logger couldn't see" with scenarios {
   rows = cycles(2) + show(",unknown", 120) + main_greens([50, 30, 30]) + show("A,green")
-  expect audit_of([log_text("10:00:00", rows)], free_sheet()) == CommandResult {
+  log = log_text("Dairy Circle", "10:00:00", rows)
+  expect audit_of([log], free_sheet()) == CommandResult {
     exit_code: 1,
     stdout: """
       Hosur Road
@@ -176,7 +183,7 @@ test "a long green departs just after the logger couldn't see" with scenarios {
 
 fn back_on_the_wrong_plan() -> Text {
   rows = cycles(3) + show(",off", 300) + main_greens(List.filled(8, 50)) + show("A,green")
-  log_text("10:00:00", rows)
+  log_text("Dairy Circle", "10:00:00", rows)
 }
 
 test "a wrong plan is reported from its first cycle after the allowance" with scenarios {
@@ -214,11 +221,11 @@ test "--cycles calls a cycle restarting, and still names the plan that it ran" w
 
 fn cut_at_lakkasandra() -> Text {
   rows = cycles(5) + show(",off", 225) + turn("A", 20) + turn("B", 45) + cycles(10)
-  log_text("10:00:00", rows + show("A,green")).replace("Dairy Circle", "Lakkasandra")
+  log_text("Lakkasandra", "10:00:00", rows + show("A,green"))
 }
 
 test "the window loses nothing to a restarting cycle" with scenarios {
-  logs = [log_text("10:00:00", cycles(20) + show("A,green")), cut_at_lakkasandra()]
+  logs = [log_text("Dairy Circle", "10:00:00", cycles(20) + show("A,green")), cut_at_lakkasandra()]
   expect audit_of(logs, coordinated_sheet(["Dairy Circle", "Lakkasandra"])) == CommandResult {
     exit_code: 1,
     stdout: """
@@ -242,7 +249,7 @@ test "the window loses nothing to a restarting cycle" with scenarios {
 }
 
 test "one junction's off time gives another no time to restart" with scenarios {
-  dairy_circle = log_text("10:09:00", main_greens([90, 30]) + show("A,green"))
+  dairy_circle = log_text("Dairy Circle", "10:09:00", main_greens([90, 30]) + show("A,green"))
   sheet = coordinated_sheet(["Dairy Circle", "Lakkasandra"])
   expect audit_of([dairy_circle, cut_at_lakkasandra()], sheet).stdout
     .contains("Dairy Circle\n  OUTSIDE LIMITS: 2027-01-04 10:09:00 to 10:11:00, 1 cycle\n")
@@ -255,7 +262,8 @@ test "a short interval and a held clearance are reported even while restarting" 
     + turn("A", 30, red: 62)
     + turn("B", 20)
     + show("A,green")
-  expect audit_of([log_text("10:00:00", rows)], free_sheet()) == CommandResult {
+  log = log_text("Dairy Circle", "10:00:00", rows)
+  expect audit_of([log], free_sheet()) == CommandResult {
     exit_code: 1,
     stdout: """
       Hosur Road
