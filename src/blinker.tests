@@ -1,18 +1,23 @@
 // Runs the command on logs of a junction that has blinker hours, or whose signal goes off.
 import server/scenarios { CommandResult, read_file, run_command, write_file }
-import ./dairy_circle { audit_of, sheet_text }
+import ./dairy_circle { audit_of }
 import ./end_to_end/helpers/logs { cycle, cycles, log_text, show, turn }
+import ./end_to_end/helpers/sheets {
+  every_day, hosur_road, junction_text, sheet_text, stage_a, stage_b,
+}
 import ./fixtures { hour }
 import ./main
 
 const nightly = `"00:00": "blinker", "06:00": "day", "23:00": "blinker"`
 
-fn sheet_with(slots: Str, plans: [Str] = ["day"]) -> Text { sheet_text(plans: plans, slots: slots) }
+fn blinker_sheet(slots: Str, plans: [Str] = ["day"]) -> Text {
+  hosur_road(plans: plans, slots: slots)
+}
 
 test "a signal that cycles all night departs once, between its changeovers" with scenarios {
   rows = cycles(430) + show("A,green")
   log = log_text("Dairy Circle", "22:55:30", rows)
-  expect audit_of([log], sheet_with(nightly)) == CommandResult {
+  expect audit_of([log], blinker_sheet(nightly)) == CommandResult {
     exit_code: 1,
     stdout: """
       Hosur Road
@@ -29,7 +34,7 @@ test "a signal that cycles all night departs once, between its changeovers" with
 }
 
 test "a sheet that has a plan named blinker is refused" with scenarios {
-  sheet = sheet_with(nightly, ["day", "blinker"])
+  sheet = blinker_sheet(nightly, ["day", "blinker"])
   log = log_text("Dairy Circle", "10:00:00", cycle() + show("A,green"))
   expect audit_of([log], sheet) == CommandResult {
     exit_code: 2,
@@ -40,7 +45,7 @@ test "a sheet that has a plan named blinker is refused" with scenarios {
 test "a night on the blinker passes, though it begins and ends two minutes late" with scenarios {
   rows = cycles(4) + show(",off", 7 * hour) + cycles(2) + show("A,green")
   log = log_text("Dairy Circle", "22:58:00", rows)
-  expect audit_of([log], sheet_with(nightly)) == CommandResult {
+  expect audit_of([log], blinker_sheet(nightly)) == CommandResult {
     stdout: """
       Hosur Road
 
@@ -55,7 +60,7 @@ test "off time on either side of blinker hours is two faults" with scenarios {
   rows = cycles(2) + show(",off", 7 * hour + 2700) + show(",off", 300) + cycle() + show("A,green")
   slots = `"00:00": "blinker", "06:00": "early", "06:10": "day", "23:00": "blinker"`
   log = log_text("Dairy Circle", "22:28:00", rows)
-  expect audit_of([log], sheet_with(slots, ["early", "day"])) == CommandResult {
+  expect audit_of([log], blinker_sheet(slots, ["early", "day"])) == CommandResult {
     exit_code: 1,
     stdout: """
       Hosur Road
@@ -86,7 +91,7 @@ test "a second more than the tolerance or the changeover makes all of it a fault
     + show("A,green")
   slots = `"00:00": "day", "10:00": "blinker", "10:10": "day", "10:20": "blinker", "10:30": "day"`
   log = log_text("Dairy Circle", "09:58:00", rows)
-  expect audit_of([log], sheet_with(slots)) == CommandResult {
+  expect audit_of([log], blinker_sheet(slots)) == CommandResult {
     exit_code: 1,
     stdout: """
       Hosur Road
@@ -115,7 +120,7 @@ test "cycles in blinker hours are one departure, whatever their timings" with sc
     + cycles(4)
     + show("A,green")
   log = log_text("Dairy Circle", "23:03:00", rows)
-  expect audit_of([log], sheet_with(nightly)) == CommandResult {
+  expect audit_of([log], blinker_sheet(nightly)) == CommandResult {
     exit_code: 1,
     stdout: """
       Hosur Road
@@ -144,7 +149,7 @@ test "blinker hours hide neither a short interval nor time that wasn't logged" w
     + cycle()
     + show("A,green")
   log = log_text("Dairy Circle", "22:59:00", rows)
-  expect audit_of([log], sheet_with(nightly)) == CommandResult {
+  expect audit_of([log], blinker_sheet(nightly)) == CommandResult {
     exit_code: 1,
     stdout: """
       Hosur Road
@@ -176,7 +181,7 @@ test "five seconds off are a fault, which is listed in order among the others" w
     + cycle()
     + show("A,green")
   log = log_text("Dairy Circle", "23:54:58", rows)
-  expect audit_of([log], sheet_with(`"00:00": "day"`)) == CommandResult {
+  expect audit_of([log], blinker_sheet(`"00:00": "day"`)) == CommandResult {
     exit_code: 1,
     stdout: """
       Hosur Road
@@ -194,31 +199,25 @@ test "five seconds off are a fault, which is listed in order among the others" w
   }
 }
 
-fn coordinated_junction(name: Str, position_m: Int, more_fields: Str = "") -> Text {
-  """
-    \{"name": "{name}", "position_m": {position_m}{more_fields},
-      "stages": [\{"name": "A", "amber": 3, "all_red": 2}, \{"name": "B", "amber": 3, "all_red": 2}],
-      "plans": [\{"name": "peak", "cycle": 60, "offset": {position_m / 10}, "greens": [
-        \{"stage": "A", "seconds": 30},
-        \{"stage": "B", "seconds": 20}
-      ]}]}
-    """
-}
-
+// Both junctions are coordinated, and only Adugodi goes on the blinker for the parade.
 fn parade_sheet() -> Text {
-  usual = """
-    \{"name": "usual", "days": ["mon", "tue", "wed", "thu", "fri", "sat", "sun"],
-      "plans": \{"00:00": "peak"}}
-    """
+  plans = [0, 20].map(offset => """
+    \{"name": "peak", "cycle": 60, "offset": {offset}, "greens": [
+      \{"stage": "A", "seconds": 30},
+      \{"stage": "B", "seconds": 20}
+    ]}
+    """)
+
+  usual = every_day(`"00:00": "peak"`)
   parade = """
     \{"name": "parade", "dates": ["2027-01-26"],
       "plans": \{"00:00": "peak", "10:05": "blinker", "12:00": "peak"}}
     """
-  adugodi = coordinated_junction("Adugodi", 200, ", \"timetables\": [{usual}, {parade}]")
-  """
-    \{"corridor": "Hosur Road", "speed_kmh": 36, "timetables": [{usual}],
-      "junctions": [{coordinated_junction("Dairy Circle", 0)}, {adugodi}]}
-    """
+  junctions = [
+    junction_text("Dairy Circle", 0, [stage_a, stage_b], [plans[0]]),
+    junction_text("Adugodi", 200, [stage_a, stage_b], [plans[1]], [usual, parade]),
+  ]
+  sheet_text("Hosur Road", junctions, [usual])
 }
 
 test "the window stops where one junction's own timetable has the blinker" with scenarios {
@@ -256,7 +255,7 @@ test "--cycles cuts off time where it changes kind, and has the blinker as due" 
     + cycle()
     + show("A,green")
   main.with_tool(() => {
-    write_file("sheet", sheet_with(nightly))
+    write_file("sheet", blinker_sheet(nightly))
     write_file("log", log_text("Dairy Circle", "22:50:30", rows))
     expect run_command("sheet log --cycles out").exit_code == 1
     expect read_file("out") == """

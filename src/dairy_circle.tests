@@ -3,51 +3,12 @@ import server/scenarios { CommandResult, run_command, write_file }
 import ./end_to_end/helpers/logs {
   Shown, crossing, cycle, cycles, log_text, repeated, show, time_of, turn,
 }
+import ./end_to_end/helpers/sheets { hosur_road }
 import ./main
 import ./spans { Span }
 import ./wording
 
-fn plan_text(name: Str) -> Text {
-  """
-    \{"name": "{name}", "greens": [
-      \{"stage": "A", "seconds": 30, "min": 20, "max": 45},
-      \{"stage": "B", "seconds": 20, "min": 10, "max": 25},
-      \{"stage": "P", "seconds": 8, "may_skip": true}
-    ]}
-    """
-}
-
-fn junction_text(name: Str, position_m: Int, plans: [Str]) -> Text {
-  """
-    \{"name": "{name}", "position_m": {position_m},
-      "stages": [
-        \{"name": "A", "amber": 3, "all_red": 2},
-        \{"name": "B", "amber": 3, "all_red": 2},
-        \{"name": "P", "walk": 7, "flashing": 8, "all_red": 2}
-      ],
-      "plans": [{plans.map(plan_text).join(", ")}]}
-    """
-}
-
-// The plans differ only in their names.
-pub fn sheet_text(
-  names: [Str] = ["Dairy Circle"],
-  plans: [Str] = ["free"],
-  slots: Str = `"00:00": "free"`,
-) -> Text {
-  junctions = List.filled_by(names.size, i => junction_text(names[i], 600 * i, plans))
-  """
-    \{"corridor": "Hosur Road", "speed_kmh": 36,
-      "junctions": [{junctions.join(", ")}],
-      "timetables": [\{
-        "name": "every day",
-        "days": ["mon", "tue", "wed", "thu", "fri", "sat", "sun"],
-        "plans": \{{slots}}
-      }]}
-    """
-}
-
-pub fn audit_of(logs: [Text], sheet: Str = sheet_text()) -> CommandResult {
+pub fn audit_of(logs: [Text], sheet: Str = hosur_road()) -> CommandResult {
   var result = CommandResult {}
   main.with_tool(() => {
     write_file("sheet", sheet)
@@ -107,7 +68,7 @@ test "an hour off is one fault, and no part of a run with the gaps beside it" wi
 
 test "a log with no whole cycle wasn't checked, however short it is" with scenarios {
   rows = turn("B", 20) + crossing() + turn("B", 20) + show("P,walk")
-  sheet = sheet_text(["Dairy Circle", "Adugodi"])
+  sheet = hosur_road(["Dairy Circle", "Adugodi"])
   log = log_text("Dairy Circle", "10:00:00", rows)
   expect audit_of([log], sheet) == CommandResult {
     exit_code: 4,

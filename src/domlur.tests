@@ -5,56 +5,10 @@ import ./end_to_end/helpers/logs {
   Shown, busy_day, busy_peak, crossing, log_text, quiet_day, quiet_night, repeated, show, time_of,
   turn,
 }
+import ./end_to_end/helpers/sheets { airport_road, stage_a, stage_b, stage_p }
 import ./local_time
 import ./main
 import ./wording
-
-fn junction_text(name: Str, position_m: Int, peak_offset: Int, day_offset: Int) -> Text {
-  """
-    \{"name": "{name}", "position_m": {position_m},
-      "stages": [
-        \{"name": "A", "amber": 3, "all_red": 2},
-        \{"name": "B", "amber": 3, "all_red": 2},
-        \{"name": "P", "walk": 7, "flashing": 8, "all_red": 2}
-      ],
-      "plans": [
-        \{"name": "night", "greens": [
-          \{"stage": "A", "seconds": 30, "min": 20, "max": 45},
-          \{"stage": "B", "seconds": 15, "min": 10, "max": 25, "may_skip": true},
-          \{"stage": "P", "seconds": 8, "may_skip": true}
-        ]},
-        \{"name": "peak", "cycle": 120, "offset": {peak_offset}, "offset_to": "end", "greens": [
-          \{"stage": "A", "seconds": 60},
-          \{"stage": "B", "seconds": 30, "min": 20, "max": 36},
-          \{"stage": "P", "seconds": 10, "may_skip": true}
-        ]},
-        \{"name": "day", "cycle": 90, "offset": {day_offset}, "greens": [
-          \{"stage": "A", "seconds": 42},
-          \{"stage": "B", "seconds": 20, "min": 15, "max": 24},
-          \{"stage": "P", "seconds": 8, "may_skip": true}
-        ]}
-      ]}
-    """
-}
-
-// The sheet for this many of the corridor's junctions, from Domlur on.
-fn sheet_text(count: Size = 1) -> Text {
-  junctions = [
-    junction_text("Domlur", 0, 0, 0),
-    junction_text("Kodihalli", 500, 50, 50),
-    junction_text("Manipal", 1100, 110, 20),
-  ]
-  """
-    \{"corridor": "Old Airport Road (made-up timings)", "speed_kmh": 36,
-      "junctions": [{junctions[..count].join(", ")}],
-      "timetables": [
-        \{"name": "working day", "days": ["mon", "tue", "wed", "thu", "fri", "sat"],
-          "plans": \{"00:00": "night", "07:00": "peak", "11:00": "day", "22:00": "night"}},
-        \{"name": "holiday", "days": ["sun"], "dates": ["2027-01-26"],
-          "plans": \{"00:00": "night", "09:00": "day", "22:00": "night"}}
-      ]}
-    """
-}
 
 test "a stage that's only seen on its all-red has to have had time for the rest" with scenarios {
   blackouts: List<(Int, Str)> = [(5, "P"), (15, "P"), (14, "P"), (3, "B"), (2, "B")]
@@ -63,7 +17,7 @@ test "a stage that's only seen on its all-red has to have had time for the rest"
   })
 
   log = log_text("Domlur", "01:00:00", rows + show("A,green"))
-  expect audit_of([log], sheet_text()) == CommandResult {
+  expect audit_of([log], airport_road()) == CommandResult {
     exit_code: 1,
     stdout: """
       Old Airport Road (made-up timings)
@@ -87,7 +41,7 @@ test "an all-red left out the rest of its stage, unless it's first or follows of
     + (turn("A", 30) + show(",off", 60) + show("P,red", 2))
     + turn("A", 30)
   log = log_text("Domlur", "00:59:58", rows + show("A,green"))
-  expect audit_of([log], sheet_text()) == CommandResult {
+  expect audit_of([log], airport_road()) == CommandResult {
     exit_code: 1,
     stdout: """
       Old Airport Road (made-up timings)
@@ -117,7 +71,7 @@ test "a log isn't lost if the name of the --cycles file is forgotten" with scena
   rows = repeated(3, quiet_day()) + show("A,green")
   monday = log_text("Domlur", "12:00:00", rows)
   main.with_tool(() => {
-    write_file("sheet.json", sheet_text())
+    write_file("sheet.json", airport_road())
     write_file("day1.csv", monday)
     write_file("day2.csv", log_text("Domlur", "12:00:00", rows, date: "2027-01-05"))
     expect run_command("sheet.json --cycles day1.csv day2.csv")
@@ -132,7 +86,7 @@ test "a late clock costs what it takes from the window that light traffic gave" 
     log_text("Kodihalli", "07:59:50", repeated(30, busy_peak(60, 30)) + show("A,green")),
     log_text("Manipal", "08:00:50", repeated(30, busy_peak(60, 30)) + show("A,green")),
   ]
-  expect audit_of(logs, sheet_text(3)) == CommandResult {
+  expect audit_of(logs, airport_road(3)) == CommandResult {
     exit_code: 1,
     stdout: """
       Old Airport Road (made-up timings)
@@ -165,10 +119,8 @@ fn out_of_order(greens: [(Int, Int)]) -> List<Shown> {
 }
 
 test "a hold looks manual even out of turn, but a regular wrong order doesn't" with scenarios {
-  sheet = sheet_text().replace(
-    `"flashing": 8, "all_red": 2}`,
-    `"flashing": 8, "all_red": 2}, {"name": "C", "amber": 3, "all_red": 2}`,
-  )
+  stage_c = `{"name": "C", "amber": 3, "all_red": 2}`
+  sheet = airport_road(stages: [stage_a, stage_b, stage_p, stage_c])
   faults = [
     out_of_order([(70, 600)]),
     turn("A", 30) + turn("B", 20) + crossing() + turn("B", 85),
@@ -205,7 +157,7 @@ test "a change is as late as the old plan ran, though the new one allows its cyc
     with scenarios {
   rows = repeated(46, quiet_day()) + repeated(34, busy_day()) + repeated(33, quiet_night())
   log = log_text("Domlur", "21:00:00", rows + show("A,green"))
-  expect audit_of([log], sheet_text()) == CommandResult {
+  expect audit_of([log], airport_road()) == CommandResult {
     exit_code: 1,
     stdout: """
       Old Airport Road (made-up timings)
@@ -225,7 +177,7 @@ test "a change is as early as the new plan ran, though the old one allows its cy
     with scenarios {
   rows = repeated(10, quiet_night()) + repeated(34, busy_day()) + repeated(26, quiet_day())
   log = log_text("Domlur", "07:50:50", rows + show("A,green"), date: "2027-01-10")
-  expect audit_of([log], sheet_text()) == CommandResult {
+  expect audit_of([log], airport_road()) == CommandResult {
     exit_code: 1,
     stdout: """
       Old Airport Road (made-up timings)
@@ -248,7 +200,7 @@ fn day_with(calls: [Bool]) -> List<Shown> {
 
 // The report's lines on a change that was late or early.
 fn changes_in(log: Text) -> List<Text> {
-  report = audit_of([log], sheet_text()).stdout
+  report = audit_of([log], airport_road()).stdout
   report.lines().filter(line => line.contains("The change from")).map(line => copy line.trim())
 }
 

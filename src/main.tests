@@ -3,26 +3,8 @@ import random
 import server/scenarios {
   CommandResult, read_file, read_file_bytes, run_command, start_command, write_file,
 }
+import ./end_to_end/helpers/sheets { every_day, junction_text, ring_road, sheet_text }
 import ./fixtures
-
-const sheet_text = """
-  \{"corridor": "Ring Road", "speed_kmh": 36, "junctions": [\{
-    "name": "Hebbal", "position_m": 0,
-    "stages": [
-      \{"name": "A", "amber": 3, "all_red": 2},
-      \{"name": "P", "walk": 7, "flashing": 8, "all_red": 2}
-    ],
-    "plans": [\{"name": "peak", "cycle": 60, "offset": 0, "greens": [
-      \{"stage": "A", "seconds": 35},
-      \{"stage": "P", "seconds": 10, "min": 7, "max": 15}
-    ]}],
-    "timetables": [\{
-      "name": "daily",
-      "days": ["mon", "tue", "wed", "thu", "fri", "sat", "sun"],
-      "plans": \{"00:00": "peak"}
-    }]
-  }]}
-  """
 
 const log_text = """
   time,junction,stage,state
@@ -37,7 +19,7 @@ const log_text = """
   """
 
 pub fn with_tool(scene: fn()) {
-  scenarios.run(main, autostart: false, files: [("sheet", sheet_text), ("log", log_text)], scene)
+  scenarios.run(main, autostart: false, files: [("sheet", ring_road()), ("log", log_text)], scene)
 }
 
 fn refused(message: Str) -> CommandResult {
@@ -140,7 +122,7 @@ test "--cycles replaces an empty file, or one that it wrote earlier" with scenar
 
 test "a main green that runs on because nobody was waiting to cross is no fault" with scenarios {
   with_tool(() => {
-    write_file("sheet", sheet_text.replace(`"max": 15`, `"max": 15, "may_skip": true`))
+    write_file("sheet", ring_road(may_skip: true))
     write_file("log", log_text.replace("07:00:00", "06:58:00"))
     expect run_command("sheet log").exit_code == 0
   })
@@ -178,29 +160,19 @@ const minimums = [[[0, 3, 2], [5, 4, 1], [7, 8, 2]], [[0, 4, 1], [0, 3, 3], [6, 
 const junction_names = ["Hebbal", "Nagawara"]
 const stage_names = ["A", "B", "P"]
 
-fn junction_text(index: Size) -> Text {
-  [a, b, p] = minimums[index]
-  """
-    \{"name": "{junction_names[index]}", "position_m": {300 * index},
-      "stages": [
-        \{"name": "A", "amber": {a[1]}, "all_red": {a[2]}},
-        \{"name": "B", "walk": {b[0]}, "amber": {b[1]}, "all_red": {b[2]}},
-        \{"name": "P", "walk": {p[0]}, "flashing": {p[1]}, "all_red": {p[2]}}
-      ],
-      "plans": [\{"name": "free", "greens": [\{"stage": "A", "seconds": 8, "max": 20}]}]}
-    """
-}
+fn sheet_with_minimums() -> Text {
+  plan = `{"name": "free", "greens": [{"stage": "A", "seconds": 8, "max": 20}]}`
+  junctions = List.filled_by(minimums.size, index => {
+    [a, b, p] = minimums[index]
+    stages = """
+      \{"name": "A", "amber": {a[1]}, "all_red": {a[2]}},
+      \{"name": "B", "walk": {b[0]}, "amber": {b[1]}, "all_red": {b[2]}},
+      \{"name": "P", "walk": {p[0]}, "flashing": {p[1]}, "all_red": {p[2]}}
+      """
+    junction_text(junction_names[index], 300 * index, [stages], [plan])
+  })
 
-fn corridor_text() -> Text {
-  """
-    \{"corridor": "Ring Road", "speed_kmh": 36,
-      "junctions": [{junction_text(0)}, {junction_text(1)}],
-      "timetables": [\{
-        "name": "daily",
-        "days": ["mon", "tue", "wed", "thu", "fri", "sat", "sun"],
-        "plans": \{"00:00": "free"}
-      }]}
-    """
+  sheet_text("Ring Road", junctions, [every_day(`"00:00": "free"`)])
 }
 
 // One turn of a stage, which follows the last or skips one. An amber or a red of 0 is left out.
@@ -271,7 +243,7 @@ test "the report lists just the short intervals, each with its junction, stage, 
 ) with scenarios {
   streets = [street(0, first), street(1, second)]
   with_tool(() => {
-    write_file("sheet", corridor_text())
+    write_file("sheet", sheet_with_minimums())
     write_file("first", streets[0].0)
     write_file("second", streets[1].0)
     result = run_command("sheet second first")
@@ -321,8 +293,8 @@ fn damaged(text: Str, position: u16, new_byte: u8?) -> List<u8> {
 }
 
 test "damaged input is refused or audited, and never panics" (position: u16, new_byte: u8?) {
-  audit_of(damaged(sheet_text, position, new_byte), log_text.bytes)
-  audit_of(sheet_text.bytes, damaged(log_text, position, new_byte))
+  audit_of(damaged(ring_road(), position, new_byte), log_text.bytes)
+  audit_of(ring_road().bytes, damaged(log_text, position, new_byte))
 }
 
 fn audit_of(sheet_bytes: [u8], log_bytes: [u8]) {

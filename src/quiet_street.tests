@@ -2,6 +2,7 @@
 // text of its sheet.
 import ./audit
 import ./controller { Controller }
+import ./end_to_end/helpers/sheets { every_day, junction_text, sheet_text, stage_a, stage_p }
 import ./findings { Cause }
 import ./fixtures { hour, main_road, monday }
 import ./sheet { Anchor, Sheet }
@@ -10,7 +11,7 @@ import ./sheet_file
 const crossing = 1
 
 // Cycles last 60 s until 23:00, and then 70 s, which doesn't divide the day.
-fn sheet_with(anchor: Anchor, main_limit: Str = "", may_skip: Bool = true) -> Sheet {
+fn crossing_sheet(anchor: Anchor, main_limit: Str = "", may_skip: Bool = true) -> Sheet {
   plans = [60, 70].map(cycle => """
     \{"name": "{cycle}", "cycle": {cycle}, "offset": 0, "offset_to": "{anchor.name}", "greens": [
       \{"stage": "A", "seconds": {cycle - 25}{main_limit}},
@@ -18,21 +19,9 @@ fn sheet_with(anchor: Anchor, main_limit: Str = "", may_skip: Bool = true) -> Sh
     ]}
     """)
 
-  sheet_file.parse("""
-    \{"corridor": "Ring Road", "speed_kmh": 36, "junctions": [\{
-      "name": "Hebbal", "position_m": 0,
-      "stages": [
-        \{"name": "A", "amber": 3, "all_red": 2},
-        \{"name": "P", "walk": 7, "flashing": 8, "all_red": 2}
-      ],
-      "plans": [{plans.join(", ")}],
-      "timetables": [\{
-        "name": "daily",
-        "days": ["mon", "tue", "wed", "thu", "fri", "sat", "sun"],
-        "plans": \{"00:00": "70", "07:00": "60", "23:00": "70"}
-      }]
-    }]}
-    """)
+  hebbal = junction_text("Hebbal", 0, [stage_a, stage_p], plans)
+  timetable = every_day(`"00:00": "70", "07:00": "60", "23:00": "70"`)
+  sheet_file.parse(sheet_text("Ring Road", [hebbal], [timetable]))
 }
 
 type IdleCycles = Int where 0 <= it <= 10
@@ -79,23 +68,25 @@ test "nothing departs however seldom anybody crosses, through a change of plan a
   anchor: Anchor,
   calls: Calls,
 ) {
-  expect causes(sheet_with(anchor), 22, in_rotation(calls, 150)).is_empty()
+  expect causes(crossing_sheet(anchor), 22, in_rotation(calls, 150)).is_empty()
 }
 
 test "a wrong clock is still recognized while the main green rests" (anchor: Anchor, calls: Calls) {
-  expect causes(sheet_with(anchor), 8, in_rotation(calls, 20), lateness: 20) == [:clock_offset(20)]
+  expect causes(crossing_sheet(anchor), 8, in_rotation(calls, 20), lateness: 20)
+    == [:clock_offset(20)]
 }
 
 test "the main green may not rest if the sheet limits it, or the crossing has to be served" {
   anchor = each(Anchor.all)
-  sheet = each(sheet_with(anchor, main_limit: `, "max": 55`), sheet_with(anchor, may_skip: false))
+  sheet =
+    each(crossing_sheet(anchor, main_limit: `, "max": 55`), crossing_sheet(anchor, may_skip: false))
   expect causes(sheet, 8, [Call { idle: 0, walk: 10 }]).is_empty()
   expect causes(sheet, 8, [Call { idle: 2, walk: 10 }]) == [:manual_control]
 }
 
 test "an all-red that's held for four whole cycles isn't a rest, even in a changeover" {
   anchor = each(Anchor.all)
-  sheet = sheet_with(anchor)
+  sheet = crossing_sheet(anchor)
   start = each(7, 8) * hour + if anchor is :end { 25 } else { 0 }
   var controller = Controller(sheet.junctions[0], start)
   controller.show(:lit(main_road, :green), 35)

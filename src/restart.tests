@@ -1,43 +1,36 @@
 // Runs the command on logs of a signal that gets back into step after being off.
 import server/scenarios { CommandResult, read_file, run_command, write_file }
-import ./dairy_circle { audit_of, sheet_text }
+import ./dairy_circle { audit_of }
 import ./end_to_end/helpers/logs { Shown, crossing, cycles, log_text, show, turn }
+import ./end_to_end/helpers/sheets {
+  every_day, hosur_road, junction_text, sheet_text, stage_a, stage_b,
+}
 import ./main
 
-fn free_sheet() -> Text { sheet_text(plans: ["day"], slots: `"00:00": "day"`) }
-
-fn coordinated_junction(name: Str, position_m: Int) -> Text {
-  """
-    \{"name": "{name}", "position_m": {position_m},
-      "stages": [\{"name": "A", "amber": 3, "all_red": 2}, \{"name": "B", "amber": 3, "all_red": 2}],
-      "plans": [
-        \{"name": "day", "cycle": 60, "offset": 0, "greens": [
-          \{"stage": "A", "seconds": 30},
-          \{"stage": "B", "seconds": 20, "min": 15, "max": 25}
-        ]},
-        \{"name": "evening", "cycle": 80, "offset": 0, "greens": [
-          \{"stage": "A", "seconds": 50},
-          \{"stage": "B", "seconds": 20}
-        ]}
-      ]}
-    """
-}
+fn free_sheet() -> Text { hosur_road(plans: ["day"], slots: `"00:00": "day"`) }
 
 fn coordinated_sheet(
   names: [Str] = ["Dairy Circle"],
   slots: Str = `"00:00": "day"`,
   changeover: Int = 300,
 ) -> Text {
-  junctions = List.filled_by(names.size, i => coordinated_junction(names[i], 600 * i))
-  """
-    \{"corridor": "Hosur Road", "speed_kmh": 36, "changeover": {changeover},
-      "junctions": [{junctions.join(", ")}],
-      "timetables": [\{
-        "name": "every day",
-        "days": ["mon", "tue", "wed", "thu", "fri", "sat", "sun"],
-        "plans": \{{slots}}
-      }]}
+  day = """
+    \{"name": "day", "cycle": 60, "offset": 0, "greens": [
+      \{"stage": "A", "seconds": 30},
+      \{"stage": "B", "seconds": 20, "min": 15, "max": 25}
+    ]}
     """
+  evening = """
+    \{"name": "evening", "cycle": 80, "offset": 0, "greens": [
+      \{"stage": "A", "seconds": 50},
+      \{"stage": "B", "seconds": 20}
+    ]}
+    """
+  junctions = List.filled_by(names.size, i => {
+    junction_text(names[i], 600 * i, [stage_a, stage_b], [day, evening])
+  })
+
+  sheet_text("Hosur Road", junctions, [every_day(slots)], changeover)
 }
 
 // A cycle for each of these lengths of the main green.
