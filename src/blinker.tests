@@ -1,12 +1,11 @@
 // Runs the command on logs of a junction that has blinker hours, or whose signal goes off.
-import server/scenarios { CommandResult, read_file, run_command, write_file }
-import ./dairy_circle { audit_of }
+import server/scenarios { CommandResult, read_file, run_command }
+import ./end_to_end/helpers/command { audit_of, with_files }
 import ./end_to_end/helpers/logs { cycle, cycles, log_text, show, turn }
 import ./end_to_end/helpers/sheets {
   every_day, hosur_road, junction_text, sheet_text, stage_a, stage_b,
 }
 import ./fixtures { hour }
-import ./main
 
 const nightly = `"00:00": "blinker", "06:00": "day", "23:00": "blinker"`
 
@@ -254,9 +253,7 @@ test "--cycles cuts off time where it changes kind, and has the blinker as due" 
     + show(",off", 7 * hour - 270)
     + cycle()
     + show("A,green")
-  main.with_tool(() => {
-    write_file("sheet", blinker_sheet(nightly))
-    write_file("log", log_text("Dairy Circle", "22:50:30", rows))
+  with_files(blinker_sheet(nightly), log_text("Dairy Circle", "22:50:30", rows), () => {
     expect run_command("sheet log --cycles out").exit_code == 1
     expect read_file("out") == """
       junction,start,seconds,kind,verdict,due,running,greens

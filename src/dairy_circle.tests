@@ -1,28 +1,17 @@
 // Runs the command on logs of one free-running junction whose signal or logger misbehaves.
-import server/scenarios { CommandResult, run_command, write_file }
+import server/scenarios { CommandResult }
+import ./end_to_end/helpers/command { audit_of }
 import ./end_to_end/helpers/logs {
   Shown, crossing, cycle, cycles, log_text, repeated, show, time_of, turn,
 }
 import ./end_to_end/helpers/sheets { hosur_road }
-import ./main
 import ./spans { Span }
 import ./wording
-
-pub fn audit_of(logs: [Text], sheet: Str = hosur_road()) -> CommandResult {
-  var result = CommandResult {}
-  main.with_tool(() => {
-    write_file("sheet", sheet)
-    for i, log in logs { write_file("log{i}", log) }
-    result = run_command("sheet " + List.filled_by(logs.size, i => "log{i}").join(" "))
-  })
-
-  result
-}
 
 test "a green that's held for a convoy wasn't checked, and may have been held" with scenarios {
   rows = cycle() + turn("A", 1200) + turn("B", 20) + cycle() + show("A,green")
   log = log_text("Dairy Circle", "10:00:00", rows)
-  expect audit_of([log]) == CommandResult {
+  expect audit_of([log], hosur_road()) == CommandResult {
     exit_code: 4,
     stdout: """
       Hosur Road
@@ -48,7 +37,7 @@ test "an hour off is one fault, and no part of a run with the gaps beside it" wi
     + turn("B", 20)
     + show("A,green")
   log = log_text("Dairy Circle", "09:59:00", rows)
-  expect audit_of([log]) == CommandResult {
+  expect audit_of([log], hosur_road()) == CommandResult {
     exit_code: 1,
     stdout: """
       Hosur Road
@@ -99,7 +88,7 @@ test "gaps of just max_silence, and a clearance that's 59 s over, pass" with sce
     + turn("B", 20)
     + show("A,green")
   log = log_text("Dairy Circle", "10:00:00", rows)
-  expect audit_of([log]) == CommandResult {
+  expect audit_of([log], hosur_road()) == CommandResult {
     stdout: """
       Hosur Road
 
@@ -205,7 +194,7 @@ test "a section ends with just the runs that weren't checked, and exit 0 means t
 ) with scenarios {
   rows = rows_of(steps.first_items(20) + [:row(last, :no_time)])
   log = log_text("Dairy Circle", "23:00:00", rows)
-  result = audit_of([log])
+  result = audit_of([log], hosur_road())
   runs = expected_runs(rows)
   expect result.stdout[result.stdout.find_bytes("  NOT CHECKED") else result.stdout.size..] == runs
 
@@ -221,7 +210,7 @@ test "a clearance that's missing at the seam of two exports is unconfirmed" with
     "12:01:00",
     show("B,amber", 3) + show("B,red", 2) + cycle() + show("A,green"),
   )
-  expect audit_of([morning, noon]) == CommandResult {
+  expect audit_of([morning, noon], hosur_road()) == CommandResult {
     exit_code: 4,
     stdout: """
       Hosur Road
@@ -250,7 +239,7 @@ test "a missing clearance is confirmed after max_silence, but not a second more"
     + turn("B", 20)
     + show("A,green")
   log = log_text("Dairy Circle", "10:00:00", rows)
-  expect audit_of([log]) == CommandResult {
+  expect audit_of([log], hosur_road()) == CommandResult {
     exit_code: 1,
     stdout: """
       Hosur Road
@@ -286,7 +275,7 @@ test "a silence before `unknown` leaves what was cut short unconfirmed" with sce
     + turn("B", 20)
     + show("A,green")
   log = log_text("Dairy Circle", "23:50:00", rows)
-  expect audit_of([log]) == CommandResult {
+  expect audit_of([log], hosur_road()) == CommandResult {
     exit_code: 4,
     stdout: """
       Hosur Road
@@ -318,7 +307,7 @@ test "an outage in a sound log is never a fault, wherever it begins and ends" (
   before = sound + sound[..last_before] + show(sound[last_before].cells, each(901, 7200))
   blind = if is_noticed { show(",unknown", 1) } else { [] }
   log = log_text("Dairy Circle", "10:00:00", before + blind + sound[first_after..] + sound)
-  result = audit_of([log])
+  result = audit_of([log], hosur_road())
   expect result.exit_code == 4 and not result.stdout.contains("  TOO SHORT")
 }
 
@@ -331,7 +320,7 @@ test "a held all-red looks manual, from 60 s beyond the minimum clearance" with 
     + cycle()
     + show("A,green")
   log = log_text("Dairy Circle", "10:00:00", rows)
-  expect audit_of([log]) == CommandResult {
+  expect audit_of([log], hosur_road()) == CommandResult {
     exit_code: 1,
     stdout: """
       Hosur Road

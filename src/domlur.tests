@@ -1,13 +1,12 @@
 // Runs the command on hand-written logs of the example's corridor.
 import server/scenarios { CommandResult, read_file, run_command, write_file }
-import ./dairy_circle { audit_of }
+import ./end_to_end/helpers/command { audit_of, refused, with_files }
 import ./end_to_end/helpers/logs {
   Shown, busy_day, busy_peak, crossing, log_text, quiet_day, quiet_night, repeated, show, time_of,
   turn,
 }
 import ./end_to_end/helpers/sheets { airport_road, stage_a, stage_b, stage_p }
 import ./local_time
-import ./main
 import ./wording
 
 test "a stage that's only seen on its all-red has to have had time for the rest" with scenarios {
@@ -70,12 +69,10 @@ test "an all-red left out the rest of its stage, unless it's first or follows of
 test "a log isn't lost if the name of the --cycles file is forgotten" with scenarios {
   rows = repeated(3, quiet_day()) + show("A,green")
   monday = log_text("Domlur", "12:00:00", rows)
-  main.with_tool(() => {
-    write_file("sheet.json", airport_road())
+  with_files(airport_road(), log_text("Domlur", "12:00:00", rows, date: "2027-01-05"), () => {
     write_file("day1.csv", monday)
-    write_file("day2.csv", log_text("Domlur", "12:00:00", rows, date: "2027-01-05"))
-    expect run_command("sheet.json --cycles day1.csv day2.csv")
-      == CommandResult { exit_code: 2, stderr: "signal-audit: --cycles would overwrite day1.csv\n" }
+    expect run_command("sheet --cycles day1.csv log")
+      == refused("--cycles would overwrite day1.csv")
     expect read_file("day1.csv") == monday
   })
 }

@@ -107,7 +107,8 @@ fn report_error(exit_code: u8, message: Str) -> u8 {
   io.report(exit_code, "signal-audit: {system.unquoted_line(message)}")
 }
 
-fn main() -> u8 {
+// This is pub for the tests in end_to_end/.
+pub fn main() -> u8 {
   options = cli.read<Options>("signal-audit") catch e { return cli.report(e) }
   run(options) catch failure {
     match failure {

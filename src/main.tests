@@ -3,45 +3,25 @@ import random
 import server/scenarios {
   CommandResult, read_file, read_file_bytes, run_command, start_command, write_file,
 }
+import ./end_to_end/helpers/command { audit_of, refused, with_files }
+import ./end_to_end/helpers/logs { crossing, log_text, show, sound_hebbal_log, turn }
 import ./end_to_end/helpers/sheets { every_day, junction_text, ring_road, sheet_text }
 import ./fixtures
 
-const log_text = """
-  time,junction,stage,state
-  2027-01-04 07:00:00,Hebbal,A,green
-  2027-01-04 07:00:35,Hebbal,A,amber
-  2027-01-04 07:00:38,Hebbal,A,red
-  2027-01-04 07:00:40,Hebbal,P,walk
-  2027-01-04 07:00:50,Hebbal,P,flashing
-  2027-01-04 07:00:58,Hebbal,P,red
-  2027-01-04 07:01:00,Hebbal,A,green
-  2027-01-04 07:01:35,Hebbal,A,amber
-  """
-
-pub fn with_tool(scene: fn()) {
-  scenarios.run(main, autostart: false, files: [("sheet", ring_road()), ("log", log_text)], scene)
-}
-
-fn refused(message: Str) -> CommandResult {
-  CommandResult { exit_code: 2, stderr: "signal-audit: {message}\n" }
-}
-
 test "a junction that follows its sheet has nothing to report" with scenarios {
-  with_tool(() => {
-    expect run_command("sheet log") == CommandResult {
-      stdout: """
-        Ring Road
+  expect audit_of([sound_hebbal_log()], ring_road()) == CommandResult {
+    stdout: """
+      Ring Road
 
-        Junction      Logged  In gaps  Cycles  Departing  Too short
-        Hebbal    1 min 35 s     35 s       1          0          0
+      Junction      Logged  In gaps  Cycles  Departing  Too short
+      Hebbal    1 min 35 s     35 s       1          0          0
 
-        """,
-    }
-  })
+      """,
+  }
 }
 
 test "--cycles lists every cycle and gap, but never over an input" with scenarios {
-  with_tool(() => {
+  with_files(ring_road(), sound_hebbal_log(), () => {
     expect run_command("sheet log --cycles out") == run_command("sheet log")
     expect read_file("out") == """
       junction,start,seconds,kind,verdict,due,running,greens
@@ -94,7 +74,7 @@ test "--cycles spares just the files whose header a log may have, whatever comes
   rest: List<u8>,
 ) with scenarios {
   contents = concat([header.text(), rest])
-  with_tool(() => {
+  with_files(ring_road(), sound_hebbal_log(), () => {
     write_file("out", header.text())
     is_accepted = run_command("sheet log out").exit_code == 0
 
@@ -111,7 +91,7 @@ test "--cycles spares just the files whose header a log may have, whatever comes
 }
 
 test "--cycles replaces an empty file, or one that it wrote earlier" with scenarios {
-  with_tool(() => {
+  with_files(ring_road(), sound_hebbal_log(), () => {
     write_file("out", "")
     for _ in 0..2 {
       expect run_command("sheet log --cycles out") == run_command("sheet log")
@@ -121,38 +101,33 @@ test "--cycles replaces an empty file, or one that it wrote earlier" with scenar
 }
 
 test "a main green that runs on because nobody was waiting to cross is no fault" with scenarios {
-  with_tool(() => {
-    write_file("sheet", ring_road(may_skip: true))
-    write_file("log", log_text.replace("07:00:00", "06:58:00"))
-    expect run_command("sheet log").exit_code == 0
-  })
+  rows = turn("A", 155) + crossing(walk: 10) + show("A,green", 35) + show("A,amber")
+  expect audit_of([log_text("Hebbal", "06:58:00", rows)], ring_road(may_skip: true)).exit_code == 0
 }
 
 test "a short interval is printed, and the exit code is 1" with scenarios {
-  with_tool(() => {
-    write_file("log", log_text.replace("07:00:50", "07:00:53"))
-    result = run_command("sheet log")
-    expect result.exit_code == 1
-    expect result.stdout.contains(
-      "Hebbal\n  TOO SHORT: stage P flashing lasted 5 s (minimum 8 s)\n    2027-01-04 07:00:53\n"
-    )
-  })
+  hurried = show("P,walk", 13) + show("P,flashing", 5) + show("P,red", 2)
+  rows = turn("A", 35) + hurried + show("A,green", 35) + show("A,amber")
+  result = audit_of([log_text("Hebbal", "07:00:00", rows)], ring_road())
+  expect result.exit_code == 1
+  expect result.stdout.contains(
+    "Hebbal\n  TOO SHORT: stage P flashing lasted 5 s (minimum 8 s)\n    2027-01-04 07:00:53\n"
+  )
 }
 
 test "a short interval is printed even if the logger didn't see it end" with scenarios {
-  with_tool(() => {
-    write_file("log", log_text.replace("07:00:50,Hebbal,P,flashing", "07:00:55,Hebbal,,unknown"))
-    result = run_command("sheet log")
-    expect result.exit_code == 1
-    expect result.stdout.ends_with("""
-      Hebbal
-        TOO SHORT: stage P walk or what followed was cut short while the logger couldn't see
-          2027-01-04 07:00:55
-        NOT CHECKED: 2027-01-04 07:00:00 to 07:01:35
-          3 s not logged, 1 min 32 s partial cycle.
+  hurried = show("P,walk", 15) + show(",unknown", 3) + show("P,red", 2)
+  rows = turn("A", 35) + hurried + show("A,green", 35) + show("A,amber")
+  result = audit_of([log_text("Hebbal", "07:00:00", rows)], ring_road())
+  expect result.exit_code == 1
+  expect result.stdout.ends_with("""
+    Hebbal
+      TOO SHORT: stage P walk or what followed was cut short while the logger couldn't see
+        2027-01-04 07:00:55
+      NOT CHECKED: 2027-01-04 07:00:00 to 07:01:35
+        3 s not logged, 1 min 32 s partial cycle.
 
-      """)
-  })
+    """)
 }
 
 // The minimums of walk, amber or flashing, and all-red, for stages A, B and P of two junctions.
@@ -242,30 +217,25 @@ test "the report lists just the short intervals, each with its junction, stage, 
   second: List<Turn>,
 ) with scenarios {
   streets = [street(0, first), street(1, second)]
-  with_tool(() => {
-    write_file("sheet", sheet_with_minimums())
-    write_file("first", streets[0].0)
-    write_file("second", streets[1].0)
-    result = run_command("sheet second first")
-    expect listed_in(result.stdout).sorted() == (streets[0].1 + streets[1].1).sorted()
-    for i, (_, short) in streets {
-      row = result.stdout.lines()[3 + i]
-      confirmed = short.count(line => not line.contains("MAY BE"))
-      expect row.starts_with(junction_names[i]) and row.ends_with(" {confirmed}")
-    }
+  result = audit_of([streets[1].0, streets[0].0], sheet_with_minimums())
+  expect listed_in(result.stdout).sorted() == (streets[0].1 + streets[1].1).sorted()
+  for i, (_, short) in streets {
+    row = result.stdout.lines()[3 + i]
+    confirmed = short.count(line => not line.contains("MAY BE"))
+    expect row.starts_with(junction_names[i]) and row.ends_with(" {confirmed}")
+  }
 
-    headings =
-      result.stdout.lines().filter(line => line.starts_with("  ") and not line.starts_with("   "))
-    has_faults = headings.any(
-      heading => not heading.starts_with("  NOT CHECKED: ") and not heading.starts_with("  MAY BE ")
-    )
-    expect result.exit_code == if has_faults { 1 } else if headings.is_empty() { 0 } else { 4 }
-  })
+  headings =
+    result.stdout.lines().filter(line => line.starts_with("  ") and not line.starts_with("   "))
+  has_faults = headings.any(
+    heading => not heading.starts_with("  NOT CHECKED: ") and not heading.starts_with("  MAY BE ")
+  )
+  expect result.exit_code == if has_faults { 1 } else if headings.is_empty() { 0 } else { 4 }
 }
 
 test "bad input is refused with the reason" with scenarios {
-  with_tool(() => {
-    write_file("typo", log_text.replace("P,walk", "Q,walk"))
+  with_files(ring_road(), sound_hebbal_log(), () => {
+    write_file("typo", sound_hebbal_log().replace("P,walk", "Q,walk"))
     write_file("empty", "time,junction,stage,state\n")
     expect run_command("sheet typo") == refused(`typo: line 5: Hebbal has no stage "Q"`)
     expect run_command("sheet empty") == refused("the logs have no rows")
@@ -278,7 +248,7 @@ test "bad input is refused with the reason" with scenarios {
 }
 
 test "a reader that goes away ends the tool with 141" with scenarios {
-  with_tool(() => {
+  with_files(ring_road(), sound_hebbal_log(), () => {
     process = start_command("sheet log")
     process.close_output()
     expect process.wait_for_exit(1m) == 141
@@ -293,11 +263,11 @@ fn damaged(text: Str, position: u16, new_byte: u8?) -> List<u8> {
 }
 
 test "damaged input is refused or audited, and never panics" (position: u16, new_byte: u8?) {
-  audit_of(damaged(ring_road(), position, new_byte), log_text.bytes)
-  audit_of(ring_road().bytes, damaged(log_text, position, new_byte))
+  audit_unless_refused(damaged(ring_road(), position, new_byte), sound_hebbal_log().bytes)
+  audit_unless_refused(ring_road().bytes, damaged(sound_hebbal_log(), position, new_byte))
 }
 
-fn audit_of(sheet_bytes: [u8], log_bytes: [u8]) {
+fn audit_unless_refused(sheet_bytes: [u8], log_bytes: [u8]) {
   sheet = sheet_file.parse(sheet_bytes) catch _ { return }
   histories = log_file.parse(sheet, log_bytes.utf8() else return) catch _ { return }
   expect report.render(sheet, audit.run(sheet, histories)).starts_with(sheet.corridor)

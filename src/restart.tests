@@ -1,11 +1,10 @@
 // Runs the command on logs of a signal that gets back into step after being off.
-import server/scenarios { CommandResult, read_file, run_command, write_file }
-import ./dairy_circle { audit_of }
+import server/scenarios { CommandResult, read_file, run_command }
+import ./end_to_end/helpers/command { audit_of, with_files }
 import ./end_to_end/helpers/logs { Shown, crossing, cycles, log_text, show, turn }
 import ./end_to_end/helpers/sheets {
   every_day, hosur_road, junction_text, sheet_text, stage_a, stage_b,
 }
-import ./main
 
 fn free_sheet() -> Text { hosur_road(plans: ["day"], slots: `"00:00": "day"`) }
 
@@ -199,9 +198,7 @@ test "a wrong plan is reported from its first cycle after the allowance" with sc
 }
 
 test "--cycles calls a cycle restarting, and still names the plan that it ran" with scenarios {
-  main.with_tool(() => {
-    write_file("sheet", coordinated_sheet(changeover: 120))
-    write_file("log", back_on_the_wrong_plan())
+  with_files(coordinated_sheet(changeover: 120), back_on_the_wrong_plan(), () => {
     expect run_command("sheet log --cycles out").exit_code == 1
     expect (read_file("out") else "").lines()[4..8].join("\n") == """
       Dairy Circle,2027-01-04 10:03:00,300,gap,signal off,,,

@@ -51,3 +51,9 @@ pub fn log_text(junction: Str, start: Str, rows: [Shown], date: Str = a_monday) 
 
   text
 }
+
+// One cycle that's just as Ring Road's sheet has it, and the main green of the next.
+pub fn sound_hebbal_log() -> Text {
+  rows = turn("A", 35) + crossing(walk: 10) + show("A,green", 35) + show("A,amber")
+  log_text("Hebbal", "07:00:00", rows)
+}
