@@ -1,6 +1,6 @@
 // Runs the command on hand-written logs of the example's corridor.
-import server/scenarios { CommandResult, read_file, run_command, write_file }
-import ./end_to_end/helpers/command { audit_of, refused, with_files }
+import server/scenarios { CommandResult }
+import ./end_to_end/helpers/command { audit_of }
 import ./end_to_end/helpers/logs {
   Shown, busy_day, busy_peak, crossing, log_text, quiet_day, quiet_night, repeated, show, time_of,
   turn,
@@ -64,17 +64,6 @@ test "an all-red left out the rest of its stage, unless it's first or follows of
 
       """,
   }
-}
-
-test "a log isn't lost if the name of the --cycles file is forgotten" with scenarios {
-  rows = repeated(3, quiet_day()) + show("A,green")
-  monday = log_text("Domlur", "12:00:00", rows)
-  with_files(airport_road(), log_text("Domlur", "12:00:00", rows, date: "2027-01-05"), () => {
-    write_file("day1.csv", monday)
-    expect run_command("sheet --cycles day1.csv log")
-      == refused("--cycles would overwrite day1.csv")
-    expect read_file("day1.csv") == monday
-  })
 }
 
 test "a late clock costs what it takes from the window that light traffic gave" with scenarios {

@@ -1,8 +1,5 @@
 // These tests run the real main on a simulated machine.
-import random
-import server/scenarios {
-  CommandResult, read_file, read_file_bytes, run_command, start_command, write_file,
-}
+import server/scenarios { CommandResult, run_command, start_command, write_file }
 import ./end_to_end/helpers/command { audit_of, refused, with_files }
 import ./end_to_end/helpers/logs { crossing, log_text, show, sound_hebbal_log, turn }
 import ./end_to_end/helpers/sheets { every_day, junction_text, ring_road, sheet_text }
@@ -18,86 +15,6 @@ test "a junction that follows its sheet has nothing to report" with scenarios {
 
       """,
   }
-}
-
-test "--cycles lists every cycle and gap, but never over an input" with scenarios {
-  with_files(ring_road(), sound_hebbal_log(), () => {
-    expect run_command("sheet log --cycles out") == run_command("sheet log")
-    expect read_file("out") == """
-      junction,start,seconds,kind,verdict,due,running,greens
-      Hebbal,2027-01-04 07:00:00,60,cycle,as approved,peak,,A:35 P:10
-      Hebbal,2027-01-04 07:01:00,35,gap,partial cycle,,,
-
-      """
-    expect run_command("sheet log --cycles ./log") == refused("--cycles would overwrite log")
-    expect run_command("sheet log --cycles missing/out").exit_code == 3
-  })
-}
-
-// What a header has besides the first three of a log's columns.
-table Columns  | names: Str {
-  usual        | "state"
-  one_missing  | "note"
-  one_repeated | "state;state"
-  one_extra    | "state;note"
-  one_unnamed  | "state;"
-  one_padded   | " state"
-  with_a_break | "state;the\nnote"
-}
-
-data Header {
-  columns: Columns,
-  order: u8,
-  is_quoted: Bool,
-  has_byte_order_mark: Bool,
-  follows_a_blank_line: Bool,
-  ends_with_cr_lf: Bool,
-}
-
-fn Header.text(self) -> Text {
-  var names = "time;junction;stage;{@columns.names}".split(';').map(name => {
-    if @is_quoted or name.has('\n') { "\"{name}\"" } else { copy name }
-  })
-
-  var rng = random.new(@order)
-  rng.shuffle(edit names)
-
-  ending = if @ends_with_cr_lf { "\r\n" } else { "\n" }
-  (if @has_byte_order_mark { "\u{feff}" } else { "" })
-    + (if @follows_a_blank_line { ending } else { "" })
-    + names.join(",")
-    + ending
-}
-
-test "--cycles spares just the files whose header a log may have, whatever comes after it" (
-  header: Header,
-  rest: List<u8>,
-) with scenarios {
-  contents = concat([header.text(), rest])
-  with_files(ring_road(), sound_hebbal_log(), () => {
-    write_file("out", header.text())
-    is_accepted = run_command("sheet log out").exit_code == 0
-
-    write_file("out", contents)
-    result = run_command("sheet log --cycles out")
-    if is_accepted {
-      expect result == refused("--cycles would overwrite out")
-      expect read_file_bytes("out") == contents
-    } else {
-      expect result == run_command("sheet log --cycles new")
-      expect read_file("out") == read_file("new")
-    }
-  })
-}
-
-test "--cycles replaces an empty file, or one that it wrote earlier" with scenarios {
-  with_files(ring_road(), sound_hebbal_log(), () => {
-    write_file("out", "")
-    for _ in 0..2 {
-      expect run_command("sheet log --cycles out") == run_command("sheet log")
-      expect read_file("out")?.count("\n") == 3
-    }
-  })
 }
 
 test "a main green that runs on because nobody was waiting to cross is no fault" with scenarios {

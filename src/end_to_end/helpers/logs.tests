@@ -21,6 +21,11 @@ pub fn cycle() -> List<Shown> { turn("A", 30) + turn("B", 20) }
 
 pub fn cycles(count: Size) -> List<Shown> { repeated(count, cycle()) }
 
+// A cycle for each of these lengths of the main green.
+pub fn main_greens(lengths: [Int]) -> List<Shown> {
+  lengths.flat_map(seconds => turn("A", seconds) + turn("B", 20))
+}
+
 // A cycle of Old Airport Road's `night` in which nobody crosses.
 pub fn quiet_night() -> List<Shown> { turn("A", 30) + turn("B", 15) }
 
@@ -56,4 +61,10 @@ pub fn log_text(junction: Str, start: Str, rows: [Shown], date: Str = a_monday) 
 pub fn sound_hebbal_log() -> Text {
   rows = turn("A", 35) + crossing(walk: 10) + show("A,green", 35) + show("A,amber")
   log_text("Hebbal", "07:00:00", rows)
+}
+
+// For `coordinated_sheet`, a power cut after which `evening` runs in place of `day`.
+pub fn back_on_the_wrong_plan() -> Text {
+  rows = cycles(3) + show(",off", 300) + main_greens(List.filled(8, 50)) + show("A,green")
+  log_text("Dairy Circle", "10:00:00", rows)
 }

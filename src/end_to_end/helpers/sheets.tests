@@ -61,6 +61,38 @@ pub fn hosur_road(
   sheet_text("Hosur Road", junctions, [every_day(slots)])
 }
 
+// Hosur Road with a plan named `day`, or these others, around its blinker hours.
+pub fn blinker_sheet(slots: Str, plans: [Str] = ["day"]) -> Text {
+  hosur_road(plans: plans, slots: slots)
+}
+
+pub const nightly = `"00:00": "blinker", "06:00": "day", "23:00": "blinker"`
+
+// Hosur Road with two coordinated plans, and no crossing.
+pub fn coordinated_sheet(
+  names: [Str] = ["Dairy Circle"],
+  slots: Str = `"00:00": "day"`,
+  changeover: Int = 300,
+) -> Text {
+  day = """
+    \{"name": "day", "cycle": 60, "offset": 0, "greens": [
+      \{"stage": "A", "seconds": 30},
+      \{"stage": "B", "seconds": 20, "min": 15, "max": 25}
+    ]}
+    """
+  evening = """
+    \{"name": "evening", "cycle": 80, "offset": 0, "greens": [
+      \{"stage": "A", "seconds": 50},
+      \{"stage": "B", "seconds": 20}
+    ]}
+    """
+  junctions = List.filled_by(names.size, i => {
+    junction_text(names[i], 600 * i, [stage_a, stage_b], [day, evening])
+  })
+
+  sheet_text("Hosur Road", junctions, [every_day(slots)], changeover)
+}
+
 // The corridor of example/sheet.json, with this many of its junctions from Domlur on.
 pub fn airport_road(count: Size = 1, stages: [Text] = [stage_a, stage_b, stage_p]) -> Text {
   junctions = [

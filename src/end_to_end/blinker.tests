@@ -1,16 +1,10 @@
 // Runs the command on logs of a junction that has blinker hours, or whose signal goes off.
-import server/scenarios { CommandResult, read_file, run_command }
-import ./end_to_end/helpers/command { audit_of, with_files }
-import ./end_to_end/helpers/logs { cycle, cycles, log_text, show, turn }
-import ./end_to_end/helpers/sheets {
-  every_day, hosur_road, junction_text, sheet_text, stage_a, stage_b,
-}
-import ./fixtures { hour }
-
-const nightly = `"00:00": "blinker", "06:00": "day", "23:00": "blinker"`
-
-fn blinker_sheet(slots: Str, plans: [Str] = ["day"]) -> Text {
-  hosur_road(plans: plans, slots: slots)
+import server/scenarios { CommandResult }
+import /src/fixtures { hour }
+import ./helpers/command { audit_of }
+import ./helpers/logs { cycle, cycles, log_text, show, turn }
+import ./helpers/sheets {
+  blinker_sheet, every_day, junction_text, nightly, sheet_text, stage_a, stage_b,
 }
 
 test "a signal that cycles all night departs once, between its changeovers" with scenarios {
@@ -240,35 +234,4 @@ test "the window stops where one junction's own timetable has the blinker" with 
 
       """,
   }
-}
-
-test "--cycles cuts off time where it changes kind, and has the blinker as due" with scenarios {
-  rows = show(",off", 7 * hour + 300)
-    + show(",off", 60)
-    + cycles(2)
-    + show("A,green")
-    + show(",off", 17 * hour + 330)
-    + cycle()
-    + show("A,green")
-    + show(",off", 7 * hour - 270)
-    + cycle()
-    + show("A,green")
-  with_files(blinker_sheet(nightly), log_text("Dairy Circle", "22:50:30", rows), () => {
-    expect run_command("sheet log --cycles out").exit_code == 1
-    expect read_file("out") == """
-      junction,start,seconds,kind,verdict,due,running,greens
-      Dairy Circle,2027-01-04 22:50:30,570,gap,signal off,,,
-      Dairy Circle,2027-01-04 23:00:00,24930,gap,blinker,,,
-      Dairy Circle,2027-01-05 05:55:30,60,gap,blinker,,,
-      Dairy Circle,2027-01-05 05:56:30,60,cycle,not on blinker,blinker,,A:30 B:20
-      Dairy Circle,2027-01-05 05:57:30,60,cycle,not on blinker,blinker,,A:30 B:20
-      Dairy Circle,2027-01-05 05:58:30,90,gap,blinker,,,
-      Dairy Circle,2027-01-05 06:00:00,61200,gap,signal off,,,
-      Dairy Circle,2027-01-05 23:00:00,240,gap,blinker,,,
-      Dairy Circle,2027-01-05 23:04:00,60,cycle,changing plan,blinker,,A:30 B:20
-      Dairy Circle,2027-01-05 23:05:00,24930,gap,blinker,,,
-      Dairy Circle,2027-01-06 06:00:30,60,cycle,as approved,day,,A:30 B:20
-
-      """
-  })
 }

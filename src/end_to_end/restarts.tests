@@ -1,41 +1,12 @@
 // Runs the command on logs of a signal that gets back into step after being off.
-import server/scenarios { CommandResult, read_file, run_command }
-import ./end_to_end/helpers/command { audit_of, with_files }
-import ./end_to_end/helpers/logs { Shown, crossing, cycles, log_text, show, turn }
-import ./end_to_end/helpers/sheets {
-  every_day, hosur_road, junction_text, sheet_text, stage_a, stage_b,
+import server/scenarios { CommandResult }
+import ./helpers/command { audit_of }
+import ./helpers/logs {
+  back_on_the_wrong_plan, crossing, cycles, log_text, main_greens, show, turn,
 }
+import ./helpers/sheets { coordinated_sheet, hosur_road, nightly }
 
 fn free_sheet() -> Text { hosur_road(plans: ["day"], slots: `"00:00": "day"`) }
-
-fn coordinated_sheet(
-  names: [Str] = ["Dairy Circle"],
-  slots: Str = `"00:00": "day"`,
-  changeover: Int = 300,
-) -> Text {
-  day = """
-    \{"name": "day", "cycle": 60, "offset": 0, "greens": [
-      \{"stage": "A", "seconds": 30},
-      \{"stage": "B", "seconds": 20, "min": 15, "max": 25}
-    ]}
-    """
-  evening = """
-    \{"name": "evening", "cycle": 80, "offset": 0, "greens": [
-      \{"stage": "A", "seconds": 50},
-      \{"stage": "B", "seconds": 20}
-    ]}
-    """
-  junctions = List.filled_by(names.size, i => {
-    junction_text(names[i], 600 * i, [stage_a, stage_b], [day, evening])
-  })
-
-  sheet_text("Hosur Road", junctions, [every_day(slots)], changeover)
-}
-
-// A cycle for each of these lengths of the main green.
-fn main_greens(lengths: [Int]) -> List<Shown> {
-  lengths.flat_map(seconds => turn("A", seconds) + turn("B", 20))
-}
 
 test "a power cut is one fault, though the first cycle after it is stretched" with scenarios {
   rows = cycles(3) + show(",off", 620) + main_greens([70, 30, 30]) + show("A,green")
@@ -58,7 +29,7 @@ test "a power cut is one fault, though the first cycle after it is stretched" wi
 
 test "a signal that leaves the blinker late still has all of its time to restart" with scenarios {
   rows = show(",off", 850) + main_greens([42, 42, 42, 44, 30, 30]) + show("A,green")
-  sheet = coordinated_sheet(slots: `"00:00": "blinker", "06:00": "day", "23:00": "blinker"`)
+  sheet = coordinated_sheet(slots: nightly)
   log = log_text("Dairy Circle", "05:50:00", rows)
   expect audit_of([log], sheet) == CommandResult {
     stdout: """
@@ -173,11 +144,6 @@ test "a long green departs just after the logger couldn't see" with scenarios {
   }
 }
 
-fn back_on_the_wrong_plan() -> Text {
-  rows = cycles(3) + show(",off", 300) + main_greens(List.filled(8, 50)) + show("A,green")
-  log_text("Dairy Circle", "10:00:00", rows)
-}
-
 test "a wrong plan is reported from its first cycle after the allowance" with scenarios {
   expect audit_of([back_on_the_wrong_plan()], coordinated_sheet(changeover: 120)) == CommandResult {
     exit_code: 1,
@@ -195,18 +161,6 @@ test "a wrong plan is reported from its first cycle after the allowance" with sc
 
       """,
   }
-}
-
-test "--cycles calls a cycle restarting, and still names the plan that it ran" with scenarios {
-  with_files(coordinated_sheet(changeover: 120), back_on_the_wrong_plan(), () => {
-    expect run_command("sheet log --cycles out").exit_code == 1
-    expect (read_file("out") else "").lines()[4..8].join("\n") == """
-      Dairy Circle,2027-01-04 10:03:00,300,gap,signal off,,,
-      Dairy Circle,2027-01-04 10:08:00,80,cycle,restarting,day,evening,A:50 B:20
-      Dairy Circle,2027-01-04 10:09:20,80,cycle,restarting,day,evening,A:50 B:20
-      Dairy Circle,2027-01-04 10:10:40,80,cycle,wrong plan,day,evening,A:50 B:20
-      """
-  })
 }
 
 fn cut_at_lakkasandra() -> Text {
