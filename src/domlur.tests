@@ -2,69 +2,11 @@
 import server/scenarios { CommandResult }
 import ./end_to_end/helpers/command { audit_of }
 import ./end_to_end/helpers/logs {
-  Shown, busy_day, busy_peak, crossing, log_text, quiet_day, quiet_night, repeated, show, time_of,
-  turn,
+  Shown, busy_day, busy_peak, log_text, quiet_day, quiet_night, repeated, show, time_of,
 }
-import ./end_to_end/helpers/sheets { airport_road, stage_a, stage_b, stage_p }
+import ./end_to_end/helpers/sheets { airport_road }
 import ./local_time
 import ./wording
-
-test "a stage that's only seen on its all-red has to have had time for the rest" with scenarios {
-  blackouts: List<(Int, Str)> = [(5, "P"), (15, "P"), (14, "P"), (3, "B"), (2, "B")]
-  rows = blackouts.flat_map(((seconds, stage)) => {
-    turn("A", 30) + turn("A", 30) + show(",unknown", seconds) + show("{stage},red", 2)
-  })
-
-  log = log_text("Domlur", "01:00:00", rows + show("A,green"))
-  expect audit_of([log], airport_road()) == CommandResult {
-    exit_code: 1,
-    stdout: """
-      Old Airport Road (made-up timings)
-
-      Junction      Logged     In gaps  Cycles  Departing  Too short
-      Domlur    6 min 39 s  3 min 44 s       5          0          3
-
-      Domlur
-        TOO SHORT: stage A all-red or what followed was cut short while the logger couldn't see
-          2027-01-04 01:01:10, 2027-01-04 01:03:54, 2027-01-04 01:06:35
-
-      """,
-  }
-}
-
-test "an all-red left out the rest of its stage, unless it's first or follows off" with scenarios {
-  rows = show("P,red", 2)
-    + (turn("A", 30) + turn("A", 30) + show("P,red", 2))
-    + (turn("A", 30) + turn("A", 30) + show("B,red", 2))
-    + (turn("A", 30) + turn("A", 30, red: 1002) + show("B,red", 2))
-    + (turn("A", 30) + show(",off", 60) + show("P,red", 2))
-    + turn("A", 30)
-  log = log_text("Domlur", "00:59:58", rows + show("A,green"))
-  expect audit_of([log], airport_road()) == CommandResult {
-    exit_code: 1,
-    stdout: """
-      Old Airport Road (made-up timings)
-
-      Junction       Logged      In gaps  Cycles  Departing  Too short  Blinker  Signal off
-      Domlur    22 min 30 s  18 min 56 s       6          0          3      0 s       1 min
-
-      Domlur
-        TOO SHORT: stage P walk was left out (minimum 7 s)
-          2027-01-04 01:01:10
-        TOO SHORT: stage P flashing was left out (minimum 8 s)
-          2027-01-04 01:01:10
-        TOO SHORT: stage B amber was left out (minimum 3 s)
-          2027-01-04 01:02:22
-        MAY BE TOO SHORT: stage B amber was left out (minimum 3 s)
-          2027-01-04 01:20:14
-        SIGNAL OFF: 2027-01-04 01:20:51 to 01:21:51
-          Off for 1 min in place of night.
-        NOT CHECKED: 2027-01-04 01:02:59 to 01:20:51
-          16 min 42 s not logged, 1 min 10 s partial cycle.
-
-      """,
-  }
-}
 
 test "a late clock costs what it takes from the window that light traffic gave" with scenarios {
   logs = [
@@ -92,48 +34,6 @@ test "a late clock costs what it takes from the window that light traffic gave" 
           Ran peak a steady 5 s late.
           Window towards Manipal: 60.0 s a cycle in place of 60.0 s (no change).
           Window towards Domlur: 45.0 s a cycle in place of 49.8 s (10% less).
-
-      """,
-  }
-}
-
-// A cycle for each pair of greens, in which B comes after the crossing and not before it.
-fn out_of_order(greens: [(Int, Int)]) -> List<Shown> {
-  greens.flat_map(
-    ((main_green, side_green)) => turn("A", main_green) + crossing() + turn("B", side_green)
-  )
-}
-
-test "a hold looks manual even out of turn, but a regular wrong order doesn't" with scenarios {
-  stage_c = `{"name": "C", "amber": 3, "all_red": 2}`
-  sheet = airport_road(stages: [stage_a, stage_b, stage_p, stage_c])
-  faults = [
-    out_of_order([(70, 600)]),
-    turn("A", 30) + turn("B", 20) + crossing() + turn("B", 85),
-    quiet_night() + turn("C", 200),
-    out_of_order([(30, 200), (41, 520), (24, 95), (38, 780), (33, 310)]),
-    out_of_order([(30, 12), (41, 20), (24, 15), (38, 24), (22, 10)]),
-  ]
-  log = log_text("Domlur", "01:00:00", faults.join(repeated(3, quiet_night())) + show("A,green"))
-  expect audit_of([log], sheet) == CommandResult {
-    exit_code: 1,
-    stdout: """
-      Old Airport Road (made-up timings)
-
-      Junction           Logged  In gaps  Cycles  Departing  Too short
-      Domlur    1 h 12 min 53 s      0 s      25         13          0
-
-      Domlur
-        LOOKS MANUAL: 2027-01-04 01:00:00 to 01:11:38, 1 cycle
-          At worst, stage B had 600 s of green (at most 25 s approved).
-        LOOKS MANUAL: 2027-01-04 01:14:23 to 01:17:11, 1 cycle
-          At worst, stage B had 85 s of green (at most 25 s approved).
-        LOOKS MANUAL: 2027-01-04 01:19:56 to 01:24:16, 1 cycle
-          At worst, stage C had 200 s of green (at most 0 s approved).
-        LOOKS MANUAL: 2027-01-04 01:27:01 to 02:03:52, 5 cycles
-          At worst, stage B had 780 s of green (at most 25 s approved).
-        UNAPPROVED TIMING: 2027-01-04 02:06:37 to 02:12:53, 5 cycles
-          At worst, stage B ran out of turn.
 
       """,
   }

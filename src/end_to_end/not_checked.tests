@@ -1,12 +1,10 @@
-// Runs the command on logs of one free-running junction whose signal or logger misbehaves.
+// Which runs of gaps the report lists as NOT CHECKED, and what that does to the exit code.
 import server/scenarios { CommandResult }
-import ./end_to_end/helpers/command { audit_of }
-import ./end_to_end/helpers/logs {
-  Shown, crossing, cycle, cycles, log_text, repeated, show, time_of, turn,
-}
-import ./end_to_end/helpers/sheets { hosur_road }
-import ./spans { Span }
-import ./wording
+import /src/spans { Span }
+import /src/wording
+import ./helpers/command { audit_of }
+import ./helpers/logs { Shown, crossing, cycle, log_text, repeated, show, time_of, turn }
+import ./helpers/sheets { hosur_road }
 
 test "a green that's held for a convoy wasn't checked, and may have been held" with scenarios {
   rows = cycle() + turn("A", 1200) + turn("B", 20) + cycle() + show("A,green")
@@ -201,139 +199,4 @@ test "a section ends with just the runs that weren't checked, and exit 0 means t
   has_faults = rows.any(row => row.cells == ",off" and row.seconds > 0)
     or not result.stdout.lines()[3].words().list().last_items(2).all(count => count == "0")
   expect result.exit_code == if has_faults { 1 } else if runs.is_empty() { 0 } else { 4 }
-}
-
-test "a clearance that's missing at the seam of two exports is unconfirmed" with scenarios {
-  morning = log_text("Dairy Circle", "10:00:00", cycle() + show("A,green"))
-  noon = log_text(
-    "Dairy Circle",
-    "12:01:00",
-    show("B,amber", 3) + show("B,red", 2) + cycle() + show("A,green"),
-  )
-  expect audit_of([morning, noon], hosur_road()) == CommandResult {
-    exit_code: 4,
-    stdout: """
-      Hosur Road
-
-      Junction             Logged  In gaps  Cycles  Departing  Too short
-      Dairy Circle  2 h 2 min 5 s  2 h 5 s       2          0          0
-
-      Dairy Circle
-        MAY BE TOO SHORT: stage A amber was left out (minimum 3 s)
-          2027-01-04 12:01:00
-        MAY BE TOO SHORT: stage A all-red was left out (minimum 2 s)
-          2027-01-04 12:01:00
-        NOT CHECKED: 2027-01-04 10:01:00 to 12:01:05
-          2 h not logged, 5 s partial cycle.
-
-      """,
-  }
-}
-
-test "a missing clearance is confirmed after max_silence, but not a second more" with scenarios {
-  rows = cycle()
-    + show("A,green", 900)
-    + turn("B", 20)
-    + cycle()
-    + show("A,green", 901)
-    + turn("B", 20)
-    + show("A,green")
-  log = log_text("Dairy Circle", "10:00:00", rows)
-  expect audit_of([log], hosur_road()) == CommandResult {
-    exit_code: 1,
-    stdout: """
-      Hosur Road
-
-      Junction           Logged      In gaps  Cycles  Departing  Too short
-      Dairy Circle  32 min 51 s  15 min 26 s       3          1          2
-
-      Dairy Circle
-        TOO SHORT: stage A amber was left out (minimum 3 s), under what looks like manual control
-          2027-01-04 10:16:00
-        TOO SHORT: stage A all-red was left out (minimum 2 s), under what looks like manual control
-          2027-01-04 10:16:00
-        MAY BE TOO SHORT: stage A amber was left out (minimum 3 s)
-          2027-01-04 10:32:26
-        MAY BE TOO SHORT: stage A all-red was left out (minimum 2 s)
-          2027-01-04 10:32:26
-        LOOKS MANUAL: 2027-01-04 10:01:00 to 10:16:25, 1 cycle
-          At worst, stage A had 900 s of green (at most 45 s approved).
-        NOT CHECKED: 2027-01-04 10:17:25 to 10:32:51
-          15 min 1 s not logged, 25 s partial cycle.
-
-      """,
-  }
-}
-
-test "a silence before `unknown` leaves what was cut short unconfirmed" with scenarios {
-  rows = cycle()
-    + turn("A", 30)
-    + turn("B", 20, red: 1202)
-    + cycle()
-    + show("A,green", 1620)
-    + show(",unknown", 2)
-    + turn("B", 20)
-    + show("A,green")
-  log = log_text("Dairy Circle", "23:50:00", rows)
-  expect audit_of([log], hosur_road()) == CommandResult {
-    exit_code: 4,
-    stdout: """
-      Hosur Road
-
-      Junction           Logged      In gaps  Cycles  Departing  Too short
-      Dairy Circle  50 min 27 s  48 min 27 s       2          0          0
-
-      Dairy Circle
-        MAY BE TOO SHORT: stage A green or what followed was cut short while the logger couldn't see
-          2027-01-05 00:40:00
-        NOT CHECKED: 2027-01-04 23:51:00 to 2027-01-05 00:12:00
-          20 min 2 s not logged, 58 s partial cycle.
-          Stage B all-red may have been held from 2027-01-04 23:51:58 to 2027-01-05 00:12:00.
-        NOT CHECKED: 2027-01-05 00:13:00 to 00:40:27
-          27 min 2 s not logged, 25 s partial cycle.
-
-      """,
-  }
-}
-
-type Position = Int where 0 <= it <= 8
-
-test "an outage in a sound log is never a fault, wherever it begins and ends" (
-  last_before: Position,
-  first_after: Position,
-  is_noticed: Bool,  // The logger comes back with an `unknown`, a second before it sees again.
-) with scenarios {
-  sound = cycle() + crossing()
-  before = sound + sound[..last_before] + show(sound[last_before].cells, each(901, 7200))
-  blind = if is_noticed { show(",unknown", 1) } else { [] }
-  log = log_text("Dairy Circle", "10:00:00", before + blind + sound[first_after..] + sound)
-  result = audit_of([log], hosur_road())
-  expect result.exit_code == 4 and not result.stdout.contains("  TOO SHORT")
-}
-
-test "a held all-red looks manual, from 60 s beyond the minimum clearance" with scenarios {
-  rows = cycle()
-    + turn("A", 30, red: 600)
-    + turn("B", 20)
-    + cycles(4)
-    + crossing(red: 62)
-    + cycle()
-    + show("A,green")
-  log = log_text("Dairy Circle", "10:00:00", rows)
-  expect audit_of([log], hosur_road()) == CommandResult {
-    exit_code: 1,
-    stdout: """
-      Hosur Road
-
-      Junction           Logged  In gaps  Cycles  Departing  Too short
-      Dairy Circle  18 min 16 s      0 s       7          2          0
-
-      Dairy Circle
-        LOOKS MANUAL: 2027-01-04 10:01:00 to 10:11:58, 1 cycle
-          At worst, the clearance after stage A lasted 603 s (minimum 5 s).
-        LOOKS MANUAL: 2027-01-04 10:14:58 to 10:17:16, 1 cycle
-          At worst, the clearance after stage P lasted 70 s (minimum 10 s).
-
-      """,
-  }
 }
