@@ -1,7 +1,8 @@
-// These tests run the real main on a simulated machine.
+// What the command does with sound input, bad input and a closed pipe. The files in end_to_end/ run
+// it for each of the audit's rules.
 import server/scenarios { CommandResult, run_command, start_command, write_file }
 import ./end_to_end/helpers/command { audit_of, refused, with_files }
-import ./end_to_end/helpers/logs { crossing, log_text, show, sound_hebbal_log, turn }
+import ./end_to_end/helpers/logs { sound_hebbal_log }
 import ./end_to_end/helpers/sheets { ring_road }
 
 test "a junction that follows its sheet has nothing to report" with scenarios {
@@ -14,11 +15,6 @@ test "a junction that follows its sheet has nothing to report" with scenarios {
 
       """,
   }
-}
-
-test "a main green that runs on because nobody was waiting to cross is no fault" with scenarios {
-  rows = turn("A", 155) + crossing(walk: 10) + show("A,green", 35) + show("A,amber")
-  expect audit_of([log_text("Hebbal", "06:58:00", rows)], ring_road(may_skip: true)).exit_code == 0
 }
 
 test "bad input is refused with the reason" with scenarios {

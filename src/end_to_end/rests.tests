@@ -1,14 +1,22 @@
-// A coordinated crossing whose main road stays green until somebody is waiting, audited from the
-// text of its sheet.
-import ./audit
-import ./controller { Controller }
-import ./end_to_end/helpers/sheets { every_day, junction_text, sheet_text, stage_a, stage_p }
-import ./findings { Cause }
-import ./fixtures { hour, main_road, monday }
-import ./sheet { Anchor, Sheet }
-import ./sheet_file
+// A coordinated plan's main green may rest until somebody is waiting. Most of these audit a
+// simulated controller against the text of its sheet, without running the command.
+import server/scenarios
+import /src/audit
+import /src/controller { Controller }
+import /src/findings { Cause }
+import /src/fixtures { hour, main_road, monday }
+import /src/sheet { Anchor, Sheet }
+import /src/sheet_file
+import ./helpers/command { audit_of }
+import ./helpers/logs { crossing, log_text, show, turn }
+import ./helpers/sheets { every_day, junction_text, ring_road, sheet_text, stage_a, stage_p }
 
-const crossing = 1
+test "a main green that runs on because nobody was waiting to cross is no fault" with scenarios {
+  rows = turn("A", 155) + crossing(walk: 10) + show("A,green", 35) + show("A,amber")
+  expect audit_of([log_text("Hebbal", "06:58:00", rows)], ring_road(may_skip: true)).exit_code == 0
+}
+
+const pedestrian_stage = 1
 
 // Cycles last 60 s until 23:00, and then 70 s, which doesn't divide the day.
 fn crossing_sheet(anchor: Anchor, main_limit: Str = "", may_skip: Bool = true) -> Sheet {
@@ -45,7 +53,7 @@ fn causes(sheet: Sheet, start_hour: Int, calls: [Call], lateness: Int = 0) -> Li
     }
 
     controller.serve(main_road, beat + lateness - rest - controller.now)
-    controller.serve(crossing, call.walk)
+    controller.serve(pedestrian_stage, call.walk)
   }
 
   audit.run(sheet, [controller.history()]).junctions[0].findings.map(finding => finding.cause)
@@ -92,7 +100,7 @@ test "an all-red that's held for four whole cycles isn't a rest, even in a chang
   controller.show(:lit(main_road, :green), 35)
   controller.show(:lit(main_road, :amber), 3)
   controller.show(:lit(main_road, :red), 2 + 4 * 60)
-  controller.serve(crossing, 10)
+  controller.serve(pedestrian_stage, 10)
 
   found = audit.run(sheet, [controller.history()]).junctions[0]
   expect found.findings.map(finding => finding.cause) == [:manual_control]

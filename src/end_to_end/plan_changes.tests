@@ -1,43 +1,10 @@
-// Runs the command on hand-written logs of the example's corridor.
+// What the report says of a plan that ran when another was due.
 import server/scenarios { CommandResult }
-import ./end_to_end/helpers/command { audit_of }
-import ./end_to_end/helpers/logs {
-  Shown, busy_day, busy_peak, log_text, quiet_day, quiet_night, repeated, show, time_of,
-}
-import ./end_to_end/helpers/sheets { airport_road }
-import ./local_time
-import ./wording
-
-test "a late clock costs what it takes from the window that light traffic gave" with scenarios {
-  logs = [
-    log_text("Domlur", "08:00:55", repeated(30, busy_peak(70, 20)) + show("A,green")),
-    log_text("Kodihalli", "07:59:50", repeated(30, busy_peak(60, 30)) + show("A,green")),
-    log_text("Manipal", "08:00:50", repeated(30, busy_peak(60, 30)) + show("A,green")),
-  ]
-  expect audit_of(logs, airport_road(3)) == CommandResult {
-    exit_code: 1,
-    stdout: """
-      Old Airport Road (made-up timings)
-
-      Junction   Logged  In gaps  Cycles  Departing  Too short
-      Domlur        1 h      0 s      30         30          0
-      Kodihalli     1 h      0 s      30          0          0
-      Manipal       1 h      0 s      30          0          0
-
-      Window for driving through every green at 36 km/h, in average seconds a cycle
-      Towards  Plan  Approved  Without departures  On street  Lost
-      Manipal  peak      59.9                59.9       59.9   0.0
-      Domlur   peak      40.0                50.0       45.0   5.0
-
-      Domlur
-        CLOCK OFFSET: 2027-01-04 08:00:55 to 09:00:55, 30 cycles
-          Ran peak a steady 5 s late.
-          Window towards Manipal: 60.0 s a cycle in place of 60.0 s (no change).
-          Window towards Domlur: 45.0 s a cycle in place of 49.8 s (10% less).
-
-      """,
-  }
-}
+import /src/local_time
+import /src/wording
+import ./helpers/command { audit_of }
+import ./helpers/logs { Shown, busy_day, log_text, quiet_day, quiet_night, repeated, show, time_of }
+import ./helpers/sheets { airport_road }
 
 test "a change is as late as the old plan ran, though the new one allows its cycles"
     with scenarios {
