@@ -2,8 +2,8 @@
 // it for each of the audit's rules.
 import server/scenarios { CommandResult, run_command, start_command, write_file }
 import ./end_to_end/helpers/command { audit_of, refused, with_files }
-import ./end_to_end/helpers/logs { sound_hebbal_log }
-import ./end_to_end/helpers/sheets { ring_road }
+import ./end_to_end/helpers/logs { log_text, quiet_day, repeated, show, sound_hebbal_log }
+import ./end_to_end/helpers/sheets { airport_road, ring_road }
 
 test "a junction that follows its sheet has nothing to report" with scenarios {
   expect audit_of([sound_hebbal_log()], ring_road()) == CommandResult {
@@ -29,6 +29,13 @@ test "bad input is refused with the reason" with scenarios {
     expect run_command("log log").stderr.starts_with("signal-audit: log: ")
     expect run_command("sheet").exit_code == 2
   })
+}
+
+test "a plan whose stages don't add up to its cycle is refused with their sum" with scenarios {
+  sheet = airport_road().replace(`"seconds": 42`, `"seconds": 43`)
+  log = log_text("Domlur", "12:00:00", repeated(4, quiet_day()) + show("A,green"))
+  reason = "the stages add up to 91 s, but the cycle is 90 s"
+  expect audit_of([log], sheet) == refused("sheet: junction Domlur: plan day: {reason}")
 }
 
 test "a reader that goes away ends the tool with 141" with scenarios {

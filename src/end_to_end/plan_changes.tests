@@ -3,7 +3,9 @@ import server/scenarios { CommandResult }
 import /src/local_time
 import /src/wording
 import ./helpers/command { audit_of }
-import ./helpers/logs { Shown, busy_day, log_text, quiet_day, quiet_night, repeated, show, time_of }
+import ./helpers/logs {
+  Shown, busy_day, busy_peak, log_text, quiet_day, quiet_night, repeated, show, time_of,
+}
 import ./helpers/sheets { airport_road }
 
 test "a change is as late as the old plan ran, though the new one allows its cycles"
@@ -75,4 +77,24 @@ test "who crosses has no say in how early a change was" (calls: Calls) with scen
   start = local_time.format_time_of_day(time_of("09:00:00") - lead - 20 * 55)
   expect changes_in(log_text("Domlur", start, rows + show("A,green"), date: "2027-01-10"))
     == ["The change from night to day, due at 09:00:00, came {wording.duration(lead)} early."]
+}
+
+test "a holiday that's run as a working day is put down to that timetable" with scenarios {
+  rows = repeated(6, busy_peak(60, 30)) + show("A,green")
+  log = log_text("Domlur", "07:31:00", rows, date: "2027-01-26")
+  expect audit_of([log], airport_road()) == CommandResult {
+    exit_code: 1,
+    stdout: """
+      Old Airport Road (made-up timings)
+
+      Junction  Logged  In gaps  Cycles  Departing  Too short
+      Domlur    12 min      0 s       6          6          0
+
+      Domlur
+        WRONG PLAN: 2027-01-26 07:31:00 to 07:43:00, 6 cycles
+          Ran peak in place of night.
+          That day's plans match the working day timetable.
+
+      """,
+  }
 }

@@ -3,7 +3,7 @@ import server/scenarios { CommandResult }
 import /src/fixtures
 import /src/local_time
 import ./helpers/command { audit_of }
-import ./helpers/logs { crossing, cycle, log_text, show, turn }
+import ./helpers/logs { crossing, cycle, log_text, repeated, show, turn }
 import ./helpers/sheets {
   airport_road, every_day, hosur_road, junction_text, ring_road, sheet_text,
 }
@@ -85,6 +85,28 @@ test "an all-red left out the rest of its stage, unless it's first or follows of
           Off for 1 min in place of night.
         NOT CHECKED: 2027-01-04 01:02:59 to 01:20:51
           16 min 42 s not logged, 1 min 10 s partial cycle.
+
+      """,
+  }
+}
+
+test "a walk can be too short between `off` and its flashing, though unseen" with scenarios {
+  coming_on = show(",off", 60) + show(",unknown", 6) + show("P,flashing", 8) + show("P,red", 2)
+  rows = repeated(2, turn("A", 30)) + coming_on + turn("A", 30) + show("A,green")
+  log = log_text("Domlur", "01:00:00", rows)
+  expect audit_of([log], airport_road()) == CommandResult {
+    exit_code: 1,
+    stdout: """
+      Old Airport Road (made-up timings)
+
+      Junction     Logged     In gaps  Cycles  Departing  Too short  Blinker  Signal off
+      Domlur    3 min 1 s  1 min 51 s       2          0          1      0 s       1 min
+
+      Domlur
+        TOO SHORT: stage P walk or what followed was cut short while the logger couldn't see
+          2027-01-04 01:02:10
+        SIGNAL OFF: 2027-01-04 01:01:10 to 01:02:10
+          Off for 1 min in place of night.
 
       """,
   }
