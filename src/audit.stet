@@ -4,6 +4,7 @@ import ./findings { Finding }
 import ./history { History }
 import ./off_time
 import ./safety { Interval }
+import ./safety_spec
 import ./schedule
 import ./sheet { Junction, Sheet }
 import ./spans { Span, SpanSet }
@@ -117,7 +118,7 @@ spec fn keeps_the_rules(
 
   each_short_interval_is_listed = every interval: Interval {
     found.short_intervals.has(interval)
-      == safety.is_short_in(junction, history.changes, sheet.max_silence, interval)
+      == safety_spec.is_short_in(junction, history.changes, sheet.max_silence, interval)
   }
 
   each_departure_is_counted = every i: Int {
