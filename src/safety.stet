@@ -8,7 +8,8 @@ import ./sheet { Junction, Part, StageId }
 
 // One part of a stage. A part that was left out lasted 0 seconds. `seconds` is none if the logger
 // lost sight of the signal `at` that time, and the part that was cut short may be a later one.
-// It isn't confirmed if a dead logger could account for it.
+// It isn't confirmed if a dead logger could account for it, which takes a silence between the rows
+// that show it. One whose start and end are both logged always is.
 pub data Interval { at: Time, stage: StageId, part: Part, seconds: Int?, is_confirmed: Bool }
 
 pub fn short_intervals(junction: Junction, changes: [Change], max_silence: Int) -> List<Interval> {
@@ -36,75 +37,76 @@ fn short_before(junction: Junction, changes: [Change], max_silence: Int, i: Int)
   seen = changes[..i].find_last_where(change => change.signal is not :unknown) else return []
   if not is_end_logged(changes[seen], changes[i]) { return [] }
 
-  was_logging = every row in seen..i { not is_silence(changes[row], changes[row + 1], max_silence) }
-  if seen + 1 < i {
-    return short_unseen(junction, changes[seen], changes[seen + 1].at, changes[i], was_logging)
+  is_confirmed = every row in seen..i {
+    not is_silence(changes[row], changes[row + 1], max_silence)
   }
 
-  intervals_between(changes[seen], changes[i], was_logging)
+  if seen + 1 < i {
+    return short_unseen(junction, changes[seen], changes[seen + 1].at, changes[i], is_confirmed)
+  }
+
+  intervals_between(changes[seen], changes[i], is_confirmed)
     .filter(interval => interval.seconds is some(seconds) and seconds < minimum(junction, interval))
 }
 
 // The logger was blind from `lost` until `next`. It's enough if all that had to be shown would fit.
+// If not, any of those parts may have been cut, and the first is named.
 fn short_unseen(
   junction: Junction,
   change: Change,
   lost: Time,
   next: Change,
-  was_logging: Bool,
+  is_confirmed: Bool,
 ) -> List<Interval> {
   claim every interval: Interval {
     result.has(interval)
       == (was_hurried(junction, interval, change, lost, next)
-        and interval.is_confirmed == was_logging)
+        and interval.is_confirmed == is_confirmed)
   }
 
-  missing = left_out_between(change, next, was_logging)
-  needed = missing.sum(interval => minimum(junction, interval))
-  :lit(stage, part) = change.signal else {
-    // A signal that was off showed no part, so the first one that it owes is named.
-    first = missing.first() else return []
-    return if lost + needed <= next.at {
-      []
-    } else {
-      [Interval { ..first, at: lost, seconds: none }]
-    }
-  }
-
-  end = max(change.at + junction.stages[stage].minimum(part), lost)
-  if end + needed <= next.at { return [] }
-  [Interval { at: lost, stage, part, seconds: none, is_confirmed: was_logging }]
+  needed = still_owed(junction, change, lost)
+    + left_out_between(change, next, is_confirmed).sum(interval => minimum(junction, interval))
+  if lost + needed <= next.at { return [] }
+  first = intervals_between(change, next, is_confirmed).first() else return []
+  [Interval { ..first, at: lost, seconds: none, is_confirmed }]
 }
 
-fn intervals_between(change: Change, next: Change, was_logging: Bool) -> List<Interval> {
-  missing = left_out_between(change, next, was_logging)
+// How much of its minimum the part that `change` shows has yet to run at that time.
+fn still_owed(junction: Junction, change: Change, at: Time) -> Int {
+  :lit(stage, part) = change.signal else return 0
+  max(change.at + junction.stages[stage].minimum(part) - at, 0)
+}
+
+// The part that `change` shows, unless the signal is off, and then any that were left out.
+fn intervals_between(change: Change, next: Change, is_confirmed: Bool) -> List<Interval> {
+  missing = left_out_between(change, next, is_confirmed)
   :lit(stage, part) = change.signal else return missing
   [Interval { at: change.at, stage, part, seconds: next.at - change.at, is_confirmed: true }]
     + missing
 }
 
 // The parts that have to come between two signals, in running order.
-fn left_out_between(change: Change, next: Change, was_logging: Bool) -> List<Interval> {
+fn left_out_between(change: Change, next: Change, is_confirmed: Bool) -> List<Interval> {
   var intervals = List<Interval>()
   if change.signal is :lit(stage, part) {
     goes_amber = next.signal == :lit(stage, :amber)
     goes_red = next.signal == :lit(stage, :red)
     if part is :green and not goes_amber {
-      intervals.push(left_out(next.at, stage, :amber, was_logging))
+      intervals.push(left_out(next.at, stage, :amber, is_confirmed))
     }
 
     if part is not :red and not goes_amber and not goes_red {
-      intervals.push(left_out(next.at, stage, :red, was_logging))
+      intervals.push(left_out(next.at, stage, :red, is_confirmed))
     }
   }
 
   if next.signal is :lit(stage, :amber) and change.signal != :lit(stage, :green) {
-    intervals.push(left_out(next.at, stage, :green, was_logging))
+    intervals.push(left_out(next.at, stage, :green, is_confirmed))
   }
 
   if next.signal is :lit(stage, :red) and change.signal is :lit(other, _) and other != stage {
-    intervals.push(left_out(next.at, stage, :green, was_logging))
-    intervals.push(left_out(next.at, stage, :amber, was_logging))
+    intervals.push(left_out(next.at, stage, :green, is_confirmed))
+    intervals.push(left_out(next.at, stage, :amber, is_confirmed))
   }
 
   intervals

@@ -27,14 +27,14 @@ pub proof fn hasty_handover_is_reported(
   require changes[second].at - changes[first + 1].at
     < junction.stages[stage].amber + junction.stages[stage].all_red
 
-  spec is_in_doubt = has_silence(changes, max_silence, first, second)
+  spec has_a_silence = has_silence(changes, max_silence, first, second)
   claim if short_intervals(junction, changes, max_silence) returns short {
-    any interval in short { interval.is_confirmed or is_in_doubt }
+    any interval in short { interval.is_confirmed or has_a_silence }
   }
 
   if not short_intervals(junction, changes, max_silence) returns _ { return }
   spec short = short_intervals(junction, changes, max_silence)
-  if any interval in short { interval.is_confirmed or is_in_doubt } { return }
+  if any interval in short { interval.is_confirmed or has_a_silence } { return }
   clearing_takes_time(junction, changes, max_silence, stage, :green, first, second)
 }
 
@@ -132,14 +132,14 @@ pub proof fn hasty_stage_is_reported(
   require is_entered(changes, stage, part, first, second)
   require changes[second].at - changes[first + 1].at < least_before(junction, stage, part)
 
-  spec is_in_doubt = has_silence(changes, max_silence, first, second)
+  spec has_a_silence = has_silence(changes, max_silence, first, second)
   claim if short_intervals(junction, changes, max_silence) returns short {
-    any interval in short { interval.is_confirmed or is_in_doubt }
+    any interval in short { interval.is_confirmed or has_a_silence }
   }
 
   if not short_intervals(junction, changes, max_silence) returns _ { return }
   spec short = short_intervals(junction, changes, max_silence)
-  if any interval in short { interval.is_confirmed or is_in_doubt } { return }
+  if any interval in short { interval.is_confirmed or has_a_silence } { return }
   entering_takes_time(junction, changes, max_silence, stage, part, first, second)
 }
 

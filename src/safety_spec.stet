@@ -26,13 +26,13 @@ pub spec fn is_shown_by(
   seen = changes[..i].find_last_where(change => change.signal is not :unknown) else return false
   if next.signal is :unknown or next.signal == changes[seen].signal { return false }
 
-  is_in_doubt = has_silence(changes, max_silence, seen, i)
+  is_confirmed = not has_silence(changes, max_silence, seen, i)
   if seen + 1 < i {
     return was_hurried(junction, interval, changes[seen], changes[seen + 1].at, next)
-      and interval.is_confirmed == not is_in_doubt
+      and interval.is_confirmed == is_confirmed
   }
 
-  happened(interval, changes[seen], next, is_in_doubt)
+  happened(interval, changes[seen], next, is_confirmed)
     and interval.seconds is some(seconds)
     and seconds < least_seconds(junction, interval.stage, interval.part)
 }
@@ -45,7 +45,7 @@ pub spec fn has_silence(changes: [Change], max_silence: Int, first: Int, last: I
 }
 
 // Whether two consecutive rows show that this interval happened, or that it was left out.
-spec fn happened(interval: Interval, change: Change, next: Change, is_in_doubt: Bool) -> Bool {
+spec fn happened(interval: Interval, change: Change, next: Change, is_confirmed: Bool) -> Bool {
   was_shown = change.signal == :lit(interval.stage, interval.part)
     and interval.at == change.at
     and interval.seconds is some(seconds)
@@ -54,7 +54,7 @@ spec fn happened(interval: Interval, change: Change, next: Change, is_in_doubt: 
   was_left_out = comes_between(interval.stage, interval.part, change, next)
     and interval.at == next.at
     and interval.seconds == 0
-    and interval.is_confirmed == not is_in_doubt
+    and interval.is_confirmed == is_confirmed
 
   was_shown or was_left_out
 }
