@@ -1,9 +1,11 @@
 // Finds pedestrian and clearance intervals that were too short. This reads the log's rows, and
 // knows nothing of cycles, plans or tolerances, so that none of them can excuse or hide one.
-// safety_spec.stet says what it has to find, and safety_harms.stet proves that this is enough.
+// safety_spec.stet says what it has to find, and safety_harms.stet the harms that it mustn't miss.
+part safety_harms
+
 import ./history { Change, is_end_logged, is_silence }
 import ./local_time { Time }
-import ./safety_spec { is_short_in, is_shown_by, was_hurried }
+import ./safety_spec { has_silence, is_short_in, is_shown_by, least_seconds, owed, was_hurried }
 import ./sheet { Junction, Part, StageId }
 
 // One part of a stage. A part that was left out lasted 0 seconds. `seconds` is none if the logger
@@ -112,7 +114,7 @@ fn left_out_between(change: Change, next: Change, is_confirmed: Bool) -> List<In
   intervals
 }
 
-pub fn left_out(at: Time, stage: StageId, part: Part, is_confirmed: Bool) -> Interval {
+fn left_out(at: Time, stage: StageId, part: Part, is_confirmed: Bool) -> Interval {
   Interval { at, stage, part, seconds: 0, is_confirmed }
 }
 

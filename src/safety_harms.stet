@@ -1,9 +1,6 @@
 // Proves that two harms never go unreported, whichever rows were lost. They're worded without the
 // rules in safety_spec.stet, so that a case which those forgot would show up here.
-import ./history { Change, is_end_logged }
-import ./safety { Interval, left_out, short_intervals }
-import ./safety_spec { has_silence, is_shown_by, least_seconds }
-import ./sheet { Junction, Part, StageId }
+part of safety
 
 // The harm that must never go unreported: a green begins so soon after another has ended that the
 // junction can't have cleared. Rows `first` and `second` are the two greens, and any rows may have
@@ -72,42 +69,7 @@ proof fn clearing_takes_time(
   spec next =
     row + 1 + (changes[row + 1..].find_where(change => change.signal is not :unknown) else 0)
 
-  // None of the intervals that the next row to be seen could bring to light is short.
-  spec at = changes[row].at
-  spec end = changes[next].at
-  spec is_confirmed = not has_silence(changes, max_silence, row, next)
-  if end - at < least_seconds(junction, stage, part) {
-    prove not is_shown_by(junction, changes, max_silence, next, Interval {
-      at,
-      stage,
-      part,
-      seconds: end - at,
-      is_confirmed: true,
-    })
-  }
-
-  prove not is_shown_by(
-    junction,
-    changes,
-    max_silence,
-    next,
-    left_out(end, stage, :amber, is_confirmed),
-  )
-  prove not is_shown_by(
-    junction,
-    changes,
-    max_silence,
-    next,
-    left_out(end, stage, :red, is_confirmed),
-  )
-  prove not is_shown_by(junction, changes, max_silence, next, Interval {
-    at: changes[row + 1].at,
-    stage,
-    part,
-    seconds: none,
-    is_confirmed,
-  })
-
+  sound_row_waits(junction, changes, max_silence, row, next)
   if next < second
       and changes[next].signal is :lit(same, later)
       and same == stage
@@ -184,54 +146,79 @@ proof fn entering_takes_time(
 
   spec seen = changes[..row].find_last_where(change => change.signal is not :unknown) else first
 
-  // None of the intervals that this row could bring to light is short.
-  spec end = changes[row].at
-  spec is_confirmed = not has_silence(changes, max_silence, seen, row)
-  prove not is_shown_by(
-    junction,
-    changes,
-    max_silence,
-    row,
-    left_out(end, stage, :green, is_confirmed),
-  )
-  prove not is_shown_by(
-    junction,
-    changes,
-    max_silence,
-    row,
-    left_out(end, stage, :amber, is_confirmed),
-  )
-
-  // After `off`, a blackout that's too brief is put down to the stage's own walk.
-  prove not is_shown_by(junction, changes, max_silence, row, Interval {
-    at: changes[seen + 1].at,
-    stage,
-    part: :green,
-    seconds: none,
-    is_confirmed,
-  })
-
-  if changes[seen].signal is :lit(shown, earlier) {
-    prove not is_shown_by(junction, changes, max_silence, row, Interval {
-      at: changes[seen + 1].at,
-      stage: shown,
-      part: earlier,
-      seconds: none,
-      is_confirmed,
-    })
-
-    if end - changes[seen].at < least_seconds(junction, shown, earlier) {
-      prove not is_shown_by(junction, changes, max_silence, row, Interval {
-        at: changes[seen].at,
-        stage: shown,
-        part: earlier,
-        seconds: end - changes[seen].at,
-        is_confirmed: true,
-      })
-    }
-
-    if shown == stage and Int(earlier) <= Int(part) {
-      entering_takes_time(junction, changes, max_silence, stage, earlier, first, seen)
-    }
+  sound_row_waits(junction, changes, max_silence, seen, row)
+  if changes[seen].signal is :lit(shown, earlier) and shown == stage and Int(earlier) <= Int(part) {
+    entering_takes_time(junction, changes, max_silence, stage, earlier, first, seen)
   }
+}
+
+// If row `row` brings nothing to light, it waited for all that had to be shown since row `seen`,
+// which is the last one before it that the logger saw.
+proof fn sound_row_waits(
+  junction: Junction,
+  changes: [Change],
+  max_silence: Int,
+  seen: Int,
+  row: Int,
+) {
+  require 0 <= seen < row < changes.size
+  require changes[seen].at <= changes[seen + 1].at <= changes[row].at
+  require changes[seen].signal is not :unknown and changes[row].signal is not :unknown
+  require every i in seen + 1..row { changes[i].signal is :unknown }
+  require every interval: Interval {
+    not is_shown_by(junction, changes, max_silence, row, interval)
+  }
+
+  spec change = changes[seen]
+  spec next = changes[row]
+  spec lost = changes[seen + 1].at
+
+  // The stage that was showing had time to finish.
+  claim if change.signal is :lit(stage, part) and next.signal != change.signal {
+    next.at
+      >= max(change.at + least_seconds(junction, stage, part), lost)
+        + owed(junction, stage, :amber, change, next)
+        + owed(junction, stage, :red, change, next)
+  }
+
+  // The stage that's now showing had time to get this far.
+  claim if next.signal is :lit(stage, _) and next.signal != change.signal {
+    next.at
+      >= lost
+        + owed(junction, stage, :green, change, next)
+        + owed(junction, stage, :amber, change, next)
+  }
+
+  if next.signal == change.signal { return }
+
+  // The prover only rules out the intervals that are named to it, so here is one of each kind.
+  spec is_confirmed = not has_silence(changes, max_silence, seen, row)
+  if seen + 1 < row {
+    if first_part(change, next) is some((stage, part)) {
+      spec unseen = Interval { at: lost, stage, part, seconds: none, is_confirmed }
+      prove not is_shown_by(junction, changes, max_silence, row, unseen)
+    }
+
+    return
+  }
+
+  spec seconds = next.at - change.at
+  if change.signal is :lit(stage, part) and seconds < least_seconds(junction, stage, part) {
+    spec shown = Interval { at: change.at, stage, part, seconds, is_confirmed: true }
+    prove not is_shown_by(junction, changes, max_silence, row, shown)
+  }
+
+  prove every stage: StageId {
+    every part: Part { owed(junction, stage, part, change, next) == 0 }
+  } by {
+    spec missing = Interval { at: next.at, stage, part, seconds: 0, is_confirmed }
+    prove not is_shown_by(junction, changes, max_silence, row, missing)
+  }
+}
+
+// The part that a blackout between these rows is put down to.
+spec fn first_part(change: Change, next: Change) -> (StageId, Part)? {
+  if change.signal is :lit(stage, part) { return (stage, part) }
+  :lit(entered, _) = next.signal else return none
+  (entered, :green)
 }

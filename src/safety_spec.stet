@@ -85,7 +85,13 @@ pub spec fn was_hurried(
     and next.at < end + clearance + entry
 }
 
-spec fn owed(junction: Junction, stage: StageId, part: Part, change: Change, next: Change) -> Int {
+pub spec fn owed(
+  junction: Junction,
+  stage: StageId,
+  part: Part,
+  change: Change,
+  next: Change,
+) -> Int {
   if comes_between(stage, part, change, next) { least_seconds(junction, stage, part) } else { 0 }
 }
 
