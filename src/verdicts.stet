@@ -1,11 +1,12 @@
 // Pairs each cycle with a plan, and decides whether it departs from the sheet.
 import ./cycles { Cycle, Gap }
+import ./into_step
 import ./limits
 import ./local_time { day }
 import ./off_time
 import ./recognition
 import ./schedule { PlanChange }
-import ./sheet { Due, Junction, Leeway, Plan, PlanId }
+import ./sheet { Due, Junction, Leeway, PlanId }
 import ./spans { Span, SpanSet }
 
 pub type Verdict =
@@ -115,7 +116,7 @@ spec fn is_between_plans(junction: Junction, cycle: Cycle, before: Due, after: D
   (limits.serves_in_order(from, cycle.greens) or limits.serves_in_order(to, cycle.greens))
     and not limits.holds_a_clearance(junction, cycle)
     and cycle.span.end - cycle.span.start
-      <= 2 * max(most_seconds(junction, from), most_seconds(junction, to))
+      <= 2 * max(into_step.most_seconds(junction, from), into_step.most_seconds(junction, to))
 }
 
 // Some off time ends in this second, or ended less than `changeover` before it.
@@ -133,18 +134,7 @@ pub spec fn only_stretches_or_trims(junction: Junction, cycle: Cycle, due: Due) 
   plan = junction.plans.get(id) else return false
   limits.serves_in_order(plan, cycle.greens)
     and not limits.holds_a_clearance(junction, cycle)
-    and cycle.span.end - cycle.span.start <= 2 * most_seconds(junction, plan)
-}
-
-spec fn most_seconds(junction: Junction, plan: Plan) -> Int {
-  plan.greens.sum(allowance => {
-    allowance.max
-      + if junction.stages.get(allowance.stage) is some(stage) {
-        stage.amber + stage.all_red
-      } else {
-        0
-      }
-  })
+    and cycle.span.end - cycle.span.start <= 2 * into_step.most_seconds(junction, plan)
 }
 
 // The harm that a changeover or a restart must never do: hide a fault when nothing has disturbed
@@ -192,7 +182,7 @@ fn verdict_on(
   plan = junction.plans[due_plan]
   if limits.follows(junction, plan, cycle, leeway.tolerance) { return :as_approved }
   if is_scheduled_changeover(junction, cycle, leeway) { return :changing_plan }
-  if is_restart(junction, plan, cycle, off, leeway.changeover) { return :restarting }
+  if is_restart(junction, due_plan, cycle, off, leeway.changeover) { return :restarting }
 
   recognized = running else return :unexplained
   if recognized != due_plan { return :wrong_plan(recognized) }
@@ -209,34 +199,25 @@ fn is_scheduled_changeover(junction: Junction, cycle: Cycle, leeway: Leeway) -> 
     .any(change => could_be_changeover(junction, cycle, change.before, change.after))
 }
 
-// To get into step with a new plan, a controller stretches or trims its greens. It still serves the
-// stages in order, holds no clearance, and never has to wait for more than a whole cycle. A change
-// to or from the blinker is judged by the plan on its other side.
+// A change to or from the blinker is judged by the plan on its other side.
 fn could_be_changeover(junction: Junction, cycle: Cycle, before: Due, after: Due) -> Bool {
   claim result == is_between_plans(junction, cycle, before, after)
 
-  plans =
-    [before, after].filter_map(side => if side is :plan(id) { junction.plans[id] } else { none })
-  plans.any(plan => differs_only_in_green_times(junction, plan, cycle))
-    and plans.any(plan => cycle.span.seconds() <= 2 * longest_cycle(junction, plan))
+  plans = [before, after].filter_map(side => if side is :plan(id) { id } else { none })
+  into_step.could_explain(junction, plans, cycle)
 }
 
-// A controller that has just come back on gets into step in the same way, with the plan that's due.
-fn is_restart(junction: Junction, plan: Plan, cycle: Cycle, off: SpanSet, changeover: Int) -> Bool {
+// A controller that has just come back on gets into step with the plan that's due.
+fn is_restart(
+  junction: Junction,
+  due: PlanId,
+  cycle: Cycle,
+  off: SpanSet,
+  changeover: Int,
+) -> Bool {
   back_on = off.last_end(cycle.span.start) else return false
   (cycle.span.start == back_on or cycle.span.start - back_on < changeover)
-    and differs_only_in_green_times(junction, plan, cycle)
-    and cycle.span.seconds() <= 2 * longest_cycle(junction, plan)
-}
-
-fn differs_only_in_green_times(junction: Junction, plan: Plan, cycle: Cycle) -> Bool {
-  limits.breaches(junction, plan, cycle, 0).all(breach => breach is :too_short(..) | :too_long(..))
-}
-
-fn longest_cycle(junction: Junction, plan: Plan) -> Int {
-  claim result == most_seconds(junction, plan)
-
-  plan.greens.sum(allowance => allowance.max + junction.stages[allowance.stage].clearance())
+    and into_step.could_explain(junction, [due], cycle)
 }
 
 // A change at the wrong time has its odd cycles too. They're paired with whichever of the two plans
