@@ -1,11 +1,13 @@
 // Works out which plan a controller was really running, whatever was due.
 //
 // One cycle says little, since plans' limits overlap and a constable may hit on any of them. So a
-// plan is only recognized in a run of cycles that all fit it and keep its beat.
+// plan is only recognized in a run of cycles that all fit it and keep its beat. The only other
+// cycles that are given a plan are the odd ones between two runs, as the controller changes over.
 import ./cycles { Cycle }
+import ./into_step
 import ./limits
 import ./schedule
-import ./sheet { Due, Junction, Plan, PlanId }
+import ./sheet { Due, Junction, Leeway, Plan, PlanId }
 
 const shortest_run = 5
 
@@ -16,8 +18,15 @@ const convincing_run = 10
 data Run { cycles: Int = 0, on_time: Int = 0, is_ever_due: Bool = false }
 
 // Returns the plan for each cycle, or none if no plan explains it.
-pub fn running_plans(junction: Junction, cycles: [Cycle], tolerance: Int) -> List<PlanId?> {
+pub fn running_plans(junction: Junction, cycles: [Cycle], leeway: Leeway) -> List<PlanId?> {
   due = cycles.map(cycle => schedule.period_at(junction, cycle.span.start).due)
+  var running = plans_of_runs(junction, cycles, due, leeway.tolerance)
+  pair_unscheduled_changeovers(junction, cycles, due, leeway.changeover, edit running)
+  running
+}
+
+// `due` has what's due in each cycle.
+fn plans_of_runs(junction: Junction, cycles: [Cycle], due: [Due], tolerance: Int) -> List<PlanId?> {
   runs =
     List.filled_by(junction.plans.size, plan => runs_of(junction, plan, cycles, due, tolerance))
   plans =
@@ -94,4 +103,32 @@ fn keeps_beat(plan: Plan, cycle: Cycle, next: Cycle, tolerance: Int) -> Bool {
   fixed = plan.coordination else return true
   beat = limits.anchor_time(fixed, next) - limits.anchor_time(fixed, cycle)
   limits.is_in_step(plan, fixed, beat, tolerance)
+}
+
+// A change at the wrong time has its odd cycles too. They're paired with whichever of the two plans
+// isn't due, so that they don't look like a second fault.
+fn pair_unscheduled_changeovers(
+  junction: Junction,
+  cycles: [Cycle],
+  due: [Due],
+  changeover: Int,
+  edit running: List<PlanId?>,
+) {
+  for start in 1..cycles.size {
+    if running[start] is not none { continue }
+    before = running[start - 1] else continue
+    end = start + (running[start..].find_where(plan => plan is not none) else return)
+    after = running[end] else panic("that one was recognized")
+
+    is_changeover = before != after
+      and cycles[end - 1].span.start - cycles[start].span.start < changeover
+      and cycles[start - 1].leads_to(cycles[start])
+      and cycles[end - 1].leads_to(cycles[end])
+      and cycles[start..end].all(cycle => into_step.could_explain(junction, [before, after], cycle))
+    if not is_changeover { continue }
+
+    for i in start..end {
+      running[i] = if due[i] == :plan(before) { after } else { before }
+    }
+  }
 }

@@ -1,10 +1,10 @@
 import ./controller { Controller }
-import ./fixtures { hour, junction, main_road, midday, night, peak }
+import ./fixtures { hour, junction, leeway, main_road, midday, night, peak, side_road }
 import ./sheet { Coordination }
 
 // Leaves out the first cycle, in which the controller gets into step.
 fn recognized(controller: Controller) -> List<PlanId?> {
-  var plans = running_plans(controller.junction, controller.cycles()[1..], 2)
+  var plans = running_plans(controller.junction, controller.cycles()[1..], leeway)
   plans.dedup()
   plans
 }
@@ -65,4 +65,17 @@ test "one odd cycle isn't put down to a roomier plan that its neighbors also fit
   controller.serve(main_road, 85)
   controller.run(midday, until: 14 * hour)
   expect recognized(controller) == [midday, none, midday]
+}
+
+test "an odd cycle between two plans is paired with the one that isn't due, unless it's too long" {
+  green = each(100, 400)
+  var controller = Controller(junction(), 8 * hour)
+  controller.run(night, until: 8 * hour + 900)
+  odd = controller.cycles().size
+  controller.serve(main_road, green)
+  controller.serve(side_road, 3)
+  controller.clock_error = 1000 * (controller.now + 60 - fixtures.monday)  // It's in step at once.
+  controller.run(peak, until: 9 * hour)
+  expect running_plans(junction(), controller.cycles(), leeway)[odd - 1..=odd + 1]
+    == [night, if green == 100 { night } else { none }, peak]
 }

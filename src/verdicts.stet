@@ -62,9 +62,7 @@ pub fn judge(junction: Junction, cycles: [Cycle], gaps: [Gap], leeway: Leeway) -
     if limits.holds_a_clearance(junction, judged.cycle) { judged.departs() }
   }
 
-  var running = recognition.running_plans(junction, cycles, leeway.tolerance)
-  pair_unscheduled_changeovers(junction, cycles, leeway, edit running)
-
+  running = recognition.running_plans(junction, cycles, leeway)
   off = off_time.among(gaps)
   var judged = List<Judged>()
   for i, cycle in cycles {
@@ -218,37 +216,4 @@ fn is_restart(
   back_on = off.last_end(cycle.span.start) else return false
   (cycle.span.start == back_on or cycle.span.start - back_on < changeover)
     and into_step.could_explain(junction, [due], cycle)
-}
-
-// A change at the wrong time has its odd cycles too. They're paired with whichever of the two plans
-// isn't due, so that they don't look like a second fault.
-fn pair_unscheduled_changeovers(
-  junction: Junction,
-  cycles: [Cycle],
-  leeway: Leeway,
-  edit running: List<PlanId?>,
-) {
-  for start in 1..cycles.size {
-    if running[start] is not none { continue }
-    before = running[start - 1] else continue
-    end = start + (running[start..].find_where(plan => plan is not none) else return)
-    after = running[end] else panic("that one was recognized")
-
-    is_changeover = before != after
-      and cycles[end - 1].span.start - cycles[start].span.start < leeway.changeover
-      and cycles[start - 1].leads_to(cycles[start])
-      and cycles[end - 1].leads_to(cycles[end])
-      and cycles[start..end].all(
-        cycle => could_be_changeover(junction, cycle, :plan(before), :plan(after))
-      )
-    if not is_changeover { continue }
-
-    for i in start..end {
-      running[i] = if schedule.period_at(junction, cycles[i].span.start).due == :plan(before) {
-        after
-      } else {
-        before
-      }
-    }
-  }
 }
