@@ -14,23 +14,23 @@ const shortest_run = 5
 // A run of this length is no coincidence, so a longer one is no more convincing.
 const convincing_run = 10
 
-// What the run that a cycle is in says for one plan.
-data Run { cycles: Int = 0, on_time: Int = 0, is_ever_due: Bool = false }
+// What the run that a cycle is in says for one plan. `length` and `on_time` count its cycles.
+data Run { length: Int = 0, on_time: Int = 0, is_ever_due: Bool = false }
 
 // Returns the plan for each cycle, or none if no plan explains it.
-pub fn running_plans(junction: Junction, cycles: [Cycle], leeway: Leeway) -> List<PlanId?> {
-  due = cycles.map(cycle => schedule.period_at(junction, cycle.span.start).due)
-  var running = plans_of_runs(junction, cycles, due, leeway.tolerance)
-  pair_unscheduled_changeovers(junction, cycles, due, leeway.changeover, edit running)
+pub fn running_plans(junction: Junction, logged: [Cycle], leeway: Leeway) -> List<PlanId?> {
+  due = logged.map(cycle => schedule.period_at(junction, cycle.span.start).due)
+  var running = plans_of_runs(junction, logged, due, leeway.tolerance)
+  pair_unscheduled_changeovers(junction, logged, due, leeway.changeover, edit running)
   running
 }
 
 // `due` has what's due in each cycle.
-fn plans_of_runs(junction: Junction, cycles: [Cycle], due: [Due], tolerance: Int) -> List<PlanId?> {
+fn plans_of_runs(junction: Junction, logged: [Cycle], due: [Due], tolerance: Int) -> List<PlanId?> {
   runs =
-    List.filled_by(junction.plans.size, plan => runs_of(junction, plan, cycles, due, tolerance))
+    List.filled_by(junction.plans.size, plan => runs_of(junction, plan, logged, due, tolerance))
   plans =
-    List.filled_by(cycles.size, i => best_plan(junction, runs.map(of_plan => of_plan[i]), due[i]))
+    List.filled_by(logged.size, i => best_plan(junction, runs.map(of_plan => of_plan[i]), due[i]))
 
   // An odd cycle can borrow a run from neighbors that another plan explains better.
   plans
@@ -46,7 +46,7 @@ fn best_plan(junction: Junction, runs: [Run], due: Due) -> PlanId? {
     .filled_by(runs.size, plan => plan)
     .max_by(
       plan => (
-        min(runs[plan].cycles, convincing_run),
+        min(runs[plan].length, convincing_run),
         // A free plan with wide limits fits almost anything, but a steady beat takes a clock.
         junction.plans[plan].coordination is not none,
         // Plans may differ in their offsets alone.
@@ -54,11 +54,11 @@ fn best_plan(junction: Junction, runs: [Run], due: Due) -> PlanId? {
         due == :plan(plan),
         // Of two plans that are alike, it's the one that has run on or begun early.
         runs[plan].is_ever_due,
-        runs[plan].cycles,
+        runs[plan].length,
       )
     )
 
-  if runs[best].cycles >= shortest_run { best } else { none }
+  if runs[best].length >= shortest_run { best } else { none }
 }
 
 // Returns the run that each cycle is in, which is empty if the cycle doesn't fit the plan.
@@ -66,14 +66,14 @@ fn best_plan(junction: Junction, runs: [Run], due: Due) -> PlanId? {
 fn runs_of(
   junction: Junction,
   id: PlanId,
-  cycles: [Cycle],
+  logged: [Cycle],
   due: [Due],
   tolerance: Int,
 ) -> List<Run> {
   plan = junction.plans[id]
-  fits = cycles.map(cycle => limits.fits(junction, plan, cycle, tolerance))
+  fits = logged.map(cycle => limits.fits(junction, plan, cycle, tolerance))
   var runs = List<Run>()
-  while runs.size < cycles.size {
+  while runs.size < logged.size {
     start = runs.size
     if not fits[start] {
       runs.push(Run {})
@@ -81,15 +81,15 @@ fn runs_of(
     }
 
     var end = start + 1
-    while end < cycles.size
+    while end < logged.size
         and fits[end]
-        and keeps_beat(plan, cycles[end - 1], cycles[end], tolerance) {
+        and keeps_beat(plan, logged[end - 1], logged[end], tolerance) {
       end += 1
     }
 
-    on_time = cycles[start..end].count(cycle => limits.is_on_time(plan, cycle, tolerance))
+    on_time = logged[start..end].count(cycle => limits.is_on_time(plan, cycle, tolerance))
     runs.grow_to(end, Run {
-      cycles: end - start,
+      length: end - start,
       on_time,
       is_ever_due: due[start..end].has(:plan(id)),
     })
@@ -109,22 +109,22 @@ fn keeps_beat(plan: Plan, cycle: Cycle, next: Cycle, tolerance: Int) -> Bool {
 // isn't due, so that they don't look like a second fault.
 fn pair_unscheduled_changeovers(
   junction: Junction,
-  cycles: [Cycle],
+  logged: [Cycle],
   due: [Due],
   changeover: Int,
   edit running: List<PlanId?>,
 ) {
-  for start in 1..cycles.size {
+  for start in 1..logged.size {
     if running[start] is not none { continue }
     before = running[start - 1] else continue
     end = start + (running[start..].find_where(plan => plan is not none) else return)
     after = running[end] else panic("that one was recognized")
 
     is_changeover = before != after
-      and cycles[end - 1].span.start - cycles[start].span.start < changeover
-      and cycles[start - 1].leads_to(cycles[start])
-      and cycles[end - 1].leads_to(cycles[end])
-      and cycles[start..end].all(cycle => into_step.could_explain(junction, [before, after], cycle))
+      and logged[end - 1].span.start - logged[start].span.start < changeover
+      and logged[start - 1].leads_to(logged[start])
+      and logged[end - 1].leads_to(logged[end])
+      and logged[start..end].all(cycle => into_step.could_explain(junction, [before, after], cycle))
     if not is_changeover { continue }
 
     for i in start..end {

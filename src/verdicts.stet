@@ -30,17 +30,17 @@ pub spec fn are_in_order(all: [Judged]) -> Bool {
 }
 
 // The cycles that overlap the span.
-pub fn during(cycles: [Judged], span: Span) -> [Judged] {
-  claim every judged in result { cycles.has(judged) }
-  claim if are_in_order(cycles) {
-    every judged in cycles {
+pub fn during(all: [Judged], span: Span) -> [Judged] {
+  claim every judged in result { all.has(judged) }
+  claim if are_in_order(all) {
+    every judged in all {
       if span.start < judged.cycle.span.end and judged.cycle.span.start < span.end {
         result.has(judged)
       }
     }
   }
 
-  claim if are_in_order(cycles) {
+  claim if are_in_order(all) {
     every i, judged in result {
       span.start < judged.cycle.span.end
         and judged.cycle.span.start < span.end
@@ -48,13 +48,13 @@ pub fn during(cycles: [Judged], span: Span) -> [Judged] {
     }
   }
 
-  rest = cycles[cycles.partition_point(judged => judged.cycle.span.end <= span.start)..]
+  rest = all[all.partition_point(judged => judged.cycle.span.end <= span.start)..]
   rest[..rest.partition_point(judged => judged.cycle.span.start < span.end)]
 }
 
 // `gaps` has the junction's gaps, in order.
-pub fn judge(junction: Junction, cycles: [Cycle], gaps: [Gap], leeway: Leeway) -> List<Judged> {
-  claim result.map(judged => judged.cycle) == cycles
+pub fn judge(junction: Junction, logged: [Cycle], gaps: [Gap], leeway: Leeway) -> List<Judged> {
+  claim result.map(judged => judged.cycle) == logged
   claim every judged in result { is_fair(junction, judged, gaps, leeway) }
 
   // No plan, tolerance, changeover or restart lets a constable stop every approach unnoticed.
@@ -62,10 +62,10 @@ pub fn judge(junction: Junction, cycles: [Cycle], gaps: [Gap], leeway: Leeway) -
     if limits.holds_a_clearance(junction, judged.cycle) { judged.departs() }
   }
 
-  running = recognition.running_plans(junction, cycles, leeway)
+  running = recognition.running_plans(junction, logged, leeway)
   off = off_time.among(gaps)
   var judged = List<Judged>()
-  for i, cycle in cycles {
+  for i, cycle in logged {
     due = schedule.period_at(junction, cycle.span.start).due
     verdict = verdict_on(junction, cycle, due, running[i], off, leeway)
     judged.push(Judged { cycle, due, running: running[i], verdict })

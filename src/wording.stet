@@ -111,8 +111,8 @@ pub fn destination(sheet: Sheet, direction: Direction) -> Str {
   sheet.junctions[if direction is :outbound { sheet.junctions.size - 1 } else { 0 }].name
 }
 
-pub fn per_cycle(seconds: Int, cycles: F64) -> Text {
-  text = (F64(seconds) / cycles).to_fixed(1)
+pub fn per_cycle(seconds: Int, cycle_count: F64) -> Text {
+  text = (F64(seconds) / cycle_count).to_fixed(1)
   if text == "-0.0" { "0.0" } else { text }
 }
 
