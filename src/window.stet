@@ -1,23 +1,14 @@
 // Measures the window for driving through every junction on green, and what departures take from
 // it.
 import ./findings { Finding }
-import ./local_time { day }
-import ./route { Direction, Route, Stretch, planned_greens }
-import ./schedule
-import ./sheet { Junction, Plan, Sheet, StageId }
+import ./greens { Source }
+import ./route { Direction, Route, Stretch }
+import ./sheet { Sheet }
 import ./spans { Span, SpanSet }
 import ./verdicts { Judged }
 
 // Over fewer cycles than this, an average mostly shows where in a cycle the counting began.
 pub const fewest_to_average = 3.0
-
-// Where a junction's greens come from.
-type Source =
-  | planned
-  | logged
-  // These are the logged ones, with a clock's error taken away. Any other cycle that departs is as
-  // planned, since its traffic can't be known.
-  | repaired
 
 // What one departure does to the window if every other junction keeps to its plan. `repaired` and
 // `actual` count the seconds in which a driver could set off, over that many `cycles`.
@@ -150,7 +141,7 @@ fn clear_seconds(
     invariant open.size == i
     invariant every j in 0..i {
       every second in stretch.departures.start..stretch.departures.end {
-        open[j].has(second + route.stops[j].delay) == is_green(
+        open[j].has(second + route.stops[j].delay) == greens.is_green(
           sheet.junctions[j],
           cycles[j],
           route.stops[j].stage,
@@ -163,7 +154,14 @@ fn clear_seconds(
     arrivals = stretch.departures.shifted(stop.delay)
     open.push(
       SpanSet.of(
-        greens(sheet.junctions[i], cycles[i], stretch.plans[i], stop.stage, arrivals, sources[i])
+        greens.during(
+          sheet.junctions[i],
+          cycles[i],
+          stretch.plans[i],
+          stop.stage,
+          arrivals,
+          sources[i],
+        )
       )
     )
   }
@@ -171,113 +169,6 @@ fn clear_seconds(
   clear = route.clear_departures(stretch.departures, open)
   proof spans.seconds_are_counted(clear, stretch.departures.start, stretch.departures.end)
   clear.seconds()
-}
-
-fn greens(
-  junction: Junction,
-  cycles: [Judged],
-  plan: Size,
-  stage: StageId,
-  span: Span,
-  source: Source,
-) -> List<Span> {
-  proved require span.end <= span.start - span.start.floor_mod(day) + day
-  proved require every second in span.start..span.end {
-    schedule.plan_due(junction, second) == :plan(plan)
-  }
-
-  proved require verdicts.are_in_order(cycles)
-
-  claim every second in span.start..span.end {
-    spans.covers(result, second) == is_green(junction, cycles, stage, second, source)
-  }
-
-  if source is :planned {
-    return planned_greens(junction, junction.plans[plan], stage, span)
-  }
-
-  met = verdicts.during(cycles, span)
-  var shown = List<Span>()
-  for at, judged in met {
-    invariant every second in span.start..span.end {
-      spans.covers(shown, second) == any earlier in met[..at] {
-        is_green_in(junction, cycles, earlier, stage, second, source)
-      }
-    }
-
-    part = judged.cycle.span.within(span)
-    in_cycle = if source is not :repaired or not judged.departs() {
-      logged_greens(judged, stage)
-    } else if judged.verdict is :off_beat(lateness) {
-      on_time_greens(junction, cycles, junction.plans[plan], stage, part, lateness)
-    } else {
-      planned_greens(junction, junction.plans[plan], stage, part)
-    }
-
-    prove every second in span.start..span.end {
-      spans.covers(in_cycle, second) == is_green_in(junction, cycles, judged, stage, second, source)
-    }
-
-    shown.append(in_cycle)
-  }
-
-  shown
-}
-
-// The greens during `span`, had the junction's clock not been this many seconds late. The plan
-// stands in where the moment that's needed is in no whole cycle.
-fn on_time_greens(
-  junction: Junction,
-  cycles: [Judged],
-  plan: Plan,
-  stage: StageId,
-  span: Span,
-  lateness: Int,
-) -> List<Span> {
-  proved require span.end <= span.start - span.start.floor_mod(day) + day
-  proved require verdicts.are_in_order(cycles)
-
-  claim every second: Int {
-    spans.covers(result, second)
-      == (span.start <= second < span.end
-        and is_green_on_time(junction, cycles, plan, stage, second, lateness))
-  }
-
-  met = verdicts.during(cycles, span.shifted(lateness))
-  var shown = List<Span>(), reached = span.start
-  for at, judged in met {
-    invariant reached
-      == if at == 0 { span.start } else { min(met[at - 1].cycle.span.end - lateness, span.end) }
-    invariant every second: Int {
-      spans.covers(shown, second)
-        == (span.start <= second < reached
-          and is_green_on_time(junction, cycles, plan, stage, second, lateness))
-    }
-
-    on_time = judged.cycle.span.shifted(-lateness).within(span)
-    planned = planned_greens(junction, plan, stage, Span { start: reached, end: on_time.start })
-    moved = logged_greens(judged, stage).map(green => green.shifted(-lateness).within(span))
-    prove every second: Int {
-      spans.covers(moved, second)
-        == (on_time.start <= second < on_time.end
-          and is_logged_green(judged, stage, second + lateness))
-    }
-
-    shown.append(planned)
-    shown.append(moved)
-    reached = on_time.end
-  }
-
-  prove every second in reached..span.end { not is_in_a_cycle(cycles, second + lateness) }
-  shown + planned_greens(junction, plan, stage, Span { start: reached, end: span.end })
-}
-
-fn logged_greens(judged: Judged, stage: StageId) -> List<Span> {
-  claim every second: Int {
-    spans.covers(result, second) == is_logged_green(judged, stage, second)
-  }
-
-  judged.cycle.greens.filter(green => green.stage == stage).map(green => green.span)
 }
 
 spec fn meets_every_green(
@@ -289,82 +180,13 @@ spec fn meets_every_green(
 ) -> Bool {
   every i, stop in route.stops {
     i < min(sheet.junctions.size, min(cycles.size, sources.size))
-      and is_green(sheet.junctions[i], cycles[i], stop.stage, departure + stop.delay, sources[i])
-  }
-}
-
-// Whether a driver who arrives in this second finds the stage green.
-spec fn is_green(
-  junction: Junction,
-  cycles: [Judged],
-  stage: StageId,
-  second: Int,
-  source: Source,
-) -> Bool {
-  if source is :planned { return is_due_green(junction, stage, second) }
-  any judged in cycles { is_green_in(junction, cycles, judged, stage, second, source) }
-}
-
-spec fn is_green_in(
-  junction: Junction,
-  cycles: [Judged],
-  judged: Judged,
-  stage: StageId,
-  second: Int,
-  source: Source,
-) -> Bool {
-  span = judged.cycle.span
-  if source is :repaired and judged.departs() {
-    span.start <= second < span.end and is_repaired_green(junction, cycles, judged, stage, second)
-  } else {
-    is_logged_green(judged, stage, second)
-  }
-}
-
-// It's as the plan that's due has it, unless the cycle is only off its beat.
-spec fn is_repaired_green(
-  junction: Junction,
-  cycles: [Judged],
-  departing: Judged,
-  stage: StageId,
-  second: Int,
-) -> Bool {
-  some(:plan(due)) = schedule.plan_due(junction, second) else return false
-  plan = junction.plans.get(due) else return false
-  :off_beat(lateness) =
-    departing.verdict else return route.is_planned_green(junction, plan, stage, second)
-  is_green_on_time(junction, cycles, plan, stage, second, lateness)
-}
-
-// It's what the junction showed `lateness` seconds later, if that moment is in a whole cycle.
-spec fn is_green_on_time(
-  junction: Junction,
-  cycles: [Judged],
-  plan: Plan,
-  stage: StageId,
-  second: Int,
-  lateness: Int,
-) -> Bool {
-  if is_in_a_cycle(cycles, second + lateness) {
-    any judged in cycles { is_logged_green(judged, stage, second + lateness) }
-  } else {
-    route.is_planned_green(junction, plan, stage, second)
-  }
-}
-
-spec fn is_in_a_cycle(cycles: [Judged], second: Int) -> Bool {
-  any judged in cycles { judged.cycle.span.start <= second < judged.cycle.span.end }
-}
-
-spec fn is_due_green(junction: Junction, stage: StageId, second: Int) -> Bool {
-  some(:plan(due)) = schedule.plan_due(junction, second) else return false
-  plan = junction.plans.get(due) else return false
-  route.is_planned_green(junction, plan, stage, second)
-}
-
-spec fn is_logged_green(judged: Judged, stage: StageId, second: Int) -> Bool {
-  any green in judged.cycle.greens {
-    green.stage == stage and green.span.start <= second < green.span.end
+      and greens.is_green(
+        sheet.junctions[i],
+        cycles[i],
+        stop.stage,
+        departure + stop.delay,
+        sources[i],
+      )
   }
 }
 
