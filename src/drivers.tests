@@ -44,9 +44,8 @@ fn delays(direction: Direction) -> [Int; 3] {
   if direction is :outbound { [0, 30, 76] } else { [76, 45, 0] }
 }
 
-// What a driver finds at one junction. `repaired` is without departures, and `cycle` is none in a
-// gap.
-data Sight { planned: Bool, repaired: Bool, logged: Bool, cycle: Int? }
+// What a driver finds at one junction. `cycle` is none in a gap.
+data Sight { approved: Bool, without_departures: Bool, on_street: Bool, cycle: Int? }
 
 // A drive for which the sheet promises a window. `share` is its part of a cycle.
 data Drive { direction: Direction, plans: Text, share: F64, sights: List<Sight> }
@@ -75,16 +74,16 @@ fn is_logged_green(log: History, stage: Size, second: Int) -> Bool {
 fn sight_at(log: History, cycles: [Judged], stage: Size, arrival: Int, planned: Bool) -> Sight {
   logged = is_logged_green(log, stage, arrival)
   cycle = cycles.find_where(judged => judged.cycle.span.has(arrival))
-  var repaired = logged
+  var without_departures = logged
   if cycle is some(i) and cycles[i].departs() {
-    repaired = planned
+    without_departures = planned
     if cycles[i].verdict is :off_beat(lateness)
         and cycles.any(judged => judged.cycle.span.has(arrival + lateness)) {
-      repaired = is_logged_green(log, stage, arrival + lateness)
+      without_departures = is_logged_green(log, stage, arrival + lateness)
     }
   }
 
-  Sight { planned, repaired, logged, cycle }
+  Sight { approved: planned, without_departures, on_street: logged, cycle }
 }
 
 fn drive_at(
@@ -139,9 +138,9 @@ pub fn corridor_windows(all: [Drive]) -> List<Window> {
 
     edit total = windows[index]
     total.cycles += drive.share
-    total.planned += Int(drive.sights.all(sight => sight.planned))
-    total.repaired += Int(drive.sights.all(sight => sight.repaired))
-    total.actual += Int(drive.sights.all(sight => sight.logged))
+    total.approved += Int(drive.sights.all(sight => sight.approved))
+    total.without_departures += Int(drive.sights.all(sight => sight.without_departures))
+    total.on_street += Int(drive.sights.all(sight => sight.on_street))
   }
 
   windows.filter(total => total.cycles > 2.999)  // A share is never as small as the difference.
@@ -155,13 +154,13 @@ pub fn own_effects(all: [Drive], place: Size, finding: Finding) -> List<Effect> 
   for drive in all {
     here = drive.sights[place]
     if not finding.members.any(member => here.cycle == member) { continue }
-    others_are_green = every i, sight in drive.sights { i == place or sight.planned }
+    others_are_green = every i, sight in drive.sights { i == place or sight.approved }
 
     edit total = effects[Int(drive.direction)]
     total.cycles += drive.share
-    total.repaired += Int(others_are_green and here.repaired)
-    total.actual += Int(others_are_green and here.logged)
+    total.without_departures += Int(others_are_green and here.without_departures)
+    total.on_street += Int(others_are_green and here.on_street)
   }
 
-  effects.filter(total => total.repaired > 0)
+  effects.filter(total => total.without_departures > 0)
 }

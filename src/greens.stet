@@ -7,13 +7,16 @@ import ./sheet { Junction, Plan, PlanId, StageId }
 import ./spans { Span }
 import ./verdicts { Judged }
 
-// Where a junction's greens come from.
+// Where a junction's greens come from. Each is named for its column in the report's table of
+// windows.
 pub type Source =
-  | planned
-  | logged
+  // These are the plan's, with no traffic to move them.
+  | approved
   // These are the logged ones, with a clock's error taken away. Any other cycle that departs is as
   // planned, since its traffic can't be known.
-  | repaired
+  | without_departures
+  // These are the logged ones.
+  | on_street
 
 // The stage's greens during a span that's within one day, and in all of which `plan` is due.
 pub fn during(
@@ -35,7 +38,7 @@ pub fn during(
     spans.covers(result, second) == is_green(junction, cycles, stage, second, source)
   }
 
-  if source is :planned {
+  if source is :approved {
     return planned_greens(junction, junction.plans[plan], stage, span)
   }
 
@@ -49,7 +52,7 @@ pub fn during(
     }
 
     part = judged.cycle.span.within(span)
-    in_cycle = if source is not :repaired or not judged.departs() {
+    in_cycle = if source is not :without_departures or not judged.departs() {
       logged_greens(judged, stage)
     } else if judged.verdict is :off_beat(lateness) {
       on_time_greens(junction, cycles, junction.plans[plan], stage, part, lateness)
@@ -131,7 +134,7 @@ pub spec fn is_green(
   second: Int,
   source: Source,
 ) -> Bool {
-  if source is :planned { return is_due_green(junction, stage, second) }
+  if source is :approved { return is_due_green(junction, stage, second) }
   any judged in cycles { is_green_in(junction, cycles, judged, stage, second, source) }
 }
 
@@ -144,15 +147,16 @@ spec fn is_green_in(
   source: Source,
 ) -> Bool {
   span = judged.cycle.span
-  if source is :repaired and judged.departs() {
-    span.start <= second < span.end and is_repaired_green(junction, cycles, judged, stage, second)
+  if source is :without_departures and judged.departs() {
+    span.start <= second < span.end
+      and is_green_without_departure(junction, cycles, judged, stage, second)
   } else {
     is_logged_green(judged, stage, second)
   }
 }
 
 // It's as the plan that's due has it, unless the cycle is only off its beat.
-spec fn is_repaired_green(
+spec fn is_green_without_departure(
   junction: Junction,
   cycles: [Judged],
   departing: Judged,

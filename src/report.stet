@@ -67,12 +67,7 @@ fn window_table(sheet: Sheet, windows: [Window]) -> Text {
     ["Towards", "Plan", "Approved", "Without departures", "On street", "Lost"],
   ]
   for measured in windows {
-    totals = [
-      measured.planned,
-      measured.repaired,
-      measured.actual,
-      measured.repaired - measured.actual,
-    ]
+    totals = [measured.approved, measured.without_departures, measured.on_street, measured.lost()]
     rows.push(
       [copy wording.destination(sheet, measured.direction), measured.plans]
         + totals.map(seconds => wording.per_cycle(seconds, measured.cycles))

@@ -10,20 +10,29 @@ import ./verdicts { Judged }
 // Over fewer cycles than this, an average mostly shows where in a cycle the counting began.
 pub const fewest_to_average = 3.0
 
-// What one departure does to the window if every other junction keeps to its plan. `repaired` and
-// `actual` count the seconds in which a driver could set off, over that many `cycles`.
-pub data Effect { direction: Direction, cycles: F64 = 0, repaired: Int = 0, actual: Int = 0 }
+// What one departure does to the window if every other junction keeps to its plan. It counts the
+// seconds in which a driver could set off, over that many `cycles`, with this junction's greens
+// from each `Source`. The report gives `on_street` "in place of" `without_departures`.
+pub data Effect {
+  direction: Direction,
+  cycles: F64 = 0,
+  without_departures: Int = 0,
+  on_street: Int = 0,
+}
 
-// The window of the whole corridor while these plans were due, counted in the same way. Traffic
-// moves the greens even when nothing is wrong, so departures only cost `repaired - actual`.
+// The window of the whole corridor while these plans were due, counted in the same way. It's one
+// row of the report's table, and has a field for each `Source`.
 pub data Window {
   plans: Text,
   direction: Direction,
   cycles: F64 = 0,
-  planned: Int = 0,
-  repaired: Int = 0,
-  actual: Int = 0,
+  approved: Int = 0,
+  without_departures: Int = 0,
+  on_street: Int = 0,
 }
+
+// Traffic moves the greens even when nothing is wrong, so the loss isn't counted from `approved`.
+pub fn Window.lost(self) -> Int { @without_departures - @on_street }
 
 // `cycles` has a list for each junction. A direction that would have no window without the
 // departure is left out. So are cycles from blinker hours, even if the last runs on into a plan's.
@@ -37,10 +46,8 @@ pub fn effects(
 
   if sheet.junctions.size < 2 or finding.cause is :not_on_blinker { return [] }
   departing = SpanSet.of(finding.members.map(i => cycles[junction][i].cycle.span))
-  var only_this_repaired = everywhere(sheet, :planned)
-  var only_this_logged = everywhere(sheet, :planned)
-  only_this_repaired[junction] = :repaired
-  only_this_logged[junction] = :logged
+  without_departures = only_at(sheet, junction, :without_departures)
+  on_street = only_at(sheet, junction, :on_street)
 
   var measured = List<Effect>()
   for direction in Direction.all {
@@ -52,12 +59,14 @@ pub fn effects(
         span.shifted(-route.stops[junction].delay),
       ) {
         effect.cycles += cycles_in(stretch)
-        effect.repaired += clear_seconds(sheet, cycles, route, stretch, only_this_repaired)
-        effect.actual += clear_seconds(sheet, cycles, route, stretch, only_this_logged)
+        effect.without_departures += clear_seconds(
+          sheet, cycles, route, stretch, without_departures,
+        )
+        effect.on_street += clear_seconds(sheet, cycles, route, stretch, on_street)
       }
     }
 
-    if effect.repaired > 0 { measured.push(effect) }
+    if effect.without_departures > 0 { measured.push(effect) }
   }
 
   measured
@@ -69,10 +78,14 @@ pub fn windows(sheet: Sheet, cycles: [List<Judged>]) -> List<Window> {
 
   // Traffic is never blamed: if no cycle departs, nothing is lost.
   claim if none_departs(cycles) {
-    every window in result { window.repaired == window.actual }
+    every window in result { window.without_departures == window.on_street }
   }
 
   if sheet.junctions.size < 2 { return [] }
+  approved = everywhere(sheet, :approved)
+  without_departures = everywhere(sheet, :without_departures)
+  on_street = everywhere(sheet, :on_street)
+
   logged = cycles.map(of_junction => SpanSet.of(of_junction.map(judged => judged.cycle.span)))
   first = logged[0].spans.first() else return []
   last = logged[0].spans[logged[0].spans.size - 1]
@@ -80,7 +93,7 @@ pub fn windows(sheet: Sheet, cycles: [List<Judged>]) -> List<Window> {
   var by_plans = Map<(Text, Direction), Window>()
   for direction in Direction.all {
     invariant if none_departs(cycles) {
-      every _, total in by_plans { total.repaired == total.actual }
+      every _, total in by_plans { total.without_departures == total.on_street }
     }
 
     route = Route.of(sheet, direction)
@@ -88,22 +101,18 @@ pub fn windows(sheet: Sheet, cycles: [List<Judged>]) -> List<Window> {
     for span in route.clear_departures(all_departures, logged).spans {
       for stretch in route.coordinated_stretches(sheet, span) {
         invariant if none_departs(cycles) {
-          every _, total in by_plans { total.repaired == total.actual }
+          every _, total in by_plans { total.without_departures == total.on_street }
         }
 
-        proof repairs_change_nothing(sheet, cycles, route, stretch.departures)
+        proof only_departures_lose(sheet, cycles, route, stretch.departures)
         plans = plan_names(sheet, stretch)
         edit window = by_plans.get_or_insert((plans, direction), Window { plans, direction })
         window.cycles += cycles_in(stretch)
-        window.planned += clear_seconds(sheet, cycles, route, stretch, everywhere(sheet, :planned))
-        window.repaired += clear_seconds(
-          sheet,
-          cycles,
-          route,
-          stretch,
-          everywhere(sheet, :repaired),
+        window.approved += clear_seconds(sheet, cycles, route, stretch, approved)
+        window.without_departures += clear_seconds(
+          sheet, cycles, route, stretch, without_departures,
         )
-        window.actual += clear_seconds(sheet, cycles, route, stretch, everywhere(sheet, :logged))
+        window.on_street += clear_seconds(sheet, cycles, route, stretch, on_street)
       }
     }
   }
@@ -118,6 +127,13 @@ fn plan_names(sheet: Sheet, stretch: Stretch) -> Text {
 
 fn everywhere(sheet: Sheet, source: Source) -> List<Source> {
   List.filled(sheet.junctions.size, source)
+}
+
+// Every other junction is as approved.
+fn only_at(sheet: Sheet, junction: Size, source: Source) -> List<Source> {
+  var sources = everywhere(sheet, :approved)
+  sources[junction] = source
+  sources
 }
 
 fn cycles_in(stretch: Stretch) -> F64 { F64(stretch.departures.seconds()) / F64(stretch.cycle) }
@@ -202,19 +218,19 @@ spec fn none_departs(cycles: [List<Judged>]) -> Bool {
   }
 }
 
-proof fn repairs_change_nothing(sheet: Sheet, cycles: [List<Judged>], route: Route, span: Span) {
-  spec repaired = everywhere(sheet, :repaired)
-  spec logged = everywhere(sheet, :logged)
+proof fn only_departures_lose(sheet: Sheet, cycles: [List<Judged>], route: Route, span: Span) {
+  spec without_departures = everywhere(sheet, :without_departures)
+  spec on_street = everywhere(sheet, :on_street)
   claim if none_departs(cycles) {
     range_list(span.start, span.end)
-        .count(second => meets_every_green(sheet, cycles, route, repaired, second))
+        .count(second => meets_every_green(sheet, cycles, route, without_departures, second))
       == range_list(span.start, span.end)
-        .count(second => meets_every_green(sheet, cycles, route, logged, second))
+        .count(second => meets_every_green(sheet, cycles, route, on_street, second))
   }
 
   if not none_departs(cycles) { return }
   prove every second in span.start..span.end {
-    meets_every_green(sheet, cycles, route, repaired, second)
-      == meets_every_green(sheet, cycles, route, logged, second)
+    meets_every_green(sheet, cycles, route, without_departures, second)
+      == meets_every_green(sheet, cycles, route, on_street, second)
   }
 }

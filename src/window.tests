@@ -24,15 +24,15 @@ test "a clock that's 20 s late takes 20 s from the window" {
 
   // Inbound, the greens are half a cycle apart, so the late clock opens a window.
   expect windows(corridor(), cycles).map(window => {
-    [window.planned, window.actual].map(seconds => per_cycle(seconds, window.cycles))
+    [window.approved, window.on_street].map(seconds => per_cycle(seconds, window.cycles))
   }) == [[60, 40], [0, 20]]
 
   finding = findings.find(both[1].junction, cycles[1], leeway)[0]
   [effect] =
     effects(corridor(), cycles, 1, finding) else panic("only outbound has a planned window")
   expect effect.direction == :outbound
-  expect per_cycle(effect.repaired, effect.cycles) == 60
-    and per_cycle(effect.actual, effect.cycles) == 40
+  expect per_cycle(effect.without_departures, effect.cycles) == 60
+    and per_cycle(effect.on_street, effect.cycles) == 40
 }
 
 // An hour and a half of one plan with traffic. The clock at `place` is this many seconds late, and
@@ -60,14 +60,14 @@ test "without a clock's error, the window is what the same traffic gives on time
   on_time = windows(corridor(), with_late_clock(plan, place, 0, seed))
   expect on_time.size == 2
   expect windows(corridor(), with_late_clock(plan, place, lateness, seed))
-      .map(window => window.repaired)
-    == on_time.map(window => window.actual)
+      .map(window => window.without_departures)
+    == on_time.map(window => window.on_street)
 }
 
 test "a clock's effect has a direction in which only light traffic opens a window" {
   cycles = with_late_clock(peak, 1, 20, 0)
   finding = findings.find(corridor().junctions[1], cycles[1], leeway)[0]
-  expect windows(corridor(), cycles)[1].planned == 0
+  expect windows(corridor(), cycles)[1].approved == 0
   expect effects(corridor(), cycles, 1, finding).map(effect => effect.direction)
     == [:outbound, :inbound]
 }
@@ -82,7 +82,7 @@ test "allowed variation costs nothing" (seed: u8) {
   // The first cycle, in which a controller gets into step, is left out.
   measured = windows(corridor(), judge_all(both).map(cycles => copy cycles[1..]))
   expect measured.map(window => window.plans) == ["peak", "midday", "peak", "midday"]
-  expect measured.all(window => window.repaired == window.actual)
+  expect measured.all(window => window.without_departures == window.on_street)
 }
 
 test "there's no window under free plans, or where a junction has no log" {
@@ -136,14 +136,15 @@ test "the window on the street is what a driver who set off each second would fi
     expected.push(clear)
   }
 
-  expect windows(corridor(), judge_all(both)).map(window => window.actual) == expected
+  expect windows(corridor(), judge_all(both)).map(window => window.on_street) == expected
 }
 
-test "repairing every departure gives back the planned window" (seed: u8) {
+test "if every cycle departs, the window without departures is the approved one" (seed: u8) {
   var both = controllers(8 * hour, seed, has_traffic: true)
   for edit controller in both { controller.run_by_hand(until: 9 * hour) }
   outbound = windows(corridor(), judge_all(both))[0]
-  expect outbound.repaired == outbound.planned and outbound.actual != outbound.planned
+  expect outbound.without_departures == outbound.approved
+    and outbound.on_street != outbound.approved
 }
 
 // These count cycles in 360ths, which is exact since both of the cycle lengths divide 360.
@@ -190,7 +191,7 @@ test "the windows and effects are the drivers', through gaps, faults and a chang
   found = audit_against_drivers(street)
   expect found.windows.map(window => window.plans)
     == ["peak", "midday / peak", "midday", "peak", "midday / peak", "midday"]
-  expect found.windows.all(window => window.planned > 0 and window.actual > 0)
+  expect found.windows.all(window => window.approved > 0 and window.on_street > 0)
   expect found.junctions.all(at_junction => at_junction.effects.any(effects => effects.size == 2))
 }
 

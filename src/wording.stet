@@ -89,13 +89,15 @@ fn breach(junction: Junction, worst: Breach) -> Text {
 }
 
 pub fn effect(sheet: Sheet, measured: Effect) -> Text {
+  Effect { on_street, without_departures, .. } = measured
   sizes = if measured.cycles >= window.fewest_to_average {
-    "{per_cycle(measured.actual, measured.cycles)} s a cycle in place of {per_cycle(measured.repaired, measured.cycles)} s"
+    average = per_cycle(on_street, measured.cycles)
+    "{average} s a cycle in place of {per_cycle(without_departures, measured.cycles)} s"
   } else {
-    "{measured.actual} s in all in place of {measured.repaired} s"
+    "{on_street} s in all in place of {without_departures} s"
   }
 
-  percent = (100.0 * F64(measured.repaired - measured.actual) / F64(measured.repaired)).round()
+  percent = (100.0 * F64(without_departures - on_street) / F64(without_departures)).round()
   change = if percent == 0 {
     "no change"
   } else if percent > 0 {
