@@ -7,8 +7,9 @@ import ./sheet { Junction, Plan, PlanId }
 // To get into step, a controller only stretches or trims its greens, and never has to wait for more
 // than a whole cycle. Between two plans, it may take its order from either, and its length too.
 pub fn could_explain(junction: Junction, plans: [PlanId], cycle: Cycle) -> Bool {
-  plans.any(id => differs_only_in_green_times(junction, junction.plans[id], cycle))
-    and plans.any(id => cycle.span.seconds() <= 2 * longest_cycle(junction, junction.plans[id]))
+  longest = plans.map(id => longest_cycle(junction, junction.plans[id])).max() else return false
+  cycle.span.seconds() <= 2 * longest
+    and plans.any(id => differs_only_in_green_times(junction, junction.plans[id], cycle))
 }
 
 // The cycle serves the plan's stages in order, and holds no clearance.
