@@ -3,7 +3,7 @@
 import ./local_time { day }
 import ./route { planned_greens }
 import ./schedule
-import ./sheet { Junction, Plan, PlanId, StageId }
+import ./sheet { Junction, PlanId, StageId }
 import ./spans { Span }
 import ./verdicts { Judged }
 
@@ -55,7 +55,7 @@ pub fn during(
     in_cycle = if source is not :without_departures or not judged.departs() {
       logged_greens(judged, stage)
     } else if judged.verdict is :off_beat(lateness) {
-      on_time_greens(junction, cycles, junction.plans[plan], stage, part, lateness)
+      on_time_greens(junction, cycles, plan, stage, part, lateness)
     } else {
       planned_greens(junction, junction.plans[plan], stage, part)
     }
@@ -75,20 +75,25 @@ pub fn during(
 fn on_time_greens(
   junction: Junction,
   cycles: [Judged],
-  plan: Plan,
+  due: PlanId,
   stage: StageId,
   span: Span,
   lateness: Int,
 ) -> List<Span> {
   proved require span.end <= span.start - span.start.floor_mod(day) + day
+  proved require every second in span.start..span.end {
+    schedule.plan_due(junction, second) == :plan(due)
+  }
+
   proved require verdicts.are_in_order(cycles)
 
   claim every second: Int {
     spans.covers(result, second)
       == (span.start <= second < span.end
-        and is_green_on_time(junction, cycles, plan, stage, second, lateness))
+        and is_green_on_time(junction, cycles, stage, second, lateness))
   }
 
+  plan = junction.plans[due]
   met = verdicts.during(cycles, span.shifted(lateness))
   var shown = List<Span>(), reached = span.start
   for at, judged in met {
@@ -97,7 +102,7 @@ fn on_time_greens(
     invariant every second: Int {
       spans.covers(shown, second)
         == (span.start <= second < reached
-          and is_green_on_time(junction, cycles, plan, stage, second, lateness))
+          and is_green_on_time(junction, cycles, stage, second, lateness))
     }
 
     on_time = judged.cycle.span.shifted(-lateness).within(span)
@@ -147,34 +152,21 @@ spec fn is_green_in(
   source: Source,
 ) -> Bool {
   span = judged.cycle.span
-  if source is :without_departures and judged.departs() {
-    span.start <= second < span.end
-      and is_green_without_departure(junction, cycles, judged, stage, second)
-  } else {
-    is_logged_green(judged, stage, second)
+  if source is not :without_departures or not judged.departs() {
+    return is_logged_green(judged, stage, second)
   }
-}
 
-// It's as the plan that's due has it, unless the cycle is only off its beat.
-spec fn is_green_without_departure(
-  junction: Junction,
-  cycles: [Judged],
-  departing: Judged,
-  stage: StageId,
-  second: Int,
-) -> Bool {
-  some(:plan(due)) = schedule.plan_due(junction, second) else return false
-  plan = junction.plans.get(due) else return false
-  :off_beat(lateness) =
-    departing.verdict else return route.is_planned_green(junction, plan, stage, second)
-  is_green_on_time(junction, cycles, plan, stage, second, lateness)
+  // A cycle that departs is as the plan that's due has it, unless it's only off its beat.
+  span.start <= second < span.end and match judged.verdict {
+    :off_beat(lateness) => is_green_on_time(junction, cycles, stage, second, lateness)
+    else => is_due_green(junction, stage, second)
+  }
 }
 
 // It's what the junction showed `lateness` seconds later, if that moment is in a whole cycle.
 spec fn is_green_on_time(
   junction: Junction,
   cycles: [Judged],
-  plan: Plan,
   stage: StageId,
   second: Int,
   lateness: Int,
@@ -182,7 +174,7 @@ spec fn is_green_on_time(
   if is_in_a_cycle(cycles, second + lateness) {
     any judged in cycles { is_logged_green(judged, stage, second + lateness) }
   } else {
-    route.is_planned_green(junction, plan, stage, second)
+    is_due_green(junction, stage, second)
   }
 }
 
