@@ -10,11 +10,10 @@ pub type Breach =
   | too_long(stage: StageId, seconds: Int, max: Int)
   | held_clearance(after: StageId, seconds: Int, minimum: Int)
 
-// A clearance that outlasts its minimums by this many seconds is outside every plan's limits.
-const held_clearance_excess = 60
-
-// A green or a clearance that's held this many seconds past its limit looks manual even if it only
-// happens once.
+// What lasts this many seconds past its limit has been held. That decides three things:
+// - A clearance is a breach only once it's held, and its limit is the stage's minimums.
+// - So is the length of a green whose stage the plan doesn't serve, and its limit is 0.
+// - A green or a clearance that's held looks manual even if it only happens once (findings.stet).
 pub const hold_excess = 60
 
 // Lists the ways in which a cycle's greens and clearances break a plan's limits.
@@ -70,7 +69,7 @@ fn clearance_breach(junction: Junction, cycle: Cycle, i: Int) -> Breach? {
   green = cycle.greens[i]
   seconds = (cycle.greens.get(i + 1)?.span.start else cycle.span.end) - green.span.end
   minimum = junction.stages[green.stage].clearance()
-  if seconds - minimum < held_clearance_excess { return none }
+  if seconds - minimum < hold_excess { return none }
   :held_clearance(green.stage, seconds, minimum)
 }
 
