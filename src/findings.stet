@@ -150,12 +150,15 @@ fn is_regular(cycles: [Judged], breaches: [List<Breach>], tolerance: Int) -> Boo
   lengths = cycles.map(judged => judged.cycle.span.seconds())
   ends = cycles.map(judged => judged.cycle.greens[0].span.end)
   end_to_end = List.filled_by(ends.size - 1, i => ends[i + 1] - ends[i])
-  usual = breaches[breaches.size / 2]
+
+  // The middle cycle's breaches stand for the usual ones, and no other cycle's are tried. So if the
+  // middle one is odd, it doesn't count that all the rest break the limits in the same way.
+  middle = breaches[breaches.size / 2]
 
   alike = [
     count_near_median(lengths, limits.beat_slack(tolerance)),
     count_near_median(end_to_end, limits.beat_slack(tolerance)),
-    if usual.is_empty() { 0 } else { breaches.count(of_cycle => of_cycle == usual) },
+    if middle.is_empty() { 0 } else { breaches.count(of_cycle => of_cycle == middle) },
   ]
   alike.any(count => count >= pattern_cycles and 3 * count >= 2 * cycles.size)
 }

@@ -92,6 +92,14 @@ test "a regular wrong order is an unapproved timing, however traffic moves the g
   expect found_at_night(true, cycles) == [(:unapproved_timing, :out_of_turn(side_road))]
 }
 
+test "a regular wrong order looks manual if its one odd green is in the middle cycle" {
+  odd = each(0..5)
+  cycles: List<List<(SideStage, Int)>> =
+    List.filled_by(5, i => [(crossing, 7), (side_road, if i == odd { 30 } else { 5 + 4 * i })])
+  expect found_at_night(true, cycles).map(((cause, _)) => cause)
+    == [if odd == 2 { :manual_control } else { :unapproved_timing }]
+}
+
 test "a controller that's set to other timings isn't taken for a constable" (seed: u8) {
   var reset = junction()
   reset.plans[peak].coordination = Coordination { cycle: 180, offset: 0, anchor: :end }
