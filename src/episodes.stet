@@ -9,14 +9,17 @@ pub type Kind = off_beat | wrong_plan(running: PlanId) | unexplained | not_on_bl
 // aren't part of the episode. `readings` is for one that's off the beat.
 pub data Episode { kind: Kind, members: List<Size>, readings: List<Reading> }
 
-// How many approved cycles in a row an episode outlasts. A wrong plan often makes cycles that the
-// right one allows, and a slow drift hovers around the tolerance for a long time.
+// How many of the cycles between two members may count against an episode. A wrong plan often makes
+// cycles that the right one allows, and a slow drift hovers around the tolerance for a long time.
 table patience(kind: Kind) -> Int {
   :off_beat       => 30
   :wrong_plan(_)  => 10
   :unexplained    => 2
   :not_on_blinker => 0
 }
+
+// A clock stays wrong while nobody is logging it. Any other episode ends at a gap.
+fn spans_gaps(kind: Kind) -> Bool { kind is :off_beat }
 
 // Returns the episodes in the order in which they began.
 pub fn gather(junction: Junction, cycles: [Judged], tolerance: Int) -> List<Episode> {
@@ -38,13 +41,11 @@ pub fn gather(junction: Junction, cycles: [Judged], tolerance: Int) -> List<Epis
 
     kind = kind_of(judged) else continue
     latest = episodes.find_last_where(episode => episode.kind == kind)
-    if latest is some(index)
-        and extension(junction, cycles, episodes[index], at, tolerance) is some(readings) {
-      episodes[index].members.push(at)
-      episodes[index].readings.append(readings)
-    } else {
-      episodes.push(Episode { kind, members: [at], readings: readings_of(judged) })
+    if latest is some(index) {
+      if episodes[index].extend(junction, cycles, at, tolerance) { continue }
     }
+
+    episodes.push(Episode { kind, members: [at], readings: readings_of(judged) })
   }
 
   episodes
@@ -71,35 +72,58 @@ fn readings_of(judged: Judged) -> List<Reading> {
   [Reading { at: judged.cycle.span.start, lateness }]
 }
 
-// Returns the readings that cycle `at` adds to the episode, or none if the episode has ended.
-fn extension(
+// Adds cycle `at`, or returns false and changes nothing if the episode ended before it.
+fn Episode.extend(
+  edit self,
   junction: Junction,
   cycles: [Judged],
-  episode: Episode,
   at: Size,
   tolerance: Int,
-) -> List<Reading>? {
-  last = episode.members[episode.members.size - 1]
-  between = cycles[last + 1..at]
-  if episode.kind is not :off_beat {
-    is_unbroken = every i in last..at { cycles[i].cycle.leads_to(cycles[i + 1].cycle) }
+) -> Bool {
+  claim @kind == old @kind
+  claim @members == if result { old @members + [at] } else { old @members }
 
-    // A changeover or a restart only counts against a run of cycles in blinker hours.
-    others =
-      between.count(judged => not judged.is_getting_into_step() or episode.kind is :not_on_blinker)
-    return if is_unbroken and others <= patience(episode.kind) { [] } else { none }
+  if not @lasts_until(junction, cycles, at, tolerance) { return false }
+  if @kind is :off_beat {
+    reading = @next_reading(junction, cycles[at], tolerance) else return false
+    @readings.push(reading)
   }
 
-  // A clock stays wrong through gaps, free plans and other faults. Only being on time clears it.
-  error = episode.readings[episode.readings.size - 1].lateness
-  on_time = between.count(judged => {
-    judged.verdict is :as_approved
-      and junction.coordination_of(judged.due) is some(fixed)
-      and not drift.is_masked(error, fixed.cycle, tolerance)
-  })
+  @members.push(at)
+  true
+}
 
-  if on_time > patience(:off_beat) { return none }
+// Whether the episode outlasts what lies between its last member and cycle `at`.
+fn Episode.lasts_until(
+  self,
+  junction: Junction,
+  cycles: [Judged],
+  at: Size,
+  tolerance: Int,
+) -> Bool {
+  last = @members[@members.size - 1]
+  between = cycles[last + 1..at]
+  against = match @kind {
+    // A clock stays wrong through free plans and other faults. Only being on time clears it.
+    :off_beat => between.count(judged => @is_on_time_in(junction, judged, tolerance))
+    :wrong_plan(_) | :unexplained => between.count(judged => not judged.is_getting_into_step())
+    :not_on_blinker => between.size
+  }
 
-  fixed = junction.coordination_of(cycles[at].due) else panic("a free plan has no beat")
-  [try drift.continuation(episode.readings, readings_of(cycles[at])[0], fixed.cycle, tolerance)]
+  against <= patience(@kind)
+    and (spans_gaps(@kind) or every i in last..at { cycles[i].cycle.leads_to(cycles[i + 1].cycle) })
+}
+
+// Whether the cycle was on its beat, and not just because the clock is out by whole cycles.
+fn Episode.is_on_time_in(self, junction: Junction, judged: Judged, tolerance: Int) -> Bool {
+  judged.verdict is :as_approved
+    and junction.coordination_of(judged.due) is some(fixed)
+    and not drift.is_masked(@readings[@readings.size - 1].lateness, fixed.cycle, tolerance)
+}
+
+// The clock's error in a cycle that's off its beat, or none if it has jumped since the last
+// reading.
+fn Episode.next_reading(self, junction: Junction, judged: Judged, tolerance: Int) -> Reading? {
+  fixed = junction.coordination_of(judged.due) else panic("a free plan has no beat")
+  drift.continuation(@readings, readings_of(judged)[0], fixed.cycle, tolerance)
 }
