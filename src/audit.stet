@@ -15,12 +15,14 @@ import ./window { Effect, Window }
 pub data JunctionAudit {
   cycles: List<Judged>,
   gaps: List<Gap>,
-  signal_off: SpanSet,  // This is the off time that isn't approved.
   unchecked: List<Run>,
   findings: List<Finding>,
   short_intervals: List<Interval>,
   effects: List<List<Effect>> = [],  // There's a list for each finding.
 }
+
+// The off time that isn't approved, with a span for each fault.
+pub fn JunctionAudit.signal_off(self) -> SpanSet { off_time.faults_among(@gaps) }
 
 // `junctions` is in the sheet's order.
 pub data Audit { junctions: List<JunctionAudit>, windows: List<Window> }
@@ -80,13 +82,11 @@ fn audit_junction(sheet: Sheet, junction: Junction, history: History) -> Junctio
   claim verdicts.are_in_order(result.cycles)
 
   (complete, unmarked) = cycles.separate(cycles.divide(history, sheet.max_silence))
-  signal_off = off_time.find_faults(junction, unmarked, sheet.leeway)
-  gaps = off_time.mark_approved(unmarked, signal_off)
+  gaps = off_time.judge(junction, unmarked, sheet.leeway)
   judged = verdicts.judge(junction, complete, gaps, sheet.leeway)
   JunctionAudit {
     findings: findings.find(junction, judged, sheet.leeway),
     unchecked: unchecked.runs(history.changes, gaps, not judged.is_empty(), sheet.max_silence),
-    signal_off,
     cycles: judged,
     gaps,
     short_intervals: safety.short_intervals(junction, history.changes, sheet.max_silence),
@@ -148,8 +148,7 @@ spec fn keeps_the_rules(
     and each_departure_is_counted
     and blinker_hours_count_apart
     and off_time_is_as_logged
-    and off_time.are_the_faults(found.signal_off, junction, found.gaps, sheet.leeway)
-    and off_time.are_marked(found.gaps, found.signal_off)
+    and off_time.are_judged(found.gaps, junction, sheet.leeway)
 }
 
 // Every logged stretch that's longer than `max_silence` meets a cycle that was judged, or off
@@ -238,13 +237,13 @@ pub fn Audit.exit_code(self) -> u8 {
 fn Audit.has_faults(self) -> Bool {
   claim result == any found in @junctions {
     found.findings.size > 0
-      or found.signal_off.spans.size > 0
+      or any gap in found.gaps { gap.reason is :signal_off }
       or any short in found.short_intervals { short.is_confirmed }
   }
 
   @junctions.any(
     junction => junction.short_intervals.any(short => short.is_confirmed)
       or not junction.findings.is_empty()
-      or not junction.signal_off.spans.is_empty()
+      or junction.gaps.any(gap => gap.reason is :signal_off)
   )
 }

@@ -115,7 +115,7 @@ test "power cuts at a sound junction are reported as nothing but off time" (
 
   found = audit_alone(junction(), controller.history())
   expect found.findings.is_empty() and found.short_intervals.is_empty()
-  expect found.signal_off.spans.size == min(cuts.size, 6)
+  expect found.signal_off().spans.size == min(cuts.size, 6)
 }
 
 test "off time changes no cycle's verdict but to pass one just after it as restarting" (

@@ -11,9 +11,65 @@ pub fn among(gaps: [Gap]) -> SpanSet {
   SpanSet.of(gaps.filter(gap => gap.is_off()).map(gap => gap.span))
 }
 
-// Returns the off time that isn't approved, in which each span is one fault. `gaps` has to be in
-// order.
-pub fn find_faults(junction: Junction, gaps: [Gap], leeway: Leeway) -> SpanSet {
+// Gives the reason `blinker` to the off time that's approved. From then on, the gaps' reasons are
+// the only record of that. `gaps` has to be in order.
+pub fn judge(junction: Junction, gaps: [Gap], leeway: Leeway) -> List<Gap> {
+  claim every second: Int {
+    result.count(gap => gap.span.has(second)) == gaps.count(gap => gap.span.has(second))
+  }
+
+  claim every second: Int {
+    cycles.is_in_off_gap(result, second) == cycles.is_in_off_gap(gaps, second)
+  }
+
+  claim are_judged(result, junction, leeway)
+
+  mark_approved(gaps, find_faults(junction, gaps, leeway))
+}
+
+// Each gap of off time has some seconds, and is `blinker` just if they're approved.
+pub spec fn are_judged(gaps: [Gap], junction: Junction, leeway: Leeway) -> Bool {
+  every gap in gaps {
+    not gap.is_off()
+      or (gap.span.start < gap.span.end and every second in gap.span.start..gap.span.end {
+        (gap.reason is :blinker) == is_approved(junction, gaps, leeway, second)
+      })
+  }
+}
+
+// Reads the faults back from gaps that have been judged. Each span is one fault, which may be
+// several gaps, since a repeated `off` row begins a new one.
+pub fn faults_among(gaps: [Gap]) -> SpanSet {
+  claim every second: Int {
+    result.has(second) == any gap in gaps {
+      gap.reason is :signal_off and gap.span.start <= second < gap.span.end
+    }
+  }
+
+  SpanSet.of(gaps.filter(gap => gap.reason is :signal_off).map(gap => gap.span))
+}
+
+// What's read back is just the off time that isn't approved, with each stretch as one fault.
+pub proof fn faults_are_read_back(junction: Junction, gaps: [Gap], leeway: Leeway) {
+  require are_judged(gaps, junction, leeway)
+
+  claim if faults_among(gaps) returns faults { are_the_faults(faults, junction, gaps, leeway) }
+
+  if not faults_among(gaps) returns _ { return }
+  spec faults = faults_among(gaps)
+  prove every second: Int {
+    faults.has(second)
+      == (cycles.is_in_off_gap(gaps, second) and not is_approved(junction, gaps, leeway, second))
+  }
+
+  prove every span in faults.spans { is_stretch(junction, gaps, span) } by {
+    prove faults.has(span.start) and faults.has(span.end - 1)
+    prove not faults.has(span.start - 1) and not faults.has(span.end)
+  }
+}
+
+// Returns the off time that isn't approved, in which each span is one fault.
+fn find_faults(junction: Junction, gaps: [Gap], leeway: Leeway) -> SpanSet {
   claim are_the_faults(result, junction, gaps, leeway)
 
   stretches = schedule.outside_blinker_hours(junction, among(gaps))
@@ -81,7 +137,7 @@ fn is_near_blinker_hours(junction: Junction, stretch: Span, leeway: Leeway) -> B
 
 // Gives the reason `blinker` to the off time that isn't in `faults`, and cuts a gap that has both
 // kinds.
-pub fn mark_approved(gaps: [Gap], faults: SpanSet) -> List<Gap> {
+fn mark_approved(gaps: [Gap], faults: SpanSet) -> List<Gap> {
   claim every second: Int {
     result.count(gap => gap.span.has(second)) == gaps.count(gap => gap.span.has(second))
   }
@@ -101,11 +157,12 @@ pub fn mark_approved(gaps: [Gap], faults: SpanSet) -> List<Gap> {
 }
 
 // Off time is `signal_off` in every second that's in `faults`, and `blinker` in every other.
-pub spec fn are_marked(gaps: [Gap], faults: SpanSet) -> Bool {
+spec fn are_marked(gaps: [Gap], faults: SpanSet) -> Bool {
   every gap in gaps {
-    not gap.is_off() or every second in gap.span.start..gap.span.end {
-      (gap.reason is :signal_off) == faults.has(second)
-    }
+    not gap.is_off()
+      or (gap.span.start < gap.span.end and every second in gap.span.start..gap.span.end {
+        (gap.reason is :signal_off) == faults.has(second)
+      })
   }
 }
 

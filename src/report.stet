@@ -202,7 +202,7 @@ fn departure_lines(sheet: Sheet, junction: Junction, found: JunctionAudit) -> Li
     found.findings.size,
     i => (found.findings[i].span.start, finding_lines(sheet, junction, found, i)),
   )
-  for stretch in found.signal_off.spans {
+  for stretch in found.signal_off().spans {
     entries.push((stretch.start, signal_off_lines(junction, stretch)))
   }
 
