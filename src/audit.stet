@@ -12,13 +12,15 @@ import ./unchecked { Run }
 import ./verdicts { Judged }
 import ./window { Effect, Window }
 
+// A finding, with what it does to the driving window in each direction.
+pub data Departure { finding: Finding, effects: List<Effect> }
+
 pub data JunctionAudit {
   cycles: List<Judged>,
   gaps: List<Gap>,
   unchecked: List<Run>,
-  findings: List<Finding>,
+  departures: List<Departure>,
   short_intervals: List<Interval>,
-  effects: List<List<Effect>> = [],  // There's a list for each finding.
 }
 
 // The off time that isn't approved, with a span for each fault.
@@ -59,36 +61,72 @@ pub fn run(sheet: Sheet, histories: [History]) -> Audit {
       or any change in histories[i].changes { change.signal is :off }
   }
 
-  var junctions =
-    List.filled_by(histories.size, i => audit_junction(sheet, sheet.junctions[i], histories[i]))
+  // A departure's effects are measured along the whole corridor, so every junction is judged first.
+  var judged = List<List<Judged>>(), gaps = List<List<Gap>>()
+  for at, history in histories {
+    invariant judged.size == at and gaps.size == at
+    invariant every i in 0..at {
+      verdicts.are_in_order(judged[i])
+        and is_divided_and_judged(judged[i], gaps[i], sheet.junctions[i], histories[i], sheet)
+    }
 
-  judged = junctions.map(junction => junction.cycles)
-  for index, edit junction in junctions {
-    junction.effects =
-      junction.findings.map(finding => window.effects(sheet, judged, index, finding))
+    (its_cycles, its_gaps) = divide_and_judge(sheet, sheet.junctions[at], history)
+    judged.push(its_cycles)
+    gaps.push(its_gaps)
   }
 
+  junctions =
+    List.filled_by(histories.size, i => audit_junction(sheet, judged, i, gaps[i], histories[i]))
+
   prove every i, found in junctions {
-    if found.unchecked.is_empty() { is_checked_throughout(found, histories[i], sheet) }
+    does_no_harm(found, sheet.junctions[i], histories[i], sheet)
   } by {
-    nothing_listed_means_checked(found, sheet.junctions[i], histories[i], sheet)
+    rules_prevent_harm(found, sheet.junctions[i], histories[i], sheet)
   }
 
   Audit { junctions, windows: window.windows(sheet, judged) }
 }
 
-fn audit_junction(sheet: Sheet, junction: Junction, history: History) -> JunctionAudit {
-  claim keeps_the_rules(result, junction, history, sheet)
-  claim verdicts.are_in_order(result.cycles)
+fn divide_and_judge(
+  sheet: Sheet,
+  junction: Junction,
+  history: History,
+) -> (List<Judged>, List<Gap>) {
+  claim is_divided_and_judged(result.0, result.1, junction, history, sheet)
+  claim verdicts.are_in_order(result.0)
 
   (complete, unmarked) = cycles.separate(cycles.divide(history, sheet.max_silence))
   gaps = off_time.judge(junction, unmarked, sheet.leeway)
-  judged = verdicts.judge(junction, complete, gaps, sheet.leeway)
+  (verdicts.judge(junction, complete, gaps, sheet.leeway), gaps)
+}
+
+// `judged` has a list for each junction. `gaps` and `history` are those of the one at `index`.
+fn audit_junction(
+  sheet: Sheet,
+  judged: [List<Judged>],
+  index: Size,
+  gaps: [Gap],
+  history: History,
+) -> JunctionAudit {
+  proved require window.are_in_order(sheet, judged) and index < sheet.junctions.size
+  proved require is_divided_and_judged(judged[index], gaps, sheet.junctions[index], history, sheet)
+
+  claim keeps_the_rules(result, sheet.junctions[index], history, sheet)
+
+  junction = sheet.junctions[index]
   JunctionAudit {
-    findings: findings.find(junction, judged, sheet.leeway),
-    unchecked: unchecked.runs(history.changes, gaps, not judged.is_empty(), sheet.max_silence),
-    cycles: judged,
+    cycles: judged[index],
     gaps,
+    unchecked: unchecked.runs(
+      history.changes,
+      gaps,
+      not judged[index].is_empty(),
+      sheet.max_silence,
+    ),
+    departures: findings.find(junction, judged[index], sheet.leeway).map(finding => Departure {
+      finding,
+      effects: window.effects(sheet, judged, index, finding),
+    }),
     short_intervals: safety.short_intervals(junction, history.changes, sheet.max_silence),
   }
 }
@@ -101,28 +139,13 @@ spec fn keeps_the_rules(
   history: History,
   sheet: Sheet,
 ) -> Bool {
-  each_second_is_placed = every second: Int {
-    found.cycles.count(judged => judged.cycle.span.has(second))
-        + found.gaps.count(gap => gap.span.has(second))
-      == if cycles.is_logged(history.changes, second) { 1 } else { 0 }
-  }
-
-  each_cycle_is_as_logged = every cycle: Cycle {
-    found.cycles.map(judged => judged.cycle).has(cycle)
-      == cycles.is_logged_cycle(history.changes, cycle, sheet.max_silence)
-  }
-
-  each_verdict_is_fair = every judged in found.cycles {
-    verdicts.is_fair(junction, judged, found.gaps, sheet.leeway)
-  }
-
   each_short_interval_is_listed = every interval: Interval {
     found.short_intervals.has(interval)
       == safety_spec.is_short_in(junction, history.changes, sheet.max_silence, interval)
   }
 
   each_departure_is_counted = every i: Int {
-    found.findings.sum(finding => finding.members.count(member => member == i))
+    found.departures.sum(departure => departure.finding.members.count(member => member == i))
       == if found.cycles.get(i) is some(judged) and judged.departs() { 1 } else { 0 }
   }
 
@@ -132,23 +155,48 @@ spec fn keeps_the_rules(
     if found.cycles.size > 0 { sheet.max_silence } else { 0 },
   )
 
-  blinker_hours_count_apart = every finding in found.findings {
-    findings.keeps_blinker_hours_apart(finding, found.cycles)
+  blinker_hours_count_apart = every departure in found.departures {
+    findings.keeps_blinker_hours_apart(departure.finding, found.cycles)
+  }
+
+  is_divided_and_judged(found.cycles, found.gaps, junction, history, sheet)
+    and each_short_interval_is_listed
+    and each_departure_is_counted
+    and each_long_run_is_listed
+    and blinker_hours_count_apart
+}
+
+// The part of those rules that's about the cycles and the gaps alone.
+spec fn is_divided_and_judged(
+  all: [Judged],
+  gaps: [Gap],
+  junction: Junction,
+  history: History,
+  sheet: Sheet,
+) -> Bool {
+  each_second_is_placed = every second: Int {
+    all.count(judged => judged.cycle.span.has(second)) + gaps.count(gap => gap.span.has(second))
+      == if cycles.is_logged(history.changes, second) { 1 } else { 0 }
+  }
+
+  each_cycle_is_as_logged = every cycle: Cycle {
+    all.map(judged => judged.cycle).has(cycle)
+      == cycles.is_logged_cycle(history.changes, cycle, sheet.max_silence)
+  }
+
+  each_verdict_is_fair = every judged in all {
+    verdicts.is_fair(junction, judged, gaps, sheet.leeway)
   }
 
   off_time_is_as_logged = every second: Int {
-    cycles.is_in_off_gap(found.gaps, second) == cycles.is_off_time(history.changes, second)
+    cycles.is_in_off_gap(gaps, second) == cycles.is_off_time(history.changes, second)
   }
 
   each_second_is_placed
-    and each_long_run_is_listed
     and each_cycle_is_as_logged
     and each_verdict_is_fair
-    and each_short_interval_is_listed
-    and each_departure_is_counted
-    and blinker_hours_count_apart
     and off_time_is_as_logged
-    and off_time.are_judged(found.gaps, junction, sheet.leeway)
+    and off_time.are_judged(gaps, junction, sheet.leeway)
 }
 
 // Every logged stretch that's longer than `max_silence` meets a cycle that was judged, or off
@@ -203,14 +251,30 @@ spec fn spares_restarts(
         and not cycles.is_off_time(history.changes, second + 1)
     }
 
-    is_blamed = judged.departs() or any finding in found.findings { finding.members.has(i) }
+    is_blamed = judged.departs()
+      or any departure in found.departures { departure.finding.members.has(i) }
     not (is_blamed
       and was_just_off
       and verdicts.only_stretches_or_trims(junction, judged.cycle, judged.due))
   }
 }
 
-proof fn nothing_listed_means_checked(
+// One junction's share of the harms that `run` claims never to do.
+spec fn does_no_harm(
+  found: JunctionAudit,
+  junction: Junction,
+  history: History,
+  sheet: Sheet,
+) -> Bool {
+  has_signal_off = any gap in found.gaps { gap.reason is :signal_off }
+  has_restart = any judged in found.cycles { judged.verdict is :restarting }
+  (found.unchecked.size > 0 or is_checked_throughout(found, history, sheet))
+    and (has_signal_off or is_only_off_near_blinker_hours(junction, history, sheet))
+    and spares_restarts(found, junction, history, sheet)
+    and (not has_restart or any change in history.changes { change.signal is :off })
+}
+
+proof fn rules_prevent_harm(
   found: JunctionAudit,
   junction: Junction,
   history: History,
@@ -218,7 +282,7 @@ proof fn nothing_listed_means_checked(
 ) {
   require keeps_the_rules(found, junction, history, sheet)
 
-  claim if found.unchecked.is_empty() { is_checked_throughout(found, history, sheet) }
+  claim does_no_harm(found, junction, history, sheet)
 
   prove every stretch: Span {
     if is_long_and_logged(stretch, history, sheet)
@@ -236,14 +300,14 @@ pub fn Audit.exit_code(self) -> u8 {
 
 fn Audit.has_faults(self) -> Bool {
   claim result == any found in @junctions {
-    found.findings.size > 0
+    found.departures.size > 0
       or any gap in found.gaps { gap.reason is :signal_off }
       or any short in found.short_intervals { short.is_confirmed }
   }
 
   @junctions.any(
     junction => junction.short_intervals.any(short => short.is_confirmed)
-      or not junction.findings.is_empty()
+      or not junction.departures.is_empty()
       or junction.gaps.any(gap => gap.reason is :signal_off)
   )
 }

@@ -10,6 +10,8 @@ fn cells_of(row: Str) -> List<Str> {
   row.split_text("  ").map(cell => cell.trim()).filter(cell => not cell.is_empty())
 }
 
+fn JunctionAudit.findings(self) -> List<Finding> { @departures.map(departure => departure.finding) }
+
 test "any mix of faults is reported in full" (start: u16, first: List<Event>, second: List<Event>) {
   var sheet = corridor()
   if each(false, true) { sheet.junctions[0] = blinking(sheet.junctions[0]) }
@@ -22,7 +24,7 @@ test "any mix of faults is reported in full" (start: u16, first: List<Event>, se
   text = report.render(sheet, result)
   for found in result.junctions {
     expect found.short_intervals.all(short => text.contains(local_time.format(short.at)))
-    for finding in found.findings {
+    for finding in found.findings() {
       expect text.contains("{wording.title(finding)}: {wording.times(finding.span)}")
       expect finding.members.all(i => found.cycles[i].departs())
     }
@@ -32,14 +34,14 @@ test "any mix of faults is reported in full" (start: u16, first: List<Event>, se
   for i, found in result.junctions {
     section = text.cut_text("\n{sheet.junctions[i].name}\n").1?.cut_text("\n\n").0 else ""
     headings = section.lines().filter(line => line.ends_with(" cycle") or line.ends_with(" cycles"))
-    expect headings.map(line => copy line) == found.findings.map(finding => {
+    expect headings.map(line => copy line) == found.findings().map(finding => {
       count = finding.members.size.with_noun("cycle", "cycles")
       "  {wording.title(finding)}: {wording.times(finding.span)}, {count}"
     })
 
     counts = [
       found.cycles.size,
-      found.findings.sum(finding => finding.members.size),
+      found.findings().sum(finding => finding.members.size),
       found.short_intervals.count(short => short.is_confirmed),
     ]
     expect cells_of(text.lines()[3 + i])[3..6].filter_map(cell => cell.to_int()) == counts
@@ -80,7 +82,7 @@ test "each unbroken run of cycles that aren't on the blinker is one departure, w
     }
   }
 
-  expect found.findings
+  expect found.findings()
       .filter(finding => finding.cause is :not_on_blinker)
       .map(finding => finding.members)
     == runs
@@ -114,7 +116,7 @@ test "power cuts at a sound junction are reported as nothing but off time" (
   }
 
   found = audit_alone(junction(), controller.history())
-  expect found.findings.is_empty() and found.short_intervals.is_empty()
+  expect found.findings().is_empty() and found.short_intervals.is_empty()
   expect found.signal_off().spans.size == min(cuts.size, 6)
 }
 

@@ -1,6 +1,6 @@
 // Words an audit for an engineer to read.
 import unicode
-import ./audit { Audit, JunctionAudit }
+import ./audit { Audit, Departure, JunctionAudit }
 import ./cycles
 import ./local_time
 import ./safety { Interval }
@@ -111,9 +111,7 @@ fn short_interval_lines(junction: Junction, found: JunctionAudit) -> List<Text> 
     )
   }
 
-  manual = SpanSet.of(
-    found.findings.filter(finding => finding.cause is :manual_control).map(finding => finding.span)
-  )
+  manual = manual_times(found)
   groups = found.short_intervals.group_by(short => heading_of(junction, short, manual))
 
   prove every short in found.short_intervals { heading_of(junction, short, manual) returns _ }
@@ -150,6 +148,11 @@ fn short_interval_lines(junction: Junction, found: JunctionAudit) -> List<Text> 
   }
 
   lines
+}
+
+fn manual_times(found: JunctionAudit) -> SpanSet {
+  manual = found.departures.filter(departure => departure.finding.cause is :manual_control)
+  SpanSet.of(manual.map(departure => departure.finding.span))
 }
 
 fn heading_of(junction: Junction, short: Interval, manual: SpanSet) -> Text {
@@ -198,9 +201,8 @@ spec fn is_heading(line: [u8], is_confirmed: Bool, description: [u8]) -> Bool {
 
 // The findings and the off time that isn't approved, in order of their start.
 fn departure_lines(sheet: Sheet, junction: Junction, found: JunctionAudit) -> List<Text> {
-  var entries = List.filled_by(
-    found.findings.size,
-    i => (found.findings[i].span.start, finding_lines(sheet, junction, found, i)),
+  var entries = found.departures.map(
+    departure => (departure.finding.span.start, finding_lines(sheet, junction, found, departure))
   )
   for stretch in found.signal_off().spans {
     entries.push((stretch.start, signal_off_lines(junction, stretch)))
@@ -218,9 +220,9 @@ fn finding_lines(
   sheet: Sheet,
   junction: Junction,
   found: JunctionAudit,
-  index: Size,
+  departure: Departure,
 ) -> List<Text> {
-  finding = found.findings[index]
+  finding = departure.finding
   count = finding.members.size.with_noun("cycle", "cycles")
   var lines: List<Text> = [
     "{wording.title(finding)}: {wording.times(finding.span)}, {count}",
@@ -231,7 +233,7 @@ fn finding_lines(
     lines.push("  That day's plans match the {junction.timetables[timetable].name} timetable.")
   }
 
-  lines + found.effects[index].map(effect => "  {wording.effect(sheet, effect)}")
+  lines + departure.effects.map(effect => "  {wording.effect(sheet, effect)}")
 }
 
 fn unchecked_lines(junction: Junction, run: Run) -> List<Text> {

@@ -107,8 +107,9 @@ test "there's no window while either junction has the blinker due, or for its cy
   // The last cycle of the run lasts well into the peak.
   both[place].serve(main_road, 800)
   found = audit.run(sheet, both.map(controller => controller.history())).junctions[place]
-  expect found.findings.map(finding => finding.cause) == [:not_on_blinker]
-  expect found.findings[0].span.end > monday + 7 * hour + 500 and found.effects[0].is_empty()
+  [departure] = found.departures else panic("expected one departure")
+  expect departure.finding.cause == :not_on_blinker
+  expect departure.finding.span.end > monday + 7 * hour + 500 and departure.effects.is_empty()
 }
 
 // Reads the raw log. Returns none before its first row, and from its last row on.
@@ -165,9 +166,10 @@ fn audit_against_drivers(street: [Controller]) -> audit.Audit {
 
   expect rounded_windows(found.windows) == rounded_windows(drivers.corridor_windows(drives))
   for place, at_junction in found.junctions {
-    expect at_junction.effects.map(rounded_effects) == at_junction.findings.map(
-      finding => rounded_effects(drivers.own_effects(drives, place, finding))
-    )
+    for departure in at_junction.departures {
+      expect rounded_effects(departure.effects)
+        == rounded_effects(drivers.own_effects(drives, place, departure.finding))
+    }
   }
 
   found
@@ -192,7 +194,9 @@ test "the windows and effects are the drivers', through gaps, faults and a chang
   expect found.windows.map(window => window.plans)
     == ["peak", "midday / peak", "midday", "peak", "midday / peak", "midday"]
   expect found.windows.all(window => window.approved > 0 and window.on_street > 0)
-  expect found.junctions.all(at_junction => at_junction.effects.any(effects => effects.size == 2))
+  expect found.junctions.all(
+    at_junction => at_junction.departures.any(departure => departure.effects.size == 2)
+  )
 }
 
 test "the windows and effects are the drivers', where a wrong clock meets a gap or a constable" (

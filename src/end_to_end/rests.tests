@@ -56,7 +56,12 @@ fn causes(sheet: Sheet, start_hour: Int, calls: [Call], lateness: Int = 0) -> Li
     controller.serve(pedestrian_stage, call.walk)
   }
 
-  audit.run(sheet, [controller.history()]).junctions[0].findings.map(finding => finding.cause)
+  causes_found(sheet, controller)
+}
+
+fn causes_found(sheet: Sheet, controller: Controller) -> List<Cause> {
+  found = audit.run(sheet, [controller.history()]).junctions[0]
+  found.departures.map(departure => departure.finding.cause)
 }
 
 // To meet a beat at the very start of a day, the controller would have to get into step beforehand.
@@ -102,6 +107,5 @@ test "an all-red that's held for four whole cycles isn't a rest, even in a chang
   controller.show(:lit(main_road, :red), 2 + 4 * 60)
   controller.serve(pedestrian_stage, 10)
 
-  found = audit.run(sheet, [controller.history()]).junctions[0]
-  expect found.findings.map(finding => finding.cause) == [:manual_control]
+  expect causes_found(sheet, controller) == [:manual_control]
 }
