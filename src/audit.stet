@@ -114,6 +114,7 @@ fn audit_junction(
   claim keeps_the_rules(result, sheet.junctions[index], history, sheet)
 
   junction = sheet.junctions[index]
+  proof off_time.faults_are_read_back(junction, gaps, sheet.leeway)
   JunctionAudit {
     cycles: judged[index],
     gaps,
@@ -159,7 +160,12 @@ spec fn keeps_the_rules(
     findings.keeps_blinker_hours_apart(departure.finding, found.cycles)
   }
 
+  each_signal_off_is_listed = if found.signal_off() returns faults {
+    off_time.are_the_faults(faults, junction, found.gaps, sheet.leeway)
+  }
+
   is_divided_and_judged(found.cycles, found.gaps, junction, history, sheet)
+    and each_signal_off_is_listed
     and each_short_interval_is_listed
     and each_departure_is_counted
     and each_long_run_is_listed
@@ -289,6 +295,12 @@ proof fn rules_prevent_harm(
         and not meets_a_cycle(found, stretch)
         and not meets_off_time(found, stretch) {
       unchecked.is_all_unchecked(found.gaps, stretch)
+    }
+  } by {
+    // Each of its seconds is in no cycle, and so is in a gap.
+    prove every second in stretch.start..stretch.end {
+      found.cycles.count(judged => judged.cycle.span.has(second)) == 0
+        and found.gaps.count(gap => gap.span.has(second)) == 1
     }
   }
 }
