@@ -79,8 +79,9 @@ fn still_owed(junction: Junction, change: Change, at: Time) -> Int {
   max(change.at + junction.stages[stage].minimum(part) - at, 0)
 }
 
-// The part that `change` shows, unless the signal is off, and then any that were left out.
-fn intervals_between(change: Change, next: Change, is_confirmed: Bool) -> List<Interval> {
+// The part that `change` shows, unless the signal is off, and then any that were left out. It's
+// inline because it runs for every row.
+inline fn intervals_between(change: Change, next: Change, is_confirmed: Bool) -> List<Interval> {
   missing = left_out_between(change, next, is_confirmed)
   :lit(stage, part) = change.signal else return missing
   [Interval { at: change.at, stage, part, seconds: next.at - change.at, is_confirmed: true }]
