@@ -21,11 +21,6 @@
 - **Overwriting.** `--cycles` never replaces a log.
 
 ## Other rules
-- Only the formats in README.md are read, so a real controller's export needs converting.
-- The logger's clock is taken to be right. If it drifts, the controller gets the blame.
-- Every row is taken as a change. So if a log begins, or resumes after `unknown`, with the state that
-  the logger found, that row can be reported as a short interval.
-- A stage that may be skipped is never questioned when it is, since a log can't show who was waiting.
 - Time before a log's first whole cycle, after its last, or beside a gap is a "partial cycle" gap. It's
   checked for short intervals, but not against a plan.
 - If a signal goes `unknown`, and is seen again too soon for every interval in between to have met its
@@ -43,13 +38,12 @@
 - One file may end in the second that the next begins. Rows that end the one and begin the other count
   once. Two files whose rows are all in the same second are refused, unless they're the same.
 - A row for an unknown junction or stage stops the run, though the stage of an `off` or `unknown` row
-  isn't read. A junction with no rows is shown as "no log", and doesn't affect the exit code.
+  isn't read. A junction with no rows is shown as "no log".
 - A rest on the main green is part of one long cycle, of up to a day. So under a plan that may rest, a
   main green that's held by hand only departs if it ends out of step, and then as "outside limits".
   In a changeover or while restarting, it passes even then.
-- A long clearance that isn't held is no breach by itself. Under a coordinated plan its cycle can still
-  depart, since the extra time either puts the cycle out of step or comes out of a green. A held one
-  in a partial cycle isn't seen.
+- A long clearance that isn't held is no breach by itself, though what it does to a coordinated plan's beat
+  or greens may be one.
 - A cycle in a changeover has to serve the stages in the order of the old plan or the new, and last at
   most twice the longest cycle that either's greens allow.
 - A change between two plans excuses a cycle that begins less than `changeover` after it, even if
