@@ -8,8 +8,8 @@
   or blinker hours. None that the log shows to have met its minimum is reported. An all-red that begins a
   log, or follows `off`, owes nothing. Only a silence makes a short interval unconfirmed.
 - **Departures.** Every cycle that departs from the sheet is counted in exactly one reported departure. A
-  cycle with a clearance held 60 s or more too long always departs. One that begins in blinker hours is
-  either a changeover, or counted in a NOT ON BLINKER.
+  cycle with a clearance held 60 s or more too long always departs. A cycle that begins in blinker hours
+  is either a changeover, or counted in a NOT ON BLINKER.
 - **Restarts.** A controller that only stretches or trims its greens to get back into step, within the
   allowance for restarting, is never blamed for it. Only a junction's own off time gives that allowance.
 - **Off time.** Every second of off time is either approved or in exactly one SIGNAL OFF, and never both.
@@ -21,13 +21,10 @@
 - **Overwriting.** `--cycles` never replaces a log.
 
 ## Other rules
-- Time before a log's first whole cycle, after its last, or beside a gap is a "partial cycle" gap. It's
-  checked for short intervals, but not against a plan.
-- If a signal goes `unknown`, and is seen again too soon for every interval in between to have met its
-  minimum, that's one short interval. It's listed at the time of the `unknown` row, and named for the
-  part that was showing. If the signal was off, and is next seen on an amber or flashing, it's that walk.
-- A row that's repeated exactly counts once. The same state at a later time means that rows were lost,
-  so the time between the two is a gap. Logs can't have heartbeat rows, except that `off` may repeat.
+- What's cut short while the signal is `unknown` is one short interval. It's listed at the time of the
+  `unknown` row, and named for the part that was showing. If the signal was off, and is next seen on an
+  amber or flashing, it's that walk.
+- Logs can't have heartbeat rows, except that `off` may repeat.
 - A stretch of off time just after or before blinker hours is approved even if it doesn't touch them.
   One between two spells of the blinker has to fit `changeover` or `tolerance`, and not their sum.
 - Only time breaks a stretch of off time, so another state that lasts 0 s doesn't. An `off` that lasts
