@@ -37,8 +37,6 @@ pub fn gather(junction: Junction, cycles: [Judged], tolerance: Int) -> List<Epis
         == if 0 <= i < at and cycles[i].departs() { 1 } else { 0 }
     }
 
-    invariant every episode in episodes { is_of_one_kind(episode, cycles) }
-
     kind = kind_of(judged) else continue
     latest = episodes.find_last_where(episode => episode.kind == kind)
     if latest is some(index) {

@@ -41,7 +41,6 @@ fn read_rows(sheet: Sheet, text: Str) -> List<History> {
 
     prove done < whole.size and cells(rows.row) == whole[done]
     (index, change) = read_row(sheet, rows)
-    prove entry_in(sheet, whole[0], whole[done]) == (index, change)
     if not histories[index].add(change) {
       fail invalid(
         rows,

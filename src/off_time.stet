@@ -63,8 +63,9 @@ pub proof fn faults_are_read_back(junction: Junction, gaps: [Gap], leeway: Leewa
   }
 
   prove every span in faults.spans { is_stretch(junction, gaps, span) } by {
-    prove faults.has(span.start) and faults.has(span.end - 1)
+    // Off time just beyond either end would be approved, and so the whole stretch would be.
     prove not faults.has(span.start - 1) and not faults.has(span.end)
+    prove faults.has(span.start) and faults.has(span.end - 1)
   }
 }
 
@@ -73,9 +74,6 @@ fn find_faults(junction: Junction, gaps: [Gap], leeway: Leeway) -> SpanSet {
   claim are_the_faults(result, junction, gaps, leeway)
 
   stretches = schedule.outside_blinker_hours(junction, among(gaps))
-  prove every second: Int {
-    stretches.has(second) == is_off_outside(junction, gaps, second)
-  }
 
   prove every span in stretches.spans { is_stretch(junction, gaps, span) }
 
